@@ -1,0 +1,76 @@
+// A lot is some equipment of one kind that a party got on one slip, and hasn't handed on yet.
+
+// Days are counted from 1970, so that ages and rent are plain sums.
+pub type Day = Int
+pub type Positive = Int where it > 0
+
+pub data Lot {
+  slip: Int,
+  issued: Day,
+  // Rent is due for each day after this one.
+  free_until: Day,
+  count: Positive,
+}
+
+pub fn count_items(lots: [Lot]) -> Int { lots.sum(lot => lot.count) }
+
+pub spec fn total(lots: [Lot]) -> Int { lots.sum(lot => lot.count) }
+
+pub spec fn is_oldest_first(lots: [Lot]) -> Bool {
+  every later in 0..lots.size {
+    every earlier in 0..later { lots[earlier].issued <= lots[later].issued }
+  }
+}
+
+// How many of these items are past their free days on a day.
+pub spec fn overdue_on(lots: [Lot], day: Day) -> Int {
+  lots.sum(lot => if lot.free_until < day { lot.count } else { 0 })
+}
+
+pub spec fn issued_on(lots: [Lot], day: Day) -> Int {
+  lots.sum(lot => if lot.issued == day { lot.count } else { 0 })
+}
+
+// Puts a lot in its place by age. Those of one day go in the order of their slips.
+pub fn insert_by_age(edit lots: List<Lot>, lot: Lot) {
+  proved require is_oldest_first(lots)
+  claim is_oldest_first(lots)
+
+  var at = lots.size
+  while at > 0 and (lot.issued, lot.slip) < (lots[at - 1].issued, lots[at - 1].slip) { at -= 1 }
+  lots.insert(at, lot)
+}
+
+// Takes the `count` oldest items. If that's only part of a lot, the rest of it keeps its dates.
+pub fn take_oldest(edit lots: List<Lot>, count: Int) -> List<Lot> {
+  proved require is_oldest_first(lots) and 0 <= count <= total(lots)
+  claim total(result) == count and total(lots) == total(old lots) - count
+  claim every taken in result {
+    every left in lots { taken.issued <= left.issued }
+  }
+
+  claim is_oldest_first(lots) and is_oldest_first(result)
+
+  // No item gets older or younger on the way.
+  claim every day: Day {
+    issued_on(result, day) + issued_on(lots, day) == issued_on(old lots, day)
+  }
+
+  claim every day: Day {
+    overdue_on(result, day) + overdue_on(lots, day) == overdue_on(old lots, day)
+  }
+
+  var taken = List<Lot>(), wanted = count
+  while wanted > 0 {
+    invariant wanted >= 0 and total(taken) + wanted == count
+    invariant total(taken) + total(lots) == total(old lots)
+
+    oldest = lots[0]
+    part = min(wanted, oldest.count)
+    taken.push(Lot { ..oldest, count: part })
+    if part == oldest.count { _ = lots.remove(0) } else { lots[0].count -= part }
+    wanted -= part
+  }
+
+  taken
+}
