@@ -12,6 +12,11 @@ pub data Lot {
   count: Positive,
 }
 
+// The rent for the days after `after`, up to and including `through`, as items times days.
+pub fn Lot.rent_days(self, after: Day, through: Day) -> Int {
+  @count * max(0, through - max(after, @free_until))
+}
+
 pub fn count_items(lots: [Lot]) -> Int { lots.sum(lot => lot.count) }
 
 pub spec fn total(lots: [Lot]) -> Int { lots.sum(lot => lot.count) }

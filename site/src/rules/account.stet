@@ -1,0 +1,123 @@
+// What one party holds of one kind of equipment, and the rent that it has run up.
+import ./lots { Day, Lot, count_items, insert_by_age, is_oldest_first, take_oldest, total }
+
+// A lot that was handed on, with the slip and the day on which it went.
+pub data Return { lot: Lot, slip: Int, day: Day, was_disputed: Bool }
+
+pub type Account {
+  // These are undisputed, and still with the party.
+  pub readonly lots: List<Lot> = [],
+  // The party says that it handed these on, and the other side says that it didn't. They stay in
+  // its holding until that's settled, but they can't be handed on again, and their rent has
+  // stopped.
+  pub readonly disputes: List<Return> = [],
+  pub readonly returns: List<Return> = [],
+}
+  claim is_oldest_first(@lots)
+
+pub fn Account.new() -> Account { Account {} }
+
+pub fn Account.agreed(self) -> Int { count_items(@lots) }
+pub fn Account.disputed(self) -> Int { @disputes.sum(it => it.lot.count) }
+
+pub spec fn agreed_in(account: Account) -> Int { total(account.lots) }
+pub spec fn disputed_in(account: Account) -> Int { account.disputes.sum(it => it.lot.count) }
+
+// How many items the party pays rent for on one day. The day of a return is still paid for.
+pub spec fn charged_on(account: Account, day: Day) -> Int {
+  lots.overdue_on(account.lots, day)
+    + account.returns.sum(it => if it.lot.free_until < day <= it.day { it.lot.count } else { 0 })
+}
+
+pub fn Account.receive(edit self, lot: Lot) {
+  claim agreed_in(self) == agreed_in(old self) + lot.count
+  claim disputed_in(self) == disputed_in(old self)
+  claim every day: Day {
+    charged_on(self, day)
+      == charged_on(old self, day) + (if lot.free_until < day { lot.count } else { 0 })
+  }
+
+  insert_by_age(edit @lots, lot)
+}
+
+// Matches `count` items to the oldest lots, and stops their rent after `day`.
+pub fn Account.hand_on(edit self, count: Int, slip: Int, day: Day, is_disputed: Bool = false) {
+  proved require 0 <= count <= agreed_in(self)
+  claim agreed_in(self) == agreed_in(old self) - count
+  claim disputed_in(self) == disputed_in(old self) + (if is_disputed { count } else { 0 })
+  claim every earlier: Day {
+    if earlier <= day { charged_on(self, earlier) == charged_on(old self, earlier) }
+  }
+
+  taken = take_oldest(edit @lots, count)
+  matched = taken.map(lot => Return { lot, slip, day, was_disputed: is_disputed })
+  if is_disputed { @disputes.extend(matched) }
+  @returns.extend(matched)
+}
+
+// Ends the dispute over a slip, and gives its lots. They keep their ages, and whatever free days
+// they had left when it began.
+pub fn Account.release(edit self, slip: Int, day: Day) -> List<Lot> {
+  claim disputed_in(self) == disputed_in(old self) - total(result)
+  claim identical(self, Account { ..old self, disputes: @disputes })
+  claim every lot in result { lot.free_until >= day }
+
+  released = @disputes.filter(it => it.slip == slip)
+  @disputes.retain(it => it.slip != slip)
+  released.map(it => Lot { ..it.lot, free_until: day + max(0, it.lot.free_until - it.day) })
+}
+
+// The rent for the days after `after`, up to and including `through`, as items times days.
+pub fn Account.rent_days(self, after: Day, through: Day) -> Int {
+  claim result == charged_day_by_day(self, after, through)
+
+  proof days_add_up(self, after, through)
+  @lots.sum(lot => lot.rent_days(after, through))
+    + @returns.sum(it => it.lot.rent_days(after, min(through, it.day)))
+}
+
+spec fn charged_day_by_day(account: Account, after: Day, through: Day) -> Int {
+  decreases through - after
+
+  if through <= after { return 0 }
+  charged_day_by_day(account, after, through - 1) + charged_on(account, through)
+}
+
+spec fn item_days(lot: Lot, after: Day, through: Day) -> Int {
+  lot.count * max(0, through - max(after, lot.free_until))
+}
+
+// Adding up lot by lot gives the same as adding up day by day.
+proof fn days_add_up(account: Account, after: Day, through: Day) {
+  decreases through - after
+  claim charged_day_by_day(account, after, through)
+    == account.lots.sum(lot => item_days(lot, after, through))
+      + account.returns.sum(it => item_days(it.lot, after, min(through, it.day)))
+
+  if through <= after { return }
+  days_add_up(account, after, through - 1)
+  sum_splits(
+    account.lots,
+    lot => item_days(lot, after, through),
+    lot => item_days(lot, after, through - 1),
+    lot => if lot.free_until < through { lot.count } else { 0 },
+  )
+  sum_splits(
+    account.returns,
+    it => item_days(it.lot, after, min(through, it.day)),
+    it => item_days(it.lot, after, min(through - 1, it.day)),
+    it => if it.lot.free_until < through <= it.day { it.lot.count } else { 0 },
+  )
+}
+
+proof fn sum_splits<T: Exact>(
+  items: [T],
+  whole: fn(T) -> Int,
+  first: fn(T) -> Int,
+  second: fn(T) -> Int,
+) {
+  require every item in items { whole(item) == first(item) + second(item) }
+  claim items.sum(whole) == items.sum(first) + items.sum(second)
+
+  if items.size > 0 { sum_splits(items[1..], whole, first, second) }
+}

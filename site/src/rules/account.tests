@@ -1,0 +1,35 @@
+// Ten items came on day 10 and five on day 12, each with three free days.
+fn two_issues() -> Account {
+  var account = Account()
+  account.receive(Lot { slip: 1, issued: 10, free_until: 13, count: 10 })
+  account.receive(Lot { slip: 2, issued: 12, free_until: 15, count: 5 })
+  account
+}
+
+test "rent starts on the day after the last free one" {
+  account = two_issues()
+  expect account.rent_days(0, 13) == 0
+  expect account.rent_days(0, 14) == 10
+  expect account.rent_days(0, 16) == 10 * 3 + 5
+  expect account.rent_days(15, 16) == 15
+}
+
+test "a return stops the rent on the oldest items" {
+  var account = two_issues()
+  account.hand_on(min(12, account.agreed()), 3, 16)
+  expect account.returns.map(it => (it.lot.slip, Int(it.lot.count))) == [(1, 10), (2, 2)]
+  expect account.rent_days(0, 20) == 10 * 3 + 2 * 1 + 3 * 5
+}
+
+test "a dispute stops the clock, and keeps the free days that were left" {
+  var account = two_issues()
+  account.hand_on(min(12, account.agreed()), 3, 14, is_disputed: true)
+  expect (account.agreed(), account.disputed()) == (3, 12)
+  expect account.rent_days(14, 30) == 3 * 15
+  expect account.release(4, 30).is_empty()
+  expect account.release(3, 30) == [
+    Lot { slip: 1, issued: 10, free_until: 30, count: 10 },
+    Lot { slip: 2, issued: 12, free_until: 31, count: 2 },
+  ]
+  expect account.disputed() == 0
+}
