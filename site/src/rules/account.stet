@@ -1,5 +1,8 @@
 // What one party holds of one kind of equipment, and the rent that it has run up.
-import ./lots { Day, Lot, count_items, insert_by_age, is_oldest_first, take_oldest, total }
+import ./lots {
+  Day, Lot, count_items, insert_all, insert_by_age, is_oldest_first, take_oldest, total,
+}
+import ./postings { Amount, only_if }
 
 // A lot that was handed on, with the slip and the day on which it went.
 pub data Return { lot: Lot, slip: Int, day: Day, was_disputed: Bool }
@@ -29,15 +32,27 @@ pub spec fn charged_on(account: Account, day: Day) -> Int {
     + account.returns.sum(it => if it.lot.free_until < day <= it.day { it.lot.count } else { 0 })
 }
 
-pub fn Account.receive(edit self, lot: Lot) {
-  claim agreed_in(self) == agreed_in(old self) + lot.count
-  claim disputed_in(self) == disputed_in(old self)
-  claim every day: Day {
-    charged_on(self, day)
-      == charged_on(old self, day) + (if lot.free_until < day { lot.count } else { 0 })
+pub spec fn has_no_return_after(account: Account, day: Day) -> Bool {
+  every it in account.returns { it.day <= day }
+}
+
+// A change that's made on `today` leaves the rent so far as it was, and dates nothing later.
+pub spec fn keeps_the_past(before: Account, after: Account, today: Day) -> Bool {
+  (every day: Day {
+    day > today or charged_on(after, day) == charged_on(before, day)
+  }) and (has_no_return_after(after, today) or not has_no_return_after(before, today))
+}
+
+// The day of the issue is free, and so are the `free_days` after it.
+pub fn Account.receive(edit self, count: Amount, slip: Int, day: Day, free_days: Amount) {
+  claim agreed_in(self) == agreed_in(old self) + count
+  claim identical(self, Account { ..old self, lots: @lots })
+  claim every later: Day {
+    charged_on(self, later) == charged_on(old self, later) + only_if(later > day + free_days, count)
   }
 
-  insert_by_age(edit @lots, lot)
+  if count == 0 { return }
+  insert_by_age(edit @lots, Lot { slip, issued: day, free_until: day + free_days, count })
 }
 
 // Matches `count` items to the oldest lots, and stops their rent after `day`.
@@ -45,9 +60,7 @@ pub fn Account.hand_on(edit self, count: Int, slip: Int, day: Day, is_disputed: 
   proved require 0 <= count <= agreed_in(self)
   claim agreed_in(self) == agreed_in(old self) - count
   claim disputed_in(self) == disputed_in(old self) + (if is_disputed { count } else { 0 })
-  claim every earlier: Day {
-    if earlier <= day { charged_on(self, earlier) == charged_on(old self, earlier) }
-  }
+  claim keeps_the_past(old self, self, day)
 
   taken = take_oldest(edit @lots, count)
   matched = taken.map(lot => Return { lot, slip, day, was_disputed: is_disputed })
@@ -55,16 +68,31 @@ pub fn Account.hand_on(edit self, count: Int, slip: Int, day: Day, is_disputed: 
   @returns.extend(matched)
 }
 
-// Ends the dispute over a slip, and gives its lots. They keep their ages, and whatever free days
+// Ends the dispute over a slip. The items that stayed here keep their ages, and whatever free days
 // they had left when it began.
-pub fn Account.release(edit self, slip: Int, day: Day) -> List<Lot> {
-  claim disputed_in(self) == disputed_in(old self) - total(result)
-  claim identical(self, Account { ..old self, disputes: @disputes })
-  claim every lot in result { lot.free_until >= day }
+pub fn Account.settle(edit self, slip: Int, day: Day, arrived: Amount, stayed: Amount) {
+  claim agreed_in(self) == agreed_in(old self) + stayed
+  claim disputed_in(self) == disputed_in(old self) - arrived - stayed
+  claim keeps_the_past(old self, self, day)
 
-  released = @disputes.filter(it => it.slip == slip)
+  var released = @release(slip, day)
+  if count_items(released) != arrived + stayed { panic("a slip's dispute is settled all at once") }
+  _ = take_oldest(edit released, arrived)
+  insert_all(edit @lots, released)
+}
+
+fn Account.release(edit self, slip: Int, day: Day) -> List<Lot> {
+  claim disputed_in(self) == disputed_in(old self) - total(result) and is_oldest_first(result)
+  claim identical(self, Account { ..old self, disputes: @disputes })
+  claim every earlier: Day { earlier > day or lots.overdue_on(result, earlier) == 0 }
+
+  resumed = @disputes
+    .filter(it => it.slip == slip)
+    .map(it => Lot { ..it.lot, free_until: day + max(0, it.lot.free_until - it.day) })
   @disputes.retain(it => it.slip != slip)
-  released.map(it => Lot { ..it.lot, free_until: day + max(0, it.lot.free_until - it.day) })
+  var released = List<Lot>()
+  insert_all(edit released, resumed)
+  released
 }
 
 // The rent for the days after `after`, up to and including `through`, as items times days.

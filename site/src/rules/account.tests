@@ -1,8 +1,8 @@
 // Ten items came on day 10 and five on day 12, each with three free days.
 fn two_issues() -> Account {
   var account = Account()
-  account.receive(Lot { slip: 1, issued: 10, free_until: 13, count: 10 })
-  account.receive(Lot { slip: 2, issued: 12, free_until: 15, count: 5 })
+  account.receive(10, 1, 10, 3)
+  account.receive(5, 2, 12, 3)
   account
 }
 
@@ -26,9 +26,11 @@ test "a dispute stops the clock, and keeps the free days that were left" {
   account.hand_on(min(12, account.agreed()), 3, 14, is_disputed: true)
   expect (account.agreed(), account.disputed()) == (3, 12)
   expect account.rent_days(14, 30) == 3 * 15
-  expect account.release(4, 30).is_empty()
-  expect account.release(3, 30) == [
-    Lot { slip: 1, issued: 10, free_until: 30, count: 10 },
+
+  account.settle(3, 30, 4, 8)
+  expect account.lots == [
+    Lot { slip: 1, issued: 10, free_until: 30, count: 6 },
+    Lot { slip: 2, issued: 12, free_until: 15, count: 3 },
     Lot { slip: 2, issued: 12, free_until: 31, count: 2 },
   ]
   expect account.disputed() == 0

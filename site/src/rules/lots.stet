@@ -46,6 +46,16 @@ pub fn insert_by_age(edit lots: List<Lot>, lot: Lot) {
   lots.insert(at, lot)
 }
 
+pub fn insert_all(edit lots: List<Lot>, more: [Lot]) {
+  proved require is_oldest_first(lots)
+  claim is_oldest_first(lots) and total(lots) == total(old lots) + total(more)
+  claim every day: Day {
+    overdue_on(lots, day) == overdue_on(old lots, day) + overdue_on(more, day)
+  }
+
+  for lot in more { insert_by_age(edit lots, lot) }
+}
+
 // Takes the `count` oldest items. If that's only part of a lot, the rest of it keeps its dates.
 pub fn take_oldest(edit lots: List<Lot>, count: Int) -> List<Lot> {
   proved require is_oldest_first(lots) and 0 <= count <= total(lots)

@@ -1,0 +1,138 @@
+// Where every item of one kind of equipment is. A pool knows nothing of the other kinds.
+import ./account { Account, agreed_in, charged_on, disputed_in }
+import ./lots { Day, Lot }
+import ./postings { Amount, PartyId, Posting, agreed_before, agreed_gain, disputed_gain }
+
+// A slip has a party give up more than it holds undisputed.
+pub data Shortfall { slip: Int, party: PartyId, held: Int, wanted: Int }
+
+pub type Pool {
+  pub readonly accounts: Map<PartyId, Account> = Map(),
+  pub readonly fleet: Int = 0,
+  pub readonly lost: Int = 0,
+}
+  // Everyone's holdings add up to the fleet, less recorded losses.
+  claim held_by_all(@accounts) == @fleet - @lost
+
+spec fn held_by_all(accounts: Map<PartyId, Account>) -> Int {
+  accounts.values().sum(it => agreed_in(it) + disputed_in(it))
+}
+
+pub fn Pool.account(self, party: PartyId) -> Account { @accounts.get(party) else Account() }
+
+// Works out the pool from all of its postings.
+pub fn Pool.new(history: [Posting], free_days: Amount) -> Pool {
+  proved require every later in 0..history.size {
+    every earlier in 0..later { history[earlier].day <= history[later].day }
+  }
+
+  claim if succeeds {
+    result.fleet == history.sum(it => postings.bought_by(it.change))
+      and result.lost == history.sum(it => postings.lost_by(it.change))
+  }
+
+  claim if succeeds {
+    every party: PartyId {
+      agreed_in(result.account(party)) == history.sum(it => agreed_gain(it.change, party))
+        and disputed_in(result.account(party)) == history.sum(it => disputed_gain(it.change, party))
+    }
+  }
+
+  // Nobody pays for more items on a day than they held undisputed as it began.
+  claim if succeeds {
+    every party: PartyId {
+      every day: Day {
+        charged_on(result.account(party), day) <= agreed_before(history, party, day)
+      }
+    }
+  }
+
+  var pool = Pool {}
+  for at, posting in history {
+    invariant every party: PartyId {
+      agreed_in(pool.account(party)) == history[..at].sum(it => agreed_gain(it.change, party))
+    }
+
+    invariant every party: PartyId {
+      every day: Day {
+        charged_on(pool.account(party), day) <= agreed_before(history[..at], party, day)
+      }
+    }
+
+    invariant every party: PartyId {
+      every next in at..history.size {
+        account.has_no_return_after(pool.account(party), history[next].day)
+      }
+    }
+
+    pool.post(posting, free_days)
+    prove every party: PartyId {
+      every day: Day {
+        if day > posting.day {
+          agreed_before(history[..at + 1], party, day)
+            == history[..at + 1].sum(it => agreed_gain(it.change, party))
+        }
+      }
+    }
+
+    prove every party: PartyId {
+      every day: Day {
+        if day > posting.day {
+          charged_on(pool.account(party), day) <= agreed_in(pool.account(party))
+        }
+      }
+    }
+  }
+
+  pool
+}
+
+fn Pool.post(edit self, posting: Posting, free_days: Amount) {
+  claim if succeeds {
+    @fleet == old @fleet + postings.bought_by(posting.change)
+      and @lost == old @lost + postings.lost_by(posting.change)
+  }
+
+  claim if succeeds {
+    every party: PartyId {
+      is_posted(posting, party, (old self).account(party), @account(party))
+    }
+  }
+
+  (slip, day) = (posting.slip, posting.day)
+  match posting.change {
+    :purchase(to, count) => {
+      @accounts.get_or_insert(to, Account()).receive(count, slip, day, free_days)
+      @fleet += count
+    }
+    :loss(from, count) => {
+      @check_holds(from, count, slip)
+      @accounts.get_or_insert(from, Account()).hand_on(count, slip, day)
+      @lost += count
+    }
+    :handover(from, to, agreed, disputed) => {
+      @check_holds(from, agreed + disputed, slip)
+      edit sender = @accounts.get_or_insert(from, Account())
+      sender.hand_on(agreed, slip, day)
+      sender.hand_on(disputed, slip, day, is_disputed: true)
+      @accounts.get_or_insert(to, Account()).receive(agreed, slip, day, free_days)
+    }
+    :settlement(from, to, arrived, stayed) => {
+      @accounts.get_or_insert(from, Account()).settle(slip, day, arrived, stayed)
+      @accounts.get_or_insert(to, Account()).receive(arrived, slip, day, free_days)
+    }
+  }
+}
+
+spec fn is_posted(posting: Posting, party: PartyId, before: Account, after: Account) -> Bool {
+  agreed_in(after) == agreed_in(before) + agreed_gain(posting.change, party)
+    and disputed_in(after) == disputed_in(before) + disputed_gain(posting.change, party)
+    and account.keeps_the_past(before, after, posting.day)
+}
+
+fn Pool.check_holds(self, party: PartyId, wanted: Int, slip: Int) {
+  claim succeeds == (wanted <= agreed_in(@account(party)))
+
+  held = @accounts.get(party)?.agreed() else 0
+  if held < wanted { fail Shortfall { slip, party, held, wanted } }
+}
