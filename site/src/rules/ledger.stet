@@ -1,0 +1,104 @@
+// The ledger is never saved. It's worked out from the slips, in the order of their dates, so a
+// slip that's entered late or corrected is matched as if it had been right from the start.
+import ./account { agreed_in, charged_on, disputed_in }
+import ./equipment { Kind, PerKind, Terms }
+import ./lots { Day }
+import ./meaning { bought, gain, gain_before, lost, still_disputed }
+import ./pool { Pool }
+import ./postings { Change, PartyId, Posting, agreed_before, agreed_gain, disputed_gain }
+import ./slips { Slip }
+
+pub type Ledger = PerKind<Pool>
+
+// Fails with a Shortfall if anyone would give up more than they held undisputed at the time.
+pub fn work_out(slips: [Slip], terms: PerKind<Terms>) -> Ledger {
+  claim if succeeds {
+    every kind: Kind { follows_its_own_lines(result.of(kind), slips, kind) }
+  }
+
+  claim if succeeds {
+    every kind: Kind { charges_only_agreed(result.of(kind), slips, kind) }
+  }
+
+  PerKind {
+    trolleys: pool_of(slips, :trolley, terms.trolleys),
+    shelves: pool_of(slips, :shelf, terms.shelves),
+    buckets: pool_of(slips, :bucket, terms.buckets),
+  }
+}
+
+fn pool_of(slips: [Slip], kind: Kind, terms: Terms) -> Pool {
+  claim if succeeds { follows_its_own_lines(result, slips, kind) }
+  claim if succeeds { charges_only_agreed(result, slips, kind) }
+
+  Pool(history_of(slips, kind), terms.free_days)
+}
+
+fn history_of(slips: [Slip], kind: Kind) -> List<Posting> {
+  claim every later in 0..result.size {
+    every earlier in 0..later { result[earlier].day <= result[later].day }
+  }
+
+  claim says_the_same(result, slips, kind)
+
+  var history = List<Posting>()
+  for at, slip in slips {
+    invariant says_the_same(history, slips[..at], kind)
+
+    history.append(postings_of(slip, kind))
+  }
+
+  // The sort is stable, so the slips of one day stay in the order of their numbers.
+  history.sort_by(it => it.day)
+  history
+}
+
+fn postings_of(slip: Slip, kind: Kind) -> List<Posting> {
+  claim says_the_same(result, [slip], kind)
+
+  if slip.is_void { return [] }
+  line = slip.lines.of(kind)
+  change: Change = match slip.movement {
+    :handover(from, to) => :handover(from, to, line.count - line.disputed, line.disputed)
+    :purchase(to) => :purchase(to, line.count)
+    :loss(from) => :loss(from, line.count)
+  }
+
+  first = Posting { slip: slip.number, day: slip.date.day_number(), change }
+  (:handover(from, to), some(settled_on)) = (slip.movement, slip.settled_on) else return [first]
+  settlement = Change.settlement(from, to, line.arrived, line.disputed - line.arrived)
+  [first, Posting { slip: slip.number, day: settled_on.day_number(), change: settlement }]
+}
+
+// Every figure of a kind is a sum over that kind's lines alone, so buckets can't cancel trolleys.
+spec fn follows_its_own_lines(pool: Pool, slips: [Slip], kind: Kind) -> Bool {
+  pool.fleet == slips.sum(slip => bought(slip, kind))
+    and pool.lost == slips.sum(slip => lost(slip, kind))
+    and every party: PartyId {
+      agreed_in(pool.account(party)) == slips.sum(slip => gain(slip, kind, party))
+        and disputed_in(pool.account(party)) == slips.sum(slip => still_disputed(slip, kind, party))
+    }
+}
+
+// On no day does anyone pay for more items than the slips gave them, undisputed, as it began.
+spec fn charges_only_agreed(pool: Pool, slips: [Slip], kind: Kind) -> Bool {
+  every party: PartyId {
+    every day: Day {
+      charged_on(pool.account(party), day) <= slips.sum(slip => gain_before(slip, kind, party, day))
+    }
+  }
+}
+
+spec fn says_the_same(history: [Posting], slips: [Slip], kind: Kind) -> Bool {
+  history.sum(it => postings.bought_by(it.change)) == slips.sum(slip => bought(slip, kind))
+    and history.sum(it => postings.lost_by(it.change)) == slips.sum(slip => lost(slip, kind))
+    and every party: PartyId {
+      history.sum(it => agreed_gain(it.change, party)) == slips.sum(slip => gain(slip, kind, party))
+        and history.sum(it => disputed_gain(it.change, party))
+          == slips.sum(slip => still_disputed(slip, kind, party))
+        and every day: Day {
+          agreed_before(history, party, day)
+            == slips.sum(slip => gain_before(slip, kind, party, day))
+        }
+    }
+}
