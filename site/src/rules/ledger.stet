@@ -31,7 +31,7 @@ fn pool_of(slips: [Slip], kind: Kind, terms: Terms) -> Pool {
   claim if succeeds { follows_its_own_lines(result, slips, kind) }
   claim if succeeds { charges_only_agreed(result, slips, kind) }
 
-  Pool(history_of(slips, kind), terms.free_days)
+  Pool(kind, history_of(slips, kind), terms.free_days)
 }
 
 fn history_of(slips: [Slip], kind: Kind) -> List<Posting> {

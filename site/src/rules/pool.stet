@@ -1,12 +1,14 @@
 // Where every item of one kind of equipment is. A pool knows nothing of the other kinds.
 import ./account { Account, agreed_in, charged_on, disputed_in }
+import ./equipment { Kind }
 import ./lots { Day, Lot }
 import ./postings { Amount, PartyId, Posting, agreed_before, agreed_gain, disputed_gain }
 
 // A slip has a party give up more than it holds undisputed.
-pub data Shortfall { slip: Int, party: PartyId, held: Int, wanted: Int }
+pub data Shortfall { slip: Int, party: PartyId, kind: Kind, held: Int, wanted: Int }
 
 pub type Pool {
+  kind: Kind,
   pub readonly accounts: Map<PartyId, Account> = Map(),
   pub readonly fleet: Int = 0,
   pub readonly lost: Int = 0,
@@ -21,7 +23,7 @@ spec fn held_by_all(accounts: Map<PartyId, Account>) -> Int {
 pub fn Pool.account(self, party: PartyId) -> Account { @accounts.get(party) else Account() }
 
 // Works out the pool from all of its postings.
-pub fn Pool.new(history: [Posting], free_days: Amount) -> Pool {
+pub fn Pool.new(kind: Kind, history: [Posting], free_days: Amount) -> Pool {
   proved require every later in 0..history.size {
     every earlier in 0..later { history[earlier].day <= history[later].day }
   }
@@ -47,7 +49,7 @@ pub fn Pool.new(history: [Posting], free_days: Amount) -> Pool {
     }
   }
 
-  var pool = Pool {}
+  var pool = Pool { kind }
   for at, posting in history {
     invariant every party: PartyId {
       agreed_in(pool.account(party)) == history[..at].sum(it => agreed_gain(it.change, party))
@@ -134,5 +136,5 @@ fn Pool.check_holds(self, party: PartyId, wanted: Int, slip: Int) {
   claim succeeds == (wanted <= agreed_in(@account(party)))
 
   held = @accounts.get(party)?.agreed() else 0
-  if held < wanted { fail Shortfall { slip, party, held, wanted } }
+  if held < wanted { fail Shortfall { slip, party, kind: @kind, held, wanted } }
 }

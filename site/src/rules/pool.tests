@@ -10,7 +10,7 @@ fn history_with(take more: List<Posting>) -> List<Posting> {
 
 fn pool_of(take history: List<Posting>) -> Pool {
   history.sort_by(it => it.day)
-  Pool(history, 3)
+  Pool(:trolley, history, 3)
 }
 
 test "a loss leaves the fleet as it was, and comes off the holder's account" {
@@ -29,6 +29,7 @@ test "disputed items stay with the sender, who can't hand them on again" {
   expect pool_of(history_with([disputed, again])) fails Shortfall {
     slip: 4,
     party: 2,
+    kind: :trolley,
     held: 2,
     wanted: 3,
   }

@@ -1,0 +1,182 @@
+// The book is all that's saved. Every change is checked against the whole of it, so the ledger can
+// always be worked out.
+import json { Json }
+import time { Date }
+import unicode
+import ./equipment { Kind, PerKind, Terms }
+import ./ledger { Ledger }
+import ./parties { Party }
+import ./postings { PartyId }
+import ./slips { Slip }
+
+pub type Kilometers = Int where 1 <= it <= 500, "Give a whole number from 1 to 500."
+
+// Why the book won't take a change, in words for the clerk.
+pub data Refusal { reason: Text }
+
+pub const usual_terms = PerKind {
+  trolleys: Terms { free_days: 3, daily_rent: 1.20 },
+  shelves: Terms { free_days: 3, daily_rent: 0.15 },
+  buckets: Terms { free_days: 7, daily_rent: 0.02 },
+}
+
+pub type Book {
+  pub readonly parties: List<Party>,
+  // A slip's number is its position, counted from 1. None is ever removed.
+  pub readonly slips: List<Slip>,
+  pub terms: PerKind<Terms> = usual_terms,
+  pub nearby_km: Kilometers = 15,
+  pub is_sample: Bool = false,
+  last_party_id: u32 = 0,
+}
+
+pub Book is Json
+
+pub fn Book.new() -> Book { Book { parties: [], slips: [] } }
+
+pub fn Book.party(self, id: PartyId) -> read Party? { @parties.first_where(it => it.id == id) }
+
+pub fn Book.name_of(self, id: PartyId) -> Text { @party(id)?.name else "Someone unknown" }
+
+pub fn Book.slip(self, number: Int) -> read Slip? {
+  if 1 <= number <= @slips.size { @slips[number - 1] } else { none }
+}
+
+pub fn Book.has_slips_of(self, id: PartyId) -> Bool { @slips.any(slip => slip.names(id)) }
+
+pub fn Book.ledger(self) -> Ledger {
+  ledger.work_out(@slips, @terms) catch _ { panic("a book only takes slips that balance") }
+}
+
+// Gives the party an id that nobody has had before.
+pub fn Book.add_party(edit self, party: Party) -> PartyId {
+  numbered = Party { ..party, id: @last_party_id + 1 }
+  @check_name(numbered)
+  @parties.push(numbered)
+  @last_party_id += 1
+  @last_party_id
+}
+
+pub fn Book.change_party(edit self, party: Party) {
+  at = @parties.find_where(it => it.id == party.id) else refuse("That party has been removed.")
+  if party.role != @parties[at].role and @has_slips_of(party.id) {
+    refuse("A party that's on a slip can't change its role.")
+  }
+
+  @check_name(party)
+  @parties[at] = party
+}
+
+pub fn Book.remove_party(edit self, id: PartyId) {
+  if @has_slips_of(id) { refuse("A party that's on a slip can't be removed.") }
+  @parties.retain(it => it.id != id)
+}
+
+// Gives the slip the next number.
+pub fn Book.add_slip(edit self, slip: Slip, today: Date) -> Int {
+  claim if fails { identical(self, old self) }
+  claim if succeeds {
+    identical(@slips, old @slips + [Slip { ..slip, number: result }])
+  }
+
+  numbered = Slip { ..slip, number: @slips.size + 1 }
+  check_not_after(numbered, today)
+  @check_slip(numbered)
+  @check_balance(@slips + [numbered], numbered.number)
+  @slips.push(numbered)
+  @slips.size
+}
+
+// Corrects, settles or voids a slip. `seen` is the slip as the clerk last saw it, so that a change
+// from another tab isn't written over.
+pub fn Book.replace_slip(edit self, seen: Slip, changed: Slip, today: Date) {
+  claim if fails { identical(self, old self) }
+
+  if @slip(seen.number) != seen {
+    refuse("Slip {seen.number} has been changed meanwhile. Please open it again.")
+  }
+
+  numbered = Slip { ..changed, number: seen.number }
+  if not numbered.is_void { check_not_after(numbered, today) }
+  @check_slip(numbered)
+  var tried = copy @slips
+  tried[seen.number - 1] = numbered
+  @check_balance(tried, seen.number)
+  @slips = tried
+}
+
+// Reads a saved book or a backup, which has to keep every rule that a change does.
+pub fn read_book(text: Str) -> Book {
+  book = json.try_decode<Book>(text) else refuse("It isn't a backup of a return book.")
+  if Set.of(book.parties.map(it => it.id)).size < book.parties.size
+      or book.parties.any(it => it.id > book.last_party_id) {
+    refuse("Its parties are wrongly numbered.")
+  }
+
+  for at, slip in book.slips {
+    if slip.number != at + 1 { refuse("Its slips are wrongly numbered.") }
+    book.check_slip(slip)
+  }
+
+  if Set.of(book.parties.map(it => unicode.name_key(it.name))).size < book.parties.size {
+    refuse("Two of its parties have the same name.")
+  }
+
+  book.check_balance(book.slips, none)
+  book
+}
+
+fn refuse(reason: Str) -> never { fail Refusal { reason } }
+
+fn Book.check_name(self, party: Party) {
+  if unicode.trim(party.name).is_empty() { refuse("Give the party a name.") }
+  name = unicode.name_key(party.name)
+  if @parties.first_where(it => it.id != party.id and unicode.name_key(it.name) == name)
+      is some(other) {
+    refuse("{other.name} is already in the book.")
+  }
+}
+
+fn check_not_after(slip: Slip, today: Date) {
+  if slip.date > today { refuse("A slip can't be dated after today.") }
+  if slip.settled_on is some(date) and date > today {
+    refuse("A settlement can't be dated after today.")
+  }
+}
+
+fn Book.check_slip(self, slip: Slip) {
+  for id in [slip.movement.sender(), slip.movement.receiver()] {
+    if id is some(named) and @party(named) is none {
+      refuse("A party on the slip isn't in the book.")
+    }
+  }
+
+  match slip.movement {
+    :handover(from, to) => if from == to { refuse("A handover needs two different parties.") }
+    :purchase(to) => if @party(to)?.role != :depot { refuse("New equipment goes to a depot.") }
+    :loss(_) => {}
+  }
+
+  if slip.date.year < 2000 { refuse("A slip can't be dated before 2000.") }
+  if Kind.all.all(kind => slip.lines.of(kind).count == 0) { refuse("Give at least one quantity.") }
+  if slip.has_dispute() and slip.movement is not :handover(_, _) {
+    refuse("Only a handover can be disputed.")
+  }
+
+  if slip.settled_on is some(date) and date < slip.date {
+    refuse("A dispute can't be settled before the date of its slip.")
+  }
+}
+
+// A change to one slip may leave a party short on another, which the refusal then names.
+fn Book.check_balance(self, tried: [Slip], changed: Int?) {
+  _ = ledger.work_out(tried, @terms) catch short {
+    name = @name_of(short.party)
+    held = short.held.with_noun("undisputed {short.kind.one}", "undisputed {short.kind.many}")
+    if short.slip == changed {
+      refuse("{name} had {held} at that point, and this slip takes {short.wanted}.")
+    }
+
+    refuse("That would leave {name} with {held} for slip {short.slip}, which takes {short.wanted}.")
+  }
+}

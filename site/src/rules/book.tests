@@ -1,0 +1,96 @@
+import ./fixtures { buyer, counts, depot, grower, party_at, slip_of, small_book }
+
+fn march(day: Int) -> Date { Date.of(2026, 3, day) else panic("that's in March") }
+
+const today = march(20)
+
+// Slip 2 issues ten trolleys on the 5th, and slip 3 returns eight on the 9th.
+fn busy_book() -> Book {
+  var book = small_book(march(1))
+  _ = book.add_slip(slip_of(march(5), :handover(depot, buyer), counts(10, 0, 50)), today)
+  _ = book.add_slip(slip_of(march(9), :handover(buyer, depot), counts(8, 0, 0)), today)
+  book
+}
+
+fn refusal_of(slip: Slip) -> Text {
+  var book = busy_book()
+  _ = book.add_slip(slip, today) catch e { return e.reason }
+  "accepted"
+}
+
+test "a slip that makes no sense is refused" {
+  (one, issue) = (counts(1, 0, 0), slips.Movement.handover(depot, buyer))
+  expect refusal_of(slip_of(today, issue, one)) == "accepted"
+  expect refusal_of(slip_of(march(21), issue, one)) == "A slip can't be dated after today."
+  expect refusal_of(slip_of(Date.from_day_number(0), issue, one))
+    == "A slip can't be dated before 2000."
+  expect refusal_of(slip_of(today, issue, counts(0, 0, 0))) == "Give at least one quantity."
+  expect refusal_of(slip_of(today, :handover(depot, depot), one))
+    == "A handover needs two different parties."
+  expect refusal_of(slip_of(today, :handover(depot, 9), one))
+    == "A party on the slip isn't in the book."
+  expect refusal_of(slip_of(today, :purchase(buyer), one)) == "New equipment goes to a depot."
+  expect refusal_of(slip_of(today, :loss(buyer), one, disputed: one))
+    == "Only a handover can be disputed."
+
+  disputed = slip_of(march(10), issue, one, disputed: one)
+  expect refusal_of(Slip { ..disputed, settled_on: march(9) })
+    == "A dispute can't be settled before the date of its slip."
+  expect refusal_of(Slip { ..disputed, settled_on: march(21) })
+    == "A settlement can't be dated after today."
+}
+
+test "spare buckets don't make up for missing trolleys" {
+  expect refusal_of(slip_of(today, :handover(buyer, depot), counts(3, 0, 0)))
+    == "Bloom Export had 2 undisputed trolleys at that point, and this slip takes 3."
+}
+
+test "a late slip can't take what a later one has already handed on" {
+  expect refusal_of(slip_of(march(6), :handover(buyer, grower), counts(2, 0, 0))) == "accepted"
+  expect refusal_of(slip_of(march(6), :handover(buyer, grower), counts(3, 0, 0)))
+    == "That would leave Bloom Export with 7 undisputed trolleys for slip 3, which takes 8."
+}
+
+test "an issue can be voided only once its return has been" {
+  var book = busy_book()
+  (issue, back) = (copy book.slips[1], copy book.slips[2])
+  expect book.replace_slip(issue, Slip { ..issue, is_void: true }, today) fails Refusal { .. }
+  book.replace_slip(back, Slip { ..back, is_void: true }, today)
+  book.replace_slip(issue, Slip { ..issue, is_void: true }, today)
+  expect book.ledger().trolleys.account(depot).agreed() == 100
+  expect book.replace_slip(issue, issue, today) fails Refusal {
+    reason: "Slip 2 has been changed meanwhile. Please open it again.",
+  }
+}
+
+test "names are unique, and a party that's on a slip keeps its place and its role" {
+  var book = busy_book()
+  expect book.add_party(party_at("bloom EXPORT", :buyer, 52)) fails Refusal {
+    reason: "Bloom Export is already in the book.",
+  }
+
+  expect book.add_party(party_at(" ", :buyer, 52)) fails Refusal {
+    reason: "Give the party a name.",
+  }
+
+  expect book.remove_party(buyer) fails Refusal { .. }
+  expect book.change_party(Party { ..book.parties[1], role: :depot }) fails Refusal { .. }
+  book.remove_party(grower)
+  expect book.add_party(party_at("Green Roses", :grower, 52)) == 4
+}
+
+test "a backup reads back, unless it breaks a rule" {
+  text = json.encode(busy_book())
+  expect read_book(text) == busy_book()
+  expect read_book("\{}") fails Refusal { .. }
+  for (sound, damaged) in [
+    (`"count":8`, `"count":11`),
+    (`"count":8,"disputed":0`, `"count":8,"disputed":9`),
+    (`"number":3`, `"number":2`),
+    (`"id":3`, `"id":2`),
+    (`"id":3`, `"id":4`),
+    ("Green Roses", "auction"),
+  ] {
+    expect read_book(text.replace(sound, damaged)) fails Refusal { .. }
+  }
+}

@@ -1,0 +1,51 @@
+// A small book for tests. Its parties lie on one meridian, where a hundredth of a degree is 1.112
+// km.
+import time { Date }
+import ./book { Book }
+import ./equipment { Count, PerKind }
+import ./parties { Party, Role }
+import ./places { Latitude, Place }
+import ./slips { Line, Movement, Slip }
+
+pub const depot = 1
+pub const buyer = 2
+pub const grower = 3
+
+pub fn counts(trolleys: Count, shelves: Count, buckets: Count) -> PerKind<Count> {
+  PerKind { trolleys, shelves, buckets }
+}
+
+pub fn party_at(
+  name: Str,
+  role: Role,
+  latitude: Latitude,
+  stock: PerKind<Count> = equipment.nothing,
+) -> Party {
+  Party {
+    id: 0,
+    name,
+    role,
+    place: Place { town: "Polder", latitude, longitude: 4.7 },
+    working_stock: stock,
+  }
+}
+
+pub fn slip_of(
+  date: Date,
+  movement: Movement,
+  sent: PerKind<Count>,
+  disputed: PerKind<Count> = equipment.nothing,
+) -> Slip {
+  lines = equipment.per_kind(kind => Line { count: sent.of(kind), disputed: disputed.of(kind) })
+  Slip { number: 0, date, movement, lines }
+}
+
+// Slip 1 gives the depot 100 trolleys, 200 shelves and 1,000 buckets.
+pub fn small_book(opened: Date) -> Book {
+  var book = Book()
+  _ = book.add_party(party_at("Auction", :depot, 52.20))
+  _ = book.add_party(party_at("Bloom Export", :buyer, 52.30, stock: counts(2, 0, 0)))
+  _ = book.add_party(party_at("Green Roses", :grower, 52.35, stock: counts(12, 0, 30)))
+  _ = book.add_slip(slip_of(opened, :purchase(depot), counts(100, 200, 1000)), opened)
+  book
+}

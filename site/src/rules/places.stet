@@ -1,0 +1,29 @@
+// Where parties are, and how far apart.
+import json { Json }
+
+pub type Degrees = Decimal(6)
+pub type Latitude = Degrees where -90 <= it <= 90, "Give a latitude from -90 to 90."
+pub type Longitude = Degrees where -180 <= it <= 180, "Give a longitude from -180 to 180."
+
+pub data Place is Json { town: Text, latitude: Latitude, longitude: Longitude }
+
+const earth_radius_meters = 6_371_000.0
+const radians_per_degree = 0.017453292519943295
+
+pub fn radians(degrees: Degrees) -> F64 { F64(degrees.units) / 1_000_000.0 * radians_per_degree }
+
+// The distance as the crow flies, by the haversine formula.
+pub fn meters_between(a: Place, b: Place) -> Int {
+  north = ((radians(b.latitude) - radians(a.latitude)) / 2.0).sin()
+  east = ((radians(b.longitude) - radians(a.longitude)) / 2.0).sin()
+  haversine = north * north + radians(a.latitude).cos() * radians(b.latitude).cos() * east * east
+  meters = 2.0 * earth_radius_meters * min(haversine, 1.0).sqrt().asin()
+  meters.round().to_int_clamped(0, 21_000_000)
+}
+
+test "a degree is 111 km going north, and 68 km going east in Holland" {
+  here = Place { town: "", latitude: 52, longitude: 4 }
+  expect meters_between(here, here) == 0
+  expect meters_between(here, Place { ..here, latitude: 53 }) == 111_195
+  expect meters_between(here, Place { ..here, longitude: 5 }) == 68_458
+}
