@@ -22,6 +22,12 @@ spec fn held_by_all(accounts: Map<PartyId, Account>) -> Int {
 
 pub fn Pool.account(self, party: PartyId) -> Account { @accounts.get(party) else Account() }
 
+pub fn Pool.agreed(self, party: PartyId) -> Int {
+  claim result == agreed_in(@account(party))
+
+  @accounts.get(party)?.agreed() else 0
+}
+
 // Works out the pool from all of its postings.
 pub fn Pool.new(kind: Kind, history: [Posting], free_days: Amount) -> Pool {
   proved require every later in 0..history.size {
@@ -135,6 +141,6 @@ spec fn is_posted(posting: Posting, party: PartyId, before: Account, after: Acco
 fn Pool.check_holds(self, party: PartyId, wanted: Int, slip: Int) {
   claim succeeds == (wanted <= agreed_in(@account(party)))
 
-  held = @accounts.get(party)?.agreed() else 0
+  held = @agreed(party)
   if held < wanted { fail Shortfall { slip, party, kind: @kind, held, wanted } }
 }

@@ -1,0 +1,68 @@
+import time { Date }
+import ./equipment { Count }
+import ./fixtures { buyer, counts, depot, grower, party_at, slip_of, small_book }
+
+const today = Date.from_day_number(20_000)
+
+fn issue(edit book: Book, to: PartyId, sent: PerKind<Count>) {
+  _ = book.add_slip(slip_of(today, :handover(depot, to), sent), today)
+}
+
+fn loads(book: Book, skipped: [Pair] = []) -> List<Text> {
+  suggest(book, book.ledger(), skipped).map(
+    it => "{it.route.buyer.name} to {it.route.grower.name}: {it.load.trolleys} {it.load.shelves} {it.load.buckets}"
+  )
+}
+
+test "a load is what's both spare and needed" {
+  var book = small_book(today)
+  expect loads(book).is_empty()
+  issue(edit book, buyer, counts(10, 5, 80))
+  issue(edit book, grower, counts(1, 0, 10))
+  expect loads(book) == ["Bloom Export to Green Roses: 8 0 20"]
+
+  route = copy suggest(book, book.ledger())[0].route
+  expect (route.direct_meters, route.depot_meters) == (5560, 11_119 + 16_679)
+}
+
+test "nothing that's disputed is offered, whichever side the buyer is on" {
+  var book = small_book(today)
+  _ = book.add_slip(
+    slip_of(today, :handover(depot, buyer), counts(10, 0, 0), counts(3, 0, 0)),
+    today,
+  )
+  expect loads(book) == ["Bloom Export to Green Roses: 5 0 0"]
+  _ = book.add_slip(
+    slip_of(today, :handover(buyer, depot), counts(4, 0, 0), counts(4, 0, 0)),
+    today,
+  )
+  expect loads(book) == ["Bloom Export to Green Roses: 1 0 0"]
+}
+
+test "the best saving is served first, unless it's skipped" {
+  var book = small_book(today)
+  issue(edit book, buyer, counts(17, 0, 0))
+  _ = book.add_party(party_at("Tulips", :grower, 52.28, stock: counts(9, 0, 0)))
+  expect loads(book) == ["Bloom Export to Green Roses: 12 0 0", "Bloom Export to Tulips: 3 0 0"]
+  expect loads(book, [(buyer, grower)]) == ["Bloom Export to Tulips: 9 0 0"]
+}
+
+test "two buyers share one grower's need" {
+  var book = small_book(today)
+  second = book.add_party(party_at("Posies", :buyer, 52.36))
+  issue(edit book, buyer, counts(20, 0, 0))
+  issue(edit book, second, counts(5, 0, 0))
+  expect loads(book) == ["Posies to Green Roses: 5 0 0", "Bloom Export to Green Roses: 7 0 0"]
+}
+
+test "a trip that's too long, or that saves nothing, isn't suggested" {
+  var book = small_book(today)
+  issue(edit book, buyer, counts(10, 0, 0))
+  book.nearby_km = 5
+  expect loads(book).is_empty()
+  book.nearby_km = 6
+  expect loads(book).size == 1
+  _ = book.add_party(party_at("South yard", :depot, 52.30))
+  _ = book.add_party(party_at("North yard", :depot, 52.36))
+  expect loads(book).is_empty()
+}
