@@ -104,7 +104,7 @@ pub fn Account.rent_days(self, after: Day, through: Day) -> Int {
     + @returns.sum(it => it.lot.rent_days(after, min(through, it.day)))
 }
 
-spec fn charged_day_by_day(account: Account, after: Day, through: Day) -> Int {
+pub spec fn charged_day_by_day(account: Account, after: Day, through: Day) -> Int {
   decreases through - after
 
   if through <= after { return 0 }

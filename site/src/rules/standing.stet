@@ -1,0 +1,87 @@
+// The figures that the page shows: how old a party's debts are, its rent, and where the fleet is.
+import time { Date }
+import ./account { Account, agreed_in, charged_day_by_day }
+import ./equipment { Euros, Terms }
+import ./lots { Day, Lot }
+import ./parties { Party, Role }
+import ./pool { Pool }
+
+pub table Band | title: Str {
+  fresh        | "0–7 days"
+  ripe         | "8–14 days"
+  late         | "15–30 days"
+  wilted       | "Over 30 days"
+}
+
+pub data Ages { fresh: Int, ripe: Int, late: Int, wilted: Int }
+
+pub fn Ages.of(self, band: Band) -> Int {
+  match band {
+    :fresh => @fresh
+    :ripe => @ripe
+    :late => @late
+    :wilted => @wilted
+  }
+}
+
+pub fn band_for(age: Int) -> Band {
+  if age <= 7 { :fresh } else if age <= 14 { :ripe } else if age <= 30 { :late } else { :wilted }
+}
+
+// A backup from another time zone may have a slip that's dated tomorrow.
+pub fn age_of(lot: Lot, today: Day) -> Int { max(0, today - lot.issued) }
+
+pub fn ages_in(account: Account, today: Day) -> Ages {
+  claim result.fresh + result.ripe + result.late + result.wilted == agreed_in(account)
+
+  var ages = Ages { fresh: 0, ripe: 0, late: 0, wilted: 0 }
+  for lot in account.lots {
+    match band_for(age_of(lot, today)) {
+      :fresh => ages.fresh += lot.count
+      :ripe => ages.ripe += lot.count
+      :late => ages.late += lot.count
+      :wilted => ages.wilted += lot.count
+    }
+  }
+
+  ages
+}
+
+// The days after `after`, up to and including `through`.
+pub data Period { after: Day, through: Day }
+
+// No slip is dated as early as day 0.
+pub fn all_days_to(today: Day) -> Period { Period { after: 0, through: today } }
+
+pub fn one_day(day: Day) -> Period { Period { after: day - 1, through: day } }
+
+// Each calendar month from today's back to that of `first`. Today's month ends today.
+pub fn months_back_to(first: Date, today: Date) -> List<Period> {
+  var months = List<Period>(), last = today
+  while last >= first {
+    month_before = last.plus_days(-last.day) else break
+    months.push(Period { after: month_before.day_number(), through: last.day_number() })
+    last = month_before
+  }
+
+  months
+}
+
+pub fn rent_for(account: Account, role: Role, terms: Terms, period: Period) -> Euros {
+  claim if role == :depot {
+    result.units == 0
+  } else {
+    result.units
+      == terms.daily_rent.units * charged_day_by_day(account, period.after, period.through)
+  }
+
+  if not role.pays_rent { return 0 }
+  Euros.units(terms.daily_rent.units * account.rent_days(period.after, period.through))
+}
+
+// What those who have one role hold undisputed.
+pub fn held_by(role: Role, parties: [Party], pool: Pool) -> Int {
+  parties.filter(it => it.role == role).sum(it => pool.agreed(it.id))
+}
+
+pub fn in_dispute(pool: Pool) -> Int { pool.accounts.map((_, it) => it.disputed()).sum() }

@@ -1,0 +1,27 @@
+test "each band ends on the day that its title says" {
+  var account = Account()
+  for (age, count) in [(-1, 1), (7, 2), (8, 10), (14, 20), (15, 100), (30, 200), (31, 1000)] {
+    account.receive(count, 1, 100 - age, 3)
+  }
+
+  expect ages_in(account, 100) == Ages { fresh: 3, ripe: 30, late: 300, wilted: 1000 }
+}
+
+test "growers and buyers pay rent, and depots don't" {
+  var account = Account()
+  account.receive(10, 1, 100, 3)
+  terms = Terms { free_days: 3, daily_rent: 1.20 }
+  expect rent_for(account, :buyer, terms, all_days_to(105)) == 24
+  expect rent_for(account, :grower, terms, one_day(105)) == 12
+  expect rent_for(account, :depot, terms, all_days_to(105)) == 0
+}
+
+test "the months leave no day out, and count none twice" {
+  (some(first), some(today)) =
+    (Date.of(2027, 12, 31), Date.of(2028, 3, 5)) else panic("those are dates")
+  months = months_back_to(first, today)
+  expect months.map(it => it.through - it.after) == [5, 29, 31, 31]
+  expect months[0].through == today.day_number()
+  for at in 1..months.size { expect months[at].through == months[at - 1].after }
+  expect months_back_to(today, first).is_empty()
+}
