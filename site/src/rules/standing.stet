@@ -1,10 +1,13 @@
 // The figures that the page shows: how old a party's debts are, its rent, and where the fleet is.
 import time { Date }
 import ./account { Account, agreed_in, charged_day_by_day }
-import ./equipment { Euros, Terms }
+import ./equipment { Euros, Kind, PerKind, Terms }
+import ./ledger { Ledger }
 import ./lots { Day, Lot }
 import ./parties { Party, Role }
 import ./pool { Pool }
+import ./postings { PartyId }
+import ./slips { Slip }
 
 pub table Band | title: Str {
   fresh        | "0–7 days"
@@ -85,3 +88,19 @@ pub fn held_by(role: Role, parties: [Party], pool: Pool) -> Int {
 }
 
 pub fn in_dispute(pool: Pool) -> Int { pool.accounts.map((_, it) => it.disputed()).sum() }
+
+// A party's rent for all kinds together.
+pub fn rent_of(party: Party, ledger: Ledger, terms: PerKind<Terms>, period: Period) -> Euros {
+  Kind.all.sum(
+    kind => rent_for(ledger.of(kind).account(party.id), party.role, terms.of(kind), period)
+  )
+}
+
+// What's in dispute on a party's slips, whichever side of them it's on.
+pub fn disputed_with(party: PartyId, kind: Kind, slips: [Slip]) -> Int {
+  slips.sum(slip => if slip.names(party) and slip.status() == :disputed {
+    slip.lines.of(kind).disputed
+  } else {
+    0
+  })
+}

@@ -1,0 +1,33 @@
+// The clerk's desk has the saved book and today's date. All that the screens show follows from
+// those.
+import locale
+import storage
+import time { Date }
+import ./rules/book { Book, read_book }
+import ./rules/lots { Day }
+import ./sample
+
+var opened_on = local_today()
+pub var today = local_today()
+
+live store =
+  storage.slot("book", sample.sample_book(@opened_on), from_text: read_saved, area: :unsent)
+
+pub live current = @store.value
+pub live ledger = @current.ledger()
+pub live day: Day = @today.day_number()
+
+fn local_today() -> Date { locale.local_date(Clock.now()) else time.date(Clock.now()) }
+
+// The slot reports a none as unreadable, and keeps a copy of its text.
+fn read_saved(text: Str) -> Book? {
+  read_book(text) catch _ { return none }
+}
+
+// A page that's left open overnight has to charge the new day's rent.
+task follow_the_calendar {
+  loop {
+    await sleep(1m)
+    @today = local_today()
+  }
+}

@@ -1,0 +1,47 @@
+// A card that shows where the fleet of one kind is, and that it all adds up.
+import ../desk
+import ../rules/equipment { Kind }
+import ../rules/standing { held_by, in_dispute }
+import ../words
+import ./glyphs { Glyph }
+
+table Share | title: Str {
+  depot     | "In depots"
+  grower    | "With growers"
+  buyer     | "With buyers"
+  disputed  | "In dispute"
+}
+
+pub view FleetCard(kind: Kind) {
+  live pool = desk.ledger.of(kind)
+
+  fn count(share: Share) -> Int {
+    match share {
+      :depot => held_by(:depot, desk.current.parties, @pool)
+      :grower => held_by(:grower, desk.current.parties, @pool)
+      :buyer => held_by(:buyer, desk.current.parties, @pool)
+      :disputed => in_dispute(@pool)
+    }
+  }
+
+  <article class="card stack" aria-label="Fleet of {kind.many}">
+    <div class="headline">
+      <Glyph kind={kind}/>
+      <h2>{words.items(Share.all.sum(share => count(share)), kind)}</h2>
+      <small>"Fleet of {words.number(@pool.fleet)}, less {words.number(@pool.lost)} lost"</small>
+    </div>
+    <div class="bar" aria-hidden="true">
+      for share in Share.all if count(share) > 0 {
+        <span class="tone-{share.name}" style.flex-grow={count(share)}></span>
+      }
+    </div>
+    <dl class="figures">
+      for share in Share.all {
+        <div>
+          <dt class="dotted tone-{share.name}">{share.title}</dt>
+          <dd>{words.number(count(share))}</dd>
+        </div>
+      }
+    </dl>
+  </article>
+}

@@ -1,0 +1,27 @@
+import locale
+import ../desk
+import ../parts/ageing { Ageing }
+import ../parts/fleet { FleetCard }
+import ../rules/equipment { Euros, Kind }
+import ../rules/standing { Period, all_days_to, one_day, rent_of }
+import ../words
+import ./layout { Layout }
+
+pub view Overview() at "/" in Layout {
+  fn rent_from_all(period: Period) -> Euros {
+    desk.current.parties.sum(party => rent_of(party, desk.ledger, desk.current.terms, period))
+  }
+
+  <title>"Overview · Return Book"</title>
+  <header>
+    <hgroup><h1>"Where everything is"</h1><p>{locale.date(desk.today, :full)}</p></hgroup>
+  </header>
+  <div class="columns fleet">
+    for kind in Kind.all { <FleetCard kind={kind}/> }
+  </div>
+  <dl class="stats">
+    <div><dt>"Rent to date"</dt><dd>{words.euros(rent_from_all(all_days_to(desk.day)))}</dd></div>
+    <div><dt>"Today's rent"</dt><dd>{words.euros(rent_from_all(one_day(desk.day)))}</dd></div>
+  </dl>
+  <Ageing/>
+}
