@@ -2,6 +2,8 @@
 import calls { CallError }
 import ./screens/layout { Layout }
 import ./screens/overview
+import ./screens/slip_detail
+import ./screens/slip_list
 
 view NotFound(error: CallError) at else in Layout {
   <title>"Not found · Return Book"</title>

@@ -1,6 +1,10 @@
 // How figures are written.
 import locale
+import time { Date }
+import ./rules/book { Book }
 import ./rules/equipment { Euros, Kind }
+import ./rules/lots { Day }
+import ./rules/slips { Slip }
 
 pub fn euros(amount: Euros) -> Text { locale.money(amount, "EUR") }
 
@@ -20,3 +24,15 @@ pub fn load(count_of: fn(Kind) -> Int) -> Text {
   present = Kind.all.filter(kind => count_of(kind) > 0)
   locale.list(present.map(kind => items(count_of(kind), kind)))
 }
+
+pub fn sender(slip: Slip, book: Book) -> Text {
+  book.name_of(slip.movement.sender() else return "New equipment")
+}
+
+pub fn receiver(slip: Slip, book: Book) -> Text {
+  book.name_of(slip.movement.receiver() else return "Lost")
+}
+
+pub fn date(day: Day) -> Text { locale.date(Date.from_day_number(day)) }
+
+pub fn days(count: Int) -> Text { count.with_noun("day", "days") }

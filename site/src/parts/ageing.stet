@@ -52,7 +52,7 @@ pub view Ageing() {
       <hgroup>
         <h2>"Who owes what"</h2>
         <p>
-          "A {@kind.one} is free for {@terms.free_days.with_noun("day", "days")}, and then costs {words.euros(@terms.daily_rent)} a day."
+          "A {@kind.one} is free for {words.days(@terms.free_days)}, and then costs {words.euros(@terms.daily_rent)} a day."
         </p>
       </hgroup>
       <tabs.Tabs

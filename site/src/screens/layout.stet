@@ -4,8 +4,6 @@ import router
 import ../parts/glyphs { Glyph }
 
 pub view Layout(children: view()) {
-  live section = router.segments().first() else ""
-
   <div class="shell side">
     <header>
       <a class="brand" href="/">
@@ -13,12 +11,19 @@ pub view Layout(children: view()) {
         <span><small>"Flower Trolley "</small>"Return Book"</span>
       </a>
       <nav>
-        <a href="/" aria-current={if @section == "" { "page" }}>
-          <Icon name={icons.book_open}/>"Overview"
-        </a>
+        <NavLink section=""><Icon name={icons.book_open}/>"Overview"</NavLink>
+        <NavLink section="slips"><Icon name={icons.receipt_text}/>"Slips"</NavLink>
       </nav>
       <small class="muted wide-only">"This book is kept in this browser, and nowhere else."</small>
     </header>
     <main class="flow">children()</main>
   </div>
+}
+
+view NavLink(section: Str, children: view()) {
+  live is_current = (router.segments().first() else "") == section
+
+  <a href="/{section}" aria-current={if @is_current { "page" }}>
+    children()
+  </a>
 }

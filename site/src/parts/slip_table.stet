@@ -1,0 +1,76 @@
+// A table of slips to search, sort and filter.
+import fields
+import locale
+import time { Date }
+import extra/data_table { DataTable, FilterOption }
+import ../desk
+import ../rules/book { Book }
+import ../rules/slips { Slip, Status }
+import ../words
+
+data SlipRow {
+  number: Int,
+  date: Date,
+  from: Text,
+  to: Text,
+  trolleys: Int,
+  shelves: Int,
+  buckets: Int,
+  status: Status,
+  note: Text,
+}
+
+SlipRow is fields.Fields
+
+fn row_for(slip: Slip, book: Book) -> SlipRow {
+  SlipRow {
+    number: slip.number,
+    date: slip.date,
+    from: words.sender(slip, book),
+    to: words.receiver(slip, book),
+    trolleys: slip.lines.trolleys.count,
+    shelves: slip.lines.shelves.count,
+    buckets: slip.lines.buckets.count,
+    status: slip.status(),
+    note: slip.note,
+  }
+}
+
+fn columns() -> List<data_table.Column> {
+  statuses = Status.all.map(it => FilterOption { value: it.name, label: it.title })
+  [
+    data_table.column("number", "Slip", also_shows: ["note"]),
+    data_table.column("date", "Date"),
+    data_table.column("from", "From"),
+    data_table.column("to", "To"),
+    data_table.column("trolleys", "Trolleys", searchable: false),
+    data_table.column("shelves", "Shelves", searchable: false),
+    data_table.column("buckets", "Buckets", searchable: false),
+    data_table.column("status", "Status", options: statuses, cell_class: "card-top"),
+  ]
+}
+
+pub view SlipTable(listed: List<Slip>) {
+  live rows = listed.map(slip => row_for(slip, desk.current))
+  live table = data_table.table(@rows, row => "{row.number}", columns(), default_sort: "-number")
+
+  <DataTable table={@table} label="Slips" empty="There are no slips yet." class="slips">
+    view cell(row, field) {
+      match field {
+        "number" => <a class="row-link" href="/slips/{row.number}">"No. {row.number}"</a>
+        "date" => "{locale.date(row.date)}"
+        "trolleys" => "{words.number(row.trolleys)}"
+        "shelves" => "{words.number(row.shelves)}"
+        "buckets" => "{words.number(row.buckets)}"
+        "status" => <span
+          class="badge"
+          class.warning={row.status == :disputed}
+          class.void={row.status == :void}
+        >
+          {row.status.title}
+        </span>
+        else => "{@table.cell_text(row, field)}"
+      }
+    }
+  </DataTable>
+}

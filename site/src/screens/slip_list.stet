@@ -1,0 +1,11 @@
+import ../desk
+import ../parts/slip_table { SlipTable }
+import ./layout { Layout }
+
+pub view SlipList() at "/slips" in Layout {
+  <title>"Slips · Return Book"</title>
+  <header>
+    <hgroup><h1>"Slips"</h1><p>"Every handover, purchase and loss."</p></hgroup>
+  </header>
+  <SlipTable listed={desk.current.slips}/>
+}

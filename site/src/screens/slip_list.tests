@@ -1,0 +1,22 @@
+import test_tabs { css }
+import ../worked_book { open_book, rows }
+
+with test_tabs
+
+test "the slips are listed newest first, and can be searched and opened" {
+  tab = open_book("/slips")
+  expect rows(tab, ".slips") == [
+    "No. 7 | Feb 28, 2027 | Auction | Lost | 3 | 5 | 0 | Agreed",
+    "No. 6 | Feb 27, 2027 | Auction | Green Roses | 1 | 0 | 10 | Agreed",
+    "No. 5 | Feb 19, 2027 | Auction | Bloom Export | 5 | 0 | 0 | Disputed",
+    "No. 4 | Feb 14, 2027 | Bloom Export | Auction | 4 | 0 | 100 | Agreed",
+    "No. 3 | Feb 9, 2027 | Auction | Bloom Export | 6 | 0 | 0 | Agreed",
+    "No. 2 | Jan 25, 2027 | Auction | Bloom Export | 10 | 20 | 100 | Agreed",
+    "No. 1 | Jan 1, 2027 | New equipment | Auction | 100 | 200 | 1,000 | Agreed",
+  ]
+
+  tab.type(css("input[type=search]"), "roses")
+  expect test_tabs.becomes_true(1s, () => tab.texts(css(".row-link")) == ["No. 6"])
+  tab.click("No. 6")
+  expect tab.address() == "/slips/6"
+}
