@@ -75,3 +75,12 @@ h2 { font-family: var(--font-heading); font-size: 1.4rem }
 .bar > span { min-width: 3px; background: var(--tone) }
 .bar-track { min-width: 7rem }
 .bar, .pill, .dotted::before { print-color-adjust: exact }
+
+.form-dialog { width: 36rem }
+.pair { display: grid; grid-template-columns: repeat(auto-fit, minmax(max(9rem, 40%), 1fr)); gap: 1rem }
+.quantities { display: grid; gap: 0.5rem }
+.quantities > div { display: flex; align-items: center; gap: 0.75rem }
+.quantities > div > * { flex: none; width: min(7rem, 24%); min-width: 0; text-align: end }
+.quantities > div > :first-child { flex: 1; text-align: start }
+.quantities .drawing { width: 2.5rem; height: 2.5rem }
+.headline strong:last-child { grid-row: span 2 }

@@ -5,6 +5,7 @@ import storage
 import time { Date }
 import ./rules/book { Book, read_book }
 import ./rules/lots { Day }
+import ./rules/slips { Slip }
 import ./sample
 
 var opened_on = local_today()
@@ -16,6 +17,16 @@ live store =
 pub live current = @store.value
 pub live ledger = @current.ledger()
 pub live day: Day = @today.day_number()
+
+pub fn add_slip(slip: Slip) -> Int {
+  date = local_today()
+  @store.change(book => book.add_slip(slip, date))
+}
+
+pub fn replace_slip(seen: Slip, changed: Slip) {
+  date = local_today()
+  @store.change(book => book.replace_slip(seen, changed, date))
+}
 
 fn local_today() -> Date { locale.local_date(Clock.now()) else time.date(Clock.now()) }
 

@@ -5,7 +5,7 @@
 //   Shelves   20 × 32 = 640 days                                                         €96.00
 //   Buckets   100 × 13 = 1,300 days                                                      €26.00
 import json
-import test_tabs { BrowserTab, css, open_tab }
+import test_tabs { BrowserTab, css, open_tab, role }
 import time { Date }
 import ./rules/book { Book }
 import ./rules/fixtures { buyer, counts, depot, grower, slip_of, small_book }
@@ -42,3 +42,19 @@ pub fn rows(tab: BrowserTab, within: Str) -> List<Text> {
   cells = tab.texts(css("{within} tbody :is(td, th)"))
   cells.chunks(tab.count(css("{within} thead th"))).map(row => row.join(" | "))
 }
+
+// Fills in a new slip, and leaves it unsaved.
+pub fn write_slip(tab: BrowserTab, from: Str, to: Str, trolleys: Str) {
+  tab.click("New slip")
+  tab.type("From", from)
+  tab.type("To", to)
+  tab.type(role(:field, "Trolleys"), trolleys)
+}
+
+// The trolleys in depots, with growers, with buyers and in dispute, as the overview has them.
+pub fn trolley_shares(tab: BrowserTab) -> Text {
+  tab.click("Overview")
+  tab.texts(css("[aria-label='Fleet of trolleys'] dd")).join(" ")
+}
+
+pub fn problem(tab: BrowserTab) -> Text { tab.texts(css(".problem")).join(" ") }

@@ -3,21 +3,15 @@ import locale
 import ../desk
 import ../rules/equipment { Kind }
 import ../rules/postings { PartyId }
-import ../rules/slips { Line, Movement, Slip }
+import ../rules/slips { Line, Slip }
 import ../words
 import ./glyphs { Glyph }
-
-table title_of(movement: Movement) -> Str {
-  :handover(_, _) => "Handover"
-  :purchase(_)    => "New equipment"
-  :loss(_)        => "Loss"
-}
 
 pub view PaperSlip(slip: Slip) {
   <article class="paper">
     <header>
       <div>
-        <h2>{title_of(slip.movement)}</h2>
+        <h2>{slip.movement.purpose().title}</h2>
         <p>"No. {slip.number} · {locale.date(slip.date, :long)}"</p>
       </div>
       <span class="stamp stamp-{slip.status().name}">{slip.status().title}</span>

@@ -36,6 +36,11 @@ pub fn Book.new() -> Book { Book { parties: [], slips: [] } }
 
 pub fn Book.party(self, id: PartyId) -> read Party? { @parties.first_where(it => it.id == id) }
 
+pub fn Book.party_named(self, name: Str) -> read Party? {
+  wanted = unicode.name_key(unicode.trim(name))
+  @parties.first_where(it => unicode.name_key(it.name) == wanted)
+}
+
 pub fn Book.name_of(self, id: PartyId) -> Text { @party(id)?.name else "Someone unknown" }
 
 pub fn Book.slip(self, number: Int) -> read Slip? {
@@ -130,9 +135,7 @@ fn refuse(reason: Str) -> never { fail Refusal { reason } }
 
 fn Book.check_name(self, party: Party) {
   if unicode.trim(party.name).is_empty() { refuse("Give the party a name.") }
-  name = unicode.name_key(party.name)
-  if @parties.first_where(it => it.id != party.id and unicode.name_key(it.name) == name)
-      is some(other) {
+  if @party_named(party.name) is some(other) and other.id != party.id {
     refuse("{other.name} is already in the book.")
   }
 }

@@ -34,6 +34,20 @@ pub table Status | title: Str {
   void           | "Void"
 }
 
+pub table Purpose | title: Str {
+  handover        | "Handover"
+  purchase        | "New equipment"
+  loss            | "Loss"
+}
+
+pub fn Movement.purpose(self) -> Purpose {
+  match self {
+    :handover(_, _) => :handover
+    :purchase(_) => :purchase
+    :loss(_) => :loss
+  }
+}
+
 pub fn Movement.sender(self) -> PartyId? {
   match self {
     :handover(from, _) | :loss(from) => from

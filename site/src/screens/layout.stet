@@ -1,6 +1,8 @@
 // The frame round every screen.
 import icons { Icon }
 import router
+import widgets/toasts
+import ../forms/slip_form { SlipDialog }
 import ../parts/glyphs { Glyph }
 
 pub view Layout(children: view()) {
@@ -11,19 +13,21 @@ pub view Layout(children: view()) {
         <span><small>"Flower Trolley "</small>"Return Book"</span>
       </a>
       <nav>
-        <NavLink section=""><Icon name={icons.book_open}/>"Overview"</NavLink>
-        <NavLink section="slips"><Icon name={icons.receipt_text}/>"Slips"</NavLink>
+        <NavLink href="/"><Icon name={icons.book_open}/>"Overview"</NavLink>
+        <NavLink href="/slips"><Icon name={icons.receipt_text}/>"Slips"</NavLink>
       </nav>
       <small class="muted wide-only">"This book is kept in this browser, and nowhere else."</small>
     </header>
     <main class="flow">children()</main>
+    <SlipDialog/>
+    <toasts.ToastList/>
   </div>
 }
 
-view NavLink(section: Str, children: view()) {
-  live is_current = (router.segments().first() else "") == section
+view NavLink(href: Href, children: view()) {
+  live is_current = "/{router.segments().first() else ""}" == "{href}"
 
-  <a href="/{section}" aria-current={if @is_current { "page" }}>
+  <a href={href} aria-current={if @is_current { "page" }}>
     children()
   </a>
 }

@@ -1,5 +1,6 @@
 import locale
 import ../desk
+import ../forms/slip_form { NewSlipButton }
 import ../parts/ageing { Ageing }
 import ../parts/fleet { FleetCard }
 import ../rules/equipment { Euros, Kind }
@@ -15,6 +16,7 @@ pub view Overview() at "/" in Layout {
   <title>"Overview · Return Book"</title>
   <header>
     <hgroup><h1>"Where everything is"</h1><p>{locale.date(desk.today, :full)}</p></hgroup>
+    <NewSlipButton/>
   </header>
   <div class="columns fleet">
     for kind in Kind.all { <FleetCard kind={kind}/> }

@@ -1,0 +1,16 @@
+// The frame of every form. A click outside doesn't close it, so a stray one loses nothing.
+import widgets/dialog
+
+pub view FormDialog(title: Str, button: Str, problem: Str, on.save, on.close, children: view()) {
+  <dialog.AlertDialog class="form-dialog" aria-label={title} on.close={on.close()}>
+    <h2>{title}</h2>
+    <form on.submit={on.save()}>
+      children()
+      if not problem.is_empty() { <p class="alert danger problem" role="alert">{problem}</p> }
+      <footer>
+        <button type="button" on.click={on.close()}>"Cancel"</button>
+        <button class="primary">{button}</button>
+      </footer>
+    </form>
+  </dialog.AlertDialog>
+}

@@ -1,0 +1,85 @@
+// A slip as it stands in the form, where anything may still be missing.
+import time { Date }
+import unicode
+import ../rules/book { Book, Refusal }
+import ../rules/equipment { Count, Kind, PerKind, per_kind }
+import ../rules/postings { PartyId }
+import ../rules/slips { Line, Movement, Purpose, Slip }
+
+pub data DraftLine { count: Count? = none, disputed: Count? = none }
+
+const blank_lines = per_kind(_ => DraftLine {})
+
+pub data SlipDraft {
+  date: Date?,
+  purpose: Purpose = :handover,
+  from: Text = "",
+  to: Text = "",
+  lines: PerKind<DraftLine> = blank_lines,
+  note: Text = "",
+  corrects: Slip? = none,
+}
+
+pub fn correction_of(slip: Slip, book: Book) -> SlipDraft {
+  SlipDraft {
+    date: slip.date,
+    purpose: slip.movement.purpose(),
+    from: slip.movement.sender().map(id => book.name_of(id)) else "",
+    to: slip.movement.receiver().map(id => book.name_of(id)) else "",
+    lines: per_kind(kind => {
+      line = slip.lines.of(kind)
+      DraftLine { count: blank_if_zero(line.count), disputed: blank_if_zero(line.disputed) }
+    }),
+    note: slip.note,
+    corrects: slip,
+  }
+}
+
+fn blank_if_zero(count: Int) -> Count? {
+  if count == 0 { none } else { Count.of(count) }
+}
+
+pub fn SlipDraft.to_slip(self, book: Book) -> Slip {
+  movement: Movement = match @purpose {
+    :handover => :handover(id_of(@from, "from", book), id_of(@to, "to", book))
+    :purchase => :purchase(id_of(@to, "to", book))
+    :loss => :loss(id_of(@from, "from", book))
+  }
+
+  date = @date else fail Refusal { reason: "Give the slip a date." }
+  lines = per_kind(kind => @line_for(kind))
+  Slip {
+    number: 0,
+    date,
+    movement,
+    lines,
+    note: unicode.trim(@note),
+    settled_on: @corrects?.settled_on,
+  }
+}
+
+fn SlipDraft.line_for(self, kind: Kind) -> Line {
+  count = @lines.of(kind).count else 0
+
+  // The form hides the disputed column unless it's a handover, but keeps what was typed there.
+  if @purpose != :handover { return Line { count } }
+  disputed = @lines.of(kind).disputed else 0
+  if disputed > count {
+    fail Refusal { reason: "More {kind.many} are disputed than are on the slip." }
+  }
+
+  if @corrects is some(before) and before.settled_on is not none {
+    if disputed != before.lines.of(kind).disputed {
+      fail Refusal { reason: "This dispute is settled. Reopen it to change what's disputed." }
+    }
+
+    return Line { ..before.lines.of(kind), count }
+  }
+
+  Line { count, disputed }
+}
+
+fn id_of(name: Str, side: Str, book: Book) -> PartyId {
+  if name.is_blank() { fail Refusal { reason: "Say who the slip is {side}." } }
+  book.party_named(name)?.id else fail Refusal { reason: "Nobody in the book is called “{name}”." }
+}
