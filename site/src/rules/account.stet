@@ -43,16 +43,15 @@ pub spec fn keeps_the_past(before: Account, after: Account, today: Day) -> Bool 
   }) and (has_no_return_after(after, today) or not has_no_return_after(before, today))
 }
 
-// The day of the issue is free, and so are the `free_days` after it.
-pub fn Account.receive(edit self, count: Amount, slip: Int, day: Day, free_days: Amount) {
+pub fn Account.receive(edit self, count: Amount, slip: Int, issued: Day, free_until: Day) {
   claim agreed_in(self) == agreed_in(old self) + count
   claim identical(self, Account { ..old self, lots: @lots })
   claim every later: Day {
-    charged_on(self, later) == charged_on(old self, later) + only_if(later > day + free_days, count)
+    charged_on(self, later) == charged_on(old self, later) + only_if(later > free_until, count)
   }
 
   if count == 0 { return }
-  insert_by_age(edit @lots, Lot { slip, issued: day, free_until: day + free_days, count })
+  insert_by_age(edit @lots, Lot { slip, issued, free_until, count })
 }
 
 // Matches `count` items to the oldest lots, and stops their rent after `day`.

@@ -1,8 +1,8 @@
 // Ten items came on day 10 and five on day 12, each with three free days.
 fn two_issues() -> Account {
   var account = Account()
-  account.receive(10, 1, 10, 3)
-  account.receive(5, 2, 12, 3)
+  account.receive(10, 1, 10, 13)
+  account.receive(5, 2, 12, 15)
   account
 }
 

@@ -66,7 +66,7 @@ fn postings_of(slip: Slip, kind: Kind) -> List<Posting> {
 
   first = Posting { slip: slip.number, day: slip.date.day_number(), change }
   (:handover(from, to), some(settled_on)) = (slip.movement, slip.settled_on) else return [first]
-  settlement = Change.settlement(from, to, line.arrived, line.disputed - line.arrived)
+  settlement = Change.settlement(from, to, line.arrived, line.disputed - line.arrived, first.day)
   [first, Posting { slip: slip.number, day: settled_on.day_number(), change: settlement }]
 }
 

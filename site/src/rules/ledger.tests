@@ -83,7 +83,7 @@ fn Model.settle(edit self, slip: Slip, line: Line, day: Int, free_days: Int) {
     if taken >= line.arrived { @items.push(Item { ..item, frozen_by: none }) }
   }
 
-  @add(line.arrived, to, slip.number, day, free_days)
+  @add(line.arrived, to, slip.number, slip.date.day_number(), free_days)
 }
 
 fn run_model(all: [Slip], kind: Kind, free_days: Int) -> Model? {

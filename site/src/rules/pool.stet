@@ -108,9 +108,12 @@ fn Pool.post(edit self, posting: Posting, free_days: Amount) {
   }
 
   (slip, day) = (posting.slip, posting.day)
+
+  // The day of the posting is free, and so are the `free_days` after it.
+  free_until = day + free_days
   match posting.change {
     :purchase(to, count) => {
-      @accounts.get_or_insert(to, Account()).receive(count, slip, day, free_days)
+      @accounts.get_or_insert(to, Account()).receive(count, slip, day, free_until)
       @fleet += count
     }
     :loss(from, count) => {
@@ -123,11 +126,11 @@ fn Pool.post(edit self, posting: Posting, free_days: Amount) {
       edit sender = @accounts.get_or_insert(from, Account())
       sender.hand_on(agreed, slip, day)
       sender.hand_on(disputed, slip, day, is_disputed: true)
-      @accounts.get_or_insert(to, Account()).receive(agreed, slip, day, free_days)
+      @accounts.get_or_insert(to, Account()).receive(agreed, slip, day, free_until)
     }
-    :settlement(from, to, arrived, stayed) => {
+    :settlement(from, to, arrived, stayed, sent_on) => {
       @accounts.get_or_insert(from, Account()).settle(slip, day, arrived, stayed)
-      @accounts.get_or_insert(to, Account()).receive(arrived, slip, day, free_days)
+      @accounts.get_or_insert(to, Account()).receive(arrived, slip, sent_on, free_until)
     }
   }
 }

@@ -8,7 +8,7 @@ pub type Change =
   | purchase(to: PartyId, count: Amount)
   | loss(from: PartyId, count: Amount)
   | handover(from: PartyId, to: PartyId, agreed: Amount, disputed: Amount)
-  | settlement(from: PartyId, to: PartyId, arrived: Amount, stayed: Amount)
+  | settlement(from: PartyId, to: PartyId, arrived: Amount, stayed: Amount, sent_on: Day)
 
 pub data Posting { slip: Int, day: Day, change: Change }
 
@@ -33,7 +33,7 @@ pub spec fn agreed_gain(change: Change, party: PartyId) -> Int {
     :loss(from, count) => -only_if(party == from, count)
     :handover(from, to, agreed, disputed) =>
       only_if(party == to, agreed) - only_if(party == from, agreed + disputed)
-    :settlement(from, to, arrived, stayed) =>
+    :settlement(from, to, arrived, stayed, _) =>
       only_if(party == to, arrived) + only_if(party == from, stayed)
   }
 }
@@ -41,7 +41,7 @@ pub spec fn agreed_gain(change: Change, party: PartyId) -> Int {
 pub spec fn disputed_gain(change: Change, party: PartyId) -> Int {
   match change {
     :handover(from, _, _, disputed) => only_if(party == from, disputed)
-    :settlement(from, _, arrived, stayed) => -only_if(party == from, arrived + stayed)
+    :settlement(from, _, arrived, stayed, _) => -only_if(party == from, arrived + stayed)
     else => 0
   }
 }

@@ -73,3 +73,8 @@ pub fn Slip.status(self) -> Status {
   if not @has_dispute() { return :agreed }
   if @settled_on is none { :disputed } else { :settled }
 }
+
+pub fn Slip.reopened(self) -> Slip {
+  lines = equipment.per_kind(kind => Line { ..@lines.of(kind), arrived: 0 })
+  Slip { ..self, lines, settled_on: none }
+}

@@ -1,7 +1,7 @@
 test "each band ends on the day that its title says" {
   var account = Account()
   for (age, count) in [(-1, 1), (7, 2), (8, 10), (14, 20), (15, 100), (30, 200), (31, 1000)] {
-    account.receive(count, 1, 100 - age, 3)
+    account.receive(count, 1, 100 - age, 103 - age)
   }
 
   expect ages_in(account, 100) == Ages { fresh: 3, ripe: 30, late: 300, wilted: 1000 }
@@ -9,7 +9,7 @@ test "each band ends on the day that its title says" {
 
 test "growers and buyers pay rent, and depots don't" {
   var account = Account()
-  account.receive(10, 1, 100, 3)
+  account.receive(10, 1, 100, 103)
   terms = Terms { free_days: 3, daily_rent: 1.20 }
   expect rent_for(account, :buyer, terms, all_days_to(105)) == 24
   expect rent_for(account, :grower, terms, one_day(105)) == 12

@@ -1,8 +1,13 @@
 import icons { Icon }
+import widgets/toasts
 import ../desk
+import ../forms/settle_form { SettleForm }
+import ../forms/slip_draft { correction_of }
+import ../forms/slip_form
 import ../parts/paper_slip { PaperSlip }
 import ../rules/equipment { Kind }
 import ../rules/parties { Party }
+import ../rules/slips { Slip }
 import ../words
 import ./layout { Layout }
 
@@ -13,11 +18,23 @@ pub view SlipDetail(number: Int) at "/slips/{number}" in Layout {
       <h1>"Slip {number}"</h1>
       <div class="row">
         <button class="ghost" on.click={Window.print()}><Icon name={icons.printer}/>"Print"</button>
+        if slip.is_void {
+          <button on.click={change(slip, Slip { ..slip, is_void: false })}>"Reinstate"</button>
+        } else {
+          <button class="ghost" on.click={change(slip, Slip { ..slip, is_void: true })}>
+            <Icon name={icons.ban}/>"Void"
+          </button>
+          <button on.click={slip_form.open(correction_of(slip, desk.current))}>
+            <Icon name={icons.pencil}/>
+            if slip.movement is :handover(_, _) { "Correct or dispute" } else { "Correct" }
+          </button>
+        }
       </div>
     </header>
     <div class="columns">
       <div class="wide"><PaperSlip slip={slip}/></div>
       <aside class="stack screen-only">
+        <Dispute slip={slip}/>
         if slip.movement.sender() is some(id) and desk.current.party(id) is some(sender) {
           if sender.role.pays_rent and not slip.is_void {
             <Matches number={number} sender={sender}/>
@@ -28,6 +45,33 @@ pub view SlipDetail(number: Int) at "/slips/{number}" in Layout {
   } else {
     <div class="empty"><h1>"There's no slip {number}"</h1><a href="/slips">"See all slips"</a></div>
   }
+}
+
+fn change(seen: Slip, changed: Slip) {
+  desk.replace_slip(seen, changed) catch e { toasts.show(e.reason, kind: :error, duration: 12s) }
+}
+
+view Dispute(slip: Slip) {
+  // The form keeps the slip as it was when opened, so that a change from another tab is noticed.
+  var settling: Slip? = none
+
+  if slip.status() == :disputed {
+    <div class="card stack">
+      <h2>"In dispute"</h2>
+      <p>
+        "{words.receiver(slip, desk.current)} denies getting "
+        "{words.load(kind => slip.lines.of(kind).disputed)}."
+      </p>
+      <p class="muted">"Until that's settled, they earn no rent and can't be handed on."</p>
+      <button class="primary" on.click={@settling = slip}>"Settle the dispute"</button>
+    </div>
+  } else if slip.status() == :settled {
+    <div class="card stack">
+      <p>"If the settlement was a mistake, you can take it back."</p>
+      <button on.click={change(slip, slip.reopened())}>"Reopen the dispute"</button>
+    </div>
+  }
+  if @settling is some(seen) { <SettleForm slip={seen} on.close={@settling = none}/> }
 }
 
 view Matches(number: Int, sender: Party) {

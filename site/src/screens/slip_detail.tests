@@ -1,5 +1,5 @@
-import test_tabs { css }
-import ../worked_book { open_book }
+import test_tabs { css, open_tab, role, wait }
+import ../worked_book { open_book, problem, rows, trolley_shares }
 
 with test_tabs
 
@@ -15,4 +15,76 @@ test "a return shows its sides, and the issues that it was matched to" {
 
 test "a slip that doesn't exist says so" {
   expect open_book("/slips/8").is_visible("There's no slip 8")
+}
+
+const arrived = "How many of the 2 trolleys arrived?"
+
+test "a settlement moves what arrived, and charges nothing for the days in dispute" {
+  tab = open_book("/slips/5")
+  expect tab.is_visible("Bloom Export denies getting 2 trolleys.")
+  tab.click("Settle the dispute")
+  for wrong in ["", "3"] {
+    tab.type(arrived, wrong)
+    tab.click("Save settlement")
+    expect problem(tab) == "Say how many trolleys arrived, from 0 to 2."
+  }
+
+  tab.type(arrived, "2")
+  tab.type("Settled on", "2027-02-25")
+  tab.click("Save settlement")
+  expect tab.texts(css(".paper li")) == ["5 trolleys 2 disputed, of which 2 arrived"]
+  expect trolley_shares(tab) == "79 1 17 0"
+
+  // The two are ten days old, but their three free days only began four days ago.
+  expect rows(tab, ".ageing")[0] == "Bloom Export | 17 |  | – | 5 | 6 | 6 | – | €462.00"
+}
+
+test "a correction keeps a settlement, which has to be reopened to change what's disputed" {
+  tab = open_book("/slips/5")
+  tab.click("Settle the dispute")
+  tab.type(arrived, "1")
+  tab.click("Save settlement")
+  tab.click("Correct or dispute")
+  tab.type("Disputed trolleys", "0")
+  tab.click("Save slip")
+  expect problem(tab) == "This dispute is settled. Reopen it to change what's disputed."
+  tab.type("Disputed trolleys", "2")
+  tab.type("Trolleys", "6")
+  tab.click("Save slip")
+  expect tab.texts(css(".paper li")) == ["6 trolleys 2 disputed, of which 1 arrived"]
+  tab.click("Reopen the dispute")
+  expect trolley_shares(tab) == "78 1 16 2"
+}
+
+test "disputing an old issue takes back all of its rent" {
+  tab = open_book("/slips/3")
+  tab.click("Correct or dispute")
+  tab.type("Disputed trolleys", "6")
+  tab.click("Save slip")
+  expect trolley_shares(tab) == "79 1 9 8"
+  expect rows(tab, ".ageing")[0] == "Bloom Export | 9 |  | – | 3 | – | 6 | 8 | €337.20"
+}
+
+test "a slip can be voided and reinstated, unless a later one depends on it" {
+  tab = open_book("/slips/2")
+  tab.click("Void")
+  expect tab.is_visible(
+    "That would leave Bloom Export with 0 undisputed buckets for slip 4, which takes 100."
+  )
+  tab.visit("/slips/4")
+  tab.click("Void")
+  expect tab.texts(css(".stamp")) == ["Void"]
+  expect trolley_shares(tab) == "75 1 19 2"
+  tab.back()
+  tab.click("Reinstate")
+  expect trolley_shares(tab) == "79 1 15 2"
+}
+
+test "a settlement doesn't write over another tab's change" {
+  (first, second) = (open_book("/slips/5"), open_tab("/slips/5"))
+  first.click("Settle the dispute")
+  first.type(arrived, "2")
+  second.click("Void")
+  first.click("Save settlement")
+  expect problem(first) == "Slip 5 has been changed meanwhile. Please open it again."
 }
