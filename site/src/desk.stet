@@ -5,6 +5,7 @@ import storage
 import time { Date }
 import ./rules/book { Book, read_book }
 import ./rules/lots { Day }
+import ./rules/parties { Party }
 import ./rules/slips { Slip }
 import ./sample
 
@@ -27,6 +28,10 @@ pub fn replace_slip(seen: Slip, changed: Slip) {
   date = local_today()
   @store.change(book => book.replace_slip(seen, changed, date))
 }
+
+pub fn add_party(party: Party) { _ = @store.change(book => book.add_party(party)) }
+
+pub fn change_party(party: Party) { @store.change(book => book.change_party(party)) }
 
 fn local_today() -> Date { locale.local_date(Clock.now()) else time.date(Clock.now()) }
 

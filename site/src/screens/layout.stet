@@ -15,6 +15,7 @@ pub view Layout(children: view()) {
       <nav>
         <NavLink href="/"><Icon name={icons.book_open}/>"Overview"</NavLink>
         <NavLink href="/slips"><Icon name={icons.receipt_text}/>"Slips"</NavLink>
+        <NavLink href="/parties"><Icon name={icons.users}/>"Parties"</NavLink>
       </nav>
       <small class="muted wide-only">"This book is kept in this browser, and nowhere else."</small>
     </header>

@@ -1,0 +1,58 @@
+// A party as it stands in the form, where anything may still be missing.
+import unicode
+import ../rules/book { Refusal }
+import ../rules/equipment { Count, PerKind, per_kind }
+import ../rules/parties { Party, Role }
+import ../rules/places { Latitude, Longitude, Place }
+import ../rules/postings { PartyId }
+import ../towns
+
+pub data PartyDraft {
+  // A new party has no id until the book gives it one.
+  id: PartyId? = none,
+  name: Text = "",
+  role: Role = :grower,
+  town: Text = "",
+  latitude: Latitude? = none,
+  longitude: Longitude? = none,
+  stock: PerKind<Count?> = PerKind { trolleys: none, shelves: none, buckets: none },
+}
+
+pub fn draft_of(party: Party) -> PartyDraft {
+  PartyDraft {
+    id: party.id,
+    name: party.name,
+    role: party.role,
+    town: party.place.town,
+    latitude: party.place.latitude,
+    longitude: party.place.longitude,
+    stock: per_kind(kind => Count.of(party.working_stock.of(kind))),
+  }
+}
+
+// A listed town brings its coordinates, and takes them away again. Those typed by hand are kept
+// while the town isn't a listed one.
+pub fn PartyDraft.set_town(edit self, town: Str) {
+  if towns.find(town) is some(place) {
+    (@latitude, @longitude) = (place.latitude, place.longitude)
+  } else if towns.find(@town) is some(last)
+      and @latitude == last.latitude
+      and @longitude == last.longitude {
+    (@latitude, @longitude) = (none, none)
+  }
+
+  @town = town
+}
+
+pub fn PartyDraft.to_party(self) -> Party {
+  if @town.is_blank() { fail Refusal { reason: "Say which town the party is in." } }
+  (some(latitude), some(longitude)) = (@latitude, @longitude)
+    else fail Refusal { reason: "Pick a town from the list, or give a latitude and a longitude." }
+  Party {
+    id: @id else 0,
+    name: unicode.trim(@name),
+    role: @role,
+    place: Place { town: unicode.trim(@town), latitude, longitude },
+    working_stock: per_kind(kind => @stock.of(kind) else 0),
+  }
+}
