@@ -44,6 +44,7 @@ h2 { font-family: var(--font-heading); font-size: 1.4rem }
 .brand .drawing { padding: 0; background: none; box-shadow: none }
 
 .fleet { --column-width: 15rem; --gap: 1rem }
+.holding { align-content: start }
 .headline { display: grid; grid-template-columns: auto 1fr; column-gap: 0.75rem; align-items: center }
 .headline .drawing { grid-row: span 2; width: 3rem; height: 3rem }
 .headline h2 { margin: 0; font-size: 1.6rem }
@@ -78,9 +79,12 @@ h2 { font-family: var(--font-heading); font-size: 1.4rem }
 
 .form-dialog { width: 36rem }
 .pair { display: grid; grid-template-columns: repeat(auto-fit, minmax(max(9rem, 40%), 1fr)); gap: 1rem }
+.trio { display: grid; grid-template-columns: repeat(3, minmax(0, 1fr)); gap: 1rem }
 .quantities { display: grid; gap: 0.5rem }
 .quantities > div { display: flex; align-items: center; gap: 0.75rem }
 .quantities > div > * { flex: none; width: min(7rem, 24%); min-width: 0; text-align: end }
 .quantities > div > :first-child { flex: 1; text-align: start }
 .quantities .drawing { width: 2.5rem; height: 2.5rem }
 .headline strong:last-child { grid-row: span 2 }
+
+@media print { .screen-only { display: none } }

@@ -2,6 +2,7 @@
 import calls { CallError }
 import ./screens/layout { Layout }
 import ./screens/overview
+import ./screens/party_detail
 import ./screens/party_list
 import ./screens/slip_detail
 import ./screens/slip_list

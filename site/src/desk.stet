@@ -33,6 +33,8 @@ pub fn add_party(party: Party) { _ = @store.change(book => book.add_party(party)
 
 pub fn change_party(party: Party) { @store.change(book => book.change_party(party)) }
 
+pub fn remove_party(id: Int) { @store.change(book => book.remove_party(id)) }
+
 fn local_today() -> Date { locale.local_date(Clock.now()) else time.date(Clock.now()) }
 
 // The slot reports a none as unreadable, and keeps a copy of its text.

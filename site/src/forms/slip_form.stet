@@ -15,8 +15,8 @@ var opened: SlipDraft? = none
 
 pub fn open(draft: SlipDraft) { @opened = draft }
 
-pub view NewSlipButton() {
-  <button class="primary" on.click={open(SlipDraft { date: desk.today })}>
+pub view NewSlipButton(from: Str = "") {
+  <button class="primary" on.click={open(SlipDraft { date: desk.today, from })}>
     <Icon name={icons.plus}/>"New slip"
   </button>
 }

@@ -1,6 +1,7 @@
 // The frame round every screen.
 import icons { Icon }
 import router
+import widgets/dialog
 import widgets/toasts
 import ../forms/slip_form { SlipDialog }
 import ../parts/glyphs { Glyph }
@@ -21,6 +22,7 @@ pub view Layout(children: view()) {
     </header>
     <main class="flow">children()</main>
     <SlipDialog/>
+    <dialog.ConfirmDialog/>
     <toasts.ToastList/>
   </div>
 }

@@ -1,0 +1,96 @@
+// The two tables of a party's rent.
+import browser
+import fields
+import icons { Icon }
+import locale
+import time { Date }
+import extra/data_table { DataTable }
+import ../desk
+import ../rules/equipment { Euros, Kind }
+import ../rules/parties { Party }
+import ../rules/standing { Period, months_back_to, rent_for, rent_of }
+import ../rules/statement { Charge, as_csv, charges_of }
+import ../words
+
+data Month { last_day: Date, trolleys: Euros, shelves: Euros, buckets: Euros, total: Euros }
+Month is fields.Fields
+
+pub view RentByMonth(party: Party) {
+  fn rent(kind: Kind, period: Period) -> Euros {
+    rent_for(
+      desk.ledger.of(kind).account(party.id),
+      party.role,
+      desk.current.terms.of(kind),
+      period,
+    )
+  }
+
+  live first =
+    desk.current.slips.filter(it => it.names(party.id) and not it.is_void).map(it => it.date).min()
+  live months = months_back_to(@first else desk.today, desk.today).map(period => Month {
+    last_day: Date.from_day_number(period.through),
+    trolleys: rent(:trolley, period),
+    shelves: rent(:shelf, period),
+    buckets: rent(:bucket, period),
+    total: rent_of(party, desk.ledger, desk.current.terms, period),
+  })
+
+  live columns = [data_table.column("last_day", "Month")]
+    + Kind.all.map(kind => data_table.column(kind.many, kind.title))
+    + [data_table.column("total", "Total")]
+  live table = data_table.table(@months, month => "{month.last_day}", @columns)
+
+  <data_table.Table table={@table} label="Rent by month">
+    view cell(month, field) {
+      match field {
+        "last_day" => "{locale.date(month.last_day, :month_and_year)}"
+        "trolleys" => "{words.euros(month.trolleys)}"
+        "shelves" => "{words.euros(month.shelves)}"
+        "buckets" => "{words.euros(month.buckets)}"
+        else => <strong>{words.euros(month.total)}</strong>
+      }
+    }
+  </data_table.Table>
+  if @table.page_count > 1 { <data_table.Footer table={@table}/> }
+}
+
+pub view RentByIssue(party: Party) {
+  live charges = charges_of(party.id, desk.ledger, desk.current.terms, desk.day)
+  live columns = [
+    data_table.column("equipment", "Equipment", filter: true),
+    data_table.column("count", "Count"),
+    data_table.column("issued", "Issued", also_shows: ["issue_slip"]),
+    data_table.column("returned", "Handed on or lost", also_shows: ["return_slip"]),
+    data_table.column("days_charged", "Days charged"),
+    data_table.column("rent", "Rent"),
+  ]
+  live table = data_table.table(@charges, charge => "{charge.line}", @columns)
+
+  fn download() {
+    Files.download(File([as_csv(@charges)], "Rent of {party.name} to {desk.today}.csv"))
+  }
+
+  <DataTable table={@table} label="Rent by issue" empty="Nothing has been issued to {party.name}.">
+    view buttons() {
+      <button class="ghost" on.click={download()}>
+        <Icon name={icons.download}/>"Download all"
+      </button>
+    }
+    view cell(charge, field) {
+      match field {
+        "issued" => <DatedSlip date={charge.issued} number={charge.issue_slip}/>
+        "returned" => if charge.returned is some(date) and charge.return_slip is some(number) {
+          <DatedSlip date={date} number={number}/>
+        } else {
+          <strong>"Still owed"</strong>
+        }
+        "rent" => "{words.euros(charge.rent)}"
+        else => "{@table.cell_text(charge, field)}"
+      }
+    }
+  </DataTable>
+}
+
+view DatedSlip(date: Date, number: Int) {
+  <span>"{locale.date(date)}, " <a href="/slips/{number}">"No. {number}"</a></span>
+}

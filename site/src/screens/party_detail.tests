@@ -1,0 +1,66 @@
+import test_tabs { css }
+import ../rules/fixtures { small_book }
+import ../worked_book { days_ago, open_book, problem, rows }
+
+with test_tabs
+
+test "a statement lists what's still owed, oldest first" {
+  tab = open_book("/parties/2")
+  expect tab.texts(css(".holding h2")) == ["15 trolleys", "20 shelves", "0 buckets"]
+  expect tab.texts(css(".holding small")) == ["Owed, and 2 more in dispute", "Owed", "Owed"]
+  expect tab.texts(css(".holding dt"))
+    == ["No. 2, 35 days old", "No. 3, 20 days old", "No. 5, 10 days old", "No. 2, 35 days old"]
+  expect tab.texts(css(".holding dd")) == ["6", "6", "3", "20"]
+  tab.click("Its slips")
+  expect tab.texts(css(".row-link")) == ["No. 5", "No. 4", "No. 3", "No. 2"]
+  tab.visit("/parties/3")
+  expect tab.texts(css(".holding dt"))[0] == "No. 6, 2 days old, free"
+}
+
+test "the rent comes to the same by month and by issue" {
+  tab = open_book("/parties/2")
+  expect tab.is_visible("€581.60 rent to date")
+  expect rows(tab, ".details") == [
+    "March 2027 | €18.00 | €3.00 | €0.00 | €21.00",
+    "February 2027 | €405.60 | €84.00 | €26.00 | €515.60",
+    "January 2027 | €36.00 | €9.00 | €0.00 | €45.00",
+  ]
+
+  tab.click("Rent by issue")
+  expect rows(tab, ".details") == [
+    "Trolleys | 3 | Feb 19, 2027, No. 5 | Still owed | 7 | €25.20",
+    "Trolleys | 6 | Feb 9, 2027, No. 3 | Still owed | 17 | €122.40",
+    "Trolleys | 4 | Jan 25, 2027, No. 2 | Feb 14, 2027, No. 4 | 17 | €81.60",
+    "Trolleys | 6 | Jan 25, 2027, No. 2 | Still owed | 32 | €230.40",
+    "Shelves | 20 | Jan 25, 2027, No. 2 | Still owed | 32 | €96.00",
+    "Buckets | 100 | Jan 25, 2027, No. 2 | Feb 14, 2027, No. 4 | 13 | €26.00",
+  ]
+
+  tab.click("Download all")
+  lines = tab.downloads()[0].text().replace("\"", "").lines().map(line => "{line.trim()}")
+  expect lines.size == 7 and lines[3] == "3,Trolleys,4,2027-01-25,2,2027-02-14,4,17,81.60"
+}
+
+test "a party with slips can be renamed, but can't be removed or change its role" {
+  tab = open_book("/parties/2")
+  expect not tab.is_visible("Remove")
+  tab.click("Edit")
+  tab.type("Name", "Bloom Imports")
+  tab.type("Role", "Depot")
+  tab.click("Save party")
+  expect problem(tab) == "A party that's on a slip can't change its role."
+  tab.type("Role", "Buyer")
+  expect tab.value(css(".trio label:first-child input")) == "2"
+  tab.click("Save party")
+  tab.click("New slip")
+  expect tab.value("From") == "Bloom Imports"
+}
+
+test "a party with no slips can be removed" {
+  tab = open_book("/parties/3", small_book(days_ago(1)))
+  tab.click("Remove")
+  tab.click("Remove party")
+  expect tab.texts(css(".row-link")) == ["Auction", "Bloom Export"]
+  tab.visit("/parties/3")
+  expect tab.is_visible("That party isn't in the book")
+}
