@@ -36,3 +36,5 @@ pub fn receiver(slip: Slip, book: Book) -> Text {
 pub fn date(day: Day) -> Text { locale.date(Date.from_day_number(day)) }
 
 pub fn days(count: Int) -> Text { count.with_noun("day", "days") }
+
+pub fn kilometers(meters: Int) -> Text { "{locale.number(F64(meters) / 1000.0, decimals: 1)} km" }

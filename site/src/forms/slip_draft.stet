@@ -3,6 +3,7 @@ import time { Date }
 import unicode
 import ../rules/book { Book, Refusal }
 import ../rules/equipment { Count, Kind, PerKind, per_kind }
+import ../rules/handovers { Handover }
 import ../rules/postings { PartyId }
 import ../rules/slips { Line, Movement, Purpose, Slip }
 
@@ -32,6 +33,16 @@ pub fn correction_of(slip: Slip, book: Book) -> SlipDraft {
     }),
     note: slip.note,
     corrects: slip,
+  }
+}
+
+pub fn draft_for(handover: Handover, today: Date) -> SlipDraft {
+  SlipDraft {
+    date: today,
+    from: handover.route.buyer.name,
+    to: handover.route.grower.name,
+    lines: per_kind(kind => DraftLine { count: blank_if_zero(handover.load.of(kind)) }),
+    note: "Empties, handed over directly.",
   }
 }
 

@@ -15,6 +15,7 @@ pub view Layout(children: view()) {
       </a>
       <nav>
         <NavLink href="/"><Icon name={icons.book_open}/>"Overview"</NavLink>
+        <NavLink href="/handovers"><Icon name={icons.truck}/>"Handovers"</NavLink>
         <NavLink href="/slips"><Icon name={icons.receipt_text}/>"Slips"</NavLink>
         <NavLink href="/parties"><Icon name={icons.users}/>"Parties"</NavLink>
       </nav>

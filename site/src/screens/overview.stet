@@ -6,9 +6,12 @@ import ../parts/fleet { FleetCard }
 import ../rules/equipment { Euros, Kind }
 import ../rules/standing { Period, all_days_to, one_day, rent_of }
 import ../words
+import ./handover_list
 import ./layout { Layout }
 
 pub view Overview() at "/" in Layout {
+  live open_disputes = desk.current.slips.count(slip => slip.status() == :disputed)
+
   fn rent_from_all(period: Period) -> Euros {
     desk.current.parties.sum(party => rent_of(party, desk.ledger, desk.current.terms, period))
   }
@@ -24,6 +27,14 @@ pub view Overview() at "/" in Layout {
   <dl class="stats">
     <div><dt>"Rent to date"</dt><dd>{words.euros(rent_from_all(all_days_to(desk.day)))}</dd></div>
     <div><dt>"Today's rent"</dt><dd>{words.euros(rent_from_all(one_day(desk.day)))}</dd></div>
+    <div>
+      <dt>"In dispute"</dt>
+      <dd><a href="/slips?only_disputed=true">{@open_disputes.with_noun("slip", "slips")}</a></dd>
+    </div>
+    <div>
+      <dt>"Direct handovers would save"</dt>
+      <dd><a href="/handovers">{words.kilometers(handover_list.saved_meters)}</a></dd>
+    </div>
   </dl>
   <Ageing/>
 }

@@ -36,3 +36,9 @@ test "a page that's left open overnight charges the new day" {
   expect tab.is_visible("Tuesday, March 2, 2027")
   expect tab.texts(css(".stats dd"))[..2] == ["€602.60", "€21.00"]
 }
+
+test "the count of open disputes leads to their slips" {
+  tab = open_book("/")
+  tab.click("1 slip")
+  expect tab.texts(css(".row-link")) == ["No. 5"]
+}

@@ -1,0 +1,83 @@
+import icons { Icon }
+import ../desk
+import ../forms/slip_draft { draft_for }
+import ../forms/slip_form
+import ../rules/handovers { Handover, Pair, suggest }
+import ../words
+import ./layout { Layout }
+
+// The pairs that the clerk has set aside, until the page is reloaded.
+var skipped: List<Pair> = []
+
+pub live plan = suggest(desk.current, desk.ledger, @skipped)
+pub live saved_meters = @plan.sum(it => it.route.saved_meters())
+
+pub view HandoverList() at "/handovers" in Layout {
+  <title>"Handovers · Return Book"</title>
+  <header>
+    <hgroup>
+      <h1>"Direct handovers"</h1>
+      <p>
+        "Buyers with empties, within {desk.current.nearby_km} km of a grower who needs them."
+        if not @plan.is_empty() {
+          " These would save {words.kilometers(@saved_meters)}, as the crow flies."
+        }
+      </p>
+    </hgroup>
+    if not @skipped.is_empty() {
+      <button on.click={@skipped = []}>"Bring back {@skipped.size} skipped"</button>
+    }
+  </header>
+  <div class="planner">
+    <div class="stack">
+      for index, handover in @plan key "{handover.route.buyer.id} {handover.route.grower.id}" {
+        <Suggestion handover={handover} rank={index + 1}/>
+      }
+      if @plan.is_empty() { <NoSuggestions/> }
+    </div>
+  </div>
+}
+
+view Suggestion(handover: Handover, rank: Int, ...article) {
+  live route = handover.route
+  live title = "{@route.buyer.name} → {@route.grower.name}"
+
+  <article class="card suggestion" ...>
+    <span class="rank">"{rank}"</span>
+    <h2>{@title}</h2>
+    <p><strong>{words.load(kind => handover.load.of(kind))}</strong></p>
+    <p class="muted">
+      "{words.kilometers(@route.direct_meters)} direct, or {words.kilometers(@route.depot_meters)} "
+      "by way of {@route.buyers_depot.name}"
+      if @route.growers_depot.id != @route.buyers_depot.id { " and {@route.growers_depot.name}" }
+    </p>
+    <div class="row">
+      <span class="badge success">"Saves {words.kilometers(@route.saved_meters())}"</span>
+      <button
+        class="ghost small end"
+        aria-label="Skip {@title}"
+        on.click={@skipped.push(handover.pair())}
+      >
+        "Skip"
+      </button>
+      <button
+        class="small"
+        aria-label="Draft slip for {@title}"
+        on.click={slip_form.open(draft_for(handover, desk.today))}
+      >
+        <Icon name={icons.pencil}/>"Draft slip"
+      </button>
+    </div>
+  </article>
+}
+
+view NoSuggestions() {
+  <div class="empty">
+    <Icon name={icons.truck}/>
+    <h2>"No trip to save just now"</h2>
+    <p>
+      "A handover needs a buyer who has more than its working stock, and a grower nearby who has "
+      "less. You can set a working stock by editing a " <a href="/parties">"party"</a> "."
+    </p>
+  </div>
+}

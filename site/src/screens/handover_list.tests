@@ -1,0 +1,41 @@
+import test_tabs { css, open_tab }
+import ../worked_book { open_book, problem, trolley_shares }
+
+with test_tabs
+
+const trip = "Bloom Export → Green Roses"
+
+test "a suggestion becomes a slip, and is then no longer suggested" {
+  tab = open_book("/")
+  expect tab.texts(css(".stats dd"))[2..] == ["1 slip", "22.2 km"]
+  tab.click("22.2 km")
+  expect tab.texts(css(".suggestion :is(h2, p, .badge)"))
+    == [trip, "11 trolleys", "5.6 km direct, or 27.8 km by way of Auction", "Saves 22.2 km"]
+  tab.click("Draft slip for {trip}")
+  tab.click("Save slip")
+  expect tab.is_visible("No trip to save just now")
+  expect trolley_shares(tab) == "79 12 4 2"
+}
+
+test "a draft that's dropped changes nothing, and a skipped trip can be brought back" {
+  tab = open_book("/handovers")
+  tab.click("Draft slip for {trip}")
+  tab.press("escape")
+  tab.click("Skip {trip}")
+  expect tab.is_visible("No trip to save just now")
+  tab.click("Bring back 1 skipped")
+  expect tab.is_visible("11 trolleys")
+}
+
+test "trolleys that are disputed while a draft is open can't go on it" {
+  (first, second) = (open_book("/handovers"), open_tab("/slips/3"))
+  first.click("Draft slip for {trip}")
+  second.click("Correct or dispute")
+  second.type("Disputed trolleys", "6")
+  second.click("Save slip")
+  first.click("Save slip")
+  expect problem(first)
+    == "Bloom Export had 9 undisputed trolleys at that point, and this slip takes 11."
+  first.click("Cancel")
+  expect first.is_visible("7 trolleys")
+}
