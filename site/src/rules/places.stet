@@ -10,7 +10,9 @@ pub data Place is Json { town: Text, latitude: Latitude, longitude: Longitude }
 const earth_radius_meters = 6_371_000.0
 const radians_per_degree = 0.017453292519943295
 
-pub fn radians(degrees: Degrees) -> F64 { F64(degrees.units) / 1_000_000.0 * radians_per_degree }
+pub fn degrees(angle: Degrees) -> F64 { F64(angle.units) / 1_000_000.0 }
+
+fn radians(angle: Degrees) -> F64 { degrees(angle) * radians_per_degree }
 
 // The distance as the crow flies, by the haversine formula.
 pub fn meters_between(a: Place, b: Place) -> Int {

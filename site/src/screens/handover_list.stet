@@ -2,6 +2,7 @@ import icons { Icon }
 import ../desk
 import ../forms/slip_draft { draft_for }
 import ../forms/slip_form
+import ../map/route_map { RouteMap }
 import ../rules/handovers { Handover, Pair, suggest }
 import ../words
 import ./layout { Layout }
@@ -13,6 +14,8 @@ pub live plan = suggest(desk.current, desk.ledger, @skipped)
 pub live saved_meters = @plan.sum(it => it.route.saved_meters())
 
 pub view HandoverList() at "/handovers" in Layout {
+  var pointed_at: Pair? = none
+
   <title>"Handovers · Return Book"</title>
   <header>
     <hgroup>
@@ -31,10 +34,16 @@ pub view HandoverList() at "/handovers" in Layout {
   <div class="planner">
     <div class="stack">
       for index, handover in @plan key "{handover.route.buyer.id} {handover.route.grower.id}" {
-        <Suggestion handover={handover} rank={index + 1}/>
+        <Suggestion
+          handover={handover}
+          rank={index + 1}
+          on.pointerenter={@pointed_at = handover.pair()}
+          on.pointerleave={@pointed_at = none}
+        />
       }
       if @plan.is_empty() { <NoSuggestions/> }
     </div>
+    <RouteMap parties={desk.current.parties} plan={@plan} pointed_at={@pointed_at}/>
   </div>
 }
 

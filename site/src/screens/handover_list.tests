@@ -39,3 +39,16 @@ test "trolleys that are disputed while a draft is open can't go on it" {
   first.click("Cancel")
   expect first.is_visible("7 trolleys")
 }
+
+test "the map's arrow runs north, from the buyer's pin to the grower's" {
+  tab = open_book("/handovers")
+  expect tab.texts(css(".pin text")) == ["Auction", "Bloom Export", "Green Roses"]
+  (from, to) = (tab.attribute(css(".trip line"), "y1"), tab.attribute(css(".trip line"), "y2"))
+  expect from == tab.attribute(css(".pin.tone-buyer circle"), "cy")
+  expect to == tab.attribute(css(".pin.tone-grower circle"), "cy")
+
+  // They're 2.78 and 8.34 km north of the middle, which is at 310, and 15 km take 440 pixels.
+  expect from?.to_float()?.round() == 228.0 and to?.to_float()?.round() == 65.0
+  tab.click("Skip {trip}")
+  expect tab.count(css(".trip")) == 0
+}

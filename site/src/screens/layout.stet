@@ -3,6 +3,7 @@ import icons { Icon }
 import router
 import widgets/dialog
 import widgets/toasts
+import widgets/tooltips
 import ../forms/slip_form { SlipDialog }
 import ../parts/glyphs { Glyph }
 
@@ -24,6 +25,7 @@ pub view Layout(children: view()) {
     <main class="flow">children()</main>
     <SlipDialog/>
     <dialog.ConfirmDialog/>
+    <tooltips.Tooltips/>
     <toasts.ToastList/>
   </div>
 }

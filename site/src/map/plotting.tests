@@ -1,0 +1,21 @@
+import ../rules/fixtures { party_at }
+import ../towns
+
+test "every town fits, with north up and east to the right" {
+  frame = frame_round(towns.all)
+  for town in towns.all {
+    spot = frame.plot(degrees(town.latitude), degrees(town.longitude))
+    expect 59.0 < spot.x < width - 59.0 and 59.0 < spot.y < height - 59.0
+  }
+
+  (near, far) = (frame.plot(52.0, 4.0), frame.plot(53.0, 5.0))
+  expect far.y < near.y and far.x > near.x
+}
+
+test "parties in one place don't hide each other" {
+  crowd = List.filled_by(12, i => party_at("Grower {i}", :grower, 52))
+  pins = place_pins(crowd, frame_round(crowd.map(it => it.place)))
+  for pin in pins {
+    expect pins.count(it => it.at.distance_to(pin.at) < 2.0 * pin_radius) == 1
+  }
+}
