@@ -22,7 +22,7 @@ test "a load is what's both spare and needed" {
   expect loads(book) == ["Bloom Export to Green Roses: 8 0 20"]
 
   route = copy suggest(book, book.ledger())[0].route
-  expect (route.direct_meters, route.depot_meters) == (5560, 11_119 + 16_679)
+  expect (route.direct_meters, route.depot_meters) == (5600, 11_100 + 16_700)
 }
 
 test "nothing that's disputed is offered, whichever side the buyer is on" {
