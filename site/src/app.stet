@@ -1,5 +1,6 @@
 // The rules are in rules/, the state is in desk.stet, and each address has a file in screens/.
 import calls { CallError }
+import ./screens/book_settings
 import ./screens/handover_list
 import ./screens/layout { Layout }
 import ./screens/overview

@@ -3,7 +3,9 @@
 import locale
 import storage
 import time { Date }
-import ./rules/book { Book, read_book }
+import widgets/toasts
+import ./rules/book { Book, Kilometers, read_book }
+import ./rules/equipment { PerKind, Terms }
 import ./rules/lots { Day }
 import ./rules/parties { Party }
 import ./rules/slips { Slip }
@@ -34,6 +36,18 @@ pub fn add_party(party: Party) { _ = @store.change(book => book.add_party(party)
 pub fn change_party(party: Party) { @store.change(book => book.change_party(party)) }
 
 pub fn remove_party(id: Int) { @store.change(book => book.remove_party(id)) }
+
+pub fn set_terms(terms: PerKind<Terms>, nearby_km: Kilometers) {
+  @store.change(book => {
+    book.terms = terms
+    book.nearby_km = nearby_km
+  })
+}
+
+// Says that a change is saved, unless the browser had no room for it.
+pub fn announce_saved(message: Str) {
+  if not @store.has_failed { toasts.show(message, kind: :success) }
+}
 
 fn local_today() -> Date { locale.local_date(Clock.now()) else time.date(Clock.now()) }
 

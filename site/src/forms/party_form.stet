@@ -1,7 +1,6 @@
 // The form in which a grower, a buyer or a depot is added or changed.
 import text_search
 import widgets/combobox { Combobox }
-import widgets/toasts
 import ../desk
 import ../rules/parties { Role }
 import ../towns
@@ -21,7 +20,7 @@ pub view PartyForm(first: PartyDraft, on.close) {
       return
     }
 
-    toasts.show("{@draft.name.trim()} is saved.", kind: :success)
+    desk.announce_saved("{@draft.name.trim()} is saved.")
     on.close()
   }
 

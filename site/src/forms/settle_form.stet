@@ -1,6 +1,5 @@
 // The form in which a dispute is settled.
 import time { Date }
-import widgets/toasts
 import ../desk
 import ../rules/book { Refusal }
 import ../rules/equipment { Count, Kind, PerKind, per_kind }
@@ -34,7 +33,7 @@ pub view SettleForm(slip: Slip, on.close) {
       return
     }
 
-    toasts.show("Slip {slip.number} is settled.", kind: :success)
+    desk.announce_saved("Slip {slip.number} is settled.")
     on.close()
   }
 

@@ -2,7 +2,6 @@
 import icons { Icon }
 import text_search
 import widgets/combobox { Combobox }
-import widgets/toasts
 import ../desk
 import ../parts/glyphs { Glyph }
 import ../rules/equipment { Kind }
@@ -40,7 +39,7 @@ view SlipForm(first: SlipDraft, on.close) {
       return
     }
 
-    toasts.show("Slip {number} is saved.", kind: :success)
+    desk.announce_saved("Slip {number} is saved.")
     on.close()
   }
 

@@ -19,8 +19,9 @@ pub view Layout(children: view()) {
         <NavLink href="/handovers"><Icon name={icons.truck}/>"Handovers"</NavLink>
         <NavLink href="/slips"><Icon name={icons.receipt_text}/>"Slips"</NavLink>
         <NavLink href="/parties"><Icon name={icons.users}/>"Parties"</NavLink>
+        <NavLink href="/settings"><Icon name={icons.settings}/>"Settings"</NavLink>
       </nav>
-      <small class="muted wide-only">"This book is kept in this browser, and nowhere else."</small>
+      <small class="muted wide-only">"Kept only in this browser"</small>
     </header>
     <main class="flow">children()</main>
     <SlipDialog/>
