@@ -87,4 +87,6 @@ h2 { font-family: var(--font-heading); font-size: 1.4rem }
 .quantities .drawing { width: 2.5rem; height: 2.5rem }
 .headline strong:last-child { grid-row: span 2 }
 
+.notice { display: flex; flex-wrap: wrap; align-items: center; justify-content: space-between; gap: 0.5rem }
+
 @media print { .screen-only { display: none } }

@@ -14,12 +14,19 @@ import ./sample
 var opened_on = local_today()
 pub var today = local_today()
 
-live store =
-  storage.slot("book", sample.sample_book(@opened_on), from_text: read_saved, area: :unsent)
+live store = storage.slot(
+  "book",
+  sample.sample_book(@opened_on),
+  from_text: read_saved,
+  area: :unsent,
+  shows_notice: false,
+)
 
 pub live current = @store.value
 pub live ledger = @current.ledger()
 pub live day: Day = @today.day_number()
+pub live has_save_failed = @store.has_failed
+pub live is_unreadable = @store.is_unreadable
 
 pub fn add_slip(slip: Slip) -> Int {
   date = local_today()
@@ -43,6 +50,10 @@ pub fn set_terms(terms: PerKind<Terms>, nearby_km: Kilometers) {
     book.nearby_km = nearby_km
   })
 }
+
+pub fn replace_book(replacement: Book) { @store.set(replacement) }
+
+pub fn saved_text() -> Text { Storage.get(:unsent, "book") else "" }
 
 // Says that a change is saved, unless the browser had no room for it.
 pub fn announce_saved(message: Str) {

@@ -6,6 +6,7 @@ import widgets/toasts
 import widgets/tooltips
 import ../forms/slip_form { SlipDialog }
 import ../parts/glyphs { Glyph }
+import ../parts/notices { Notices }
 
 pub view Layout(children: view()) {
   <div class="shell side">
@@ -23,7 +24,7 @@ pub view Layout(children: view()) {
       </nav>
       <small class="muted wide-only">"Kept only in this browser"</small>
     </header>
-    <main class="flow">children()</main>
+    <main class="flow"><Notices/> children()</main>
     <SlipDialog/>
     <dialog.ConfirmDialog/>
     <tooltips.Tooltips/>

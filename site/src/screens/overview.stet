@@ -1,5 +1,6 @@
 import locale
 import ../desk
+import ../forms/slip_draft { SlipDraft }
 import ../forms/slip_form { NewSlipButton }
 import ../parts/ageing { Ageing }
 import ../parts/fleet { FleetCard }
@@ -21,6 +22,7 @@ pub view Overview() at "/" in Layout {
     <hgroup><h1>"Where everything is"</h1><p>{locale.date(desk.today, :full)}</p></hgroup>
     <NewSlipButton/>
   </header>
+  if desk.current.slips.is_empty() { <FirstSteps/> }
   <div class="columns fleet">
     for kind in Kind.all { <FleetCard kind={kind}/> }
   </div>
@@ -37,4 +39,24 @@ pub view Overview() at "/" in Layout {
     </div>
   </dl>
   <Ageing/>
+}
+
+view FirstSteps() {
+  live depot = desk.current.parties.first_where(it => it.role == :depot)?.name
+
+  fn record_fleet() {
+    slip_form.open(SlipDraft { date: desk.today, purpose: :purchase, to: @depot else "" })
+  }
+
+  <div class="card stack">
+    <h2>"Three steps to open the book"</h2>
+    <ol>
+      <li><a href="/parties">"Add your parties"</a> ": a depot, and some growers and buyers."</li>
+      <li>
+        <button class="link" on.click={record_fleet()}>"Record the fleet"</button>
+        " as new equipment, dated before anything went out."
+      </li>
+      <li>"Write a slip for each handover. The page works out the rest."</li>
+    </ol>
+  </div>
 }

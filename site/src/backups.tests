@@ -1,0 +1,45 @@
+import test_tabs { css, open_tab }
+import ./worked_book { open_book, trolley_shares, write_slip }
+
+with test_tabs
+
+test "a backup restores in another browser, once the clerk agrees" {
+  first = open_book("/settings")
+  first.click("Download a backup")
+  second = open_tab("/settings", browser: "other")
+  second.add_file("book.json", "application/json", first.downloads()[0].body)
+  second.type("Restore a backup", "book.json")
+  expect second.is_visible("Restore a backup of 7 slips?")
+  second.click("Cancel")
+  expect second.is_visible("Start my own book")
+  second.type("Restore a backup", "book.json")
+  second.click("Replace the book")
+  expect trolley_shares(second) == "79 1 15 2"
+  expect not second.is_visible("Start my own book")
+}
+
+test "a file that isn't a backup leaves the book alone" {
+  tab = open_book("/settings")
+  tab.add_file("other.json", "application/json", "[1, 2]")
+  tab.type("Restore a backup", "other.json")
+  expect tab.is_visible("That file can't be restored. It isn't a backup of a return book.")
+  expect trolley_shares(tab) == "79 1 15 2"
+}
+
+test "a saved book that can't be read is offered for download" {
+  tab = open_tab("/")
+  tab.store(:unsent, "book", "half a book")
+  tab.reload()
+  tab.click("Download what was saved")
+  expect tab.downloads()[0].text() == "half a book"
+}
+
+test "a slip that there's no room for isn't called saved, and can be downloaded" {
+  tab = open_book("/")
+  tab.set_storage_full(true)
+  write_slip(tab, "Auction", "Green Roses", "1")
+  tab.click("Save slip")
+  expect not tab.is_visible("Slip 8 is saved.")
+  tab.click("Download them")
+  expect read_book(tab.downloads()[0].text()).slips.size == 8
+}
