@@ -44,6 +44,7 @@ h2 { font-family: var(--font-heading); font-size: 1.4rem }
 .brand .drawing { padding: 0; background: none; box-shadow: none }
 
 .fleet { --column-width: 15rem; --gap: 1rem }
+.fleet + .stats { margin-top: 1.75rem }
 .holding { align-content: start }
 .headline { display: grid; grid-template-columns: auto 1fr; column-gap: 0.75rem; align-items: center }
 .headline .drawing { grid-row: span 2; width: 3rem; height: 3rem }
@@ -51,7 +52,7 @@ h2 { font-family: var(--font-heading); font-size: 1.4rem }
 .headline small { color: var(--muted-foreground) }
 
 .figures { display: grid; grid-template-columns: 1fr; gap: 0.3rem; margin: 0 }
-.figures > div { display: flex; justify-content: space-between; gap: 1rem }
+.figures > div { display: flex; justify-content: space-between; align-items: baseline; gap: 1rem }
 .figures dd { margin: 0; font-weight: 600; font-variant-numeric: tabular-nums }
 
 .dotted::before {
@@ -74,8 +75,17 @@ h2 { font-family: var(--font-heading); font-size: 1.4rem }
 .bar { display: flex; gap: 2px; height: 0.7rem; border-radius: 0.35rem; overflow: hidden }
 .bar:empty { background: var(--muted) }
 .bar > span { min-width: 3px; background: var(--tone) }
-.bar-track { min-width: 7rem }
+.bar-track { min-width: 5rem }
 .bar, .pill, .dotted::before { print-color-adjust: exact }
+
+/* The figures matter more than the bars, which go first when the table is short of room. */
+.ageing th, .ageing th * { white-space: normal }
+@media (max-width: 76rem) { .ageing tr > :nth-child(3) { display: none } }
+
+@media (40rem < width <= 76rem) { .slips :is(th, td) { min-width: 0; padding-inline: 0.4rem } }
+
+.slip-page { --column-width: 20rem; --gap: 2rem }
+.matches small { white-space: normal }
 
 .form-dialog { width: 36rem }
 .pair { display: grid; grid-template-columns: repeat(auto-fit, minmax(max(9rem, 40%), 1fr)); gap: 1rem }

@@ -32,3 +32,24 @@ test "a clerk goes from the sample to a book of their own" {
   tab.reload()
   expect tab.texts(css(".fleet h2")) == ["40 trolleys", "0 shelves", "0 buckets"]
 }
+
+const addresses = ["/", "/handovers", "/slips", "/slips/119", "/parties", "/parties/6", "/settings"]
+
+test "every screen fits a phone and a laptop, with no column cut off" {
+  set_time_limit(120s)
+  tab = open_tab("/")
+  for address in addresses {
+    tab.visit(address)
+    for width in [390, 1100, 1280] {
+      tab.resize(width, 800)
+      expect not tab.overflows_horizontally(css("html"))
+      for box in tab.bounding_boxes(css("main, table")) { expect box.x + box.width <= F64(width) }
+    }
+  }
+}
+
+test "clicking and typing at random breaks nothing" {
+  set_time_limit(120s)
+  tab = open_tab(each("/handovers", "/slips/119", "/settings"))
+  tab.run_random_steps(40)
+}

@@ -79,9 +79,9 @@ fn mishaps(today: Date) -> List<Slip> {
   [short, uncounted, slip(today, 16, :loss(Trader.maasstad.id()), 2, note: "Fell off a tail lift.")]
 }
 
-// A trolley usually goes out with three shelves and twelve buckets.
+// A trolley goes out with three shelves, and from 8 to 16 buckets so that the loads differ.
 fn loaded(trolleys: Int) -> PerKind<Count> {
-  PerKind { trolleys, shelves: trolleys * 3, buckets: trolleys * 12 }
+  PerKind { trolleys, shelves: trolleys * 3, buckets: trolleys * (16 - trolleys % 5 * 2) }
 }
 
 fn party(name: Str, role: Role, town: Str, stock: Int) -> Party {

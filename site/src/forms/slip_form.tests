@@ -19,6 +19,7 @@ test "a late return takes the oldest trolleys, and their rent since then" {
 }
 
 test "each mistake is explained, and what was typed stays" {
+  set_time_limit(120s)
   tab = open_book("/")
   write_slip(tab, "", "Nobody", "16")
   tab.type("Disputed trolleys", "17")

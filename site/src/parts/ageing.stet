@@ -69,6 +69,7 @@ pub view Ageing() {
       <data_table.Table
         table={@table}
         label="Owed {@kind.many}"
+        class="in-pane"
         empty="Nobody owes any {@kind.many}."
       >
         view cell(debt, field) {

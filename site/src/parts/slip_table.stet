@@ -41,8 +41,8 @@ fn columns() -> List<data_table.Column> {
   [
     data_table.column("number", "Slip", also_shows: ["note"]),
     data_table.column("date", "Date"),
-    data_table.column("from", "From"),
-    data_table.column("to", "To"),
+    data_table.column("from", "From", cell_class: "wrap"),
+    data_table.column("to", "To", cell_class: "wrap"),
     data_table.column("trolleys", "Trolleys", searchable: false),
     data_table.column("shelves", "Shelves", searchable: false),
     data_table.column("buckets", "Buckets", searchable: false),
@@ -54,7 +54,7 @@ pub view SlipTable(listed: List<Slip>) {
   live rows = listed.map(slip => row_for(slip, desk.current))
   live table = data_table.table(@rows, row => "{row.number}", columns(), default_sort: "-number")
 
-  <DataTable table={@table} label="Slips" empty="There are no slips yet." class="slips">
+  <DataTable table={@table} label="Slips" empty="There are no slips yet." class="slips in-pane">
     view cell(row, field) {
       match field {
         "number" => <a class="row-link" href="/slips/{row.number}">"No. {row.number}"</a>

@@ -22,7 +22,7 @@ pub view Layout(children: view()) {
         <NavLink href="/parties"><Icon name={icons.users}/>"Parties"</NavLink>
         <NavLink href="/settings"><Icon name={icons.settings}/>"Settings"</NavLink>
       </nav>
-      <small class="muted wide-only">"Kept only in this browser"</small>
+      <small class="muted wide-only screen-only">"Kept only in this browser"</small>
     </header>
     <main class="flow"><Notices/> children()</main>
     <SlipDialog/>

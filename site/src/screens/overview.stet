@@ -34,7 +34,7 @@ pub view Overview() at "/" in Layout {
       <dd><a href="/slips?only_disputed=true">{@open_disputes.with_noun("slip", "slips")}</a></dd>
     </div>
     <div>
-      <dt>"Direct handovers would save"</dt>
+      <dt>"Handovers would save"</dt>
       <dd><a href="/handovers">{words.kilometers(handover_list.saved_meters)}</a></dd>
     </div>
   </dl>

@@ -26,7 +26,7 @@ PartyRow is fields.Fields
 fn columns() -> List<data_table.Column> {
   roles = Role.all.map(it => FilterOption { value: it.name, label: it.title })
   [
-    data_table.column("name", "Name"),
+    data_table.column("name", "Name", cell_class: "wrap"),
     data_table.column("role", "Role", options: roles, cell_class: "card-top"),
     data_table.column("town", "Town"),
     data_table.column("trolleys", "Trolleys", searchable: false),
@@ -60,7 +60,7 @@ pub view PartyList() at "/parties" in Layout {
       <Icon name={icons.plus}/>"New party"
     </button>
   </header>
-  <DataTable table={@table} label="Parties" empty="There's nobody in the book yet.">
+  <DataTable table={@table} label="Parties" class="in-pane" empty="There's nobody in the book yet.">
     view cell(row, field) {
       match field {
         "name" => <a class="row-link" href="/parties/{row.id}">{row.name}</a>

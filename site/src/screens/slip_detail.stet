@@ -31,7 +31,7 @@ pub view SlipDetail(number: Int) at "/slips/{number}" in Layout {
         }
       </div>
     </header>
-    <div class="columns">
+    <div class="columns slip-page">
       <div class="wide"><PaperSlip slip={slip}/></div>
       <aside class="stack screen-only">
         <Dispute slip={slip}/>
