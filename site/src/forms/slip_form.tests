@@ -88,3 +88,11 @@ test "two tabs can't return the same trolleys" {
   expect second.is_visible("Slip 9 is saved.")
   expect trolley_shares(first) == "89 6 0 2"
 }
+
+test "returned buckets don't cancel an owed trolley" {
+  tab = open_book("/parties/3")
+  write_slip(tab, "Green Roses", "Auction", "")
+  tab.type(role(:field, "Buckets"), "10")
+  tab.click("Save slip")
+  expect tab.texts(css(".holding h2")) == ["1 trolley", "0 shelves", "0 buckets"]
+}

@@ -60,6 +60,9 @@ pub fn Account.hand_on(edit self, count: Int, slip: Int, day: Day, is_disputed: 
   claim agreed_in(self) == agreed_in(old self) - count
   claim disputed_in(self) == disputed_in(old self) + (if is_disputed { count } else { 0 })
   claim keeps_the_past(old self, self, day)
+  claim every at in (old @returns).size..@returns.size {
+    every left in @lots { @returns[at].lot.issued <= left.issued }
+  }
 
   taken = take_oldest(edit @lots, count)
   matched = taken.map(lot => Return { lot, slip, day, was_disputed: is_disputed })

@@ -1,4 +1,4 @@
-import test_tabs { css, role, wait }
+import test_tabs { css, open_blank_tab, role, wait }
 import ../worked_book { open_book, rows }
 
 with test_tabs
@@ -20,6 +20,7 @@ test "debts are aged, one kind at a time" {
     "Green Roses | 1 |  | 1 | – | – | – | – | €0.00",
   ]
   expect tab.attribute(css(".ageing .bar .tone-ripe"), "style") == "flex-grow: 3;"
+  expect tab.attribute(css(".ageing tr:last-child .bar"), "style") == "width: 6%;"
 
   tab.click(role(:tab, "Buckets"))
   expect tab.is_visible("A bucket is free for 7 days, and then costs €0.02 a day.")
@@ -41,4 +42,11 @@ test "the count of open disputes leads to their slips" {
   tab = open_book("/")
   tab.click("1 slip")
   expect tab.texts(css(".row-link")) == ["No. 5"]
+}
+
+test "today is the clerk's own day, and not that of UTC" {
+  tab = open_blank_tab()
+  tab.set_time_zone("Pacific/Honolulu")
+  tab.visit("/")
+  expect tab.is_visible("Sunday, February 28, 2027")
 }

@@ -1,4 +1,4 @@
-import test_tabs { css }
+import test_tabs { css, role, wait }
 import ../rules/fixtures { small_book }
 import ../worked_book { days_ago, open_book, problem, rows }
 
@@ -63,4 +63,26 @@ test "a party with no slips can be removed" {
   expect tab.texts(css(".row-link")) == ["Auction", "Bloom Export"]
   tab.visit("/parties/3")
   expect tab.is_visible("That party isn't in the book")
+}
+
+test "a new working stock changes what's suggested" {
+  tab = open_book("/parties/3")
+  tab.click("Edit")
+  for (field, count) in [("Trolleys", "4"), ("Shelves", "7"), ("Buckets", "9")] {
+    tab.type(role(:field, field), count)
+  }
+
+  tab.click("Save party")
+  tab.click("Handovers")
+  expect tab.is_visible("3 trolleys and 7 shelves")
+}
+
+test "an issue is called free up to its last free day, and is charged from the next" {
+  tab = open_book("/parties/3")
+  wait(24h)
+  expect tab.texts(css(".holding dt"))[0] == "No. 6, 3 days old, free"
+  expect tab.is_visible("€0.00 rent to date")
+  wait(24h)
+  expect tab.texts(css(".holding dt"))[0] == "No. 6, 4 days old"
+  expect tab.is_visible("€1.20 rent to date")
 }

@@ -88,3 +88,20 @@ test "a settlement doesn't write over another tab's change" {
   first.click("Save settlement")
   expect problem(first) == "Slip 5 has been changed meanwhile. Please open it again."
 }
+
+test "each kind on a return is disputed and settled by itself" {
+  tab = open_book("/slips/4")
+  tab.click("Correct or dispute")
+  for (field, count) in [("Shelves", "8"), ("Disputed shelves", "5"), ("Disputed buckets", "30")] {
+    tab.type(field, count)
+  }
+
+  tab.click("Save slip")
+  expect tab.is_visible("Auction denies getting 5 shelves and 30 buckets.")
+  tab.click("Settle the dispute")
+  tab.type("How many of the 5 shelves arrived?", "1")
+  tab.type("How many of the 30 buckets arrived?", "20")
+  tab.click("Save settlement")
+  tab.click("Bloom Export")
+  expect tab.texts(css(".holding h2")) == ["15 trolleys", "16 shelves", "10 buckets"]
+}
