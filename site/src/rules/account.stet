@@ -126,12 +126,16 @@ proof fn days_add_up(account: Account, after: Day, through: Day) {
 
   if through <= after { return }
   days_add_up(account, after, through - 1)
+
+  // Each lot's rent is that of the days before, and that of the last day.
   sum_splits(
     account.lots,
     lot => item_days(lot, after, through),
     lot => item_days(lot, after, through - 1),
     lot => if lot.free_until < through { lot.count } else { 0 },
   )
+
+  // So is each returned lot's, except that it stops on the day of the return.
   sum_splits(
     account.returns,
     it => item_days(it.lot, after, min(through, it.day)),

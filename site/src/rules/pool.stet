@@ -74,6 +74,8 @@ pub fn Pool.new(kind: Kind, history: [Posting], free_days: Amount) -> Pool {
     }
 
     pool.post(posting, free_days)
+
+    // The postings are in order, so any later day begins with all of those so far.
     prove every party: PartyId {
       every day: Day {
         if day > posting.day {
@@ -83,6 +85,7 @@ pub fn Pool.new(kind: Kind, history: [Posting], free_days: Amount) -> Pool {
       }
     }
 
+    // Nothing has been returned that late, so such a day charges only the lots that are held.
     prove every party: PartyId {
       every day: Day {
         if day > posting.day {
