@@ -1,5 +1,7 @@
-import test_tabs { css, role, wait }
-import ../rules/fixtures { small_book }
+import test_tabs { BrowserTab, css, role, wait }
+import ../rules/equipment { Count }
+import ../rules/fixtures { buyer, counts, depot, slip_of, small_book }
+import ../rules/slips { Slip }
 import ../worked_book { days_ago, open_book, problem, rows }
 
 with test_tabs
@@ -39,6 +41,41 @@ test "the rent comes to the same by month and by issue" {
   tab.click("Download all")
   lines = tab.downloads()[0].text().replace("\"", "").lines().map(line => "{line.trim()}")
   expect lines.size == 7 and lines[3] == "3,Trolleys,4,2027-01-25,2,2027-02-14,4,17,81.60"
+}
+
+// The buyer says that it returned some trolleys, and the depot disputes some of those.
+fn return_of(count: Count, ago: Int, disputed: Count = 0) -> Slip {
+  slip_of(days_ago(ago), :handover(buyer, depot), counts(count, 0, 0), counts(disputed, 0, 0))
+}
+
+fn settled(take slip: Slip, ago: Int, arrived: Count) -> Slip {
+  slip.lines.trolleys.arrived = arrived
+  Slip { ..slip, settled_on: days_ago(ago) }
+}
+
+// Slip 2 issues ten trolleys to the buyer on 30 January, and the later slips follow it.
+fn open_issues(later: List<Slip>) -> BrowserTab {
+  var book = small_book(days_ago(59))
+  for slip in [slip_of(days_ago(30), :handover(depot, buyer), counts(10, 0, 0))] + later {
+    _ = book.add_slip(slip, days_ago(0))
+  }
+
+  tab = open_book("/parties/2", book)
+  tab.click("Rent by issue")
+  tab
+}
+
+test "trolleys that never arrived are still owed, and on no other line" {
+  tab = open_issues([settled(return_of(10, ago: 25, disputed: 10), ago: 0, arrived: 0)])
+  expect rows(tab, ".details") == ["Trolleys | 10 | Jan 30, 2027, No. 2 | Still owed | 2 | €24.00"]
+}
+
+test "trolleys in an open dispute aren't shown as handed on" {
+  tab = open_issues([return_of(10, ago: 25, disputed: 4)])
+  expect rows(tab, ".details") == [
+    "Trolleys | 6 | Jan 30, 2027, No. 2 | Feb 4, 2027, No. 3 | 2 | €14.40",
+    "Trolleys | 4 | Jan 30, 2027, No. 2 | In dispute, Feb 4, 2027, No. 3 | 2 | €9.60",
+  ]
 }
 
 test "a party with slips can be renamed, but can't be removed or change its role" {
