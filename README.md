@@ -18,6 +18,8 @@ A first visit opens a sample with made-up traders. **Start my own book** empties
 - **Slips** lists them. Open one to see which issues it was matched to, and to print, correct, void or settle it.
 - **Handovers** shows direct trips on a map, and drafts their slips. A buyer has empties when it holds more than its *working stock*, and a grower needs them when it holds less.
 - **Parties** has the growers, buyers and depots. A grower's or a buyer's page is its statement, with its rent by month and by issue, and a CSV file of the latter.
+  - Each item that the party received is on one line of *Rent by issue*. It's handed on or lost, which includes what a settlement found to have arrived, or in an open dispute, or still owed, which includes what a settlement found not to have arrived. The file's last column, `status`, says which.
+  - A line's days charged are all that its items cost the party, before and after any disputes. Items share a line if their kind, issue slip, outcome, the outcome's slip and their days charged are the same.
 - **Settings** has the free days, the rents, the longest handover, and backups.
 
 ## Where the brief is silent

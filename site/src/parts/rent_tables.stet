@@ -80,7 +80,10 @@ pub view RentByIssue(party: Party) {
       match field {
         "issued" => <DatedSlip date={charge.issued} number={charge.issue_slip}/>
         "returned" => if charge.returned is some(date) and charge.return_slip is some(number) {
-          <DatedSlip date={date} number={number}/>
+          <span>
+            if charge.status == :in_dispute { <strong>"In dispute"</strong> ", " }
+            <DatedSlip date={date} number={number}/>
+          </span>
         } else {
           <strong>"Still owed"</strong>
         }

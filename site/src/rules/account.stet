@@ -1,12 +1,15 @@
 // What one party holds of one kind of equipment, and the rent that it has run up.
 import ./lots {
-  Day, Lot, count_items, insert_all, insert_by_age, is_oldest_first, take_oldest, total,
+  Day, Lot, Spell, count_items, insert_all, insert_by_age, is_oldest_first, take_oldest, total,
 }
 import ./postings { Amount, only_if }
 
-// A lot that was handed on, with the slip and the day on which it went.
-pub data Return { lot: Lot, slip: Int, day: Day, was_disputed: Bool }
+pub type Way = agreed | disputed | lost
 
+// A lot that a slip took from the party, with that slip and its day.
+pub data Return { lot: Lot, slip: Int, day: Day, way: Way }
+
+// Each item that the party has received is in just one of `lots`, `disputes` and `gone`.
 pub type Account {
   // These are undisputed, and still with the party.
   pub readonly lots: List<Lot> = [],
@@ -14,6 +17,10 @@ pub type Account {
   // its holding until that's settled, but they can't be handed on again, and their rent has
   // stopped.
   pub readonly disputes: List<Return> = [],
+  // These were lost, or handed on for good.
+  pub readonly gone: List<Return> = [],
+  // What each slip was matched to when it was written. An item that came back from a dispute stays
+  // here, and may be here again for a later slip, so this isn't a list to count items by.
   pub readonly returns: List<Return> = [],
 }
   claim is_oldest_first(@lots)
@@ -55,31 +62,39 @@ pub fn Account.receive(edit self, count: Amount, slip: Int, issued: Day, free_un
 }
 
 // Matches `count` items to the oldest lots, and stops their rent after `day`.
-pub fn Account.hand_on(edit self, count: Int, slip: Int, day: Day, is_disputed: Bool = false) {
+pub fn Account.hand_on(edit self, count: Int, slip: Int, day: Day, way: Way = :agreed) {
   proved require 0 <= count <= agreed_in(self)
   claim agreed_in(self) == agreed_in(old self) - count
-  claim disputed_in(self) == disputed_in(old self) + (if is_disputed { count } else { 0 })
+  claim disputed_in(self) == disputed_in(old self) + only_if(way == :disputed, count)
   claim keeps_the_past(old self, self, day)
   claim every at in (old @returns).size..@returns.size {
     every left in @lots { @returns[at].lot.issued <= left.issued }
   }
 
   taken = take_oldest(edit @lots, count)
-  matched = taken.map(lot => Return { lot, slip, day, was_disputed: is_disputed })
-  if is_disputed { @disputes.extend(matched) }
+  matched = taken.map(lot => Return { lot, slip, day, way })
+  if way == :disputed { @disputes.extend(matched) } else { @gone.extend(matched) }
   @returns.extend(matched)
 }
 
 // Ends the dispute over a slip. The items that stayed here keep their ages, and whatever free days
-// they had left when it began.
-pub fn Account.settle(edit self, slip: Int, day: Day, arrived: Amount, stayed: Amount) {
+// they had left when it began. Those that arrived went on the slip's own day, `sent_on`.
+pub fn Account.settle(
+  edit self,
+  slip: Int,
+  sent_on: Day,
+  day: Day,
+  arrived: Amount,
+  stayed: Amount,
+) {
   claim agreed_in(self) == agreed_in(old self) + stayed
   claim disputed_in(self) == disputed_in(old self) - arrived - stayed
   claim keeps_the_past(old self, self, day)
 
   var released = @release(slip, day)
   if count_items(released) != arrived + stayed { panic("a slip's dispute is settled all at once") }
-  _ = take_oldest(edit released, arrived)
+  delivered = take_oldest(edit released, arrived)
+  @gone.extend(delivered.map(lot => Return { lot, slip, day: sent_on, way: :agreed }))
   insert_all(edit @lots, released)
 }
 
@@ -88,9 +103,12 @@ fn Account.release(edit self, slip: Int, day: Day) -> List<Lot> {
   claim identical(self, Account { ..old self, disputes: @disputes })
   claim every earlier: Day { earlier > day or lots.overdue_on(result, earlier) == 0 }
 
-  resumed = @disputes
-    .filter(it => it.slip == slip)
-    .map(it => Lot { ..it.lot, free_until: day + max(0, it.lot.free_until - it.day) })
+  resumed = @disputes.filter(it => it.slip == slip).map(it => Lot {
+    ..it.lot,
+    free_until: day + max(0, it.lot.free_until - it.day),
+    earlier: it.lot.earlier + [Spell { after: it.lot.free_until, through: it.day }],
+  })
+
   @disputes.retain(it => it.slip != slip)
   var released = List<Lot>()
   insert_all(edit released, resumed)

@@ -23,15 +23,27 @@ test "a return stops the rent on the oldest items" {
 
 test "a dispute stops the clock, and keeps the free days that were left" {
   var account = two_issues()
-  account.hand_on(min(12, account.agreed()), 3, 14, is_disputed: true)
+  account.hand_on(min(12, account.agreed()), 3, 14, way: :disputed)
   expect (account.agreed(), account.disputed()) == (3, 12)
   expect account.rent_days(14, 30) == 3 * 15
 
-  account.settle(3, 30, 4, 8)
+  account.settle(3, 14, 30, 4, 8)
   expect account.lots == [
-    Lot { slip: 1, issued: 10, free_until: 30, count: 6 },
+    Lot {
+      slip: 1,
+      issued: 10,
+      free_until: 30,
+      count: 6,
+      earlier: [Spell { after: 13, through: 14 }],
+    },
     Lot { slip: 2, issued: 12, free_until: 15, count: 3 },
-    Lot { slip: 2, issued: 12, free_until: 31, count: 2 },
+    Lot {
+      slip: 2,
+      issued: 12,
+      free_until: 31,
+      count: 2,
+      earlier: [Spell { after: 15, through: 14 }],
+    },
   ]
   expect account.disputed() == 0
 }

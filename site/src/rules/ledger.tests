@@ -187,8 +187,8 @@ fn Model.statement(
     counts.get_or_insert(("{date(item.issued)},{item.slip},{went}", days, status), 0) += 1
   }
 
-  counts.map(((dates, days, _), count) => {
-    "{kind.title},{count},{dates},{days},{rent * (count * days)}"
+  counts.map(((dates, days, status), count) => {
+    "{kind.title},{count},{dates},{days},{rent * (count * days)},{status}"
   })
 }
 

@@ -4,17 +4,28 @@
 pub type Day = Int
 pub type Positive = Int where it > 0
 
+// A stretch of rent that a dispute ended: the days after `after`, up to and including `through`.
+pub data Spell { after: Day, through: Day }
+
 pub data Lot {
   slip: Int,
   issued: Day,
   // Rent is due for each day after this one.
   free_until: Day,
   count: Positive,
+  // The rent that ran before each dispute that these items have come back from.
+  earlier: List<Spell> = [],
 }
 
 // The rent for the days after `after`, up to and including `through`, as items times days.
 pub fn Lot.rent_days(self, after: Day, through: Day) -> Int {
   @count * max(0, through - max(after, @free_until))
+}
+
+// All the days that each of these items has cost, before and after any disputes.
+pub fn Lot.days_charged(self, through: Day) -> Int {
+  @earlier.sum(spell => max(0, min(through, spell.through) - spell.after))
+    + max(0, through - @free_until)
 }
 
 pub fn count_items(lots: [Lot]) -> Int { lots.sum(lot => lot.count) }

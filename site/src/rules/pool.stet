@@ -121,18 +121,18 @@ fn Pool.post(edit self, posting: Posting, free_days: Amount) {
     }
     :loss(from, count) => {
       @check_holds(from, count, slip)
-      @accounts.get_or_insert(from, Account()).hand_on(count, slip, day)
+      @accounts.get_or_insert(from, Account()).hand_on(count, slip, day, way: :lost)
       @lost += count
     }
     :handover(from, to, agreed, disputed) => {
       @check_holds(from, agreed + disputed, slip)
       edit sender = @accounts.get_or_insert(from, Account())
       sender.hand_on(agreed, slip, day)
-      sender.hand_on(disputed, slip, day, is_disputed: true)
+      sender.hand_on(disputed, slip, day, way: :disputed)
       @accounts.get_or_insert(to, Account()).receive(agreed, slip, day, free_until)
     }
     :settlement(from, to, arrived, stayed, sent_on) => {
-      @accounts.get_or_insert(from, Account()).settle(slip, day, arrived, stayed)
+      @accounts.get_or_insert(from, Account()).settle(slip, sent_on, day, arrived, stayed)
       @accounts.get_or_insert(to, Account()).receive(arrived, slip, sent_on, free_until)
     }
   }

@@ -2,13 +2,23 @@
 import csv
 import fields
 import time { Date }
-import ./account { Return }
+import ./account { Account, Return, Way }
 import ./equipment { Euros, Kind, PerKind, Terms }
 import ./ledger { Ledger }
 import ./lots { Day, Lot }
 import ./postings { PartyId }
 
-// Items that came on one slip, and either went on one slip or are still owed.
+pub type Outcome = handed_on | lost | in_dispute | still_owed
+
+Outcome is csv.Csv { handed_on as "handed on"; in_dispute as "in dispute"; still_owed as "still owed" }
+
+table outcome_of(way: Way) -> Outcome {
+  :agreed => :handed_on
+  :disputed => :in_dispute
+  :lost => :lost
+}
+
+// Items that came on one slip, have had the same outcome, and have cost the same number of days.
 pub data Charge {
   line: Int = 0,
   equipment: Text,
@@ -19,6 +29,7 @@ pub data Charge {
   return_slip: Int?,
   days_charged: Int,
   rent: Euros,
+  status: Outcome,
 }
 
 pub Charge is fields.Fields
@@ -33,12 +44,7 @@ pub fn charges_of(
 ) -> List<Charge> {
   var charges = List<Charge>()
   for kind in Kind.all {
-    held = ledger.of(kind).account(party)
-    for back in held.returns {
-      charges.push(charge(back.lot, back, kind, terms.of(kind), today))
-    }
-
-    for lot in held.lots { charges.push(charge(lot, none, kind, terms.of(kind), today)) }
+    charges.append(charges_for(ledger.of(kind).account(party), kind, terms.of(kind), today))
   }
 
   charges.sort_by(it => -it.issued.day_number())
@@ -46,8 +52,29 @@ pub fn charges_of(
   charges
 }
 
+fn charges_for(held: Account, kind: Kind, terms: Terms, today: Day) -> List<Charge> {
+  taken = (held.gone + held.disputes).sorted_by(it => (it.day, it.slip))
+  merged(
+    taken.map(back => charge(back.lot, back, kind, terms, today))
+      + held.lots.map(lot => charge(lot, none, kind, terms, today))
+  )
+}
+
+// Charges that differ only in their counts, and so in their rent, share a line.
+fn merged(charges: [Charge]) -> List<Charge> {
+  var lines = Map<Charge, Charge>()
+  for each in charges {
+    blank = Charge { ..each, count: 0, rent: 0 }
+    edit line = lines.get_or_insert(blank, blank)
+    line.count += each.count
+    line.rent += each.rent
+  }
+
+  lines.values()
+}
+
 fn charge(lot: Lot, back: Return?, kind: Kind, terms: Terms, today: Day) -> Charge {
-  item_days = lot.rent_days(lot.issued, min(today, back?.day else today))
+  days_charged = lot.days_charged(min(today, back?.day else today))
   Charge {
     equipment: kind.title,
     count: lot.count,
@@ -55,8 +82,9 @@ fn charge(lot: Lot, back: Return?, kind: Kind, terms: Terms, today: Day) -> Char
     issue_slip: lot.slip,
     returned: back.map(it => Date.from_day_number(it.day)),
     return_slip: back?.slip,
-    days_charged: item_days / lot.count,
-    rent: Euros.units(terms.daily_rent.units * item_days),
+    days_charged,
+    rent: Euros.units(terms.daily_rent.units * (lot.count * days_charged)),
+    status: back.map(it => outcome_of(it.way)) else :still_owed,
   }
 }
 

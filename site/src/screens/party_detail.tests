@@ -6,6 +6,11 @@ import ../worked_book { days_ago, open_book, problem, rows }
 
 with test_tabs
 
+fn download(tab: BrowserTab) -> List<Text> {
+  tab.click("Download all")
+  tab.downloads()[0].text().replace("\"", "").lines().map(line => "{line.trim()}")
+}
+
 test "a statement lists what's still owed, oldest first" {
   tab = open_book("/parties/2")
   expect tab.texts(css(".holding h2")) == ["15 trolleys", "20 shelves", "0 buckets"]
@@ -38,9 +43,8 @@ test "the rent comes to the same by month and by issue" {
     "Buckets | 100 | Jan 25, 2027, No. 2 | Feb 14, 2027, No. 4 | 13 | €26.00",
   ]
 
-  tab.click("Download all")
-  lines = tab.downloads()[0].text().replace("\"", "").lines().map(line => "{line.trim()}")
-  expect lines.size == 7 and lines[3] == "3,Trolleys,4,2027-01-25,2,2027-02-14,4,17,81.60"
+  lines = download(tab)
+  expect lines.size == 7 and lines[3] == "3,Trolleys,4,2027-01-25,2,2027-02-14,4,17,81.60,handed on"
 }
 
 // The buyer says that it returned some trolleys, and the depot disputes some of those.
@@ -70,11 +74,73 @@ test "trolleys that never arrived are still owed, and on no other line" {
   expect rows(tab, ".details") == ["Trolleys | 10 | Jan 30, 2027, No. 2 | Still owed | 2 | €24.00"]
 }
 
+const four_in_dispute: List<Text> = [
+  "Trolleys | 6 | Jan 30, 2027, No. 2 | Feb 4, 2027, No. 3 | 2 | €14.40",
+  "Trolleys | 4 | Jan 30, 2027, No. 2 | In dispute, Feb 4, 2027, No. 3 | 2 | €9.60",
+]
+
 test "trolleys in an open dispute aren't shown as handed on" {
   tab = open_issues([return_of(10, ago: 25, disputed: 4)])
+  expect rows(tab, ".details") == four_in_dispute
+  expect download(tab) == [
+    "line,equipment,count,issued,issue_slip,returned,return_slip,days_charged,rent,status",
+    "1,Trolleys,6,2027-01-30,2,2027-02-04,3,2,14.40,handed on",
+    "2,Trolleys,4,2027-01-30,2,2027-02-04,3,2,9.60,in dispute",
+  ]
+}
+
+// Four of the ten are disputed on 4 February, and on the 20th it's settled that one arrived.
+fn short_return() -> Slip {
+  settled(return_of(10, ago: 25, disputed: 4), ago: 9, arrived: 1)
+}
+
+const seven_handed_on = "Trolleys | 7 | Jan 30, 2027, No. 2 | Feb 4, 2027, No. 3 | 2 | €16.80"
+
+test "what arrived joins what was handed on, until the dispute is reopened" {
+  tab = open_issues([short_return()])
+  expect rows(tab, ".details")
+    == [seven_handed_on, "Trolleys | 3 | Jan 30, 2027, No. 2 | Still owed | 11 | €39.60"]
+  expect tab.is_visible("€56.40 rent to date")
+
+  tab.visit("/slips/3")
+  expect tab.texts(css(".matches li")) == [
+    "6 trolleys Issued Jan 30, 2027, kept 5 days No. 2",
+    "4 trolleys (disputed) Issued Jan 30, 2027, kept 5 days No. 2",
+  ]
+
+  tab.click("Reopen the dispute")
+  tab.visit("/parties/2")
+  tab.click("Rent by issue")
+  expect rows(tab, ".details") == four_in_dispute
+}
+
+test "trolleys that go on a later slip take their earlier days with them" {
+  tab = open_issues([short_return(), return_of(2, ago: 4)])
   expect rows(tab, ".details") == [
-    "Trolleys | 6 | Jan 30, 2027, No. 2 | Feb 4, 2027, No. 3 | 2 | €14.40",
-    "Trolleys | 4 | Jan 30, 2027, No. 2 | In dispute, Feb 4, 2027, No. 3 | 2 | €9.60",
+    seven_handed_on,
+    "Trolleys | 2 | Jan 30, 2027, No. 2 | Feb 25, 2027, No. 4 | 7 | €16.80",
+    "Trolleys | 1 | Jan 30, 2027, No. 2 | Still owed | 11 | €13.20",
+  ]
+  expect tab.is_visible("€46.80 rent to date")
+}
+
+test "trolleys that were disputed twice are charged for the days round both disputes" {
+  tab = open_issues([
+    short_return(),
+    settled(return_of(3, ago: 4, disputed: 3), ago: 2, arrived: 0),
+  ])
+  expect rows(tab, ".details")
+    == [seven_handed_on, "Trolleys | 3 | Jan 30, 2027, No. 2 | Still owed | 9 | €32.40"]
+  expect tab.is_visible("€49.20 rent to date")
+}
+
+test "lines go by their slips' dates, however late the settlement, and the file marks a loss" {
+  loss = slip_of(days_ago(20), :loss(buyer), counts(1, 0, 0))
+  tab = open_issues([settled(return_of(4, ago: 25, disputed: 4), ago: 9, arrived: 4), loss])
+  expect download(tab)[1..] == [
+    "1,Trolleys,4,2027-01-30,2,2027-02-04,3,2,9.60,handed on",
+    "2,Trolleys,1,2027-01-30,2,2027-02-09,4,7,8.40,lost",
+    "3,Trolleys,5,2027-01-30,2,,,27,162.00,still owed",
   ]
 }
 

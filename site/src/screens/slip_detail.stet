@@ -84,7 +84,7 @@ view Matches(number: Int, sender: Party) {
         <li>
           <div>
             "{words.items(matched.lot.count, kind)} "
-            if matched.was_disputed { "(disputed) " }
+            if matched.way == :disputed { "(disputed) " }
             <small>
               "Issued {words.date(matched.lot.issued)}, kept {words.days(matched.day - matched.lot.issued)} "
             </small>
