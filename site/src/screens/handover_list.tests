@@ -17,6 +17,15 @@ test "a suggestion becomes a slip, and is then no longer suggested" {
   expect trolley_shares(tab) == "79 12 4 2"
 }
 
+test "the sample's total counts the depot trip of a party on two cards once" {
+  tab = open_tab("/")
+  expect tab.texts(css(".stats dd"))[3] == "73.9 km"
+  tab.click("Handovers")
+  expect tab.texts(css(".suggestion .badge"))
+    == ["Saves 38.4 km", "Saves 35.5 km", "Saves 30.3 km", "Saves 17.5 km"]
+  expect tab.has_text(css("hgroup"), "These would save 73.9 km, as the crow flies.")
+}
+
 test "a draft that's dropped changes nothing, and a skipped trip can be brought back" {
   tab = open_book("/handovers")
   tab.click("Draft slip for {trip}")
