@@ -3,7 +3,7 @@ import ./account { agreed_in }
 import ./book { Book }
 import ./equipment { Kind, PerKind }
 import ./ledger { Ledger }
-import ./postings { Amount, PartyId }
+import ./postings { Amount, PartyId, only_if }
 import ./routes { Route, is_worthwhile, worthwhile_routes }
 
 pub data Handover { route: Route, load: PerKind<Amount> }
@@ -81,4 +81,25 @@ spec fn sent(plan: [Handover], party: PartyId, kind: Kind) -> Int {
 
 spec fn received(plan: [Handover], party: PartyId, kind: Kind) -> Int {
   plan.sum(it => if it.route.grower.id == party { it.load.of(kind) } else { 0 })
+}
+
+// What the handovers save together, which is zero if they'd take as much driving as they replace.
+pub fn total_saved_meters(plan: [Handover]) -> Int {
+  claim result == max(0, first_trips(plan) - plan.sum(it => it.route.direct_meters))
+
+  plan.sum(it => it.route.saved_meters())
+}
+
+// A party's trip to its depot counts on the first handover that it's in, and on no other.
+spec fn first_trips(plan: [Handover]) -> Int {
+  route = plan.last()?.route else return 0
+  earlier = plan[..plan.size - 1]
+  (buyer, grower) = (route.buyer.id, route.grower.id)
+  first_trips(earlier)
+    + only_if(not is_in(earlier, buyer), route.buyers_meters)
+    + only_if(not is_in(earlier, grower) and grower != buyer, route.growers_meters)
+}
+
+spec fn is_in(plan: [Handover], party: PartyId) -> Bool {
+  any it in plan { it.route.buyer.id == party or it.route.grower.id == party }
 }

@@ -1,6 +1,8 @@
 import time { Date }
 import ./equipment { Count }
 import ./fixtures { buyer, counts, depot, grower, party_at, slip_of, small_book }
+import ./parties { Role }
+import ./places { Degrees, meters_between }
 
 const today = Date.from_day_number(20_000)
 
@@ -22,7 +24,7 @@ test "a load is what's both spare and needed" {
   expect loads(book) == ["Bloom Export to Green Roses: 8 0 20"]
 
   route = copy suggest(book, book.ledger())[0].route
-  expect (route.direct_meters, route.depot_meters) == (5600, 11_100 + 16_700)
+  expect (route.direct_meters, route.depot_meters()) == (5600, 11_100 + 16_700)
 }
 
 test "nothing that's disputed is offered, whichever side the buyer is on" {
@@ -65,4 +67,40 @@ test "a trip that's too long, or that saves nothing, isn't suggested" {
   _ = book.add_party(party_at("South yard", :depot, 52.30))
   _ = book.add_party(party_at("North yard", :depot, 52.36))
   expect loads(book).is_empty()
+}
+
+// A party's place, in hundredths of a degree from the first depot, and what it has spare or lacks.
+type Offset = Int where 0 <= it <= 15
+type Few = Int where 1 <= it <= 4
+data Trader { role: Role, north: Offset, east: Offset, trolleys: Few }
+
+test "the total is each party's one trip to its nearest depot, less the direct trips" (
+  traders: [Trader; 8],
+  skips_first: Bool,
+) {
+  var book = small_book(today)
+  for at, trader in traders {
+    stock = counts(if trader.role == :grower { trader.trolleys } else { 0 }, 0, 0)
+    var party = party_at("Trader {at}", trader.role, 52.20, stock: stock)
+    party.place.latitude += Degrees.units(trader.north * 10_000)
+    party.place.longitude += Degrees.units(trader.east * 10_000)
+    id = book.add_party(party)
+    if trader.role == :buyer { issue(edit book, id, counts(trader.trolleys, 0, 0)) }
+  }
+
+  var plan = suggest(book, book.ledger())
+  if skips_first and plan.first()?.pair() is some(pair) {
+    plan = suggest(book, book.ledger(), [pair])
+  }
+
+  depots = book.parties.filter(it => it.role == :depot)
+  var saved = -plan.sum(it => meters_between(it.route.buyer.place, it.route.grower.place))
+  for party in book.parties {
+    if plan.any(it => it.route.buyer == party or it.route.grower == party) {
+      saved += depots.map(it => meters_between(party.place, it.place)).min()
+        else panic("there's a depot")
+    }
+  }
+
+  expect total_saved_meters(plan) == max(0, saved)
 }

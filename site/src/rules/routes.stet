@@ -11,16 +11,19 @@ pub data Route {
   // another, or the same.
   buyers_depot: Party,
   growers_depot: Party,
-  depot_meters: Int,
+  buyers_meters: Int,
+  growers_meters: Int,
 }
 
-pub fn Route.saved_meters(self) -> Int { @depot_meters - @direct_meters }
+pub fn Route.depot_meters(self) -> Int { @buyers_meters + @growers_meters }
+
+pub fn Route.saved_meters(self) -> Int { @depot_meters() - @direct_meters }
 
 pub spec fn is_worthwhile(route: Route, book: Book) -> Bool {
   route.buyer.role == :buyer
     and route.grower.role == :grower
     and route.direct_meters <= book.nearby_km * 1000
-    and route.direct_meters < route.depot_meters
+    and route.direct_meters < route.buyers_meters + route.growers_meters
 }
 
 // The routes that save the most come first.
@@ -51,7 +54,7 @@ fn route_between(buyer: Party, grower: Party, depots: [Party]) -> Route? {
     direct_meters: meters_between(buyer.place, grower.place),
     buyers_depot,
     growers_depot,
-    depot_meters: meters_between(buyer.place, buyers_depot.place)
-      + meters_between(growers_depot.place, grower.place),
+    buyers_meters: meters_between(buyer.place, buyers_depot.place),
+    growers_meters: meters_between(growers_depot.place, grower.place),
   }
 }

@@ -3,7 +3,7 @@ import ../desk
 import ../forms/slip_draft { draft_for }
 import ../forms/slip_form
 import ../map/route_map { RouteMap }
-import ../rules/handovers { Handover, Pair, suggest }
+import ../rules/handovers { Handover, Pair, suggest, total_saved_meters }
 import ../words
 import ./layout { Layout }
 
@@ -11,7 +11,7 @@ import ./layout { Layout }
 var skipped: List<Pair> = []
 
 pub live plan = suggest(desk.current, desk.ledger, @skipped)
-pub live saved_meters = @plan.sum(it => it.route.saved_meters())
+pub live saved_meters = total_saved_meters(@plan)
 
 pub view HandoverList() at "/handovers" in Layout {
   var pointed_at: Pair? = none
@@ -56,7 +56,7 @@ view Suggestion(handover: Handover, rank: Int, ...article) {
     <h2>{@title}</h2>
     <p><strong>{words.load(kind => handover.load.of(kind))}</strong></p>
     <p class="muted">
-      "{words.kilometers(@route.direct_meters)} direct, or {words.kilometers(@route.depot_meters)} "
+      "{words.kilometers(@route.direct_meters)} direct, or {words.kilometers(@route.depot_meters())} "
       "by way of {@route.buyers_depot.name}"
       if @route.growers_depot.id != @route.buyers_depot.id { " and {@route.growers_depot.name}" }
     </p>
