@@ -17,6 +17,8 @@ A first visit opens a sample with made-up traders. **Start my own book** empties
 - **New slip** records a handover, new equipment or a loss. Under *Disputed*, put how many the other side denies getting.
 - **Slips** lists them. Open one to see which issues it was matched to, and to print, correct, void or settle it.
 - **Handovers** shows direct trips on a map, and drafts their slips. A buyer has empties when it holds more than its *working stock*, and a grower needs them when it holds less.
+  - The total saving, here and on Overview, is the distance to the nearest depot of each party that's in a listed handover, counted once, less the direct distances of all the listed handovers. Skipped ones don't count, and the total is never shown as less than zero. Each card counts both of its parties' trips, so the cards can add up to more.
+  - The total takes each of those trips to be saved. But a buyer with empties left over, or a grower who is still short, may have to go to a depot anyway.
 - **Parties** has the growers, buyers and depots. A grower's or a buyer's page is its statement, with its rent by month and by issue, and a CSV file of the latter.
   - Each item that the party received is on one line of *Rent by issue*. It's handed on or lost, which includes what a settlement found to have arrived, or in an open dispute, or still owed, which includes what a settlement found not to have arrived. The file's last column, `status`, says which.
   - A line's days charged are all that its items cost the party, before and after any disputes. Items share a line if their kind, issue slip, outcome, the outcome's slip and their days charged are the same.
@@ -43,6 +45,7 @@ The proofs are in site/src/rules. They cover every book that's accepted, and say
 | Returned buckets never cancel owed trolleys. | A party's holding of a kind is exactly what that kind's lines on the slips add up to (ledger, meaning). | That a form puts each number on the right line. |
 | Disputed quantities earn no rent. | On no day is a party charged for more items than it held undisputed as the day began. A kind's rent is its daily rent times the items charged, day by day (ledger, standing). | Which of the undisputed items are charged, so when free days end. Totals over kinds and months, and the lines of a statement. |
 | Disputed quantities are never offered for a handover. | All the suggestions together take no more from a buyer than it holds undisputed beyond its working stock, and give no grower more than it lacks (handovers). | That suggestions are found at all, their order, the distances, and the drafted slip. |
+| The total saving never counts a party's trip to its depot twice. | The total is each party's trip, as its first card has it, less all the direct trips, or zero if that's more (handovers). | That a card's distances are right, and are to the nearest depots. |
 | A return is matched to the oldest issues. | Nothing that a party still owes undisputed is older than what it has just handed on (lots, account). | The dates that issues are given, and the order within a day. |
 
 It's also proved that a refused slip leaves the book as it was, that the age bands add up to what's owed, and that the page asks before it replaces the whole book. That a settlement covers exactly what was disputed is checked on every call.

@@ -87,7 +87,16 @@ spec fn received(plan: [Handover], party: PartyId, kind: Kind) -> Int {
 pub fn total_saved_meters(plan: [Handover]) -> Int {
   claim result == max(0, first_trips(plan) - plan.sum(it => it.route.direct_meters))
 
-  plan.sum(it => it.route.saved_meters())
+  var trips = Map<PartyId, Int>()
+  for at, it in plan {
+    invariant trips.values().sum() == first_trips(plan[..at])
+    invariant every party: PartyId { trips.has(party) == is_in(plan[..at], party) }
+
+    _ = trips.get_or_insert(it.route.buyer.id, it.route.buyers_meters)
+    _ = trips.get_or_insert(it.route.grower.id, it.route.growers_meters)
+  }
+
+  max(0, trips.values().sum() - plan.sum(it => it.route.direct_meters))
 }
 
 // A party's trip to its depot counts on the first handover that it's in, and on no other.

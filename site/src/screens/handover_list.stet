@@ -22,8 +22,14 @@ pub view HandoverList() at "/handovers" in Layout {
       <h1>"Direct handovers"</h1>
       <p>
         "Buyers with empties, within {desk.current.nearby_km} km of a grower who needs them."
-        if not @plan.is_empty() {
+        if @saved_meters > 0 {
           " These would save {words.kilometers(@saved_meters)}, as the crow flies."
+        } else if not @plan.is_empty() {
+          " Each would save some by itself, but together they would save no distance."
+        }
+        if @plan.sum(it => it.route.saved_meters()) > @saved_meters {
+          " The cards add up to more than the total, because a party that's on more than one card "
+          "would have gone to its depot only once."
         }
       </p>
     </hgroup>

@@ -1,5 +1,9 @@
-import test_tabs { css, open_tab }
-import ../worked_book { open_book, problem, trolley_shares }
+import test_tabs { BrowserTab, css, open_tab }
+import ../rules/book { Book }
+import ../rules/equipment { Count }
+import ../rules/fixtures { counts, depot, party_at, slip_of }
+import ../rules/parties { Party }
+import ../worked_book { days_ago, open_book, problem, trolley_shares }
 
 with test_tabs
 
@@ -17,13 +21,73 @@ test "a suggestion becomes a slip, and is then no longer suggested" {
   expect trolley_shares(tab) == "79 12 4 2"
 }
 
+const introduction = "Buyers with empties, within 15 km of a grower who needs them."
+const why_cards_differ = "The cards add up to more than the total, because a party that's on more than one card would have gone to its depot only once."
+
+// The total on Overview, and then what Handovers says above its cards.
+fn totals(tab: BrowserTab) -> List<Text> {
+  tab.click("Overview")
+  overview = tab.texts(css(".stats dd"))[3]
+  tab.click("Handovers")
+  [overview] + tab.texts(css("hgroup p"))
+}
+
+// The depot is at latitude 52.20, and has issued `spare` trolleys to each buyer.
+fn book_of(traders: [Party], spare: Count) -> Book {
+  var book = Book()
+  today = days_ago(0)
+  _ = book.add_party(party_at("Auction", :depot, 52.20))
+  _ = book.add_slip(slip_of(today, :purchase(depot), counts(100, 0, 0)), today)
+  for trader in traders {
+    id = book.add_party(trader)
+    if trader.role == :buyer {
+      _ = book.add_slip(slip_of(today, :handover(depot, id), counts(spare, 0, 0)), today)
+    }
+  }
+
+  book
+}
+
 test "the sample's total counts the depot trip of a party on two cards once" {
   tab = open_tab("/")
-  expect tab.texts(css(".stats dd"))[3] == "73.9 km"
-  tab.click("Handovers")
+  expect totals(tab)
+    == ["73.9 km", "{introduction} These would save 73.9 km, as the crow flies. {why_cards_differ}"]
   expect tab.texts(css(".suggestion .badge"))
     == ["Saves 38.4 km", "Saves 35.5 km", "Saves 30.3 km", "Saves 17.5 km"]
-  expect tab.has_text(css("hgroup"), "These would save 73.9 km, as the crow flies.")
+}
+
+test "a skipped handover doesn't count in the total" {
+  traders = [
+    party_at("Posies", :buyer, 52.30),
+    party_at("Roses", :grower, 52.35, stock: counts(12, 0, 0)),
+    party_at("Tulips", :grower, 52.28, stock: counts(3, 0, 0)),
+  ]
+
+  tab = open_book("/", book_of(traders, spare: 15))
+  expect totals(tab)
+    == ["28.9 km", "{introduction} These would save 28.9 km, as the crow flies. {why_cards_differ}"]
+  expect tab.texts(css(".suggestion .badge")) == ["Saves 22.2 km", "Saves 17.8 km"]
+  tab.click("Skip Posies → Roses")
+  expect totals(tab) == ["17.8 km", "{introduction} These would save 17.8 km, as the crow flies."]
+  tab.click("Skip Posies → Tulips")
+  expect totals(tab) == ["0.0 km", introduction]
+}
+
+test "handovers that each save something may save nothing together" {
+  var traders = [
+    party_at("Posies", :buyer, 52.20),
+    party_at("Bouquets", :buyer, 52.20),
+    party_at("Roses", :grower, 52.29, stock: counts(7, 0, 0)),
+    party_at("Tulips", :grower, 52.29, stock: counts(3, 0, 0)),
+  ]
+
+  for at in 0..2 { traders[at].place.longitude = 4.847 }
+  tab = open_book("/", book_of(traders, spare: 5))
+  expect totals(tab) == [
+    "0.0 km",
+    "{introduction} Each would save some by itself, but together they would save no distance. {why_cards_differ}",
+  ]
+  expect tab.texts(css(".suggestion .badge")) == ["Saves 5.8 km", "Saves 5.8 km", "Saves 5.8 km"]
 }
 
 test "a draft that's dropped changes nothing, and a skipped trip can be brought back" {
