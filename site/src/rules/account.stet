@@ -106,7 +106,11 @@ fn Account.release(edit self, slip: Int, day: Day) -> List<Lot> {
   resumed = @disputes.filter(it => it.slip == slip).map(it => Lot {
     ..it.lot,
     free_until: day + max(0, it.lot.free_until - it.day),
-    earlier: it.lot.earlier + [Spell { after: it.lot.free_until, through: it.day }],
+    earlier: Frozen.of(Spell {
+      after: it.lot.free_until,
+      through: it.day,
+      earlier: it.lot.earlier,
+    }),
   })
 
   @disputes.retain(it => it.slip != slip)

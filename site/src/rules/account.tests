@@ -34,7 +34,7 @@ test "a dispute stops the clock, and keeps the free days that were left" {
       issued: 10,
       free_until: 30,
       count: 6,
-      earlier: [Spell { after: 13, through: 14 }],
+      earlier: Frozen.of(Spell { after: 13, through: 14 }),
     },
     Lot { slip: 2, issued: 12, free_until: 15, count: 3 },
     Lot {
@@ -42,8 +42,21 @@ test "a dispute stops the clock, and keeps the free days that were left" {
       issued: 12,
       free_until: 31,
       count: 2,
-      earlier: [Spell { after: 15, through: 14 }],
+      earlier: Frozen.of(Spell { after: 15, through: 14 }),
     },
   ]
   expect account.disputed() == 0
+}
+
+test "items keep their days through thousands of disputes" {
+  var account = Account()
+  account.receive(10, 1, 10, 10)
+  for slip in 2..=5001 {
+    day = 7 + 2 * slip
+    account.hand_on(min(10, account.agreed()), slip, day, way: :disputed)
+    account.settle(slip, day, day + 1, 0, 10)
+  }
+
+  // They're charged on every other day, from day 11.
+  expect account.lots.map(lot => (lot.days_charged(14), lot.days_charged(10_010))) == [(2, 5000)]
 }

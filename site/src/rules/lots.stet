@@ -5,7 +5,8 @@ pub type Day = Int
 pub type Positive = Int where it > 0
 
 // A stretch of rent that a dispute ended: the days after `after`, up to and including `through`.
-pub data Spell { after: Day, through: Day }
+// It points to the one before, so that lots can share a long history and needn't copy it.
+pub data Spell { after: Day, through: Day, earlier: Frozen<Spell>? = none }
 
 pub data Lot {
   slip: Int,
@@ -14,7 +15,7 @@ pub data Lot {
   free_until: Day,
   count: Positive,
   // The rent that ran before each dispute that these items have come back from.
-  earlier: List<Spell> = [],
+  earlier: Frozen<Spell>? = none,
 }
 
 // The rent for the days after `after`, up to and including `through`, as items times days.
@@ -24,8 +25,13 @@ pub fn Lot.rent_days(self, after: Day, through: Day) -> Int {
 
 // All the days that each of these items has cost, before and after any disputes.
 pub fn Lot.days_charged(self, through: Day) -> Int {
-  @earlier.sum(spell => max(0, min(through, spell.through) - spell.after))
-    + max(0, through - @free_until)
+  var days = max(0, through - @free_until), next = @earlier
+  while next is some(spell) {
+    days += max(0, min(through, spell.through) - spell.after)
+    next = spell.earlier
+  }
+
+  days
 }
 
 pub fn count_items(lots: [Lot]) -> Int { lots.sum(lot => lot.count) }

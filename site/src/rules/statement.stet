@@ -10,12 +10,16 @@ import ./postings { PartyId }
 
 pub type Outcome = handed_on | lost | in_dispute | still_owed
 
-Outcome is csv.Csv { handed_on as "handed on"; in_dispute as "in dispute"; still_owed as "still owed" }
+Outcome is csv.Csv {
+  handed_on as "handed on"
+  in_dispute as "in dispute"
+  still_owed as "still owed"
+}
 
 table outcome_of(way: Way) -> Outcome {
-  :agreed => :handed_on
+  :agreed   => :handed_on
   :disputed => :in_dispute
-  :lost => :lost
+  :lost     => :lost
 }
 
 // Items that came on one slip, have had the same outcome, and have cost the same number of days.
@@ -73,7 +77,7 @@ fn merged(charges: [Charge]) -> List<Charge> {
   lines.values()
 }
 
-fn charge(lot: Lot, back: Return?, kind: Kind, terms: Terms, today: Day) -> Charge {
+fn charge(lot: Lot, back: read Return?, kind: Kind, terms: Terms, today: Day) -> Charge {
   days_charged = lot.days_charged(min(today, back?.day else today))
   Charge {
     equipment: kind.title,
