@@ -43,14 +43,16 @@ The proofs are in site/src/rules. They cover every book that's accepted, and say
 |-|-|-|
 | For each kind, everyone's holdings add up to the fleet, less recorded losses. | They do, counting what's in dispute. The fleet and the losses are the sums of their slips (pool, ledger). | The overview's totals by role. |
 | Returned buckets never cancel owed trolleys. | A party's holding of a kind is exactly what that kind's lines on the slips add up to (ledger, meaning). | That a form puts each number on the right line. |
-| Disputed quantities earn no rent. | On no day is a party charged for more items than it held undisputed as the day began. A kind's rent is its daily rent times the items charged, day by day (ledger, standing). | Which of the undisputed items are charged, so when free days end. Totals over kinds and months, and the lines of a statement. |
+| Disputed quantities earn no rent. | On no day is a party charged for more items than it held undisputed as the day began. A kind's rent is its daily rent times the items charged, day by day (ledger, standing). | Which of the undisputed items are charged, so when free days end. Totals over kinds and months. |
 | Disputed quantities are never offered for a handover. | All the suggestions together take no more from a buyer than it holds undisputed beyond its working stock, and give no grower more than it lacks (handovers). | That suggestions are found at all, their order, the distances, and the drafted slip. |
+| For each kind, a statement's lines count every item that the party received exactly once, and its "Still owed" lines add up to what it owes. | A kind's lines add up to what the slips gave the party. Those still owed add up to what it holds undisputed, and those in dispute to what it sent that's still disputed (statement, ledger). | Which line each item is on, with its dates and slips, whether it was handed on or lost, and which items share a line. The table and the file. |
+| The rent on a statement's lines adds up to the party's rent to date. | It adds up to each kind's daily rent times the items charged, day by day, which is what a grower or a buyer pays (statement, account, standing). | Each line's own days and rent, and the heading's total over the kinds. |
 | The total saving never counts a party's trip to its depot twice. | The total is each party's trip, as its first card has it, less all the direct trips, or zero if that's more (handovers). | That a card's distances are right, and are to the nearest depots. |
 | A return is matched to the oldest issues. | Nothing that a party still owes undisputed is older than what it has just handed on (lots, account). | The dates that issues are given, and the order within a day. |
 
-It's also proved that a refused slip leaves the book as it was, that the age bands add up to what's owed, and that the page asks before it replaces the whole book. That a settlement covers exactly what was disputed is checked on every call.
+It's also proved that a refused slip leaves the book as it was, that the age bands add up to what's owed, and that the page asks before it replaces the whole book. That a settlement covers exactly what was disputed, and isn't dated before its slip, is checked on every call.
 
-Which slips are accepted is only tested. That, the matching and each day's rent are compared with a slow model that follows every item by itself. All that the page draws and saves is only tested, mostly against a small book whose figures were worked out by hand (site/src/worked_book.tests).
+Which slips are accepted is only tested. That, the matching, each day's rent and a statement's lines are compared with a slow model that follows every item by itself. All that the page draws and saves is only tested, mostly against a small book whose figures were worked out by hand (site/src/worked_book.tests).
 
 ## The code
 

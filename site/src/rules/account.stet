@@ -1,6 +1,7 @@
 // What one party holds of one kind of equipment, and the rent that it has run up.
 import ./lots {
-  Day, Lot, Spell, count_items, insert_all, insert_by_age, is_oldest_first, take_oldest, total,
+  Day, Lot, Spell, count_items, days_in, earlier_rent, insert_all, insert_by_age, is_oldest_first,
+  take_oldest, total,
 }
 import ./postings { Amount, only_if }
 
@@ -24,6 +25,17 @@ pub type Account {
   pub readonly returns: List<Return> = [],
 }
   claim is_oldest_first(@lots)
+  claim (every it in @disputes { it.way == :disputed })
+    and every it in @gone { it.way != :disputed }
+  // Wherever an item is now, it carries all the rent that it ran up until each slip took it.
+  claim every after: Day {
+    every through: Day {
+      @returns.sum(it => item_days(it.lot, after, min(through, it.day)))
+        == earlier_rent(@lots, after, through)
+          + whole_rent(@disputes, after, through)
+          + whole_rent(@gone, after, through)
+    }
+  }
 
 pub fn Account.new() -> Account { Account {} }
 
@@ -32,6 +44,16 @@ pub fn Account.disputed(self) -> Int { @disputes.sum(it => it.lot.count) }
 
 pub spec fn agreed_in(account: Account) -> Int { total(account.lots) }
 pub spec fn disputed_in(account: Account) -> Int { account.disputes.sum(it => it.lot.count) }
+
+pub spec fn received_in(account: Account) -> Int {
+  agreed_in(account) + disputed_in(account) + account.gone.sum(it => it.lot.count)
+}
+
+// All the rent that some lots have cost, before and after any disputes, as items times days.
+pub spec fn whole_rent(taken: [Return], after: Day, through: Day) -> Int {
+  taken.sum(it => it.lot.count * days_in(it.lot.earlier, after, through))
+    + taken.sum(it => item_days(it.lot, after, min(through, it.day)))
+}
 
 // How many items the party pays rent for on one day. The day of a return is still paid for.
 pub spec fn charged_on(account: Account, day: Day) -> Int {
@@ -66,6 +88,7 @@ pub fn Account.hand_on(edit self, count: Int, slip: Int, day: Day, way: Way = :a
   proved require 0 <= count <= agreed_in(self)
   claim agreed_in(self) == agreed_in(old self) - count
   claim disputed_in(self) == disputed_in(old self) + only_if(way == :disputed, count)
+  claim received_in(self) == received_in(old self)
   claim keeps_the_past(old self, self, day)
   claim every at in (old @returns).size..@returns.size {
     every left in @lots { @returns[at].lot.issued <= left.issued }
@@ -87,23 +110,42 @@ pub fn Account.settle(
   arrived: Amount,
   stayed: Amount,
 ) {
+  require sent_on <= day
+  claim received_in(self) == received_in(old self)
   claim agreed_in(self) == agreed_in(old self) + stayed
   claim disputed_in(self) == disputed_in(old self) - arrived - stayed
   claim keeps_the_past(old self, self, day)
 
-  var released = @release(slip, day)
+  var released = release(edit @disputes, slip, day)
   if count_items(released) != arrived + stayed { panic("a slip's dispute is settled all at once") }
   delivered = take_oldest(edit released, arrived)
-  @gone.extend(delivered.map(lot => Return { lot, slip, day: sent_on, way: :agreed }))
+  went = delivered.map(lot => Return { lot, slip, day: sent_on, way: :agreed })
+
+  // Their rent had stopped when the dispute began, so all of it is earlier rent.
+  prove every after: Day {
+    every through: Day {
+      whole_rent(went, after, through) == earlier_rent(delivered, after, through)
+    }
+  }
+
+  @gone.extend(went)
   insert_all(edit @lots, released)
 }
 
-fn Account.release(edit self, slip: Int, day: Day) -> List<Lot> {
-  claim disputed_in(self) == disputed_in(old self) - total(result) and is_oldest_first(result)
-  claim identical(self, Account { ..old self, disputes: @disputes })
+fn release(edit disputes: List<Return>, slip: Int, day: Day) -> List<Lot> {
+  claim disputes == (old disputes).filter(it => it.slip != slip)
+  claim total(result) == (old disputes).sum(it => it.lot.count) - disputes.sum(it => it.lot.count)
+  claim is_oldest_first(result) and every lot in result { lot.free_until >= day }
+  claim every after: Day {
+    every through: Day {
+      earlier_rent(result, after, through)
+        == whole_rent(old disputes, after, through) - whole_rent(disputes, after, through)
+    }
+  }
+
   claim every earlier: Day { earlier > day or lots.overdue_on(result, earlier) == 0 }
 
-  resumed = @disputes.filter(it => it.slip == slip).map(it => Lot {
+  resumed = disputes.filter(it => it.slip == slip).map(it => Lot {
     ..it.lot,
     free_until: day + max(0, it.lot.free_until - it.day),
     earlier: Frozen.of(Spell {
@@ -113,10 +155,30 @@ fn Account.release(edit self, slip: Int, day: Day) -> List<Lot> {
     }),
   })
 
-  @disputes.retain(it => it.slip != slip)
+  prove every after: Day {
+    every through: Day {
+      earlier_rent(resumed, after, through)
+        == whole_rent(disputes.filter(it => it.slip == slip), after, through)
+    }
+  }
+
+  proof splits_by_slip(disputes, slip)
+  disputes.retain(it => it.slip != slip)
   var released = List<Lot>()
   insert_all(edit released, resumed)
   released
+}
+
+proof fn splits_by_slip(taken: [Return], slip: Int) {
+  claim every after: Day {
+    every through: Day {
+      whole_rent(taken, after, through)
+        == whole_rent(taken.filter(it => it.slip == slip), after, through)
+          + whole_rent(taken.filter(it => it.slip != slip), after, through)
+    }
+  }
+
+  if taken.size > 0 { splits_by_slip(taken[1..], slip) }
 }
 
 // The rent for the days after `after`, up to and including `through`, as items times days.
@@ -135,12 +197,12 @@ pub spec fn charged_day_by_day(account: Account, after: Day, through: Day) -> In
   charged_day_by_day(account, after, through - 1) + charged_on(account, through)
 }
 
-spec fn item_days(lot: Lot, after: Day, through: Day) -> Int {
+pub spec fn item_days(lot: Lot, after: Day, through: Day) -> Int {
   lot.count * max(0, through - max(after, lot.free_until))
 }
 
 // Adding up lot by lot gives the same as adding up day by day.
-proof fn days_add_up(account: Account, after: Day, through: Day) {
+pub proof fn days_add_up(account: Account, after: Day, through: Day) {
   decreases through - after
   claim charged_day_by_day(account, after, through)
     == account.lots.sum(lot => item_days(lot, after, through))

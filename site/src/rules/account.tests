@@ -58,5 +58,6 @@ test "items keep their days through thousands of disputes" {
   }
 
   // They're charged on every other day, from day 11.
-  expect account.lots.map(lot => (lot.days_charged(14), lot.days_charged(10_010))) == [(2, 5000)]
+  expect account.lots.map(lot => (lot.earlier_days(0, 14), lot.earlier_days(0, 10_010)))
+    == [(2, 5000)]
 }

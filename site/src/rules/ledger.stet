@@ -1,11 +1,13 @@
 // The ledger is never saved. It's worked out from the slips, in the order of their dates, so a
 // slip that's entered late or corrected is matched as if it had been right from the start.
-import ./account { agreed_in, charged_on, disputed_in }
+import ./account { agreed_in, charged_on, disputed_in, received_in }
 import ./equipment { Kind, PerKind, Terms }
 import ./lots { Day }
-import ./meaning { bought, gain, gain_before, lost, still_disputed }
+import ./meaning { bought, gain, gain_before, lost, received, still_disputed }
 import ./pool { Pool }
-import ./postings { Change, PartyId, Posting, agreed_before, agreed_gain, disputed_gain }
+import ./postings {
+  Change, PartyId, Posting, agreed_before, agreed_gain, disputed_gain, received_by,
+}
 import ./slips { Slip }
 
 pub type Ledger = PerKind<Pool>
@@ -77,6 +79,7 @@ spec fn follows_its_own_lines(pool: Pool, slips: [Slip], kind: Kind) -> Bool {
     and every party: PartyId {
       agreed_in(pool.account(party)) == slips.sum(slip => gain(slip, kind, party))
         and disputed_in(pool.account(party)) == slips.sum(slip => still_disputed(slip, kind, party))
+        and received_in(pool.account(party)) == slips.sum(slip => received(slip, kind, party))
     }
 }
 
@@ -96,6 +99,8 @@ spec fn says_the_same(history: [Posting], slips: [Slip], kind: Kind) -> Bool {
       history.sum(it => agreed_gain(it.change, party)) == slips.sum(slip => gain(slip, kind, party))
         and history.sum(it => disputed_gain(it.change, party))
           == slips.sum(slip => still_disputed(slip, kind, party))
+        and history.sum(it => received_by(it.change, party))
+          == slips.sum(slip => received(slip, kind, party))
         and every day: Day {
           agreed_before(history, party, day)
             == slips.sum(slip => gain_before(slip, kind, party, day))

@@ -23,15 +23,30 @@ pub fn Lot.rent_days(self, after: Day, through: Day) -> Int {
   @count * max(0, through - max(after, @free_until))
 }
 
-// All the days that each of these items has cost, before and after any disputes.
-pub fn Lot.days_charged(self, through: Day) -> Int {
-  var days = max(0, through - @free_until), next = @earlier
+// How many of those same days each item was charged for before its disputes.
+pub fn Lot.earlier_days(self, after: Day, through: Day) -> Int {
+  claim result == days_in(@earlier, after, through)
+
+  var days = 0, next = @earlier
   while next is some(spell) {
-    days += max(0, min(through, spell.through) - spell.after)
+    invariant days + days_in(next, after, through) == days_in(@earlier, after, through)
+
+    days += max(0, min(through, spell.through) - max(after, spell.after))
     next = spell.earlier
   }
 
   days
+}
+
+pub spec fn days_in(spells: Frozen<Spell>?, after: Day, through: Day) -> Int {
+  spell = spells else return 0
+  max(0, min(through, spell.through) - max(after, spell.after))
+    + days_in(spell.earlier, after, through)
+}
+
+// The rent that these lots ran up before their disputes, as items times days.
+pub spec fn earlier_rent(lots: [Lot], after: Day, through: Day) -> Int {
+  lots.sum(lot => lot.count * days_in(lot.earlier, after, through))
 }
 
 pub fn count_items(lots: [Lot]) -> Int { lots.sum(lot => lot.count) }
@@ -70,6 +85,13 @@ pub fn insert_all(edit lots: List<Lot>, more: [Lot]) {
     overdue_on(lots, day) == overdue_on(old lots, day) + overdue_on(more, day)
   }
 
+  claim every after: Day {
+    every through: Day {
+      earlier_rent(lots, after, through)
+        == earlier_rent(old lots, after, through) + earlier_rent(more, after, through)
+    }
+  }
+
   for lot in more { insert_by_age(edit lots, lot) }
 }
 
@@ -83,6 +105,10 @@ pub fn take_oldest(edit lots: List<Lot>, count: Int) -> List<Lot> {
 
   claim is_oldest_first(lots) and is_oldest_first(result)
 
+  claim every taken in result {
+    any lot in old lots { lot.free_until == taken.free_until }
+  }
+
   // No item gets older or younger on the way.
   claim every day: Day {
     issued_on(result, day) + issued_on(lots, day) == issued_on(old lots, day)
@@ -90,6 +116,13 @@ pub fn take_oldest(edit lots: List<Lot>, count: Int) -> List<Lot> {
 
   claim every day: Day {
     overdue_on(result, day) + overdue_on(lots, day) == overdue_on(old lots, day)
+  }
+
+  claim every after: Day {
+    every through: Day {
+      earlier_rent(result, after, through) + earlier_rent(lots, after, through)
+        == earlier_rent(old lots, after, through)
+    }
   }
 
   var taken = List<Lot>(), wanted = count

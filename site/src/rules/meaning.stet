@@ -41,6 +41,20 @@ pub spec fn gain_before(slip: Slip, kind: Kind, party: PartyId, day: Day) -> Int
     + only_if(was_settled, gain_when_settled(slip, kind, party))
 }
 
+// What's disputed counts as received only once a settlement has found that it arrived.
+pub spec fn received(slip: Slip, kind: Kind, party: PartyId) -> Int {
+  if slip.is_void { return 0 }
+  line = slip.lines.of(kind)
+  match slip.movement {
+    :purchase(to) => only_if(party == to, line.count)
+    :loss(_) => 0
+    :handover(_, to) => only_if(
+      party == to,
+      line.count - line.disputed + only_if(slip.settled_on is not none, line.arrived),
+    )
+  }
+}
+
 pub spec fn still_disputed(slip: Slip, kind: Kind, party: PartyId) -> Int {
   :handover(from, _) = slip.movement else return 0
   only_if(

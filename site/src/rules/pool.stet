@@ -1,8 +1,10 @@
 // Where every item of one kind of equipment is. A pool knows nothing of the other kinds.
-import ./account { Account, agreed_in, charged_on, disputed_in }
+import ./account { Account, agreed_in, charged_on, disputed_in, received_in }
 import ./equipment { Kind }
 import ./lots { Day, Lot }
-import ./postings { Amount, PartyId, Posting, agreed_before, agreed_gain, disputed_gain }
+import ./postings {
+  Amount, PartyId, Posting, agreed_before, agreed_gain, disputed_gain, received_by,
+}
 
 // A slip has a party give up more than it holds undisputed.
 pub data Shortfall { slip: Int, party: PartyId, kind: Kind, held: Int, wanted: Int }
@@ -43,6 +45,7 @@ pub fn Pool.new(kind: Kind, history: [Posting], free_days: Amount) -> Pool {
     every party: PartyId {
       agreed_in(result.account(party)) == history.sum(it => agreed_gain(it.change, party))
         and disputed_in(result.account(party)) == history.sum(it => disputed_gain(it.change, party))
+        and received_in(result.account(party)) == history.sum(it => received_by(it.change, party))
     }
   }
 
@@ -141,6 +144,7 @@ fn Pool.post(edit self, posting: Posting, free_days: Amount) {
 spec fn is_posted(posting: Posting, party: PartyId, before: Account, after: Account) -> Bool {
   agreed_in(after) == agreed_in(before) + agreed_gain(posting.change, party)
     and disputed_in(after) == disputed_in(before) + disputed_gain(posting.change, party)
+    and received_in(after) == received_in(before) + received_by(posting.change, party)
     and account.keeps_the_past(before, after, posting.day)
 }
 

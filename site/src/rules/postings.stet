@@ -38,6 +38,14 @@ pub spec fn agreed_gain(change: Change, party: PartyId) -> Int {
   }
 }
 
+pub spec fn received_by(change: Change, party: PartyId) -> Int {
+  match change {
+    :purchase(to, count) | :handover(_, to, count, _) | :settlement(_, to, count, _, _) =>
+      only_if(party == to, count)
+    :loss(_, _) => 0
+  }
+}
+
 pub spec fn disputed_gain(change: Change, party: PartyId) -> Int {
   match change {
     :handover(from, _, _, disputed) => only_if(party == from, disputed)

@@ -2,11 +2,14 @@
 import csv
 import fields
 import time { Date }
-import ./account { Account, Return, Way }
+import ./account {
+  Account, Return, Way, agreed_in, charged_day_by_day, disputed_in, item_days, received_in,
+}
 import ./equipment { Euros, Kind, PerKind, Terms }
 import ./ledger { Ledger }
-import ./lots { Day, Lot }
-import ./postings { PartyId }
+import ./lots { Day, Lot, days_in }
+import ./postings { PartyId, only_if }
+import ./standing { all_days_to }
 
 pub type Outcome = handed_on | lost | in_dispute | still_owed
 
@@ -39,35 +42,121 @@ pub data Charge {
 pub Charge is fields.Fields
 Charge is csv.Csv
 
-// The newest issues come first.
 pub fn charges_of(
   party: PartyId,
   ledger: Ledger,
   terms: PerKind<Terms>,
   today: Day,
 ) -> List<Charge> {
-  var charges = List<Charge>()
-  for kind in Kind.all {
-    charges.append(charges_for(ledger.of(kind).account(party), kind, terms.of(kind), today))
+  claim every kind: Kind {
+    counts_each_once(result, ledger.of(kind).account(party), kind)
   }
 
+  claim rent_on(result)
+    == Kind.all.sum(kind => rent_to_date(ledger.of(kind).account(party), terms.of(kind), today))
+
+  trolleys = charges_for(ledger.trolleys.account(party), :trolley, terms.trolleys, today)
+  shelves = charges_for(ledger.shelves.account(party), :shelf, terms.shelves, today)
+  buckets = charges_for(ledger.buckets.account(party), :bucket, terms.buckets, today)
+  charges = trolleys + shelves + buckets
+  prove counts_each_once(charges, ledger.trolleys.account(party), :trolley)
+  prove counts_each_once(charges, ledger.shelves.account(party), :shelf)
+  prove counts_each_once(charges, ledger.buckets.account(party), :bucket)
+  numbered(charges)
+}
+
+// The newest issues come first.
+fn numbered(take charges: List<Charge>) -> List<Charge> {
+  claim has_the_same_totals(result, old charges)
+
   charges.sort_by(it => -it.issued.day_number())
-  for at in 0..charges.size { charges[at].line = at + 1 }
+  for at in 0..charges.size {
+    invariant has_the_same_totals(charges, old charges)
+
+    charges[at].line = at + 1
+  }
+
   charges
 }
 
+// A kind's lines count all that the party received, and tell what it owes from what's in dispute.
+spec fn counts_each_once(charges: [Charge], held: Account, kind: Kind) -> Bool {
+  count_in(charges, kind) == received_in(held)
+    and count_of(charges, kind, :still_owed) == agreed_in(held)
+    and count_of(charges, kind, :in_dispute) == disputed_in(held)
+}
+
+spec fn count_in(charges: [Charge], kind: Kind) -> Int {
+  charges.sum(it => only_if(it.equipment == kind.title, it.count))
+}
+
+spec fn count_of(charges: [Charge], kind: Kind, status: Outcome) -> Int {
+  charges.sum(it => only_if(it.equipment == kind.title and it.status == status, it.count))
+}
+
+spec fn rent_on(charges: [Charge]) -> Int { charges.sum(it => it.rent.units) }
+
+spec fn has_the_same_totals(these: [Charge], those: [Charge]) -> Bool {
+  rent_on(these) == rent_on(those) and every kind: Kind {
+    count_in(these, kind) == count_in(those, kind)
+      and count_of(these, kind, :still_owed) == count_of(those, kind, :still_owed)
+      and count_of(these, kind, :in_dispute) == count_of(those, kind, :in_dispute)
+  }
+}
+
+// This is what `standing.rent_for` is proved to charge a grower or a buyer, in cents.
+spec fn rent_to_date(held: Account, terms: Terms, today: Day) -> Int {
+  terms.daily_rent.units * charged_day_by_day(held, all_days_to(today).after, today)
+}
+
 fn charges_for(held: Account, kind: Kind, terms: Terms, today: Day) -> List<Charge> {
+  claim counts_each_once(result, held, kind)
+  claim every other: Kind {
+    other == kind
+      or (count_in(result, other) == 0
+        and count_of(result, other, :still_owed) == 0
+        and count_of(result, other, :in_dispute) == 0)
+  }
+
+  claim rent_on(result) == rent_to_date(held, terms, today)
+
   taken = (held.gone + held.disputes).sorted_by(it => (it.day, it.slip))
-  merged(
-    taken.map(back => charge(back.lot, back, kind, terms, today))
-      + held.lots.map(lot => charge(lot, none, kind, terms, today))
-  )
+  went = taken.map(back => charge(back.lot, back, kind, terms, today))
+  owed = held.lots.map(lot => charge(lot, none, kind, terms, today))
+  prove count_in(went, kind) == taken.sum(it => it.lot.count)
+  prove count_of(went, kind, :still_owed) == 0
+  prove count_of(went, kind, :in_dispute)
+    == taken.sum(it => only_if(it.way == :disputed, it.lot.count))
+  prove taken.sum(it => only_if(it.way == :disputed, it.lot.count)) == disputed_in(held)
+  prove count_in(owed, kind) == agreed_in(held)
+  prove count_of(owed, kind, :still_owed) == agreed_in(held)
+  prove count_of(owed, kind, :in_dispute) == 0
+  prove counts_each_once(went + owed, held, kind)
+  prove every it in went + owed { it.equipment == kind.title }
+  spec rate = terms.daily_rent.units
+  prove rent_on(went) == rate * account.whole_rent(taken, 0, today)
+  prove rent_on(owed)
+    == rate
+      * (lots.earlier_rent(held.lots, 0, today) + held.lots.sum(lot => item_days(lot, 0, today)))
+  proof account.days_add_up(held, 0, today)
+  prove charged_day_by_day(held, 0, today)
+    == account.whole_rent(taken, 0, today)
+      + lots.earlier_rent(held.lots, 0, today)
+      + held.lots.sum(lot => item_days(lot, 0, today))
+  merged(went + owed)
 }
 
 // Charges that differ only in their counts, and so in their rent, share a line.
 fn merged(charges: [Charge]) -> List<Charge> {
+  claim has_the_same_totals(result, charges)
+
   var lines = Map<Charge, Charge>()
-  for each in charges {
+  for at, each in charges {
+    invariant has_the_same_totals(lines.values(), charges[..at])
+    invariant every key, line in lines {
+      line.equipment == key.equipment and line.status == key.status
+    }
+
     blank = Charge { ..each, count: 0, rent: 0 }
     edit line = lines.get_or_insert(blank, blank)
     line.count += each.count
@@ -78,7 +167,18 @@ fn merged(charges: [Charge]) -> List<Charge> {
 }
 
 fn charge(lot: Lot, back: read Return?, kind: Kind, terms: Terms, today: Day) -> Charge {
-  days_charged = lot.days_charged(min(today, back?.day else today))
+  claim result.count == lot.count and result.equipment == kind.title
+  claim (result.status == :still_owed) == (back is none)
+  claim (result.status == :in_dispute) == (back?.way == :disputed)
+  claim result.rent.units
+    == terms.daily_rent.units * (
+      lot.count * days_in(lot.earlier, 0, today)
+        + item_days(lot, 0, min(today, back?.day else today))
+    )
+
+  after = all_days_to(today).after
+  stopped = min(today, back?.day else today)
+  days_charged = lot.earlier_days(after, today) + max(0, stopped - max(after, lot.free_until))
   Charge {
     equipment: kind.title,
     count: lot.count,
