@@ -155,6 +155,7 @@ fn release(edit disputes: List<Return>, slip: Int, day: Day) -> List<Lot> {
     }),
   })
 
+  // The rent that the dispute stopped has become their latest spell.
   prove every after: Day {
     every through: Day {
       earlier_rent(resumed, after, through)

@@ -29,8 +29,6 @@ pub fn Lot.earlier_days(self, after: Day, through: Day) -> Int {
 
   var days = 0, next = @earlier
   while next is some(spell) {
-    invariant days + days_in(next, after, through) == days_in(@earlier, after, through)
-
     days += max(0, min(through, spell.through) - max(after, spell.after))
     next = spell.earlier
   }

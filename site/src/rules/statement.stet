@@ -4,10 +4,11 @@ import fields
 import time { Date }
 import ./account {
   Account, Return, Way, agreed_in, charged_day_by_day, disputed_in, item_days, received_in,
+  whole_rent,
 }
 import ./equipment { Euros, Kind, PerKind, Terms }
 import ./ledger { Ledger }
-import ./lots { Day, Lot, days_in }
+import ./lots { Day, Lot, days_in, earlier_rent }
 import ./postings { PartyId, only_if }
 import ./standing { all_days_to }
 
@@ -59,6 +60,8 @@ pub fn charges_of(
   shelves = charges_for(ledger.shelves.account(party), :shelf, terms.shelves, today)
   buckets = charges_for(ledger.buckets.account(party), :bucket, terms.buckets, today)
   charges = trolleys + shelves + buckets
+
+  // No kind's lines add anything to the counts of another.
   prove counts_each_once(charges, ledger.trolleys.account(party), :trolley)
   prove counts_each_once(charges, ledger.shelves.account(party), :shelf)
   prove counts_each_once(charges, ledger.buckets.account(party), :bucket)
@@ -123,6 +126,8 @@ fn charges_for(held: Account, kind: Kind, terms: Terms, today: Day) -> List<Char
   taken = (held.gone + held.disputes).sorted_by(it => (it.day, it.slip))
   went = taken.map(back => charge(back.lot, back, kind, terms, today))
   owed = held.lots.map(lot => charge(lot, none, kind, terms, today))
+
+  // Each of the account's items is in one of the two lists, under its own status.
   prove count_in(went, kind) == taken.sum(it => it.lot.count)
   prove count_of(went, kind, :still_owed) == 0
   prove count_of(went, kind, :in_dispute)
@@ -133,16 +138,15 @@ fn charges_for(held: Account, kind: Kind, terms: Terms, today: Day) -> List<Char
   prove count_of(owed, kind, :in_dispute) == 0
   prove counts_each_once(went + owed, held, kind)
   prove every it in went + owed { it.equipment == kind.title }
+
+  // The rent that the items carry is the account's own, which is the same when counted day by day.
   spec rate = terms.daily_rent.units
-  prove rent_on(went) == rate * account.whole_rent(taken, 0, today)
-  prove rent_on(owed)
-    == rate
-      * (lots.earlier_rent(held.lots, 0, today) + held.lots.sum(lot => item_days(lot, 0, today)))
+  spec owed_days =
+    earlier_rent(held.lots, 0, today) + held.lots.sum(lot => item_days(lot, 0, today))
+  prove rent_on(went) == rate * whole_rent(taken, 0, today)
+  prove rent_on(owed) == rate * owed_days
   proof account.days_add_up(held, 0, today)
-  prove charged_day_by_day(held, 0, today)
-    == account.whole_rent(taken, 0, today)
-      + lots.earlier_rent(held.lots, 0, today)
-      + held.lots.sum(lot => item_days(lot, 0, today))
+  prove charged_day_by_day(held, 0, today) == whole_rent(taken, 0, today) + owed_days
   merged(went + owed)
 }
 
