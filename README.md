@@ -26,7 +26,7 @@ A first visit opens a sample with made-up traders. **Start my own book** empties
 
 ## Where the brief is silent
 
-These are choices, which the owner may want to change.
+The owner has confirmed how disputes stop and resume rent, the straight-line distances and serving the largest saving first, and that one set of terms with no payments will do for now. The rest are choices, which the owner may want to change.
 
 - **A disputed quantity** counts in its sender's holding, set apart, until it's settled. Its rent stops on the slip's date, and rent from before then stands. Nobody is ever charged for the days in dispute. Items found to have arrived are aged from the slip, and their free days start at the settlement. The others keep their old age, and the free days that they had left.
 - **Rent** is per item per calendar day. The day of issue and the free days after it cost nothing, and the day of return or loss is charged. Depots pay none. The page records no payments, and no price for a loss.
