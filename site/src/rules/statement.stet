@@ -8,7 +8,7 @@ import ./account {
 }
 import ./equipment { Euros, Kind, PerKind, Terms }
 import ./ledger { Ledger }
-import ./lots { Day, Lot, days_in, earlier_rent }
+import ./lots { Day, Lot, days_in, earlier_rent, total }
 import ./postings { PartyId, only_if }
 import ./standing { all_days_to }
 
@@ -97,6 +97,15 @@ spec fn count_of(charges: [Charge], kind: Kind, status: Outcome) -> Int {
   charges.sum(it => only_if(it.equipment == kind.title and it.status == status, it.count))
 }
 
+spec fn is_all_of(charges: [Charge], kind: Kind) -> Bool {
+  every other: Kind {
+    other == kind
+      or (count_in(charges, other) == 0
+        and count_of(charges, other, :still_owed) == 0
+        and count_of(charges, other, :in_dispute) == 0)
+  }
+}
+
 spec fn rent_on(charges: [Charge]) -> Int { charges.sum(it => it.rent.units) }
 
 spec fn has_the_same_totals(these: [Charge], those: [Charge]) -> Bool {
@@ -113,41 +122,49 @@ spec fn rent_to_date(held: Account, terms: Terms, today: Day) -> Int {
 }
 
 fn charges_for(held: Account, kind: Kind, terms: Terms, today: Day) -> List<Charge> {
-  claim counts_each_once(result, held, kind)
-  claim every other: Kind {
-    other == kind
-      or (count_in(result, other) == 0
-        and count_of(result, other, :still_owed) == 0
-        and count_of(result, other, :in_dispute) == 0)
-  }
-
+  claim counts_each_once(result, held, kind) and is_all_of(result, kind)
   claim rent_on(result) == rent_to_date(held, terms, today)
 
   taken = (held.gone + held.disputes).sorted_by(it => (it.day, it.slip))
-  went = taken.map(back => charge(back.lot, back, kind, terms, today))
-  owed = held.lots.map(lot => charge(lot, none, kind, terms, today))
+  charges = taken_charges(taken, kind, terms, today) + owed_charges(held.lots, kind, terms, today)
 
-  // Each of the account's items is in one of the two lists, under its own status.
-  prove count_in(went, kind) == taken.sum(it => it.lot.count)
-  prove count_of(went, kind, :still_owed) == 0
-  prove count_of(went, kind, :in_dispute)
-    == taken.sum(it => only_if(it.way == :disputed, it.lot.count))
-  prove taken.sum(it => only_if(it.way == :disputed, it.lot.count)) == disputed_in(held)
-  prove count_in(owed, kind) == agreed_in(held)
-  prove count_of(owed, kind, :still_owed) == agreed_in(held)
-  prove count_of(owed, kind, :in_dispute) == 0
-  prove counts_each_once(went + owed, held, kind)
-  prove every it in went + owed { it.equipment == kind.title }
+  // Of what was taken, just the disputes are marked as disputed.
+  proof sum_same(held.gone, it => only_if(it.way == :disputed, it.lot.count), _ => 0)
+  proof sum_same(
+    held.disputes,
+    it => only_if(it.way == :disputed, it.lot.count),
+    it => it.lot.count,
+  )
+  prove counts_each_once(charges, held, kind)
 
   // The rent that the items carry is the account's own, which is the same when counted day by day.
-  spec rate = terms.daily_rent.units
-  spec owed_days =
-    earlier_rent(held.lots, 0, today) + held.lots.sum(lot => item_days(lot, 0, today))
-  prove rent_on(went) == rate * whole_rent(taken, 0, today)
-  prove rent_on(owed) == rate * owed_days
   proof account.days_add_up(held, 0, today)
-  prove charged_day_by_day(held, 0, today) == whole_rent(taken, 0, today) + owed_days
-  merged(went + owed)
+  prove charged_day_by_day(held, 0, today)
+    == whole_rent(taken, 0, today) + owed_rent(held.lots, today)
+  merged(charges)
+}
+
+fn taken_charges(taken: [Return], kind: Kind, terms: Terms, today: Day) -> List<Charge> {
+  claim is_all_of(result, kind) and count_in(result, kind) == taken.sum(it => it.lot.count)
+  claim count_of(result, kind, :still_owed) == 0
+  claim count_of(result, kind, :in_dispute)
+    == taken.sum(it => only_if(it.way == :disputed, it.lot.count))
+  claim rent_on(result) == terms.daily_rent.units * whole_rent(taken, 0, today)
+
+  taken.map(back => charge(back.lot, back, kind, terms, today))
+}
+
+fn owed_charges(owed: [Lot], kind: Kind, terms: Terms, today: Day) -> List<Charge> {
+  claim is_all_of(result, kind) and count_in(result, kind) == total(owed)
+  claim count_of(result, kind, :still_owed) == total(owed)
+    and count_of(result, kind, :in_dispute) == 0
+  claim rent_on(result) == terms.daily_rent.units * owed_rent(owed, today)
+
+  owed.map(lot => charge(lot, none, kind, terms, today))
+}
+
+spec fn owed_rent(owed: [Lot], today: Day) -> Int {
+  earlier_rent(owed, 0, today) + owed.sum(lot => item_days(lot, 0, today))
 }
 
 // Charges that differ only in their counts, and so in their rent, share a line.
