@@ -29,6 +29,7 @@ A first visit opens a sample with made-up traders. **Start my own book** empties
 The owner has confirmed how disputes stop and resume rent, the straight-line distances and serving the largest saving first, and that one set of terms with no payments will do for now. The rest are choices, which the owner may want to change.
 
 - **A disputed quantity** counts in its sender's holding, set apart, until it's settled. Its rent stops on the slip's date, and rent from before then stands. Nobody is ever charged for the days in dispute. Items found to have arrived are aged from the slip, and their free days start at the settlement. The others keep their old age, and the free days that they had left.
+- **A return or a loss takes the oldest issues first,** by their dates and then their slips' numbers. Of one issue slip's items, it takes first those that have been in hand the longest without a break. So those that were never disputed go before any that came back from a dispute, and those go in the order of their settlements. Items that a settlement found to have arrived count as in hand from then. A slip's agreed items are taken before its disputed ones, and of those, the first taken are the ones that a settlement finds to have arrived.
 - **Rent** is per item per calendar day. The day of issue and the free days after it cost nothing, and the day of return or loss is charged. Depots pay none. The page records no payments, and no price for a loss.
 - **There's one set of terms,** so changing it changes past rent too.
 - **Slips count in the order of their dates,** and within a day by number. A slip, a correction or a void is refused if anyone would then hand on more than they held undisputed, on that slip or a later one. So is a date after today or before 2000. No slip is deleted.

@@ -24,6 +24,8 @@ data Item {
   holder: Int,
   slip: Int,
   issued: Int,
+  // The day that it came, or last came back from a dispute.
+  in_hand_since: Int,
   free_left: Int,
   frozen_by: Int? = none,
   paid_days: List<Int> = [],
@@ -62,14 +64,21 @@ fn Model.charge(edit self, day: Int) {
   }
 }
 
-fn Model.add(edit self, count: Int, holder: Int, slip: Int, day: Int, free_days: Int) {
+fn Model.add(edit self, count: Int, holder: Int, slip: Slip, day: Int, free_days: Int) {
+  issued = slip.date.day_number()
   for _ in 0..count {
-    @items.push(Item { holder, slip, issued: day, free_left: free_days })
+    @items.push(Item {
+      holder,
+      slip: slip.number,
+      issued,
+      in_hand_since: day,
+      free_left: free_days,
+    })
   }
 }
 
 fn Model.remove_oldest(edit self, holder: Int, frozen_by: Int?) -> Item? {
-  @items.sort_by(item => (item.issued, item.slip))
+  @items.sort_by(item => (item.issued, item.slip, item.in_hand_since))
   @items.remove(
     try @items.find_where(item => item.holder == holder and item.frozen_by == frozen_by)
   )
@@ -89,7 +98,7 @@ fn Model.enter(edit self, slip: Slip, line: Line, day: Int, free_days: Int) -> B
   }
 
   if slip.movement.receiver() is some(to) {
-    @add(line.count - line.disputed, to, slip.number, day, free_days)
+    @add(line.count - line.disputed, to, slip, day, free_days)
   }
 
   true
@@ -100,13 +109,13 @@ fn Model.settle(edit self, slip: Slip, line: Line, day: Int, free_days: Int) {
   for taken in 0..line.disputed {
     item = @remove_oldest(from, slip.number) else panic("it was frozen on the slip's day")
     if taken >= line.arrived {
-      @items.push(Item { ..item, frozen_by: none })
+      @items.push(Item { ..item, frozen_by: none, in_hand_since: day })
     } else {
       @gone.push((item, slip.number))
     }
   }
 
-  @add(line.arrived, to, slip.number, slip.date.day_number(), free_days)
+  @add(line.arrived, to, slip, day, free_days)
 }
 
 fn run_model(all: [Slip], kind: Kind, free_days: Int) -> Model? {

@@ -134,6 +134,21 @@ test "trolleys that were disputed twice are charged for the days round both disp
   expect tab.is_visible("€49.20 rent to date")
 }
 
+// Four come back from a dispute on 14 February. The next takes the six that never left, and those
+// come back on the 20th. So the four go first, though the six have been charged for more days.
+test "of one issue's trolleys, those in hand the longest without a break go first" {
+  tab = open_issues([
+    settled(return_of(4, ago: 25, disputed: 4), ago: 15, arrived: 0),
+    settled(return_of(6, ago: 10, disputed: 6), ago: 9, arrived: 0),
+    return_of(5, ago: 4),
+  ])
+  expect rows(tab, ".details") == [
+    "Trolleys | 4 | Jan 30, 2027, No. 2 | Feb 25, 2027, No. 5 | 13 | €62.40",
+    "Trolleys | 1 | Jan 30, 2027, No. 2 | Feb 25, 2027, No. 5 | 22 | €26.40",
+    "Trolleys | 5 | Jan 30, 2027, No. 2 | Still owed | 26 | €156.00",
+  ]
+}
+
 test "lines go by their slips' dates, however late the settlement, and the file marks a loss" {
   loss = slip_of(days_ago(20), :loss(buyer), counts(1, 0, 0))
   tab = open_issues([settled(return_of(4, ago: 25, disputed: 4), ago: 9, arrived: 4), loss])
