@@ -33,7 +33,7 @@ The owner has confirmed how disputes stop and resume rent, the straight-line dis
 - **Rent** is per item per calendar day. The day of issue and the free days after it cost nothing, and the day of return or loss is charged. Depots pay none. The page records no payments, and no price for a loss.
 - **There's one set of terms,** so changing it changes past rent too.
 - **Slips count in the order of their dates,** and within a day by number. A slip, a correction or a void is refused if anyone would then hand on more than they held undisputed, on that slip or a later one. So is a date after today or before 2000. No slip is deleted.
-- **Distances** are as the crow flies. A handover saves the trips to and from each side's nearest depot, less the direct one. The largest saving is served first, which isn't always the best plan overall. The map's backdrop is a rough sketch of the Netherlands.
+- **Distances** are as the crow flies. A handover saves the trips to and from each side's nearest depot, less the direct one. The largest saving is served first, which isn't always the best plan overall. Equal savings go by the buyer that was added first, and then the grower. The map's backdrop is a rough sketch of the Netherlands.
 - **The book is kept in one browser,** which allows it about 5 MB. The page says so if a save fails. With 150 parties and 10,000 slips, saving a slip took about half a second. Tabs share the book, but if two save within a few milliseconds, one change may be lost.
 
 ## The rules, and how each is checked
