@@ -8,7 +8,7 @@ import ./handovers { Pair, suggest }
 import ./parties { Role }
 import ./places { Degrees, Place, meters_between }
 
-const today = Date.from_day_number(20_000)
+pub const today = Date.from_day_number(20_000)
 
 // Places are on a small grid, so that savings often tie. A step is 2.2 km north, or 2.0 km east.
 type Step = Int where 0 <= it <= 5
@@ -22,7 +22,7 @@ data Spot { north: Step, east: Step }
 // back.
 data Stock { held: Few, wanted: Few, denied_by_it: Few, denied_to_it: Few }
 data Trader { is_buyer: Bool, spot: Spot, stock: PerKind<Stock> }
-data Market { depots: [Spot; 2], traders: [Trader; 8], nearby_km: Reach }
+pub type Market { depots: [Spot; 2], traders: [Trader; 8], nearby_km: Reach }
 
 fn Spot.place(self) -> Place {
   Place {
@@ -35,7 +35,7 @@ fn Spot.place(self) -> Place {
 fn Market.trader(self, id: Int) -> Trader { @traders[id - 3] }
 
 // The depots are parties 1 and 2, and the traders follow.
-fn Market.book(self) -> Book {
+pub fn Market.book(self) -> Book {
   var book = Book()
   book.nearby_km = @nearby_km
   for at, spot in @depots {
