@@ -4,7 +4,7 @@ import ./book { Book }
 import ./equipment { Kind, PerKind }
 import ./ledger { Ledger }
 import ./postings { Amount, PartyId, only_if }
-import ./routes { Route, is_worthwhile, worthwhile_routes }
+import ./routes { Route, is_worthwhile, saving, worthwhile_routes }
 
 pub data Handover { route: Route, load: PerKind<Amount> }
 
@@ -43,10 +43,48 @@ pub fn suggest(book: Book, ledger: Ledger, skipped: [Pair] = []) -> List<Handove
     }
   }
 
-  claim every it in result { is_worthwhile(it.route, book) }
+  claim every it in result {
+    is_worthwhile(it.route, book)
+      and not skipped.has(it.pair())
+      and any kind: Kind { it.load.of(kind) > 0 }
+  }
+
+  claim every later in 0..result.size {
+    every earlier in 0..later { saving(result[earlier].route) >= saving(result[later].route) }
+  }
+
+  // Each handover carries all that those above it have left spare and needed.
+  claim every at, it in result {
+    every kind: Kind {
+      it.load.of(kind) == room_on(it.route, kind, result[..at], book, ledger)
+    }
+  }
+
+  // No trip is missed. On any route that could be made, the buyer's empties or the grower's need
+  // are used up by the handovers that save at least as much.
+  claim every route: Route {
+    if is_worthwhile(route, book) and not skipped.has((route.buyer.id, route.grower.id)) {
+      is_used_up(route, result, book, ledger)
+    }
+  }
 
   var planned = List<Handover>()
-  for route in worthwhile_routes(book) {
+  ranked = worthwhile_routes(book)
+  for at, route in ranked {
+    invariant every it in planned {
+      every next in at..ranked.size { saving(it.route) >= saving(ranked[next]) }
+    }
+
+    invariant every later in 0..planned.size {
+      every earlier in 0..later {
+        saving(planned[earlier].route) >= saving(planned[later].route)
+      }
+    }
+
+    invariant every done in ranked[..at] {
+      skipped.has((done.buyer.id, done.grower.id)) or is_used_up(done, planned, book, ledger)
+    }
+
     if skipped.has((route.buyer.id, route.grower.id)) { continue }
     load = PerKind {
       trolleys: largest_load(book, ledger, planned, route, :trolley),
@@ -54,7 +92,32 @@ pub fn suggest(book: Book, ledger: Ledger, skipped: [Pair] = []) -> List<Handove
       buckets: largest_load(book, ledger, planned, route, :bucket),
     }
 
+    proof uses_up_its_route(planned, Handover { route, load }, book, ledger)
+    prove every done in ranked[..at] {
+      if is_used_up(done, planned, book, ledger) {
+        is_used_up(done, planned + [Handover { route, load }], book, ledger)
+      }
+    } by {
+      stays_used_up(done, planned, Handover { route, load }, book, ledger)
+    }
+
     if Kind.all.any(kind => load.of(kind) > 0) { planned.push(Handover { route, load }) }
+  }
+
+  // Any route that could be made has the same parties and the same saving as a ranked one.
+  prove every route: Route {
+    if is_worthwhile(route, book) and not skipped.has((route.buyer.id, route.grower.id)) {
+      is_used_up(route, planned, book, ledger)
+    }
+  } by {
+    if ranked.first_where(it => routes.is_alike(it, route)) is some(alike) {
+      prove is_used_up(alike, planned, book, ledger)
+      filter_same(
+        planned,
+        it => saving(it.route) >= saving(route),
+        it => saving(it.route) >= saving(alike),
+      )
+    }
   }
 
   planned
@@ -67,12 +130,55 @@ fn largest_load(
   route: Route,
   kind: Kind,
 ) -> Amount {
+  claim result == room_on(route, kind, planned, book, ledger)
+
   (buyer, grower) = (route.buyer.id, route.grower.id)
   spare = surplus(book, ledger, buyer, kind)
     - planned.sum(it => if it.route.buyer.id == buyer { it.load.of(kind) } else { 0 })
   needed = -surplus(book, ledger, grower, kind)
     - planned.sum(it => if it.route.grower.id == grower { it.load.of(kind) } else { 0 })
   max(0, min(spare, needed))
+}
+
+// How many more items a route could carry, once a plan has been carried out.
+spec fn room_on(route: Route, kind: Kind, plan: [Handover], book: Book, ledger: Ledger) -> Int {
+  (buyer, grower) = (route.buyer.id, route.grower.id)
+  buyer_holds = agreed_in(ledger.of(kind).account(buyer)) - sent(plan, buyer, kind)
+  grower_holds = agreed_in(ledger.of(kind).account(grower)) + received(plan, grower, kind)
+  max(
+    0,
+    min(
+      buyer_holds - working_stock(book, buyer, kind),
+      working_stock(book, grower, kind) - grower_holds,
+    ),
+  )
+}
+
+spec fn is_used_up(route: Route, plan: [Handover], book: Book, ledger: Ledger) -> Bool {
+  as_good = plan.filter(it => saving(it.route) >= saving(route))
+  every kind: Kind { room_on(route, kind, as_good, book, ledger) == 0 }
+}
+
+proof fn uses_up_its_route(plan: [Handover], next: Handover, book: Book, ledger: Ledger) {
+  require every it in plan { saving(it.route) >= saving(next.route) }
+  require every kind: Kind {
+    next.load.of(kind) == room_on(next.route, kind, plan, book, ledger)
+  }
+
+  claim is_used_up(next.route, plan + [next], book, ledger)
+  claim if every kind: Kind { next.load.of(kind) == 0 } {
+    is_used_up(next.route, plan, book, ledger)
+  }
+
+  filter_all(plan, it => saving(it.route) >= saving(next.route))
+  filter_all(plan + [next], it => saving(it.route) >= saving(next.route))
+}
+
+proof fn stays_used_up(route: Route, plan: [Handover], next: Handover, book: Book, ledger: Ledger) {
+  require is_used_up(route, plan, book, ledger)
+  claim is_used_up(route, plan + [next], book, ledger)
+
+  filter_join(plan, [next], it => saving(it.route) >= saving(route))
 }
 
 spec fn sent(plan: [Handover], party: PartyId, kind: Kind) -> Int {
