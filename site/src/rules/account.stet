@@ -1,7 +1,8 @@
 // What one party holds of one kind of equipment, and the rent that it has run up.
+import ./items { Denied, Holding, Item, copies, joined }
 import ./lots {
-  Day, Lot, Spell, count_items, days_in, earlier_rent, insert_all, insert_by_age, is_oldest_first,
-  take_oldest, total,
+  items_in, item_of, Day, Lot, Spell, count_items, days_in, earlier_rent, insert_all, insert_by_age,
+  is_oldest_first, take_oldest, total,
 }
 import ./postings { Amount, only_if }
 
@@ -49,6 +50,18 @@ pub spec fn received_in(account: Account) -> Int {
   agreed_in(account) + disputed_in(account) + account.gone.sum(it => it.lot.count)
 }
 
+pub spec fn holding_of(account: Account) -> Holding {
+  Holding { in_hand: items_in(account.lots), in_dispute: denied_in(account.disputes) }
+}
+
+spec fn denied_in(disputes: [Return]) -> [Denied] {
+  disputes.flat_map(it => copies(denial(it), it.lot.count))
+}
+
+spec fn denial(it: Return) -> Denied {
+  Denied { item: item_of(it.lot), slip: it.slip, day: it.day }
+}
+
 // All the rent that some lots have cost, before and after any disputes, as items times days.
 pub spec fn whole_rent(taken: [Return], after: Day, through: Day) -> Int {
   taken.sum(it => it.lot.count * days_in(it.lot.earlier, after, through))
@@ -75,6 +88,8 @@ pub spec fn keeps_the_past(before: Account, after: Account, today: Day) -> Bool 
 pub fn Account.receive(edit self, count: Amount, slip: Int, issued: Day, free_until: Day) {
   claim agreed_in(self) == agreed_in(old self) + count
   claim identical(self, Account { ..old self, lots: @lots })
+  claim holding_of(self)
+    == items.after_getting(holding_of(old self), count, Item { slip, issued, free_until })
   claim every later: Day {
     charged_on(self, later) == charged_on(old self, later) + only_if(later > free_until, count)
   }
@@ -90,12 +105,21 @@ pub fn Account.hand_on(edit self, count: Int, slip: Int, day: Day, way: Way = :a
   claim disputed_in(self) == disputed_in(old self) + only_if(way == :disputed, count)
   claim received_in(self) == received_in(old self)
   claim keeps_the_past(old self, self, day)
+  claim holding_of(self)
+    == if way == :disputed {
+      items.after_disputing(holding_of(old self), count, slip, day)
+    } else {
+      items.after_giving(holding_of(old self), count)
+    }
+
   claim every at in (old @returns).size..@returns.size {
     every left in @lots { @returns[at].lot.issued <= left.issued }
   }
 
   taken = take_oldest(edit @lots, count)
   matched = taken.map(lot => Return { lot, slip, day, way })
+  proof lots.counts_its_items(taken)
+  proof denies_each(taken, matched, slip, day)
   if way == :disputed { @disputes.extend(matched) } else { @gone.extend(matched) }
   @returns.extend(matched)
 }
@@ -115,10 +139,12 @@ pub fn Account.settle(
   claim agreed_in(self) == agreed_in(old self) + stayed
   claim disputed_in(self) == disputed_in(old self) - arrived - stayed
   claim keeps_the_past(old self, self, day)
+  claim holding_of(self) == items.after_settling(holding_of(old self), slip, day, arrived)
 
   var released = release(edit @disputes, slip, day)
   if count_items(released) != arrived + stayed { panic("a slip's dispute is settled all at once") }
   delivered = take_oldest(edit released, arrived)
+  proof lots.counts_its_items(delivered)
   went = delivered.map(lot => Return { lot, slip, day: sent_on, way: :agreed })
 
   // Their rent had stopped when the dispute began, so all of it is earlier rent.
@@ -135,6 +161,11 @@ pub fn Account.settle(
 fn release(edit disputes: List<Return>, slip: Int, day: Day) -> List<Lot> {
   claim disputes == (old disputes).filter(it => it.slip != slip)
   claim total(result) == (old disputes).sum(it => it.lot.count) - disputes.sum(it => it.lot.count)
+  claim denied_in(disputes) == denied_in(old disputes).filter(it => it.slip != slip)
+  claim items_in(result) == joined(
+    [],
+    denied_in(old disputes).filter(it => it.slip == slip).map(it => items.resumed(it, day)),
+  )
   claim is_oldest_first(result) and every lot in result { lot.free_until >= day }
   claim every after: Day {
     every through: Day {
@@ -164,10 +195,56 @@ fn release(edit disputes: List<Return>, slip: Int, day: Day) -> List<Lot> {
   }
 
   proof splits_by_slip(disputes, slip)
+  proof denials_split_by_slip(disputes, slip)
+  proof resumes_each(disputes.filter(it => it.slip == slip), resumed, day)
   disputes.retain(it => it.slip != slip)
   var released = List<Lot>()
   insert_all(edit released, resumed)
   released
+}
+
+proof fn denies_each(taken: [Lot], matched: [Return], slip: Int, day: Day) {
+  require matched.size == taken.size
+  require every at, it in matched {
+    identical(it.lot, taken[at]) and it.slip == slip and it.day == day
+  }
+
+  claim denied_in(matched) == items_in(taken).map(item => Denied { item, slip, day })
+
+  if taken.size == 0 { return }
+  denies_each(taken[1..], matched[1..], slip, day)
+  items.copies_map(item_of(taken[0]), taken[0].count, item => Denied { item, slip, day })
+}
+
+proof fn resumes_each(disputes: [Return], resumed: [Lot], day: Day) {
+  require resumed.size == disputes.size
+  require every at, it in disputes {
+    resumed[at].count == it.lot.count and item_of(resumed[at]) == items.resumed(denial(it), day)
+  }
+
+  claim items_in(resumed) == denied_in(disputes).map(it => items.resumed(it, day))
+
+  if disputes.size == 0 { return }
+  resumes_each(disputes[1..], resumed[1..], day)
+  items.copies_map(denial(disputes[0]), disputes[0].lot.count, it => items.resumed(it, day))
+}
+
+proof fn denials_split_by_slip(disputes: [Return], slip: Int) {
+  claim denied_in(disputes.filter(it => it.slip == slip))
+    == denied_in(disputes).filter(it => it.slip == slip)
+  claim denied_in(disputes.filter(it => it.slip != slip))
+    == denied_in(disputes).filter(it => it.slip != slip)
+
+  if disputes.size == 0 { return }
+  denials_split_by_slip(disputes[1..], slip)
+  head = copies(denial(disputes[0]), disputes[0].lot.count)
+  if disputes[0].slip == slip {
+    filter_all(head, it => it.slip == slip)
+    filter_none(head, it => it.slip != slip)
+  } else {
+    filter_none(head, it => it.slip == slip)
+    filter_all(head, it => it.slip != slip)
+  }
 }
 
 proof fn splits_by_slip(taken: [Return], slip: Int) {

@@ -1,4 +1,5 @@
 // A lot is some equipment of one kind that a party got on one slip, and hasn't handed on yet.
+import ./items { Item, copies, is_newer, joined }
 
 // Days are counted from 1970, so that ages and rent are plain sums.
 pub type Day = Int
@@ -53,8 +54,16 @@ pub spec fn total(lots: [Lot]) -> Int { lots.sum(lot => lot.count) }
 
 pub spec fn is_oldest_first(lots: [Lot]) -> Bool {
   every later in 0..lots.size {
-    every earlier in 0..later { lots[earlier].issued <= lots[later].issued }
+    every earlier in 0..later { not is_newer(item_of(lots[earlier]), item_of(lots[later])) }
   }
+}
+
+pub spec fn item_of(lot: Lot) -> Item {
+  Item { slip: lot.slip, issued: lot.issued, free_until: lot.free_until }
+}
+
+pub spec fn items_in(lots: [Lot]) -> [Item] {
+  lots.flat_map(lot => copies(item_of(lot), lot.count))
 }
 
 // How many of these items are past their free days on a day.
@@ -70,9 +79,11 @@ pub spec fn issued_on(lots: [Lot], day: Day) -> Int {
 pub fn insert_by_age(edit lots: List<Lot>, lot: Lot) {
   proved require is_oldest_first(lots)
   claim is_oldest_first(lots)
+  claim items_in(lots) == joined(items_in(old lots), items_in([lot]))
 
   var at = lots.size
   while at > 0 and (lot.issued, lot.slip) < (lots[at - 1].issued, lots[at - 1].slip) { at -= 1 }
+  proof joins_at(lots, at, lot)
   lots.insert(at, lot)
 }
 
@@ -90,13 +101,21 @@ pub fn insert_all(edit lots: List<Lot>, more: [Lot]) {
     }
   }
 
-  for lot in more { insert_by_age(edit lots, lot) }
+  claim items_in(lots) == joined(items_in(old lots), items_in(more))
+
+  for at, lot in more {
+    invariant items_in(lots) == joined(items_in(old lots), items_in(more[..at]))
+
+    insert_by_age(edit lots, lot)
+    proof items.joins_in_turn(items_in(old lots), items_in(more[..at]), items_in([lot]))
+  }
 }
 
 // Takes the `count` oldest items. If that's only part of a lot, the rest of it keeps its dates.
 pub fn take_oldest(edit lots: List<Lot>, count: Int) -> List<Lot> {
   proved require is_oldest_first(lots) and 0 <= count <= total(lots)
   claim total(result) == count and total(lots) == total(old lots) - count
+  claim items_in(result) + items_in(lots) == items_in(old lots)
   claim every taken in result {
     every left in lots { taken.issued <= left.issued }
   }
@@ -127,13 +146,35 @@ pub fn take_oldest(edit lots: List<Lot>, count: Int) -> List<Lot> {
   while wanted > 0 {
     invariant wanted >= 0 and total(taken) + wanted == count
     invariant total(taken) + total(lots) == total(old lots)
+    invariant items_in(taken) + items_in(lots) == items_in(old lots)
 
     oldest = lots[0]
     part = min(wanted, oldest.count)
+    proof items.copies_add_up(item_of(oldest), part, oldest.count - part)
     taken.push(Lot { ..oldest, count: part })
     if part == oldest.count { _ = lots.remove(0) } else { lots[0].count -= part }
     wanted -= part
   }
 
   taken
+}
+
+proof fn joins_at(lots: [Lot], at: Int, lot: Lot) {
+  require 0 <= at <= lots.size
+  require every it in lots[..at] { not is_newer(item_of(it), item_of(lot)) }
+  require every it in lots[at..] { is_newer(item_of(it), item_of(lot)) }
+  claim items_in(lots[..at] + [lot] + lots[at..]) == joined(items_in(lots), items_in([lot]))
+
+  prove items_in(lots) == items_in(lots[..at]) + items_in(lots[at..])
+
+  items.copies_stay_together(items_in(lots[..at]), items_in(lots[at..]), item_of(lot), lot.count)
+}
+
+pub proof fn counts_its_items(lots: [Lot]) {
+  claim items_in(lots).size == total(lots)
+  claim every day: Day {
+    items_in(lots).count(it => it.free_until < day) == overdue_on(lots, day)
+  }
+
+  if lots.size > 0 { counts_its_items(lots[1..]) }
 }
