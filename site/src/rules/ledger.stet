@@ -1,12 +1,13 @@
 // The ledger is never saved. It's worked out from the slips, in the order of their dates, so a
 // slip that's entered late or corrected is matched as if it had been right from the start.
-import ./account { agreed_in, charged_on, disputed_in, received_in }
+import ./account { agreed_in, charged_on, disputed_in, holding_of, received_in }
 import ./equipment { Kind, PerKind, Terms }
 import ./lots { Day }
-import ./meaning { bought, gain, gain_before, lost, received, still_disputed }
+import ./meaning { bought, events, events_on, gain, gain_before, lost, received, still_disputed }
 import ./pool { Pool }
 import ./postings {
-  Change, PartyId, Posting, agreed_before, agreed_gain, disputed_gain, received_by,
+  Change, PartyId, Posting, agreed_before, agreed_gain, disputed_gain, holding_after, paying_on,
+  received_by,
 }
 import ./slips { Slip }
 
@@ -22,6 +23,12 @@ pub fn work_out(slips: [Slip], terms: PerKind<Terms>) -> Ledger {
     every kind: Kind { charges_only_agreed(result.of(kind), slips, kind) }
   }
 
+  claim if succeeds {
+    every kind: Kind {
+      follows_each_item(result.of(kind), slips, kind, terms.of(kind))
+    }
+  }
+
   PerKind {
     trolleys: pool_of(slips, :trolley, terms.trolleys),
     shelves: pool_of(slips, :shelf, terms.shelves),
@@ -32,6 +39,7 @@ pub fn work_out(slips: [Slip], terms: PerKind<Terms>) -> Ledger {
 fn pool_of(slips: [Slip], kind: Kind, terms: Terms) -> Pool {
   claim if succeeds { follows_its_own_lines(result, slips, kind) }
   claim if succeeds { charges_only_agreed(result, slips, kind) }
+  claim if succeeds { follows_each_item(result, slips, kind, terms) }
 
   Pool(kind, history_of(slips, kind), terms.free_days)
 }
@@ -42,21 +50,32 @@ fn history_of(slips: [Slip], kind: Kind) -> List<Posting> {
   }
 
   claim says_the_same(result, slips, kind)
+  claim result == events(slips, kind)
 
   var history = List<Posting>()
   for at, slip in slips {
     invariant says_the_same(history, slips[..at], kind)
+    invariant history == slips[..at].flat_map(it => events_on(it, kind))
 
     history.append(postings_of(slip, kind))
   }
 
   // The sort is stable, so the slips of one day stay in the order of their numbers.
+  spec unsorted = history
   history.sort_by(it => it.day)
+  prove identical(unsorted, slips.flat_map(slip => events_on(slip, kind)))
+  proof stable_sorts_agree(
+    history,
+    unsorted.sorted_by(it => it.day),
+    unsorted,
+    (a, b) => a.day < b.day,
+  )
   history
 }
 
 fn postings_of(slip: Slip, kind: Kind) -> List<Posting> {
   claim says_the_same(result, [slip], kind)
+  claim result == events_on(slip, kind)
 
   if slip.is_void { return [] }
   line = slip.lines.of(kind)
@@ -81,6 +100,18 @@ spec fn follows_its_own_lines(pool: Pool, slips: [Slip], kind: Kind) -> Bool {
         and disputed_in(pool.account(party)) == slips.sum(slip => still_disputed(slip, kind, party))
         and received_in(pool.account(party)) == slips.sum(slip => received(slip, kind, party))
     }
+}
+
+// Each party has the very items that following them one at a time gives it. On each day it pays for
+// all those that were in hand and past their free days, and for no others.
+spec fn follows_each_item(pool: Pool, slips: [Slip], kind: Kind, terms: Terms) -> Bool {
+  every party: PartyId {
+    holding_of(pool.account(party)) == holding_after(events(slips, kind), party, terms.free_days)
+      and every day: Day {
+        charged_on(pool.account(party), day)
+          == paying_on(events(slips, kind), party, terms.free_days, day)
+      }
+  }
 }
 
 // On no day does anyone pay for more items than the slips gave them, undisputed, as it began.

@@ -1,7 +1,7 @@
 // What a slip means, said in plain arithmetic. None of this runs: the ledger is proved against it.
 import ./equipment { Kind }
 import ./lots { Day }
-import ./postings { PartyId, only_if }
+import ./postings { PartyId, Posting, only_if }
 import ./slips { Slip }
 
 pub spec fn bought(slip: Slip, kind: Kind) -> Int {
@@ -61,4 +61,41 @@ pub spec fn still_disputed(slip: Slip, kind: Kind, party: PartyId) -> Int {
     party == from and not slip.is_void and slip.settled_on is none,
     slip.lines.of(kind).disputed,
   )
+}
+
+// All that happened to one kind, in the order of the days, and within a day of the slips.
+pub spec fn events(slips: [Slip], kind: Kind) -> [Posting] {
+  opaque
+
+  all = slips.flat_map(slip => events_on(slip, kind))
+
+  // A sort needs a list that could fit in memory.
+  if all.size > Size.max_items() { return [] }
+  all.sorted_by(it => it.day)
+}
+
+pub spec fn events_on(slip: Slip, kind: Kind) -> [Posting] {
+  if slip.is_void { return [] }
+  (line, day) = (slip.lines.of(kind), slip.date.day_number())
+  match slip.movement {
+    :purchase(to) => [Posting { slip: slip.number, day, change: :purchase(to, line.count) }]
+    :loss(from) => [Posting { slip: slip.number, day, change: :loss(from, line.count) }]
+    :handover(from, to) => {
+      sent = Posting {
+        slip: slip.number,
+        day,
+        change: :handover(from, to, line.count - line.disputed, line.disputed),
+      }
+
+      settled_on = slip.settled_on else return [sent]
+      [
+        sent,
+        Posting {
+          slip: slip.number,
+          day: settled_on.day_number(),
+          change: :settlement(from, to, line.arrived, line.disputed - line.arrived, day),
+        },
+      ]
+    }
+  }
 }

@@ -1,9 +1,10 @@
 // Where every item of one kind of equipment is. A pool knows nothing of the other kinds.
-import ./account { Account, agreed_in, charged_on, disputed_in, received_in }
+import ./account { Account, agreed_in, charged_on, disputed_in, holding_of, received_in }
 import ./equipment { Kind }
 import ./lots { Day, Lot }
 import ./postings {
-  Amount, PartyId, Posting, agreed_before, agreed_gain, disputed_gain, received_by,
+  Amount, PartyId, Posting, agreed_before, agreed_gain, disputed_gain, holding_after, paying_on,
+  received_by,
 }
 
 // A slip has a party give up more than it holds undisputed.
@@ -49,6 +50,15 @@ pub fn Pool.new(kind: Kind, history: [Posting], free_days: Amount) -> Pool {
     }
   }
 
+  claim if succeeds {
+    every party: PartyId {
+      holding_of(result.account(party)) == holding_after(history, party, free_days)
+        and every day: Day {
+          charged_on(result.account(party), day) == paying_on(history, party, free_days, day)
+        }
+    }
+  }
+
   // Nobody pays for more items on a day than they held undisputed as it began.
   claim if succeeds {
     every party: PartyId {
@@ -76,7 +86,33 @@ pub fn Pool.new(kind: Kind, history: [Posting], free_days: Amount) -> Pool {
       }
     }
 
+    invariant every party: PartyId {
+      holding_of(pool.account(party)) == holding_after(history[..at], party, free_days)
+    }
+
+    invariant every party: PartyId {
+      every day: Day {
+        charged_on(pool.account(party), day) == paying_on(history[..at], party, free_days, day)
+      }
+    }
+
+    spec before = pool
     pool.post(posting, free_days)
+    prove every party: PartyId {
+      every day: Day {
+        charged_on(pool.account(party), day) == paying_on(history[..at + 1], party, free_days, day)
+      }
+    } by {
+      charges_the_next_day(
+        before.account(party),
+        pool.account(party),
+        history[..at],
+        posting,
+        party,
+        free_days,
+        day,
+      )
+    }
 
     // The postings are in order, so any later day begins with all of those so far.
     prove every party: PartyId {
@@ -110,6 +146,13 @@ fn Pool.post(edit self, posting: Posting, free_days: Amount) {
   claim if succeeds {
     every party: PartyId {
       is_posted(posting, party, (old self).account(party), @account(party))
+    }
+  }
+
+  claim if succeeds {
+    every party: PartyId {
+      holding_of(@account(party))
+        == postings.after_posting(holding_of((old self).account(party)), posting, party, free_days)
     }
   }
 
@@ -153,4 +196,28 @@ fn Pool.check_holds(self, party: PartyId, wanted: Int, slip: Int) {
 
   held = @agreed(party)
   if held < wanted { fail Shortfall { slip, party, kind: @kind, held, wanted } }
+}
+
+proof fn charges_the_next_day(
+  before: Account,
+  after: Account,
+  earlier: [Posting],
+  posting: Posting,
+  party: PartyId,
+  free_days: Int,
+  day: Day,
+) {
+  require every it in earlier { it.day <= posting.day }
+  require account.keeps_the_past(before, after, posting.day)
+    and account.has_no_return_after(before, posting.day)
+  require charged_on(before, day) == paying_on(earlier, party, free_days, day)
+  require holding_of(after) == holding_after(earlier + [posting], party, free_days)
+  claim charged_on(after, day) == paying_on(earlier + [posting], party, free_days, day)
+
+  if day <= posting.day {
+    prove (earlier + [posting]).filter(it => it.day < day) == earlier.filter(it => it.day < day)
+  } else {
+    filter_all(earlier + [posting], it => it.day < day)
+    lots.counts_its_items(after.lots)
+  }
 }

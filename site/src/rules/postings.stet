@@ -1,4 +1,5 @@
 // A posting is what one slip, or its settlement, does to one kind of equipment.
+import ./items { Holding, Item, after_disputing, after_getting, after_giving, after_settling }
 import ./lots { Day }
 
 pub type PartyId = Int
@@ -57,4 +58,51 @@ pub spec fn disputed_gain(change: Change, party: PartyId) -> Int {
 // What a party held undisputed as a day began.
 pub spec fn agreed_before(postings: [Posting], party: PartyId, day: Day) -> Int {
   postings.sum(it => only_if(it.day < day, agreed_gain(it.change, party)))
+}
+
+// Which items a party has once some postings have been made, in their order.
+pub spec fn holding_after(postings: [Posting], party: PartyId, free_days: Int) -> Holding {
+  last = postings.last() else return Holding { in_hand: [], in_dispute: [] }
+  after_posting(
+    holding_after(postings[..postings.size - 1], party, free_days),
+    last,
+    party,
+    free_days,
+  )
+}
+
+pub spec fn after_posting(
+  holding: Holding,
+  posting: Posting,
+  party: PartyId,
+  free_days: Int,
+) -> Holding {
+  (slip, day) = (posting.slip, posting.day)
+  fresh = Item { slip, issued: day, free_until: day + free_days }
+  match posting.change {
+    :purchase(to, count) => if party == to { after_getting(holding, count, fresh) } else { holding }
+    :loss(from, count) => if party == from { after_giving(holding, count) } else { holding }
+    :handover(from, to, agreed, disputed) => {
+      rest = if party == from {
+        after_disputing(after_giving(holding, agreed), disputed, slip, day)
+      } else {
+        holding
+      }
+
+      if party == to { after_getting(rest, agreed, fresh) } else { rest }
+    }
+    :settlement(from, to, arrived, _, sent_on) => {
+      rest = if party == from { after_settling(holding, slip, day, arrived) } else { holding }
+      if party == to {
+        after_getting(rest, arrived, Item { ..fresh, issued: sent_on })
+      } else {
+        rest
+      }
+    }
+  }
+}
+
+// A party pays for just the items that were in hand as a day began, and past their free days.
+pub spec fn paying_on(postings: [Posting], party: PartyId, free_days: Int, day: Day) -> Int {
+  items.paying(holding_after(postings.filter(it => it.day < day), party, free_days), day)
 }
