@@ -3,7 +3,9 @@
 import ./account { agreed_in, charged_on, disputed_in, holding_of, received_in }
 import ./equipment { Kind, PerKind, Terms }
 import ./lots { Day }
-import ./meaning { bought, events, events_on, gain, gain_before, lost, received, still_disputed }
+import ./meaning {
+  balances, bought, events, events_on, gain, gain_before, lost, received, still_disputed,
+}
 import ./pool { Pool }
 import ./postings {
   Change, PartyId, Posting, agreed_before, agreed_gain, disputed_gain, holding_after, paying_on,
@@ -15,6 +17,7 @@ pub type Ledger = PerKind<Pool>
 
 // Fails with a Shortfall if anyone would give up more than they held undisputed at the time.
 pub fn work_out(slips: [Slip], terms: PerKind<Terms>) -> Ledger {
+  claim succeeds == balances(slips)
   claim if succeeds {
     every kind: Kind { follows_its_own_lines(result.of(kind), slips, kind) }
   }
@@ -37,6 +40,7 @@ pub fn work_out(slips: [Slip], terms: PerKind<Terms>) -> Ledger {
 }
 
 fn pool_of(slips: [Slip], kind: Kind, terms: Terms) -> Pool {
+  claim succeeds == postings.never_runs_short(events(slips, kind))
   claim if succeeds { follows_its_own_lines(result, slips, kind) }
   claim if succeeds { charges_only_agreed(result, slips, kind) }
   claim if succeeds { follows_each_item(result, slips, kind, terms) }

@@ -99,3 +99,10 @@ pub spec fn events_on(slip: Slip, kind: Kind) -> [Posting] {
     }
   }
 }
+
+// This doesn't depend on the terms, so changing those can't unbalance a book.
+pub spec fn balances(slips: [Slip]) -> Bool {
+  opaque
+
+  every kind: Kind { postings.never_runs_short(events(slips, kind)) }
+}

@@ -37,6 +37,7 @@ pub fn Pool.new(kind: Kind, history: [Posting], free_days: Amount) -> Pool {
     every earlier in 0..later { history[earlier].day <= history[later].day }
   }
 
+  claim succeeds == postings.never_runs_short(history)
   claim if succeeds {
     result.fleet == history.sum(it => postings.bought_by(it.change))
       and result.lost == history.sum(it => postings.lost_by(it.change))
@@ -70,6 +71,7 @@ pub fn Pool.new(kind: Kind, history: [Posting], free_days: Amount) -> Pool {
 
   var pool = Pool { kind }
   for at, posting in history {
+    invariant every done in 0..at { postings.is_covered(history[done].change, history[..done]) }
     invariant every party: PartyId {
       agreed_in(pool.account(party)) == history[..at].sum(it => agreed_gain(it.change, party))
     }
@@ -138,6 +140,12 @@ pub fn Pool.new(kind: Kind, history: [Posting], free_days: Amount) -> Pool {
 }
 
 fn Pool.post(edit self, posting: Posting, free_days: Amount) {
+  claim succeeds == match posting.change {
+    :loss(from, count) => count <= agreed_in((old self).account(from))
+    :handover(from, _, agreed, disputed) => agreed + disputed <= agreed_in((old self).account(from))
+    else => true
+  }
+
   claim if succeeds {
     @fleet == old @fleet + postings.bought_by(posting.change)
       and @lost == old @lost + postings.lost_by(posting.change)

@@ -60,6 +60,20 @@ pub spec fn agreed_before(postings: [Posting], party: PartyId, day: Day) -> Int 
   postings.sum(it => only_if(it.day < day, agreed_gain(it.change, party)))
 }
 
+// Nobody ever gives up more than they hold undisputed at that point.
+pub spec fn never_runs_short(postings: [Posting]) -> Bool {
+  every at, it in postings { is_covered(it.change, postings[..at]) }
+}
+
+pub spec fn is_covered(change: Change, earlier: [Posting]) -> Bool {
+  match change {
+    :loss(from, count) => count <= earlier.sum(it => agreed_gain(it.change, from))
+    :handover(from, _, agreed, disputed) =>
+      agreed + disputed <= earlier.sum(it => agreed_gain(it.change, from))
+    else => true
+  }
+}
+
 // Which items a party has once some postings have been made, in their order.
 pub spec fn holding_after(postings: [Posting], party: PartyId, free_days: Int) -> Holding {
   last = postings.last() else return Holding { in_hand: [], in_dispute: [] }
