@@ -5,7 +5,7 @@ import router
 import widgets/dialog
 import widgets/toasts
 import ./desk
-import ./rules/book { Book, read_book }
+import ./rules/book { Book, is_sound, read_book }
 import ./sample { sample_book }
 
 pub fn download() {
@@ -55,6 +55,8 @@ fn refuse_file(reason: Str) {
 }
 
 fn ask_to_open(replacement: Book, question: Str) {
+  proved require is_sound(replacement)
+
   detail = if desk.current.is_sample {
     "This takes the place of the sample, and of anything that you've added to it."
   } else {

@@ -34,6 +34,15 @@ test "a saved book that can't be read is offered for download" {
   expect tab.downloads()[0].text() == "half a book"
 }
 
+test "a saved book that doesn't balance isn't opened" {
+  tab = open_book("/")
+  saved = tab.stored(:unsent, "book") else panic("it's just been stored")
+  tab.store(:unsent, "book", saved.replace(`"count":4,`, `"count":17,`))
+  tab.reload()
+  expect tab.is_visible("Download what was saved")
+  expect tab.texts(css(".fleet h2"))[0] == "318 trolleys"
+}
+
 test "a slip that there's no room for isn't called saved, and can be downloaded" {
   tab = open_book("/")
   tab.set_storage_full(true)

@@ -4,7 +4,7 @@ import locale
 import storage
 import time { Date }
 import widgets/toasts
-import ./rules/book { Book, Kilometers, read_book }
+import ./rules/book { Book, Kilometers, is_sound, read_book }
 import ./rules/equipment { PerKind, Terms }
 import ./rules/lots { Day }
 import ./rules/parties { Party }
@@ -51,7 +51,11 @@ pub fn set_terms(terms: PerKind<Terms>, nearby_km: Kilometers) {
   })
 }
 
-pub fn replace_book(replacement: Book) { @store.set(replacement) }
+pub fn replace_book(replacement: Book) {
+  proved require is_sound(replacement)
+
+  @store.set(replacement)
+}
 
 pub fn saved_text() -> Text { Storage.get(:unsent, "book") else "" }
 
@@ -64,6 +68,8 @@ fn local_today() -> Date { locale.local_date(Clock.now()) else time.date(Clock.n
 
 // The slot reports a none as unreadable, and keeps a copy of its text.
 fn read_saved(text: Str) -> Book? {
+  claim if result is some(book) { is_sound(book) }
+
   read_book(text) catch _ { return none }
 }
 

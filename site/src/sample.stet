@@ -1,6 +1,6 @@
 // Six made-up weeks of trade, which end today, for a first visit to look round in.
 import time { Date }
-import ./rules/book { Book }
+import ./rules/book { Book, is_sound }
 import ./rules/equipment { Count, PerKind }
 import ./rules/parties { Party, Role }
 import ./rules/postings { PartyId }
@@ -24,6 +24,8 @@ table Trader | title: Str | role: Role | town: Str | depot: Int | load: Int | in
 }
 
 pub fn sample_book(today: Date) -> Book {
+  claim is_sound(result)
+
   fill_book(today) catch e { panic("the sample breaks a rule: {e.reason}") }
 }
 

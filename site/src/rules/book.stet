@@ -5,9 +5,11 @@ import time { Date }
 import unicode
 import ./equipment { Kind, PerKind, Terms }
 import ./ledger { Ledger }
+import ./meaning { balances }
 import ./parties { Party }
 import ./postings { PartyId }
 import ./slips { Slip }
+import ./soundness { is_dated_by, keep_the_rules, makes_sense }
 
 pub type Kilometers = Int where 1 <= it <= 500, "Give a whole number from 1 to 500."
 
@@ -29,15 +31,31 @@ pub type Book {
   pub is_sample: Bool = false,
   last_party_id: u32 = 0,
 }
+  // This isn't a plain claim on the type, since that would make the whole ledger a part of the
+  // saved format, to be vouched for after each edit. So whatever makes a book claims that it's
+  // sound.
+  claim every method {
+    if keep_the_rules(old @slips, old @parties, old @last_party_id) {
+      keep_the_rules(@slips, @parties, @last_party_id)
+    }
+  }
 
 pub Book is Json
 
-pub fn Book.new() -> Book { Book { parties: [], slips: [] } }
+pub spec fn is_sound(book: Book) -> Bool {
+  keep_the_rules(book.slips, book.parties, book.last_party_id)
+}
+
+pub fn Book.new() -> Book {
+  claim is_sound(result)
+
+  Book { parties: [], slips: [] }
+}
 
 pub fn Book.party(self, id: PartyId) -> read Party? { @parties.first_where(it => it.id == id) }
 
 pub fn Book.party_named(self, name: Str) -> read Party? {
-  wanted = unicode.name_key(unicode.trim(name))
+  wanted = unicode.name_key(name)
   @parties.first_where(it => unicode.name_key(it.name) == wanted)
 }
 
@@ -50,11 +68,28 @@ pub fn Book.slip(self, number: Int) -> read Slip? {
 pub fn Book.has_slips_of(self, id: PartyId) -> Bool { @slips.any(slip => slip.names(id)) }
 
 pub fn Book.ledger(self) -> Ledger {
-  ledger.work_out(@slips, @terms) catch _ { panic("a book only takes slips that balance") }
+  claim ledger.follows(result, @slips, @terms)
+
+  ledger.work_out(@slips, @terms) catch _ { unbalanced(self) }
+}
+
+// No sound book gets here, whatever its terms have been changed to.
+fn unbalanced(book: Book) -> never {
+  proved require not is_sound(book)
+
+  panic("a book only takes slips that balance")
 }
 
 // Gives the party an id that nobody has had before.
 pub fn Book.add_party(edit self, party: Party) -> PartyId {
+  claim if fails { identical(self, old self) }
+  claim if succeeds {
+    result > old @last_party_id
+      and identical(@parties, old @parties + [Party { ..party, id: result }])
+  }
+
+  claim identical(self, Book { ..old self, parties: @parties, last_party_id: @last_party_id })
+
   numbered = Party { ..party, id: @last_party_id + 1 }
   @check_name(numbered)
   @parties.push(numbered)
@@ -63,6 +98,12 @@ pub fn Book.add_party(edit self, party: Party) -> PartyId {
 }
 
 pub fn Book.change_party(edit self, party: Party) {
+  claim if fails { identical(self, old self) }
+  claim identical(self, Book { ..old self, parties: @parties })
+  claim if succeeds and is_sound(old self) {
+    identical(@parties, (old @parties).map(it => if it.id == party.id { party } else { it }))
+  }
+
   at = @parties.find_where(it => it.id == party.id) else refuse("That party has been removed.")
   if party.role != @parties[at].role and @has_slips_of(party.id) {
     refuse("A party that's on a slip can't change its role.")
@@ -73,12 +114,24 @@ pub fn Book.change_party(edit self, party: Party) {
 }
 
 pub fn Book.remove_party(edit self, id: PartyId) {
+  claim fails == any slip in old @slips { slip.names(id) }
+  claim if fails { identical(self, old self) }
+  claim if succeeds {
+    identical(self, Book { ..old self, parties: (old @parties).filter(it => it.id != id) })
+  }
+
   if @has_slips_of(id) { refuse("A party that's on a slip can't be removed.") }
   @parties.retain(it => it.id != id)
 }
 
 // Gives the slip the next number.
 pub fn Book.add_slip(edit self, slip: Slip, today: Date) -> Int {
+  spec wanted = old @slips + [Slip { ..slip, number: (old @slips).size + 1 }]
+  claim if is_sound(old self) {
+    succeeds == (makes_sense(slip, old @parties) and is_dated_by(slip, today) and balances(wanted))
+  }
+
+  claim identical(self, Book { ..old self, slips: @slips })
   claim if fails { identical(self, old self) }
   claim if succeeds {
     identical(@slips, old @slips + [Slip { ..slip, number: result }])
@@ -95,7 +148,23 @@ pub fn Book.add_slip(edit self, slip: Slip, today: Date) -> Int {
 // Corrects, settles or voids a slip. `seen` is the slip as the clerk last saw it, so that a change
 // from another tab isn't written over.
 pub fn Book.replace_slip(edit self, seen: Slip, changed: Slip, today: Date) {
+  spec wanted = (old @slips).map(it => if it.number == seen.number {
+    Slip { ..changed, number: it.number }
+  } else {
+    it
+  })
+
+  claim if is_sound(old self) {
+    succeeds
+      == ((old @slips).has(seen)
+        and makes_sense(changed, old @parties)
+        and (changed.is_void or is_dated_by(changed, today))
+        and balances(wanted))
+  }
+
+  claim identical(self, Book { ..old self, slips: @slips })
   claim if fails { identical(self, old self) }
+  claim if succeeds and is_sound(old self) { identical(@slips, wanted) }
 
   if @slip(seen.number) != seen {
     refuse("Slip {seen.number} has been changed meanwhile. Please open it again.")
@@ -106,12 +175,16 @@ pub fn Book.replace_slip(edit self, seen: Slip, changed: Slip, today: Date) {
   @check_slip(numbered)
   var tried = copy @slips
   tried[seen.number - 1] = numbered
+  prove if is_sound(self) { identical(tried, wanted) }
   @check_balance(tried, seen.number)
   @slips = tried
 }
 
 // Reads a saved book or a backup, which has to keep every rule that a change does.
 pub fn read_book(text: Str) -> Book {
+  claim succeeds == (json.try_decode<Book>(text) is some(found) and is_sound(found))
+  claim if succeeds { is_sound(result) and json.try_decode<Book>(text) == result }
+
   book = json.try_decode<Book>(text) else refuse("It isn't a backup of a return book.")
   if Set.of(book.parties.map(it => it.id)).size < book.parties.size
       or book.parties.any(it => it.id > book.last_party_id) {
@@ -141,6 +214,8 @@ fn Book.check_name(self, party: Party) {
 }
 
 fn check_not_after(slip: Slip, today: Date) {
+  claim succeeds == is_dated_by(slip, today)
+
   if slip.date > today { refuse("A slip can't be dated after today.") }
   if slip.settled_on is some(date) and date > today {
     refuse("A settlement can't be dated after today.")
@@ -148,6 +223,8 @@ fn check_not_after(slip: Slip, today: Date) {
 }
 
 fn Book.check_slip(self, slip: Slip) {
+  claim if @parties.all_distinct(it => it.id) { succeeds == makes_sense(slip, @parties) }
+
   for id in [slip.movement.sender(), slip.movement.receiver()] {
     if id is some(named) and @party(named) is none {
       refuse("A party on the slip isn't in the book.")
@@ -173,6 +250,8 @@ fn Book.check_slip(self, slip: Slip) {
 
 // A change to one slip may leave a party short on another, which the refusal then names.
 fn Book.check_balance(self, tried: [Slip], changed: Int?) {
+  claim succeeds == balances(tried)
+
   _ = ledger.work_out(tried, @terms) catch short {
     name = @name_of(short.party)
     held = short.held.with_noun("undisputed {short.kind.one}", "undisputed {short.kind.many}")

@@ -69,6 +69,7 @@ test "names are unique, and a party that's on a slip keeps its place and its rol
     reason: "Bloom Export is already in the book.",
   }
 
+  expect book.party_named("\u{a0}bloom export ")?.id == buyer
   expect book.add_party(party_at(" ", :buyer, 52)) fails Refusal {
     reason: "Give the party a name.",
   }

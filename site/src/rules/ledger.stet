@@ -18,19 +18,7 @@ pub type Ledger = PerKind<Pool>
 // Fails with a Shortfall if anyone would give up more than they held undisputed at the time.
 pub fn work_out(slips: [Slip], terms: PerKind<Terms>) -> Ledger {
   claim succeeds == balances(slips)
-  claim if succeeds {
-    every kind: Kind { follows_its_own_lines(result.of(kind), slips, kind) }
-  }
-
-  claim if succeeds {
-    every kind: Kind { charges_only_agreed(result.of(kind), slips, kind) }
-  }
-
-  claim if succeeds {
-    every kind: Kind {
-      follows_each_item(result.of(kind), slips, kind, terms.of(kind))
-    }
-  }
+  claim if succeeds { follows(result, slips, terms) }
 
   PerKind {
     trolleys: pool_of(slips, :trolley, terms.trolleys),
@@ -93,6 +81,14 @@ fn postings_of(slip: Slip, kind: Kind) -> List<Posting> {
   (:handover(from, to), some(settled_on)) = (slip.movement, slip.settled_on) else return [first]
   settlement = Change.settlement(from, to, line.arrived, line.disputed - line.arrived, first.day)
   [first, Posting { slip: slip.number, day: settled_on.day_number(), change: settlement }]
+}
+
+pub spec fn follows(ledger: Ledger, slips: [Slip], terms: PerKind<Terms>) -> Bool {
+  every kind: Kind {
+    follows_its_own_lines(ledger.of(kind), slips, kind)
+      and charges_only_agreed(ledger.of(kind), slips, kind)
+      and follows_each_item(ledger.of(kind), slips, kind, terms.of(kind))
+  }
 }
 
 // Every figure of a kind is a sum over that kind's lines alone, so buckets can't cancel trolleys.

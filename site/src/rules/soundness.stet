@@ -1,0 +1,39 @@
+// The rules that a kept book never breaks. None of this runs: the book's checks are proved against
+// it.
+import time { Date }
+import unicode
+import ./equipment { Kind }
+import ./meaning
+import ./parties { Party }
+import ./postings { PartyId }
+import ./slips { Slip }
+
+pub spec fn keep_the_rules(slips: [Slip], parties: [Party], last_party_id: Int) -> Bool {
+  meaning.balances(slips)
+    and (every at, slip in slips { slip.number == at + 1 and makes_sense(slip, parties) })
+    and parties.all_distinct(it => it.id)
+    and parties.all_distinct(it => unicode.name_key(it.name))
+    and every it in parties { it.id <= last_party_id }
+}
+
+pub spec fn makes_sense(slip: Slip, parties: [Party]) -> Bool {
+  has_its_parties = match slip.movement {
+    :handover(from, to) => from != to and is_among(parties, from) and is_among(parties, to)
+    :purchase(to) => any it in parties { it.id == to and it.role == :depot }
+    :loss(from) => is_among(parties, from)
+  }
+
+  has_its_parties
+    and slip.date.year >= 2000
+    and (any kind: Kind { slip.lines.of(kind).count > 0 })
+    and (slip.movement is :handover(_, _) or every kind: Kind { slip.lines.of(kind).disputed == 0 })
+    and (slip.settled_on else slip.date) >= slip.date
+}
+
+pub spec fn is_among(parties: [Party], id: PartyId) -> Bool {
+  any it in parties { it.id == id }
+}
+
+pub spec fn is_dated_by(slip: Slip, today: Date) -> Bool {
+  slip.date <= today and (slip.settled_on else today) <= today
+}
