@@ -90,11 +90,12 @@ pub fn Book.add_party(edit self, party: Party) -> PartyId {
 
   claim identical(self, Book { ..old self, parties: @parties, last_party_id: @last_party_id })
 
-  numbered = Party { ..party, id: @last_party_id + 1 }
+  id = @last_party_id.checked_add(1) else refuse("This book has no numbers left for new parties.")
+  numbered = Party { ..party, id }
   @check_name(numbered)
   @parties.push(numbered)
-  @last_party_id += 1
-  @last_party_id
+  @last_party_id = id
+  id
 }
 
 pub fn Book.change_party(edit self, party: Party) {
@@ -194,6 +195,10 @@ pub fn read_book(text: Str) -> Book {
   for at, slip in book.slips {
     if slip.number != at + 1 { refuse("Its slips are wrongly numbered.") }
     book.check_slip(slip)
+  }
+
+  if book.parties.any(it => unicode.trim(it.name).is_empty()) {
+    refuse("One of its parties has no name.")
   }
 
   if Set.of(book.parties.map(it => unicode.name_key(it.name))).size < book.parties.size {

@@ -1,3 +1,5 @@
+import ./parties { Role }
+import ./slips { Line, Movement }
 import ./fixtures { buyer, counts, depot, grower, party_at, slip_of, small_book }
 
 fn march(day: Int) -> Date { Date.of(2026, 3, day) else panic("that's in March") }
@@ -91,7 +93,101 @@ test "a backup reads back, unless it breaks a rule" {
     (`"id":3`, `"id":2`),
     (`"id":3`, `"id":4`),
     ("Green Roses", "auction"),
+    ("Green Roses", " "),
+    ("2026-03-01", "1999-03-01"),
+    (`"role":"depot"`, `"role":"buyer"`),
+    (`"id":2`, `"id":0`),
   ] {
+    expect text.contains(sound)
     expect read_book(text.replace(sound, damaged)) fails Refusal { .. }
   }
+}
+
+type Id = Int where 1 <= it <= 4
+type Few = Int where 0 <= it <= 4
+type InMarch = Int where 1 <= it <= 22
+
+data Written {
+  day: InMarch,
+  from: Id?,
+  to: Id?,
+  counts: PerKind<(Few, Few, Few)>,
+  settled: InMarch?,
+  note: Text,
+}
+
+type Action =
+  | write(Written)
+  | correct(Id, Written)
+  | void_or_reinstate(Id)
+  | reopen(Id)
+  | add_party(Party)
+  | change_party(Id, Party)
+  | remove_party(Id)
+  | set_terms(PerKind<Terms>, Kilometers)
+
+type Actions = List<Action> where it.size <= 20
+
+fn Written.slip(self) -> Slip {
+  movement: Movement = match (@from, @to) {
+    (some(from), some(to)) => :handover(from, to)
+    (some(from), none) => :loss(from)
+    (none, to) => :purchase(to else depot)
+  }
+
+  lines = equipment.per_kind(kind => {
+    (agreed, arrived, stayed) = @counts.of(kind)
+    if movement is not :handover(_, _) { return Line { count: agreed } }
+    Line { count: agreed + arrived + stayed, disputed: arrived + stayed, arrived }
+  })
+
+  Slip {
+    number: 0,
+    date: march(@day),
+    movement,
+    lines,
+    note: @note,
+    settled_on: @settled.map(day => march(day)),
+  }
+}
+
+fn act(edit book: Book, action: Action) {
+  match action {
+    :write(written) => _ = book.add_slip(written.slip(), today)
+    :correct(back, written) => book.replace_slip(recent(book, back), written.slip(), today)
+    :void_or_reinstate(back) => {
+      seen = recent(book, back)
+      book.replace_slip(seen, Slip { ..seen, is_void: not seen.is_void }, today)
+    }
+    :reopen(back) => book.replace_slip(recent(book, back), recent(book, back).reopened(), today)
+    :add_party(party) => _ = book.add_party(party)
+    :change_party(id, party) => book.change_party(Party { ..party, id })
+    :remove_party(id) => book.remove_party(id)
+    :set_terms(terms, nearby_km) => (book.terms, book.nearby_km) = (terms, nearby_km)
+  }
+}
+
+fn recent(book: Book, back: Id) -> Slip { book.slips[max(0, book.slips.size - back)] }
+
+// A book that couldn't be read back would give way to the sample at the next visit.
+test "whatever a clerk does, the book has a ledger, and reads back as it was saved" (
+  actions: Actions,
+) {
+  set_time_limit(120s)
+  var book = busy_book()
+  for action in actions {
+    act(edit book, action) catch _ { continue }
+    expect read_book(json.encode(book)) == book
+    for kind in Kind.all {
+      pool = copy book.ledger().of(kind)
+      expect book.parties.sum(it => pool.agreed(it.id) + pool.account(it.id).disputed())
+        == pool.fleet - pool.lost
+    }
+  }
+}
+
+test "a backup that has used every id takes no more parties" {
+  var book =
+    read_book(json.encode(busy_book()).replace(`"last_party_id":3`, `"last_party_id":4294967295`))
+  expect book.add_party(party_at("Tulips", :grower, 52)) fails Refusal { .. }
 }

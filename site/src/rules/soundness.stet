@@ -13,7 +13,9 @@ pub spec fn keep_the_rules(slips: [Slip], parties: [Party], last_party_id: Int) 
     and (every at, slip in slips { slip.number == at + 1 and makes_sense(slip, parties) })
     and parties.all_distinct(it => it.id)
     and parties.all_distinct(it => unicode.name_key(it.name))
-    and every it in parties { it.id <= last_party_id }
+    and every it in parties {
+      it.id <= last_party_id and not unicode.trim(it.name).is_empty()
+    }
 }
 
 pub spec fn makes_sense(slip: Slip, parties: [Party]) -> Bool {
