@@ -1,7 +1,7 @@
 // A card that shows where the fleet of one kind is, and that it all adds up.
 import ../desk
 import ../rules/equipment { Kind }
-import ../rules/standing { held_by, in_dispute }
+import ../rules/whereabouts { whereabouts_of }
 import ../words
 import ./glyphs { Glyph }
 
@@ -14,13 +14,14 @@ table Share | title: Str {
 
 pub view FleetCard(kind: Kind) {
   live pool = desk.ledger.of(kind)
+  live found = whereabouts_of(desk.current, desk.ledger, kind)
 
   fn count(share: Share) -> Int {
     match share {
-      :depot => held_by(:depot, desk.current.parties, @pool)
-      :grower => held_by(:grower, desk.current.parties, @pool)
-      :buyer => held_by(:buyer, desk.current.parties, @pool)
-      :disputed => in_dispute(@pool)
+      :depot => @found.in_depots
+      :grower => @found.with_growers
+      :buyer => @found.with_buyers
+      :disputed => @found.in_dispute
     }
   }
 

@@ -306,7 +306,7 @@ pub proof fn days_add_up(account: Account, after: Day, through: Day) {
   )
 }
 
-proof fn sum_splits<T: Exact>(
+pub proof fn sum_splits<T: Exact>(
   items: [T],
   whole: fn(T) -> Int,
   first: fn(T) -> Int,

@@ -31,6 +31,12 @@ pub fn Pool.agreed(self, party: PartyId) -> Int {
   @accounts.get(party)?.agreed() else 0
 }
 
+pub fn Pool.disputed(self, party: PartyId) -> Int {
+  claim result == disputed_in(@account(party))
+
+  @accounts.get(party)?.disputed() else 0
+}
+
 // Works out the pool from all of its postings.
 pub fn Pool.new(kind: Kind, history: [Posting], free_days: Amount) -> Pool {
   proved require every later in 0..history.size {

@@ -1,11 +1,10 @@
-// The figures that the page shows: how old a party's debts are, its rent, and where the fleet is.
+// The figures that the page shows: how old a party's debts are, and its rent.
 import time { Date }
 import ./account { Account, agreed_in, charged_day_by_day }
 import ./equipment { Euros, Kind, PerKind, Terms }
 import ./ledger { Ledger }
 import ./lots { Day, Lot }
 import ./parties { Party, Role }
-import ./pool { Pool }
 import ./postings { PartyId }
 import ./slips { Slip }
 
@@ -81,13 +80,6 @@ pub fn rent_for(account: Account, role: Role, terms: Terms, period: Period) -> E
   if not role.pays_rent { return 0 }
   Euros.units(terms.daily_rent.units * account.rent_days(period.after, period.through))
 }
-
-// What those who have one role hold undisputed.
-pub fn held_by(role: Role, parties: [Party], pool: Pool) -> Int {
-  parties.filter(it => it.role == role).sum(it => pool.agreed(it.id))
-}
-
-pub fn in_dispute(pool: Pool) -> Int { pool.accounts.map((_, it) => it.disputed()).sum() }
 
 // A party's rent for all kinds together.
 pub fn rent_of(party: Party, ledger: Ledger, terms: PerKind<Terms>, period: Period) -> Euros {
