@@ -1,6 +1,6 @@
 // Shares out the buyers' empties among the nearby growers who need them.
 import ./account { agreed_in }
-import ./book { Book }
+import ./book { Book, is_sound }
 import ./equipment { Kind, PerKind }
 import ./ledger { Ledger }
 import ./postings { Amount, PartyId, only_if }
@@ -21,6 +21,10 @@ pub fn surplus(book: Book, ledger: Ledger, party: PartyId, kind: Kind) -> Int {
 }
 
 fn working_stock(book: Book, party: PartyId, kind: Kind) -> Amount {
+  claim if is_sound(book) {
+    every it in book.parties { it.id != party or result == it.working_stock.of(kind) }
+  }
+
   if book.party(party) is some(found) { found.working_stock.of(kind) } else { 0 }
 }
 

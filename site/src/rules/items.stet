@@ -18,6 +18,8 @@ pub spec fn is_newer(a: Item, b: Item) -> Bool {
 // Items queue by the dates of their issues, and then by the slips' numbers. One that comes into
 // hand goes behind all those of its own issue that are there already.
 pub spec fn joined(queue: [Item], more: [Item]) -> [Item] {
+  claim every it in result { queue.has(it) or more.has(it) }
+
   last = more.last() else return queue
   before = joined(queue, more[..more.size - 1])
   before.filter(it => not is_newer(it, last)) + [last] + before.filter(it => is_newer(it, last))

@@ -120,3 +120,35 @@ pub spec fn after_posting(
 pub spec fn paying_on(postings: [Posting], party: PartyId, free_days: Int, day: Day) -> Int {
   items.paying(holding_after(postings.filter(it => it.day < day), party, free_days), day)
 }
+
+// Whatever the disputes, no item is charged within the free days after its issue. Nor does any have
+// more than those free days left after the latest posting, so rent always starts again.
+pub proof fn free_days_hold(postings: [Posting], party: PartyId, free_days: Amount, latest: Day) {
+  require every later in 0..postings.size {
+    every earlier in 0..later { postings[earlier].day <= postings[later].day }
+  }
+
+  require every it in postings {
+    it.day <= latest and (not (it.change is :settlement(_, _, _, _, sent_on) and sent_on > it.day))
+  }
+
+  claim is_fair(holding_after(postings, party, free_days), free_days, latest)
+
+  last = postings.last() else return
+  earlier = postings[..postings.size - 1]
+  free_days_hold(earlier, party, free_days, last.day)
+  stays_fair(holding_after(earlier, party, free_days), last, party, free_days)
+}
+
+spec fn is_fair(holding: Holding, free_days: Int, latest: Int) -> Bool {
+  (every it in holding.in_hand { it.issued + free_days <= it.free_until <= latest + free_days })
+    and every it in holding.in_dispute {
+      it.day <= latest and it.item.issued + free_days <= it.item.free_until <= it.day + free_days
+    }
+}
+
+proof fn stays_fair(holding: Holding, posting: Posting, party: PartyId, free_days: Amount) {
+  require is_fair(holding, free_days, posting.day)
+  require not (posting.change is :settlement(_, _, _, _, sent_on) and sent_on > posting.day)
+  claim is_fair(after_posting(holding, posting, party, free_days), free_days, posting.day)
+}

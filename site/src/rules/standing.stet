@@ -5,7 +5,7 @@ import ./equipment { Euros, Kind, PerKind, Terms }
 import ./ledger { Ledger }
 import ./lots { Day, Lot }
 import ./parties { Party, Role }
-import ./postings { PartyId }
+import ./postings { PartyId, only_if }
 import ./slips { Slip }
 
 pub table Band | title: Str {
@@ -35,6 +35,9 @@ pub fn age_of(lot: Lot, today: Day) -> Int { max(0, today - lot.issued) }
 
 pub fn ages_in(account: Account, today: Day) -> Ages {
   claim result.fresh + result.ripe + result.late + result.wilted == agreed_in(account)
+  claim result.wilted == older_than(30, account, today)
+    and result.late + result.wilted == older_than(14, account, today)
+    and result.ripe + result.late + result.wilted == older_than(7, account, today)
 
   var ages = Ages { fresh: 0, ripe: 0, late: 0, wilted: 0 }
   for lot in account.lots {
@@ -47,6 +50,10 @@ pub fn ages_in(account: Account, today: Day) -> Ages {
   }
 
   ages
+}
+
+spec fn older_than(days: Int, account: Account, today: Day) -> Int {
+  account.lots.sum(lot => only_if(lot.issued + days < today, lot.count))
 }
 
 // The days after `after`, up to and including `through`.
@@ -83,6 +90,14 @@ pub fn rent_for(account: Account, role: Role, terms: Terms, period: Period) -> E
 
 // A party's rent for all kinds together.
 pub fn rent_of(party: Party, ledger: Ledger, terms: PerKind<Terms>, period: Period) -> Euros {
+  claim result.units == only_if(
+    party.role != :depot,
+    Kind.all.sum(
+      kind => terms.of(kind).daily_rent.units
+        * charged_day_by_day(ledger.of(kind).account(party.id), period.after, period.through)
+    ),
+  )
+
   Kind.all.sum(
     kind => rent_for(ledger.of(kind).account(party.id), party.role, terms.of(kind), period)
   )
