@@ -1,0 +1,104 @@
+// A book of 150 parties and 10,000 slips, opened in Chromium, whose storage has a real limit.
+//
+// Every load is 10 trolleys, 20 shelves and 100 buckets. One that's returned after five days costs
+// 2 × €12 + 2 × €3 = €30. Trader 2 has returned 2,557 of those, and the other 148 traders 16 each.
+// Each of the 149 also got a load ten days ago, which has cost 7 × €12 + 7 × €3 + 3 × €2 = €111.
+import json
+import test_tabs { BrowserTab, css, open_tab }
+import ./rules/fixtures { counts, depot, party_at, slip_of }
+import ./rules/parties { Party }
+import ./rules/places { Degrees }
+import ./rules/slips { Slip }
+import ./worked_book { days_ago, rows, trolley_shares, write_slip }
+import ./rules/equipment
+
+with test_tabs
+
+const load = counts(10, 20, 100)
+
+// All are within 15 km of each other. The even ones are buyers, and the odd ones lack ten trolleys.
+fn trader(id: Int) -> Party {
+  var party = if id % 2 == 0 {
+    party_at("Trader {id}", :buyer, 52.30)
+  } else {
+    party_at("Trader {id}", :grower, 52.30, stock: counts(20, 0, 0))
+  }
+
+  party.place.latitude += Degrees.units(id * 500)
+  Party { ..party, id }
+}
+
+// On every tenth return two trolleys are disputed, and are later found to have arrived.
+fn trips_of(id: Int) -> List<Slip> {
+  var trips = List<Slip>()
+  for trip in 0..(if id == 2 { 2557 } else { 16 }) {
+    ago = 20 + if id == 2 { trip / 5 } else { trip * 30 + id % 30 }
+    var back = slip_of(days_ago(ago - 5), :handover(id, depot), load)
+    if trip % 10 == 0 {
+      back.lines.trolleys = slips.Line { count: 10, disputed: 2, arrived: 2 }
+      back.settled_on = days_ago(ago - 8)
+    }
+
+    trips.extend([slip_of(days_ago(ago), :handover(depot, id), load), back])
+  }
+
+  trips + [slip_of(days_ago(10), :handover(depot, id), load)]
+}
+
+// This is written as text, since a book checks all of its slips each time that it's given one.
+fn large_backup() -> Text {
+  var parties: List<Party> = [Party { ..party_at("Auction", :depot, 52.20), id: depot }]
+  var all: List<Slip> = [slip_of(days_ago(600), :purchase(depot), counts(5000, 10_000, 50_000))]
+  for id in 2..=150 {
+    parties.push(trader(id))
+    all.append(trips_of(id))
+  }
+
+  all.sort_by(it => it.date)
+  for at in 0..all.size { all[at].number = at + 1 }
+  "\{\"parties\":{json.encode(parties)},\"slips\":{json.encode(all)},\"last_party_id\":150}"
+}
+
+fn open_large_book() -> BrowserTab {
+  tab = open_tab("/settings")
+
+  // A question about layout moves the test to Chromium.
+  expect not tab.overflows_horizontally(css("html"))
+  tab.add_file("book.json", "application/json", large_backup())
+  tab.type("Restore a backup", "book.json")
+  expect tab.is_visible("Restore a backup of 10,000 slips?")
+  tab.click("Replace the book")
+  tab
+}
+
+test "a large book is kept, and takes another slip" {
+  set_time_limit(120s)
+  tab = open_large_book()
+  expect trolley_shares(tab) == "3,510 740 750 0"
+  expect tab.texts(css(".stats dd"))[..3] == ["€164,289.00", "€2,533.00", "0 slips"]
+
+  write_slip(tab, "Trader 2", "Auction", "7")
+  tab.click("Save slip")
+  expect tab.is_visible("Slip 10001 is saved.")
+  tab.reload()
+  expect trolley_shares(tab) == "3,517 740 743 0"
+  tab.click("Slips")
+  expect rows(tab, ".slips")[0]
+    == "No. 10001 | Mar 1, 2027 | Trader 2 | Auction | 7 | 0 | 0 | Agreed"
+}
+
+test "a large book has its handovers, and a statement of 5,115 slips" {
+  set_time_limit(120s)
+  tab = open_large_book()
+  tab.click("Handovers")
+  expect tab.texts(css(".suggestion strong")) == List.filled(74, Text("10 trolleys"))
+  expect tab.count(css(".pin")) == 150
+
+  tab.visit("/parties/2")
+  expect tab.is_visible("€76,821.00 rent to date")
+  tab.click("Rent by issue")
+  tab.click("Download all")
+  lines = tab.downloads()[0].text().replace("\"", "").lines()[1..].map(it => it.split(',').list())
+  expect lines.size == 3 * 2558
+  expect lines.sum(cells => equipment.Euros.read(cells[8]) else panic("that's the rent")) == 76_821
+}
