@@ -176,7 +176,6 @@ pub fn Book.replace_slip(edit self, seen: Slip, changed: Slip, today: Date) {
   @check_slip(numbered)
   var tried = copy @slips
   tried[seen.number - 1] = numbered
-  prove if is_sound(self) { identical(tried, wanted) }
   @check_balance(tried, seen.number)
   @slips = tried
 }

@@ -6,6 +6,8 @@ import ./ledger { Ledger }
 import ./postings { Amount, PartyId, only_if }
 import ./routes { Route, is_worthwhile, saving, worthwhile_routes }
 
+part lemmas/handovers
+
 pub data Handover { route: Route, load: PerKind<Amount> }
 
 // A buyer and a grower.
@@ -96,6 +98,7 @@ pub fn suggest(book: Book, ledger: Ledger, skipped: [Pair] = []) -> List<Handove
       buckets: largest_load(book, ledger, planned, route, :bucket),
     }
 
+    // This load uses up its own route, and no load makes room on an earlier one.
     proof uses_up_its_route(planned, Handover { route, load }, book, ledger)
     prove every done in ranked[..at] {
       if is_used_up(done, planned, book, ledger) {
@@ -161,28 +164,6 @@ spec fn room_on(route: Route, kind: Kind, plan: [Handover], book: Book, ledger: 
 spec fn is_used_up(route: Route, plan: [Handover], book: Book, ledger: Ledger) -> Bool {
   as_good = plan.filter(it => saving(it.route) >= saving(route))
   every kind: Kind { room_on(route, kind, as_good, book, ledger) == 0 }
-}
-
-proof fn uses_up_its_route(plan: [Handover], next: Handover, book: Book, ledger: Ledger) {
-  require every it in plan { saving(it.route) >= saving(next.route) }
-  require every kind: Kind {
-    next.load.of(kind) == room_on(next.route, kind, plan, book, ledger)
-  }
-
-  claim is_used_up(next.route, plan + [next], book, ledger)
-  claim if every kind: Kind { next.load.of(kind) == 0 } {
-    is_used_up(next.route, plan, book, ledger)
-  }
-
-  filter_all(plan, it => saving(it.route) >= saving(next.route))
-  filter_all(plan + [next], it => saving(it.route) >= saving(next.route))
-}
-
-proof fn stays_used_up(route: Route, plan: [Handover], next: Handover, book: Book, ledger: Ledger) {
-  require is_used_up(route, plan, book, ledger)
-  claim is_used_up(route, plan + [next], book, ledger)
-
-  filter_join(plan, [next], it => saving(it.route) >= saving(route))
 }
 
 spec fn sent(plan: [Handover], party: PartyId, kind: Kind) -> Int {

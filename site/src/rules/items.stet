@@ -1,6 +1,8 @@
 // What the postings mean for one party, followed one item at a time. None of this runs: the lots,
 // the accounts and the pool are proved against it.
 
+part lemmas/items
+
 // One trolley, shelf or bucket. Its rent is due for each day after `free_until`.
 pub spec data Item { slip: Int, issued: Int, free_until: Int }
 
@@ -68,42 +70,4 @@ spec fn oldest(queue: [Item], count: Int) -> [Item] { queue[..max(0, min(count, 
 
 spec fn all_but_oldest(queue: [Item], count: Int) -> [Item] {
   queue[max(0, min(count, queue.size))..]
-}
-
-pub proof fn joins_in_turn(queue: [Item], earlier: [Item], more: [Item]) {
-  claim joined(queue, earlier + more) == joined(joined(queue, earlier), more)
-
-  if more.size > 0 { joins_in_turn(queue, earlier, more[..more.size - 1]) }
-}
-
-pub proof fn copies_stay_together(ahead: [Item], behind: [Item], item: Item, count: Int) {
-  require every it in ahead { not is_newer(it, item) }
-  require every it in behind { is_newer(it, item) }
-  decreases count
-  claim joined(ahead + behind, copies(item, count)) == ahead + copies(item, count) + behind
-
-  if count <= 0 { return }
-  copies_stay_together(ahead, behind, item, count - 1)
-  front = ahead + copies(item, count - 1)
-  filter_join(front, behind, it => not is_newer(it, item))
-  filter_all(front, it => not is_newer(it, item))
-  filter_none(behind, it => not is_newer(it, item))
-  filter_join(front, behind, it => is_newer(it, item))
-  filter_none(front, it => is_newer(it, item))
-  filter_all(behind, it => is_newer(it, item))
-}
-
-pub proof fn copies_add_up<T: Exact>(one: T, first: Int, second: Int) {
-  require first >= 0 and second >= 0
-  decreases second
-  claim identical(copies(one, first + second), copies(one, first) + copies(one, second))
-
-  if second > 0 { copies_add_up(one, first, second - 1) }
-}
-
-pub proof fn copies_map<T: Exact, U: Exact>(one: T, count: Int, change: fn(T) -> U) {
-  decreases count
-  claim identical(copies(one, count).map(change), copies(change(one), count))
-
-  if count > 0 { copies_map(one, count - 1, change) }
 }

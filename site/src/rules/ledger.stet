@@ -55,6 +55,8 @@ fn history_of(slips: [Slip], kind: Kind) -> List<Posting> {
   // The sort is stable, so the slips of one day stay in the order of their numbers.
   spec unsorted = history
   history.sort_by(it => it.day)
+
+  // There's only one way to sort a list stably.
   prove identical(unsorted, slips.flat_map(slip => events_on(slip, kind)))
   proof stable_sorts_agree(
     history,

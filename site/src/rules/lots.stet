@@ -1,6 +1,8 @@
 // A lot is some equipment of one kind that a party got on one slip, and hasn't handed on yet.
 import ./items { Item, copies, is_newer, joined }
 
+part lemmas/lots
+
 // Days are counted from 1970, so that ages and rent are plain sums.
 pub type Day = Int
 pub type Positive = Int where it > 0
@@ -157,24 +159,4 @@ pub fn take_oldest(edit lots: List<Lot>, count: Int) -> List<Lot> {
   }
 
   taken
-}
-
-proof fn joins_at(lots: [Lot], at: Int, lot: Lot) {
-  require 0 <= at <= lots.size
-  require every it in lots[..at] { not is_newer(item_of(it), item_of(lot)) }
-  require every it in lots[at..] { is_newer(item_of(it), item_of(lot)) }
-  claim items_in(lots[..at] + [lot] + lots[at..]) == joined(items_in(lots), items_in([lot]))
-
-  prove items_in(lots) == items_in(lots[..at]) + items_in(lots[at..])
-
-  items.copies_stay_together(items_in(lots[..at]), items_in(lots[at..]), item_of(lot), lot.count)
-}
-
-pub proof fn counts_its_items(lots: [Lot]) {
-  claim items_in(lots).size == total(lots)
-  claim every day: Day {
-    items_in(lots).count(it => it.free_until < day) == overdue_on(lots, day)
-  }
-
-  if lots.size > 0 { counts_its_items(lots[1..]) }
 }

@@ -7,6 +7,8 @@ import ./postings {
   received_by,
 }
 
+part lemmas/pool
+
 // A slip has a party give up more than it holds undisputed.
 pub data Shortfall { slip: Int, party: PartyId, kind: Kind, held: Int, wanted: Int }
 
@@ -106,6 +108,8 @@ pub fn Pool.new(kind: Kind, history: [Posting], free_days: Amount) -> Pool {
 
     spec before = pool
     pool.post(posting, free_days)
+
+    // Up to the posting's day the rent is as it was, and after that it follows what's in hand.
     prove every party: PartyId {
       every day: Day {
         charged_on(pool.account(party), day) == paying_on(history[..at + 1], party, free_days, day)
@@ -210,28 +214,4 @@ fn Pool.check_holds(self, party: PartyId, wanted: Int, slip: Int) {
 
   held = @agreed(party)
   if held < wanted { fail Shortfall { slip, party, kind: @kind, held, wanted } }
-}
-
-proof fn charges_the_next_day(
-  before: Account,
-  after: Account,
-  earlier: [Posting],
-  posting: Posting,
-  party: PartyId,
-  free_days: Int,
-  day: Day,
-) {
-  require every it in earlier { it.day <= posting.day }
-  require account.keeps_the_past(before, after, posting.day)
-    and account.has_no_return_after(before, posting.day)
-  require charged_on(before, day) == paying_on(earlier, party, free_days, day)
-  require holding_of(after) == holding_after(earlier + [posting], party, free_days)
-  claim charged_on(after, day) == paying_on(earlier + [posting], party, free_days, day)
-
-  if day <= posting.day {
-    prove (earlier + [posting]).filter(it => it.day < day) == earlier.filter(it => it.day < day)
-  } else {
-    filter_all(earlier + [posting], it => it.day < day)
-    lots.counts_its_items(after.lots)
-  }
 }

@@ -2,6 +2,8 @@
 import ./items { Holding, Item, after_disputing, after_getting, after_giving, after_settling }
 import ./lots { Day }
 
+part lemmas/postings
+
 pub type PartyId = Int
 pub type Amount = Int where it >= 0
 
@@ -145,10 +147,4 @@ spec fn is_fair(holding: Holding, free_days: Int, latest: Int) -> Bool {
     and every it in holding.in_dispute {
       it.day <= latest and it.item.issued + free_days <= it.item.free_until <= it.day + free_days
     }
-}
-
-proof fn stays_fair(holding: Holding, posting: Posting, party: PartyId, free_days: Amount) {
-  require is_fair(holding, free_days, posting.day)
-  require not (posting.change is :settlement(_, _, _, _, sent_on) and sent_on > posting.day)
-  claim is_fair(after_posting(holding, posting, party, free_days), free_days, posting.day)
 }

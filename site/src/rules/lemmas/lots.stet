@@ -1,0 +1,20 @@
+// The lemmas that the proofs about lots use.
+part of lots
+
+proof fn joins_at(lots: [Lot], at: Int, lot: Lot) {
+  require 0 <= at <= lots.size
+  require every it in lots[..at] { not is_newer(item_of(it), item_of(lot)) }
+  require every it in lots[at..] { is_newer(item_of(it), item_of(lot)) }
+  claim items_in(lots[..at] + [lot] + lots[at..]) == joined(items_in(lots), items_in([lot]))
+
+  items.copies_stay_together(items_in(lots[..at]), items_in(lots[at..]), item_of(lot), lot.count)
+}
+
+pub proof fn counts_its_items(lots: [Lot]) {
+  claim items_in(lots).size == total(lots)
+  claim every day: Day {
+    items_in(lots).count(it => it.free_until < day) == overdue_on(lots, day)
+  }
+
+  if lots.size > 0 { counts_its_items(lots[1..]) }
+}
