@@ -18,6 +18,20 @@ test "a backup restores in another browser, once the clerk agrees" {
   expect not second.is_visible("Start my own book")
 }
 
+test "a clerk is warned before the sample takes the place of their own book" {
+  tab = open_book("/settings")
+  tab.click("Open the sample")
+  expect tab.is_visible(
+    "This takes the place of your book. Download a backup first if you may want that again."
+  )
+  tab.click("Cancel")
+  expect trolley_shares(tab) == "79 1 15 2"
+  tab.click("Settings")
+  tab.click("Open the sample")
+  tab.click("Replace the book")
+  expect tab.is_visible("Start my own book")
+}
+
 test "a file that isn't a backup leaves the book alone" {
   tab = open_book("/settings")
   tab.add_file("other.json", "application/json", "[1, 2]")

@@ -1,5 +1,6 @@
 import ../rules/handovers { suggest }
 import ../rules/plan_model { Market, today }
+import ../worked_book { days_ago, worked_book }
 
 test "every suggestion can be drafted and saved, in either order, and then none is left" (
   market: Market,
@@ -20,4 +21,13 @@ test "every suggestion can be drafted and saved, in either order, and then none 
   }
 
   expect suggest(book, book.ledger()).is_empty()
+}
+
+test "a correction that changes nothing gives back its slip, whatever happened on it" {
+  book = worked_book()
+  var settled = Slip { ..book.slips[4], settled_on: days_ago(3), note: "Found at the dock." }
+  settled.lines.trolleys.arrived = 1
+  for slip in book.slips + [settled] {
+    expect correction_of(slip, book).to_slip(book) == Slip { ..slip, number: 0 }
+  }
 }

@@ -90,6 +90,18 @@ test "handovers that each save something may save nothing together" {
   expect tab.texts(css(".suggestion .badge")) == ["Saves 5.8 km", "Saves 5.8 km", "Saves 5.8 km"]
 }
 
+test "a card names both depots, if its parties are nearest to different ones" {
+  traders = [
+    party_at("Posies", :buyer, 52.30),
+    party_at("Roses", :grower, 52.35, stock: counts(12, 0, 0)),
+    party_at("North yard", :depot, 52.43),
+  ]
+
+  tab = open_book("/handovers", book_of(traders, spare: 5))
+  expect tab.texts(css(".suggestion :is(p, .badge)"))
+    == ["5 trolleys", "5.6 km direct, or 20.0 km by way of Auction and North yard", "Saves 14.4 km"]
+}
+
 test "a draft that's dropped changes nothing, and a skipped trip can be brought back" {
   tab = open_book("/handovers")
   tab.click("Draft slip for {trip}")
