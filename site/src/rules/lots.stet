@@ -152,7 +152,9 @@ pub fn take_oldest(edit lots: List<Lot>, count: Int) -> List<Lot> {
 
     oldest = lots[0]
     part = min(wanted, oldest.count)
-    proof items.copies_add_up(item_of(oldest), part, oldest.count - part)
+
+    // The items that are taken leave the front of the queue, and the others stay as they were.
+    proof splits_off_the_front(taken, lots, part)
     taken.push(Lot { ..oldest, count: part })
     if part == oldest.count { _ = lots.remove(0) } else { lots[0].count -= part }
     wanted -= part

@@ -18,3 +18,17 @@ pub proof fn counts_its_items(lots: [Lot]) {
 
   if lots.size > 0 { counts_its_items(lots[1..]) }
 }
+
+proof fn splits_off_the_front(taken: [Lot], lots: [Lot], part: Positive) {
+  require lots.size > 0 and part <= lots[0].count
+
+  spec more = items_in(taken + [Lot { ..lots[0], count: part }])
+  claim if part == lots[0].count {
+    more + items_in(lots.without(0)) == items_in(taken) + items_in(lots)
+  } else {
+    more + items_in([Lot { ..lots[0], count: lots[0].count - part }] + lots[1..])
+      == items_in(taken) + items_in(lots)
+  }
+
+  items.copies_add_up(item_of(lots[0]), part, lots[0].count - part)
+}
