@@ -148,7 +148,15 @@ pub fn take_oldest(edit lots: List<Lot>, count: Int) -> List<Lot> {
   while wanted > 0 {
     invariant wanted >= 0 and total(taken) + wanted == count
     invariant total(taken) + total(lots) == total(old lots)
+
+    // What's been taken and what's left are still the same queue.
     invariant items_in(taken) + items_in(lots) == items_in(old lots)
+
+    // Nothing that's been taken is newer than anything that's left, so the next goes at the end.
+    invariant is_oldest_first(taken) and is_oldest_first(lots)
+    invariant every gone in taken {
+      every left in lots { not is_newer(item_of(gone), item_of(left)) }
+    }
 
     oldest = lots[0]
     part = min(wanted, oldest.count)
