@@ -1,4 +1,5 @@
-import test_tabs { BrowserTab, css, role, wait }
+import json
+import test_tabs { BrowserTab, css, open_tab, role, wait }
 import ../rules/equipment { Count }
 import ../rules/fixtures { buyer, counts, depot, slip_of, small_book }
 import ../rules/slips { Slip }
@@ -181,6 +182,38 @@ test "a party with no slips can be removed" {
   expect tab.texts(css(".row-link")) == ["Auction", "Bloom Export"]
   tab.visit("/parties/3")
   expect tab.is_visible("That party isn't in the book")
+}
+
+test "an edit doesn't write over another tab's change to the party" {
+  (first, second) = (open_book("/parties/3"), open_tab("/parties/3"))
+  first.click("Edit")
+  first.type("Name", "Red Roses")
+  second.click("Edit")
+  second.type(role(:field, "Trolleys"), "40")
+  second.click("Save party")
+  first.click("Save party")
+  expect problem(first) == "Green Roses has been changed meanwhile. Please open it again."
+  first.click("Cancel")
+  first.click("Edit")
+  expect (first.value("Name"), first.value(role(:field, "Trolleys"))) == ("Green Roses", "40")
+}
+
+test "an edit or a removal doesn't fall on whoever has that id in another book" {
+  (editing, removing) = (open_book("/parties/3", small_book(days_ago(1))), open_tab("/parties/3"))
+  editing.click("Edit")
+  removing.click("Remove")
+  other = json.encode(small_book(days_ago(1))).replace("Green Roses", "Tulip Fields")
+  settings = open_tab("/settings")
+  settings.add_file("other.json", "application/json", other)
+  settings.type("Restore a backup", "other.json")
+  settings.click("Replace the book")
+
+  editing.click("Save party")
+  removing.click("Remove party")
+  settings.click("Parties")
+  expect settings.texts(css(".row-link")) == ["Auction", "Bloom Export", "Tulip Fields"]
+  expect editing.texts(css("dialog h2")) == ["Edit Green Roses"]
+  expect removing.is_visible("Green Roses has been changed meanwhile. Please open it again.")
 }
 
 test "a new working stock changes what's suggested" {
