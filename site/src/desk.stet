@@ -40,9 +40,11 @@ pub fn replace_slip(seen: Slip, changed: Slip) {
 
 pub fn add_party(party: Party) { _ = @store.change(book => book.add_party(party)) }
 
-pub fn change_party(party: Party) { @store.change(book => book.change_party(party)) }
+pub fn change_party(seen: Party, changed: Party) {
+  @store.change(book => book.change_party(seen, changed))
+}
 
-pub fn remove_party(id: Int) { @store.change(book => book.remove_party(id)) }
+pub fn remove_party(seen: Party) { @store.change(book => book.remove_party(seen)) }
 
 pub fn set_terms(terms: PerKind<Terms>, nearby_km: Kilometers) {
   @store.change(book => {

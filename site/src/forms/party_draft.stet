@@ -4,12 +4,11 @@ import ../rules/book { Refusal }
 import ../rules/equipment { Count, PerKind, per_kind }
 import ../rules/parties { Party, Role }
 import ../rules/places { Latitude, Longitude, Place }
-import ../rules/postings { PartyId }
 import ../towns
 
 pub data PartyDraft {
-  // A new party has no id until the book gives it one.
-  id: PartyId? = none,
+  // The party as it was when the form was opened, unless this is a new one.
+  edits: Party? = none,
   name: Text = "",
   role: Role = :grower,
   town: Text = "",
@@ -20,7 +19,7 @@ pub data PartyDraft {
 
 pub fn draft_of(party: Party) -> PartyDraft {
   PartyDraft {
-    id: party.id,
+    edits: party,
     name: party.name,
     role: party.role,
     town: party.place.town,
@@ -49,7 +48,7 @@ pub fn PartyDraft.to_party(self) -> Party {
   (some(latitude), some(longitude)) = (@latitude, @longitude)
     else fail Refusal { reason: "Pick a town from the list, or give a latitude and a longitude." }
   Party {
-    id: @id else 0,
+    id: 0,
     name: unicode.trim(@name),
     role: @role,
     place: Place { town: unicode.trim(@town), latitude, longitude },

@@ -10,7 +10,7 @@ import ./party_draft { PartyDraft }
 pub view PartyForm(first: PartyDraft, on.close) {
   var draft = first
   var problem = ""
-  live title = if first.id is none { "Add a party" } else { "Edit {first.name}" }
+  live title = if @draft.edits is some(party) { "Edit {party.name}" } else { "Add a party" }
   live matching_towns =
     towns.all.map(it => it.town).filter(it => text_search.contains(it, @draft.town))
 
@@ -76,9 +76,6 @@ pub view PartyForm(first: PartyDraft, on.close) {
 }
 
 fn record(draft: PartyDraft) {
-  if draft.id is none {
-    desk.add_party(draft.to_party())
-  } else {
-    desk.change_party(draft.to_party())
-  }
+  seen = draft.edits else return desk.add_party(draft.to_party())
+  desk.change_party(seen, draft.to_party())
 }

@@ -98,13 +98,21 @@ pub fn Book.add_party(edit self, party: Party) -> PartyId {
   id
 }
 
-pub fn Book.change_party(edit self, party: Party) {
+// `seen` is the party as the clerk last saw it, so that a change from another tab isn't written
+// over.
+pub fn Book.change_party(edit self, seen: Party, changed: Party) {
+  claim if succeeds { (old @parties).has(seen) }
   claim if fails { identical(self, old self) }
   claim identical(self, Book { ..old self, parties: @parties })
   claim if succeeds and is_sound(old self) {
-    identical(@parties, (old @parties).map(it => if it.id == party.id { party } else { it }))
+    identical(@parties, (old @parties).map(it => if it.id == seen.id {
+      Party { ..changed, id: it.id }
+    } else {
+      it
+    }))
   }
 
+  party = Party { ..changed, id: seen.id }
   at = @parties.find_where(it => it.id == party.id) else refuse("That party has been removed.")
   if party.role != @parties[at].role and @has_slips_of(party.id) {
     refuse("A party that's on a slip can't change its role.")
@@ -114,15 +122,16 @@ pub fn Book.change_party(edit self, party: Party) {
   @parties[at] = party
 }
 
-pub fn Book.remove_party(edit self, id: PartyId) {
-  claim fails == any slip in old @slips { slip.names(id) }
+pub fn Book.remove_party(edit self, seen: Party) {
+  claim succeeds
+    == ((old @parties).has(seen) and every slip in old @slips { not slip.names(seen.id) })
   claim if fails { identical(self, old self) }
   claim if succeeds {
-    identical(self, Book { ..old self, parties: (old @parties).filter(it => it.id != id) })
+    identical(self, Book { ..old self, parties: (old @parties).filter(it => it.id != seen.id) })
   }
 
-  if @has_slips_of(id) { refuse("A party that's on a slip can't be removed.") }
-  @parties.retain(it => it.id != id)
+  if @has_slips_of(seen.id) { refuse("A party that's on a slip can't be removed.") }
+  @parties.retain(it => it.id != seen.id)
 }
 
 // Gives the slip the next number.

@@ -14,6 +14,11 @@ fn busy_book() -> Book {
   book
 }
 
+// If the book has no such party, this is one that's since been removed.
+fn listed(book: Book, id: PartyId) -> Party {
+  book.party(id) else Party { ..party_at("Gone", :buyer, 52), id }
+}
+
 fn refusal_of(slip: Slip) -> Text {
   var book = busy_book()
   _ = book.add_slip(slip, today) catch e { return e.reason }
@@ -76,9 +81,10 @@ test "names are unique, and a party that's on a slip keeps its place and its rol
     reason: "Give the party a name.",
   }
 
-  expect book.remove_party(buyer) fails Refusal { .. }
-  expect book.change_party(Party { ..book.parties[1], role: :depot }) fails Refusal { .. }
-  book.remove_party(grower)
+  (on_slips, on_none) = (listed(book, buyer), listed(book, grower))
+  expect book.remove_party(on_slips) fails Refusal { .. }
+  expect book.change_party(on_slips, Party { ..on_slips, role: :depot }) fails Refusal { .. }
+  book.remove_party(on_none)
   expect book.add_party(party_at("Green Roses", :grower, 52)) == 4
 }
 
@@ -161,8 +167,8 @@ fn act(edit book: Book, action: Action) {
     }
     :reopen(back) => book.replace_slip(recent(book, back), recent(book, back).reopened(), today)
     :add_party(party) => _ = book.add_party(party)
-    :change_party(id, party) => book.change_party(Party { ..party, id })
-    :remove_party(id) => book.remove_party(id)
+    :change_party(id, party) => book.change_party(listed(book, id), party)
+    :remove_party(id) => book.remove_party(listed(book, id))
     :set_terms(terms, nearby_km) => (book.terms, book.nearby_km) = (terms, nearby_km)
   }
 }

@@ -73,7 +73,7 @@ action remove(party: Party) {
     return
   }
 
-  desk.remove_party(party.id) catch e { return toasts.show(e.reason, kind: :error) }
+  desk.remove_party(party) catch e { return toasts.show(e.reason, kind: :error) }
   router.replace("/parties")
 }
 
