@@ -112,9 +112,9 @@ pub fn Book.change_party(edit self, seen: Party, changed: Party) {
     }))
   }
 
+  at = @position_of(seen)
   party = Party { ..changed, id: seen.id }
-  at = @parties.find_where(it => it.id == party.id) else refuse("That party has been removed.")
-  if party.role != @parties[at].role and @has_slips_of(party.id) {
+  if party.role != seen.role and @has_slips_of(party.id) {
     refuse("A party that's on a slip can't change its role.")
   }
 
@@ -130,6 +130,7 @@ pub fn Book.remove_party(edit self, seen: Party) {
     identical(self, Book { ..old self, parties: (old @parties).filter(it => it.id != seen.id) })
   }
 
+  _ = @position_of(seen)
   if @has_slips_of(seen.id) { refuse("A party that's on a slip can't be removed.") }
   @parties.retain(it => it.id != seen.id)
 }
@@ -218,6 +219,10 @@ pub fn read_book(text: Str) -> Book {
 }
 
 fn refuse(reason: Str) -> never { fail Refusal { reason } }
+
+fn Book.position_of(self, seen: Party) -> Size {
+  @parties.find(seen) else refuse("{seen.name} has been changed meanwhile. Please open it again.")
+}
 
 fn Book.check_name(self, party: Party) {
   if unicode.trim(party.name).is_empty() { refuse("Give the party a name.") }
