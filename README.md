@@ -52,7 +52,8 @@ The proofs are in site/src/rules, and the names in brackets are its files. They 
 | For each kind, a statement's lines count every item that the party received exactly once, and its "Still owed" lines add up to what it owes. | A kind's lines add up to what the slips gave the party. Those still owed add up to what it holds undisputed, and those in dispute to what it sent that's still disputed (statement, ledger). | Which line each item is on, with its dates and slips, whether it was handed on or lost, and which items share a line. The table and the file. |
 | The rent on a statement's lines adds up to the party's rent to date. | Both are each kind's daily rent times the items charged, day by day, for a grower or a buyer (statement, account, standing). | Each line's own days and rent. |
 | A kept book is *sound*: nobody hands on more than they held undisputed, every slip makes sense and names only parties in the book, and no two parties share an id or a name. | An empty book, the sample and any book that's read are sound, and no change makes a sound book unsound. The whole book is only ever replaced by a sound one. A sound book balances under any terms (book, soundness). | That the browser's slot holds only those books, and that a saved book reads back as it was. |
-| A slip is refused only for a reason, and a refusal changes nothing. | A slip, a correction, a settlement or a void is accepted just when it makes sense, isn't dated after today unless it's being voided, and leaves nobody short. A changed slip must also still be as the clerk saw it. Nothing else in the book changes. A backup is accepted just when it can be decoded and is sound (book, soundness). | The words of each refusal, and that a new or changed party is accepted. |
+| A slip is refused only for a reason, and a refusal changes nothing. | A slip, a correction, a settlement or a void is accepted just when it makes sense, isn't dated after today unless it's being voided, and leaves nobody short. A changed slip must also still be as the clerk saw it. Nothing else in the book changes. A backup is accepted just when it can be decoded and is sound (book, soundness). | The words of each refusal. |
+| A party's change never undoes another, or lets it off its rent. | A party is added or changed just when its name isn't blank or another's, while there are ids left. One that's changed or removed must still be as the clerk saw it, and one that's on a slip can't be removed or change its role. Nothing else in the book changes (book, soundness). | That the form keeps the party as it was when opened. |
 
 A slip *makes sense* if it has a quantity, isn't dated before 2000 or settled before its date, and is a handover between two different parties, or else an undisputed loss or purchase. New equipment goes to a depot.
 

@@ -9,7 +9,7 @@ import ./meaning { balances }
 import ./parties { Party }
 import ./postings { PartyId }
 import ./slips { Slip }
-import ./soundness { is_dated_by, keep_the_rules, makes_sense }
+import ./soundness { is_dated_by, is_free_name, keep_the_rules, makes_sense }
 
 pub type Kilometers = Int where 1 <= it <= 500, "Give a whole number from 1 to 500."
 
@@ -82,6 +82,10 @@ fn unbalanced(book: Book) -> never {
 
 // Gives the party an id that nobody has had before.
 pub fn Book.add_party(edit self, party: Party) -> PartyId {
+  claim if is_sound(old self) and old @last_party_id < u32.max_value() {
+    succeeds == is_free_name(party.name, old @last_party_id + 1, old @parties)
+  }
+
   claim if fails { identical(self, old self) }
   claim if succeeds {
     result > old @last_party_id
@@ -101,6 +105,14 @@ pub fn Book.add_party(edit self, party: Party) -> PartyId {
 // `seen` is the party as the clerk last saw it, so that a change from another tab isn't written
 // over.
 pub fn Book.change_party(edit self, seen: Party, changed: Party) {
+  // A buyer that could be made a depot would be let off all of its rent.
+  claim if is_sound(old self) {
+    succeeds
+      == ((old @parties).has(seen)
+        and is_free_name(changed.name, seen.id, old @parties)
+        and (changed.role == seen.role or every slip in old @slips { not slip.names(seen.id) }))
+  }
+
   claim if succeeds { (old @parties).has(seen) }
   claim if fails { identical(self, old self) }
   claim identical(self, Book { ..old self, parties: @parties })

@@ -32,6 +32,13 @@ pub spec fn makes_sense(slip: Slip, parties: [Party]) -> Bool {
     and (slip.settled_on else slip.date) >= slip.date
 }
 
+// The name isn't blank, and nobody has it but the party that's being given it.
+pub spec fn is_free_name(name: Str, id: PartyId, parties: [Party]) -> Bool {
+  not unicode.trim(name).is_empty() and every it in parties {
+    it.id == id or unicode.name_key(it.name) != unicode.name_key(name)
+  }
+}
+
 pub spec fn is_among(parties: [Party], id: PartyId) -> Bool {
   any it in parties { it.id == id }
 }
