@@ -1,5 +1,5 @@
 import test_tabs { css, open_tab }
-import ./worked_book { open_book, trolley_shares, write_slip }
+import ./worked_book { open_book, problem, trolley_shares, write_slip }
 
 with test_tabs
 
@@ -46,6 +46,35 @@ test "a saved book that can't be read is offered for download" {
   tab.reload()
   tab.click("Download what was saved")
   expect tab.downloads()[0].text() == "half a book"
+}
+
+test "trying a slip in the sample doesn't write over a book that can't be read" {
+  tab = open_tab("/")
+  tab.store(:unsent, "book", "half a book")
+  tab.reload()
+  write_slip(tab, "Aalsmeer depot", "Spaarne Bloemen", "1")
+  tab.click("Save slip")
+  expect problem(tab)
+    == "Your saved book can't be read. Download it, and then restore a backup or start over in Settings."
+  tab.click("Cancel")
+  tab.click("Download what was saved")
+  expect tab.downloads()[0].text() == "half a book"
+}
+
+test "a book that can't be read gives way when the clerk says so, however large it is" {
+  tab = open_tab("/settings")
+
+  // A question about layout moves the test to Chromium, whose storage has a real limit.
+  expect not tab.overflows_horizontally(css("html"))
+  tab.store(:unsent, "book", "x".repeat(3_500_000))
+  tab.reload()
+  tab.click("Start an empty book")
+  expect tab.is_visible(
+    "This erases your saved book, which can't be read. Download it first if you may want it mended."
+  )
+  tab.click("Replace the book")
+  tab.reload()
+  expect tab.is_visible("Three steps to open the book")
 }
 
 test "a saved book that doesn't balance isn't opened" {
