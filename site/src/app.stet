@@ -14,6 +14,13 @@ import ./screens/slip_list
 // The book is never replaced without asking.
 claim before desk.replace_book(_) { dialog.confirm returned true }
 
+// Nor is one that can't be read saved over, and nothing else writes to the browser's storage.
+claim before Storage.set {
+  dialog.confirm returned true or desk.check_readable returned _
+}
+
+claim never uses Storage.set except [desk.change_book, desk.replace_book]
+
 view NotFound(error: CallError) at else in Layout {
   <title>"Not found · Return Book"</title>
   <div class="empty"><h1>{error.message}</h1><a href="/">"Go to the overview"</a></div>

@@ -4,7 +4,7 @@ import locale
 import storage
 import time { Date }
 import widgets/toasts
-import ./rules/book { Book, Kilometers, is_sound, read_book }
+import ./rules/book { Book, Kilometers, Refusal, is_sound, read_book }
 import ./rules/equipment { PerKind, Terms }
 import ./rules/lots { Day }
 import ./rules/parties { Party }
@@ -30,27 +30,40 @@ pub live is_unreadable = @store.is_unreadable
 
 pub fn add_slip(slip: Slip) -> Int {
   date = local_today()
-  @store.change(book => book.add_slip(slip, date))
+  change_book(book => book.add_slip(slip, date))
 }
 
 pub fn replace_slip(seen: Slip, changed: Slip) {
   date = local_today()
-  @store.change(book => book.replace_slip(seen, changed, date))
+  change_book(book => book.replace_slip(seen, changed, date))
 }
 
-pub fn add_party(party: Party) { _ = @store.change(book => book.add_party(party)) }
+pub fn add_party(party: Party) { _ = change_book(book => book.add_party(party)) }
 
 pub fn change_party(seen: Party, changed: Party) {
-  @store.change(book => book.change_party(seen, changed))
+  change_book(book => book.change_party(seen, changed))
 }
 
-pub fn remove_party(seen: Party) { @store.change(book => book.remove_party(seen)) }
+pub fn remove_party(seen: Party) { change_book(book => book.remove_party(seen)) }
 
 pub fn set_terms(terms: PerKind<Terms>, nearby_km: Kilometers) {
-  @store.change(book => {
+  change_book(book => {
     book.terms = terms
     book.nearby_km = nearby_km
   })
+}
+
+fn change_book<R: Owned + Copy>(make_change: pure fn(edit Book) -> R fails Refusal) -> R {
+  @store.change(make_change)
+}
+
+// The sample stands in for a book that can't be read, and a change to it would be saved over that.
+fn check_readable() {
+  if @store.is_unreadable {
+    fail Refusal {
+      reason: "Your saved book can't be read. Download it, and then restore a backup or start over in Settings.",
+    }
+  }
 }
 
 pub fn replace_book(replacement: Book) {
