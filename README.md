@@ -34,6 +34,7 @@ The owner has confirmed how disputes stop and resume rent, that a return takes f
 - **There's one set of terms,** so changing it changes past rent too.
 - **Slips count in the order of their dates,** and within a day by number. A slip, a correction or a void is refused if anyone would then hand on more than they held undisputed, on that slip or a later one. So is a date before 2000 or after today. A backup may have slips dated after today, as one from another time zone can, and they count at once. No slip is deleted.
 - **Distances** are as the crow flies. A handover saves the trips to and from each side's nearest depot, less the direct one. The largest saving is served first, which isn't always the best plan overall. Equal savings go by the buyer that was added first, and then the grower. The map's backdrop is a rough sketch of the Netherlands.
+- **A saved book that can't be read** is offered for download, and the sample is shown in its place. No change is taken until the clerk restores a backup or starts over, which erases it.
 - **The book is kept in one browser,** which allows it about 5 MB. The page says so if a save fails. With 150 parties and 10,000 slips, saving a slip took about half a second. Tabs share the book, but if two save within a few milliseconds, one change may be lost.
 
 ## The rules, and how each is checked
@@ -57,7 +58,7 @@ The proofs are in site/src/rules, and the names in brackets are its files. They 
 
 A slip *makes sense* if it has a quantity, isn't dated before 2000 or settled before its date, and is a handover between two different parties, or else an undisputed loss or purchase. New equipment goes to a depot.
 
-It's also proved that the page asks before it replaces the whole book, and that following the items in order never ends their free days early, or leaves them more than the terms give. That a settlement covers exactly what was disputed is checked on every call.
+It's also proved that the page asks a question before it replaces the whole book, and that every other save first checks that the saved book could be read. The question's words and that check itself are only tested. It's proved too that following the items in order never ends their free days early, or leaves them more than the terms give. That a settlement covers exactly what was disputed is checked on every call.
 
 The tests compare the ledger and the statements with a slow model that follows every item a day at a time, and the handovers with one that moves an item at a time. All that the page draws and saves is only tested, mostly against a small book whose figures were worked out by hand (site/src/worked_book.tests). Another, of 150 parties and 10,000 slips, is restored, added to and read back in Chromium (site/src/large_book.tests). That checks its figures and that it fits in storage, but its speed only against a two-minute limit.
 

@@ -57,7 +57,9 @@ fn refuse_file(reason: Str) {
 fn ask_to_open(replacement: Book, question: Str) {
   proved require is_sound(replacement)
 
-  detail = if desk.current.is_sample {
+  detail = if desk.is_unreadable {
+    "This erases your saved book, which can't be read. Download it first if you may want it mended."
+  } else if desk.current.is_sample {
     "This takes the place of the sample, and of anything that you've added to it."
   } else {
     "This takes the place of your book. Download a backup first if you may want that again."

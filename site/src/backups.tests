@@ -48,15 +48,20 @@ test "a saved book that can't be read is offered for download" {
   expect tab.downloads()[0].text() == "half a book"
 }
 
+const unreadable =
+  "Your saved book can't be read. Download it, and then restore a backup or start over in Settings."
+
 test "trying a slip in the sample doesn't write over a book that can't be read" {
   tab = open_tab("/")
   tab.store(:unsent, "book", "half a book")
   tab.reload()
   write_slip(tab, "Aalsmeer depot", "Spaarne Bloemen", "1")
   tab.click("Save slip")
-  expect problem(tab)
-    == "Your saved book can't be read. Download it, and then restore a backup or start over in Settings."
+  expect problem(tab) == unreadable
   tab.click("Cancel")
+  tab.click("Settings")
+  tab.click("Save terms")
+  expect tab.is_visible(unreadable)
   tab.click("Download what was saved")
   expect tab.downloads()[0].text() == "half a book"
 }

@@ -54,6 +54,7 @@ pub fn set_terms(terms: PerKind<Terms>, nearby_km: Kilometers) {
 }
 
 fn change_book<R: Owned + Copy>(make_change: pure fn(edit Book) -> R fails Refusal) -> R {
+  check_readable()
   @store.change(make_change)
 }
 
@@ -69,6 +70,8 @@ fn check_readable() {
 pub fn replace_book(replacement: Book) {
   proved require is_sound(replacement)
 
+  // The slot would keep a copy of what it can't read, which may leave no room for the new book.
+  if @store.is_unreadable { _ = Storage.set(:unsent, "book", none) }
   @store.set(replacement)
 }
 

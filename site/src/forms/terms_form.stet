@@ -1,4 +1,5 @@
 // The form for the free days, the rent, and how near a handover has to be.
+import widgets/toasts
 import ../desk
 import ../parts/glyphs { Glyph }
 import ../rules/book { Kilometers }
@@ -28,7 +29,10 @@ pub view TermsForm(terms: PerKind<Terms>, nearby_km: Kilometers) {
 
   // Every field is required, so the browser doesn't send the form while one is blank.
   fn save() {
-    desk.set_terms(all_complete(@draft) else return, @distance else return)
+    desk.set_terms(all_complete(@draft) else return, @distance else return) catch e {
+      return toasts.show(e.reason, kind: :error, duration: 12s)
+    }
+
     desk.announce_saved("The terms are saved.")
   }
 

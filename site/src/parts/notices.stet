@@ -11,7 +11,7 @@ pub view Notices() {
   } else if desk.is_unreadable {
     <div class="alert danger notice" role="alert">
       <span>
-        "Your saved book can't be read, so this is the sample. Keep a copy before you go on."
+        "Your saved book can't be read, so this is the sample. Keep a copy, and then restore a backup or start over in Settings."
       </span>
       <button class="small" on.click={backups.download_unreadable()}>
         "Download what was saved"
