@@ -100,3 +100,19 @@ test "a slip that there's no room for isn't called saved, and can be downloaded"
   tab.click("Download them")
   expect read_book(tab.downloads()[0].text()).slips.size == 8
 }
+
+test "a clerk is told when a save fails, and is asked before that change is lost" {
+  tab = open_book("/")
+  tab.set_storage_full(true)
+  write_slip(tab, "Auction", "Green Roses", "1")
+  tab.click("Save slip")
+  expect tab.is_visible("This browser couldn't save that.")
+
+  // Going to another screen loses nothing.
+  tab.click("Slips")
+  expect tab.address() == "/slips" and tab.browser_messages().is_empty()
+  tab.back()
+  expect tab.address() == "/" and tab.browser_messages().is_empty()
+  tab.reload()
+  expect tab.browser_messages() == ["Leave site?"]
+}

@@ -96,3 +96,10 @@ test "returned buckets don't cancel an owed trolley" {
   tab.click("Save slip")
   expect tab.texts(css(".holding h2")) == ["1 trolley", "0 shelves", "0 buckets"]
 }
+
+test "a clerk is asked before a reload takes a half-written slip" {
+  tab = open_book("/")
+  write_slip(tab, "Auction", "Green Roses", "1")
+  tab.reload()
+  expect tab.browser_messages() == ["Leave site?"]
+}
