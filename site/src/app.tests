@@ -1,4 +1,5 @@
 import test_tabs { css, open_tab, role }
+import ./worked_book { open_book }
 
 with test_tabs
 
@@ -31,6 +32,29 @@ test "a clerk goes from the sample to a book of their own" {
   tab.click("Save slip")
   tab.reload()
   expect tab.texts(css(".fleet h2")) == ["40 trolleys", "0 shelves", "0 buckets"]
+}
+
+// A form's address, the button that opens it, a field and an entry for that, and its save button.
+const forms: List<(Text, Text?, Text, Text, Text)> = [
+  ("/slips/3", "Correct or dispute", "Note", "Counted twice.", "Save slip"),
+  ("/slips/5", "Settle the dispute", "How many of the 2 trolleys arrived?", "1", "Save settlement"),
+  ("/parties/2", "Edit", "Name", "Bloom Imports", "Save party"),
+  ("/settings", none, "Free days for a shelf", "30", "Save terms"),
+]
+
+type Progress = opened | typed | saved | not_stored
+
+test "in any form, a reload asks first just when it would lose something" {
+  set_time_limit(120s)
+  (address, opener, field, entry, save) = forms[each(0..forms.size)]
+  progress = Progress.all[each(0..Progress.all.size)]
+  tab = open_book(address)
+  tab.set_storage_full(progress == :not_stored)
+  if opener is some(button) { tab.click(button) }
+  if progress != :opened { tab.type(field, entry) }
+  if progress is :saved | :not_stored { tab.click(save) }
+  tab.reload()
+  expect tab.browser_messages().size == if progress is :typed | :not_stored { 1 } else { 0 }
 }
 
 const addresses = ["/", "/handovers", "/slips", "/slips/119", "/parties", "/parties/6", "/settings"]
