@@ -35,7 +35,7 @@ The owner has confirmed how disputes stop and resume rent, that a return takes f
 - **Slips count in the order of their dates,** and within a day by number. A slip, a correction or a void is refused if anyone would then hand on more than they held undisputed, on that slip or a later one. So is a date before 2000 or after today. A backup may have slips dated after today, as one from another time zone can, and they count at once. No slip is deleted.
 - **Distances** are as the crow flies. A handover saves the trips to and from each side's nearest depot, less the direct one. The largest saving is served first, which isn't always the best plan overall. Equal savings go by the buyer that was added first, and then the grower. The map's backdrop is a rough sketch of the Netherlands.
 - **A saved book that can't be read** is offered for download, and the sample is shown in its place. No change is taken until the clerk restores a backup or starts over, which erases it.
-- **The book is kept in one browser,** which allows it about 5 MB. The page says so if a save fails. With 150 parties and 10,000 slips, saving a slip took about half a second. Tabs share the book, but if two save within a few milliseconds, one change may be lost.
+- **The book is kept in one browser,** which allows it about 5 MB. The page says so if a save fails, and the browser then asks before it's closed or reloaded, as it does while a form has something typed in it. Cancel and Escape close a form without asking. With 150 parties and 10,000 slips, saving a slip took about half a second. Tabs share the book, but if two save within a few milliseconds, one change may be lost.
 
 ## The rules, and how each is checked
 

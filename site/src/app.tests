@@ -1,5 +1,5 @@
 import test_tabs { css, open_tab, role }
-import ./worked_book { open_book }
+import ./worked_book { open_book, write_slip }
 
 with test_tabs
 
@@ -42,19 +42,35 @@ const forms: List<(Text, Text?, Text, Text, Text)> = [
   ("/settings", none, "Free days for a shelf", "30", "Save terms"),
 ]
 
-type Progress = opened | typed | saved | not_stored
+type Progress = opened | typed | not_stored | saved
 
 test "in any form, a reload asks first just when it would lose something" {
   set_time_limit(120s)
   (address, opener, field, entry, save) = forms[each(0..forms.size)]
-  progress = Progress.all[each(0..Progress.all.size)]
   tab = open_book(address)
-  tab.set_storage_full(progress == :not_stored)
-  if opener is some(button) { tab.click(button) }
-  if progress != :opened { tab.type(field, entry) }
-  if progress is :saved | :not_stored { tab.click(save) }
-  tab.reload()
-  expect tab.browser_messages().size == if progress is :typed | :not_stored { 1 } else { 0 }
+  for progress in Progress.all {
+    asked = tab.browser_messages().size
+    tab.set_storage_full(progress == :not_stored)
+    if opener is some(button) { tab.click(button) }
+    if progress != :opened { tab.type(field, entry) }
+    if progress is :saved | :not_stored { tab.click(save) }
+    tab.reload()
+    expect tab.browser_messages().size - asked
+      == if progress is :typed | :not_stored { 1 } else { 0 }
+  }
+}
+
+test "Back asks before it closes a form with something typed, even after a failed save" {
+  tab = open_book("/")
+  tab.set_storage_full(true)
+  write_slip(tab, "Auction", "Green Roses", "1")
+  tab.click("Save slip")
+  tab.click("Parties")
+  tab.click("New party")
+  tab.type("Name", "Dahlia House")
+  tab.back()
+  expect tab.browser_messages() == ["Leave without saving?"]
+  expect tab.value("Name") == "Dahlia House"
 }
 
 const addresses = ["/", "/handovers", "/slips", "/slips/119", "/parties", "/parties/6", "/settings"]

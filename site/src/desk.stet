@@ -1,6 +1,7 @@
 // The clerk's desk has the saved book and today's date. All that the screens show follows from
 // those.
 import locale
+import router
 import storage
 import time { Date }
 import widgets/toasts
@@ -79,7 +80,11 @@ pub fn saved_text() -> Text { Storage.get(:unsent, "book") else "" }
 
 // Says that a change is saved, unless the browser had no room for it.
 pub fn announce_saved(message: Str) {
-  if not @store.has_failed { toasts.show(message, kind: :success) }
+  if @store.has_failed {
+    toasts.show("This browser couldn't save that.", kind: :error)
+  } else {
+    toasts.show(message, kind: :success)
+  }
 }
 
 fn local_today() -> Date { locale.local_date(Clock.now()) else time.date(Clock.now()) }
@@ -97,4 +102,14 @@ task follow_the_calendar {
     await sleep(1m)
     @today = local_today()
   }
+}
+
+// After a failed save, the browser asks before the page is closed or reloaded. A move to another
+// screen loses nothing, so it's let through.
+live leaving = router.hold_before_leaving(@store.has_failed, "Leave without saving?")
+
+task let_moves_through {
+  run while @leaving.is_held
+
+  @leaving.go_on()
 }

@@ -1,7 +1,16 @@
 // The frame of every form. A click outside doesn't close it, so a stray one loses nothing.
 import widgets/dialog
+import ./unsaved { Unsaved }
 
-pub view FormDialog(title: Str, button: Str, problem: Str, on.save, on.close, children: view()) {
+pub view FormDialog(
+  title: Str,
+  button: Str,
+  problem: Str,
+  has_changes: Bool,
+  on.save,
+  on.close,
+  children: view(),
+) {
   <dialog.AlertDialog class="form-dialog" aria-label={title} on.close={on.close()}>
     <h2>{title}</h2>
     <form on.submit={on.save()}>
@@ -12,5 +21,6 @@ pub view FormDialog(title: Str, button: Str, problem: Str, on.save, on.close, ch
         <button class="primary">{button}</button>
       </footer>
     </form>
+    <Unsaved has_changes={has_changes}/>
   </dialog.AlertDialog>
 }

@@ -28,6 +28,7 @@ pub view PartyForm(first: PartyDraft, on.close) {
     title={@title}
     button="Save party"
     problem={@problem}
+    has_changes={@draft != first}
     on.save={save()}
     on.close={on.close()}
   >

@@ -41,6 +41,7 @@ pub view SettleForm(slip: Slip, on.close) {
     title="Settle slip {slip.number}"
     button="Save settlement"
     problem={@problem}
+    has_changes={Kind.all.any(kind => @arrived.of(kind) is not none)}
     on.save={save()}
     on.close={on.close()}
   >

@@ -47,6 +47,7 @@ view SlipForm(first: SlipDraft, on.close) {
     title={@title}
     button="Save slip"
     problem={@problem}
+    has_changes={@draft != first}
     on.save={save()}
     on.close={on.close()}
   >

@@ -4,6 +4,7 @@ import ../desk
 import ../parts/glyphs { Glyph }
 import ../rules/book { Kilometers }
 import ../rules/equipment { DailyRent, FreeDays, Kind, PerKind, Terms, per_kind }
+import ./unsaved { Unsaved }
 
 data DraftTerms { free_days: FreeDays?, daily_rent: DailyRent? }
 
@@ -53,6 +54,7 @@ pub view TermsForm(terms: PerKind<Terms>, nearby_km: Kilometers) {
     </label>
     <footer><button class="primary">"Save terms"</button></footer>
   </form>
+  <Unsaved has_changes={all_complete(@draft) != terms or @distance != nearby_km}/>
 }
 
 view TermsFields(kind: Kind, edit terms: DraftTerms) {
