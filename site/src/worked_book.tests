@@ -5,7 +5,7 @@
 //   Shelves   20 × 32 = 640 days                                                         €96.00
 //   Buckets   100 × 13 = 1,300 days                                                      €26.00
 import json
-import test_tabs { BrowserTab, css, open_tab, role }
+import test_tabs { BrowserTab, css, open_tab, role, wait }
 import time { Date }
 import ./rules/book { Book }
 import ./rules/fixtures { buyer, counts, depot, grower, slip_of, small_book }
@@ -58,3 +58,13 @@ pub fn trolley_shares(tab: BrowserTab) -> Text {
 }
 
 pub fn problem(tab: BrowserTab) -> Text { tab.texts(css(".problem")).join(" ") }
+
+// It's ten seconds into 2 March, and the page last looked at the clock on the 1st. A laptop that's
+// just woken is in the same state, however long it slept.
+pub fn open_past_midnight(address: Str) -> BrowserTab {
+  tab = open_book(address)
+  wait(30s)
+  tab.reload()
+  wait(15h - 20s)
+  tab
+}

@@ -1,5 +1,5 @@
 import test_tabs { css, open_tab, role }
-import ../worked_book { open_book, problem, rows, trolley_shares, write_slip }
+import ../worked_book { open_book, open_past_midnight, problem, rows, trolley_shares, write_slip }
 
 with test_tabs
 
@@ -102,4 +102,12 @@ test "a clerk is asked before a reload takes a half-written slip" {
   write_slip(tab, "Auction", "Green Roses", "1")
   tab.reload()
   expect tab.browser_messages() == ["Leave site?"]
+}
+
+test "the day's first slip isn't dated yesterday" {
+  tab = open_past_midnight("/")
+  write_slip(tab, "Auction", "Green Roses", "1")
+  tab.click("Save slip")
+  tab.visit("/slips/8")
+  expect tab.is_visible("No. 8 · March 2, 2027")
 }
