@@ -1,5 +1,6 @@
 import test_tabs { css, open_tab, role }
-import ./worked_book { open_book, write_slip }
+import ./rules/book { Book }
+import ./worked_book { open_book, open_past_midnight, worked_book, write_slip }
 
 with test_tabs
 
@@ -71,6 +72,20 @@ test "Back asks before it closes a form with something typed, even after a faile
   tab.back()
   expect tab.browser_messages() == ["Leave without saving?"]
   expect tab.value("Name") == "Dahlia House"
+}
+
+test "every form that offers a date offers the day on which it's opened" {
+  set_time_limit(120s)
+  (address, opener, field) = each(
+    ("/parties/2", "New slip", "Date"),
+    ("/handovers", "Draft slip for Bloom Export → Green Roses", "Date"),
+    ("/slips/5", "Settle the dispute", "Settled on"),
+    ("/", "Record the fleet", "Date"),
+  )
+
+  tab = open_past_midnight(address, if address == "/" { Book() } else { worked_book() })
+  tab.click(opener)
+  expect tab.value(field) == "2027-03-02"
 }
 
 const addresses = ["/", "/handovers", "/slips", "/slips/119", "/parties", "/parties/6", "/settings"]

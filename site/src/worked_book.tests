@@ -61,8 +61,8 @@ pub fn problem(tab: BrowserTab) -> Text { tab.texts(css(".problem")).join(" ") }
 
 // It's ten seconds into 2 March, and the page last looked at the clock on the 1st. A laptop that's
 // just woken is in the same state, however long it slept.
-pub fn open_past_midnight(address: Str) -> BrowserTab {
-  tab = open_book(address)
+pub fn open_past_midnight(address: Str, book: Book = worked_book()) -> BrowserTab {
+  tab = open_book(address, book)
   wait(30s)
   tab.reload()
   wait(15h - 20s)
