@@ -87,7 +87,9 @@ pub fn announce_saved(message: Str) {
   }
 }
 
-fn local_today() -> Date { locale.local_date(Clock.now()) else time.date(Clock.now()) }
+// `today` may be a minute behind, or days behind in a laptop that's just woken. So a date that will
+// be saved comes from here.
+pub fn local_today() -> Date { locale.local_date(Clock.now()) else time.date(Clock.now()) }
 
 // The slot reports a none as unreadable, and keeps a copy of its text.
 fn read_saved(text: Str) -> Book? {

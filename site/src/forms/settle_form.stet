@@ -24,7 +24,8 @@ fn settled(slip: Slip, arrived: PerKind<Count?>, date: Date?) -> Slip {
 
 pub view SettleForm(slip: Slip, on.close) {
   var arrived = PerKind<Count?> { trolleys: none, shelves: none, buckets: none }
-  var date: Date? = desk.today
+  var opened_on = desk.local_today()
+  var date: Date? = @opened_on
   var problem = ""
 
   fn save() {
@@ -41,7 +42,7 @@ pub view SettleForm(slip: Slip, on.close) {
     title="Settle slip {slip.number}"
     button="Save settlement"
     problem={@problem}
-    has_changes={Kind.all.any(kind => @arrived.of(kind) is not none)}
+    has_changes={@date != @opened_on or Kind.all.any(kind => @arrived.of(kind) is not none)}
     on.save={save()}
     on.close={on.close()}
   >

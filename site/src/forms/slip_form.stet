@@ -15,7 +15,7 @@ var opened: SlipDraft? = none
 pub fn open(draft: SlipDraft) { @opened = draft }
 
 pub view NewSlipButton(from: Str = "") {
-  <button class="primary" on.click={open(SlipDraft { date: desk.today, from })}>
+  <button class="primary" on.click={open(SlipDraft { date: desk.local_today(), from })}>
     <Icon name={icons.plus}/>"New slip"
   </button>
 }

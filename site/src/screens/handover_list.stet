@@ -78,7 +78,7 @@ view Suggestion(handover: Handover, rank: Int, ...article) {
       <button
         class="small"
         aria-label="Draft slip for {@title}"
-        on.click={slip_form.open(draft_for(handover, desk.today))}
+        on.click={slip_form.open(draft_for(handover, desk.local_today()))}
       >
         <Icon name={icons.pencil}/>"Draft slip"
       </button>

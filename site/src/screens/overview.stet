@@ -45,7 +45,7 @@ view FirstSteps() {
   live depot = desk.current.parties.first_where(it => it.role == :depot)?.name
 
   fn record_fleet() {
-    slip_form.open(SlipDraft { date: desk.today, purpose: :purchase, to: @depot else "" })
+    slip_form.open(SlipDraft { date: desk.local_today(), purpose: :purchase, to: @depot else "" })
   }
 
   <div class="card stack">
