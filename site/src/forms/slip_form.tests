@@ -1,5 +1,8 @@
 import test_tabs { css, open_tab, role }
-import ../worked_book { open_book, open_past_midnight, problem, rows, trolley_shares, write_slip }
+import ../rules/fixtures { party_at }
+import ../worked_book {
+  open_book, open_past_midnight, problem, rows, trolley_shares, worked_book, write_slip,
+}
 
 with test_tabs
 
@@ -73,6 +76,16 @@ test "Enter picks the party that's been begun" {
   tab.type("From", "gre")
   tab.press("enter")
   expect tab.value("From") == "Green Roses" and problem(tab) == ""
+}
+
+test "Enter keeps a whole name, though another differs only by an accent" {
+  var book = worked_book()
+  for name in ["Muller", "Müller"] { _ = book.add_party(party_at(name, :buyer, 52)) }
+  tab = open_book("/", book)
+  tab.click("New slip")
+  tab.type("To", "Müller")
+  tab.press("enter")
+  expect tab.value("To") == "Müller"
 }
 
 test "two tabs can't return the same trolleys" {
