@@ -1,9 +1,11 @@
 // A slip as it stands in the form, where anything may still be missing.
+import text_search
 import time { Date }
 import unicode
 import ../rules/book { Book, Refusal }
 import ../rules/equipment { Count, Kind, PerKind, per_kind }
 import ../rules/handovers { Handover }
+import ../rules/parties { Party }
 import ../rules/postings { PartyId }
 import ../rules/slips { Line, Movement, Purpose, Slip }
 
@@ -88,6 +90,14 @@ fn SlipDraft.line_for(self, kind: Kind) -> Line {
   }
 
   Line { count, disputed }
+}
+
+// The parties to offer for what's been typed. Enter picks the first, so a whole name has to be
+// that.
+pub fn parties_matching(typed: Str, parties: [Party]) -> List<Party> {
+  parties
+    .filter(party => text_search.contains(party.name, typed.trim()))
+    .sorted_by(party => if typed.is_blank() { 0 } else { party.name.size })
 }
 
 fn id_of(name: Str, side: Str, book: Book) -> PartyId {

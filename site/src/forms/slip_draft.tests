@@ -1,3 +1,4 @@
+import ../rules/fixtures { party_at }
 import ../rules/handovers { suggest }
 import ../rules/plan_model { Market, today }
 import ../worked_book { days_ago, worked_book }
@@ -29,5 +30,24 @@ test "a correction that changes nothing gives back its slip, whatever happened o
   settled.lines.trolleys.arrived = 1
   for slip in book.slips + [settled] {
     expect correction_of(slip, book).to_slip(book) == Slip { ..slip, number: 0 }
+  }
+}
+
+// Names made of these differ by case, by accents, and by how an accent is written.
+const letters: List<Text> = ["u", "U", "ü", "Ü", "u\u{308}", "ú", "ss", "ß", " "]
+
+type Letter = Int where 0 <= it < letters.size
+type Spelling = List<Letter> where it.size <= 3
+
+test "a whole name is offered first, however it's typed" (spellings: List<Spelling>) {
+  names = spellings.map(spelling => spelling.map(at => letters[at]).join(""))
+  var book = Book()
+  for name in names {
+    _ = book.add_party(party_at(unicode.trim(name), :buyer, 52)) catch _ { continue }
+  }
+
+  for typed in names {
+    meant = book.party_named(typed) else continue
+    expect parties_matching(typed, book.parties).first()?.name == meant.name
   }
 }

@@ -1,6 +1,5 @@
 // The form in which a slip is written or corrected. Any screen can open it.
 import icons { Icon }
-import text_search
 import widgets/combobox { Combobox }
 import ../desk
 import ../parts/glyphs { Glyph }
@@ -8,7 +7,7 @@ import ../rules/equipment { Kind }
 import ../rules/slips { Purpose }
 import ../words
 import ./form_dialog { FormDialog }
-import ./slip_draft { DraftLine, SlipDraft }
+import ./slip_draft { DraftLine, SlipDraft, parties_matching }
 
 var opened: SlipDraft? = none
 
@@ -90,11 +89,8 @@ fn record(draft: SlipDraft) -> Int {
 }
 
 view PartyField(label: Str, edit name: Text, only_depots: Bool = false) {
-  // The shortest name comes first, so that Enter never swaps a whole name for a longer one.
-  live matches = desk.current.parties
-    .filter(party => party.role == :depot or not only_depots)
-    .filter(party => text_search.contains(party.name, @name.trim()))
-    .sorted_by(party => if @name.is_blank() { 0 } else { party.name.size })
+  live choices = desk.current.parties.filter(party => party.role == :depot or not only_depots)
+  live matches = parties_matching(@name, @choices)
 
   <label>
     {label}
