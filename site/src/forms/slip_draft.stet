@@ -95,9 +95,11 @@ fn SlipDraft.line_for(self, kind: Kind) -> Line {
 // The parties to offer for what's been typed. Enter picks the first, so a whole name has to be
 // that.
 pub fn parties_matching(typed: Str, parties: [Party]) -> List<Party> {
+  wanted = unicode.name_key(typed)
+  if wanted.is_empty() { return parties }
   parties
-    .filter(party => text_search.contains(party.name, typed.trim()))
-    .sorted_by(party => if typed.is_blank() { 0 } else { party.name.size })
+    .filter(party => text_search.contains(party.name, wanted))
+    .sorted_by(party => (unicode.name_key(party.name) != wanted, party.name.size))
 }
 
 fn id_of(name: Str, side: Str, book: Book) -> PartyId {
