@@ -35,3 +35,12 @@ test "an unlisted town needs its own coordinates, and a name can't be used twice
   tab.click("Cancel")
   expect tab.count(css("tbody tr")) == 3
 }
+
+test "coordinates typed by hand outlast a town whose name begins like a listed one" {
+  tab = open_book("/parties")
+  tab.click("New party")
+  tab.type("Latitude", "52.2571")
+  tab.type("Longitude", "4.5721")
+  for so_far in ["Liss", "Lisse", "Lisserbroek"] { tab.type("Town", so_far) }
+  expect (tab.value("Latitude"), tab.value("Longitude")) == ("52.257100", "4.572100")
+}
