@@ -14,6 +14,7 @@ pub data PartyDraft {
   town: Text = "",
   latitude: Latitude? = none,
   longitude: Longitude? = none,
+  by_hand: (Latitude?, Longitude?) = (none, none),
   stock: PerKind<Count?> = PerKind { trolleys: none, shelves: none, buckets: none },
 }
 
@@ -29,15 +30,15 @@ pub fn draft_of(party: Party) -> PartyDraft {
   }
 }
 
-// A listed town brings its coordinates, and takes them away again. Those typed by hand are kept
-// while the town isn't a listed one.
+// A listed town brings its coordinates. Those typed by hand come back once it isn't a listed one.
 pub fn PartyDraft.set_town(edit self, town: Str) {
+  are_listed =
+    towns.find(@town) is some(last) and @latitude == last.latitude and @longitude == last.longitude
+  if not are_listed { @by_hand = (@latitude, @longitude) }
   if towns.find(town) is some(place) {
     (@latitude, @longitude) = (place.latitude, place.longitude)
-  } else if towns.find(@town) is some(last)
-      and @latitude == last.latitude
-      and @longitude == last.longitude {
-    (@latitude, @longitude) = (none, none)
+  } else {
+    (@latitude, @longitude) = @by_hand
   }
 
   @town = town
