@@ -1,9 +1,10 @@
+import json
 import test_tabs { BrowserTab, css, open_tab }
 import ../rules/book { Book }
 import ../rules/equipment { Count }
 import ../rules/fixtures { counts, depot, party_at, slip_of }
 import ../rules/parties { Party }
-import ../worked_book { days_ago, open_book, problem, trolley_shares }
+import ../worked_book { days_ago, open_book, problem, trolley_shares, worked_book }
 
 with test_tabs
 
@@ -110,6 +111,22 @@ test "a draft that's dropped changes nothing, and a skipped trip can be brought 
   expect tab.is_visible("No trip to save just now")
   tab.click("Bring back 1 skipped")
   expect tab.is_visible("11 trolleys")
+}
+
+fn restore(tab: BrowserTab, backup: Str) {
+  tab.click("Settings")
+  tab.add_file("book.json", "application/json", backup)
+  tab.type("Restore a backup", "book.json")
+  tab.click("Replace the book")
+}
+
+test "a trip that was skipped in one book doesn't hide another book's" {
+  tab = open_book("/handovers")
+  tab.click("Skip {trip}")
+  restore(tab, json.encode(worked_book()).replace("Green Roses", "Tulip Fields"))
+  expect totals(tab)[0] == "22.2 km"
+  expect tab.texts(css(".suggestion h2")) == ["Bloom Export → Tulip Fields"]
+  expect not tab.is_visible("Bring back 1 skipped")
 }
 
 test "trolleys that are disputed while a draft is open can't go on it" {
