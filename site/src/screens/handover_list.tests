@@ -129,6 +129,16 @@ test "a trip that was skipped in one book doesn't hide another book's" {
   expect not tab.is_visible("Bring back 1 skipped")
 }
 
+test "a skip applies just while the book has both of its parties, whichever tab replaces that" {
+  set_time_limit(120s)
+  (was, now) = each(("Bloom Export", "Posies"), ("Green Roses", "Tulips"), ("Auction", "Yard"))
+  (tab, other) = (open_book("/handovers"), open_tab("/"))
+  tab.click("Skip {trip}")
+  restore(other, json.encode(worked_book()).replace(was, now))
+  expect tab.is_visible("Bring back 1 skipped") == (was == "Auction")
+  expect tab.count(css(".suggestion")) == if was == "Auction" { 0 } else { 1 }
+}
+
 test "trolleys that are disputed while a draft is open can't go on it" {
   (first, second) = (open_book("/handovers"), open_tab("/slips/3"))
   first.click("Draft slip for {trip}")
