@@ -17,6 +17,7 @@ A first visit opens a sample with made-up traders. **Start my own book** empties
 - **New slip** records a handover, new equipment or a loss. Under *Disputed*, put how many the other side denies getting.
 - **Slips** lists them. Open one to see which issues it was matched to, and to print, correct, void or settle it.
 - **Handovers** shows direct trips on a map, and drafts their slips. A buyer has empties when it holds more than its *working stock*, and a grower needs them when it holds less.
+  - **Skip** sets a trip aside until the page is reloaded, or one of its parties is renamed.
   - The total saving, here and on Overview, is the distance to the nearest depot of each party that's in a listed handover, counted once, less the direct distances of all the listed handovers. Skipped ones don't count, and the total is never shown as less than zero. Each card counts both of its parties' trips, so the cards can add up to more.
   - The total takes each of those trips to be saved. But a buyer with empties left over, or a grower who is still short, may have to go to a depot anyway.
 - **Parties** has the growers, buyers and depots. A grower's or a buyer's page is its statement, with its rent by month and by issue, and a CSV file of the latter.

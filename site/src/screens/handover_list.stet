@@ -7,8 +7,13 @@ import ../rules/handovers { Handover, Pair, suggest, total_saved_meters }
 import ../words
 import ./layout { Layout }
 
-// The pairs that the clerk has set aside, until the page is reloaded.
-var skipped: List<Pair> = []
+// The pairs that the clerk has set aside, until the page is reloaded. They go by name, since the
+// book may be replaced by one in which their ids are other parties'.
+var skipped_names: List<(Text, Text)> = []
+
+live skipped: List<Pair> = @skipped_names.filter_map(((buyer, grower)) => {
+  (try desk.current.party_named(buyer)?.id, try desk.current.party_named(grower)?.id)
+})
 
 pub live plan = suggest(desk.current, desk.ledger, @skipped)
 pub live saved_meters = total_saved_meters(@plan)
@@ -34,7 +39,7 @@ pub view HandoverList() at "/handovers" in Layout {
       </p>
     </hgroup>
     if not @skipped.is_empty() {
-      <button on.click={@skipped = []}>"Bring back {@skipped.size} skipped"</button>
+      <button on.click={@skipped_names = []}>"Bring back {@skipped.size} skipped"</button>
     }
   </header>
   <div class="planner">
@@ -71,7 +76,7 @@ view Suggestion(handover: Handover, rank: Int, ...article) {
       <button
         class="ghost small end"
         aria-label="Skip {@title}"
-        on.click={@skipped.push(handover.pair())}
+        on.click={@skipped_names.push((@route.buyer.name, @route.grower.name))}
       >
         "Skip"
       </button>
