@@ -1,5 +1,6 @@
 import test_tabs { css }
-import ../worked_book { open_book, rows }
+import ../rules/fixtures { party_at, small_book }
+import ../worked_book { days_ago, open_book, rows }
 
 with test_tabs
 
@@ -19,4 +20,18 @@ test "the slips are listed newest first, and can be searched and opened" {
   expect test_tabs.becomes_true(1s, () => tab.texts(css(".row-link")) == ["No. 6"])
   tab.click("No. 6")
   expect tab.address() == "/slips/6"
+}
+
+test "an empty selection of slips doesn't say that the book has none" {
+  (address, message) = each(
+    ("/slips?only_disputed=true", "No slip is in dispute."),
+    ("/parties/4", "Yard isn't on any slip yet."),
+    ("/parties/2", "Bloom Export isn't on any slip yet."),
+  )
+
+  var book = small_book(days_ago(1))
+  _ = book.add_party(party_at("Yard", :depot, 52))
+  tab = open_book(address, book)
+  if address == "/parties/2" { tab.click("Its slips") }
+  expect tab.is_visible(message)
 }
