@@ -50,11 +50,11 @@ fn columns() -> List<data_table.Column> {
   ]
 }
 
-pub view SlipTable(listed: List<Slip>) {
+pub view SlipTable(listed: List<Slip>, empty: Str) {
   live rows = listed.map(slip => row_for(slip, desk.current))
   live table = data_table.table(@rows, row => "{row.number}", columns(), default_sort: "-number")
 
-  <DataTable table={@table} label="Slips" empty="There are no slips yet." class="slips in-pane">
+  <DataTable table={@table} label="Slips" empty={empty} class="slips in-pane">
     view cell(row, field) {
       match field {
         "number" => <a class="row-link" href="/slips/{row.number}">"No. {row.number}"</a>

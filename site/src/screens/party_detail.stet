@@ -114,7 +114,6 @@ view OwedLot(lot: Lot) {
 
 view Details(party: Party) {
   var detail = Detail.by_month
-  live slips = desk.current.slips.filter(slip => slip.names(party.id))
   live rent =
     standing.rent_of(party, desk.ledger, desk.current.terms, standing.all_days_to(desk.day))
 
@@ -136,12 +135,19 @@ view Details(party: Party) {
         match @detail {
           :by_month => <RentByMonth party={party}/>
           :by_issue => <RentByIssue party={party}/>
-          :slips => <SlipTable listed={@slips}/>
+          :slips => <SlipsOf party={party}/>
         }
       </tabs.Panel>
     } else {
       <h2>"Its slips"</h2>
-      <SlipTable listed={@slips}/>
+      <SlipsOf party={party}/>
     }
   </section>
+}
+
+view SlipsOf(party: Party) {
+  <SlipTable
+    listed={desk.current.slips.filter(slip => slip.names(party.id))}
+    empty="{party.name} isn't on any slip yet."
+  />
 }

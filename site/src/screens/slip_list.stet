@@ -17,5 +17,6 @@ pub view SlipList(only_disputed: Bool = false) at "/slips" in Layout {
   </header>
   <SlipTable
     listed={desk.current.slips.filter(it => not only_disputed or it.status() == :disputed)}
+    empty={if only_disputed { "No slip is in dispute." } else { "There are no slips yet." }}
   />
 }
