@@ -19,3 +19,14 @@ test "parties in one place don't hide each other" {
     expect pins.count(it => it.at.distance_to(pin.at) < 2.0 * pin_radius) == 1
   }
 }
+
+fn is_on_the_map(spot: Point) -> Bool {
+  pin_radius <= spot.x <= width - pin_radius and pin_radius <= spot.y <= height - pin_radius
+}
+
+test "forty growers in the northernmost town are all on the map" {
+  crowd = List.filled_by(40, i => party_at("Grower {i}", :grower, 52.6))
+    + [party_at("Auction", :depot, 52.2)]
+  pins = place_pins(crowd, frame_round(crowd.map(it => it.place)))
+  expect pins.count(it => is_on_the_map(it.at)) == 41
+}
