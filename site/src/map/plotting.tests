@@ -30,3 +30,22 @@ test "forty growers in the northernmost town are all on the map" {
   pins = place_pins(crowd, frame_round(crowd.map(it => it.place)))
   expect pins.count(it => is_on_the_map(it.at)) == 41
 }
+
+type Town = Int where 0 <= it < towns.all.size
+type Crowd = Int where 1 <= it <= 50
+type Crowds = List<(Town, Crowd)> where it.size <= 3
+
+test "every pin and name is on the map, and no pin hides another" (crowds: Crowds) {
+  set_time_limit(120s)
+  parties = crowds.flat_map(((town, size)) => List.filled(size, Party {
+    ..party_at("Grower", :grower, 0),
+    place: towns.all[town],
+  }))
+
+  pins = with_labels(place_pins(parties, frame_round(parties.map(it => it.place))), [])
+  expect pins.size == parties.size
+  for pin in pins {
+    expect is_on_the_map(pin.at) and is_on_the_map(pin.label?.at else pin.at)
+    expect pins.count(it => it.at.distance_to(pin.at) < 2.0 * pin_radius) == 1
+  }
+}
