@@ -48,21 +48,36 @@ pub fn Frame.plot(self, north: F64, east: F64) -> Point {
 pub data Label { at: Point, reach: F64 }
 pub data Pin { party: Party, at: Point, label: Label? = none }
 
-// Parties in one town would hide each other, so a later one spirals outward until it's clear.
 pub fn place_pins(parties: [Party], frame: Frame) -> List<Pin> {
   var pins = List<Pin>()
   for party in parties {
     home = frame.plot(degrees(party.place.latitude), degrees(party.place.longitude))
-    var spot = home, turn = 0.0
-    while pins.any(pin => pin.at.distance_to(spot) < 2.5 * pin_radius) {
-      turn += 1.0
-      spot = Point { x: home.x + turn * turn.cos(), y: home.y + turn * turn.sin() }
-    }
-
-    pins.push(Pin { party, at: spot })
+    pins.push(Pin { party, at: clear_spot(home, pins) else home })
   }
 
   pins
+}
+
+// From anywhere on the map, a spiral has left it for good by then.
+const last_turn = 840
+
+// Parties in one town would hide each other, so a later one spirals outward until it's clear. This
+// is none if the map is full.
+fn clear_spot(home: Point, pins: [Pin]) -> Point? {
+  for step in 0..last_turn {
+    turn = F64(step)
+    spot = Point { x: home.x + turn * turn.cos(), y: home.y + turn * turn.sin() }
+    if fits(spot, pin_radius) and pins.all(pin => pin.at.distance_to(spot) >= 2.5 * pin_radius) {
+      return spot
+    }
+  }
+
+  none
+}
+
+// Whether a pin or a name is all on the map. `reach` is half of its width.
+fn fits(middle: Point, reach: F64) -> Bool {
+  reach <= middle.x <= width - reach and pin_radius <= middle.y <= height - pin_radius
 }
 
 // Each name takes the first free spot beside its pin, and is left off if there's none. `avoided`
@@ -98,7 +113,7 @@ fn spots_beside(pin: Pin) -> List<Label> {
 }
 
 fn is_free(label: Label, taken: [Label]) -> Bool {
-  label.reach <= label.at.x <= width - label.reach
+  fits(label.at, label.reach)
     and taken.all(
       other => (other.at.x - label.at.x).abs() > other.reach + label.reach
         or (other.at.y - label.at.y).abs() > line_height

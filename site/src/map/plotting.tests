@@ -49,3 +49,9 @@ test "every pin and name is on the map, and no pin hides another" (crowds: Crowd
     expect pins.count(it => it.at.distance_to(pin.at) < 2.0 * pin_radius) == 1
   }
 }
+
+test "once the map is full, a town's other parties share its own spot" {
+  crowd = List.filled(400, party_at("Grower", :grower, 52))
+  pins = place_pins(crowd, frame_round(crowd.map(it => it.place)))
+  expect pins.all(it => is_on_the_map(it.at)) and pins[399].at == pins[0].at
+}
