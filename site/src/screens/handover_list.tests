@@ -1,5 +1,5 @@
 import json
-import test_tabs { BrowserTab, css, open_tab }
+import test_tabs { BrowserTab, css, open_tab, role, wait }
 import ../rules/book { Book }
 import ../rules/equipment { Count }
 import ../rules/fixtures { counts, depot, party_at, slip_of }
@@ -163,4 +163,29 @@ test "the map's arrow runs north, from the buyer's pin to the grower's" {
   expect from?.to_float()?.round() == 228.0 and to?.to_float()?.round() == 65.0
   tab.click("Skip {trip}")
   expect tab.count(css(".trip")) == 0
+}
+
+test "the keyboard picks out a card's arrow, as the pointer does" {
+  tab = open_tab("/handovers")
+  expect tab.count(css(".trip.faded")) == 0
+  tab.focus("Skip Meerzicht Export → Rozen aan de Rotte")
+  expect tab.texts(css(".trip:not(.faded)")) == ["3"]
+  tab.focus("Overview")
+  expect tab.count(css(".trip.faded")) == 0
+}
+
+test "the keyboard finds the name of every pin that has no room for one" {
+  set_time_limit(120s)
+  growers = List.filled_by(20, i => party_at("Grower {i}", :grower, 52.30))
+  tab = open_book("/handovers", book_of(growers, spare: 0))
+  var names = Set.of(tab.texts(css(".pin text")))
+  expect names.size < 21
+  tab.focus(css(".zoomable-frame"))
+  for _ in names.size..21 {
+    tab.press("tab")
+    wait(1s)
+    for tip in tab.texts(role(:tooltip)) { _ = names.add(tip.replace(", Polder", "")) }
+  }
+
+  expect names.size == 21
 }
