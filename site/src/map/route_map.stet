@@ -15,7 +15,7 @@ pub view RouteMap(parties: List<Party>, plan: List<Handover>, pointed_at: Pair?)
 
   <figure>
     <Zoomable label="Map of the parties">
-      <svg viewBox="0 0 {width} {height}" role="img" aria-label="The suggested handovers">
+      <svg viewBox="0 0 {width} {height}" role="group" aria-label="The suggested handovers">
         <Backdrop frame={@frame}/>
         for index, arrow in @arrows key index {
           <Trip
@@ -89,7 +89,7 @@ view Backdrop(frame: Frame) {
 view Trip(arrow: Arrow, rank: Int, is_faded: Bool) {
   middle = arrow.along(0.4)
 
-  <g class="trip" class.faded={is_faded}>
+  <g class="trip" class.faded={is_faded} aria-hidden="true">
     <line
       x1={arrow.from.x}
       y1={arrow.from.y}
@@ -106,7 +106,10 @@ view Trip(arrow: Arrow, rank: Int, is_faded: Bool) {
 }
 
 view Marker(pin: Pin) {
-  <g class="pin tone-{pin.party.role.name}" data-tip="{pin.party.name}, {pin.party.place.town}">
+  tip = "{pin.party.name}, {pin.party.place.town}"
+
+  // A pin with no room for its name takes the focus, so that the keyboard can bring up its tip.
+  <g class="pin tone-{pin.party.role.name}" role="img" aria-label={tip} data-tip={tip} tabindex={if pin.label is none { 0 }}>
     <circle cx={pin.at.x} cy={pin.at.y} r={pin_radius}/>
     if pin.label is some(label) {
       <text x={label.at.x} y={label.at.y}>{pin.party.name}</text>

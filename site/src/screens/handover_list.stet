@@ -50,6 +50,8 @@ pub view HandoverList() at "/handovers" in Layout {
           rank={index + 1}
           on.pointerenter={@pointed_at = handover.pair()}
           on.pointerleave={@pointed_at = none}
+          on.focusin={@pointed_at = handover.pair()}
+          on.focusout={@pointed_at = none}
         />
       }
       if @plan.is_empty() { <NoSuggestions/> }
