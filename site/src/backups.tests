@@ -1,3 +1,4 @@
+import clock { FakeClock }
 import test_tabs { css, open_tab }
 import ./worked_book { open_book, problem, trolley_shares, write_slip }
 
@@ -115,4 +116,12 @@ test "a clerk is told when a save fails, and is asked before that change is lost
   expect tab.address() == "/" and tab.browser_messages().is_empty()
   tab.reload()
   expect tab.browser_messages() == ["Leave site?"]
+}
+
+test "the book opens on a computer whose clock has been reset to 2000"
+    with Clock = FakeClock { ms: 946_728_000_000 } {
+  tab = open_book("/settings")
+  tab.click("Download a backup")
+  expect tab.downloads()[0].name == "return-book-2000-01-01.json"
+  expect read_book(tab.downloads()[0].text()).slips.size == 7
 }
