@@ -9,6 +9,9 @@ import ./towns
 
 const days_of_trade = 42
 
+// A clock that's been reset may say 1970 or 2000, and no slip can be dated before 2000.
+const earliest_end = Date.of(2000, 3, 1) else panic("that's a date")
+
 // A trader fetches `load` trolleys every `interval` days, and returns each load `lag` days later.
 table Trader | title: Str | role: Role | town: Str | depot: Int | load: Int | interval: Int
     | lag: Int | stock: Int {
@@ -26,7 +29,7 @@ table Trader | title: Str | role: Role | town: Str | depot: Int | load: Int | in
 pub fn sample_book(today: Date) -> Book {
   claim is_sound(result)
 
-  fill_book(today) catch e { panic("the sample breaks a rule: {e.reason}") }
+  fill_book(max(today, earliest_end)) catch e { panic("the sample breaks a rule: {e.reason}") }
 }
 
 fn fill_book(today: Date) -> Book {
