@@ -9,6 +9,15 @@ A register of the trolleys, shelves and buckets that leave a flower auction and 
 
 Serve site/dist at the top of a site, and have it answer unknown paths with index.html.
 
+## Questions for the owner
+
+1. **Should slips dated after today count yet?** They come from a backup, or from a clock that was wrong, and they count at once, with no warning. So a dispute that's settled next month has its trolleys offered for a handover today, and the book then refuses the drafted slip. An issue dated next year shows as owed "today". The page could warn of such slips, leave them out until their day, or refuse the backup, though that would shut a clerk out of their own book.
+2. **Should a correction keep what it replaced?** Correcting a slip writes over its old figures, and one click on *Reopen the dispute* erases the settlement's date and counts. Only a void leaves a trace. A slip could keep its history.
+3. **What happens when the book is full?** At about 20,000 slips the browser has no more room, and there's no way to close a year and carry over what's owed.
+4. **Should a printed statement have every line?** It has the page of the table that's on screen, and says so, as in "1–25 of 33". Only the CSV file has them all.
+5. **Should the total saving leave out a party that has to go to a depot anyway?** It counts that trip as saved, so it's the most that could be saved.
+6. **Is "in hand the longest" without a break, or in total?** It's built as without a break. The two differ only for one issue's items that were in different disputes.
+
 ## Using it
 
 A first visit opens a sample with made-up traders. **Start my own book** empties it.
@@ -29,14 +38,14 @@ A first visit opens a sample with made-up traders. **Start my own book** empties
 
 The owner has confirmed how disputes stop and resume rent, that a return takes first the items in hand the longest, the straight-line distances and serving the largest saving first, and that one set of terms with no payments will do for now. The rest are choices, which the owner may want to change.
 
-- **A disputed quantity** counts in its sender's holding, set apart, until it's settled. Its rent stops on the slip's date, and rent from before then stands. Nobody is ever charged for the days in dispute. Items found to have arrived are aged from the slip, and their free days start at the settlement. The others keep their old age, and the free days that they had left.
+- **A disputed quantity** counts in its sender's holding, set apart, until it's settled. *Who owes what* and the statements show it beside both of the slip's parties, so that column can add up to more than the fleet has in dispute. Its rent stops on the slip's date, and rent from before then stands. Nobody is ever charged for the days in dispute. Items found to have arrived are aged from the slip, and their free days start at the settlement. The others keep their old age, and the free days that they had left.
 - **A return or a loss takes the oldest issues first,** by their dates and then their slips' numbers. Of one issue slip's items, it takes first those that have been in hand the longest without a break. So those that were never disputed go before any that came back from a dispute, and those go in the order of their settlements. Items that a settlement found to have arrived count as in hand from then. A slip's agreed items are taken before its disputed ones, and of those, the first taken are the ones that a settlement finds to have arrived.
 - **Rent** is per item per calendar day. The day of issue and the free days after it cost nothing, and the day of return or loss is charged. Depots pay none. The page records no payments, and no price for a loss.
 - **There's one set of terms,** so changing it changes past rent too.
 - **Slips count in the order of their dates,** and within a day by number. A slip, a correction or a void is refused if anyone would then hand on more than they held undisputed, on that slip or a later one. So is a date before 2000 or after today. A backup may have slips dated after today, as one from another time zone can, and they count at once. No slip is deleted.
 - **Distances** are as the crow flies. A handover saves the trips to and from each side's nearest depot, less the direct one. The largest saving is served first, which isn't always the best plan overall. Equal savings go by the buyer that was added first, and then the grower. The map's backdrop is a rough sketch of the Netherlands.
 - **A saved book that can't be read** is offered for download, and the sample is shown in its place. No change is taken until the clerk restores a backup or starts over, which erases it.
-- **The book is kept in one browser,** which allows it about 5 MB. The page says so if a save fails, and the browser then asks before it's closed or reloaded, as it does while a form has something typed in it. Cancel and Escape close a form without asking. With 150 parties and 10,000 slips, saving a slip took about half a second. Tabs share the book, but if two save within a few milliseconds, one change may be lost.
+- **The book is kept in one browser,** which allows it about 5 MB. The page says so if a save fails, and the browser then asks before it's closed or reloaded, as it does while a form has something typed in it. Cancel and Escape close a form without asking. With 150 parties and 10,000 slips, saving a slip took about half a second. Tabs share the book, and a change to a slip or a party is refused if another tab has changed that meanwhile. But if two save within a few milliseconds, one change may be lost.
 
 ## The rules, and how each is checked
 
@@ -47,19 +56,19 @@ The proofs are in site/src/rules, and the names in brackets are its files. They 
 | For each kind, everyone's holdings add up to the fleet, less recorded losses. | They do, counting what's in dispute, and so do the overview's four shares. The fleet and the losses are the sums of their slips (pool, ledger, whereabouts). | That each share is drawn under its own heading. |
 | Returned buckets never cancel owed trolleys. | A party's holding of a kind is exactly what that kind's lines on the slips add up to (ledger, meaning). | That a form puts each number on the right line. |
 | Disputed quantities earn no rent. | On each day, a party is charged for just the items that it had in hand as the day began, undisputed and past their free days. Those are found by following each item through the slips (items, postings, ledger). Apart from that, it's never charged for more than the slips add up to undisputed. Its rent is each kind's daily rent times the items charged, day by day, and a depot's is zero (standing). | Which days make up a month, and the overview's total over the parties. |
-| A return is matched to the oldest issues. | What each party still owes, and what it has in dispute, are the very items that the order given above leaves it, with their issue slips, dates and free days (items, ledger). The age bands count them by those dates (standing). | A slip's "Matched to" list. |
-| Disputed quantities are never offered for a handover. | All the suggestions together take no more from a buyer than it holds undisputed beyond its working stock, and give no grower more than it lacks (handovers). | The drafted slip, and that the book accepts it. |
+| A return is matched to the oldest issues. | What each party still owes, and what it has in dispute, are the very items that the order given above leaves it, with their issue slips, dates and free days (items, ledger). The age bands count them by those dates (standing). | A slip's "Matched to" list. The disputed figure beside a party, which is added up from the slips apart from this. |
+| Disputed quantities are never offered for a handover. | All the suggestions together take no more from a buyer than it holds undisputed beyond its working stock, and give no grower more than it lacks (handovers). A dispute counts as over once it has a settlement, even one dated after today. | The drafted slip, and that the book accepts it. |
 | The handovers miss no trip, and serve the largest saving first. | Each is from a buyer to a grower who's near enough, isn't skipped, saves something against their nearest depots, and carries all that those above it have left spare and needed. They're in the order of their savings. For any such pair and any kind, the handovers that save at least as much use up the buyer's empties or the grower's need (handovers, routes). | The distance between two places, which the claims share with the code. The order of equal savings, and which of two equally near depots is named. |
 | The total saving never counts a party's trip to its depot twice. | The total is each party's trip, as its first card has it, less all the direct trips, or zero if that's more (handovers). | The distance between two places. |
 | For each kind, a statement's lines count every item that the party received exactly once, and its "Still owed" lines add up to what it owes. | A kind's lines add up to what the slips gave the party. Those still owed add up to what it holds undisputed, and those in dispute to what it sent that's still disputed (statement, ledger). | Which line each item is on, with its dates and slips, whether it was handed on or lost, and which items share a line. The table and the file. |
 | The rent on a statement's lines adds up to the party's rent to date. | Both are each kind's daily rent times the items charged, day by day, for a grower or a buyer (statement, account, standing). | Each line's own days and rent. |
-| A kept book is *sound*: nobody hands on more than they held undisputed, every slip makes sense and names only parties in the book, and no two parties share an id or a name. | An empty book, the sample and any book that's read are sound, and no change makes a sound book unsound. The whole book is only ever replaced by a sound one. A sound book balances under any terms (book, soundness). | That the browser's slot holds only those books, and that a saved book reads back as it was. |
+| A kept book is *sound*: nobody hands on more than they held undisputed, every slip makes sense and names only parties in the book, and no two parties share an id or a name. | An empty book, the sample and any book that's read are sound, and no change makes a sound book unsound. Restoring or starting over only ever puts a sound one in its place. A sound book balances under any terms (book, soundness). | That the browser's slot holds only those books, and that a saved book reads back as it was. |
 | A slip is refused only for a reason, and a refusal changes nothing. | A slip, a correction, a settlement or a void is accepted just when it makes sense, isn't dated after today unless it's being voided, and leaves nobody short. A changed slip must also still be as the clerk saw it. Nothing else in the book changes. A backup is accepted just when it can be decoded and is sound (book, soundness). | The words of each refusal. |
-| A party's change never undoes another, or lets it off its rent. | A party is added or changed just when its name isn't blank or another's, while there are ids left. One that's changed or removed must still be as the clerk saw it, and one that's on a slip can't be removed or change its role. Nothing else in the book changes (book, soundness). | That the form keeps the party as it was when opened. |
+| A change to a party never undoes one that the clerk hasn't seen, or lets it off its rent. | A party is added or changed just when its name isn't blank or another's, while there are ids left. One that's changed or removed must still be as the clerk saw it, and one that's on a slip can't be removed or change its role. Nothing else in the book changes (book, soundness). | That the form keeps the party as it was when opened. |
 
 A slip *makes sense* if it has a quantity, isn't dated before 2000 or settled before its date, and is a handover between two different parties, or else an undisputed loss or purchase. New equipment goes to a depot.
 
-It's also proved that the page asks a question before it replaces the whole book, and that every other save first checks that the saved book could be read. The question's words and that check itself are only tested. It's proved too that following the items in order never ends their free days early, or leaves them more than the terms give. That a settlement covers exactly what was disputed is checked on every call.
+It's also proved that the page writes to storage only by `change_book` and `replace_book` in desk.stet, that a replacement follows a yes from the clerk, and that so does any save that hasn't first checked that the saved book could be read. The question's words and that check itself are only tested. No claim stops new code from swapping the whole book inside a `change_book`. It's proved too that following the items in order never ends their free days early, or leaves them more than the terms give. That a settlement covers exactly what was disputed is checked on every call.
 
 The tests compare the ledger and the statements with a slow model that follows every item a day at a time, and the handovers with one that moves an item at a time. All that the page draws and saves is only tested, mostly against a small book whose figures were worked out by hand (site/src/worked_book.tests). Another, of 150 parties and 10,000 slips, is restored, added to and read back in Chromium (site/src/large_book.tests). That checks its figures and that it fits in storage, but its speed only against a two-minute limit.
 
