@@ -109,7 +109,13 @@ view Marker(pin: Pin) {
   tip = "{pin.party.name}, {pin.party.place.town}"
 
   // A pin with no room for its name takes the focus, so that the keyboard can bring up its tip.
-  <g class="pin tone-{pin.party.role.name}" role="img" aria-label={tip} data-tip={tip} tabindex={if pin.label is none { 0 }}>
+  <g
+    class="pin tone-{pin.party.role.name}"
+    role="img"
+    aria-label={tip}
+    data-tip={tip}
+    tabindex={if pin.label is none { 0 }}
+  >
     <circle cx={pin.at.x} cy={pin.at.y} r={pin_radius}/>
     if pin.label is some(label) {
       <text x={label.at.x} y={label.at.y}>{pin.party.name}</text>

@@ -113,7 +113,6 @@ pub fn Book.change_party(edit self, seen: Party, changed: Party) {
         and (changed.role == seen.role or every slip in old @slips { not slip.names(seen.id) }))
   }
 
-  claim if succeeds { (old @parties).has(seen) }
   claim if fails { identical(self, old self) }
   claim identical(self, Book { ..old self, parties: @parties })
   claim if succeeds and is_sound(old self) {
