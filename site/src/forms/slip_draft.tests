@@ -34,7 +34,22 @@ test "a correction that changes nothing gives back its slip, whatever happened o
 }
 
 // Names made of these differ by case, by accents, and by how an accent is written.
-const letters: List<Text> = ["u", "U", "ü", "Ü", "u\u{308}", "ú", "ss", "ß", " "]
+const letters: List<Text> = [
+  "u",
+  "U",
+  "ü",
+  "Ü",
+  "u\u{308}",
+  "ú",
+  "ss",
+  "ß",
+  "ς",
+  "Σ",
+  "İ",
+  "ı",
+  "i",
+  " ",
+]
 
 type Letter = Int where 0 <= it < letters.size
 type Spelling = List<Letter> where it.size <= 3
