@@ -15,7 +15,7 @@ Serve site/dist at the top of a site, and have it answer unknown paths with inde
 2. **Should a correction keep what it replaced?** Correcting a slip writes over its old figures, and one click on *Reopen the dispute* erases the settlement's date and counts. Only a void leaves a trace. A slip could keep its history.
 3. **What happens when the book is full?** At about 20,000 slips the browser has no more room, and there's no way to close a year and carry over what's owed.
 4. **Should a printed statement have every line?** It has the page of the table that's on screen, and says so, as in "1–25 of 33". Only the CSV file has them all.
-5. **Should the total saving leave out a party that has to go to a depot anyway?** It counts that trip as saved, so it's the most that could be saved.
+5. **Should the total saving leave out a party that has to go to a depot anyway?** It counts that trip as saved, so these handovers may really save less.
 6. **Is "in hand the longest" without a break, or in total?** It's built as without a break. The two differ only for one issue's items that were in different disputes.
 
 ## Using it
@@ -68,7 +68,9 @@ The proofs are in site/src/rules, and the names in brackets are its files. They 
 
 A slip *makes sense* if it has a quantity, isn't dated before 2000 or settled before its date, and is a handover between two different parties, or else an undisputed loss or purchase. New equipment goes to a depot.
 
-It's also proved that the page writes to storage only by `change_book` and `replace_book` in desk.stet, that a replacement follows a yes from the clerk, and that so does any save that hasn't first checked that the saved book could be read. The question's words and that check itself are only tested. No claim stops new code from swapping the whole book inside a `change_book`. It's proved too that following the items in order never ends their free days early, or leaves them more than the terms give. That a settlement covers exactly what was disputed is checked on every call.
+The page is proved to save in only two ways. It restores or starts over, after a yes from the clerk, or it makes a change, after a yes or a check that the saved book could be read (app.stet). The code makes that check for every change. The question's words and that check itself are only tested, and no claim stops new code from passing off a whole new book as a change.
+
+It's also proved that following the items in order never ends their free days early, or leaves them more than the terms give. That a settlement covers exactly what was disputed is checked on every call.
 
 The tests compare the ledger and the statements with a slow model that follows every item a day at a time, and the handovers with one that moves an item at a time. All that the page draws and saves is only tested, mostly against a small book whose figures were worked out by hand (site/src/worked_book.tests). Another, of 150 parties and 10,000 slips, is restored, added to and read back in Chromium (site/src/large_book.tests). That checks its figures and that it fits in storage, but its speed only against a two-minute limit.
 
