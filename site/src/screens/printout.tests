@@ -1,6 +1,9 @@
 // What a party's page puts on paper. Only Chromium applies the styles for that.
-import test_tabs { BrowserTab, css, open_tab, role }
+import test_tabs { BrowserTab, css, open_tab, role, wait }
+import ../rules/book { Book }
 import ../rules/equipment { Euros }
+import ../rules/fixtures { buyer, counts, depot, slip_of, small_book }
+import ../worked_book { days_ago, open_book, write_slip }
 
 with test_tabs
 
@@ -35,4 +38,89 @@ test "a printed statement has all of its lines, whichever page or filter is on s
   expect lines(tab) == printed and not has_controls(tab)
   tab.set_printing(false)
   expect lines(tab) == printed.filter(it => it.starts_with("Trolleys"))
+}
+
+// An issue every 30 days gives each table a second page. One trolley of a return is in dispute.
+fn long_book() -> Book {
+  var book = small_book(days_ago(900))
+  for months in reverse 0..30 {
+    issue = slip_of(days_ago(months * 30), :handover(depot, buyer), counts(1, months % 2, 0))
+    _ = book.add_slip(issue, days_ago(0))
+  }
+
+  back = slip_of(days_ago(40), :handover(buyer, depot), counts(3, 0, 0), counts(1, 0, 0))
+  _ = book.add_slip(back, days_ago(0))
+  book
+}
+
+// Prints, and checks the paper against the whole table, and the screen against what it was.
+fn expect_whole_printout(tab: BrowserTab, title: Str, whole: [Text]) {
+  before = tab.screen()
+  tab.set_printing(true)
+  expect lines(tab) == whole and not has_controls(tab)
+  headings = tab.texts(css(".details :is(h2, h3)"))
+  expect headings.last() == title
+  if title != "Its slips" { expect sum_of_lines(tab) == amount(headings[0].cut(' ').0) }
+  tab.set_printing(false)
+  expect tab.screen() == before
+}
+
+test "any table of any party is printed whole, whatever has been done to it on screen" {
+  set_time_limit(120s)
+  (party, title, filter, column) = each(
+    (buyer, "Rent by month", none, ""),
+    (buyer, "Rent by issue", some(("Equipment", "Shelves")), "Rent"),
+    (buyer, "Its slips", some(("Status", "Disputed")), "Date"),
+    (depot, "Its slips", some(("Status", "Disputed")), "Date"),
+  )
+
+  tab = open_book("/parties/{party}", long_book())
+  if party != depot { tab.click(role(:tab, title)) }
+  first_page = lines(tab)
+  tab.click("Next page")
+  whole = first_page + lines(tab)
+  expect whole.size > 25 and tab.is_disabled("Next page")
+  expect_whole_printout(tab, title, whole)
+
+  (filtered, choice) = filter else return
+  for (menu, box) in [("Filter by {filtered}", choice), ("Columns", column)] {
+    tab.click(menu)
+    tab.click(role(:checkbox, box))
+    expect_whole_printout(tab, title, whole)
+    tab.press("escape")
+  }
+
+  tab.type(css("input[type=search]"), "nothing has this")
+  wait(1s)
+  expect not tab.is_visible(css(".details tbody a"))
+  expect_whole_printout(tab, title, whole)
+}
+
+test "a printout keeps the order that's on screen" {
+  set_time_limit(120s)
+  tab = open_book("/parties/2", long_book())
+  tab.click("Rent by issue")
+  tab.click(role(:button, "Rent"))
+  first_page = lines(tab)
+  expect first_page[0].ends_with("€0.00") and first_page[1].ends_with("€4.05")
+  tab.click("Next page")
+  expect_whole_printout(tab, "Rent by issue", first_page + lines(tab))
+}
+
+test "no notice puts a button on a printout" {
+  set_time_limit(120s)
+  tab = open_tab("/parties/4")
+  notice = each("Start my own book", "Download them", "Download what was saved")
+  if notice == "Download them" {
+    tab.set_storage_full(true)
+    write_slip(tab, "Aalsmeer depot", "Spaarne Bloemen", "1")
+    tab.click("Save slip")
+  } else if notice == "Download what was saved" {
+    tab.store(:unsent, "book", "half a book")
+    tab.reload()
+  }
+
+  expect tab.is_visible(notice)
+  tab.set_printing(true)
+  expect not has_controls(tab)
 }
