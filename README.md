@@ -14,9 +14,8 @@ Serve site/dist at the top of a site, and have it answer unknown paths with inde
 1. **Should slips dated after today count yet?** They come from a backup, or from a clock that was wrong, and they count at once, with no warning. So a dispute that's settled next month has its trolleys offered for a handover today, and the book then refuses the drafted slip. An issue dated next year shows as owed "today". The page could warn of such slips, leave them out until their day, or refuse the backup, though that would shut a clerk out of their own book.
 2. **Should a correction keep what it replaced?** Correcting a slip writes over its old figures, and one click on *Reopen the dispute* erases the settlement's date and counts. Only a void leaves a trace. A slip could keep its history.
 3. **What happens when the book is full?** At about 20,000 slips the browser has no more room, and there's no way to close a year and carry over what's owed.
-4. **Should a printed statement have every line?** It has the page of the table that's on screen, and says so, as in "1–25 of 33". Only the CSV file has them all.
-5. **Should the total saving leave out a party that has to go to a depot anyway?** It counts that trip as saved, so these handovers may really save less.
-6. **Is "in hand the longest" without a break, or in total?** It's built as without a break. The two differ only for one issue's items that were in different disputes.
+4. **Should the total saving leave out a party that has to go to a depot anyway?** It counts that trip as saved, so these handovers may really save less.
+5. **Is "in hand the longest" without a break, or in total?** It's built as without a break. The two differ only for one issue's items that were in different disputes.
 
 ## Using it
 
@@ -32,6 +31,7 @@ A first visit opens a sample with made-up traders. **Start my own book** empties
 - **Parties** has the growers, buyers and depots. A grower's or a buyer's page is its statement, with its rent by month and by issue, and a CSV file of the latter.
   - Each item that the party received is on one line of *Rent by issue*. It's handed on or lost, which includes what a settlement found to have arrived, or in an open dispute, or still owed, which includes what a settlement found not to have arrived. The file's last column, `status`, says which.
   - A line's days charged are all that its items cost the party, before and after any disputes. Items share a line if their kind, issue slip, outcome, the outcome's slip and their days charged are the same.
+  - A party's printout, from *Print* or the browser's own command, names the chosen table and has all of its lines and columns, in the order that's on screen. The screen's page, search and filters make no difference. The lists on other screens are printed as they're shown.
 - **Settings** has the free days, the rents, the longest handover, and backups.
 
 ## Where the brief is silent
@@ -78,4 +78,4 @@ The tests compare the ledger and the statements with a slow model that follows e
 
 In site/src, rules/ has no vars or views, and keeps its lemmas in rules/lemmas/. desk.stet has the saved state. Each address has a file in screens/, which draws on forms/, parts/ and map/.
 
-The page uses Stet's look, data_table, zoomable, uploads, icons, dialog, toasts, tabs, tooltips and combobox. It leaves out extra/undo, since a slip is corrected or voided in the open, and an undo could erase another tab's work. It leaves out menus and shortcuts, since no screen has more than a few commands, and they all fit as buttons.
+The page uses Stet's look, data_table, zoomable, uploads, icons, dialog, toasts, tabs, tooltips and combobox. A party's printout is a plain table, since data_table's has buttons for headers, and prints at most 10,000 rows. The page leaves out extra/undo, since a slip is corrected or voided in the open, and an undo could erase another tab's work. It leaves out menus and shortcuts, since no screen has more than a few commands, and they all fit as buttons.

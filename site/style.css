@@ -100,3 +100,4 @@ h2 { font-family: var(--font-heading); font-size: 1.4rem }
 .notice { display: flex; flex-wrap: wrap; align-items: center; justify-content: space-between; gap: 0.5rem }
 
 @media print { .screen-only { display: none } }
+@media not print { .print-only { display: none } }

@@ -102,3 +102,14 @@ test "a large book has its handovers, and a statement of 5,115 slips" {
   expect lines.size == 3 * 2558
   expect lines.sum(cells => equipment.Euros.read(cells[8]) else panic("that's the rent")) == 76_821
 }
+
+test "a statement of 7,674 lines is printed whole" {
+  set_time_limit(120s)
+  tab = open_large_book()
+  tab.visit("/parties/2")
+  tab.click("Rent by issue")
+  tab.set_printing(true)
+  rents = tab.texts(css(".details td:last-child")).map(it => it.replace("€", ""))
+  expect rents.size == 3 * 2558
+  expect rents.sum(it => equipment.Euros.read(it) else panic("that's the rent")) == 76_821
+}

@@ -6,14 +6,14 @@ pub view Notices() {
   if desk.has_save_failed {
     <div class="alert danger notice" role="alert">
       <span>"This browser couldn't save your latest changes. They'll be lost when you leave."</span>
-      <button class="small" on.click={backups.download()}>"Download them"</button>
+      <button class="small screen-only" on.click={backups.download()}>"Download them"</button>
     </div>
   } else if desk.is_unreadable {
     <div class="alert danger notice" role="alert">
       <span>
         "Your saved book can't be read, so this is the sample. Keep a copy, and then restore a backup or start over in Settings."
       </span>
-      <button class="small" on.click={backups.download_unreadable()}>
+      <button class="small screen-only" on.click={backups.download_unreadable()}>
         "Download what was saved"
       </button>
     </div>

@@ -11,6 +11,7 @@ import ../rules/parties { Party }
 import ../rules/standing { Period, months_back_to, rent_for, rent_of }
 import ../rules/statement { Charge, as_csv, charges_of }
 import ../words
+import ./printout { PrintedWhole }
 
 data Month { last_day: Date, trolleys: Euros, shelves: Euros, buckets: Euros, total: Euros }
 Month is fields.Fields
@@ -40,18 +41,20 @@ pub view RentByMonth(party: Party) {
     + [data_table.column("total", "Total")]
   live table = data_table.table(@months, month => "{month.last_day}", @columns)
 
-  <data_table.Table table={@table} label="Rent by month">
-    view cell(month, field) {
-      match field {
-        "last_day" => "{locale.date(month.last_day, :month_and_year)}"
-        "trolleys" => "{words.euros(month.trolleys)}"
-        "shelves" => "{words.euros(month.shelves)}"
-        "buckets" => "{words.euros(month.buckets)}"
-        else => <strong>{words.euros(month.total)}</strong>
-      }
-    }
-  </data_table.Table>
-  if @table.page_count > 1 { <data_table.Footer table={@table}/> }
+  <PrintedWhole table={@table} cell={MonthCell}>
+    <data_table.Table table={@table} label="Rent by month" cell={MonthCell}/>
+    if @table.page_count > 1 { <data_table.Footer table={@table}/> }
+  </PrintedWhole>
+}
+
+view MonthCell(month: Month, field: Text) {
+  match field {
+    "last_day" => "{locale.date(month.last_day, :month_and_year)}"
+    "trolleys" => "{words.euros(month.trolleys)}"
+    "shelves" => "{words.euros(month.shelves)}"
+    "buckets" => "{words.euros(month.buckets)}"
+    else => <strong>{words.euros(month.total)}</strong>
+  }
 }
 
 pub view RentByIssue(party: Party) {
@@ -65,33 +68,39 @@ pub view RentByIssue(party: Party) {
     data_table.column("rent", "Rent"),
   ]
   live table = data_table.table(@charges, charge => "{charge.line}", @columns)
+  live empty = "Nothing has been issued to {party.name}."
 
   fn download() {
     Files.download(File([as_csv(@charges)], "Rent of {party.name} to {desk.today}.csv"))
   }
 
-  <DataTable table={@table} label="Rent by issue" empty="Nothing has been issued to {party.name}.">
-    view buttons() {
-      <button class="ghost" on.click={download()}>
-        <Icon name={icons.download}/>"Download all"
-      </button>
-    }
-    view cell(charge, field) {
-      match field {
-        "issued" => <DatedSlip date={charge.issued} number={charge.issue_slip}/>
-        "returned" => if charge.returned is some(date) and charge.return_slip is some(number) {
-          <span>
-            if charge.status == :in_dispute { <strong>"In dispute"</strong> ", " }
-            <DatedSlip date={date} number={number}/>
-          </span>
-        } else {
-          <strong>"Still owed"</strong>
-        }
-        "rent" => "{words.euros(charge.rent)}"
-        else => "{@table.cell_text(charge, field)}"
+  <PrintedWhole table={@table} empty={@empty} cell={ChargeCell}>
+    <DataTable table={@table} label="Rent by issue" empty={@empty} cell={ChargeCell}>
+      view buttons() {
+        <button class="ghost" on.click={download()}>
+          <Icon name={icons.download}/>"Download all"
+        </button>
       }
+    </DataTable>
+  </PrintedWhole>
+}
+
+view ChargeCell(charge: Charge, field: Text) {
+  match field {
+    "equipment" => "{charge.equipment}"
+    "count" => "{words.number(charge.count)}"
+    "issued" => <DatedSlip date={charge.issued} number={charge.issue_slip}/>
+    "returned" => if charge.returned is some(date) and charge.return_slip is some(number) {
+      <span>
+        if charge.status == :in_dispute { <strong>"In dispute"</strong> ", " }
+        <DatedSlip date={date} number={number}/>
+      </span>
+    } else {
+      <strong>"Still owed"</strong>
     }
-  </DataTable>
+    "days_charged" => "{words.number(charge.days_charged)}"
+    else => "{words.euros(charge.rent)}"
+  }
 }
 
 view DatedSlip(date: Date, number: Int) {

@@ -7,6 +7,7 @@ import ../desk
 import ../rules/book { Book }
 import ../rules/slips { Slip, Status }
 import ../words
+import ./printout { PrintedWhole }
 
 data SlipRow {
   number: Int,
@@ -50,27 +51,38 @@ fn columns() -> List<data_table.Column> {
   ]
 }
 
-pub view SlipTable(listed: List<Slip>, empty: Str) {
+pub view SlipTable(listed: List<Slip>, empty: Str, prints_whole: Bool = false) {
   live rows = listed.map(slip => row_for(slip, desk.current))
   live table = data_table.table(@rows, row => "{row.number}", columns(), default_sort: "-number")
 
-  <DataTable table={@table} label="Slips" empty={empty} class="slips in-pane">
-    view cell(row, field) {
-      match field {
-        "number" => <a class="row-link" href="/slips/{row.number}">"No. {row.number}"</a>
-        "date" => "{locale.date(row.date)}"
-        "trolleys" => "{words.number(row.trolleys)}"
-        "shelves" => "{words.number(row.shelves)}"
-        "buckets" => "{words.number(row.buckets)}"
-        "status" => <span
-          class="badge"
-          class.warning={row.status == :disputed}
-          class.void={row.status == :void}
-        >
-          {row.status.title}
-        </span>
-        else => "{@table.cell_text(row, field)}"
-      }
-    }
-  </DataTable>
+  if prints_whole {
+    <PrintedWhole table={@table} empty={empty} cell={SlipCell}>
+      <PagedSlips table={@table} empty={empty}/>
+    </PrintedWhole>
+  } else {
+    <PagedSlips table={@table} empty={empty}/>
+  }
+}
+
+view PagedSlips(table: data_table.table<SlipRow>, empty: Str) {
+  <DataTable table={table} label="Slips" empty={empty} cell={SlipCell} class="slips in-pane"/>
+}
+
+view SlipCell(row: SlipRow, field: Text) {
+  match field {
+    "number" => <a class="row-link" href="/slips/{row.number}">"No. {row.number}"</a>
+    "date" => "{locale.date(row.date)}"
+    "from" => "{row.from}"
+    "to" => "{row.to}"
+    "trolleys" => "{words.number(row.trolleys)}"
+    "shelves" => "{words.number(row.shelves)}"
+    "buckets" => "{words.number(row.buckets)}"
+    else => <span
+      class="badge"
+      class.warning={row.status == :disputed}
+      class.void={row.status == :void}
+    >
+      {row.status.title}
+    </span>
+  }
 }

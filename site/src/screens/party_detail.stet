@@ -10,6 +10,7 @@ import ../forms/party_form { PartyForm }
 import ../forms/slip_form { NewSlipButton }
 import ../parts/ageing { AgeBar }
 import ../parts/glyphs { Glyph }
+import ../parts/printout
 import ../parts/rent_tables { RentByIssue, RentByMonth }
 import ../parts/slip_table { SlipTable }
 import ../rules/equipment { Kind }
@@ -52,7 +53,7 @@ view Heading(party: Party) {
       if not desk.current.has_slips_of(party.id) {
         <button class="ghost" on.click={remove(party)}>"Remove"</button>
       }
-      <button class="ghost" on.click={Window.print()}><Icon name={icons.printer}/>"Print"</button>
+      <button class="ghost" on.click={printout.print()}><Icon name={icons.printer}/>"Print"</button>
       <button class="ghost" on.click={@is_editing = true}><Icon name={icons.pencil}/>"Edit"</button>
       <NewSlipButton from={party.name}/>
     </div>
@@ -123,6 +124,7 @@ view Details(party: Party) {
         <h2>"{words.euros(@rent)} rent to date"</h2>
         <tabs.Tabs
           id="details"
+          class="screen-only"
           aria-label="Details"
           items={Detail.all}
           selected={@detail}
@@ -131,7 +133,8 @@ view Details(party: Party) {
           view label(each) { {each.title} }
         </tabs.Tabs>
       </header>
-      <tabs.Panel id="details" class="stack">
+      <h3 class="print-only">{@detail.title}</h3>
+      <tabs.Panel id="details">
         match @detail {
           :by_month => <RentByMonth party={party}/>
           :by_issue => <RentByIssue party={party}/>
@@ -149,5 +152,6 @@ view SlipsOf(party: Party) {
   <SlipTable
     listed={desk.current.slips.filter(slip => slip.names(party.id))}
     empty="{party.name} isn't on any slip yet."
+    prints_whole
   />
 }

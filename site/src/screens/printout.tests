@@ -124,3 +124,22 @@ test "no notice puts a button on a printout" {
   tab.set_printing(true)
   expect not has_controls(tab)
 }
+
+test "the Print button prints every line, and leaves the screen as it was" {
+  set_time_limit(120s)
+  tab = open_tab("/parties/4")
+  tab.click("Rent by issue")
+  before = tab.screen()
+  tab.click("Print")
+  expect tab.screen() == before
+  tab.set_printing(true)
+  expect lines(tab).size == 34
+}
+
+test "a printout with no lines says why" {
+  set_time_limit(120s)
+  tab = open_book("/parties/3", small_book(days_ago(1)))
+  tab.click("Rent by issue")
+  tab.set_printing(true)
+  expect tab.is_visible("Nothing has been issued to Green Roses.")
+}
