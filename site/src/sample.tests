@@ -1,9 +1,10 @@
 import ./rules/handovers
 
 test "the sample has disputes to settle and handovers to draft" {
-  book = sample_book(Date.from_day_number(20_000))
+  today = Date.from_day_number(20_000)
+  book = sample_book(today)
   expect book.slips.count(it => it.status() == :disputed) == 2
-  expect handovers.suggest(book, book.ledger()).size >= 3
+  expect handovers.suggest(book, book.ledger(), today).size >= 3
 }
 
 type FromNewYear2000 = Int where -100 <= it <= 100

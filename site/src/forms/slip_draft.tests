@@ -9,7 +9,7 @@ test "every suggestion can be drafted and saved, in either order, and then none 
 ) {
   set_time_limit(120s)
   var book = market.book()
-  plan = suggest(book, book.ledger())
+  plan = suggest(book, book.ledger(), today)
   for handover in if is_reversed { plan.reversed() } else { plan } {
     slip = draft_for(handover, today).to_slip(book)
     (buyer, grower) = handover.pair()
@@ -21,7 +21,7 @@ test "every suggestion can be drafted and saved, in either order, and then none 
     _ = book.add_slip(slip, today)
   }
 
-  expect suggest(book, book.ledger()).is_empty()
+  expect suggest(book, book.ledger(), today).is_empty()
 }
 
 test "a correction that changes nothing gives back its slip, whatever happened on it" {

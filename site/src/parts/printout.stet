@@ -38,8 +38,13 @@ view AllLines<T: fields.Fields + Owned + Copy>(
   cell: view(T, Text),
 ) {
   live order = table.sorts.map(it => it.text()).join(",")
-  live whole =
-    data_table.table(table.records, _ => "", table.all_columns, default_sort: @order, is_paged: false)
+  live whole = data_table.table(
+    table.records,
+    _ => "",
+    table.all_columns,
+    default_sort: @order,
+    is_paged: false,
+  )
 
   <div class="print-only">
     <table>

@@ -1,8 +1,11 @@
 // Shares out the buyers' empties among the nearby growers who need them.
+import time { Date }
 import ./account { agreed_in }
 import ./book { Book, is_sound }
 import ./equipment { Kind, PerKind }
-import ./ledger { Ledger }
+import ./ledger { Ledger, follows }
+import ./lots { Day }
+import ./meaning { gain_before }
 import ./postings { Amount, PartyId, only_if }
 import ./routes { Route, is_worthwhile, saving, worthwhile_routes }
 
@@ -32,12 +35,23 @@ fn working_stock(book: Book, party: PartyId, kind: Kind) -> Amount {
 
 // Each route, from the best down, carries as much as is still spare and still needed. So the
 // handovers can all be made, in any order.
-pub fn suggest(book: Book, ledger: Ledger, skipped: [Pair] = []) -> List<Handover> {
+pub fn suggest(book: Book, ledger: Ledger, today: Date, skipped: [Pair] = []) -> List<Handover> {
   // All of a buyer's handovers together take nothing that's disputed, and leave its working stock.
   claim every party: PartyId {
     every kind: Kind {
       sent(result, party, kind)
         <= max(0, agreed_in(ledger.of(kind).account(party)) - working_stock(book, party, kind))
+    }
+  }
+
+  // Whatever the dates on its slips, the buyer has those items undisputed as today ends, and as
+  // every later day does. So none is in dispute today, has yet to come, or is wanted for a later
+  // slip.
+  claim if follows(ledger, book.slips, book.terms) {
+    every party: PartyId {
+      every kind: Kind {
+        can_spare(sent(result, party, kind), party, kind, book, today)
+      }
     }
   }
 
@@ -164,6 +178,13 @@ spec fn room_on(route: Route, kind: Kind, plan: [Handover], book: Book, ledger: 
 spec fn is_used_up(route: Route, plan: [Handover], book: Book, ledger: Ledger) -> Bool {
   as_good = plan.filter(it => saving(it.route) >= saving(route))
   every kind: Kind { room_on(route, kind, as_good, book, ledger) == 0 }
+}
+
+spec fn can_spare(count: Int, party: PartyId, kind: Kind, book: Book, today: Date) -> Bool {
+  count == 0 or every day: Day {
+    day <= today.day_number()
+      or count <= book.slips.sum(slip => gain_before(slip, kind, party, day))
+  }
 }
 
 spec fn sent(plan: [Handover], party: PartyId, kind: Kind) -> Int {

@@ -11,7 +11,7 @@ fn issue(edit book: Book, to: PartyId, sent: PerKind<Count>) {
 }
 
 fn loads(book: Book, skipped: [Pair] = []) -> List<Text> {
-  suggest(book, book.ledger(), skipped).map(
+  suggest(book, book.ledger(), today, skipped).map(
     it => "{it.route.buyer.name} to {it.route.grower.name}: {it.load.trolleys} {it.load.shelves} {it.load.buckets}"
   )
 }
@@ -23,7 +23,7 @@ test "a load is what's both spare and needed" {
   issue(edit book, grower, counts(1, 0, 10))
   expect loads(book) == ["Bloom Export to Green Roses: 8 0 20"]
 
-  route = copy suggest(book, book.ledger())[0].route
+  route = copy suggest(book, book.ledger(), today)[0].route
   expect (route.direct_meters, route.depot_meters()) == (5600, 11_100 + 16_700)
 }
 
@@ -88,9 +88,9 @@ test "the total is each party's one trip to its nearest depot, less the direct t
     if trader.role == :buyer { issue(edit book, id, counts(trader.trolleys, 0, 0)) }
   }
 
-  var plan = suggest(book, book.ledger())
+  var plan = suggest(book, book.ledger(), today)
   if skips_first and plan.first()?.pair() is some(pair) {
-    plan = suggest(book, book.ledger(), [pair])
+    plan = suggest(book, book.ledger(), today, [pair])
   }
 
   depots = book.parties.filter(it => it.role == :depot)

@@ -7,6 +7,7 @@ import ./fixtures { counts, party_at, slip_of }
 import ./handovers { Pair, suggest }
 import ./parties { Role }
 import ./places { Degrees, Place, meters_between }
+import ./slips { Line, Slip }
 
 pub const today = Date.from_day_number(20_000)
 
@@ -22,7 +23,14 @@ data Spot { north: Step, east: Step }
 // back.
 data Stock { held: Few, wanted: Few, denied_by_it: Few, denied_to_it: Few }
 data Trader { is_buyer: Bool, spot: Spot, stock: PerKind<Stock> }
-pub type Market { depots: [Spot; 2], traders: [Trader; 8], nearby_km: Reach }
+
+// Something that happens to three of each kind, today or in a day or two.
+type Event = issued | found_to_have_arrived | returned
+type Soon = Int where 0 <= it <= 2
+data Extra { trader: TraderId, event: Event, in_days: Soon, is_void: Bool }
+type Extras = List<Extra> where it.size <= 3
+
+pub type Market { depots: [Spot; 2], traders: [Trader; 8], nearby_km: Reach, extras: Extras }
 
 fn Spot.place(self) -> Place {
   Place {
@@ -57,7 +65,35 @@ pub fn Market.book(self) -> Book {
     }
   }
 
+  for extra in @extras {
+    for slip in extra.slips() { _ = book.add_slip(slip, in_days(2)) }
+  }
+
   book
+}
+
+fn in_days(days: Int) -> Date { Date.from_day_number(today.day_number() + days) }
+
+fn Extra.slips(self) -> List<Slip> {
+  (date, three) = (in_days(@in_days), counts(3, 3, 3))
+  issue = slip_of(today, :handover(1, @trader), three)
+  match @event {
+    :issued => [Slip { ..issue, date, is_void: @is_void }]
+    :found_to_have_arrived => {
+      lines = per_kind(_ => Line { count: 3, disputed: 3, arrived: 3 })
+      [Slip { ..issue, lines, settled_on: date, is_void: @is_void }]
+    }
+    :returned => [issue, Slip { ..slip_of(date, :handover(@trader, 2), three), is_void: @is_void }]
+  }
+}
+
+// What a trader has beyond its wants. One with a slip that's ahead has nothing spare, and needs
+// nothing.
+fn Market.over(self, id: Int, kind: Kind) -> Int {
+  extras = @extras.filter(it => it.trader == id)
+  if extras.any(it => it.in_days > 0 and not it.is_void) { return 0 }
+  stock = @trader(id).stock.of(kind)
+  stock.held - stock.wanted + 3 * extras.count(it => it.is_void == (it.event == :returned))
 }
 
 // The distance to a trader's nearest depot, and that depot's id.
@@ -89,7 +125,7 @@ fn Market.cards(self, skipped: [Pair]) -> List<Text> {
 
   var moved = List<(Pair, Kind)>()
   for kind in Kind.all {
-    var over = @traders.map(it => it.stock.of(kind).held - it.stock.of(kind).wanted)
+    var over = List.filled_by(8, at => @over(at + 3, kind))
     while pairs.first_where(it => over[it.0 - 3] > 0 and over[it.1 - 3] < 0) is some(best) {
       over[best.0 - 3] -= 1
       over[best.1 - 3] += 1
@@ -109,7 +145,7 @@ fn card(pair: Pair, load: [Int], direct: Int, first: (Int, Int), second: (Int, I
 }
 
 fn suggested_cards(book: Book, skipped: [Pair]) -> List<Text> {
-  suggest(book, book.ledger(), skipped).map(
+  suggest(book, book.ledger(), today, skipped).map(
     it => card(
       it.pair(),
       Kind.all.map(kind => Int(it.load.of(kind))),
@@ -126,7 +162,7 @@ test "the plan is the one that moving one item at a time gives" (market: Market,
   var skipped = List<Pair>()
   for turn in 0..=skips {
     expect suggested_cards(book, skipped) == market.cards(skipped)
-    plan = suggest(book, book.ledger(), skipped)
+    plan = suggest(book, book.ledger(), today, skipped)
     if plan.is_empty() { return }
     skipped.push(plan[turn % plan.size].pair())
   }

@@ -15,7 +15,7 @@ live skipped: List<Pair> = @skipped_names.filter_map(((buyer, grower)) => {
   (try desk.current.party_named(buyer)?.id, try desk.current.party_named(grower)?.id)
 })
 
-pub live plan = suggest(desk.current, desk.ledger, @skipped)
+pub live plan = suggest(desk.current, desk.ledger, desk.today, @skipped)
 pub live saved_meters = total_saved_meters(@plan)
 
 pub view HandoverList() at "/handovers" in Layout {
