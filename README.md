@@ -25,6 +25,7 @@ A first visit opens a sample with made-up traders. **Start my own book** empties
 - **New slip** records a handover, new equipment or a loss. Under *Disputed*, put how many the other side denies getting.
 - **Slips** lists them. Open one to see which issues it was matched to, and to print, correct, void or settle it.
 - **Handovers** shows direct trips on a map, and drafts their slips. A buyer has empties when it holds more than its *working stock*, and a grower needs them when it holds less.
+  - A grower or a buyer is left out while it's on a slip that's *ahead*, which is one that isn't void, and is dated or settled after today. Handovers names them, and plans for the others as if they had nothing spare and needed nothing. A depot on such a slip still counts as a nearest depot.
   - **Skip** sets a trip aside until the page is reloaded, or one of its parties is renamed.
   - The total saving, here and on Overview, is the distance to the nearest depot of each party that's in a listed handover, counted once, less the direct distances of all the listed handovers. Skipped ones don't count, and the total is never shown as less than zero. Each card counts both of its parties' trips, so the cards can add up to more.
   - The total takes each of those trips to be saved. But a buyer with empties left over, or a grower who is still short, may have to go to a depot anyway.
@@ -57,8 +58,8 @@ The proofs are in site/src/rules, and the names in brackets are its files. They 
 | Returned buckets never cancel owed trolleys. | A party's holding of a kind is exactly what that kind's lines on the slips add up to (ledger, meaning). | That a form puts each number on the right line. |
 | Disputed quantities earn no rent. | On each day, a party is charged for just the items that it had in hand as the day began, undisputed and past their free days. Those are found by following each item through the slips (items, postings, ledger). Apart from that, it's never charged for more than the slips add up to undisputed. Its rent is each kind's daily rent times the items charged, day by day, and a depot's is zero (standing). | Which days make up a month, and the overview's total over the parties. |
 | A return is matched to the oldest issues. | What each party still owes, and what it has in dispute, are the very items that the order given above leaves it, with their issue slips, dates and free days (items, ledger). The age bands count them by those dates (standing). | A slip's "Matched to" list. The disputed figure beside a party, which is added up from the slips apart from this. |
-| Disputed quantities are never offered for a handover. | All the suggestions together take no more from a buyer than it holds undisputed beyond its working stock, and give no grower more than it lacks (handovers). A dispute counts as over once it has a settlement, even one dated after today. | The drafted slip, and that the book accepts it. |
-| The handovers miss no trip, and serve the largest saving first. | Each is from a buyer to a grower who's near enough, isn't skipped, saves something against their nearest depots, and carries all that those above it have left spare and needed. They're in the order of their savings. For any such pair and any kind, the handovers that save at least as much use up the buyer's empties or the grower's need (handovers, routes). | The distance between two places, which the claims share with the code. The order of equal savings, and which of two equally near depots is named. |
+| Disputed quantities are never offered for a handover. | All the suggestions together take no more from a buyer than it holds undisputed beyond its working stock, and give no grower more than it lacks (handovers). None is from or to a party that's on a slip that's ahead. Whatever the dates on the slips, a buyer holds all that it's asked for, undisputed, as today ends and as every later day does. | The drafted slip, and that the book accepts it. |
+| The handovers miss no trip, and serve the largest saving first. | Each is from a buyer to a grower who's near enough, isn't skipped or left out, saves something against their nearest depots, and carries all that those above it have left spare and needed. They're in the order of their savings. For any such pair and any kind, the handovers that save at least as much use up the buyer's empties or the grower's need (handovers, routes). | The distance between two places, which the claims share with the code. The order of equal savings, and which of two equally near depots is named. |
 | The total saving never counts a party's trip to its depot twice. | The total is each party's trip, as its first card has it, less all the direct trips, or zero if that's more (handovers). | The distance between two places. |
 | For each kind, a statement's lines count every item that the party received exactly once, and its "Still owed" lines add up to what it owes. | A kind's lines add up to what the slips gave the party. Those still owed add up to what it holds undisputed, and those in dispute to what it sent that's still disputed (statement, ledger). | Which line each item is on, with its dates and slips, whether it was handed on or lost, and which items share a line. The table and the file. |
 | The rent on a statement's lines adds up to the party's rent to date. | Both are each kind's daily rent times the items charged, day by day, for a grower or a buyer (statement, account, standing). | Each line's own days and rent. |

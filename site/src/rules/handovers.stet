@@ -5,7 +5,8 @@ import ./book { Book, is_sound }
 import ./equipment { Kind, PerKind }
 import ./ledger { Ledger, follows }
 import ./lots { Day }
-import ./meaning { gain_before }
+import ./meaning { gain, gain_before }
+import ./parties { Party }
 import ./postings { Amount, PartyId, only_if }
 import ./routes { Route, is_worthwhile, saving, worthwhile_routes }
 
@@ -31,6 +32,27 @@ fn working_stock(book: Book, party: PartyId, kind: Kind) -> Amount {
   }
 
   if book.party(party) is some(found) { found.working_stock.of(kind) } else { 0 }
+}
+
+// A slip that's ahead already counts in the ledger, which so can't say what these have today.
+pub fn left_out(book: Book, today: Date) -> List<Party> {
+  claim identical(
+    result,
+    book.parties.filter(it => it.role != :depot and is_on_a_slip_ahead(it.id, book, today)),
+  )
+
+  ahead = book.slips.filter(slip => slip.is_ahead(today))
+  book.parties.filter(it => it.role != :depot and ahead.any(slip => slip.names(it.id)))
+}
+
+spec fn is_on_a_slip_ahead(party: PartyId, book: Book, today: Date) -> Bool {
+  any slip in book.slips { slip.is_ahead(today) and slip.names(party) }
+}
+
+spec fn is_ruled_out(route: Route, book: Book, today: Date, skipped: [Pair]) -> Bool {
+  skipped.has((route.buyer.id, route.grower.id))
+    or is_on_a_slip_ahead(route.buyer.id, book, today)
+    or is_on_a_slip_ahead(route.grower.id, book, today)
 }
 
 // Each route, from the best down, carries as much as is still spare and still needed. So the
@@ -65,7 +87,7 @@ pub fn suggest(book: Book, ledger: Ledger, today: Date, skipped: [Pair] = []) ->
 
   claim every it in result {
     is_worthwhile(it.route, book)
-      and not skipped.has(it.pair())
+      and not is_ruled_out(it.route, book, today, skipped)
       and any kind: Kind { it.load.of(kind) > 0 }
   }
 
@@ -83,18 +105,20 @@ pub fn suggest(book: Book, ledger: Ledger, today: Date, skipped: [Pair] = []) ->
   // No trip is missed. On any route that could be made, the buyer's empties or the grower's need
   // are used up by the handovers that save at least as much.
   claim every route: Route {
-    if is_worthwhile(route, book) and not skipped.has((route.buyer.id, route.grower.id)) {
+    if is_worthwhile(route, book) and not is_ruled_out(route, book, today, skipped) {
       is_used_up(route, result, book, ledger)
     }
   }
 
   var planned = List<Handover>()
   ranked = worthwhile_routes(book)
+  absent = left_out(book, today)
   for at, route in ranked {
     invariant every it in planned {
       every next in at..ranked.size { saving(it.route) >= saving(ranked[next]) }
     }
 
+    invariant every it in planned { not is_ruled_out(it.route, book, today, skipped) }
     invariant every later in 0..planned.size {
       every earlier in 0..later {
         saving(planned[earlier].route) >= saving(planned[later].route)
@@ -102,10 +126,12 @@ pub fn suggest(book: Book, ledger: Ledger, today: Date, skipped: [Pair] = []) ->
     }
 
     invariant every done in ranked[..at] {
-      skipped.has((done.buyer.id, done.grower.id)) or is_used_up(done, planned, book, ledger)
+      is_ruled_out(done, book, today, skipped) or is_used_up(done, planned, book, ledger)
     }
 
     if skipped.has((route.buyer.id, route.grower.id)) { continue }
+    if absent.any(it => it.id == route.buyer.id or it.id == route.grower.id) { continue }
+    prove not is_ruled_out(route, book, today, skipped)
     load = PerKind {
       trolleys: largest_load(book, ledger, planned, route, :trolley),
       shelves: largest_load(book, ledger, planned, route, :shelf),
@@ -127,7 +153,7 @@ pub fn suggest(book: Book, ledger: Ledger, today: Date, skipped: [Pair] = []) ->
 
   // Any route that could be made has the same parties and the same saving as a ranked one.
   prove every route: Route {
-    if is_worthwhile(route, book) and not skipped.has((route.buyer.id, route.grower.id)) {
+    if is_worthwhile(route, book) and not is_ruled_out(route, book, today, skipped) {
       is_used_up(route, planned, book, ledger)
     }
   } by {
@@ -139,6 +165,15 @@ pub fn suggest(book: Book, ledger: Ledger, today: Date, skipped: [Pair] = []) ->
         it => saving(it.route) >= saving(alike),
       )
     }
+  }
+
+  prove every party: PartyId {
+    every kind: Kind {
+      not follows(ledger, book.slips, book.terms)
+        or can_spare(sent(planned, party, kind), party, kind, book, today)
+    }
+  } by {
+    if follows(ledger, book.slips, book.terms) { has_it_today(planned, party, kind, book, today) }
   }
 
   planned

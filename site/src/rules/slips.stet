@@ -3,6 +3,7 @@ import json { Json }
 import time { Date }
 import ./equipment { Count, Kind, PerKind }
 import ./postings { PartyId }
+import ./soundness { is_dated_by }
 
 pub type Movement =
   | handover(from: PartyId, to: PartyId)
@@ -72,6 +73,13 @@ pub fn Slip.status(self) -> Status {
   if @is_void { return :void }
   if not @has_dispute() { return :agreed }
   if @settled_on is none { :disputed } else { :settled }
+}
+
+// Only a backup or a wrong clock can bring such a slip.
+pub fn Slip.is_ahead(self, today: Date) -> Bool {
+  claim result == (not @is_void and not is_dated_by(self, today))
+
+  not @is_void and (@date > today or (@settled_on is some(date) and date > today))
 }
 
 pub fn Slip.reopened(self) -> Slip {

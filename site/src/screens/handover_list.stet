@@ -1,9 +1,10 @@
 import icons { Icon }
+import locale
 import ../desk
 import ../forms/slip_draft { draft_for }
 import ../forms/slip_form
 import ../map/route_map { RouteMap }
-import ../rules/handovers { Handover, Pair, suggest, total_saved_meters }
+import ../rules/handovers { Handover, Pair, left_out, suggest, total_saved_meters }
 import ../words
 import ./layout { Layout }
 
@@ -42,6 +43,7 @@ pub view HandoverList() at "/handovers" in Layout {
       <button on.click={@skipped_names = []}>"Bring back {@skipped.size} skipped"</button>
     }
   </header>
+  <LeftOut/>
   <div class="planner">
     <div class="stack">
       for index, handover in @plan key "{handover.route.buyer.id} {handover.route.grower.id}" {
@@ -58,6 +60,18 @@ pub view HandoverList() at "/handovers" in Layout {
     </div>
     <RouteMap parties={desk.current.parties} plan={@plan} pointed_at={@pointed_at}/>
   </div>
+}
+
+view LeftOut() {
+  live names = left_out(desk.current, desk.today).map(it => it.name)
+
+  if not @names.is_empty() {
+    <p class="alert left-out">
+      "{locale.list(@names)} "
+      if @names.size == 1 { "is left out, because it's " } else { "are left out, because each is " }
+      "on a slip that's dated or settled after today."
+    </p>
+  }
 }
 
 view Suggestion(handover: Handover, rank: Int, ...article) {
