@@ -43,7 +43,9 @@ The owner has confirmed how disputes stop and resume rent, that a return takes f
 - **A return or a loss takes the oldest issues first,** by their dates and then their slips' numbers. Of one issue slip's items, it takes first those that have been in hand the longest without a break. So those that were never disputed go before any that came back from a dispute, and those go in the order of their settlements. Items that a settlement found to have arrived count as in hand from then. A slip's agreed items are taken before its disputed ones, and of those, the first taken are the ones that a settlement finds to have arrived.
 - **Rent** is per item per calendar day. The day of issue and the free days after it cost nothing, and the day of return or loss is charged. Depots pay none. The page records no payments, and no price for a loss.
 - **There's one set of terms,** so changing it changes past rent too.
-- **Slips count in the order of their dates,** and within a day by number. A slip, a correction or a void is refused if anyone would then hand on more than they held undisputed, on that slip or a later one. So is a date before 2000 or after today. A backup may have slips dated after today, as one from another time zone can, and they count at once. No slip is deleted.
+- **Slips count in the order of their dates,** and within a day by number. A slip, a correction or a void is refused if anyone would then hand on more than they held undisputed, on that slip or a later one. So is a date before 2000 or after today. No slip is deleted.
+- **A slip that's ahead** may come from a backup or a wrong clock. It's accepted, and counts at once in holdings and ages. Every screen then warns of it, says how many there are and leads to them. On paper, only the statement of a party that's on one has the warning, which counts and names that party's own. The warning ends, and the party is back in the handovers, within a minute of the day's coming, or when the slip is put right or voided.
+  - To put one right, correct its date, or reopen its dispute and settle it again. If both of its dates are after today, either change is refused for the other date, so void it and write it again.
 - **Distances** are as the crow flies. A handover saves the trips to and from each side's nearest depot, less the direct one. The largest saving is served first, which isn't always the best plan overall. Equal savings go by the buyer that was added first, and then the grower. The map's backdrop is a rough sketch of the Netherlands.
 - **A saved book that can't be read** is offered for download, and the sample is shown in its place. No change is taken until the clerk restores a backup or starts over, which erases it.
 - **The book is kept in one browser,** which allows it about 5 MB. The page says so if a save fails, and the browser then asks before it's closed or reloaded, as it does while a form has something typed in it. Cancel and Escape close a form without asking. With 150 parties and 10,000 slips, saving a slip took about half a second. Tabs share the book, and a change to a slip or a party is refused if another tab has changed that meanwhile. But if two save within a few milliseconds, one change may be lost.

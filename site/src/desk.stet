@@ -26,6 +26,7 @@ live store = storage.slot(
 pub live current = @store.value
 pub live ledger = @current.ledger()
 pub live day: Day = @today.day_number()
+pub live ahead = @current.slips.filter(slip => slip.is_ahead(@today))
 pub live has_save_failed = @store.has_failed
 pub live is_unreadable = @store.is_unreadable
 
@@ -98,11 +99,14 @@ fn read_saved(text: Str) -> Book? {
   read_book(text) catch _ { return none }
 }
 
-// A page that's left open overnight has to charge the new day's rent.
+// A page that's left open overnight has to charge the new day's rent. It also looks at the clock
+// whenever the book changes, or a slip that's written just after midnight would seem to be ahead.
 task follow_the_calendar {
+  restart on @current
+
   loop {
-    await sleep(1m)
     @today = local_today()
+    await sleep(1m)
   }
 }
 

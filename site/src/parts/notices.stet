@@ -1,6 +1,7 @@
 // What the clerk should know about the book itself, whichever screen is open.
 import ../backups
 import ../desk
+import ./ahead { AheadNotice }
 
 pub view Notices() {
   if desk.has_save_failed {
@@ -23,4 +24,5 @@ pub view Notices() {
       <button class="small" on.click={backups.start_empty()}>"Start my own book"</button>
     </div>
   }
+  <AheadNotice/>
 }

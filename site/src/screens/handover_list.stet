@@ -66,11 +66,11 @@ view LeftOut() {
   live names = left_out(desk.current, desk.today).map(it => it.name)
 
   if not @names.is_empty() {
-    <p class="alert left-out">
+    <div class="alert left-out">
       "{locale.list(@names)} "
       if @names.size == 1 { "is left out, because it's " } else { "are left out, because each is " }
       "on a slip that's dated or settled after today."
-    </p>
+    </div>
   }
 }
 

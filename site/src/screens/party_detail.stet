@@ -9,6 +9,7 @@ import ../forms/party_draft { draft_of }
 import ../forms/party_form { PartyForm }
 import ../forms/slip_form { NewSlipButton }
 import ../parts/ageing { AgeBar }
+import ../parts/ahead { AheadOnStatement }
 import ../parts/glyphs { Glyph }
 import ../parts/printout
 import ../parts/rent_tables { RentByIssue, RentByMonth }
@@ -30,6 +31,7 @@ pub view PartyDetail(id: Int) at "/parties/{id}" in Layout {
   <title>"{desk.current.name_of(id)} · Return Book"</title>
   if desk.current.party(id) is some(party) {
     <Heading party={party}/>
+    <AheadOnStatement party={id}/>
     <div class="columns fleet">
       for kind in Kind.all { <Holding party={party} kind={kind}/> }
     </div>

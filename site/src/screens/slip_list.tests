@@ -25,6 +25,7 @@ test "the slips are listed newest first, and can be searched and opened" {
 test "an empty selection of slips doesn't say that the book has none" {
   (address, message) = each(
     ("/slips?only_disputed=true", "No slip is in dispute."),
+    ("/slips?only_ahead=true", "No slip is dated or settled after today."),
     ("/parties/4", "Yard isn't on any slip yet."),
     ("/parties/2", "Bloom Export isn't on any slip yet."),
   )
