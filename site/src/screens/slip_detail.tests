@@ -1,4 +1,5 @@
-import test_tabs { css, open_tab, role, wait }
+import test_tabs { BrowserTab, css, open_tab, role, wait }
+import ../bos_book { bos, bos_book }
 import ../worked_book { open_book, problem, rows, trolley_shares }
 
 with test_tabs
@@ -104,4 +105,54 @@ test "each kind on a return is disputed and settled by itself" {
   tab.click("Save settlement")
   tab.click("Bloom Export")
   expect tab.texts(css(".holding h2")) == ["15 trolleys", "16 shelves", "10 buckets"]
+}
+
+// Slip 2 is settled on 25 February, and 5 of its 8 disputed trolleys arrived.
+fn open_settled() -> BrowserTab {
+  tab = open_book("/slips/2", bos_book())
+  tab.click("Settle the dispute")
+  tab.type("How many of the 8 trolleys arrived?", "5")
+  tab.type("Settled on", "2027-02-25")
+  tab.click("Save settlement")
+  tab
+}
+
+fn debts(statement: BrowserTab) -> List<Text> {
+  statement.texts(css(".holding:first-child :is(h2, small), .details h2"))
+}
+
+test "reopening a dispute asks first, and says what would be erased" {
+  (tab, statement) = (open_settled(), open_tab("/parties/{bos}"))
+  saved = tab.stored(:unsent, "book")
+  expect debts(statement) == ["7 trolleys", "Owed", "€17.00 rent to date"]
+  for says_no in ["button", "escape"] {
+    tab.click("Reopen the dispute")
+    expect tab.stored(:unsent, "book") == saved
+    expect tab.is_visible(
+      "This erases the settlement of February 25, 2027, which found that 5 trolleys arrived."
+    )
+    if says_no == "button" { tab.click("Cancel") } else { tab.press("escape") }
+    expect tab.stored(:unsent, "book") == saved
+  }
+
+  tab.click("Reopen the dispute")
+  tab.click("Erase the settlement")
+  expect debts(statement) == ["2 trolleys", "Owed, and 8 more in dispute", "€12.00 rent to date"]
+}
+
+test "a yes doesn't reopen a slip that another tab has changed since the question" {
+  (first, second) = (open_settled(), open_tab("/slips/2"))
+  first.click("Reopen the dispute")
+  second.click("Correct or dispute")
+  second.type("Note", "Counted twice.")
+  second.click("Save slip")
+  expect second.texts(css(".paper li")) == ["10 trolleys 8 disputed, of which 5 arrived"]
+  first.click("Erase the settlement")
+  expect first.is_visible("Slip 2 has been changed meanwhile. Please open it again.")
+  first.reload()
+  expect first.texts(css(".paper > p, .paper li")) == [
+    "10 trolleys 8 disputed, of which 5 arrived",
+    "Counted twice.",
+    "Settled on February 25, 2027.",
+  ]
 }
