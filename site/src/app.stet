@@ -2,6 +2,8 @@
 import calls { CallError }
 import widgets/dialog
 import ./desk
+import ./rules/book { Book }
+import ./rules/slips { keeps_settlement }
 import ./screens/book_settings
 import ./screens/handover_list
 import ./screens/layout { Layout }
@@ -20,6 +22,11 @@ claim before Storage.set {
 }
 
 claim never uses Storage.set except [desk.change_book, desk.replace_book]
+
+// A settlement is never erased or altered without the clerk's yes.
+claim before Book.replace_slip(_, seen, changed, _) {
+  keeps_settlement(seen, changed) or dialog.confirm returned true
+}
 
 view NotFound(error: CallError) at else in Layout {
   <title>"Not found · Return Book"</title>

@@ -86,3 +86,11 @@ pub fn Slip.reopened(self) -> Slip {
   lines = equipment.per_kind(kind => Line { ..@lines.of(kind), arrived: 0 })
   Slip { ..self, lines, settled_on: none }
 }
+
+pub spec fn keeps_settlement(seen: Slip, changed: Slip) -> Bool {
+  seen.settled_on is none
+    or (changed.settled_on == seen.settled_on and every kind: Kind {
+      changed.lines.of(kind).disputed == seen.lines.of(kind).disputed
+        and changed.lines.of(kind).arrived == seen.lines.of(kind).arrived
+    })
+}
