@@ -23,7 +23,7 @@ A first visit opens a sample with made-up traders. **Start my own book** empties
 
 - **Overview** shows where the fleet is, and how old each party's debts are.
 - **New slip** records a handover, new equipment or a loss. Under *Disputed*, put how many the other side denies getting.
-- **Slips** lists them. Open one to see which issues it was matched to, and to print, correct, void or settle it.
+- **Slips** lists them. Open one to see which issues it was matched to, and to print, correct, void or settle it. *Reopen the dispute* erases a settlement, so it asks first, with the settlement's date and how many of each disputed kind arrived.
 - **Handovers** shows direct trips on a map, and drafts their slips. A buyer has empties when it holds more than its *working stock*, and a grower needs them when it holds less.
   - A grower or a buyer is left out while it's on a slip that's *ahead*, which is one that isn't void, and is dated or settled after today. Handovers names them, and plans for the others as if they had nothing spare and needed nothing. A depot on such a slip still counts as a nearest depot.
   - **Skip** sets a trip aside until the page is reloaded, or one of its parties is renamed.
@@ -67,6 +67,7 @@ The proofs are in site/src/rules, and the names in brackets are its files. They 
 | The rent on a statement's lines adds up to the party's rent to date. | Both are each kind's daily rent times the items charged, day by day, for a grower or a buyer (statement, account, standing). | Each line's own days and rent. |
 | A kept book is *sound*: nobody hands on more than they held undisputed, every slip makes sense and names only parties in the book, and no two parties share an id or a name. | An empty book, the sample and any book that's read are sound, and no change makes a sound book unsound. Restoring or starting over only ever puts a sound one in its place. A sound book balances under any terms (book, soundness). | That the browser's slot holds only those books, and that a saved book reads back as it was. |
 | A slip is refused only for a reason, and a refusal changes nothing. | A slip, a correction, a settlement or a void is accepted just when it makes sense, isn't dated after today unless it's being voided, and leaves nobody short. A changed slip must also still be as the clerk saw it. Nothing else in the book changes. A backup is accepted just when it can be decoded and is sound (book, soundness). | The words of each refusal. |
+| A settlement is never erased without the clerk's yes. | Every change to a slip keeps its settlement's date, what was disputed and what arrived, unless it follows a yes (../app.stet). A restore or a fresh start follows one too. | The question's words, and that the yes was to that question. |
 | A change to a party never undoes one that the clerk hasn't seen, or lets it off its rent. | A party is added or changed just when its name isn't blank or another's, while there are ids left. One that's changed or removed must still be as the clerk saw it, and one that's on a slip can't be removed or change its role. Nothing else in the book changes (book, soundness). | That the form keeps the party as it was when opened. |
 
 A slip *makes sense* if it has a quantity, isn't dated before 2000 or settled before its date, and is a handover between two different parties, or else an undisputed loss or purchase. New equipment goes to a depot.

@@ -149,11 +149,13 @@ test "a settlement that's ahead can be reopened, but if its slip is too, that ha
   both = Slip { ..bos_book(settled_on: april_1).slips[1], date: days_ago(-1) }
   tab = open_book("/slips/4", bos_book(settled_on: april_1, later: [both]))
   tab.click("Reopen the dispute")
+  tab.click("Erase the settlement")
   expect tab.is_visible("A slip can't be dated after today.")
   tab.click("Void")
   expect warnings(tab) == [on_screen]
   tab.visit("/slips/2")
   tab.click("Reopen the dispute")
+  tab.click("Erase the settlement")
   expect warnings(tab).is_empty()
   expect offers(tab) == ["Bos → Groen, 2 trolleys", "Kok → Groen, 6 trolleys"]
 }

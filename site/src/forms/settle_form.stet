@@ -3,7 +3,7 @@ import time { Date }
 import ../desk
 import ../rules/book { Refusal }
 import ../rules/equipment { Count, Kind, PerKind, per_kind }
-import ../rules/slips { Line, Slip }
+import ../rules/slips { Line, Slip, Unsettled }
 import ../words
 import ./form_dialog { FormDialog }
 
@@ -22,7 +22,7 @@ fn settled(slip: Slip, arrived: PerKind<Count?>, date: Date?) -> Slip {
   Slip { ..slip, lines, settled_on: date }
 }
 
-pub view SettleForm(slip: Slip, on.close) {
+pub view SettleForm(slip: Unsettled, on.close) {
   var arrived = PerKind<Count?> { trolleys: none, shelves: none, buckets: none }
   var opened_on = desk.local_today()
   var date: Date? = @opened_on

@@ -7,7 +7,7 @@ import ../rules/equipment { Count, Kind, PerKind, per_kind }
 import ../rules/handovers { Handover }
 import ../rules/parties { Party }
 import ../rules/postings { PartyId }
-import ../rules/slips { Line, Movement, Purpose, Slip }
+import ../rules/slips { Line, Movement, Purpose, Slip, keeps_settlement }
 
 pub data DraftLine { count: Count? = none, disputed: Count? = none }
 
@@ -53,6 +53,8 @@ fn blank_if_zero(count: Int) -> Count? {
 }
 
 pub fn SlipDraft.to_slip(self, book: Book) -> Slip {
+  claim if succeeds and @corrects is some(seen) { keeps_settlement(seen, result) }
+
   movement: Movement = match @purpose {
     :handover => :handover(id_of(@from, "from", book), id_of(@to, "to", book))
     :purchase => :purchase(id_of(@to, "to", book))
@@ -75,8 +77,7 @@ fn SlipDraft.line_for(self, kind: Kind) -> Line {
   count = @lines.of(kind).count else 0
 
   // The form hides the disputed column unless it's a handover, but keeps what was typed there.
-  if @purpose != :handover { return Line { count } }
-  disputed = @lines.of(kind).disputed else 0
+  disputed = if @purpose == :handover { @lines.of(kind).disputed else 0 } else { 0 }
   if disputed > count {
     fail Refusal { reason: "More {kind.many} are disputed than are on the slip." }
   }

@@ -28,6 +28,8 @@ pub data Slip is Json {
   is_void: Bool = false,
 }
 
+pub type Unsettled = Slip where it.settled_on is none
+
 pub table Status | title: Str {
   agreed         | "Agreed"
   disputed       | "Disputed"

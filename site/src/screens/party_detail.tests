@@ -110,6 +110,7 @@ test "what arrived joins what was handed on, until the dispute is reopened" {
   ]
 
   tab.click("Reopen the dispute")
+  tab.click("Erase the settlement")
   tab.visit("/parties/2")
   tab.click("Rent by issue")
   expect rows(tab, ".details") == four_in_dispute

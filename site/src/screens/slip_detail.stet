@@ -1,4 +1,6 @@
 import icons { Icon }
+import locale
+import widgets/dialog
 import widgets/toasts
 import ../desk
 import ../forms/settle_form { SettleForm }
@@ -7,7 +9,7 @@ import ../forms/slip_form
 import ../parts/paper_slip { PaperSlip }
 import ../rules/equipment { Kind }
 import ../rules/parties { Party }
-import ../rules/slips { Slip }
+import ../rules/slips { Slip, Unsettled }
 import ../words
 import ./layout { Layout }
 
@@ -51,9 +53,28 @@ fn change(seen: Slip, changed: Slip) {
   desk.replace_slip(seen, changed) catch e { toasts.show(e.reason, kind: :error, duration: 12s) }
 }
 
+// `seen` is the slip that the question is about, so a yes is refused if it has changed since.
+action reopen(seen: Slip) {
+  skip if running
+
+  settled_on = seen.settled_on else return
+  arrived = Kind.all
+    .filter(kind => seen.lines.of(kind).disputed > 0)
+    .map(kind => words.items(seen.lines.of(kind).arrived, kind))
+  finding = "found that {locale.list(arrived)} arrived"
+  if await dialog.confirm(
+    "Reopen the dispute on slip {seen.number}?",
+    detail: "This erases the settlement of {locale.date(settled_on, :long)}, which {finding}.",
+    accept: "Erase the settlement",
+    is_destructive: true,
+  ) {
+    change(seen, seen.reopened())
+  }
+}
+
 view Dispute(slip: Slip) {
   // The form keeps the slip as it was when opened, so that a change from another tab is noticed.
-  var settling: Slip? = none
+  var settling: Unsettled? = none
 
   if slip.status() == :disputed {
     <div class="card stack">
@@ -68,7 +89,7 @@ view Dispute(slip: Slip) {
   } else if slip.status() == :settled {
     <div class="card stack">
       <p>"If the settlement was a mistake, you can take it back."</p>
-      <button on.click={change(slip, slip.reopened())}>"Reopen the dispute"</button>
+      <button on.click={reopen(slip)}>"Reopen the dispute"</button>
     </div>
   }
   if @settling is some(seen) { <SettleForm slip={seen} on.close={@settling = none}/> }

@@ -1,6 +1,7 @@
 import test_tabs { BrowserTab, css, open_tab, role, wait }
 import ../bos_book { bos, bos_book }
-import ../worked_book { open_book, problem, rows, trolley_shares }
+import ../rules/slips { Line }
+import ../worked_book { days_ago, open_book, problem, rows, trolley_shares, worked_book }
 
 with test_tabs
 
@@ -54,6 +55,7 @@ test "a correction keeps a settlement, which has to be reopened to change what's
   tab.click("Save slip")
   expect tab.texts(css(".paper li")) == ["6 trolleys 2 disputed, of which 1 arrived"]
   tab.click("Reopen the dispute")
+  tab.click("Erase the settlement")
   expect trolley_shares(tab) == "78 1 16 2"
 }
 
@@ -155,4 +157,17 @@ test "a yes doesn't reopen a slip that another tab has changed since the questio
     "Counted twice.",
     "Settled on February 25, 2027.",
   ]
+}
+
+test "the question gives each kind that was disputed, even if none of it arrived" {
+  var book = worked_book()
+  var settled = Slip { ..book.slips[1], settled_on: days_ago(30) }
+  settled.lines.trolleys = Line { count: 10, disputed: 3, arrived: 0 }
+  settled.lines.shelves = Line { count: 20, disputed: 2, arrived: 1 }
+  book.replace_slip(copy book.slips[1], settled, days_ago(0))
+  tab = open_book("/slips/2", book)
+  tab.click("Reopen the dispute")
+  expect tab.is_visible(
+    "This erases the settlement of January 30, 2027, which found that 0 trolleys and 1 shelf arrived."
+  )
 }
