@@ -1,5 +1,6 @@
 import test_tabs { BrowserTab, open_blank_tab }
 import ../rules/book { read_book }
+import ../rules/places { Degrees }
 
 fn open_in(language: Str) -> BrowserTab {
   tab = open_blank_tab()
@@ -28,4 +29,42 @@ test "coordinates take a point or a comma, and any number of decimals, in any la
   expect add_at(tab, "Begonias", "52,257", "4,572") == "52.257000 4.572000"
   expect add_at(tab, "Crocuses", "52.25712345678901", "4.5721235") == "52.257123 4.572124"
   expect add_at(tab, "Dahlias", "52.257", "-0.0000005") == "52.257000 -0.000001"
+}
+
+type Whole = Int where 0 <= it <= 181
+type Digit = Int where 0 <= it <= 9
+type Decimals = List<Digit> where it.size <= 24
+data Typed { is_negative: Bool, whole: Whole, has_comma: Bool, decimals: Decimals }
+
+fn Typed.text(self) -> Text {
+  (sign, mark) = (if @is_negative { "-" } else { "" }, if @has_comma { "," } else { "." })
+  "{sign}{@whole}{mark}{@decimals.map(it => "{it}").join("")}"
+}
+
+// The nearest millionth, from the exact fraction. It's none if that's further than `limit` from 0.
+fn Typed.rounded(self, limit: Int) -> Degrees? {
+  var above = i128(@whole) * 1_000_000, below = i128(1)
+  for digit in @decimals {
+    (above, below) = (above * 10 + i128(digit) * 1_000_000, below * 10)
+  }
+
+  millionths = Int((2 * above + below) / (2 * below))
+  if millionths > limit * 1_000_000 { return none }
+  Degrees.units(if @is_negative { -millionths } else { millionths })
+}
+
+type Language = nl | en | de | fr | ar
+
+test "any coordinates in range are saved to the nearest millionth, and no others are" (
+  language: Language,
+  latitude: Typed,
+  longitude: Typed,
+) with test_tabs {
+  set_time_limit(120s)
+  saved = add_at(open_in(language.name), "Asters", latitude.text(), longitude.text())
+  if latitude.rounded(90) is some(north) and longitude.rounded(180) is some(east) {
+    expect saved == "{north} {east}"
+  } else {
+    expect saved is none
+  }
 }
