@@ -30,6 +30,7 @@ A first visit opens a sample with made-up traders. **Start my own book** empties
   - The total saving, here and on Overview, is the distance to the nearest depot of each party that's in a listed handover, counted once, less the direct distances of all the listed handovers. Skipped ones don't count, and the total is never shown as less than zero. Each card counts both of its parties' trips, so the cards can add up to more.
   - The total takes each of those trips to be saved. But a buyer with empties left over, or a grower who is still short, may have to go to a depot anyway.
 - **Parties** has the growers, buyers and depots. A grower's or a buyer's page is its statement, with its rent by month and by issue, and a CSV file of the latter.
+  - A latitude or a longitude takes a point or a comma in any language, and any number of decimals. It's rounded to six, with halves away from zero, and then has to be in range.
   - Each item that the party received is on one line of *Rent by issue*. It's handed on or lost, which includes what a settlement found to have arrived, or in an open dispute, or still owed, which includes what a settlement found not to have arrived. The file's last column, `status`, says which.
   - A line's days charged are all that its items cost the party, before and after any disputes. Items share a line if their kind, issue slip, outcome, the outcome's slip and their days charged are the same.
   - A party's printout, from *Print* or the browser's own command, names the chosen table and has all of its lines and columns, in the order that's on screen. The screen's page, search and filters make no difference. The lists on other screens are printed as they're shown.

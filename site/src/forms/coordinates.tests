@@ -1,6 +1,7 @@
 import test_tabs { BrowserTab, open_blank_tab }
 import ../rules/book { read_book }
-import ../rules/places { Degrees }
+import ../worked_book { problem }
+import ./party_draft { PartyDraft }
 
 fn open_in(language: Str) -> BrowserTab {
   tab = open_blank_tab()
@@ -24,11 +25,37 @@ fn add_at(tab: BrowserTab, name: Str, latitude: Str, longitude: Str) -> Text? {
 test "coordinates take a point or a comma, and any number of decimals, in any language"
     with test_tabs {
   set_time_limit(120s)
-  tab = open_in(each("nl-NL", "en-US"))
+  tab = open_in(each("nl-NL", "en-US", "de", "fr", "ar-EG"))
   expect add_at(tab, "Asters", "52.257", "4.572") == "52.257000 4.572000"
   expect add_at(tab, "Begonias", "52,257", "4,572") == "52.257000 4.572000"
   expect add_at(tab, "Crocuses", "52.25712345678901", "4.5721235") == "52.257123 4.572124"
   expect add_at(tab, "Dahlias", "52.257", "-0.0000005") == "52.257000 -0.000001"
+  expect add_at(tab, "Freesias", "0.", "0.0000000") == "0.000000 0.000000"
+}
+
+test "a coordinate that's out of range or isn't a number is refused, with a reason" with test_tabs {
+  set_time_limit(120s)
+  tab = open_in(each("nl-NL", "en-US"))
+  for wrong in ["52257", "90.5", "52.2.5", "north"] {
+    expect add_at(tab, "Asters", wrong, "4.572") is none
+    expect problem(tab) == "Give the latitude as a number from -90 to 90."
+    tab.click("Cancel")
+  }
+
+  expect add_at(tab, "Asters", "52.257", "-180,0000005") is none
+  expect problem(tab) == "Give the longitude as a number from -180 to 180."
+}
+
+test "a coordinate may be written in any way that another number may" {
+  for typed in [" +4.5\u{a0}", "45e-1", "٤٫٥", "４．５", "\u{200e}4,5", "04.50"] {
+    expect read_degrees(typed) == 4.5
+  }
+
+  expect read_degrees("−.5") == -0.5 and read_degrees("5.") == 5
+  expect read_degrees("0.0000004{"9".repeat(2000)}") == 0 and read_degrees("1e-2000") == 0
+  for typed in ["", "-", ",", "5 2", "4²", "1,234.5", "52.257, 4.572", "1e2000", "9".repeat(40)] {
+    expect read_degrees(typed) is none
+  }
 }
 
 type Whole = Int where 0 <= it <= 181
@@ -53,18 +80,17 @@ fn Typed.rounded(self, limit: Int) -> Degrees? {
   Degrees.units(if @is_negative { -millionths } else { millionths })
 }
 
-type Language = nl | en | de | fr | ar
-
-test "any coordinates in range are saved to the nearest millionth, and no others are" (
-  language: Language,
+test "any coordinates in range are taken to the nearest millionth, and no others are" (
   latitude: Typed,
   longitude: Typed,
-) with test_tabs {
-  set_time_limit(120s)
-  saved = add_at(open_in(language.name), "Asters", latitude.text(), longitude.text())
+) {
+  draft = PartyDraft { town: "Lisserbroek", latitude: latitude.text(), longitude: longitude.text() }
   if latitude.rounded(90) is some(north) and longitude.rounded(180) is some(east) {
-    expect saved == "{north} {east}"
+    place = draft.to_party().place
+    expect place.latitude == north and place.longitude == east
   } else {
-    expect saved is none
+    expect draft.to_party() fails _
   }
 }
+
+expect read_latitude("90.0000004") == 90 and read_latitude("-90.0000005") is none

@@ -3,8 +3,9 @@ import unicode
 import ../rules/book { Refusal }
 import ../rules/equipment { Count, PerKind, per_kind }
 import ../rules/parties { Party, Role }
-import ../rules/places { Latitude, Longitude, Place }
+import ../rules/places { Place }
 import ../towns
+import ./coordinates { read_latitude, read_longitude }
 
 pub data PartyDraft {
   // The party as it was when the form was opened, unless this is a new one.
@@ -12,9 +13,9 @@ pub data PartyDraft {
   name: Text = "",
   role: Role = :grower,
   town: Text = "",
-  latitude: Latitude? = none,
-  longitude: Longitude? = none,
-  by_hand: (Latitude?, Longitude?) = (none, none),
+  latitude: Text = "",
+  longitude: Text = "",
+  by_hand: (Text, Text) = ("", ""),
   stock: PerKind<Count?> = PerKind { trolleys: none, shelves: none, buckets: none },
 }
 
@@ -24,19 +25,20 @@ pub fn draft_of(party: Party) -> PartyDraft {
     name: party.name,
     role: party.role,
     town: party.place.town,
-    latitude: party.place.latitude,
-    longitude: party.place.longitude,
+    latitude: "{party.place.latitude}",
+    longitude: "{party.place.longitude}",
     stock: per_kind(kind => Count.of(party.working_stock.of(kind))),
   }
 }
 
 // A listed town brings its coordinates. Those typed by hand come back once it isn't a listed one.
 pub fn PartyDraft.set_town(edit self, town: Str) {
-  are_listed =
-    towns.find(@town) is some(last) and @latitude == last.latitude and @longitude == last.longitude
+  are_listed = towns.find(@town) is some(last)
+    and read_latitude(@latitude) == last.latitude
+    and read_longitude(@longitude) == last.longitude
   if not are_listed { @by_hand = (@latitude, @longitude) }
   if towns.find(town) is some(place) {
-    (@latitude, @longitude) = (place.latitude, place.longitude)
+    (@latitude, @longitude) = ("{place.latitude}", "{place.longitude}")
   } else {
     (@latitude, @longitude) = @by_hand
   }
@@ -46,8 +48,14 @@ pub fn PartyDraft.set_town(edit self, town: Str) {
 
 pub fn PartyDraft.to_party(self) -> Party {
   if @town.is_blank() { fail Refusal { reason: "Say which town the party is in." } }
-  (some(latitude), some(longitude)) = (@latitude, @longitude)
-    else fail Refusal { reason: "Pick a town from the list, or give a latitude and a longitude." }
+  if @latitude.is_blank() or @longitude.is_blank() {
+    fail Refusal { reason: "Pick a town from the list, or give a latitude and a longitude." }
+  }
+
+  latitude = read_latitude(@latitude)
+    else fail Refusal { reason: "Give the latitude as a number from -90 to 90." }
+  longitude = read_longitude(@longitude)
+    else fail Refusal { reason: "Give the longitude as a number from -180 to 180." }
   Party {
     id: 0,
     name: unicode.trim(@name),

@@ -42,5 +42,5 @@ test "coordinates typed by hand outlast a town whose name begins like a listed o
   tab.type("Latitude", "52.2571")
   tab.type("Longitude", "4.5721")
   for so_far in ["Liss", "Lisse", "Lisserbroek"] { tab.type("Town", so_far) }
-  expect (tab.value("Latitude"), tab.value("Longitude")) == ("52.257100", "4.572100")
+  expect (tab.value("Latitude"), tab.value("Longitude")) == ("52.2571", "4.5721")
 }
