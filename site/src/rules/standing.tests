@@ -25,3 +25,19 @@ test "the months leave no day out, and count none twice" {
   for at in 1..months.size { expect months[at].through == months[at - 1].after }
   expect months_back_to(today, first).is_empty()
 }
+
+type Offset = Int where 0 <= it <= 800
+
+test "the months' rent adds up to the rent to date, whatever the dates of the issues" (
+  issues: List<Offset>,
+  now: Offset,
+) {
+  var account = Account()
+  days = issues.sorted().map(it => 20_000 + it)
+  for day in days { account.receive(1, 1, day, day + 3) }
+  (today, terms) = (20_000 + now, Terms { free_days: 3, daily_rent: 1.20 })
+  months =
+    months_back_to(Date.from_day_number(days.first() else today), Date.from_day_number(today))
+  expect months.sum(month => rent_for(account, :buyer, terms, month))
+    == rent_for(account, :buyer, terms, all_days_to(today))
+}

@@ -40,7 +40,8 @@ test "a printed statement has all of its lines, whichever page or filter is on s
   expect lines(tab) == printed.filter(it => it.starts_with("Trolleys"))
 }
 
-// An issue every 30 days gives each table a second page. One trolley of a return is in dispute.
+// An issue every 30 days gives each table a second page. One trolley of a return is in dispute, and
+// the last two slips are ahead.
 fn long_book() -> Book {
   var book = small_book(days_ago(900))
   for months in reverse 0..30 {
@@ -50,6 +51,10 @@ fn long_book() -> Book {
 
   back = slip_of(days_ago(40), :handover(buyer, depot), counts(3, 0, 0), counts(1, 0, 0))
   _ = book.add_slip(back, days_ago(0))
+  for (ago, from, to) in [(-40, depot, buyer), (-60, buyer, depot)] {
+    _ = book.add_slip(slip_of(days_ago(ago), :handover(from, to), counts(2, 0, 0)), days_ago(ago))
+  }
+
   book
 }
 
@@ -102,7 +107,7 @@ test "a printout keeps the order that's on screen" {
   tab.click("Rent by issue")
   tab.click(role(:button, "Rent"))
   first_page = lines(tab)
-  expect first_page[0].ends_with("€0.00") and first_page[1].ends_with("€4.05")
+  expect first_page[..3].map(it => "{it.cut_text("€").1 else ""}") == ["0.00", "0.00", "4.05"]
   tab.click("Next page")
   expect_whole_printout(tab, "Rent by issue", first_page + lines(tab))
 }
