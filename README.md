@@ -9,14 +9,6 @@ A register of the trolleys, shelves and buckets that leave a flower auction and 
 
 Serve site/dist at the top of a site, and have it answer unknown paths with index.html.
 
-## Questions for the owner
-
-1. **Should slips dated after today count yet?** They come from a backup, or from a clock that was wrong, and they count at once, with no warning. So a dispute that's settled next month has its trolleys offered for a handover today, and the book then refuses the drafted slip. An issue dated next year shows as owed "today". The page could warn of such slips, leave them out until their day, or refuse the backup, though that would shut a clerk out of their own book.
-2. **Should a correction keep what it replaced?** Correcting a slip writes over its old figures, and one click on *Reopen the dispute* erases the settlement's date and counts. Only a void leaves a trace. A slip could keep its history.
-3. **What happens when the book is full?** At about 20,000 slips the browser has no more room, and there's no way to close a year and carry over what's owed.
-4. **Should the total saving leave out a party that has to go to a depot anyway?** It counts that trip as saved, so these handovers may really save less.
-5. **Is "in hand the longest" without a break, or in total?** It's built as without a break. The two differ only for one issue's items that were in different disputes.
-
 ## Using it
 
 A first visit opens a sample with made-up traders. **Start my own book** empties it.
@@ -25,7 +17,7 @@ A first visit opens a sample with made-up traders. **Start my own book** empties
 - **New slip** records a handover, new equipment or a loss. Under *Disputed*, put how many the other side denies getting.
 - **Slips** lists them. Open one to see which issues it was matched to, and to print, correct, void or settle it. *Reopen the dispute* erases a settlement, so it asks first, with the settlement's date and how many of each disputed kind arrived.
 - **Handovers** shows direct trips on a map, and drafts their slips. A buyer has empties when it holds more than its *working stock*, and a grower needs them when it holds less.
-  - A grower or a buyer is left out while it's on a slip that's *ahead*, which is one that isn't void, and is dated or settled after today. Handovers names them, and plans for the others as if they had nothing spare and needed nothing. A depot on such a slip still counts as a nearest depot.
+  - A grower or a buyer is left out while it's on a slip that's *ahead*, which is one that isn't void, and is dated or settled after today. Handovers names those, and the others are planned as if those had nothing spare and needed nothing. A depot on such a slip still counts as a nearest depot.
   - **Skip** sets a trip aside until the page is reloaded, or one of its parties is renamed.
   - The total saving, here and on Overview, is the distance to the nearest depot of each party that's in a listed handover, counted once, less the direct distances of all the listed handovers. Skipped ones don't count, and the total is never shown as less than zero. Each card counts both of its parties' trips, so the cards can add up to more.
   - The total takes each of those trips to be saved. But a buyer with empties left over, or a grower who is still short, may have to go to a depot anyway.
@@ -33,12 +25,20 @@ A first visit opens a sample with made-up traders. **Start my own book** empties
   - A latitude or a longitude takes a point or a comma in any language, and any number of decimals. It's rounded to six, with halves away from zero, and then has to be in range.
   - Each item that the party received is on one line of *Rent by issue*. It's handed on or lost, which includes what a settlement found to have arrived, or in an open dispute, or still owed, which includes what a settlement found not to have arrived. The file's last column, `status`, says which.
   - A line's days charged are all that its items cost the party, before and after any disputes. Items share a line if their kind, issue slip, outcome, the outcome's slip and their days charged are the same.
-  - A party's printout, from *Print* or the browser's own command, names the chosen table and has all of its lines and columns, in the order that's on screen. The screen's page, search and filters make no difference. The lists on other screens are printed as they're shown.
+  - A party's printout, from *Print* or the browser's own command, names the chosen table and has all of its lines and columns, in the order that's on screen. The screen's page, search and filters make no difference. Chromium took about 40 seconds to print one of 15,600 lines. The lists on other screens are printed as they're shown.
 - **Settings** has the free days, the rents, the longest handover, and backups.
 
 ## Where the brief is silent
 
-The owner has confirmed how disputes stop and resume rent, that a return takes first the items in hand the longest, the straight-line distances and serving the largest saving first, and that one set of terms with no payments will do for now. The rest are choices, which the owner may want to change.
+The owner has confirmed how disputes stop and resume rent, that a return takes first the items in hand the longest, the straight-line distances and serving the largest saving first, and that one set of terms with no payments will do for now. The owner has also decided these.
+
+- **A correction keeps no history.** It writes over the slip's old figures, and only a void leaves a trace.
+- **The limit of about 20,000 slips stands.** The browser then has no more room, and there's no way to close a year.
+- **The total saving** stays as it's explained above, even for a party that may have to go to a depot anyway.
+- **"In hand the longest"** means without a break, and not in total.
+- **A slip that's ahead** counts at once, with a warning, and keeps its growers and buyers out of the handovers.
+
+The details below are otherwise choices, which the owner may want to change.
 
 - **A disputed quantity** counts in its sender's holding, set apart, until it's settled. *Who owes what* and the statements show it beside both of the slip's parties, so that column can add up to more than the fleet has in dispute. Its rent stops on the slip's date, and rent from before then stands. Nobody is ever charged for the days in dispute. Items found to have arrived are aged from the slip, and their free days start at the settlement. The others keep their old age, and the free days that they had left.
 - **A return or a loss takes the oldest issues first,** by their dates and then their slips' numbers. Of one issue slip's items, it takes first those that have been in hand the longest without a break. So those that were never disputed go before any that came back from a dispute, and those go in the order of their settlements. Items that a settlement found to have arrived count as in hand from then. A slip's agreed items are taken before its disputed ones, and of those, the first taken are the ones that a settlement finds to have arrived.
@@ -65,10 +65,10 @@ The proofs are in site/src/rules, and the names in brackets are its files. They 
 | The handovers miss no trip, and serve the largest saving first. | Each is from a buyer to a grower who's near enough, isn't skipped or left out, saves something against their nearest depots, and carries all that those above it have left spare and needed. They're in the order of their savings. For any such pair and any kind, the handovers that save at least as much use up the buyer's empties or the grower's need (handovers, routes). | The distance between two places, which the claims share with the code. The order of equal savings, and which of two equally near depots is named. |
 | The total saving never counts a party's trip to its depot twice. | The total is each party's trip, as its first card has it, less all the direct trips, or zero if that's more (handovers). | The distance between two places. |
 | For each kind, a statement's lines count every item that the party received exactly once, and its "Still owed" lines add up to what it owes. | A kind's lines add up to what the slips gave the party. Those still owed add up to what it holds undisputed, and those in dispute to what it sent that's still disputed (statement, ledger). | Which line each item is on, with its dates and slips, whether it was handed on or lost, and which items share a line. The table and the file. |
-| The rent on a statement's lines adds up to the party's rent to date. | Both are each kind's daily rent times the items charged, day by day, for a grower or a buyer (statement, account, standing). | Each line's own days and rent. |
+| The rent on a statement's lines adds up to the party's rent to date. | Both are each kind's daily rent times the items charged, day by day, for a grower or a buyer (statement, account, standing). | Each line's own days and rent. That the months add up to it too. That a printout has every line. |
 | A kept book is *sound*: nobody hands on more than they held undisputed, every slip makes sense and names only parties in the book, and no two parties share an id or a name. | An empty book, the sample and any book that's read are sound, and no change makes a sound book unsound. Restoring or starting over only ever puts a sound one in its place. A sound book balances under any terms (book, soundness). | That the browser's slot holds only those books, and that a saved book reads back as it was. |
 | A slip is refused only for a reason, and a refusal changes nothing. | A slip, a correction, a settlement or a void is accepted just when it makes sense, isn't dated after today unless it's being voided, and leaves nobody short. A changed slip must also still be as the clerk saw it. Nothing else in the book changes. A backup is accepted just when it can be decoded and is sound (book, soundness). | The words of each refusal. |
-| A settlement is never erased without the clerk's yes. | Every change to a slip keeps its settlement's date, what was disputed and what arrived, unless it follows a yes (../app.stet). A restore or a fresh start follows one too. | The question's words, and that the yes was to that question. |
+| A settlement is never erased without the clerk's yes. | Every change to a slip keeps its settlement's date, what was disputed and what arrived, unless it follows a yes (site/src/app.stet). A restore or a fresh start follows one too. | The question's words, and that the yes was to that question. |
 | A change to a party never undoes one that the clerk hasn't seen, or lets it off its rent. | A party is added or changed just when its name isn't blank or another's, while there are ids left. One that's changed or removed must still be as the clerk saw it, and one that's on a slip can't be removed or change its role. Nothing else in the book changes (book, soundness). | That the form keeps the party as it was when opened. |
 
 A slip *makes sense* if it has a quantity, isn't dated before 2000 or settled before its date, and is a handover between two different parties, or else an undisputed loss or purchase. New equipment goes to a depot.
@@ -77,7 +77,9 @@ The page is proved to save in only two ways. It restores or starts over, after a
 
 It's also proved that following the items in order never ends their free days early, or leaves them more than the terms give. That a settlement covers exactly what was disputed is checked on every call.
 
-The tests compare the ledger and the statements with a slow model that follows every item a day at a time, and the handovers with one that moves an item at a time. All that the page draws and saves is only tested, mostly against a small book whose figures were worked out by hand (site/src/worked_book.tests). Another, of 150 parties and 10,000 slips, is restored, added to and read back in Chromium (site/src/large_book.tests). That checks its figures and that it fits in storage, but its speed only against a two-minute limit.
+The warning of slips that are ahead, the reading of coordinates and the printouts are only tested, the last in Chromium alone.
+
+The tests compare the ledger and the statements with a slow model that follows every item a day at a time, and the handovers with one that moves an item at a time. All that the page draws and saves is only tested, mostly against a small book whose figures were worked out by hand (site/src/worked_book.tests). Another, of 150 parties and 10,000 slips, is restored, added to, read back and printed in Chromium (site/src/large_book.tests). That checks its figures and that it fits in storage, but its speed only against a two-minute limit.
 
 ## The code
 
