@@ -29,22 +29,11 @@ proof fn has_it_today(plan: [Handover], party: PartyId, kind: Kind, book: Book, 
   require sent(plan, party, kind) <= max(0, book.slips.sum(slip => gain(slip, kind, party)))
   claim can_spare(sent(plan, party, kind), party, kind, book, today)
 
-  if is_on_a_slip_ahead(party, book, today) {
-    sum_same(plan, it => if it.route.buyer.id == party { it.load.of(kind) } else { 0 }, _ => 0)
-    return
-  }
+  if is_on_a_slip_ahead(party, book, today) { return }
 
   prove every day: Day {
     day <= today.day_number()
       or book.slips.sum(slip => gain(slip, kind, party))
         == book.slips.sum(slip => gain_before(slip, kind, party, day))
-  } by {
-    if day > today.day_number() {
-      sum_same(
-        book.slips,
-        slip => gain(slip, kind, party),
-        slip => gain_before(slip, kind, party, day),
-      )
-    }
   }
 }
