@@ -38,6 +38,8 @@ view AllLines<T: fields.Fields + Owned + Copy>(
   cell: view(T, Text),
 ) {
   live order = table.sorts.map(it => it.text()).join(",")
+
+  // This table only sorts, so its rows need no ids.
   live whole = data_table.table(
     table.records,
     _ => "",

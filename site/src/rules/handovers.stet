@@ -34,7 +34,7 @@ fn working_stock(book: Book, party: PartyId, kind: Kind) -> Amount {
   if book.party(party) is some(found) { found.working_stock.of(kind) } else { 0 }
 }
 
-// A slip that's ahead already counts in the ledger, which so can't say what these have today.
+// The ledger already counts a slip that's ahead, so it can't say what these parties have today.
 pub fn left_out(book: Book, today: Date) -> List<Party> {
   claim identical(
     result,

@@ -23,7 +23,8 @@ proof fn stays_used_up(route: Route, plan: [Handover], next: Handover, book: Boo
   filter_join(plan, [next], it => saving(it.route) >= saving(route))
 }
 
-// A party that's on no slip that's ahead holds from today on just what the ledger says.
+// A party that's on a slip that's ahead sends nothing. Any other holds, from today on, just what
+// all of its slips add up to.
 proof fn has_it_today(plan: [Handover], party: PartyId, kind: Kind, book: Book, today: Date) {
   require every it in plan { not is_on_a_slip_ahead(it.route.buyer.id, book, today) }
   require sent(plan, party, kind) <= max(0, book.slips.sum(slip => gain(slip, kind, party)))
