@@ -1,6 +1,6 @@
 # Flower Trolley Return Book
 
-A register of the trolleys, shelves and buckets that leave a flower auction and should come back. It ages what each grower and buyer owes, works out the rent, and finds buyers who could take their empties straight to a nearby grower. It runs in the browser with no server. It's written in Stet, whose pages are experimental.
+A register of the trolleys, shelves and buckets that leave a flower auction and should come back. It ages what each grower and buyer owes, works out and bills the rent, and finds buyers who could take their empties straight to a nearby grower. It runs in the browser with no server. It's written in Stet, whose pages are experimental.
 
     stet run --watch                 # serves the page, with Node 22.15 or later
     stet prove --thorough
@@ -21,29 +21,44 @@ A first visit opens a sample with made-up traders. **Start my own book** empties
   - **Skip** sets a trip aside until the page is reloaded, or one of its parties is renamed.
   - The total saving, here and on Overview, is the distance to the nearest depot of each party that's in a listed handover, counted once, less the direct distances of all the listed handovers. Skipped ones don't count, and the total is never shown as less than zero. Each card counts both of its parties' trips, so the cards can add up to more.
   - The total takes each of those trips to be saved. But a buyer with empties left over, or a grower who is still short, may have to go to a depot anyway.
-- **Parties** has the growers, buyers and depots. A grower's or a buyer's page is its statement, with its rent by month and by issue, and a CSV file of the latter.
+- **Parties** has the growers, buyers and depots. A grower's or a buyer's page is its statement, with its rent by month and by issue, and a CSV file of the latter. It also has the party's invoices, payments and balance, and *Record a payment*.
   - A latitude or a longitude takes a point or a comma in any language, and any number of decimals. It's rounded to six, with halves away from zero, and then has to be in range.
-  - Each item that the party received is on one line of *Rent by issue*. It's handed on or lost, which includes what a settlement found to have arrived, or in an open dispute, or still owed, which includes what a settlement found not to have arrived. The file's last column, `status`, says which.
+  - Each item that the party received is on one line of *Rent by issue*. It's handed on or lost, which includes what a settlement found to have arrived, or in an open dispute, or still owed, which includes what a settlement found not to have arrived. A lost line says "Lost", and the file's last column, `status`, tells all four apart.
   - A line's days charged are all that its items cost the party, before and after any disputes. Items share a line if their kind, issue slip, outcome, the outcome's slip and their days charged are the same.
   - A party's printout, from *Print* or the browser's own command, names the chosen table and has all of its lines and columns, in the order that's on screen. The screen's page, search and filters make no difference. Chromium took about 40 seconds to print one of 15,600 lines. The lists on other screens are printed as they're shown.
-- **Settings** has the free days, the rents, the longest handover, and backups.
+- **Invoices** closes the months, lists every invoice and offers that list as CSV, and shows each grower's and buyer's balance. Open an invoice to print it.
+- **Settings** has the dated terms, the longest handover, and backups.
+
+## Billing
+
+- **Terms** give each kind its free days, daily rent and loss price. They're saved with a starting date, past or future, hold until the next, and replace any with the same date. All but the first can be removed. Terms that start in or before a closed month can't be added, replaced or removed.
+  - Each day is charged at that day's rent, and a loss at the price on its slip's date. No rent figure includes a loss price.
+  - An item gets the free days in force on its slip's date, or on the settlement's if that found it to have arrived. Later terms don't change them.
+- **Months are closed** in order, each once it's over, starting with that of the earliest slip that isn't void. The page shows each party's total and asks, since closing can't be undone. A yes is refused if another tab has closed that month, or changed what it would bill.
+- **An invoice** goes to each grower or buyer that has any line. It's dated on the day of closing, with the party's name and town as they were then, and it never changes. Numbers run on from 1, in the order that the parties were added. One with a negative total is headed "Credit note". There's no VAT. It has these lines, less any of €0.00:
+  - the item-days for each kind and daily rent;
+  - each kind on each loss slip;
+  - an adjustment for each earlier month whose rent and losses now differ from all that's been invoiced for it. So a slip in a closed month can still be written or changed.
+- **A payment** is a grower's or a buyer's, is above zero, and is dated from 2000 to today. It can be voided, after a question, but never deleted.
+- **A balance** is a party's invoices less its payments that aren't void, and may be in credit. Payments and credit notes cover its oldest invoices first.
+- **A party with an invoice or a payment,** even a void one, can't be removed or change its role.
+- **A book from before billing** opens with the same figures and nothing closed. Its terms start on 1 January 2000, with loss prices of zero, as do the sample's and an empty book's.
 
 ## Where the brief is silent
 
-The owner has confirmed how disputes stop and resume rent, that a return takes first the items in hand the longest, the straight-line distances and serving the largest saving first, and that one set of terms with no payments will do for now. The owner has also decided these.
+The owner has confirmed how disputes stop and resume rent, that a return takes first the items in hand the longest, and the straight-line distances and serving the largest saving first. The owner has also decided these.
 
 - **A correction keeps no history.** It writes over the slip's old figures, and only a void leaves a trace.
 - **The limit of about 20,000 slips stands.** The browser then has no more room, and there's no way to close a year.
 - **The total saving** stays as it's explained above, even for a party that may have to go to a depot anyway.
 - **"In hand the longest"** means without a break, and not in total.
-- **A slip that's ahead** counts at once, with a warning, and keeps its growers and buyers out of the handovers.
+- **A slip that's ahead** counts at once, with a warning, and keeps its growers and buyers out of the handovers. If both of its dates are after today, it has to be voided and written again.
 
 The details below are otherwise choices, which the owner may want to change.
 
 - **A disputed quantity** counts in its sender's holding, set apart, until it's settled. *Who owes what* and the statements show it beside both of the slip's parties, so that column can add up to more than the fleet has in dispute. Its rent stops on the slip's date, and rent from before then stands. Nobody is ever charged for the days in dispute. Items found to have arrived are aged from the slip, and their free days start at the settlement. The others keep their old age, and the free days that they had left.
 - **A return or a loss takes the oldest issues first,** by their dates and then their slips' numbers. Of one issue slip's items, it takes first those that have been in hand the longest without a break. So those that were never disputed go before any that came back from a dispute, and those go in the order of their settlements. Items that a settlement found to have arrived count as in hand from then. A slip's agreed items are taken before its disputed ones, and of those, the first taken are the ones that a settlement finds to have arrived.
-- **Rent** is per item per calendar day. The day of issue and the free days after it cost nothing, and the day of return or loss is charged. Depots pay none. The page records no payments, and no price for a loss.
-- **There's one set of terms,** so changing it changes past rent too.
+- **Rent** is per item per calendar day. The day of issue and the free days after it cost nothing, and the day of return or loss is charged. Depots pay none, and aren't billed for their losses.
 - **Slips count in the order of their dates,** and within a day by number. A slip, a correction or a void is refused if anyone would then hand on more than they held undisputed, on that slip or a later one. So is a date before 2000 or after today. No slip is deleted.
 - **A slip that's ahead** may come from a backup or a wrong clock. It's accepted, and counts at once in holdings and ages. Every screen then warns of it, says how many there are and leads to them. On paper, only the statement of a party that's on one has the warning, which counts and names that party's own. The warning ends, and the party is back in the handovers, within a minute of the day's coming, or when the slip is put right or voided.
   - To put one right, correct its date, or reopen its dispute and settle it again. If both of its dates are after today, either change is refused for the other date, so void it and write it again.
