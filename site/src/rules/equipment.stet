@@ -11,8 +11,9 @@ pub type Count = Int where 0 <= it <= 999_999, "Give a whole number from 0 to 99
 pub type Euros = Decimal(2)
 pub type FreeDays = Int where 0 <= it <= 365, "Give a whole number from 0 to 365."
 pub type DailyRent = Euros where 0 <= it <= 1000, "Give an amount from 0 to 1,000."
+pub type LossPrice = Euros where 0 <= it <= 1_000_000, "Give an amount from 0 to 1,000,000."
 
-pub data Terms is Json { free_days: FreeDays, daily_rent: DailyRent }
+pub data Terms is Json { free_days: FreeDays, daily_rent: DailyRent, loss_price: LossPrice = 0 }
 
 // One value for each kind. It has no total, since trolleys and buckets don't add up to anything.
 pub data PerKind<T> { trolleys: T, shelves: T, buckets: T }
