@@ -3,8 +3,8 @@ import json
 import test_tabs { BrowserTab, open_tab }
 import time { Date }
 import ./rules/book { Book }
-import ./rules/equipment { Terms }
-import ./rules/fixtures { counts, depot, party_at, slip_of }
+import ./rules/fixtures { counts, depot, party_at, slip_of, trolley_terms }
+import ./rules/schedule { first_start }
 import ./rules/slips { Slip }
 import ./worked_book { days_ago }
 import ./rules/places
@@ -16,7 +16,7 @@ pub const groen = 4
 // A settlement finds that all 8 arrived.
 pub fn bos_book(settled_on: Date? = none, later: [Slip] = []) -> Book {
   var book = Book()
-  book.terms.trolleys = Terms { free_days: 3, daily_rent: 1 }
+  book.save_terms(trolley_terms(first_start, 3, 1))
   var parties = [
     party_at("Depot", :depot, 52.26),
     party_at("Bos", :buyer, 52.26),

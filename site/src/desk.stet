@@ -9,6 +9,7 @@ import ./rules/book { Book, Kilometers, Refusal, is_sound, read_book }
 import ./rules/equipment { PerKind, Terms }
 import ./rules/lots { Day }
 import ./rules/parties { Party }
+import ./rules/schedule { DatedTerms }
 import ./rules/slips { Slip }
 import ./sample
 
@@ -50,7 +51,7 @@ pub fn remove_party(seen: Party) { change_book(book => book.remove_party(seen)) 
 
 pub fn set_terms(terms: PerKind<Terms>, nearby_km: Kilometers) {
   change_book(book => {
-    book.terms = terms
+    book.save_terms(DatedTerms { start: schedule.first_start, kinds: terms })
     book.nearby_km = nearby_km
   })
 }

@@ -23,7 +23,7 @@ fn debt_of(party: Party, kind: Kind, book: Book, ledger: Ledger, today: Day) -> 
     owed: account.agreed(),
     ages: standing.ages_in(account, today),
     disputed: standing.disputed_with(party.id, kind, book.slips),
-    rent: standing.rent_for(account, party.role, book.terms.of(kind), standing.all_days_to(today)),
+    rent: standing.rent_for(account, party.role, book.terms, kind, standing.all_days_to(today)),
   }
 }
 
@@ -39,7 +39,7 @@ fn columns() -> List<data_table.Column> {
 
 pub view Ageing() {
   var kind = Kind.trolley
-  live terms = desk.current.terms.of(@kind)
+  live terms = desk.current.terms.on(desk.day, @kind)
   live debts = desk.current.parties
     .filter(party => party.role.pays_rent)
     .map(party => debt_of(party, @kind, desk.current, desk.ledger, desk.day))

@@ -18,12 +18,7 @@ Month is fields.Fields
 
 pub view RentByMonth(party: Party) {
   fn rent(kind: Kind, period: Period) -> Euros {
-    rent_for(
-      desk.ledger.of(kind).account(party.id),
-      party.role,
-      desk.current.terms.of(kind),
-      period,
-    )
+    rent_for(desk.ledger.of(kind).account(party.id), party.role, desk.current.terms, kind, period)
   }
 
   live first =

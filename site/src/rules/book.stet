@@ -8,6 +8,7 @@ import ./ledger { Ledger }
 import ./meaning { balances }
 import ./parties { Party }
 import ./postings { PartyId }
+import ./schedule { DatedTerms, Schedule }
 import ./slips { Slip }
 import ./soundness { is_dated_by, is_free_name, keep_the_rules, makes_sense }
 
@@ -26,7 +27,7 @@ pub type Book {
   pub readonly parties: List<Party>,
   // A slip's number is its position, counted from 1. None is ever removed.
   pub readonly slips: List<Slip>,
-  pub terms: PerKind<Terms> = usual_terms,
+  pub readonly terms: Schedule,
   pub nearby_km: Kilometers = 15,
   pub is_sample: Bool = false,
   last_party_id: u32 = 0,
@@ -40,7 +41,33 @@ pub type Book {
     }
   }
 
-pub Book is Json
+pub Book is Json {
+  is_saved = true
+  version = 2
+
+  fn upgrade(take old: BookV1) -> Book {
+    Book {
+      parties: old.parties,
+      slips: old.slips,
+      terms: Schedule(old.terms),
+      nearby_km: old.nearby_km,
+      is_sample: old.is_sample,
+      last_party_id: old.last_party_id,
+    }
+  }
+}
+
+// A book as it was saved before terms had dates.
+data BookV1 {
+  parties: List<Party>,
+  slips: List<Slip>,
+  terms: PerKind<Terms> = usual_terms,
+  nearby_km: Kilometers = 15,
+  is_sample: Bool = false,
+  last_party_id: u32 = 0,
+}
+
+pub BookV1 is Json
 
 pub spec fn is_sound(book: Book) -> Bool {
   keep_the_rules(book.slips, book.parties, book.last_party_id)
@@ -49,7 +76,7 @@ pub spec fn is_sound(book: Book) -> Bool {
 pub fn Book.new() -> Book {
   claim is_sound(result)
 
-  Book { parties: [], slips: [] }
+  Book { parties: [], slips: [], terms: Schedule(usual_terms) }
 }
 
 pub fn Book.party(self, id: PartyId) -> read Party? { @parties.first_where(it => it.id == id) }
@@ -199,6 +226,19 @@ pub fn Book.replace_slip(edit self, seen: Slip, changed: Slip, today: Date) {
   tried[seen.number - 1] = numbered
   @check_balance(tried, seen.number)
   @slips = tried
+}
+
+// The terms take the place of any that start on the same date.
+pub fn Book.save_terms(edit self, terms: DatedTerms) {
+  claim succeeds == (terms.first_day() >= schedule.first_start.day_number())
+  claim identical(self, Book { ..old self, terms: @terms })
+  claim if fails { identical(self, old self) } else { @terms.sets.has(terms) }
+
+  if terms.first_day() < schedule.first_start.day_number() {
+    refuse("Terms can't start before 2000.")
+  }
+
+  @terms.put(terms)
 }
 
 // Reads a saved book or a backup, which has to keep every rule that a change does.

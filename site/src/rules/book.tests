@@ -130,7 +130,8 @@ type Action =
   | add_party(Party)
   | change_party(Id, Party)
   | remove_party(Id)
-  | set_terms(PerKind<Terms>, Kilometers)
+  | save_terms(InMarch, PerKind<Terms>)
+  | set_nearby_km(Kilometers)
 
 type Actions = List<Action> where it.size <= 20
 
@@ -169,7 +170,8 @@ fn act(edit book: Book, action: Action) {
     :add_party(party) => _ = book.add_party(party)
     :change_party(id, party) => book.change_party(listed(book, id), party)
     :remove_party(id) => book.remove_party(listed(book, id))
-    :set_terms(terms, nearby_km) => (book.terms, book.nearby_km) = (terms, nearby_km)
+    :save_terms(day, kinds) => book.save_terms(DatedTerms { start: march(day), kinds })
+    :set_nearby_km(nearby_km) => book.nearby_km = nearby_km
   }
 }
 

@@ -1,10 +1,11 @@
 // A small book for tests. Its parties lie on one meridian, where a hundredth of a degree is 1.112
 // km.
 import time { Date }
-import ./book { Book }
-import ./equipment { Count, PerKind }
+import ./book { Book, usual_terms }
+import ./equipment { Count, DailyRent, FreeDays, LossPrice, PerKind, Terms }
 import ./parties { Party, Role }
 import ./places { Latitude, Place }
+import ./schedule { DatedTerms }
 import ./slips { Line, Movement, Slip }
 
 pub const depot = 1
@@ -38,6 +39,19 @@ pub fn slip_of(
 ) -> Slip {
   lines = equipment.per_kind(kind => Line { count: sent.of(kind), disputed: disputed.of(kind) })
   Slip { number: 0, date, movement, lines }
+}
+
+// Shelves and buckets keep their usual terms.
+pub fn trolley_terms(
+  start: Date,
+  free_days: FreeDays,
+  daily_rent: DailyRent,
+  loss_price: LossPrice = 0,
+) -> DatedTerms {
+  DatedTerms {
+    start,
+    kinds: PerKind { ..usual_terms, trolleys: Terms { free_days, daily_rent, loss_price } },
+  }
 }
 
 // Slip 1 gives the depot 100 trolleys, 200 shelves and 1,000 buckets.

@@ -1,7 +1,7 @@
 // The ledger is never saved. It's worked out from the slips, in the order of their dates, so a
 // slip that's entered late or corrected is matched as if it had been right from the start.
 import ./account { agreed_in, charged_on, disputed_in, holding_of, received_in }
-import ./equipment { Kind, PerKind, Terms }
+import ./equipment { Kind, PerKind }
 import ./lots { Day }
 import ./meaning {
   balances, bought, events, events_on, gain, gain_before, lost, received, still_disputed,
@@ -11,29 +11,30 @@ import ./postings {
   Change, PartyId, Posting, agreed_before, agreed_gain, disputed_gain, holding_after, paying_on,
   received_by,
 }
+import ./schedule { Schedule }
 import ./slips { Slip }
 
 pub type Ledger = PerKind<Pool>
 
 // Fails with a Shortfall if anyone would give up more than they held undisputed at the time.
-pub fn work_out(slips: [Slip], terms: PerKind<Terms>) -> Ledger {
+pub fn work_out(slips: [Slip], terms: Schedule) -> Ledger {
   claim succeeds == balances(slips)
   claim if succeeds { follows(result, slips, terms) }
 
   PerKind {
-    trolleys: pool_of(slips, :trolley, terms.trolleys),
-    shelves: pool_of(slips, :shelf, terms.shelves),
-    buckets: pool_of(slips, :bucket, terms.buckets),
+    trolleys: pool_of(slips, :trolley, terms),
+    shelves: pool_of(slips, :shelf, terms),
+    buckets: pool_of(slips, :bucket, terms),
   }
 }
 
-fn pool_of(slips: [Slip], kind: Kind, terms: Terms) -> Pool {
+fn pool_of(slips: [Slip], kind: Kind, terms: Schedule) -> Pool {
   claim succeeds == postings.never_runs_short(events(slips, kind))
   claim if succeeds { follows_its_own_lines(result, slips, kind) }
   claim if succeeds { charges_only_agreed(result, slips, kind) }
   claim if succeeds { follows_each_item(result, slips, kind, terms) }
 
-  Pool(kind, history_of(slips, kind), terms.free_days)
+  Pool(kind, history_of(slips, kind), terms)
 }
 
 fn history_of(slips: [Slip], kind: Kind) -> List<Posting> {
@@ -85,11 +86,11 @@ fn postings_of(slip: Slip, kind: Kind) -> List<Posting> {
   [first, Posting { slip: slip.number, day: settled_on.day_number(), change: settlement }]
 }
 
-pub spec fn follows(ledger: Ledger, slips: [Slip], terms: PerKind<Terms>) -> Bool {
+pub spec fn follows(ledger: Ledger, slips: [Slip], terms: Schedule) -> Bool {
   every kind: Kind {
     follows_its_own_lines(ledger.of(kind), slips, kind)
       and charges_only_agreed(ledger.of(kind), slips, kind)
-      and follows_each_item(ledger.of(kind), slips, kind, terms.of(kind))
+      and follows_each_item(ledger.of(kind), slips, kind, terms)
   }
 }
 
@@ -106,12 +107,12 @@ spec fn follows_its_own_lines(pool: Pool, slips: [Slip], kind: Kind) -> Bool {
 
 // Each party has the very items that following them one at a time gives it. On each day it pays for
 // all those that were in hand and past their free days, and for no others.
-spec fn follows_each_item(pool: Pool, slips: [Slip], kind: Kind, terms: Terms) -> Bool {
+spec fn follows_each_item(pool: Pool, slips: [Slip], kind: Kind, terms: Schedule) -> Bool {
   every party: PartyId {
-    holding_of(pool.account(party)) == holding_after(events(slips, kind), party, terms.free_days)
+    holding_of(pool.account(party)) == holding_after(events(slips, kind), party, terms, kind)
       and every day: Day {
         charged_on(pool.account(party), day)
-          == paying_on(events(slips, kind), party, terms.free_days, day)
+          == paying_on(events(slips, kind), party, terms, kind, day)
       }
   }
 }

@@ -1,8 +1,10 @@
 // The ledger is compared with a slow model, which follows each item by itself, a day at a time.
 import csv
 import time { Date }
-import ./equipment { Euros, per_kind }
+import ./equipment { Euros, Terms, per_kind }
+import ./schedule { DatedTerms }
 import ./slips { Line, Movement }
+import ./standing { Period, rent_for }
 import ./statement { as_csv, charges_of }
 
 type Who = Int where 1 <= it <= 3
@@ -38,7 +40,38 @@ data Model {
   charged: Map<(Int, Int), Int> = Map(),
 }
 
-fn date(day: Int) -> Date { Date.from_day_number(day) }
+// The model counts its days from this one.
+const day_0 = 20_000
+
+fn date(day: Int) -> Date { Date.from_day_number(day_0 + day) }
+
+// Each kind's free days, and its daily rent in steps of 7 cents.
+type Offer = PerKind<(Few, Few)>
+type Changes = List<(AnyDay, Offer)> where it.size <= 5
+
+// The changes are in the order that they were saved in.
+data Offers { first: Offer, changes: Changes }
+
+fn terms_in(offer: Offer, kind: Kind) -> Terms {
+  Terms { free_days: offer.of(kind).0, daily_rent: Euros.units(offer.of(kind).1 * 7) }
+}
+
+fn Offers.on(self, day: Int, kind: Kind) -> Terms {
+  for start in reverse 0..=day {
+    if @changes.last_where(it => it.0 == start) is some((_, offer)) { return terms_in(offer, kind) }
+  }
+
+  terms_in(@first, kind)
+}
+
+fn Offers.saved(self) -> Schedule {
+  var terms = Schedule(per_kind(kind => terms_in(@first, kind)))
+  for (day, offer) in @changes {
+    terms.put(DatedTerms { start: date(day), kinds: per_kind(kind => terms_in(offer, kind)) })
+  }
+
+  terms
+}
 
 fn slip_for(step: Step, number: Int) -> Slip {
   lines = per_kind(kind => {
@@ -65,7 +98,7 @@ fn Model.charge(edit self, day: Int) {
 }
 
 fn Model.add(edit self, count: Int, holder: Int, slip: Slip, day: Int, free_days: Int) {
-  issued = slip.date.day_number()
+  issued = slip.date.day_number() - day_0
   for _ in 0..count {
     @items.push(Item {
       holder,
@@ -118,10 +151,11 @@ fn Model.settle(edit self, slip: Slip, line: Line, day: Int, free_days: Int) {
   @add(line.arrived, to, slip, day, free_days)
 }
 
-fn run_model(all: [Slip], kind: Kind, free_days: Int) -> Model? {
+fn run_model(all: [Slip], kind: Kind, offers: Offers) -> Model? {
   var model = Model {}
   for day in 0..=last_day {
     model.charge(day)
+    free_days = offers.on(day, kind).free_days
     for slip in all.filter(it => not it.is_void) {
       line = slip.lines.of(kind)
       if slip.date == date(day) and not model.enter(slip, line, day, free_days) { return none }
@@ -136,10 +170,10 @@ fn expect_same(pool: Pool, model: Model, party: Int) {
   held = pool.account(party)
   items = model.items.filter(item => item.holder == party)
   expect held.disputed() == items.count(item => item.frozen_by is not none)
-  expect held.lots.flat_map(lot => List.filled(lot.count, (lot.issued, lot.slip)))
+  expect held.lots.flat_map(lot => List.filled(lot.count, (lot.issued - day_0, lot.slip)))
     == items.filter(item => item.frozen_by is none).map(item => (item.issued, item.slip)).sorted()
   for day in 0..=last_day {
-    expect held.rent_days(day - 1, day) == (model.charged.get((party, day)) else 0)
+    expect held.rent_days(day_0 + day - 1, day_0 + day) == (model.charged.get((party, day)) else 0)
   }
 }
 
@@ -152,13 +186,13 @@ fn opening_slips() -> List<Slip> {
   })
 }
 
-test "the ledger agrees with following each item" (steps: List<Step>, free_days: PerKind<Few>) {
+test "the ledger agrees with following each item" (steps: List<Step>, offers: Offers) {
   set_time_limit(120s)
-  terms = per_kind(kind => Terms { free_days: free_days.of(kind), daily_rent: 1 })
+  terms = offers.saved()
   var accepted = opening_slips()
   for step in steps[..min(steps.size, 12)] {
     tried = accepted + [slip_for(step, accepted.size + 1)]
-    if Kind.all.all(kind => run_model(tried, kind, free_days.of(kind)) is not none) {
+    if Kind.all.all(kind => run_model(tried, kind, offers) is not none) {
       accepted = tried
     } else {
       expect work_out(tried, terms) fails pool.Shortfall { .. }
@@ -167,8 +201,16 @@ test "the ledger agrees with following each item" (steps: List<Step>, free_days:
 
   ledger = work_out(accepted, terms)
   for kind in Kind.all {
-    model = run_model(accepted, kind, free_days.of(kind)) else panic("the model accepted these")
-    for party in 1..=3 { expect_same(ledger.of(kind), model, party) }
+    model = run_model(accepted, kind, offers) else panic("the model accepted these")
+    for party in 1..=3 {
+      expect_same(ledger.of(kind), model, party)
+      var due: Euros = 0
+      for day in 1..=last_day {
+        due += offers.on(day, kind).daily_rent * (model.charged.get((party, day)) else 0)
+        period = Period { after: day_0, through: day_0 + day }
+        expect rent_for(ledger.of(kind).account(party), :buyer, terms, kind, period) == due
+      }
+    }
   }
 }
 
@@ -179,7 +221,7 @@ fn Model.statement(
   kind: Kind,
   all: [Slip],
   today: Int,
-  rent: Euros,
+  offers: Offers,
 ) -> List<Text> {
   gone = @gone.map(((item, slip)) => {
     (item, some(slip), if all[slip - 1].movement is :loss(_) { "lost" } else { "handed on" })
@@ -189,30 +231,29 @@ fn Model.statement(
     (item, item.frozen_by, if item.frozen_by is none { "still owed" } else { "in dispute" })
   })
 
-  var counts = Map<(Text, Int, Text), Int>()
+  var lines = Map<(Text, Int, Text), (Int, Euros)>()
   for (item, slip, status) in (gone + held).filter(it => it.0.holder == party) {
     went = if slip is some(number) { "{all[number - 1].date},{number}" } else { "," }
-    days = item.paid_days.count(day => day <= today)
-    counts.get_or_insert(("{date(item.issued)},{item.slip},{went}", days, status), 0) += 1
+    paid = item.paid_days.filter(day => day <= today)
+    edit line =
+      lines.get_or_insert(("{date(item.issued)},{item.slip},{went}", paid.size, status), (0, 0))
+    line.0 += 1
+    for day in paid { line.1 += offers.on(day, kind).daily_rent }
   }
 
-  counts.map(((dates, days, status), count) => {
-    "{kind.title},{count},{dates},{days},{rent * (count * days)},{status}"
+  lines.map(((dates, days, status), (count, rent)) => {
+    "{kind.title},{count},{dates},{days},{rent},{status}"
   })
 }
 
 // Some slips may be dated after `today`, as they can be in a backup from another time zone.
 test "a statement has each item once, with what became of it and all that it cost" (
   steps: List<Step>,
-  free_days: PerKind<Few>,
+  offers: Offers,
   today: AnyDay,
 ) {
   set_time_limit(120s)
-  terms = per_kind(kind => Terms {
-    free_days: free_days.of(kind),
-    daily_rent: Euros.units(120 + Int(kind)),
-  })
-
+  terms = offers.saved()
   var accepted = opening_slips()
   for step in steps[..min(steps.size, 12)] {
     tried = accepted + [slip_for(step, accepted.size + 1)]
@@ -221,16 +262,15 @@ test "a statement has each item once, with what became of it and all that it cos
   }
 
   ledger = work_out(accepted, terms)
-  models =
-    per_kind(kind => run_model(accepted, kind, free_days.of(kind)) else panic("these balance"))
+  models = per_kind(kind => run_model(accepted, kind, offers) else panic("these balance"))
   for party in 1..=3 {
-    charges = charges_of(party, ledger, terms, today)
+    charges = charges_of(party, ledger, terms, day_0 + today)
     var expected = List<Text>()
     for kind in Kind.all {
       model = models.of(kind)
       received = (model.items + model.gone.map(it => it.0)).count(item => item.holder == party)
       expect charges.filter(it => it.equipment == kind.title).sum(it => it.count) == received
-      expected.append(model.statement(party, kind, accepted, today, terms.of(kind).daily_rent))
+      expected.append(model.statement(party, kind, accepted, today, offers))
     }
 
     written = csv.rows(as_csv(charges), ',')[1..].map(cells => cells[1..].join(","))

@@ -6,6 +6,7 @@ import ./postings {
   Amount, PartyId, Posting, agreed_before, agreed_gain, disputed_gain, holding_after, paying_on,
   received_by,
 }
+import ./schedule { Schedule }
 
 part lemmas/pool
 
@@ -40,7 +41,7 @@ pub fn Pool.disputed(self, party: PartyId) -> Int {
 }
 
 // Works out the pool from all of its postings.
-pub fn Pool.new(kind: Kind, history: [Posting], free_days: Amount) -> Pool {
+pub fn Pool.new(kind: Kind, history: [Posting], terms: Schedule) -> Pool {
   proved require every later in 0..history.size {
     every earlier in 0..later { history[earlier].day <= history[later].day }
   }
@@ -61,9 +62,9 @@ pub fn Pool.new(kind: Kind, history: [Posting], free_days: Amount) -> Pool {
 
   claim if succeeds {
     every party: PartyId {
-      holding_of(result.account(party)) == holding_after(history, party, free_days)
+      holding_of(result.account(party)) == holding_after(history, party, terms, kind)
         and every day: Day {
-          charged_on(result.account(party), day) == paying_on(history, party, free_days, day)
+          charged_on(result.account(party), day) == paying_on(history, party, terms, kind, day)
         }
     }
   }
@@ -97,22 +98,23 @@ pub fn Pool.new(kind: Kind, history: [Posting], free_days: Amount) -> Pool {
     }
 
     invariant every party: PartyId {
-      holding_of(pool.account(party)) == holding_after(history[..at], party, free_days)
+      holding_of(pool.account(party)) == holding_after(history[..at], party, terms, kind)
     }
 
     invariant every party: PartyId {
       every day: Day {
-        charged_on(pool.account(party), day) == paying_on(history[..at], party, free_days, day)
+        charged_on(pool.account(party), day) == paying_on(history[..at], party, terms, kind, day)
       }
     }
 
     spec before = pool
-    pool.post(posting, free_days)
+    pool.post(posting, terms.on(posting.day, kind).free_days)
 
     // Up to the posting's day the rent is as it was, and after that it follows what's in hand.
     prove every party: PartyId {
       every day: Day {
-        charged_on(pool.account(party), day) == paying_on(history[..at + 1], party, free_days, day)
+        charged_on(pool.account(party), day)
+          == paying_on(history[..at + 1], party, terms, kind, day)
       }
     } by {
       charges_the_next_day(
@@ -121,7 +123,8 @@ pub fn Pool.new(kind: Kind, history: [Posting], free_days: Amount) -> Pool {
         history[..at],
         posting,
         party,
-        free_days,
+        terms,
+        kind,
         day,
       )
     }

@@ -1,3 +1,5 @@
+import ./book { usual_terms }
+
 const depot = 1
 const buyer = 2
 
@@ -10,7 +12,7 @@ fn history_with(take more: List<Posting>) -> List<Posting> {
 
 fn pool_of(take history: List<Posting>) -> Pool {
   history.sort_by(it => it.day)
-  Pool(:trolley, history, 3)
+  Pool(:trolley, history, Schedule(usual_terms))
 }
 
 test "a loss leaves the fleet as it was, and comes off the holder's account" {

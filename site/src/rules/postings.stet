@@ -1,6 +1,8 @@
 // A posting is what one slip, or its settlement, does to one kind of equipment.
+import ./equipment { Kind }
 import ./items { Holding, Item, after_disputing, after_getting, after_giving, after_settling }
 import ./lots { Day }
+import ./schedule { Schedule }
 
 part lemmas/postings
 
@@ -76,14 +78,20 @@ pub spec fn is_covered(change: Change, earlier: [Posting]) -> Bool {
   }
 }
 
-// Which items a party has once some postings have been made, in their order.
-pub spec fn holding_after(postings: [Posting], party: PartyId, free_days: Int) -> Holding {
+// Which items a party has once some postings have been made, in their order. Items get the free
+// days that are in force on the day of the posting that brings them.
+pub spec fn holding_after(
+  postings: [Posting],
+  party: PartyId,
+  terms: Schedule,
+  kind: Kind,
+) -> Holding {
   last = postings.last() else return Holding { in_hand: [], in_dispute: [] }
   after_posting(
-    holding_after(postings[..postings.size - 1], party, free_days),
+    holding_after(postings[..postings.size - 1], party, terms, kind),
     last,
     party,
-    free_days,
+    terms.on(last.day, kind).free_days,
   )
 }
 
@@ -119,13 +127,31 @@ pub spec fn after_posting(
 }
 
 // A party pays for just the items that were in hand as a day began, and past their free days.
-pub spec fn paying_on(postings: [Posting], party: PartyId, free_days: Int, day: Day) -> Int {
-  items.paying(holding_after(postings.filter(it => it.day < day), party, free_days), day)
+pub spec fn paying_on(
+  postings: [Posting],
+  party: PartyId,
+  terms: Schedule,
+  kind: Kind,
+  day: Day,
+) -> Int {
+  items.paying(holding_after(postings.filter(it => it.day < day), party, terms, kind), day)
 }
 
-// Whatever the disputes, no item is charged within the free days after its issue. Nor does any have
-// more than those free days left after the latest posting, so rent always starts again.
-pub proof fn free_days_hold(postings: [Posting], party: PartyId, free_days: Amount, latest: Day) {
+// The fewest and the most free days that the terms give on a slip's date and on its settlement's.
+// They're the same unless the terms changed in between.
+pub spec data Allowance { slip: Int, fewest: Int, most: Int }
+
+// Whatever the disputes and the later terms, none of a slip's items is charged within the free days
+// after its issue. Nor does any have more than those free days left after the latest posting, so
+// rent always starts again.
+pub proof fn free_days_hold(
+  postings: [Posting],
+  party: PartyId,
+  terms: Schedule,
+  kind: Kind,
+  given: Allowance,
+  latest: Day,
+) {
   require every later in 0..postings.size {
     every earlier in 0..later { postings[earlier].day <= postings[later].day }
   }
@@ -134,17 +160,32 @@ pub proof fn free_days_hold(postings: [Posting], party: PartyId, free_days: Amou
     it.day <= latest and (not (it.change is :settlement(_, _, _, _, sent_on) and sent_on > it.day))
   }
 
-  claim is_fair(holding_after(postings, party, free_days), free_days, latest)
+  require every it in postings {
+    it.slip != given.slip or given.fewest <= terms.on(it.day, kind).free_days <= given.most
+  }
+
+  require given.most >= 0
+  claim is_fair(holding_after(postings, party, terms, kind), given, latest)
 
   last = postings.last() else return
   earlier = postings[..postings.size - 1]
-  free_days_hold(earlier, party, free_days, last.day)
-  stays_fair(holding_after(earlier, party, free_days), last, party, free_days)
+  free_days_hold(earlier, party, terms, kind, given, last.day)
+  stays_fair(
+    holding_after(earlier, party, terms, kind),
+    last,
+    party,
+    terms.on(last.day, kind).free_days,
+    given,
+  )
 }
 
-spec fn is_fair(holding: Holding, free_days: Int, latest: Int) -> Bool {
-  (every it in holding.in_hand { it.issued + free_days <= it.free_until <= latest + free_days })
+spec fn is_fair(holding: Holding, given: Allowance, latest: Int) -> Bool {
+  (every it in holding.in_hand { has_its_free_days(it, given, latest) })
     and every it in holding.in_dispute {
-      it.day <= latest and it.item.issued + free_days <= it.item.free_until <= it.day + free_days
+      it.day <= latest and has_its_free_days(it.item, given, it.day)
     }
+}
+
+spec fn has_its_free_days(item: Item, given: Allowance, day: Int) -> Bool {
+  item.slip != given.slip or item.issued + given.fewest <= item.free_until <= day + given.most
 }

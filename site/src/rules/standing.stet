@@ -1,12 +1,15 @@
 // The figures that the page shows: how old a party's debts are, and its rent.
 import time { Date }
-import ./account { Account, agreed_in, charged_day_by_day }
-import ./equipment { Euros, Kind, PerKind, Terms }
+import ./account { Account, agreed_in, charged_day_by_day, charged_on }
+import ./equipment { Euros, Kind }
 import ./ledger { Ledger }
 import ./lots { Day, Lot }
 import ./parties { Party, Role }
 import ./postings { PartyId, only_if }
+import ./schedule { Schedule, Stretch, covers }
 import ./slips { Slip }
+
+part lemmas/standing
 
 pub table Band | title: Str {
   fresh        | "0–7 days"
@@ -76,31 +79,54 @@ pub fn months_back_to(first: Date, today: Date) -> List<Period> {
   months
 }
 
-pub fn rent_for(account: Account, role: Role, terms: Terms, period: Period) -> Euros {
-  claim if role == :depot {
-    result.units == 0
-  } else {
-    result.units
-      == terms.daily_rent.units * charged_day_by_day(account, period.after, period.through)
-  }
+// The rent in cents for the days after `after`, up to and including `through`, each at its own
+// rent.
+pub spec fn rent_day_by_day(
+  account: Account,
+  terms: Schedule,
+  kind: Kind,
+  after: Day,
+  through: Day,
+) -> Int {
+  decreases through - after
+
+  if through <= after { return 0 }
+  rent_day_by_day(account, terms, kind, after, through - 1)
+    + terms.on(through, kind).daily_rent.units * charged_on(account, through)
+}
+
+pub fn rent_for(
+  account: Account,
+  role: Role,
+  terms: Schedule,
+  kind: Kind,
+  period: Period,
+) -> Euros {
+  claim result.units
+    == only_if(role != :depot, rent_day_by_day(account, terms, kind, period.after, period.through))
 
   if not role.pays_rent { return 0 }
-  Euros.units(terms.daily_rent.units * account.rent_days(period.after, period.through))
+  stretches = terms.stretches(kind, period.after, period.through)
+  proof stretches_add_up(account, stretches, terms, kind, period.after, period.through)
+  Euros.units(stretches.sum(it => it.daily_rent.units * account.rent_days(it.after, it.through)))
 }
 
 // A party's rent for all kinds together.
-pub fn rent_of(party: Party, ledger: Ledger, terms: PerKind<Terms>, period: Period) -> Euros {
+pub fn rent_of(party: Party, ledger: Ledger, terms: Schedule, period: Period) -> Euros {
   claim result.units == only_if(
     party.role != :depot,
     Kind.all.sum(
-      kind => terms.of(kind).daily_rent.units
-        * charged_day_by_day(ledger.of(kind).account(party.id), period.after, period.through)
+      kind => rent_day_by_day(
+        ledger.of(kind).account(party.id),
+        terms,
+        kind,
+        period.after,
+        period.through,
+      )
     ),
   )
 
-  Kind.all.sum(
-    kind => rent_for(ledger.of(kind).account(party.id), party.role, terms.of(kind), period)
-  )
+  Kind.all.sum(kind => rent_for(ledger.of(kind).account(party.id), party.role, terms, kind, period))
 }
 
 // What's in dispute on a party's slips, whichever side of them it's on.

@@ -1,3 +1,6 @@
+import ./book { usual_terms }
+import ./fixtures { trolley_terms }
+
 test "each band ends on the day that its title says" {
   var account = Account()
   for (age, count) in [(-1, 1), (7, 2), (8, 10), (14, 20), (15, 100), (30, 200), (31, 1000)] {
@@ -10,10 +13,10 @@ test "each band ends on the day that its title says" {
 test "growers and buyers pay rent, and depots don't" {
   var account = Account()
   account.receive(10, 1, 100, 103)
-  terms = Terms { free_days: 3, daily_rent: 1.20 }
-  expect rent_for(account, :buyer, terms, all_days_to(105)) == 24
-  expect rent_for(account, :grower, terms, one_day(105)) == 12
-  expect rent_for(account, :depot, terms, all_days_to(105)) == 0
+  terms = Schedule(usual_terms)
+  expect rent_for(account, :buyer, terms, :trolley, all_days_to(105)) == 24
+  expect rent_for(account, :grower, terms, :trolley, one_day(105)) == 12
+  expect rent_for(account, :depot, terms, :trolley, all_days_to(105)) == 0
 }
 
 test "the months leave no day out, and count none twice" {
@@ -28,16 +31,22 @@ test "the months leave no day out, and count none twice" {
 
 type Offset = Int where 0 <= it <= 800
 
-test "the months' rent adds up to the rent to date, whatever the dates of the issues" (
+test "the months' rent adds up to the rent to date, whatever the dates of issues and terms" (
   issues: List<Offset>,
+  changes: List<(Offset, equipment.DailyRent)>,
   now: Offset,
 ) {
   var account = Account()
   days = issues.sorted().map(it => 20_000 + it)
   for day in days { account.receive(1, 1, day, day + 3) }
-  (today, terms) = (20_000 + now, Terms { free_days: 3, daily_rent: 1.20 })
+  today = 20_000 + now
+  var terms = Schedule(usual_terms)
+  for (start, rent) in changes {
+    terms.put(trolley_terms(Date.from_day_number(20_000 + start), 3, rent))
+  }
+
   months =
     months_back_to(Date.from_day_number(days.first() else today), Date.from_day_number(today))
-  expect months.sum(month => rent_for(account, :buyer, terms, month))
-    == rent_for(account, :buyer, terms, all_days_to(today))
+  expect months.sum(month => rent_for(account, :buyer, terms, :trolley, month))
+    == rent_for(account, :buyer, terms, :trolley, all_days_to(today))
 }

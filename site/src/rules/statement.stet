@@ -6,11 +6,12 @@ import ./account {
   Account, Return, Way, agreed_in, charged_day_by_day, disputed_in, item_days, received_in,
   whole_rent,
 }
-import ./equipment { Euros, Kind, PerKind, Terms }
+import ./equipment { Euros, Kind }
 import ./ledger { Ledger }
 import ./lots { Day, Lot, days_in, earlier_rent, total }
 import ./postings { PartyId, only_if }
-import ./standing { all_days_to }
+import ./schedule { Schedule, Stretch }
+import ./standing { all_days_to, rent_day_by_day }
 
 pub type Outcome = handed_on | lost | in_dispute | still_owed
 
@@ -43,22 +44,17 @@ pub data Charge {
 pub Charge is fields.Fields
 Charge is csv.Csv
 
-pub fn charges_of(
-  party: PartyId,
-  ledger: Ledger,
-  terms: PerKind<Terms>,
-  today: Day,
-) -> List<Charge> {
+pub fn charges_of(party: PartyId, ledger: Ledger, terms: Schedule, today: Day) -> List<Charge> {
   claim every kind: Kind {
     counts_each_once(result, ledger.of(kind).account(party), kind)
   }
 
   claim rent_on(result)
-    == Kind.all.sum(kind => rent_to_date(ledger.of(kind).account(party), terms.of(kind), today))
+    == Kind.all.sum(kind => rent_to_date(ledger.of(kind).account(party), terms, kind, today))
 
-  trolleys = charges_for(ledger.trolleys.account(party), :trolley, terms.trolleys, today)
-  shelves = charges_for(ledger.shelves.account(party), :shelf, terms.shelves, today)
-  buckets = charges_for(ledger.buckets.account(party), :bucket, terms.buckets, today)
+  trolleys = charges_for(ledger.trolleys.account(party), :trolley, terms, today)
+  shelves = charges_for(ledger.shelves.account(party), :shelf, terms, today)
+  buckets = charges_for(ledger.buckets.account(party), :bucket, terms, today)
   charges = trolleys + shelves + buckets
 
   // No kind's lines add anything to the counts of another.
@@ -117,16 +113,17 @@ spec fn has_the_same_totals(these: [Charge], those: [Charge]) -> Bool {
 }
 
 // This is what `standing.rent_for` is proved to charge a grower or a buyer, in cents.
-spec fn rent_to_date(held: Account, terms: Terms, today: Day) -> Int {
-  terms.daily_rent.units * charged_day_by_day(held, all_days_to(today).after, today)
+spec fn rent_to_date(held: Account, terms: Schedule, kind: Kind, today: Day) -> Int {
+  rent_day_by_day(held, terms, kind, all_days_to(today).after, today)
 }
 
-fn charges_for(held: Account, kind: Kind, terms: Terms, today: Day) -> List<Charge> {
+fn charges_for(held: Account, kind: Kind, terms: Schedule, today: Day) -> List<Charge> {
   claim counts_each_once(result, held, kind) and is_all_of(result, kind)
-  claim rent_on(result) == rent_to_date(held, terms, today)
+  claim rent_on(result) == rent_to_date(held, terms, kind, today)
 
+  stretches = terms.stretches(kind, all_days_to(today).after, today)
   taken = (held.gone + held.disputes).sorted_by(it => (it.day, it.slip))
-  charges = taken_charges(taken, kind, terms, today) + owed_charges(held.lots, kind, terms, today)
+  charges = taken_charges(taken, kind, stretches) + owed_charges(held.lots, kind, stretches)
 
   // Of what was taken, just the disputes are marked as disputed.
   proof sum_same(held.gone, it => only_if(it.way == :disputed, it.lot.count), _ => 0)
@@ -137,34 +134,36 @@ fn charges_for(held: Account, kind: Kind, terms: Terms, today: Day) -> List<Char
   )
   prove counts_each_once(charges, held, kind)
 
-  // The rent that the items carry is the account's own, which is the same when counted day by day.
-  proof account.days_add_up(held, 0, today)
-  prove charged_day_by_day(held, 0, today)
-    == whole_rent(taken, 0, today) + owed_rent(held.lots, today)
   merged(charges)
 }
 
-fn taken_charges(taken: [Return], kind: Kind, terms: Terms, today: Day) -> List<Charge> {
+fn taken_charges(taken: [Return], kind: Kind, stretches: [Stretch]) -> List<Charge> {
   claim is_all_of(result, kind) and count_in(result, kind) == taken.sum(it => it.lot.count)
   claim count_of(result, kind, :still_owed) == 0
   claim count_of(result, kind, :in_dispute)
     == taken.sum(it => only_if(it.way == :disputed, it.lot.count))
-  claim rent_on(result) == terms.daily_rent.units * whole_rent(taken, 0, today)
+  claim rent_on(result) == taken.sum(it => cost_of(it.lot, it.day, stretches))
 
-  taken.map(back => charge(back.lot, back, kind, terms, today))
+  taken.map(back => charge(back.lot, back, kind, stretches))
 }
 
-fn owed_charges(owed: [Lot], kind: Kind, terms: Terms, today: Day) -> List<Charge> {
+fn owed_charges(owed: [Lot], kind: Kind, stretches: [Stretch]) -> List<Charge> {
   claim is_all_of(result, kind) and count_in(result, kind) == total(owed)
   claim count_of(result, kind, :still_owed) == total(owed)
     and count_of(result, kind, :in_dispute) == 0
-  claim rent_on(result) == terms.daily_rent.units * owed_rent(owed, today)
+  claim rent_on(result) == owed.sum(lot => cost_of(lot, none, stretches))
 
-  owed.map(lot => charge(lot, none, kind, terms, today))
+  owed.map(lot => charge(lot, none, kind, stretches))
 }
 
-spec fn owed_rent(owed: [Lot], today: Day) -> Int {
-  earlier_rent(owed, 0, today) + owed.sum(lot => item_days(lot, 0, today))
+// All that a lot has cost in some stretches, in cents. It went on the day `left`, if it has gone.
+spec fn cost_of(lot: Lot, left: Day?, stretches: [Stretch]) -> Int {
+  stretches.sum(it => it.daily_rent.units * item_days_in(lot, left, it))
+}
+
+spec fn item_days_in(lot: Lot, left: Day?, stretch: Stretch) -> Int {
+  lot.count * days_in(lot.earlier, stretch.after, stretch.through)
+    + item_days(lot, stretch.after, min(stretch.through, left else stretch.through))
 }
 
 // Charges that differ only in their counts, and so in their rent, share a line.
@@ -187,19 +186,23 @@ fn merged(charges: [Charge]) -> List<Charge> {
   lines.values()
 }
 
-fn charge(lot: Lot, back: read Return?, kind: Kind, terms: Terms, today: Day) -> Charge {
+fn charge(lot: Lot, back: read Return?, kind: Kind, stretches: [Stretch]) -> Charge {
   claim result.count == lot.count and result.equipment == kind.title
   claim (result.status == :still_owed) == (back is none)
   claim (result.status == :in_dispute) == (back?.way == :disputed)
-  claim result.rent.units
-    == terms.daily_rent.units * (
-      lot.count * days_in(lot.earlier, 0, today)
-        + item_days(lot, 0, min(today, back?.day else today))
-    )
+  claim result.rent.units == cost_of(lot, back?.day, stretches)
 
-  after = all_days_to(today).after
-  stopped = min(today, back?.day else today)
-  days_charged = lot.earlier_days(after, today) + max(0, stopped - max(after, lot.free_until))
+  var days_charged = 0, cents = 0
+  for at, stretch in stretches {
+    invariant cents == cost_of(lot, back?.day, stretches[..at])
+
+    stopped = min(stretch.through, back?.day else stretch.through)
+    days = lot.earlier_days(stretch.after, stretch.through)
+      + max(0, stopped - max(stretch.after, lot.free_until))
+    days_charged += days
+    cents += stretch.daily_rent.units * (lot.count * days)
+  }
+
   Charge {
     equipment: kind.title,
     count: lot.count,
@@ -208,7 +211,7 @@ fn charge(lot: Lot, back: read Return?, kind: Kind, terms: Terms, today: Day) ->
     returned: back.map(it => Date.from_day_number(it.day)),
     return_slip: back?.slip,
     days_charged,
-    rent: Euros.units(terms.daily_rent.units * (lot.count * days_charged)),
+    rent: Euros.units(cents),
     status: back.map(it => outcome_of(it.way)) else :still_owed,
   }
 }

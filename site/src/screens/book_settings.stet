@@ -15,7 +15,11 @@ pub view Settings() at "/settings" in Layout {
   <div class="columns">
     <section>
       <h2>"Terms"</h2>
-      <TermsForm key={@version} terms={desk.current.terms} nearby_km={desk.current.nearby_km}/>
+      <TermsForm
+        key={@version}
+        terms={desk.current.terms.sets[0].kinds}
+        nearby_km={desk.current.nearby_km}
+      />
     </section>
     <Backups/>
   </div>

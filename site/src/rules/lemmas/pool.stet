@@ -7,15 +7,16 @@ proof fn charges_the_next_day(
   earlier: [Posting],
   posting: Posting,
   party: PartyId,
-  free_days: Int,
+  terms: Schedule,
+  kind: Kind,
   day: Day,
 ) {
   require every it in earlier { it.day <= posting.day }
   require account.keeps_the_past(before, after, posting.day)
     and account.has_no_return_after(before, posting.day)
-  require charged_on(before, day) == paying_on(earlier, party, free_days, day)
-  require holding_of(after) == holding_after(earlier + [posting], party, free_days)
-  claim charged_on(after, day) == paying_on(earlier + [posting], party, free_days, day)
+  require charged_on(before, day) == paying_on(earlier, party, terms, kind, day)
+  require holding_of(after) == holding_after(earlier + [posting], party, terms, kind)
+  claim charged_on(after, day) == paying_on(earlier + [posting], party, terms, kind, day)
 
   if day <= posting.day {
     // The posting comes too late to matter to that day.

@@ -1,0 +1,82 @@
+// The book that billing is tested on, as the page saved it before terms had dates. A trolley has 3
+// free days, and then costs €1.00 a day. The tests' clock starts on 1 March 2027.
+import json
+import time { Date }
+import ./rules/book { Book, read_book }
+import ./rules/fixtures { trolley_terms }
+import ./rules/standing { all_days_to, rent_of }
+import ./rules/equipment
+
+pub const bos = 2
+pub const kok = 3
+pub const groen = 4
+
+pub fn in_2027(month: Int, day: Int) -> Date {
+  Date.of(2027, month, day) else panic("that's a date")
+}
+
+fn old_party(id: Int, name: Str, role: Str, town: Str) -> Text {
+  `{"id":#id,"name":"#name","role":"#role","place":{"town":"#town","latitude":52.200000,"longitude":4.700000},"working_stock":{"trolleys":0,"shelves":0,"buckets":0}}`
+    .replace("#id", "{id}")
+    .replace("#name", name)
+    .replace("#role", role)
+    .replace("#town", town)
+}
+
+fn old_slip(number: Int, date: Str, movement: Str, count: Int, disputed: Int = 0) -> Text {
+  `{"number":#number,"date":"#date","movement":#movement,"lines":{"trolleys":{"count":#count,"disputed":#disputed,"arrived":0},"shelves":{"count":0,"disputed":0,"arrived":0},"buckets":{"count":0,"disputed":0,"arrived":0}},"note":"","is_void":false}`
+    .replace("#number", "{number}")
+    .replace("#date", date)
+    .replace("#movement", movement)
+    .replace("#count", "{count}")
+    .replace("#disputed", "{disputed}")
+}
+
+pub fn old_backup() -> Text {
+  parties = [
+    old_party(1, "Depot", "depot", "Aalsmeer"),
+    old_party(bos, "Bos", "buyer", "Haarlem"),
+    old_party(kok, "Kok", "buyer", "Gouda"),
+    old_party(groen, "Groen", "grower", "Boskoop"),
+  ]
+
+  slips = [
+    old_slip(1, "2027-01-02", `{"purchase":1}`, 100),
+    old_slip(2, "2027-01-20", `{"handover":[1,2]}`, 10),
+    old_slip(3, "2027-01-25", `{"handover":[1,3]}`, 6, disputed: 2),
+    old_slip(4, "2027-02-10", `{"handover":[2,1]}`, 4),
+    old_slip(5, "2027-02-14", `{"handover":[1,4]}`, 5),
+    old_slip(6, "2027-02-15", `{"handover":[1,4]}`, 2),
+    old_slip(7, "2027-02-20", `{"loss":2}`, 1),
+  ]
+
+  `{"parties":[#parties],"slips":[#slips],"terms":{"trolleys":{"free_days":3,"daily_rent":1.00},"shelves":{"free_days":3,"daily_rent":0.15},"buckets":{"free_days":7,"daily_rent":0.02}},"nearby_km":22,"is_sample":false,"last_party_id":6}`
+    .replace("#parties", parties.join(","))
+    .replace("#slips", slips.join(","))
+}
+
+// From 15 February, a trolley has 5 free days, costs €1.50 a day, and €90.00 if it's lost.
+pub fn raised_book() -> Book {
+  var book = read_book(old_backup())
+  book.save_terms(trolley_terms(in_2027(2, 15), 5, 1.50, 90))
+  book
+}
+
+fn rents(book: Book) -> List<equipment.Euros> {
+  period = all_days_to(in_2027(3, 1).day_number())
+  book.parties.map(party => rent_of(party, book.ledger(), book.terms, period))
+}
+
+test "an old book opens as it was, with terms from 2000 and loss prices of zero" {
+  var book = read_book(old_backup())
+  expect rents(book) == [0, 285, 128, 82]
+  expect book.terms.sets
+    == [trolley_terms(Date.of(2000, 1, 1) else panic("that's a date"), 3, 1, 0)]
+  expect (book.slips.size, book.nearby_km, book.is_sample) == (7, 22, false)
+  expect book.add_party(fixtures.party_at("Smit", :buyer, 52)) == 7
+  expect read_book(json.encode(book)) == book
+}
+
+test "new terms change the rent from their date, and the free days of later issues" {
+  expect rents(raised_book()) == [0, 325.50, 158, 117]
+}
