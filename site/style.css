@@ -95,6 +95,11 @@ h2 { font-family: var(--font-heading); font-size: 1.4rem }
 .quantities > div > * { flex: none; width: min(7rem, 24%); min-width: 0; text-align: end }
 .quantities > div > :first-child { flex: 1; text-align: start }
 .quantities .drawing { width: 2.5rem; height: 2.5rem }
+.settings { --column-width: 24rem; --gap: 2rem }
+@media (max-width: 40rem) {
+  .terms > div { gap: 0.5rem }
+  .terms .drawing { display: none }
+}
 .headline strong:last-child { grid-row: span 2 }
 
 .notice { display: flex; flex-wrap: wrap; align-items: center; justify-content: space-between; gap: 0.5rem }

@@ -41,6 +41,7 @@ const forms: List<(Text, Text?, Text, Text, Text)> = [
   ("/slips/5", "Settle the dispute", "How many of the 2 trolleys arrived?", "1", "Save settlement"),
   ("/parties/2", "Edit", "Name", "Bloom Imports", "Save party"),
   ("/settings", none, "Free days for a shelf", "30", "Save terms"),
+  ("/settings", none, "Longest direct handover, in km", "5", "Save distance"),
 ]
 
 type Progress = opened | typed | not_stored | saved
@@ -81,6 +82,7 @@ test "every form that offers a date offers the day on which it's opened" {
     ("/handovers", "Draft slip for Bloom Export → Green Roses", "Date"),
     ("/slips/5", "Settle the dispute", "Settled on"),
     ("/", "Record the fleet", "Date"),
+    ("/slips", "Settings", "Starting on"),
   )
 
   tab = open_past_midnight(address, if address == "/" { Book() } else { worked_book() })

@@ -6,7 +6,6 @@ import storage
 import time { Date }
 import widgets/toasts
 import ./rules/book { Book, Kilometers, Refusal, is_sound, read_book }
-import ./rules/equipment { PerKind, Terms }
 import ./rules/lots { Day }
 import ./rules/parties { Party }
 import ./rules/schedule { DatedTerms }
@@ -49,12 +48,11 @@ pub fn change_party(seen: Party, changed: Party) {
 
 pub fn remove_party(seen: Party) { change_book(book => book.remove_party(seen)) }
 
-pub fn set_terms(terms: PerKind<Terms>, nearby_km: Kilometers) {
-  change_book(book => {
-    book.save_terms(DatedTerms { start: schedule.first_start, kinds: terms })
-    book.nearby_km = nearby_km
-  })
-}
+pub fn save_terms(terms: DatedTerms) { change_book(book => book.save_terms(terms)) }
+
+pub fn remove_terms(seen: DatedTerms) { change_book(book => book.remove_terms(seen)) }
+
+pub fn set_nearby_km(nearby_km: Kilometers) { change_book(book => book.nearby_km = nearby_km) }
 
 fn change_book<R: Owned + Copy>(make_change: pure fn(edit Book) -> R fails Refusal) -> R {
   check_readable()

@@ -1,6 +1,7 @@
 // The book that billing is tested on, as the page saved it before terms had dates. A trolley has 3
 // free days, and then costs €1.00 a day. The tests' clock starts on 1 March 2027.
 import json
+import test_tabs { BrowserTab }
 import time { Date }
 import ./rules/book { Book, read_book }
 import ./rules/fixtures { trolley_terms }
@@ -53,6 +54,20 @@ pub fn old_backup() -> Text {
   `{"parties":[#parties],"slips":[#slips],"terms":{"trolleys":{"free_days":3,"daily_rent":1.00},"shelves":{"free_days":3,"daily_rent":0.15},"buckets":{"free_days":7,"daily_rent":0.02}},"nearby_km":22,"is_sample":false,"last_party_id":6}`
     .replace("#parties", parties.join(","))
     .replace("#slips", slips.join(","))
+}
+
+pub fn restore_text(tab: BrowserTab, backup: Str) {
+  tab.click("Settings")
+  tab.add_file("book.json", "application/json", backup)
+  tab.type("Restore a backup", "book.json")
+  tab.click("Replace the book")
+}
+
+pub fn save_trolley_rent(tab: BrowserTab, start: Str, rent: Str) {
+  tab.click("Settings")
+  tab.type("Starting on", start)
+  tab.type("Daily rent for a trolley", rent)
+  tab.click("Save terms")
 }
 
 // From 15 February, a trolley has 5 free days, costs €1.50 a day, and €90.00 if it's lost.

@@ -88,6 +88,7 @@ view ChargeCell(charge: Charge, field: Text) {
     "returned" => if charge.returned is some(date) and charge.return_slip is some(number) {
       <span>
         if charge.status == :in_dispute { <strong>"In dispute"</strong> ", " }
+        if charge.status == :lost { <strong>"Lost"</strong> ", " }
         <DatedSlip date={date} number={number}/>
       </span>
     } else {

@@ -241,6 +241,22 @@ pub fn Book.save_terms(edit self, terms: DatedTerms) {
   @terms.put(terms)
 }
 
+// `seen` is the terms as the clerk last saw them.
+pub fn Book.remove_terms(edit self, seen: DatedTerms) {
+  claim succeeds == ((old @terms).sets.has(seen) and seen.start != schedule.first_start)
+  claim identical(self, Book { ..old self, terms: @terms })
+  claim if fails { identical(self, old self) }
+  claim if succeeds {
+    every it: DatedTerms {
+      @terms.sets.has(it) == ((old @terms).sets.has(it) and it != seen)
+    }
+  }
+
+  at = @terms.sets.find(seen) else refuse("Those terms have been changed meanwhile.")
+  if at == 0 { refuse("The first terms can't be removed.") }
+  @terms.remove(at)
+}
+
 // Reads a saved book or a backup, which has to keep every rule that a change does.
 pub fn read_book(text: Str) -> Book {
   claim succeeds == (json.try_decode<Book>(text) is some(found) and is_sound(found))

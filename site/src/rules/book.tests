@@ -131,6 +131,7 @@ type Action =
   | change_party(Id, Party)
   | remove_party(Id)
   | save_terms(InMarch, PerKind<Terms>)
+  | remove_terms(Id)
   | set_nearby_km(Kilometers)
 
 type Actions = List<Action> where it.size <= 20
@@ -171,6 +172,7 @@ fn act(edit book: Book, action: Action) {
     :change_party(id, party) => book.change_party(listed(book, id), party)
     :remove_party(id) => book.remove_party(listed(book, id))
     :save_terms(day, kinds) => book.save_terms(DatedTerms { start: march(day), kinds })
+    :remove_terms(at) => book.remove_terms(copy book.terms.sets[at % book.terms.sets.size])
     :set_nearby_km(nearby_km) => book.nearby_km = nearby_km
   }
 }

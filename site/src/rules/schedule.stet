@@ -1,4 +1,5 @@
 // The terms as they change over time. Each set holds from its starting date until the next one's.
+import fields
 import json { Json }
 import time { Date }
 import ./equipment { DailyRent, Kind, PerKind, Terms }
@@ -7,6 +8,8 @@ import ./lots { Day }
 pub const first_start = Date.of(2000, 1, 1) else panic("that's a date")
 
 pub data DatedTerms is Json { key start: Date, kinds: PerKind<Terms> }
+
+pub DatedTerms is fields.Fields
 
 pub fn DatedTerms.first_day(self) -> Day { @start.day_number() }
 

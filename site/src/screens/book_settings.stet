@@ -3,25 +3,31 @@ import json
 import uploads
 import ../backups
 import ../desk
-import ../forms/terms_form { TermsForm }
+import ../forms/terms_form { DistanceForm, TermsForm }
+import ../parts/terms_table { TermsTable }
 import ./layout { Layout }
 
 pub view Settings() at "/settings" in Layout {
-  // The form starts over whenever the saved terms change, as they may in another tab.
-  live version = "{json.encode(desk.current.terms)} {desk.current.nearby_km}"
-
   <title>"Settings · Return Book"</title>
   <header><h1>"Settings"</h1></header>
-  <div class="columns">
+  <section>
+    <h2>"Terms"</h2>
+    <TermsTable/>
+  </section>
+
+  // A form starts over whenever what it saves has changed, as it may in another tab.
+  <div class="columns settings">
     <section>
-      <h2>"Terms"</h2>
-      <TermsForm
-        key={@version}
-        terms={desk.current.terms.sets[0].kinds}
-        nearby_km={desk.current.nearby_km}
-      />
+      <h2>"New terms"</h2>
+      <TermsForm key={json.encode(desk.current.terms)}/>
     </section>
-    <Backups/>
+    <div class="stack">
+      <section>
+        <h2>"Direct handovers"</h2>
+        <DistanceForm key={desk.current.nearby_km} nearby_km={desk.current.nearby_km}/>
+      </section>
+      <Backups/>
+    </div>
   </div>
 }
 

@@ -1,0 +1,48 @@
+// The table of all the terms that have been saved.
+import locale
+import extra/data_table
+import widgets/toasts
+import ../desk
+import ../rules/equipment { Kind }
+import ../rules/schedule { DatedTerms, first_start }
+import ../words
+
+fn columns() -> List<data_table.Column> {
+  [data_table.column("start", "From")]
+    + Kind.all.map(
+      kind => data_table.column(kind.many, kind.title, cell_class: "wrap", has_data: false)
+    )
+    + [data_table.actions_column("Remove", width: 96)]
+}
+
+pub view TermsTable() {
+  live table =
+    data_table.table(desk.current.terms.sets, it => "{it.start}", columns(), default_sort: "-start")
+
+  <data_table.Table table={@table} label="Terms" class="dated-terms in-pane" cell={TermsCell}/>
+  if @table.page_count > 1 { <data_table.Footer table={@table}/> }
+}
+
+view TermsCell(set: DatedTerms, field: Text) {
+  match field {
+    "start" => "{locale.date(set.start)}"
+    "actions" => if set.start != first_start {
+      <button
+        class="ghost small screen-only"
+        aria-label="Remove the terms from {locale.date(set.start)}"
+        on.click={remove(set)}
+      >
+        "Remove"
+      </button>
+    }
+    else => for kind in Kind.all if field == kind.many {
+      terms = set.kinds.of(kind)
+      "{words.days(terms.free_days)} free, {words.euros(terms.daily_rent)} a day, {words.euros(terms.loss_price)} if lost"
+    }
+  }
+}
+
+fn remove(seen: DatedTerms) {
+  desk.remove_terms(seen) catch e { return toasts.show(e.reason, kind: :error, duration: 12s) }
+  desk.announce_saved("The terms are removed.")
+}
