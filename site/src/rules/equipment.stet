@@ -7,6 +7,8 @@ pub table Kind | one: Str  | many: Str  | title: Str {
   bucket       | "bucket"  | "buckets"  | "Buckets"
 }
 
+pub Kind is Json
+
 pub type Count = Int where 0 <= it <= 999_999, "Give a whole number from 0 to 999,999."
 pub type Euros = Decimal(2)
 pub type FreeDays = Int where 0 <= it <= 365, "Give a whole number from 0 to 365."
