@@ -77,6 +77,17 @@ pub fn raised_book() -> Book {
   book
 }
 
+// January and February are closed on 1 March.
+pub fn billed_book() -> Book {
+  var book = raised_book()
+  for _ in 0..2 { close_next(edit book, in_2027(3, 1)) }
+  book
+}
+
+pub fn close_next(edit book: Book, today: Date) {
+  book.close_month(book.next_closing(today), today)
+}
+
 fn rents(book: Book) -> List<equipment.Euros> {
   period = all_days_to(in_2027(3, 1).day_number())
   book.parties.map(party => rent_of(party, book.ledger(), book.terms, period))

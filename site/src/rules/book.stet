@@ -3,14 +3,22 @@
 import json { Json }
 import time { Date }
 import unicode
+import ./billing { lines_for, owed_in }
 import ./equipment { Kind, PerKind, Terms }
+import ./invoices { Bill, Invoice, Month, days_of, invoiced }
 import ./ledger { Ledger }
 import ./meaning { balances }
 import ./parties { Party }
 import ./postings { PartyId }
 import ./schedule { DatedTerms, Schedule }
 import ./slips { Slip }
-import ./soundness { is_dated_by, is_free_name, keep_the_rules, makes_sense }
+import ./soundness {
+  are_in_order, is_billable, is_dated_by, is_for_closed_months, is_free_name, keep_the_rules,
+  makes_sense,
+}
+import ./standing { all_days_to }
+
+part closing
 
 pub type Kilometers = Int where 1 <= it <= 500, "Give a whole number from 1 to 500."
 
@@ -28,6 +36,10 @@ pub type Book {
   // A slip's number is its position, counted from 1. None is ever removed.
   pub readonly slips: List<Slip>,
   pub readonly terms: Schedule,
+  // An invoice's number is its position too.
+  pub readonly invoices: List<Invoice> = [],
+  // The latest month that's been closed, whether or not it had any invoices.
+  pub readonly closed_through: Month? = none,
   pub nearby_km: Kilometers = 15,
   pub is_sample: Bool = false,
   last_party_id: u32 = 0,
@@ -38,6 +50,23 @@ pub type Book {
   claim every method {
     if keep_the_rules(old @slips, old @parties, old @last_party_id) {
       keep_the_rules(@slips, @parties, @last_party_id)
+    }
+  }
+  claim every method {
+    if keep_the_rules(old @slips, old @parties, old @last_party_id)
+        and are_in_order(old @invoices, old @closed_through, old @parties) {
+      are_in_order(@invoices, @closed_through, @parties)
+    }
+  }
+  // An invoice that's been issued never changes.
+  claim every method {
+    every at, it in old @invoices { at < @invoices.size and identical(@invoices[at], it) }
+  }
+  // No month is ever reopened, and the terms of its days and of all earlier ones stay as they were.
+  claim every method {
+    if old @closed_through is some(month) {
+      (@closed_through is some(now) and now >= month)
+        and schedule.agree_before(days_of(month).through + 1, old @terms, @terms)
     }
   }
 
@@ -71,6 +100,7 @@ pub BookV1 is Json
 
 pub spec fn is_sound(book: Book) -> Bool {
   keep_the_rules(book.slips, book.parties, book.last_party_id)
+    and are_in_order(book.invoices, book.closed_through, book.parties)
 }
 
 pub fn Book.new() -> Book {
@@ -93,6 +123,12 @@ pub fn Book.slip(self, number: Int) -> read Slip? {
 }
 
 pub fn Book.has_slips_of(self, id: PartyId) -> Bool { @slips.any(slip => slip.names(id)) }
+
+pub fn Book.has_billed(self, id: PartyId) -> Bool { @invoices.any(it => it.bill.party == id) }
+
+spec fn is_on_record(book: Book, id: PartyId) -> Bool {
+  (any slip in book.slips { slip.names(id) }) or any it in book.invoices { it.bill.party == id }
+}
 
 pub fn Book.ledger(self) -> Ledger {
   claim ledger.follows(result, @slips, @terms)
@@ -137,7 +173,7 @@ pub fn Book.change_party(edit self, seen: Party, changed: Party) {
     succeeds
       == ((old @parties).has(seen)
         and is_free_name(changed.name, seen.id, old @parties)
-        and (changed.role == seen.role or every slip in old @slips { not slip.names(seen.id) }))
+        and (changed.role == seen.role or not is_on_record(old self, seen.id)))
   }
 
   claim if fails { identical(self, old self) }
@@ -156,13 +192,16 @@ pub fn Book.change_party(edit self, seen: Party, changed: Party) {
     refuse("A party that's on a slip can't change its role.")
   }
 
+  if party.role != seen.role and @has_billed(party.id) {
+    refuse("A party with an invoice or a payment can't change its role.")
+  }
+
   @check_name(party)
   @parties[at] = party
 }
 
 pub fn Book.remove_party(edit self, seen: Party) {
-  claim succeeds
-    == ((old @parties).has(seen) and every slip in old @slips { not slip.names(seen.id) })
+  claim succeeds == ((old @parties).has(seen) and not is_on_record(old self, seen.id))
   claim if fails { identical(self, old self) }
   claim if succeeds {
     identical(self, Book { ..old self, parties: (old @parties).filter(it => it.id != seen.id) })
@@ -170,6 +209,10 @@ pub fn Book.remove_party(edit self, seen: Party) {
 
   _ = @position_of(seen)
   if @has_slips_of(seen.id) { refuse("A party that's on a slip can't be removed.") }
+  if @has_billed(seen.id) {
+    refuse("A party with an invoice or a payment can't be removed.")
+  }
+
   @parties.retain(it => it.id != seen.id)
 }
 
@@ -230,7 +273,9 @@ pub fn Book.replace_slip(edit self, seen: Slip, changed: Slip, today: Date) {
 
 // The terms take the place of any that start on the same date.
 pub fn Book.save_terms(edit self, terms: DatedTerms) {
-  claim succeeds == (terms.first_day() >= schedule.first_start.day_number())
+  claim succeeds
+    == (terms.first_day() >= schedule.first_start.day_number()
+      and starts_after(terms, old @closed_through))
   claim identical(self, Book { ..old self, terms: @terms })
   claim if fails { identical(self, old self) } else { @terms.sets.has(terms) }
 
@@ -238,12 +283,16 @@ pub fn Book.save_terms(edit self, terms: DatedTerms) {
     refuse("Terms can't start before 2000.")
   }
 
+  @check_open(terms)
   @terms.put(terms)
 }
 
 // `seen` is the terms as the clerk last saw them.
 pub fn Book.remove_terms(edit self, seen: DatedTerms) {
-  claim succeeds == ((old @terms).sets.has(seen) and seen.start != schedule.first_start)
+  claim succeeds
+    == ((old @terms).sets.has(seen)
+      and seen.start != schedule.first_start
+      and starts_after(seen, old @closed_through))
   claim identical(self, Book { ..old self, terms: @terms })
   claim if fails { identical(self, old self) }
   claim if succeeds {
@@ -254,6 +303,7 @@ pub fn Book.remove_terms(edit self, seen: DatedTerms) {
 
   at = @terms.sets.find(seen) else refuse("Those terms have been changed meanwhile.")
   if at == 0 { refuse("The first terms can't be removed.") }
+  @check_open(seen)
   @terms.remove(at)
 }
 
@@ -281,6 +331,7 @@ pub fn read_book(text: Str) -> Book {
     refuse("Two of its parties have the same name.")
   }
 
+  book.check_invoices()
   book.check_balance(book.slips, none)
   book
 }

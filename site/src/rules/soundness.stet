@@ -3,6 +3,7 @@
 import time { Date }
 import unicode
 import ./equipment { Kind }
+import ./invoices { Invoice, Month }
 import ./meaning
 import ./parties { Party }
 import ./postings { PartyId }
@@ -16,6 +17,25 @@ pub spec fn keep_the_rules(slips: [Slip], parties: [Party], last_party_id: Int) 
     and every it in parties {
       it.id <= last_party_id and not unicode.trim(it.name).is_empty()
     }
+}
+
+// Invoices are numbered without gaps, and are for growers and buyers, and for closed months.
+pub spec fn are_in_order(invoices: [Invoice], closed_through: Month?, parties: [Party]) -> Bool {
+  every at, it in invoices {
+    it.number == at + 1
+      and is_billable(parties, it.bill.party)
+      and is_for_closed_months(it, closed_through)
+  }
+}
+
+pub spec fn is_for_closed_months(invoice: Invoice, closed_through: Month?) -> Bool {
+  last = closed_through else return false
+  invoice.month <= last
+    and every line in invoice.bill.lines { line.month(invoice.month) <= invoice.month }
+}
+
+pub spec fn is_billable(parties: [Party], id: PartyId) -> Bool {
+  any it in parties { it.id == id and it.role != :depot }
 }
 
 pub spec fn makes_sense(slip: Slip, parties: [Party]) -> Bool {
