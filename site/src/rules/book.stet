@@ -4,21 +4,23 @@ import json { Json }
 import time { Date }
 import unicode
 import ./billing { lines_for, owed_in }
-import ./equipment { Kind, PerKind, Terms }
+import ./equipment { Euros, Kind, PerKind, Terms }
 import ./invoices { Bill, Invoice, Month, days_of, invoiced }
 import ./ledger { Ledger }
 import ./meaning { balances }
 import ./parties { Party }
+import ./payments { Paid, Payment }
 import ./postings { PartyId }
 import ./schedule { DatedTerms, Schedule }
 import ./slips { Slip }
 import ./soundness {
   are_in_order, is_billable, is_dated_by, is_for_closed_months, is_free_name, keep_the_rules,
-  makes_sense,
+  makes_sense, payments_make_sense,
 }
 import ./standing { all_days_to }
 
 part closing
+part paying
 
 pub type Kilometers = Int where 1 <= it <= 500, "Give a whole number from 1 to 500."
 
@@ -36,8 +38,9 @@ pub type Book {
   // A slip's number is its position, counted from 1. None is ever removed.
   pub readonly slips: List<Slip>,
   pub readonly terms: Schedule,
-  // An invoice's number is its position too.
+  // Invoices and payments are numbered in the same way.
   pub readonly invoices: List<Invoice> = [],
+  pub readonly payments: List<Payment> = [],
   // The latest month that's been closed, whether or not it had any invoices.
   pub readonly closed_through: Month? = none,
   pub nearby_km: Kilometers = 15,
@@ -54,13 +57,22 @@ pub type Book {
   }
   claim every method {
     if keep_the_rules(old @slips, old @parties, old @last_party_id)
-        and are_in_order(old @invoices, old @closed_through, old @parties) {
+        and are_in_order(old @invoices, old @closed_through, old @parties)
+        and payments_make_sense(old @payments, old @parties) {
       are_in_order(@invoices, @closed_through, @parties)
+        and payments_make_sense(@payments, @parties)
     }
   }
   // An invoice that's been issued never changes.
   claim every method {
     every at, it in old @invoices { at < @invoices.size and identical(@invoices[at], it) }
+  }
+  // A payment is never deleted, and all that can happen to it is that it's voided.
+  claim every method {
+    every at, it in old @payments {
+      at < @payments.size
+        and (@payments[at] == it or @payments[at] == Payment { ..it, is_void: true })
+    }
   }
   // No month is ever reopened, and the terms of its days and of all earlier ones stay as they were.
   claim every method {
@@ -101,6 +113,7 @@ pub BookV1 is Json
 pub spec fn is_sound(book: Book) -> Bool {
   keep_the_rules(book.slips, book.parties, book.last_party_id)
     and are_in_order(book.invoices, book.closed_through, book.parties)
+    and payments_make_sense(book.payments, book.parties)
 }
 
 pub fn Book.new() -> Book {
@@ -124,10 +137,14 @@ pub fn Book.slip(self, number: Int) -> read Slip? {
 
 pub fn Book.has_slips_of(self, id: PartyId) -> Bool { @slips.any(slip => slip.names(id)) }
 
-pub fn Book.has_billed(self, id: PartyId) -> Bool { @invoices.any(it => it.bill.party == id) }
+pub fn Book.has_invoice_or_payment(self, id: PartyId) -> Bool {
+  @invoices.any(it => it.bill.party == id) or @payments.any(it => it.party == id)
+}
 
 spec fn is_on_record(book: Book, id: PartyId) -> Bool {
-  (any slip in book.slips { slip.names(id) }) or any it in book.invoices { it.bill.party == id }
+  (any slip in book.slips { slip.names(id) })
+    or (any it in book.invoices { it.bill.party == id })
+    or any it in book.payments { it.party == id }
 }
 
 pub fn Book.ledger(self) -> Ledger {
@@ -192,7 +209,7 @@ pub fn Book.change_party(edit self, seen: Party, changed: Party) {
     refuse("A party that's on a slip can't change its role.")
   }
 
-  if party.role != seen.role and @has_billed(party.id) {
+  if party.role != seen.role and @has_invoice_or_payment(party.id) {
     refuse("A party with an invoice or a payment can't change its role.")
   }
 
@@ -209,7 +226,7 @@ pub fn Book.remove_party(edit self, seen: Party) {
 
   _ = @position_of(seen)
   if @has_slips_of(seen.id) { refuse("A party that's on a slip can't be removed.") }
-  if @has_billed(seen.id) {
+  if @has_invoice_or_payment(seen.id) {
     refuse("A party with an invoice or a payment can't be removed.")
   }
 
@@ -332,6 +349,7 @@ pub fn read_book(text: Str) -> Book {
   }
 
   book.check_invoices()
+  book.check_payments()
   book.check_balance(book.slips, none)
   book
 }

@@ -6,6 +6,7 @@ import ./equipment { Kind }
 import ./invoices { Invoice, Month }
 import ./meaning
 import ./parties { Party }
+import ./payments { Payment }
 import ./postings { PartyId }
 import ./slips { Slip }
 
@@ -32,6 +33,12 @@ pub spec fn is_for_closed_months(invoice: Invoice, closed_through: Month?) -> Bo
   last = closed_through else return false
   invoice.month <= last
     and every line in invoice.bill.lines { line.month(invoice.month) <= invoice.month }
+}
+
+pub spec fn payments_make_sense(payments: [Payment], parties: [Party]) -> Bool {
+  every at, it in payments {
+    it.number == at + 1 and is_billable(parties, it.party) and it.date.year >= 2000
+  }
 }
 
 pub spec fn is_billable(parties: [Party], id: PartyId) -> Bool {

@@ -52,7 +52,8 @@ view Heading(party: Party) {
       <p>"{party.role.title} in {party.place.town} · as of {locale.date(desk.today, :long)}"</p>
     </hgroup>
     <div class="row screen-only">
-      if not desk.current.has_slips_of(party.id) and not desk.current.has_billed(party.id) {
+      if not desk.current.has_slips_of(party.id)
+          and not desk.current.has_invoice_or_payment(party.id) {
         <button class="ghost" on.click={remove(party)}>"Remove"</button>
       }
       <button class="ghost" on.click={printout.print()}><Icon name={icons.printer}/>"Print"</button>
