@@ -1,0 +1,163 @@
+// Every closing is compared with a slow model, which prices one day at a time and keeps its own
+// record of the terms and of what's been invoiced. It counts a day's items by the ledger, which has
+// its own model in ledger.tests.
+import json
+import time { Date }
+import ./book { Book, read_book, usual_terms }
+import ./equipment { DailyRent, Euros, Kind, PerKind, Terms, per_kind }
+import ./fixtures { counts, depot, slip_of, small_book }
+import ./invoices { InvoiceLine, Month }
+import ./parties { Party }
+import ./schedule { DatedTerms }
+import ./slips { Line, Movement, Slip }
+
+type Who = Int where 1 <= it <= 3
+type Few = Int where 0 <= it <= 3
+
+// From 1 November 2026 to 28 February 2027.
+type SomeDay = Int where 0 <= it < 120
+
+fn date(day: Int) -> Date { Date.from_day_number(20_758 + day) }
+
+const today = date(365)
+
+data Written {
+  day: SomeDay,
+  from: Who,
+  to: Who?,
+  counts: PerKind<(Few, Few, Few)>,
+  settled_after: SomeDay?,
+}
+
+type Action =
+  | write(Written)
+  | correct(Few, Written)
+  | void_or_reinstate(Few)
+  | save_terms(SomeDay, PerKind<(Few, Few, Few)>)
+  | remove_terms(Few)
+  | rename(Who, Few)
+  | pay(Who, Few)
+
+// A month is closed after each round.
+type Round = List<Action> where it.size <= 6
+type Rounds = List<Round> where it.size <= 4
+
+fn Written.slip(self) -> Slip {
+  lines = per_kind(kind => {
+    (agreed, arrived, stayed) = @counts.of(kind)
+    if @to is none { return Line { count: agreed } }
+    Line { count: agreed + arrived + stayed, disputed: arrived + stayed, arrived }
+  })
+
+  movement: Movement = if @to is some(to) { :handover(@from, to) } else { :loss(@from) }
+  settled_on = @settled_after.map(days => date(@day + days))
+  Slip { number: 0, date: date(@day), movement, lines, settled_on }
+}
+
+data Model { terms: Map<Date, PerKind<Terms>> = Map(), invoiced: Map<(Int, Month), Euros> = Map() }
+
+fn act(edit book: Book, edit model: Model, action: Action) {
+  match action {
+    :write(written) => _ = book.add_slip(written.slip(), today)
+    :correct(back, written) => book.replace_slip(recent(book, back), written.slip(), today)
+    :void_or_reinstate(back) => {
+      seen = recent(book, back)
+      book.replace_slip(seen, Slip { ..seen, is_void: not seen.is_void }, today)
+    }
+    :save_terms(day, drawn) => {
+      kinds = per_kind(kind => {
+        (free_days, rent, price) = drawn.of(kind)
+        Terms { free_days, daily_rent: Euros.units(rent * 7), loss_price: Euros.units(price * 900) }
+      })
+
+      book.save_terms(DatedTerms { start: date(day), kinds })
+      model.terms[date(day)] = kinds
+    }
+    :remove_terms(at) => {
+      seen = copy book.terms.sets[at % book.terms.sets.size]
+      book.remove_terms(seen)
+      _ = model.terms.swap_remove(seen.start)
+    }
+    :rename(id, mark) => {
+      seen = copy book.parties[id - 1]
+      book.change_party(seen, Party { ..seen, name: "Party {id}.{mark}" })
+    }
+    :pay(id, cents) => book.add_payment(copy book.parties[id - 1], Euros.units(cents), today, today)
+  }
+}
+
+fn recent(book: Book, back: Few) -> Slip { book.slips[max(0, book.slips.size - 1 - back)] }
+
+fn Model.terms_on(self, day: Date, kind: Kind) -> Terms {
+  start = @terms.keys().filter(it => it <= day).max() else return usual_terms.of(kind)
+  (@terms.get(start) else panic("that's one of its keys")).of(kind)
+}
+
+fn Model.charges(self, party: Int, month: Month, book: Book) -> List<InvoiceLine> {
+  ledger = book.ledger()
+  var lines = List<InvoiceLine>()
+  for kind in Kind.all {
+    held = ledger.of(kind).account(party)
+    var item_days = Map<DailyRent, Int>()
+    for day in month.first_day().through(month.last_day()) {
+      count = held.rent_days(day.day_number() - 1, day.day_number())
+      item_days.get_or_insert(@terms_on(day, kind).daily_rent, 0) += count
+    }
+
+    for rent, count in item_days {
+      if rent > 0 and count > 0 { lines.push(:rent(kind, count, rent)) }
+    }
+  }
+
+  for slip in book.slips {
+    if slip.is_void or slip.movement != :loss(party) or slip.date.year_month() != month { continue }
+    for kind in Kind.all {
+      (count, price) = (slip.lines.of(kind).count, @terms_on(slip.date, kind).loss_price)
+      if price > 0 and count > 0 { lines.push(:loss(kind, slip.number, count, price)) }
+    }
+  }
+
+  lines
+}
+
+fn Model.bill(edit self, party: Int, month: Month, book: Book) -> List<InvoiceLine> {
+  var lines = @charges(party, month, book)
+  for each in date(0).year_month().through(month) {
+    due = @charges(party, each, book).sum(it => it.amount())
+    difference = due - (@invoiced.get((party, each)) else 0)
+    if each < month and difference != 0 { lines.push(:adjustment(each, difference)) }
+    @invoiced[(party, each)] = due
+  }
+
+  lines
+}
+
+// The depot's stock comes on 1 December, and the buyer gets some of it on the 20th. After each
+// closing the grower gets some on a late slip from November, which may never have been closed.
+test "whatever is changed in between, each closing bills what the model does" (rounds: Rounds) {
+  set_time_limit(120s)
+  var book = small_book(date(30)), model = Model {}
+  _ = book.add_slip(slip_of(date(49), :handover(depot, 2), counts(20, 20, 20)), today)
+  for round in rounds {
+    issued = copy book.invoices
+    for action in round {
+      act(edit book, edit model, action) catch _ { continue }
+    }
+
+    month = book.open_month() else continue
+    book.close_month(book.next_closing(today), today)
+
+    var expected = issued
+    for party in book.parties[1..] {
+      lines = model.bill(party.id, month, book)
+      if lines.is_empty() { continue }
+      bill = invoices.Bill { party: party.id, name: party.name, town: party.place.town, lines }
+      expected.push(invoices.Invoice { number: expected.size + 1, date: today, month, bill })
+    }
+
+    expect book.invoices == expected
+    expect read_book(json.encode(book)) == book
+    _ = book.add_slip(slip_of(date(0), :purchase(depot), counts(5, 5, 5)), today)
+    _ = book.add_slip(slip_of(date(9), :handover(depot, 3), counts(5, 5, 5)), today)
+  }
+}
