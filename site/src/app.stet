@@ -6,6 +6,7 @@ import ./rules/book { Book }
 import ./rules/slips { keeps_settlement }
 import ./screens/book_settings
 import ./screens/handover_list
+import ./screens/invoice_list
 import ./screens/layout { Layout }
 import ./screens/overview
 import ./screens/party_detail
@@ -27,6 +28,9 @@ claim never uses Storage.set except [desk.change_book, desk.replace_book]
 claim before Book.replace_slip(_, seen, changed, _) {
   keeps_settlement(seen, changed) or dialog.confirm returned true
 }
+
+// No month is closed without a yes.
+claim before Book.close_month { dialog.confirm returned true }
 
 view NotFound(error: CallError) at else in Layout {
   <title>"Not found · Return Book"</title>

@@ -5,7 +5,7 @@ import router
 import storage
 import time { Date }
 import widgets/toasts
-import ./rules/book { Book, Kilometers, Refusal, is_sound, read_book }
+import ./rules/book { Book, Closing, Kilometers, Refusal, is_sound, read_book }
 import ./rules/lots { Day }
 import ./rules/parties { Party }
 import ./rules/schedule { DatedTerms }
@@ -53,6 +53,11 @@ pub fn save_terms(terms: DatedTerms) { change_book(book => book.save_terms(terms
 pub fn remove_terms(seen: DatedTerms) { change_book(book => book.remove_terms(seen)) }
 
 pub fn set_nearby_km(nearby_km: Kilometers) { change_book(book => book.nearby_km = nearby_km) }
+
+pub fn close_month(seen: Closing) {
+  date = local_today()
+  change_book(book => book.close_month(seen, date))
+}
 
 fn change_book<R: Owned + Copy>(make_change: pure fn(edit Book) -> R fails Refusal) -> R {
   check_readable()

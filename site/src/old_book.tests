@@ -70,6 +70,12 @@ pub fn save_trolley_rent(tab: BrowserTab, start: Str, rent: Str) {
   tab.click("Save terms")
 }
 
+pub fn close_in(tab: BrowserTab, month: Str) {
+  tab.click("Invoices")
+  tab.click("Close {month} 2027")
+  tab.click("Close the month")
+}
+
 // From 15 February, a trolley has 5 free days, costs €1.50 a day, and €90.00 if it's lost.
 pub fn raised_book() -> Book {
   var book = read_book(old_backup())

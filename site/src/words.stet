@@ -1,6 +1,6 @@
 // How figures are written.
 import locale
-import time { Date }
+import time { Date, YearMonth }
 import ./rules/book { Book }
 import ./rules/equipment { Euros, Kind }
 import ./rules/lots { Day }
@@ -34,6 +34,8 @@ pub fn receiver(slip: Slip, book: Book) -> Text {
 }
 
 pub fn date(day: Day) -> Text { locale.date(Date.from_day_number(day)) }
+
+pub fn month(shown: YearMonth) -> Text { locale.date(shown.first_day(), :month_and_year) }
 
 pub fn days(count: Int) -> Text { count.with_noun("day", "days") }
 

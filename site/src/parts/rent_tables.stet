@@ -8,8 +8,9 @@ import extra/data_table { DataTable }
 import ../desk
 import ../rules/equipment { Euros, Kind }
 import ../rules/parties { Party }
+import ../rules/spreadsheet { as_csv }
 import ../rules/standing { Period, months_back_to, rent_for, rent_of }
-import ../rules/statement { Charge, as_csv, charges_of }
+import ../rules/statement { Charge, charges_of }
 import ../words
 import ./printout { PrintedWhole }
 

@@ -4,8 +4,9 @@ import time { Date }
 import ./equipment { Euros, Terms, per_kind }
 import ./schedule { DatedTerms }
 import ./slips { Line, Movement }
+import ./spreadsheet { as_csv }
 import ./standing { Period, rent_for }
-import ./statement { as_csv, charges_of }
+import ./statement { charges_of }
 
 type Who = Int where 1 <= it <= 3
 type Few = Int where 0 <= it <= 5

@@ -42,7 +42,7 @@ pub data Charge {
 }
 
 pub Charge is fields.Fields
-Charge is csv.Csv
+pub Charge is csv.Csv
 
 pub fn charges_of(party: PartyId, ledger: Ledger, terms: Schedule, today: Day) -> List<Charge> {
   claim every kind: Kind {
@@ -214,15 +214,4 @@ fn charge(lot: Lot, back: read Return?, kind: Kind, stretches: [Stretch]) -> Cha
     rent: Euros.units(cents),
     status: back.map(it => outcome_of(it.way)) else :still_owed,
   }
-}
-
-pub fn as_csv(charges: [Charge]) -> Text {
-  var sheet = csv.Writer.for_people(',')
-  sheet.write_header<Charge>()
-  for each in charges {
-    sheet.write_record(each) catch _ { panic("a charge fits its own header") }
-  }
-
-  // Excel needs this mark to read the file as UTF-8.
-  "\u{feff}{sheet.take_text()}"
 }

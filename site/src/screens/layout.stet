@@ -20,6 +20,7 @@ pub view Layout(children: view()) {
         <NavLink href="/handovers"><Icon name={icons.truck}/>"Handovers"</NavLink>
         <NavLink href="/slips"><Icon name={icons.receipt_text}/>"Slips"</NavLink>
         <NavLink href="/parties"><Icon name={icons.users}/>"Parties"</NavLink>
+        <NavLink href="/invoices"><Icon name={icons.receipt_euro}/>"Invoices"</NavLink>
         <NavLink href="/settings"><Icon name={icons.settings}/>"Settings"</NavLink>
       </nav>
       <small class="muted wide-only screen-only">"Kept only in this browser"</small>

@@ -1,0 +1,84 @@
+// The tables of invoices: all of them, or one party's.
+import browser
+import csv
+import fields
+import icons { Icon }
+import locale
+import time { Date, YearMonth }
+import extra/data_table { DataTable }
+import ../desk
+import ../rules/equipment { Euros }
+import ../rules/payments { outstanding }
+import ../rules/postings { PartyId }
+import ../rules/spreadsheet { as_csv }
+import ../words
+
+data InvoiceRow {
+  number: Int,
+  date: Date,
+  month: YearMonth,
+  party: Text,
+  total: Euros,
+  unpaid: Euros,
+}
+
+InvoiceRow is fields.Fields
+InvoiceRow is csv.Csv
+
+fn rows_of(party: PartyId) -> List<InvoiceRow> {
+  outstanding(party, desk.current.invoices, desk.current.payments).map(it => InvoiceRow {
+    number: it.invoice.number,
+    date: it.invoice.date,
+    month: it.invoice.month,
+    party: it.invoice.bill.name,
+    total: it.invoice.total(),
+    unpaid: it.unpaid,
+  })
+}
+
+fn columns() -> List<data_table.Column> {
+  [
+    data_table.column("number", "Invoice"),
+    data_table.column("date", "Date"),
+    data_table.column("month", "Month"),
+    data_table.column("party", "Party", cell_class: "wrap"),
+    data_table.column("total", "Total"),
+    data_table.column("unpaid", "Unpaid"),
+  ]
+}
+
+pub view AllInvoices() {
+  live rows = desk.current.parties.flat_map(party => rows_of(party.id)).sorted_by(it => it.number)
+  live table = data_table.table(@rows, row => "{row.number}", columns(), default_sort: "-number")
+
+  fn download() {
+    // The month would otherwise count as words, and get an apostrophe in front of it.
+    sheet = as_csv(@rows, formats: [:general, :general, :general])
+    Files.download(File([sheet], "Invoices to {desk.today}.csv"))
+  }
+
+  <DataTable
+    table={@table}
+    label="Invoices"
+    class="invoices in-pane"
+    empty="There are no invoices yet."
+    cell={InvoiceCell}
+  >
+    view buttons() {
+      <button class="ghost" on.click={download()}>
+        <Icon name={icons.download}/>"Download all"
+      </button>
+    }
+  </DataTable>
+}
+
+view InvoiceCell(row: InvoiceRow, field: Text) {
+  match field {
+    "number" => "No. {row.number}"
+    "date" => "{locale.date(row.date)}"
+    "month" => "{words.month(row.month)}"
+    "party" => "{row.party}"
+    "total" => "{words.euros(row.total)}"
+    else => "{words.euros(row.unpaid)}"
+  }
+}

@@ -1,0 +1,64 @@
+import widgets/dialog
+import widgets/toasts
+import ../desk
+import ../parts/invoice_table { AllInvoices }
+import ../rules/book { Closing }
+import ../rules/invoices { total_of }
+import ../words
+import ./layout { Layout }
+
+pub view InvoiceList() at "/invoices" in Layout {
+  live open = desk.current.open_month()
+
+  <title>"Invoices · Return Book"</title>
+  <header>
+    <hgroup>
+      <h1>"Invoices"</h1>
+      <p>
+        if desk.current.closed_through is some(last) {
+          "The book is closed through {words.month(last)}."
+        } else {
+          "No month has been closed yet."
+        }
+        if @open is some(month) and desk.today <= month.last_day() {
+          " {words.month(month)} can be closed once it's over."
+        }
+      </p>
+    </hgroup>
+    if @open is some(month) and desk.today > month.last_day() {
+      <button class="primary screen-only" on.click={close_next()}>
+        "Close {words.month(month)}"
+      </button>
+    }
+  </header>
+  <AllInvoices/>
+}
+
+// `seen` is what the question is about, so a yes is refused if that has changed since.
+action close_next() {
+  skip if running
+
+  seen = desk.current.next_closing(desk.local_today()) catch e { return show_refusal(e.reason) }
+  month = words.month(seen.month)
+  if not await dialog.confirm(
+    "Close {month}?",
+    detail: summary_of(seen),
+    accept: "Close the month",
+    is_destructive: true,
+  ) {
+    return
+  }
+
+  desk.close_month(seen) catch e { return show_refusal(e.reason) }
+  desk.announce_saved("{month} is closed.")
+}
+
+fn summary_of(closing: Closing) -> Text {
+  if closing.bills.is_empty() { return "There's nothing to bill. Closing can't be undone." }
+  totals = closing.bills.map(it => "{it.name}: {words.euros(total_of(it.lines))}")
+  count = closing.bills.size.with_noun("invoice", "invoices")
+  in_all = words.euros(closing.bills.sum(it => total_of(it.lines)))
+  "{totals.join("\n")}\n\nThat's {count}, for {in_all} in all. Closing can't be undone."
+}
+
+fn show_refusal(reason: Str) { toasts.show(reason, kind: :error, duration: 12s) }

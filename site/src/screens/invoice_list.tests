@@ -1,0 +1,136 @@
+import clock { FakeClock }
+import test_tabs { BrowserTab, css, open_tab, role }
+import ../old_book { billed_book, close_in, groen, in_2027, kok, raised_book, save_trolley_rent }
+import ../rules/book { Book }
+import ../rules/fixtures { depot, small_book }
+import ../rules/slips { Slip }
+import ../worked_book { open_book, rows }
+
+with test_tabs
+
+fn question(tab: BrowserTab) -> Text {
+  tab.texts(css("dialog :is(h2, p)")).join(" ").words().list().join(" ")
+}
+
+fn state(tab: BrowserTab) -> Text { tab.texts(css("hgroup p"))[0] }
+
+test "January and February are closed in turn, and March has to wait" {
+  tab = open_book("/invoices", raised_book())
+  expect state(tab) == "No month has been closed yet."
+    and tab.is_visible("There are no invoices yet.")
+  expect not tab.is_visible("Close February 2027")
+  close_in(tab, "January")
+  close_in(tab, "February")
+  expect tab.is_visible("February 2027 is closed.")
+  tab.reload()
+  expect rows(tab, ".invoices") == [
+    "No. 5 | Mar 1, 2027 | February 2027 | Groen | €106.50 | €106.50",
+    "No. 4 | Mar 1, 2027 | February 2027 | Kok | €140.00 | €140.00",
+    "No. 3 | Mar 1, 2027 | February 2027 | Bos | €328.00 | €328.00",
+    "No. 2 | Mar 1, 2027 | January 2027 | Kok | €12.00 | €12.00",
+    "No. 1 | Mar 1, 2027 | January 2027 | Bos | €80.00 | €80.00",
+  ]
+  expect state(tab)
+    == "The book is closed through February 2027. March 2027 can be closed once it's over."
+  expect not tab.is_visible("Close March 2027")
+}
+
+test "Settings says why the terms of a closed month can't be changed" {
+  locked = "Terms that start in or before a closed month can't be added, replaced or removed."
+  tab = open_book("/settings", billed_book())
+  if each(true, false) {
+    save_trolley_rent(tab, "2027-02-28", "2")
+  } else {
+    tab.click("Remove the terms from Feb 15, 2027")
+  }
+
+  expect tab.is_visible(locked) and rows(tab, ".dated-terms").size == 2
+  save_trolley_rent(tab, "2027-03-01", "2")
+  expect rows(tab, ".dated-terms").size == 3
+  tab.click("Remove the terms from Mar 1, 2027")
+  expect rows(tab, ".dated-terms").size == 2
+}
+
+test "a no changes nothing, and a yes is refused once another tab has changed or closed the month" {
+  set_time_limit(120s)
+  (tab, other) = (open_book("/invoices", raised_book()), open_tab("/slips/2"))
+  saved = tab.stored(:unsent, "book")
+  tab.click("Close January 2027")
+  expect question(tab)
+    == "Close January 2027? Bos: €80.00 Kok: €12.00 That's 2 invoices, for €92.00 in all. Closing can't be undone."
+  tab.click("Cancel")
+  expect tab.stored(:unsent, "book") == saved
+
+  tab.click("Close January 2027")
+  other.click("Correct or dispute")
+  other.type(role(:field, "Trolleys"), "11")
+  other.click("Save slip")
+  tab.click("Close the month")
+  expect tab.is_visible(
+    "What that month would bill has changed meanwhile. Please look at it again."
+  )
+  expect state(tab) == "No month has been closed yet."
+
+  tab.click("Close January 2027")
+  expect question(tab).contains("Bos: €88.00 Kok: €12.00")
+  close_in(other, "January")
+  tab.click("Close the month")
+  expect tab.is_visible("That month has been closed meanwhile.")
+  expect tab.is_visible("Close February 2027")
+  expect tab.texts(css(".invoices td:last-child")) == ["€12.00", "€88.00"]
+}
+
+test "the sample starts with nothing closed, and its January has eight invoices" {
+  tab = open_tab("/")
+  save_trolley_rent(tab, "2027-03-01", "1.50")
+  tab.click("Invoices")
+  tab.click("Close January 2027")
+  expect question(tab).contains("That's 8 invoices, for €949.37 in all.")
+  tab.click("Close the month")
+  listed = rows(tab, ".invoices")
+  expect listed.size == 8
+    and listed[7] == "No. 1 | Mar 1, 2027 | January 2027 | Spaarne Bloemen | €216.54 | €216.54"
+}
+
+test "an empty book has no month to close" {
+  tab = open_book("/invoices", Book())
+  expect state(tab) == "No month has been closed yet." and not tab.is_visible(css("header button"))
+}
+
+test "a month with nothing to bill is closed all the same" {
+  tab = open_book("/invoices", small_book(in_2027(1, 5)))
+  tab.click("Close January 2027")
+  expect question(tab) == "Close January 2027? There's nothing to bill. Closing can't be undone."
+  tab.click("Close the month")
+  expect tab.is_visible("Close February 2027") and tab.is_visible("There are no invoices yet.")
+}
+
+// The clock says 1 April.
+test "the file has every invoice, under the name that it was issued to"
+    with Clock = FakeClock { ms: 1_806_580_800_000 } {
+  var book = billed_book()
+  book.replace_slip(
+    copy book.slips[2],
+    Slip { ..book.slips[2], movement: :handover(depot, groen) },
+    in_2027(3, 1),
+  )
+  tab = open_book("/parties/{kok}", book)
+  expect not tab.is_visible("Remove")
+  tab.click("Edit")
+  tab.type("Name", "Kok BV")
+  tab.click("Save party")
+  close_in(tab, "March")
+  tab.click("Download all")
+  expect tab.downloads()[0].name == "Invoices to 2027-04-01.csv"
+  expect tab.downloads()[0].text().replace("\"", "").lines().map(line => "{line.trim()}") == [
+    "number,date,month,party,total,unpaid",
+    "1,2027-03-01,2027-01,Bos,80.00,80.00",
+    "2,2027-03-01,2027-01,Kok,12.00,0.00",
+    "3,2027-03-01,2027-02,Bos,328.00,328.00",
+    "4,2027-03-01,2027-02,Kok,140.00,0.00",
+    "5,2027-03-01,2027-02,Groen,106.50,106.50",
+    "6,2027-04-01,2027-03,Bos,232.50,232.50",
+    "7,2027-04-01,2027-03,Kok BV,-152.00,0.00",
+    "8,2027-04-01,2027-03,Groen,663.50,663.50",
+  ]
+}
