@@ -6,6 +6,7 @@ import ./rules/book { Book }
 import ./rules/slips { keeps_settlement }
 import ./screens/book_settings
 import ./screens/handover_list
+import ./screens/invoice_detail
 import ./screens/invoice_list
 import ./screens/layout { Layout }
 import ./screens/overview

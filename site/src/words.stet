@@ -19,6 +19,10 @@ pub fn items(count: Int, kind: Kind) -> Text {
   "{number(count)} {if count == 1 { kind.one } else { kind.many }}"
 }
 
+pub fn item_days(count: Int, kind: Kind) -> Text {
+  "{number(count)} {kind.one}-{if count == 1 { "day" } else { "days" }}"
+}
+
 // As in "4 trolleys and 1 shelf".
 pub fn load(count_of: fn(Kind) -> Int) -> Text {
   present = Kind.all.filter(kind => count_of(kind) > 0)

@@ -74,7 +74,7 @@ pub view AllInvoices() {
 
 view InvoiceCell(row: InvoiceRow, field: Text) {
   match field {
-    "number" => "No. {row.number}"
+    "number" => <a class="row-link" href="/invoices/{row.number}">"No. {row.number}"</a>
     "date" => "{locale.date(row.date)}"
     "month" => "{words.month(row.month)}"
     "party" => "{row.party}"

@@ -135,6 +135,10 @@ pub fn Book.slip(self, number: Int) -> read Slip? {
   if 1 <= number <= @slips.size { @slips[number - 1] } else { none }
 }
 
+pub fn Book.invoice(self, number: Int) -> read Invoice? {
+  if 1 <= number <= @invoices.size { @invoices[number - 1] } else { none }
+}
+
 pub fn Book.has_slips_of(self, id: PartyId) -> Bool { @slips.any(slip => slip.names(id)) }
 
 pub fn Book.has_invoice_or_payment(self, id: PartyId) -> Bool {
