@@ -30,8 +30,9 @@ claim before Book.replace_slip(_, seen, changed, _) {
   keeps_settlement(seen, changed) or dialog.confirm returned true
 }
 
-// No month is closed without a yes.
+// No month is closed without a yes, and no payment is voided.
 claim before Book.close_month { dialog.confirm returned true }
+claim before Book.void_payment { dialog.confirm returned true }
 
 view NotFound(error: CallError) at else in Layout {
   <title>"Not found · Return Book"</title>

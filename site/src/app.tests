@@ -1,6 +1,7 @@
-import test_tabs { css, open_tab, role }
+import test_tabs { BrowserTab, css, open_tab, role }
+import ./old_book { billed_book }
 import ./rules/book { Book }
-import ./worked_book { open_book, open_past_midnight, worked_book, write_slip }
+import ./worked_book { days_ago, open_book, open_past_midnight, worked_book, write_slip }
 
 with test_tabs
 
@@ -40,6 +41,7 @@ const forms: List<(Text, Text?, Text, Text, Text)> = [
   ("/slips/3", "Correct or dispute", "Note", "Counted twice.", "Save slip"),
   ("/slips/5", "Settle the dispute", "How many of the 2 trolleys arrived?", "1", "Save settlement"),
   ("/parties/2", "Edit", "Name", "Bloom Imports", "Save party"),
+  ("/parties/2", "Record a payment", "Amount in €", "12.50", "Save payment"),
   ("/settings", none, "Free days for a shelf", "30", "Save terms"),
   ("/settings", none, "Longest direct handover, in km", "5", "Save distance"),
 ]
@@ -82,6 +84,7 @@ test "every form that offers a date offers the day on which it's opened" {
     ("/handovers", "Draft slip for Bloom Export → Green Roses", "Date"),
     ("/slips/5", "Settle the dispute", "Settled on"),
     ("/", "Record the fleet", "Date"),
+    ("/parties/2", "Record a payment", "Paid on"),
     ("/slips", "Settings", "Starting on"),
   )
 
@@ -92,10 +95,8 @@ test "every form that offers a date offers the day on which it's opened" {
 
 const addresses = ["/", "/handovers", "/slips", "/slips/119", "/parties", "/parties/6", "/settings"]
 
-test "every screen fits a phone and a laptop, with no column cut off" {
-  set_time_limit(120s)
-  tab = open_tab("/")
-  for address in addresses {
+fn expect_to_fit(tab: BrowserTab, screens: [Str]) {
+  for address in screens {
     tab.visit(address)
     for width in [390, 1100, 1280] {
       tab.resize(width, 800)
@@ -105,8 +106,21 @@ test "every screen fits a phone and a laptop, with no column cut off" {
   }
 }
 
+test "every screen fits a phone and a laptop, with no column cut off" {
+  set_time_limit(120s)
+  expect_to_fit(open_tab("/"), addresses)
+}
+
+test "so do the screens of invoices and payments" {
+  set_time_limit(120s)
+  var book = billed_book()
+  book.add_payment(copy book.parties[1], 12_345, days_ago(0), days_ago(0))
+  tab = open_book("/", book)
+  expect_to_fit(tab, ["/invoices", "/invoices/3", "/parties/2", "/settings"])
+}
+
 test "clicking and typing at random breaks nothing" {
   set_time_limit(120s)
-  tab = open_tab(each("/handovers", "/slips/119", "/settings"))
+  tab = open_tab(each("/handovers", "/slips/119", "/invoices", "/settings"))
   tab.run_random_steps(40)
 }

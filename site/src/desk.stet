@@ -6,8 +6,10 @@ import storage
 import time { Date }
 import widgets/toasts
 import ./rules/book { Book, Closing, Kilometers, Refusal, is_sound, read_book }
+import ./rules/equipment { Euros }
 import ./rules/lots { Day }
 import ./rules/parties { Party }
+import ./rules/payments { Payment }
 import ./rules/schedule { DatedTerms }
 import ./rules/slips { Slip }
 import ./sample
@@ -58,6 +60,13 @@ pub fn close_month(seen: Closing) {
   date = local_today()
   change_book(book => book.close_month(seen, date))
 }
+
+pub fn add_payment(seen: Party, amount: Euros, paid_on: Date) {
+  date = local_today()
+  change_book(book => book.add_payment(seen, amount, paid_on, date))
+}
+
+pub fn void_payment(seen: Payment) { change_book(book => book.void_payment(seen)) }
 
 fn change_book<R: Owned + Copy>(make_change: pure fn(edit Book) -> R fails Refusal) -> R {
   check_readable()

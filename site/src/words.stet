@@ -8,6 +8,10 @@ import ./rules/slips { Slip }
 
 pub fn euros(amount: Euros) -> Text { locale.money(amount, "EUR") }
 
+pub fn balance(amount: Euros) -> Text {
+  if amount < 0 { "{euros(-amount)} in credit" } else { euros(amount) }
+}
+
 pub fn number(count: Int) -> Text { locale.number(count) }
 
 // A table is easier to read with its zeros left out.

@@ -12,6 +12,7 @@ import ../rules/payments { outstanding }
 import ../rules/postings { PartyId }
 import ../rules/spreadsheet { as_csv }
 import ../words
+import ./printout { PrintedWhole }
 
 data InvoiceRow {
   number: Int,
@@ -70,6 +71,22 @@ pub view AllInvoices() {
       </button>
     }
   </DataTable>
+}
+
+pub view InvoicesOf(party: PartyId) {
+  live rows = rows_of(party)
+  live shown = columns().filter(it => it.field != "party")
+  live table = data_table.table(@rows, row => "{row.number}", @shown, default_sort: "-number")
+
+  if not @rows.is_empty() {
+    <div class="invoices">
+      <h3>"Invoices"</h3>
+      <PrintedWhole table={@table} cell={InvoiceCell}>
+        <data_table.Table table={@table} label="Invoices" cell={InvoiceCell}/>
+        if @table.page_count > 1 { <data_table.Footer table={@table}/> }
+      </PrintedWhole>
+    </div>
+  }
 }
 
 view InvoiceCell(row: InvoiceRow, field: Text) {

@@ -38,6 +38,7 @@ view AllLines<T: fields.Fields + Owned + Copy>(
   cell: view(T, Text),
 ) {
   live order = table.sorts.map(it => it.text()).join(",")
+  live printed = table.all_columns.filter(it => not it.is_actions)
 
   // This table only sorts, so its rows need no ids.
   live whole = data_table.table(
@@ -52,7 +53,7 @@ view AllLines<T: fields.Fields + Owned + Copy>(
     <table>
       <thead>
         <tr>
-          for column in table.all_columns key column.field {
+          for column in @printed key column.field {
             <th class.number={column.numeric}>{column.label}</th>
           }
         </tr>
@@ -60,7 +61,7 @@ view AllLines<T: fields.Fields + Owned + Copy>(
       <tbody>
         for index, record in @whole.matching_rows() key index {
           <tr>
-            for column in table.all_columns key column.field {
+            for column in @printed key column.field {
               <td class.number={column.numeric}>cell(record, column.field)</td>
             }
           </tr>

@@ -1,4 +1,5 @@
 // What has been paid, and which invoices that leaves unpaid.
+import fields
 import json { Json }
 import time { Date }
 import ./equipment { Euros }
@@ -16,6 +17,8 @@ pub data Payment is Json {
   // A void payment stays in the book, and counts for nothing.
   is_void: Bool = false,
 }
+
+pub Payment is fields.Fields
 
 spec fn paid_by(party: PartyId, payments: [Payment]) -> Int {
   payments.sum(it => only_if(it.party == party and not it.is_void, it.amount.units))

@@ -1,6 +1,7 @@
 import widgets/dialog
 import widgets/toasts
 import ../desk
+import ../parts/balances { AllBalances }
 import ../parts/invoice_table { AllInvoices }
 import ../rules/book { Closing }
 import ../rules/invoices { total_of }
@@ -32,6 +33,7 @@ pub view InvoiceList() at "/invoices" in Layout {
     }
   </header>
   <AllInvoices/>
+  <AllBalances/>
 }
 
 // `seen` is what the question is about, so a yes is refused if that has changed since.

@@ -10,6 +10,7 @@ import ../forms/party_form { PartyForm }
 import ../forms/slip_form { NewSlipButton }
 import ../parts/ageing { AgeBar }
 import ../parts/ahead { AheadOnStatement }
+import ../parts/balances { Billing }
 import ../parts/glyphs { Glyph }
 import ../parts/printout
 import ../parts/rent_tables { RentByIssue, RentByMonth }
@@ -35,6 +36,7 @@ pub view PartyDetail(id: Int) at "/parties/{id}" in Layout {
     <div class="columns fleet">
       for kind in Kind.all { <Holding party={party} kind={kind}/> }
     </div>
+    if party.role.pays_rent { <Billing party={party}/> }
     <Details party={party}/>
   } else {
     <div class="empty">
