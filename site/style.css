@@ -100,6 +100,7 @@ dialog p { white-space: pre-line }
 .quantities > div > :first-child { flex: 1; text-align: start }
 .quantities .drawing { width: 2.5rem; height: 2.5rem }
 .settings { --column-width: 24rem; --gap: 2rem }
+.terms > div > :not(:first-child) { width: min(6rem, 22%) }
 @media (max-width: 40rem) {
   .terms > div { gap: 0.5rem }
   .terms .drawing { display: none }

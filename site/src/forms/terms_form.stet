@@ -56,10 +56,13 @@ pub view TermsForm() {
       <TermsFields kind={:shelf} terms={edit @draft.shelves}/>
       <TermsFields kind={:bucket} terms={edit @draft.buckets}/>
     </div>
-    <label>"Starting on" <input type="date" required value={edit @start}/></label>
-    <small class="muted">
-      "They hold until the next terms start, and replace any with the same date. A date in the past changes the rent since then."
-    </small>
+    <label>
+      "Starting on"
+      <input type="date" aria-label="Starting on" required value={edit @start}/>
+      <small>
+        "They hold until the next terms start, and replace any with the same date. A date in the past changes the rent since then."
+      </small>
+    </label>
     <footer><button class="primary">"Save terms"</button></footer>
   </form>
   <Unsaved has_changes={all_complete(@draft) != @in_force or @start != @opened_on}/>

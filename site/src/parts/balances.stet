@@ -62,7 +62,7 @@ view PaymentCell(payment: Payment, field: Text) {
   match field {
     "date" => "{locale.date(payment.date)}"
     "amount" => "{words.euros(payment.amount)}"
-    "is_void" => <span class="badge" class.void={payment.is_void}>
+    "is_void" => <span class="badge" class.danger={payment.is_void}>
       if payment.is_void { "Void" } else { "Received" }
     </span>
     else => if not payment.is_void {

@@ -28,7 +28,7 @@ view TermsCell(set: DatedTerms, field: Text) {
     "start" => "{locale.date(set.start)}"
     "actions" => if set.start != first_start {
       <button
-        class="ghost small screen-only"
+        class="small screen-only"
         aria-label="Remove the terms from {locale.date(set.start)}"
         on.click={remove(set)}
       >

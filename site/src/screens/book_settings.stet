@@ -21,14 +21,12 @@ pub view Settings() at "/settings" in Layout {
       <h2>"New terms"</h2>
       <TermsForm key={json.encode(desk.current.terms)}/>
     </section>
-    <div class="stack">
-      <section>
-        <h2>"Direct handovers"</h2>
-        <DistanceForm key={desk.current.nearby_km} nearby_km={desk.current.nearby_km}/>
-      </section>
-      <Backups/>
-    </div>
+    <section>
+      <h2>"Direct handovers"</h2>
+      <DistanceForm key={desk.current.nearby_km} nearby_km={desk.current.nearby_km}/>
+    </section>
   </div>
+  <Backups/>
 }
 
 view Backups() {

@@ -5,7 +5,7 @@
   border: 1px solid var(--border);
   background: var(--paper);
 }
-.invoice p { margin: 0 }
+.invoice :is(p, table) { max-width: none; margin: 0 }
 
 .addressee > * { display: block; width: fit-content; overflow-wrap: anywhere }
 .addressee a { font-size: 1.1rem; font-weight: 600 }
