@@ -5,6 +5,8 @@
 // Each of the 149 also got a load ten days ago, which has cost 7 × €12 + 7 × €3 + 3 × €2 = €111.
 import json
 import test_tabs { BrowserTab, css, open_tab }
+import ./old_book { close_next }
+import ./rules/book { read_book }
 import ./rules/fixtures { counts, depot, party_at, slip_of }
 import ./rules/parties { Party }
 import ./rules/places { Degrees }
@@ -59,12 +61,28 @@ fn large_backup() -> Text {
   "\{\"parties\":{json.encode(parties)},\"slips\":{json.encode(all)},\"last_party_id\":150}"
 }
 
-fn open_large_book() -> BrowserTab {
+// Every month from July 2025 to January 2027 is closed, and every invoice is paid.
+fn billed_backup() -> Text {
+  var book = read_book(large_backup())
+  for _ in 0..19 { close_next(edit book, days_ago(0)) }
+  for invoice in copy book.invoices {
+    book.add_payment(
+      copy book.parties[invoice.bill.party - 1],
+      invoice.total(),
+      days_ago(0),
+      days_ago(0),
+    )
+  }
+
+  json.encode(book)
+}
+
+fn open_large_book(backup: Str = large_backup()) -> BrowserTab {
   tab = open_tab("/settings")
 
   // A question about layout moves the test to Chromium.
   expect not tab.overflows_horizontally(css("html"))
-  tab.add_file("book.json", "application/json", large_backup())
+  tab.add_file("book.json", "application/json", backup)
   tab.type("Restore a backup", "book.json")
   expect tab.is_visible("Restore a backup of 10,000 slips?")
   tab.click("Replace the book")
@@ -112,4 +130,21 @@ test "a statement of 7,674 lines is printed whole" {
   rents = tab.texts(css(".details td:last-child")).map(it => it.replace("€", ""))
   expect rents.size == 3 * 2558
   expect rents.sum(it => equipment.Euros.read(it) else panic("that's the rent")) == 76_821
+}
+
+// All that's left out is today's €2,533 of the €164,289.
+test "a large book closes its twentieth month, and its invoices add up to its rent" {
+  set_time_limit(120s)
+  tab = open_large_book(billed_backup())
+  tab.click("Invoices")
+  tab.click("Close February 2027")
+  expect tab.has_text(css("dialog"), "That's 149 invoices")
+  tab.click("Close the month")
+  expect tab.is_visible("February 2027 is closed.")
+  tab.reload()
+  tab.click("Download all")
+  lines = tab.downloads()[0].text().replace("\"", "").lines()[1..].map(it => it.split(',').list())
+  expect lines.sum(cells => equipment.Euros.read(cells[4]) else panic("that's the total"))
+    == 161_756
+  expect lines.count(cells => cells[5].trim() != "0.00") == 149
 }
