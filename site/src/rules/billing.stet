@@ -1,6 +1,6 @@
 // Works out the lines of a party's invoice for a month.
 import ./account { Account }
-import ./equipment { DailyRent, Euros, Kind }
+import ./equipment { DailyRent, Euros, Kind, PerKind, per_kind }
 import ./invoices {
   Invoice, InvoiceLine, Month, cents_in, cents_on, days_of, invoiced, month_before, total_of,
 }
@@ -51,28 +51,32 @@ pub fn lines_for(
     == owed_in(all_days_to(days_of(month).through), party, slips, ledger, terms)
   claim every line in result { cents_on(line) != 0 }
 
-  losses = slips.filter(slip => slip.movement == :loss(party) and not slip.is_void)
-  lines = charges_in(days_of(month), party, losses, ledger, terms)
-    + adjustments_before(month, party, losses, ledger, terms, issued)
+  usage = Usage {
+    accounts: per_kind(kind => ledger.of(kind).account(party)),
+    losses: slips.filter(slip => slip.movement == :loss(party) and not slip.is_void),
+  }
+
+  lines = charges_in(days_of(month), usage, terms)
+    + adjustments_before(month, usage, terms, billed_by_month(issued, party))
   lines.filter(line => line.amount() != 0)
 }
+
+// What one party has held, and its loss slips that aren't void.
+data Usage { accounts: PerKind<Account>, losses: List<Slip> }
 
 // A late slip may be dated before the first month that was closed, and a void may have emptied a
 // month that was billed. So this goes back until nothing earlier is either owed or invoiced.
 fn adjustments_before(
   month: Month,
-  party: PartyId,
-  losses: [Slip],
-  ledger: Ledger,
+  usage: Usage,
   terms: Schedule,
-  issued: [Invoice],
+  take billed: Map<Month, Euros>,
 ) -> List<InvoiceLine> {
-  var billed = billed_by_month(issued, party)
-  var owed = total_of(charges_in(all_days_to(days_of(month).after), party, losses, ledger, terms))
+  var owed = total_of(charges_in(all_days_to(days_of(month).after), usage, terms))
   var lines = List<InvoiceLine>(), earlier = month
   while owed != 0 or not billed.is_empty() {
     earlier = month_before(earlier)
-    due = total_of(charges_in(days_of(earlier), party, losses, ledger, terms))
+    due = total_of(charges_in(days_of(earlier), usage, terms))
     lines.push(:adjustment(earlier, due - (billed.swap_remove(earlier) else 0)))
     owed -= due
   }
@@ -92,20 +96,13 @@ fn billed_by_month(issued: [Invoice], party: PartyId) -> Map<Month, Euros> {
   billed
 }
 
-// `losses` has the party's loss slips that aren't void.
-fn charges_in(
-  period: Period,
-  party: PartyId,
-  losses: [Slip],
-  ledger: Ledger,
-  terms: Schedule,
-) -> List<InvoiceLine> {
+fn charges_in(period: Period, usage: Usage, terms: Schedule) -> List<InvoiceLine> {
   var lines = List<InvoiceLine>()
   for kind in Kind.all {
-    lines.append(rent_lines(ledger.of(kind).account(party), terms, kind, period))
+    lines.append(rent_lines(usage.accounts.of(kind), terms, kind, period))
   }
 
-  for slip in losses {
+  for slip in usage.losses {
     day = slip.date.day_number()
     if not (period.after < day <= period.through) { continue }
     for kind in Kind.all {
