@@ -138,7 +138,8 @@ test "a large book closes its twentieth month, and its invoices add up to its re
   tab = open_large_book(billed_backup())
   tab.click("Invoices")
   tab.click("Close February 2027")
-  expect tab.has_text(css("dialog"), "That's 149 invoices")
+  expect tab.has_text(css("dialog"), "This makes 149 invoices")
+  expect tab.bounding_boxes(css("dialog :is(h2, button)")).all(box => box.y >= 0.0)
   tab.click("Close the month")
   expect tab.is_visible("February 2027 is closed.")
   tab.reload()

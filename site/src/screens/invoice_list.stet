@@ -60,7 +60,7 @@ fn summary_of(closing: Closing) -> Text {
   totals = closing.bills.map(it => "{it.name}: {words.euros(total_of(it.lines))}")
   count = closing.bills.size.with_noun("invoice", "invoices")
   in_all = words.euros(closing.bills.sum(it => total_of(it.lines)))
-  "{totals.join("\n")}\n\nThat's {count}, for {in_all} in all. Closing can't be undone."
+  "This makes {count}, for {in_all} in all, and can't be undone.\n\n{totals.join("\n")}"
 }
 
 fn show_refusal(reason: Str) { toasts.show(reason, kind: :error, duration: 12s) }

@@ -57,7 +57,7 @@ test "a no changes nothing, and a yes is refused once another tab has changed or
   saved = tab.stored(:unsent, "book")
   tab.click("Close January 2027")
   expect question(tab)
-    == "Close January 2027? Bos: €80.00 Kok: €12.00 That's 2 invoices, for €92.00 in all. Closing can't be undone."
+    == "Close January 2027? This makes 2 invoices, for €92.00 in all, and can't be undone. Bos: €80.00 Kok: €12.00"
   tab.click("Cancel")
   expect tab.stored(:unsent, "book") == saved
 
@@ -85,7 +85,7 @@ test "the sample starts with nothing closed, and its January has eight invoices"
   save_trolley_rent(tab, "2027-03-01", "1.50")
   tab.click("Invoices")
   tab.click("Close January 2027")
-  expect question(tab).contains("That's 8 invoices, for €949.37 in all.")
+  expect question(tab).contains("This makes 8 invoices, for €949.37 in all")
   tab.click("Close the month")
   listed = rows(tab, ".invoices")
   expect listed.size == 8
