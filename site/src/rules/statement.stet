@@ -13,6 +13,8 @@ import ./postings { PartyId, only_if }
 import ./schedule { Schedule, Stretch }
 import ./standing { all_days_to, rent_day_by_day }
 
+part lemmas/statement
+
 pub type Outcome = handed_on | lost | in_dispute | still_owed
 
 Outcome is csv.Csv {
@@ -134,6 +136,9 @@ fn charges_for(held: Account, kind: Kind, terms: Schedule, today: Day) -> List<C
   )
   prove counts_each_once(charges, held, kind)
 
+  // The rent that the items carry is the account's own, which is the same when counted day by day.
+  proof items_add_up(held, taken, stretches)
+  proof standing.stretches_add_up(held, stretches, terms, kind, 0, today)
   merged(charges)
 }
 
