@@ -63,7 +63,27 @@ pub fn outstanding(party: PartyId, invoices: [Invoice], payments: [Payment]) -> 
   own = invoices.filter(it => it.bill.party == party)
   var credit = total_paid(party, payments) + own.sum(it => max(0, -it.total()))
   var found = List<Outstanding>()
-  for invoice in own {
+  spec to_share = credit.units
+  prove own.sum(it => max(0, cents_in(it.bill.lines))) - to_share
+    == invoiced(invoices, party) - paid_by(party, payments)
+  for at, invoice in own {
+    invariant found.map(it => it.invoice) == own[..at]
+    invariant credit >= 0
+      and found.sum(it => it.unpaid.units) - credit.units
+        == own[..at].sum(it => max(0, cents_in(it.bill.lines))) - to_share
+    invariant every it in found {
+      0 <= it.unpaid.units <= max(0, cents_in(it.invoice.bill.lines))
+    }
+
+    invariant credit == 0 or every it in found { it.unpaid == 0 }
+    invariant credit == 0 or found.sum(it => it.unpaid.units) == 0
+    invariant every later in 0..found.size {
+      every earlier in 0..later {
+        found[earlier].unpaid == 0
+          or found[later].unpaid.units == max(0, cents_in(found[later].invoice.bill.lines))
+      }
+    }
+
     due = max(0, invoice.total())
     covered = min(credit, due)
     credit -= covered
