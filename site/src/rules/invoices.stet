@@ -14,6 +14,8 @@ pub fn month_before(month: Month) -> YearMonth {
 }
 
 pub fn days_of(month: Month) -> Period {
+  claim 0 < result.after < result.through
+
   Period {
     after: month_before(month).last_day().day_number(),
     through: month.last_day().day_number(),
@@ -72,4 +74,21 @@ pub fn Invoice.total(self) -> Euros {
 // All that a party has been invoiced, in cents.
 pub spec fn invoiced(invoices: [Invoice], party: PartyId) -> Int {
   invoices.sum(it => only_if(it.bill.party == party, cents_in(it.bill.lines)))
+}
+
+// All that it has been invoiced for one month, on that month's invoice and in adjustments.
+pub spec fn invoiced_for(month: Month, invoices: [Invoice], party: PartyId) -> Int {
+  invoices.sum(it => only_if(it.bill.party == party, cents_for(month, it.bill.lines, it.month)))
+}
+
+pub spec fn cents_for(month: Month, lines: [InvoiceLine], billed: Month) -> Int {
+  lines.sum(line => only_if(line.month(billed) == month, cents_on(line)))
+}
+
+pub proof fn months_follow(earlier: Month, later: Month) {
+  require earlier < later
+  decreases later.year * 12 + later.month
+  claim days_of(earlier).through <= days_of(later).after
+
+  if earlier < month_before(later) { months_follow(earlier, month_before(later)) }
 }

@@ -89,6 +89,7 @@ pub spec fn rent_day_by_day(
   through: Day,
 ) -> Int {
   decreases through - after
+  claim result >= 0
 
   if through <= after { return 0 }
   rent_day_by_day(account, terms, kind, after, through - 1)
