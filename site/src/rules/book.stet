@@ -5,12 +5,12 @@ import time { Date }
 import unicode
 import ./billing { lines_for, owed_in }
 import ./equipment { Euros, Kind, PerKind, Terms }
-import ./invoices { Bill, Invoice, Month, days_of, invoiced }
+import ./invoices { Bill, Invoice, Month, cents_in, days_of, invoiced, month_before }
 import ./ledger { Ledger }
 import ./meaning { balances }
 import ./parties { Party }
 import ./payments { Paid, Payment }
-import ./postings { PartyId }
+import ./postings { PartyId, only_if }
 import ./schedule { DatedTerms, Schedule }
 import ./slips { Slip }
 import ./soundness {
