@@ -298,7 +298,13 @@ pub fn Book.save_terms(edit self, terms: DatedTerms) {
     == (terms.first_day() >= schedule.first_start.day_number()
       and starts_after(terms, old @closed_through))
   claim identical(self, Book { ..old self, terms: @terms })
-  claim if fails { identical(self, old self) } else { @terms.sets.has(terms) }
+  claim if fails { identical(self, old self) }
+  claim if succeeds {
+    every it: DatedTerms {
+      @terms.sets.has(it)
+        == (it == terms or ((old @terms).sets.has(it) and it.start != terms.start))
+    }
+  }
 
   if terms.first_day() < schedule.first_start.day_number() {
     refuse("Terms can't start before 2000.")
