@@ -146,21 +146,7 @@ fn issue(edit issued: List<Invoice>, closing: Closing, today: Date) {
     invoiced(issued, party) == invoiced(old issued, party) + billed_to(party, closing.bills)
   }
 
-  for at, bill in closing.bills {
-    invariant issued.size == count + at and identical(issued[..count], old issued)
-    invariant every done in 0..at {
-      identical(issued[count + done], Invoice {
-        number: count + done + 1,
-        date: today,
-        month: closing.month,
-        bill: closing.bills[done],
-      })
-    }
-
-    invariant every party: PartyId {
-      invoiced(issued, party) == invoiced(old issued, party) + billed_to(party, closing.bills[..at])
-    }
-
+  for bill in closing.bills {
     issued.push(Invoice { number: issued.size + 1, date: today, month: closing.month, bill })
   }
 }

@@ -28,6 +28,7 @@ proof fn costs_no_more(usage: Usage, terms: Schedule, month: Month, later: Month
     <= cost_in(days_of(month), usage, terms)
     <= cost_in(all_days_to(days_of(later).after), usage, terms)
 
+  // Those days are the ones before the month, its own, and the ones after it.
   invoices.months_follow(month, later)
   cost_splits(usage, terms, 0, days_of(month).after, days_of(month).through)
   cost_splits(usage, terms, 0, days_of(month).through, days_of(later).after)

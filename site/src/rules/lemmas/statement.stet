@@ -39,6 +39,8 @@ proof fn item_days_add_up(held: Account, taken: [Return], stretch: Stretch) {
   (after, through) = (stretch.after, stretch.through)
   account.days_add_up(held, after, through)
   permutation_sum(taken, held.gone + held.disputes, it => item_days_in(it.lot, it.day, stretch))
+
+  // Each item is gone, in dispute or in hand, and carries its own rent wherever it is.
   prove held.gone.sum(it => item_days_in(it.lot, it.day, stretch))
     == whole_rent(held.gone, after, through)
   prove held.disputes.sum(it => item_days_in(it.lot, it.day, stretch))
