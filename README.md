@@ -25,7 +25,7 @@ A first visit opens a sample with made-up traders. **Start my own book** empties
   - A latitude or a longitude takes a point or a comma in any language, and any number of decimals. It's rounded to six, with halves away from zero, and then has to be in range.
   - Each item that the party received is on one line of *Rent by issue*. It's handed on or lost, which includes what a settlement found to have arrived, or in an open dispute, or still owed, which includes what a settlement found not to have arrived. A lost line says "Lost", and the file's last column, `status`, tells all four apart.
   - A line's days charged are all that its items cost the party, before and after any disputes. Items share a line if their kind, issue slip, outcome, the outcome's slip and their days charged are the same.
-  - A party's printout, from *Print* or the browser's own command, names the chosen table and has all of its lines and columns, in the order that's on screen. The screen's page, search and filters make no difference. Chromium took about 40 seconds to print one of 15,600 lines. The lists on other screens are printed as they're shown.
+  - A party's printout, from *Print* or the browser's own command, names the chosen table and has all of its lines and columns, in the order that's on screen. The screen's page, search and filters make no difference. If the party has any invoices or payments, they're all printed too, with its balance. Chromium took about 40 seconds to print one of 15,600 lines. The lists on other screens are printed as they're shown.
 - **Invoices** closes the months, lists every invoice and offers that list as CSV, and shows each grower's and buyer's balance. Open an invoice to print it.
 - **Settings** has the dated terms, the longest handover, and backups.
 
@@ -42,14 +42,14 @@ A first visit opens a sample with made-up traders. **Start my own book** empties
 - **A payment** is a grower's or a buyer's, is above zero, and is dated from 2000 to today. It can be voided, after a question, but never deleted.
 - **A balance** is a party's invoices less its payments that aren't void, and may be in credit. Payments and credit notes cover its oldest invoices first.
 - **A party with an invoice or a payment,** even a void one, can't be removed or change its role.
-- **A book from before billing** opens with the same figures and nothing closed. Its terms start on 1 January 2000, with loss prices of zero, as do the sample's and an empty book's.
+- **A book from before billing** opens with the same figures and nothing closed. Its terms start on 1 January 2000, with loss prices of zero, as do the sample's and an empty book's. So set the loss prices before closing a month that has losses, or those are never billed.
 
 ## Where the brief is silent
 
 The owner has confirmed how disputes stop and resume rent, that a return takes first the items in hand the longest, and the straight-line distances and serving the largest saving first. The owner has also decided these.
 
 - **A correction keeps no history.** It writes over the slip's old figures, and only a void leaves a trace.
-- **The limit of about 20,000 slips stands.** The browser then has no more room, and there's no way to close a year.
+- **The browser's limit stands.** That's about 20,000 slips, less what invoices and payments take (see *How much fits*). There's no way to close a year, and closing a month frees no room.
 - **The total saving** stays as it's explained above, even for a party that may have to go to a depot anyway.
 - **"In hand the longest"** means without a break, and not in total.
 - **A slip that's ahead** counts at once, with a warning, and keeps its growers and buyers out of the handovers. If both of its dates are after today, it has to be voided and written again.
@@ -61,10 +61,28 @@ The details below are otherwise choices, which the owner may want to change.
 - **Rent** is per item per calendar day. The day of issue and the free days after it cost nothing, and the day of return or loss is charged. Depots pay none, and aren't billed for their losses.
 - **Slips count in the order of their dates,** and within a day by number. A slip, a correction or a void is refused if anyone would then hand on more than they held undisputed, on that slip or a later one. So is a date before 2000 or after today. No slip is deleted.
 - **A slip that's ahead** may come from a backup or a wrong clock. It's accepted, and counts at once in holdings and ages. Every screen then warns of it, says how many there are and leads to them. On paper, only the statement of a party that's on one has the warning, which counts and names that party's own. The warning ends, and the party is back in the handovers, within a minute of the day's coming, or when the slip is put right or voided.
-  - To put one right, correct its date, or reopen its dispute and settle it again. If both of its dates are after today, either change is refused for the other date, so void it and write it again.
+  - To put one right, correct its date, or reopen its dispute and settle it again. If both of its dates are after today, either change is refused for the other date.
+- **Terms can't start before 2000,** so the first are always those of 1 January 2000. The form starts with today's date and today's terms. The longest handover has its own button, so saving it adds no terms.
+- **A loss price is at most €1,000,000, and a payment at most €1,000,000,000,** so that their sums can't overflow.
+- **A yes to a closing** is refused if any line, name or town on its invoices would now differ, even with the same totals. Other changes, such as a slip in a later month, don't matter. A month with nothing to bill is closed like any other.
+- **A late slip from before the first closed month** is billed as an adjustment for each month that it touches. An invoice whose lines add up to €0.00 is still issued.
+- **A credit note has nothing unpaid.** Credit that's left over covers the party's next invoices. The amount unpaid is on screen only, so an invoice is the same whenever it's printed. A void payment can't be reinstated, so record it again.
+- **Restoring a backup or starting over** replaces the invoices too. After an older backup, their numbers are used again.
 - **Distances** are as the crow flies. A handover saves the trips to and from each side's nearest depot, less the direct one. The largest saving is served first, which isn't always the best plan overall. Equal savings go by the buyer that was added first, and then the grower. The map's backdrop is a rough sketch of the Netherlands.
 - **A saved book that can't be read** is offered for download, and the sample is shown in its place. No change is taken until the clerk restores a backup or starts over, which erases it.
-- **The book is kept in one browser,** which allows it about 5 MB. The page says so if a save fails, and the browser then asks before it's closed or reloaded, as it does while a form has something typed in it. Cancel and Escape close a form without asking. With 150 parties and 10,000 slips, saving a slip took about half a second. Tabs share the book, and a change to a slip or a party is refused if another tab has changed that meanwhile. But if two save within a few milliseconds, one change may be lost.
+- **The book is kept in one browser.** The page says so if a save fails, and the browser then asks before it's closed or reloaded, as it does while a form has something typed in it. Cancel and Escape close a form without asking. Tabs share the book, and a change to a slip, a party or a payment is refused if another tab has changed that meanwhile. But if two save within a few milliseconds, one change may be lost. A page from before billing can't read a book that this one has saved, so reload any tab that still has it.
+
+## How much fits
+
+Chromium gives the book about 5.2 million characters. A slip takes about 250, an invoice of three lines 205, a payment 80, a set of terms 230 and a party 170. So an invoice and its payment take a little more room than a slip.
+
+With 150 parties who are all invoiced and pay every month, a year of billing takes the room of about 2,000 slips.
+
+| Years of billing | 0 | 1 | 2 | 5 |
+|-|-|-|-|-|
+| Slips that fit, roughly | 20,000 | 18,000 | 16,000 | 10,000 |
+
+A book of 150 parties, 10,000 slips, 100 sets of terms, 8,500 invoices and 7,900 payments still fitted, and one with 8,800 of each didn't. Closing a month in the former took about three seconds. With 10,000 slips and no invoices, saving a slip took about half a second.
 
 ## The rules, and how each is checked
 
@@ -74,30 +92,36 @@ The proofs are in site/src/rules, and the names in brackets are its files. They 
 |-|-|-|
 | For each kind, everyone's holdings add up to the fleet, less recorded losses. | They do, counting what's in dispute, and so do the overview's four shares. The fleet and the losses are the sums of their slips (pool, ledger, whereabouts). | That each share is drawn under its own heading. |
 | Returned buckets never cancel owed trolleys. | A party's holding of a kind is exactly what that kind's lines on the slips add up to (ledger, meaning). | That a form puts each number on the right line. |
-| Disputed quantities earn no rent. | On each day, a party is charged for just the items that it had in hand as the day began, undisputed and past their free days. Those are found by following each item through the slips (items, postings, ledger). Apart from that, it's never charged for more than the slips add up to undisputed. Its rent is each kind's daily rent times the items charged, day by day, and a depot's is zero (standing). | Which days make up a month, and the overview's total over the parties. |
+| Disputed quantities earn no rent. | On each day, a party is charged for just the items that it had in hand as the day began, undisputed and past their free days. Those are found by following each item through the slips (items, postings, ledger). Apart from that, it's never charged for more than the slips add up to undisputed. Its rent is each day's own daily rent times the items charged that day, for each kind, and a depot's is zero (schedule, standing). All of that holds under any terms. | Which days make up a month, and the overview's total over the parties. |
 | A return is matched to the oldest issues. | What each party still owes, and what it has in dispute, are the very items that the order given above leaves it, with their issue slips, dates and free days (items, ledger). The age bands count them by those dates (standing). | A slip's "Matched to" list. The disputed figure beside a party, which is added up from the slips apart from this. |
 | Disputed quantities are never offered for a handover. | All the suggestions together take no more from a buyer than it holds undisputed beyond its working stock, and give no grower more than it lacks (handovers). None is from or to a party that's on a slip that's ahead. Whatever the dates on the slips, a buyer holds all that it's asked for, undisputed, as today ends and as every later day does. | The drafted slip, and that the book accepts it. |
 | The handovers miss no trip, and serve the largest saving first. | Each is from a buyer to a grower who's near enough, isn't skipped or left out, saves something against their nearest depots, and carries all that those above it have left spare and needed. They're in the order of their savings. For any such pair and any kind, the handovers that save at least as much use up the buyer's empties or the grower's need (handovers, routes). | The distance between two places, which the claims share with the code. The order of equal savings, and which of two equally near depots is named. |
 | The total saving never counts a party's trip to its depot twice. | The total is each party's trip, as its first card has it, less all the direct trips, or zero if that's more (handovers). | The distance between two places. |
 | For each kind, a statement's lines count every item that the party received exactly once, and its "Still owed" lines add up to what it owes. | A kind's lines add up to what the slips gave the party. Those still owed add up to what it holds undisputed, and those in dispute to what it sent that's still disputed (statement, ledger). | Which line each item is on, with its dates and slips, whether it was handed on or lost, and which items share a line. The table and the file. |
-| The rent on a statement's lines adds up to the party's rent to date. | Both are each kind's daily rent times the items charged, day by day, for a grower or a buyer (statement, account, standing). | Each line's own days and rent. That the months add up to it too. That a printout has every line. |
-| A kept book is *sound*: nobody hands on more than they held undisputed, every slip makes sense and names only parties in the book, and no two parties share an id or a name. | An empty book, the sample and any book that's read are sound, and no change makes a sound book unsound. Restoring or starting over only ever puts a sound one in its place. A sound book balances under any terms (book, soundness). | That the browser's slot holds only those books, and that a saved book reads back as it was. |
+| The rent on a statement's lines adds up to the party's rent to date. | Under any terms, both are each day's own daily rent times the items charged that day, for a grower or a buyer (statement, account, standing). | Each line's own days and rent. That the months add up to it too. That a printout has every line. |
+| Terms hold from their date until the next, and a closed month's are locked. | A day's terms are the latest that start by then. Saving terms replaces just those of the same date, and is accepted just when they start from 2000 on, and after every closed month. Any that start after every closed month can be removed, but for the first. No change alters the terms of a day from 2000 to the end of the last closed month (schedule, book). | The forms and the list. That an old book's terms become the first, with loss prices of zero. |
+| An issued invoice never changes. | No change to a book alters or removes an invoice, or reopens a month (book). A restore or a fresh start replaces the whole book. | What's drawn and printed of it, and the list and its file. |
+| Just after a closing, each party's invoices add up to its rent and losses through that month's end. | They do, for each grower and buyer, with each loss at the price on its slip's date (closing, billing). The month's own lines come to its rent and losses, and each earlier month's invoices and adjustments come to that month's. No line is for €0.00 (billing). | Which days make up a month. How the month's amount is split into lines, and their counts, prices and slips. That working out the lines always ends, and without a panic. |
+| Months are closed in order, each once it's over, and bill what the clerk agreed to. | The next month follows the last closed one, or else is that of the earliest slip that isn't void. It can be closed just when it's over and its bills are still the ones that the clerk was asked about. Those become its invoices, dated today and numbered without gaps, each with a line or more and its party's name and town (closing). No month is closed without a yes (site/src/app.stet). | That a party gets at most one invoice, in the order that the parties were added. The question's words and totals. |
+| A balance is invoices less payments, and credit covers the oldest invoices first. | A balance is just that, without void payments. What's unpaid on a party's invoices adds up to its balance, or to zero if it's in credit. It's never below zero or above an invoice's total, and nothing goes to an invoice while an older one has anything unpaid (payments). | The screens. |
+| A payment is never deleted. | One is accepted just when it's for a grower or a buyer who is still as the clerk saw it, and its amount and date are in range. After that it can only be voided (book, paying), and only after a yes (site/src/app.stet). | The form, and the question's words. |
+| A kept book is *sound*: nobody hands on more than they held undisputed, every slip makes sense and names only parties in the book, and no two parties share an id or a name. Invoices and payments are numbered without gaps and belong to growers and buyers, and no invoice is for a month that's still open. | An empty book, the sample and any book that's read are sound, and no change makes a sound book unsound. Restoring or starting over only ever puts a sound one in its place. A sound book balances under any terms (book, soundness). | That the browser's slot holds only those books, and that a saved book reads back as it was. |
 | A slip is refused only for a reason, and a refusal changes nothing. | A slip, a correction, a settlement or a void is accepted just when it makes sense, isn't dated after today unless it's being voided, and leaves nobody short. A changed slip must also still be as the clerk saw it. Nothing else in the book changes. A backup is accepted just when it can be decoded and is sound (book, soundness). | The words of each refusal. |
 | A settlement is never erased without the clerk's yes. | Every change to a slip keeps its settlement's date, what was disputed and what arrived, unless it follows a yes (site/src/app.stet). A restore or a fresh start follows one too. | The question's words, and that the yes was to that question. |
-| A change to a party never undoes one that the clerk hasn't seen, or lets it off its rent. | A party is added or changed just when its name isn't blank or another's, while there are ids left. One that's changed or removed must still be as the clerk saw it, and one that's on a slip can't be removed or change its role. Nothing else in the book changes (book, soundness). | That the form keeps the party as it was when opened. |
+| A change to a party never undoes one that the clerk hasn't seen, or lets it off its rent. | A party is added or changed just when its name isn't blank or another's, while there are ids left. One that's changed or removed must still be as the clerk saw it, and one with a slip, an invoice or a payment can't be removed or change its role. Nothing else in the book changes (book, soundness). | That the form keeps the party as it was when opened. |
 
 A slip *makes sense* if it has a quantity, isn't dated before 2000 or settled before its date, and is a handover between two different parties, or else an undisputed loss or purchase. New equipment goes to a depot.
 
 The page is proved to save in only two ways. It restores or starts over, after a yes from the clerk, or it makes a change, after a yes or a check that the saved book could be read (app.stet). The code makes that check for every change. The question's words and that check itself are only tested, and no claim stops new code from passing off a whole new book as a change.
 
-It's also proved that following the items in order never ends their free days early, or leaves them more than the terms give. That a settlement covers exactly what was disputed is checked on every call.
+It's also proved that following the items in order never ends their free days early, or leaves them more than the terms gave. For a slip whose terms changed before its settlement, that says only that they lie between the two. That a settlement covers exactly what was disputed is checked on every call.
 
 The warning of slips that are ahead, the reading of coordinates and the printouts are only tested, the last in Chromium alone.
 
-The tests compare the ledger and the statements with a slow model that follows every item a day at a time, and the handovers with one that moves an item at a time. All that the page draws and saves is only tested, mostly against a small book whose figures were worked out by hand (site/src/worked_book.tests). Another, of 150 parties and 10,000 slips, is restored, added to, read back and printed in Chromium (site/src/large_book.tests). That checks its figures and that it fits in storage, but its speed only against a two-minute limit.
+The tests compare the ledger and the statements with a slow model that follows every item a day at a time, each closing with one that prices a day at a time, and the handovers with one that moves an item at a time. All that the page draws and saves is only tested, mostly against a small book whose figures were worked out by hand (site/src/worked_book.tests), and billing against a backup in the old format (site/src/old_book.tests). Another, of 150 parties and 10,000 slips, is restored, added to, billed for 20 months, read back and printed in Chromium (site/src/large_book.tests). That checks its figures and that it fits in storage, but its speed only against a two-minute limit.
 
 ## The code
 
 In site/src, rules/ has no vars or views, and keeps its lemmas in rules/lemmas/. desk.stet has the saved state. Each address has a file in screens/, which draws on forms/, parts/ and map/.
 
-The page uses Stet's look, data_table, zoomable, uploads, icons, dialog, toasts, tabs, tooltips and combobox. A party's printout is a plain table, since data_table's has buttons for headers, and prints at most 10,000 rows. The page leaves out extra/undo, since a slip is corrected or voided in the open, and an undo could erase another tab's work. It leaves out menus and shortcuts, since no screen has more than a few commands, and they all fit as buttons.
+The page uses Stet's look, data_table, zoomable, uploads, icons, dialog, toasts, tabs, tooltips and combobox. A party's printout and an invoice are plain tables, since data_table's has buttons for headers, and prints at most 10,000 rows. The page leaves out extra/undo, since a slip is corrected or voided in the open, and an undo could erase another tab's work. It leaves out menus and shortcuts, since no screen has more than a few commands, and they all fit as buttons.
