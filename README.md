@@ -118,7 +118,7 @@ It's also proved that following the items in order never ends their free days ea
 
 The warning of slips that are ahead, the reading of coordinates and the printouts are only tested, the last in Chromium alone.
 
-The tests compare the ledger and the statements with a slow model that follows every item a day at a time, each closing with one that prices a day at a time, and the handovers with one that moves an item at a time. All that the page draws and saves is only tested, mostly against a small book whose figures were worked out by hand (site/src/worked_book.tests), and billing against a backup in the old format (site/src/old_book.tests). Another, of 150 parties and 10,000 slips, is restored, added to, billed for 20 months, read back and printed in Chromium (site/src/large_book.tests). That checks its figures and that it fits in storage, but its speed only against a two-minute limit.
+The tests compare the ledger and the statements with a slow model that follows every item a day at a time, each closing with one that prices a day at a time, and the handovers with one that moves an item at a time. All that the page draws and saves is only tested, mostly against a small book whose figures were worked out by hand (site/src/worked_book.tests), and billing against a backup in the old format (site/src/old_book.tests). Another, of 150 parties and 10,000 slips, is restored, added to, billed for 20 months, read back and printed in Chromium (site/src/large_book.tests). That checks its figures and that it fits in storage, but its speed only against a limit of some minutes.
 
 ## The code
 

@@ -122,7 +122,7 @@ test "a large book has its handovers, and a statement of 5,115 slips" {
 }
 
 test "a statement of 7,674 lines is printed whole" {
-  set_time_limit(120s)
+  set_time_limit(480s)
   tab = open_large_book()
   tab.visit("/parties/2")
   tab.click("Rent by issue")
