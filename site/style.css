@@ -90,7 +90,7 @@ h2 { font-family: var(--font-heading); font-size: 1.4rem }
 .matches small { white-space: normal }
 
 /* A question's detail may be a long list, with a line for each item. */
-dialog p { max-height: 55vh; overflow-y: auto; white-space: pre-line }
+dialog:not(.form-dialog) p { max-height: 55vh; overflow-y: auto; white-space: pre-line }
 .form-dialog { width: 36rem }
 .pair { display: grid; grid-template-columns: repeat(auto-fit, minmax(max(9rem, 40%), 1fr)); gap: 1rem }
 .trio { display: grid; grid-template-columns: repeat(3, minmax(0, 1fr)); gap: 1rem }
