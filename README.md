@@ -27,7 +27,7 @@ A first visit opens a sample with made-up traders. **Start my own book** empties
   - A line's days charged are all that its items cost the party, before and after any disputes. Items share a line if their kind, issue slip, outcome, the outcome's slip and their days charged are the same.
   - A party's printout, from *Print* or the browser's own command, names the chosen table and has all of its lines and columns, in the order that's on screen. The screen's page, search and filters make no difference. If the party has any invoices or payments, they're all printed too, with its balance. Chromium took about 40 seconds to print one of 15,600 lines. The lists on other screens are printed as they're shown.
 - **Invoices** closes the months, lists every invoice and offers that list as CSV, and shows each grower's and buyer's balance. Open an invoice to print it.
-- **Settings** has the dated terms, the longest handover, and backups.
+- **Settings** has the dated terms, the longest handover, our details, and backups.
 
 ## Billing
 
@@ -39,6 +39,11 @@ A first visit opens a sample with made-up traders. **Start my own book** empties
   - the item-days for each kind and daily rent;
   - each kind on each loss slip;
   - an adjustment for each earlier month whose rent and losses now differ from all that's been invoiced for it. So a slip in a closed month can still be written or changed.
+- **Our details** are our name, address, bank account and days to pay. Each is optional, starts blank, and can be changed or cleared at any time. The first three are each one line, trimmed, of at most 80 characters, and days to pay is a whole number from 0 to 365. If one is refused, none is saved. They never affect an amount, a balance or an invoice's number.
+  - An invoice has the details that were saved when its month was closed. Since it never changes, later ones don't reach it, and one from before there were details has none.
+  - An invoice or a credit note shows our name and address above the party's, less any that's blank.
+  - An invoice is due on its date plus the days to pay, in calendar days. Under its total it says "Please pay by March 15, 2027 to NL00 TEST 0123 4567 89, quoting invoice 3." With no days to pay there's no due date and no "by" part, with no account there's no "to" part, and with neither there's no sentence. A credit note or an invoice for €0.00 has no due date and no sentence.
+- **An invoice is overdue** just when some of it is unpaid and today is after its due date. Both lists of invoices have a Due column, which marks those, and the CSV file's last column is `due`. The invoice's own printout has no such mark.
 - **A payment** is a grower's or a buyer's, is above zero, and is dated from 2000 to today. It can be voided, after a question, but never deleted.
 - **A balance** is a party's invoices less its payments that aren't void, and may be in credit. Payments and credit notes cover its oldest invoices first.
 - **A party with an invoice or a payment,** even a void one, can't be removed or change its role.
@@ -64,13 +69,15 @@ The details below are otherwise choices, which the owner may want to change.
   - To put one right, correct its date, or reopen its dispute and settle it again. If both of its dates are after today, either change is refused for the other date.
 - **Terms can't start before 2000,** so the first are always those of 1 January 2000. The form starts with today's date and today's terms. The longest handover has its own button, so saving it adds no terms.
 - **A loss price is at most €1,000,000, and a payment at most €1,000,000,000,** so that their sums can't overflow.
-- **A yes to a closing** is refused if any line, name or town on its invoices would now differ, even with the same totals. Other changes, such as a slip in a later month, don't matter. A month with nothing to bill is closed like any other.
+- **A yes to a closing** is refused if any line, name or town on its invoices would now differ, even with the same totals. That's the party's name, and not ours. Other changes, such as a slip in a later month, don't matter, and the invoices get our details as they are at the yes. A month with nothing to bill is closed like any other.
 - **A late slip from before the first closed month** is billed as an adjustment for each month that it touches. An invoice whose lines add up to €0.00 is still issued.
 - **A credit note has nothing unpaid.** Credit that's left over covers the party's next invoices. The amount unpaid is on screen only, so an invoice is the same whenever it's printed. A void payment can't be reinstated, so record it again.
-- **Restoring a backup or starting over** replaces the invoices too. After an older backup, their numbers are used again.
+- **A character** in our details is a Unicode code point, so an accent that's typed as a separate mark counts as one more.
+- **The request to pay** stays on an invoice once it's paid. A party's printed statement has its list of invoices, and so does mark those that are overdue.
+- **Restoring a backup or starting over** replaces our details and the invoices too. After an older backup, their numbers are used again.
 - **Distances** are as the crow flies. A handover saves the trips to and from each side's nearest depot, less the direct one. The largest saving is served first, which isn't always the best plan overall. Equal savings go by the buyer that was added first, and then the grower. The map's backdrop is a rough sketch of the Netherlands.
 - **A saved book that can't be read** is offered for download, and the sample is shown in its place. No change is taken until the clerk restores a backup or starts over, which erases it.
-- **The book is kept in one browser.** The page says so if a save fails, and the browser then asks before it's closed or reloaded, as it does while a form has something typed in it. Cancel and Escape close a form without asking. Tabs share the book, and a change to a slip, a party or a payment is refused if another tab has changed that meanwhile. But if two save within a few milliseconds, one change may be lost. A page from before billing can't read a book that this one has saved, so reload any tab that still has it.
+- **The book is kept in one browser.** The page says so if a save fails, and the browser then asks before it's closed or reloaded, as it does while a form has something typed in it. Cancel and Escape close a form without asking. Tabs share the book, and a change to a slip, a party or a payment is refused if another tab has changed that meanwhile. But if two save within a few milliseconds, one change may be lost. A page from before *Our details* can't read a book that this one has saved, so reload any tab that still has it.
 
 ## How much fits
 
