@@ -5,12 +5,20 @@ import test_tabs { BrowserTab }
 import time { Date }
 import ./rules/book { Book, read_book }
 import ./rules/fixtures { trolley_terms }
+import ./rules/our_details { OurDetails }
 import ./rules/standing { all_days_to, rent_of }
 import ./rules/equipment
 
 pub const bos = 2
 pub const kok = 3
 pub const groen = 4
+
+pub const pool_details = OurDetails {
+  name: "Trolley Pool",
+  address: "Dijkweg 1, Aalsmeer",
+  account: "NL00 TEST 0123 4567 89",
+  days_to_pay: 14,
+}
 
 pub fn in_2027(month: Int, day: Int) -> Date {
   Date.of(2027, month, day) else panic("that's a date")
@@ -33,7 +41,8 @@ fn old_slip(number: Int, date: Str, movement: Str, count: Int, disputed: Int = 0
     .replace("#disputed", "{disputed}")
 }
 
-pub fn old_backup() -> Text {
+// This fills in a backup's #parties and #slips.
+fn with_parties_and_slips(backup: Str) -> Text {
   parties = [
     old_party(1, "Depot", "depot", "Aalsmeer"),
     old_party(bos, "Bos", "buyer", "Haarlem"),
@@ -51,9 +60,28 @@ pub fn old_backup() -> Text {
     old_slip(7, "2027-02-20", `{"loss":2}`, 1),
   ]
 
-  `{"parties":[#parties],"slips":[#slips],"terms":{"trolleys":{"free_days":3,"daily_rent":1.00},"shelves":{"free_days":3,"daily_rent":0.15},"buckets":{"free_days":7,"daily_rent":0.02}},"nearby_km":22,"is_sample":false,"last_party_id":6}`
-    .replace("#parties", parties.join(","))
-    .replace("#slips", slips.join(","))
+  backup.replace("#parties", parties.join(",")).replace("#slips", slips.join(","))
+}
+
+pub fn old_backup() -> Text {
+  with_parties_and_slips(
+    `{"parties":[#parties],"slips":[#slips],"terms":{"trolleys":{"free_days":3,"daily_rent":1.00},"shelves":{"free_days":3,"daily_rent":0.15},"buckets":{"free_days":7,"daily_rent":0.02}},"nearby_km":22,"is_sample":false,"last_party_id":6}`
+  )
+}
+
+// `billed_book`, as the page saved it before it had our details.
+pub fn old_billed_backup() -> Text {
+  issued = [
+    `{"number":1,"date":"2027-03-01","month":"2027-01","bill":{"party":2,"name":"Bos","town":"Haarlem","lines":[{"rent":["trolley",80,1.00]}]}}`,
+    `{"number":2,"date":"2027-03-01","month":"2027-01","bill":{"party":3,"name":"Kok","town":"Gouda","lines":[{"rent":["trolley",12,1.00]}]}}`,
+    `{"number":3,"date":"2027-03-01","month":"2027-02","bill":{"party":2,"name":"Bos","town":"Haarlem","lines":[{"rent":["trolley",124,1.00]},{"rent":["trolley",76,1.50]},{"loss":["trolley",7,1,90.00]}]}}`,
+    `{"number":4,"date":"2027-03-01","month":"2027-02","bill":{"party":3,"name":"Kok","town":"Gouda","lines":[{"rent":["trolley",56,1.00]},{"rent":["trolley",56,1.50]}]}}`,
+    `{"number":5,"date":"2027-03-01","month":"2027-02","bill":{"party":4,"name":"Groen","town":"Boskoop","lines":[{"rent":["trolley",71,1.50]}]}}`,
+  ]
+
+  with_parties_and_slips(
+    `{"stet_version":2,"parties":[#parties],"slips":[#slips],"terms":{"sets":[{"start":"2000-01-01","kinds":{"trolleys":{"free_days":3,"daily_rent":1.00,"loss_price":0.00},"shelves":{"free_days":3,"daily_rent":0.15,"loss_price":0.00},"buckets":{"free_days":7,"daily_rent":0.02,"loss_price":0.00}}},{"start":"2027-02-15","kinds":{"trolleys":{"free_days":5,"daily_rent":1.50,"loss_price":90.00},"shelves":{"free_days":3,"daily_rent":0.15,"loss_price":0.00},"buckets":{"free_days":7,"daily_rent":0.02,"loss_price":0.00}}}]},"invoices":[#invoices],"payments":[],"closed_through":"2027-02","nearby_km":22,"is_sample":false,"last_party_id":6}`
+  ).replace("#invoices", issued.join(","))
 }
 
 pub fn restore_text(tab: BrowserTab, backup: Str) {
@@ -84,8 +112,9 @@ pub fn raised_book() -> Book {
 }
 
 // January and February are closed on 1 March.
-pub fn billed_book() -> Book {
+pub fn billed_book(details: OurDetails = OurDetails {}) -> Book {
   var book = raised_book()
+  book.our_details = details
   for _ in 0..2 { close_next(edit book, in_2027(3, 1)) }
   book
 }
@@ -111,4 +140,21 @@ test "an old book opens as it was, with terms from 2000 and loss prices of zero"
 
 test "new terms change the rent from their date, and the free days of later issues" {
   expect rents(raised_book()) == [0, 325.50, 158, 117]
+}
+
+test "a book from before our details opens as it was, and its invoices never get any" {
+  payment = `{"number":1,"party":2,"date":"2027-02-20","amount":100.00,"is_void":false}`
+  var book = read_book(old_billed_backup().replace(`"payments":[]`, `"payments":[` + payment + "]"))
+  var same = billed_book()
+  same.add_payment(copy same.parties[bos - 1], 100, in_2027(2, 20), in_2027(3, 1))
+  expect (book.parties, book.slips, book.terms) == (same.parties, same.slips, same.terms)
+  expect (book.invoices, book.payments) == (same.invoices, same.payments)
+  expect (book.closed_through, book.nearby_km) == (same.closed_through, 22)
+  expect book.add_party(fixtures.party_at("Smit", :buyer, 52)) == 7
+  expect book.our_details == OurDetails {}
+
+  book.our_details = pool_details
+  close_next(edit book, in_2027(4, 1))
+  expect book.invoices.map(it => book.details_on(it))
+    == List.filled(5, OurDetails {}) + List.filled(3, pool_details)
 }

@@ -7,6 +7,7 @@ import ./book { Book, read_book, usual_terms }
 import ./equipment { DailyRent, Euros, Kind, PerKind, Terms, per_kind }
 import ./fixtures { counts, depot, slip_of, small_book }
 import ./invoices { InvoiceLine, Month }
+import ./our_details { OurDetails }
 import ./parties { Party }
 import ./schedule { DatedTerms }
 import ./slips { Line, Movement, Slip }
@@ -37,6 +38,7 @@ type Action =
   | remove_terms(Few)
   | rename(Who, Few)
   | pay(Who, Few)
+  | save_details(OurDetails)
 
 // A month is closed after each round.
 type Round = List<Action> where it.size <= 6
@@ -54,7 +56,13 @@ fn Written.slip(self) -> Slip {
   Slip { number: 0, date: date(@day), movement, lines, settled_on }
 }
 
-data Model { terms: Map<Date, PerKind<Terms>> = Map(), invoiced: Map<(Int, Month), Euros> = Map() }
+data Model {
+  terms: Map<Date, PerKind<Terms>> = Map(),
+  invoiced: Map<(Int, Month), Euros> = Map(),
+  details: OurDetails = OurDetails {},
+  // One for each invoice.
+  issued_with: List<OurDetails> = [],
+}
 
 fn act(edit book: Book, edit model: Model, action: Action) {
   match action {
@@ -83,6 +91,7 @@ fn act(edit book: Book, edit model: Model, action: Action) {
       book.change_party(seen, Party { ..seen, name: "Party {id}.{mark}" })
     }
     :pay(id, cents) => book.add_payment(copy book.parties[id - 1], Euros.units(cents), today, today)
+    :save_details(details) => (book.our_details, model.details) = (details, details)
   }
 }
 
@@ -153,9 +162,11 @@ test "whatever is changed in between, each closing bills what the model does" (r
       if lines.is_empty() { continue }
       bill = invoices.Bill { party: party.id, name: party.name, town: party.place.town, lines }
       expected.push(invoices.Invoice { number: expected.size + 1, date: today, month, bill })
+      model.issued_with.push(model.details)
     }
 
     expect book.invoices == expected
+    expect book.invoices.map(it => book.details_on(it)) == model.issued_with
     expect read_book(json.encode(book)) == book
     _ = book.add_slip(slip_of(date(0), :purchase(depot), counts(5, 5, 5)), today)
     _ = book.add_slip(slip_of(date(9), :handover(depot, 3), counts(5, 5, 5)), today)

@@ -8,6 +8,7 @@ import ./equipment { Euros, Kind, PerKind, Terms }
 import ./invoices { Bill, Invoice, Month, cents_in, days_of, invoiced, month_before }
 import ./ledger { Ledger }
 import ./meaning { balances }
+import ./our_details { OurDetails }
 import ./parties { Party }
 import ./payments { Paid, Payment }
 import ./postings { PartyId, only_if }
@@ -43,6 +44,10 @@ pub type Book {
   pub readonly payments: List<Payment> = [],
   // The latest month that's been closed, whether or not it had any invoices.
   pub readonly closed_through: Month? = none,
+  // Our details as they were when each month was closed. A month's invoices share that one copy,
+  // since a copy on each would soon fill the browser's storage.
+  pub readonly closed_with: Map<Month, OurDetails> = Map(),
+  pub our_details: OurDetails = OurDetails {},
   pub nearby_km: Kilometers = 15,
   pub is_sample: Bool = false,
   last_party_id: u32 = 0,
@@ -67,6 +72,13 @@ pub type Book {
   claim every method {
     every at, it in old @invoices { at < @invoices.size and identical(@invoices[at], it) }
   }
+  // Nor do the details that it was issued with.
+  claim every method {
+    every it in old @invoices {
+      not is_for_closed_months(it, old @closed_through)
+        or @closed_with.get(it.month) == (old @closed_with).get(it.month)
+    }
+  }
   // A payment is never deleted, and all that can happen to it is that it's voided.
   claim every method {
     every at, it in old @payments {
@@ -82,12 +94,45 @@ pub type Book {
     }
   }
 
+// A page from before there were details would drop them from every invoice as it saved. The version
+// keeps it from reading this book.
 pub Book is Json {
   is_saved = true
+  version = 3
+
+  fn upgrade(take old: BookV2) -> Book {
+    Book {
+      parties: old.parties,
+      slips: old.slips,
+      terms: old.terms,
+      invoices: old.invoices,
+      payments: old.payments,
+      closed_through: old.closed_through,
+      nearby_km: old.nearby_km,
+      is_sample: old.is_sample,
+      last_party_id: old.last_party_id,
+    }
+  }
+}
+
+// A book as it was saved before it had our details.
+data BookV2 {
+  parties: List<Party>,
+  slips: List<Slip>,
+  terms: Schedule,
+  invoices: List<Invoice> = [],
+  payments: List<Payment> = [],
+  closed_through: Month? = none,
+  nearby_km: Kilometers = 15,
+  is_sample: Bool = false,
+  last_party_id: u32 = 0,
+}
+
+pub BookV2 is Json {
   version = 2
 
-  fn upgrade(take old: BookV1) -> Book {
-    Book {
+  fn upgrade(take old: BookV1) -> BookV2 {
+    BookV2 {
       parties: old.parties,
       slips: old.slips,
       terms: Schedule(old.terms),
@@ -137,6 +182,11 @@ pub fn Book.slip(self, number: Int) -> read Slip? {
 
 pub fn Book.invoice(self, number: Int) -> read Invoice? {
   if 1 <= number <= @invoices.size { @invoices[number - 1] } else { none }
+}
+
+// A month that was closed before there were details has none.
+pub fn Book.details_on(self, invoice: Invoice) -> OurDetails {
+  @closed_with.get(invoice.month) else OurDetails {}
 }
 
 pub fn Book.has_slips_of(self, id: PartyId) -> Bool { @slips.any(slip => slip.names(id)) }

@@ -103,7 +103,13 @@ pub fn Book.close_month(edit self, seen: Closing, today: Date) {
 
   claim if (old self).next_closing(today) returns closing { succeeds == (closing == seen) }
   claim if fails { identical(self, old self) }
-  claim identical(self, Book { ..old self, invoices: @invoices, closed_through: @closed_through })
+  claim identical(self, Book {
+    ..old self,
+    invoices: @invoices,
+    closed_through: @closed_through,
+    closed_with: @closed_with,
+  })
+
   claim if succeeds {
     (old self).open_month() == seen.month
       and today > seen.month.last_day()
@@ -118,6 +124,11 @@ pub fn Book.close_month(edit self, seen: Closing, today: Date) {
     }
   }
 
+  // They have our details as they are now.
+  claim if succeeds {
+    every at in (old @invoices).size..@invoices.size { @details_on(@invoices[at]) == @our_details }
+  }
+
   if @closed_through is some(last) and last >= seen.month {
     refuse("That month has been closed meanwhile.")
   }
@@ -128,6 +139,7 @@ pub fn Book.close_month(edit self, seen: Closing, today: Date) {
 
   issue(edit @invoices, seen, today)
   @closed_through = seen.month
+  @closed_with[seen.month] = @our_details
 }
 
 fn issue(edit issued: List<Invoice>, closing: Closing, today: Date) {

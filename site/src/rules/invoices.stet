@@ -1,4 +1,5 @@
-// An invoice has its own copy of all that it says, so nothing that happens later can change it.
+// An invoice has its own copy of all that it bills, so nothing that happens later can change it.
+// The book keeps a copy of our details for each month's invoices.
 import json { Json }
 import time { Date, YearMonth }
 import ./equipment { Count, DailyRent, Euros, Kind, LossPrice }
