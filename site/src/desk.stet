@@ -8,6 +8,7 @@ import widgets/toasts
 import ./rules/book { Book, Closing, Kilometers, Refusal, is_sound, read_book }
 import ./rules/equipment { Euros }
 import ./rules/lots { Day }
+import ./rules/our_details { OurDetails }
 import ./rules/parties { Party }
 import ./rules/payments { Payment }
 import ./rules/schedule { DatedTerms }
@@ -55,6 +56,8 @@ pub fn save_terms(terms: DatedTerms) { change_book(book => book.save_terms(terms
 pub fn remove_terms(seen: DatedTerms) { change_book(book => book.remove_terms(seen)) }
 
 pub fn set_nearby_km(nearby_km: Kilometers) { change_book(book => book.nearby_km = nearby_km) }
+
+pub fn set_our_details(details: OurDetails) { change_book(book => book.our_details = details) }
 
 pub fn close_month(seen: Closing) {
   date = local_today()

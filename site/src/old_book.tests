@@ -98,6 +98,15 @@ pub fn save_trolley_rent(tab: BrowserTab, start: Str, rent: Str) {
   tab.click("Save terms")
 }
 
+pub fn save_details(tab: BrowserTab, name: Str = "", address: Str = "", account: Str = "", days: Str = "") {
+  if tab.address() != "/settings" { tab.click("Settings") }
+  tab.type("Our name", name)
+  tab.type("Address", address)
+  tab.type("Bank account", account)
+  tab.type("Days to pay", days)
+  tab.click("Save details")
+}
+
 pub fn close_in(tab: BrowserTab, month: Str) {
   tab.click("Invoices")
   tab.click("Close {month} 2027")

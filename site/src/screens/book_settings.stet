@@ -3,6 +3,7 @@ import json
 import uploads
 import ../backups
 import ../desk
+import ../forms/details_form { DetailsForm }
 import ../forms/terms_form { DistanceForm, TermsForm }
 import ../parts/terms_table { TermsTable }
 import ./layout { Layout }
@@ -26,6 +27,13 @@ pub view Settings() at "/settings" in Layout {
       <DistanceForm key={desk.current.nearby_km} nearby_km={desk.current.nearby_km}/>
     </section>
   </div>
+  <section>
+    <hgroup>
+      <h2>"Our details"</h2>
+      <p>"Each is optional. They go on new invoices, and those already issued stay as they are."</p>
+    </hgroup>
+    <DetailsForm key={json.encode(desk.current.our_details)} saved={desk.current.our_details}/>
+  </section>
   <Backups/>
 }
 
