@@ -1,7 +1,9 @@
 import icons { Icon }
 import locale
 import ../desk
+import ../rules/due_dates { due_date }
 import ../rules/invoices { Invoice, InvoiceLine }
+import ../rules/our_details { OurDetails }
 import ../rules/payments { outstanding }
 import ../words
 import ./layout { Layout }
@@ -9,7 +11,7 @@ import ./layout { Layout }
 pub view InvoiceDetail(number: Int) at "/invoices/{number}" in Layout {
   if desk.current.invoice(number) is some(invoice) {
     <title>"{heading_of(invoice)} {number} · Return Book"</title>
-    <PaperInvoice invoice={invoice}/>
+    <PaperInvoice invoice={invoice} details={desk.current.details_on(invoice)}/>
     <Unpaid invoice={invoice}/>
   } else {
     <title>"Invoice {number} · Return Book"</title>
@@ -23,8 +25,18 @@ fn heading_of(invoice: Invoice) -> Text {
   if invoice.total() < 0 { "Credit note" } else { "Invoice" }
 }
 
-// This reads nothing but the invoice, so it's the same whenever it's printed.
-view PaperInvoice(invoice: Invoice) {
+fn request_to_pay(invoice: Invoice, details: OurDetails) -> Text? {
+  if invoice.total() <= 0 { return none }
+  var parts = ""
+  if due_date(invoice, details) is some(due) { parts.add(" by {locale.date(due, :long)}") }
+  if not details.account.is_empty() { parts.add(" to {details.account}") }
+  if parts.is_empty() { return none }
+  "Please pay{parts}, quoting invoice {invoice.number}."
+}
+
+// This reads nothing but the invoice and the details that it was issued with, so it's the same
+// whenever it's printed.
+view PaperInvoice(invoice: Invoice, details: OurDetails) {
   <header>
     <hgroup>
       <h1>"{heading_of(invoice)} {invoice.number}"</h1>
@@ -35,6 +47,12 @@ view PaperInvoice(invoice: Invoice) {
     </button>
   </header>
   <article class="invoice">
+    if not details.name.is_empty() or not details.address.is_empty() {
+      <p class="sender">
+        if not details.name.is_empty() { <strong>{details.name}</strong> }
+        if not details.address.is_empty() { <span>{details.address}</span> }
+      </p>
+    }
     <p class="addressee">
       <a href="/parties/{invoice.bill.party}">{invoice.bill.name}</a>
       <span>{invoice.bill.town}</span>
@@ -53,6 +71,7 @@ view PaperInvoice(invoice: Invoice) {
       </tbody>
     </table>
     <p class="total">"Total {words.euros(invoice.total())}"</p>
+    if request_to_pay(invoice, details) is some(request) { <p class="request">{request}</p> }
   </article>
 }
 

@@ -1,8 +1,10 @@
 import test_tabs { BrowserTab, css, open_tab }
 import ../old_book {
-  billed_book, bos, close_in, close_next, groen, in_2027, kok, raised_book, save_trolley_rent,
+  billed_book, bos, close_in, close_next, groen, in_2027, kok, pool_details, raised_book,
+  save_details, save_trolley_rent,
 }
-import ../rules/fixtures { counts, depot, slip_of }
+import ../rules/fixtures { counts, depot, slip_of, trolley_terms }
+import ../rules/our_details { OurDetails }
 import ../rules/parties { Party }
 import ../rules/slips { Slip }
 import ../worked_book { open_book, rows }
@@ -11,6 +13,11 @@ with test_tabs
 
 fn shown(tab: BrowserTab) -> List<Text> {
   tab.texts(css("hgroup > *, .addressee > *")) + rows(tab, ".invoice") + tab.texts(css(".total"))
+}
+
+// The lines above and below the table, in their order.
+fn around_table(tab: BrowserTab) -> List<Text> {
+  tab.texts(css(".sender > *, .addressee > *, .total, .request"))
 }
 
 fn has_controls(tab: BrowserTab) -> Bool { tab.is_visible(css("button, input, select, nav")) }
@@ -98,4 +105,76 @@ test "a long invoice is printed whole" {
   tab = open_book("/invoices/3", book)
   tab.set_printing(true)
   expect rows(tab, ".invoice").size == 63 and tab.is_visible("Total €5,728.00")
+}
+
+test "an invoice says who it's from and how to pay, and still does once the details change" {
+  set_time_limit(120s)
+  tab = open_book("/settings", raised_book())
+  save_details(tab, "Trolley Pool", "Dijkweg 1, Aalsmeer", "NL00 TEST 0123 4567 89", "14")
+  close_in(tab, "January")
+  close_in(tab, "February")
+  tab.click("No. 3")
+  issued: List<Text> = [
+    "Trolley Pool",
+    "Dijkweg 1, Aalsmeer",
+    "Bos",
+    "Haarlem",
+    "Total €328.00",
+    "Please pay by March 15, 2027 to NL00 TEST 0123 4567 89, quoting invoice 3.",
+  ]
+  expect around_table(tab) == issued
+
+  save_details(tab, name: "Another Pool", days: "30")
+  tab.visit("/invoices/3")
+  expect around_table(tab) == issued
+  tab.set_printing(true)
+  expect around_table(tab) == issued and not has_controls(tab)
+}
+
+test "an invoice leaves out each detail that's blank" {
+  cases: List<(OurDetails, Text)> = [
+    (OurDetails {}, "Bos | Haarlem | Total €80.00"),
+    (OurDetails { name: "Trolley Pool" }, "Trolley Pool | Bos | Haarlem | Total €80.00"),
+    (OurDetails { address: "Dijkweg 1" }, "Dijkweg 1 | Bos | Haarlem | Total €80.00"),
+    (
+      OurDetails { account: "NL00 TEST 0123 4567 89" },
+      "Bos | Haarlem | Total €80.00 | Please pay to NL00 TEST 0123 4567 89, quoting invoice 1.",
+    ),
+    (
+      OurDetails { days_to_pay: 0 },
+      "Bos | Haarlem | Total €80.00 | Please pay by March 1, 2027, quoting invoice 1.",
+    ),
+    (
+      OurDetails { days_to_pay: 365 },
+      "Bos | Haarlem | Total €80.00 | Please pay by February 29, 2028, quoting invoice 1.",
+    ),
+  ]
+
+  (details, expected) = cases[each(0..6)]
+  tab = open_book("/invoices/1", billed_book(details))
+  expect around_table(tab).join(" | ") == expected
+}
+
+// Kok is credited its €152.00. A loss at just that price makes it an invoice for €0.00.
+test "a credit note or an invoice for nothing has our name and address, and asks for nothing" {
+  var book = billed_book(pool_details)
+  today = in_2027(4, 1)
+  book.replace_slip(
+    copy book.slips[2],
+    Slip { ..book.slips[2], movement: :handover(depot, groen) },
+    today,
+  )
+
+  has_loss = each(false, true)
+  if has_loss {
+    book.save_terms(trolley_terms(in_2027(3, 31), 5, 1.50, 152))
+    for movement in [slips.Movement.handover(depot, kok), :loss(kok)] {
+      _ = book.add_slip(slip_of(in_2027(3, 31), movement, counts(1, 0, 0)), today)
+    }
+  }
+
+  close_next(edit book, today)
+  tab = open_book("/invoices/7", book)
+  total = if has_loss { "Total €0.00" } else { "Total -€152.00" }
+  expect around_table(tab) == ["Trolley Pool", "Dijkweg 1, Aalsmeer", "Kok", "Gouda", total]
 }

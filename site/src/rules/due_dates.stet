@@ -1,0 +1,21 @@
+// When an invoice has to be paid. `details` are those that it was issued with.
+import time { Date }
+import ./invoices { Invoice, cents_in }
+import ./our_details { OurDetails }
+
+// A credit note or an invoice for nothing has no due date.
+pub fn due_date(invoice: Invoice, details: OurDetails) -> Date? {
+  claim if result is some(due) {
+    cents_in(invoice.bill.lines) > 0
+      and details.days_to_pay == due.day_number() - invoice.date.day_number()
+  }
+
+  // The calendar ends with the year 9999.
+  claim if cents_in(invoice.bill.lines) > 0 and invoice.date.year < 9999 {
+    (result is none) == (details.days_to_pay is none)
+  }
+
+  days = try details.days_to_pay
+  if invoice.total() <= 0 { return none }
+  invoice.date.plus_days(days)
+}
