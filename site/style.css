@@ -84,6 +84,7 @@ h2 { font-family: var(--font-heading); font-size: 1.4rem }
 
 @media (40rem < width <= 76rem) { .slips :is(th, td) { min-width: 0; padding-inline: 0.4rem } }
 
+.due { white-space: nowrap }
 .billing .invoices + .payments { margin-top: 1.5rem }
 
 .slip-page { --column-width: 20rem; --gap: 2rem }

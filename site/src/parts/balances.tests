@@ -15,7 +15,7 @@ fn pay(tab: BrowserTab, amount: Str, date: Str? = none) {
 
 // The balance, and then what's unpaid on each invoice, newest first.
 fn standing(tab: BrowserTab) -> List<Text> {
-  tab.texts(css(".billing h2, .invoices td:last-child"))
+  tab.texts(css(".billing h2, .invoices td:nth-last-child(2)"))
 }
 
 const void_first = "Void the payment of €100.00 on February 20, 2027"
@@ -48,8 +48,8 @@ test "payments cover the oldest invoices until they're voided, and a backup keep
     == ["Mar 1, 2027 | €400.00 | Received | Void", "Feb 20, 2027 | €100.00 | Void | "]
   expect tab.texts(css(".billing h2")) == ["Balance: €8.00"]
   expect rows(tab, ".invoices") == [
-    "No. 3 | Mar 1, 2027 | February 2027 | €328.00 | €8.00",
-    "No. 1 | Mar 1, 2027 | January 2027 | €80.00 | €0.00",
+    "No. 3 | Mar 1, 2027 | February 2027 | €328.00 | €8.00 | ",
+    "No. 1 | Mar 1, 2027 | January 2027 | €80.00 | €0.00 | ",
   ]
 
   before = everything(tab)

@@ -7,6 +7,7 @@ import locale
 import time { Date, YearMonth }
 import extra/data_table { DataTable }
 import ../desk
+import ../rules/due_dates { due_date, is_overdue }
 import ../rules/equipment { Euros }
 import ../rules/payments { outstanding }
 import ../rules/postings { PartyId }
@@ -21,6 +22,7 @@ data InvoiceRow {
   party: Text,
   total: Euros,
   unpaid: Euros,
+  due: Date?,
 }
 
 InvoiceRow is fields.Fields
@@ -34,6 +36,7 @@ fn rows_of(party: PartyId) -> List<InvoiceRow> {
     party: it.invoice.bill.name,
     total: it.invoice.total(),
     unpaid: it.unpaid,
+    due: due_date(it.invoice, desk.current.details_on(it.invoice)),
   })
 }
 
@@ -45,6 +48,7 @@ fn columns() -> List<data_table.Column> {
     data_table.column("party", "Party", cell_class: "wrap"),
     data_table.column("total", "Total"),
     data_table.column("unpaid", "Unpaid"),
+    data_table.column("due", "Due", cell_class: "wrap"),
   ]
 }
 
@@ -96,6 +100,10 @@ view InvoiceCell(row: InvoiceRow, field: Text) {
     "month" => "{words.month(row.month)}"
     "party" => "{row.party}"
     "total" => "{words.euros(row.total)}"
-    else => "{words.euros(row.unpaid)}"
+    "unpaid" => "{words.euros(row.unpaid)}"
+    else => if row.due is some(due) {
+      <span class="due">{locale.date(due)}</span>
+      if is_overdue(due, row.unpaid, desk.today) { " " <span class="badge danger">"Overdue"</span> }
+    }
   }
 }

@@ -1,5 +1,6 @@
 // When an invoice has to be paid. `details` are those that it was issued with.
 import time { Date }
+import ./equipment { Euros }
 import ./invoices { Invoice, cents_in }
 import ./our_details { OurDetails }
 
@@ -18,4 +19,10 @@ pub fn due_date(invoice: Invoice, details: OurDetails) -> Date? {
   days = try details.days_to_pay
   if invoice.total() <= 0 { return none }
   invoice.date.plus_days(days)
+}
+
+pub fn is_overdue(due: Date?, unpaid: Euros, today: Date) -> Bool {
+  claim result == (unpaid > 0 and due is some(date) and today.day_number() > date.day_number())
+
+  unpaid > 0 and today > (due else return false)
 }

@@ -1,5 +1,4 @@
 import ../old_book { bos, in_2027 }
-import ./equipment { Euros }
 import ./invoices { Bill }
 import ./our_details { DaysToPay }
 
@@ -18,4 +17,13 @@ test due_on {
   in_2027(3, 1), 80, none  => none
   in_2027(3, 1), 0, 14     => none
   in_2027(3, 1), -0.01, 14 => none
+}
+
+test is_overdue {
+  in_2027(3, 15), 0.01, in_2027(3, 16) => true
+  in_2027(3, 15), 80, in_2027(4, 1)    => true
+  in_2027(3, 15), 80, in_2027(3, 15)   => false
+  in_2027(3, 15), 80, in_2027(2, 20)   => false
+  in_2027(3, 15), 0, in_2027(3, 16)    => false
+  none, 80, in_2027(5, 1)              => false
 }

@@ -24,11 +24,11 @@ test "January and February are closed in turn, and March has to wait" {
   expect tab.is_visible("February 2027 is closed.")
   tab.reload()
   expect rows(tab, ".invoices") == [
-    "No. 5 | Mar 1, 2027 | February 2027 | Groen | €106.50 | €106.50",
-    "No. 4 | Mar 1, 2027 | February 2027 | Kok | €140.00 | €140.00",
-    "No. 3 | Mar 1, 2027 | February 2027 | Bos | €328.00 | €328.00",
-    "No. 2 | Mar 1, 2027 | January 2027 | Kok | €12.00 | €12.00",
-    "No. 1 | Mar 1, 2027 | January 2027 | Bos | €80.00 | €80.00",
+    "No. 5 | Mar 1, 2027 | February 2027 | Groen | €106.50 | €106.50 | ",
+    "No. 4 | Mar 1, 2027 | February 2027 | Kok | €140.00 | €140.00 | ",
+    "No. 3 | Mar 1, 2027 | February 2027 | Bos | €328.00 | €328.00 | ",
+    "No. 2 | Mar 1, 2027 | January 2027 | Kok | €12.00 | €12.00 | ",
+    "No. 1 | Mar 1, 2027 | January 2027 | Bos | €80.00 | €80.00 | ",
   ]
   expect state(tab)
     == "The book is closed through February 2027. March 2027 can be closed once it's over."
@@ -77,7 +77,7 @@ test "a no changes nothing, and a yes is refused once another tab has changed or
   tab.click("Close the month")
   expect tab.is_visible("That month has been closed meanwhile.")
   expect tab.is_visible("Close February 2027")
-  expect tab.texts(css(".invoices td:last-child")) == ["€12.00", "€88.00"]
+  expect tab.texts(css(".invoices td:nth-last-child(2)")) == ["€12.00", "€88.00"]
 }
 
 test "the sample starts with nothing closed, and its January has eight invoices" {
@@ -89,7 +89,7 @@ test "the sample starts with nothing closed, and its January has eight invoices"
   tab.click("Close the month")
   listed = rows(tab, ".invoices")
   expect listed.size == 8
-    and listed[7] == "No. 1 | Mar 1, 2027 | January 2027 | Spaarne Bloemen | €216.54 | €216.54"
+    and listed[7] == "No. 1 | Mar 1, 2027 | January 2027 | Spaarne Bloemen | €216.54 | €216.54 | "
 }
 
 test "an empty book has no month to close" {
@@ -123,14 +123,14 @@ test "the file has every invoice, under the name that it was issued to"
   tab.click("Download all")
   expect tab.downloads()[0].name == "Invoices to 2027-04-01.csv"
   expect tab.downloads()[0].text().replace("\"", "").lines().map(line => "{line.trim()}") == [
-    "number,date,month,party,total,unpaid",
-    "1,2027-03-01,2027-01,Bos,80.00,80.00",
-    "2,2027-03-01,2027-01,Kok,12.00,0.00",
-    "3,2027-03-01,2027-02,Bos,328.00,328.00",
-    "4,2027-03-01,2027-02,Kok,140.00,0.00",
-    "5,2027-03-01,2027-02,Groen,106.50,106.50",
-    "6,2027-04-01,2027-03,Bos,232.50,232.50",
-    "7,2027-04-01,2027-03,Kok BV,-152.00,0.00",
-    "8,2027-04-01,2027-03,Groen,663.50,663.50",
+    "number,date,month,party,total,unpaid,due",
+    "1,2027-03-01,2027-01,Bos,80.00,80.00,",
+    "2,2027-03-01,2027-01,Kok,12.00,0.00,",
+    "3,2027-03-01,2027-02,Bos,328.00,328.00,",
+    "4,2027-03-01,2027-02,Kok,140.00,0.00,",
+    "5,2027-03-01,2027-02,Groen,106.50,106.50,",
+    "6,2027-04-01,2027-03,Bos,232.50,232.50,",
+    "7,2027-04-01,2027-03,Kok BV,-152.00,0.00,",
+    "8,2027-04-01,2027-03,Groen,663.50,663.50,",
   ]
 }
