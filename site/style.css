@@ -82,7 +82,9 @@ h2 { font-family: var(--font-heading); font-size: 1.4rem }
 .ageing th, .ageing th * { white-space: normal }
 @media (max-width: 76rem) { .ageing tr > :nth-child(3) { display: none } }
 
-@media (40rem < width <= 76rem) { .slips :is(th, td) { min-width: 0; padding-inline: 0.4rem } }
+@media (40rem < width <= 76rem) {
+  :is(.slips, .invoices) :is(th, td) { min-width: 0; padding-inline: 0.4rem }
+}
 
 .due { white-space: nowrap }
 .billing .invoices + .payments { margin-top: 1.5rem }

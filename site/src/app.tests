@@ -1,6 +1,7 @@
 import test_tabs { BrowserTab, css, open_tab, role }
-import ./old_book { billed_book }
+import ./old_book { billed_book, close_next, raised_book }
 import ./rules/book { Book }
+import ./rules/our_details { OurDetails }
 import ./worked_book { days_ago, open_book, open_past_midnight, worked_book, write_slip }
 
 with test_tabs
@@ -117,6 +118,17 @@ test "so do the screens of invoices and payments" {
   book.add_payment(copy book.parties[1], 12_345, days_ago(0), days_ago(0))
   tab = open_book("/", book)
   expect_to_fit(tab, ["/invoices", "/invoices/3", "/parties/2", "/settings"])
+}
+
+test "so do the longest details, and the marks on overdue invoices" {
+  set_time_limit(120s)
+  long = "W".repeat(80)
+  var book = raised_book()
+  book.our_details = OurDetails { name: long, address: long, account: long, days_to_pay: 0 }
+  close_next(edit book, days_ago(1))
+  tab = open_book("/invoices", book)
+  expect tab.is_visible("Overdue")
+  expect_to_fit(tab, ["/invoices", "/invoices/1", "/parties/2", "/settings"])
 }
 
 test "clicking and typing at random breaks nothing" {

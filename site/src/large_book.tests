@@ -8,6 +8,7 @@ import test_tabs { BrowserTab, css, open_tab }
 import ./old_book { close_next }
 import ./rules/book { read_book }
 import ./rules/fixtures { counts, depot, party_at, slip_of }
+import ./rules/our_details { OurDetails }
 import ./rules/parties { Party }
 import ./rules/places { Degrees }
 import ./rules/slips { Slip }
@@ -61,9 +62,12 @@ fn large_backup() -> Text {
   "\{\"parties\":{json.encode(parties)},\"slips\":{json.encode(all)},\"last_party_id\":150}"
 }
 
-// Every month from July 2025 to January 2027 is closed, and every invoice is paid.
+// Every month from July 2025 to January 2027 is closed, and every invoice is paid. Our details are
+// as long as they can be.
 fn billed_backup() -> Text {
   var book = read_book(large_backup())
+  long = "🌷".repeat(80)
+  book.our_details = OurDetails { name: long, address: long, account: long, days_to_pay: 365 }
   for _ in 0..19 { close_next(edit book, days_ago(0)) }
   for invoice in copy book.invoices {
     book.add_payment(
@@ -148,4 +152,5 @@ test "a large book closes its twentieth month, and its invoices add up to its re
   expect lines.sum(cells => equipment.Euros.read(cells[4]) else panic("that's the total"))
     == 161_756
   expect lines.count(cells => cells[5].trim() != "0.00") == 149
+  expect lines.all(cells => cells[6].trim() == "2028-02-29")
 }
