@@ -98,7 +98,13 @@ pub fn save_trolley_rent(tab: BrowserTab, start: Str, rent: Str) {
   tab.click("Save terms")
 }
 
-pub fn save_details(tab: BrowserTab, name: Str = "", address: Str = "", account: Str = "", days: Str = "") {
+pub fn save_details(
+  tab: BrowserTab,
+  name: Str = "",
+  address: Str = "",
+  account: Str = "",
+  days: Str = "",
+) {
   if tab.address() != "/settings" { tab.click("Settings") }
   tab.type("Our name", name)
   tab.type("Address", address)

@@ -70,6 +70,19 @@ pub fn Book.next_closing(self, today: Date) -> Closing {
   Closing { month, bills }
 }
 
+// Our details, now or at any earlier closing, make no difference to who is billed, in what order or
+// for what. An invoice's number follows from that order, and a balance from the invoices.
+pub proof fn details_bill_nothing(
+  book: Book,
+  our_details: OurDetails,
+  closed_with: Map<Month, OurDetails>,
+  today: Date,
+) {
+  claim if book.next_closing(today) returns closing {
+    Book { ..book, our_details, closed_with }.next_closing(today) returns other and other == closing
+  }
+}
+
 // A party's rent and losses through a month's end, in cents.
 spec fn owed_through(month: Month, party: PartyId, book: Book) -> Int {
   owed_in(all_days_to(days_of(month).through), party, book.slips, book.ledger(), book.terms)

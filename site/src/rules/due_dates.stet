@@ -3,6 +3,8 @@ import time { Date }
 import ./equipment { Euros }
 import ./invoices { Invoice, cents_in }
 import ./our_details { OurDetails }
+import ./payments { Payment, balance_of, outstanding }
+import ./postings { PartyId }
 
 // A credit note or an invoice for nothing has no due date.
 pub fn due_date(invoice: Invoice, details: OurDetails) -> Date? {
@@ -25,4 +27,21 @@ pub fn is_overdue(due: Date?, unpaid: Euros, today: Date) -> Bool {
   claim result == (unpaid > 0 and due is some(date) and today.day_number() > date.day_number())
 
   unpaid > 0 and today > (due else return false)
+}
+
+// Nobody is chased who owes nothing, or before they've had all of their days to pay.
+pub proof fn nobody_is_wrongly_chased(
+  party: PartyId,
+  invoices: [Invoice],
+  payments: [Payment],
+  details: OurDetails,
+  today: Date,
+) {
+  claim every it in outstanding(party, invoices, payments) {
+    if is_overdue(due_date(it.invoice, details), it.unpaid, today) {
+      balance_of(party, invoices, payments) > 0
+        and details.days_to_pay is some(days)
+        and today.day_number() - it.invoice.date.day_number() > days
+    }
+  }
 }
