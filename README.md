@@ -81,7 +81,7 @@ The details below are otherwise choices, which the owner may want to change.
 
 ## How much fits
 
-Chromium gives the book about 5.2 million characters. A slip takes about 250, an invoice of three lines 205, a payment 80, a set of terms 230 and a party 170. So an invoice and its payment take a little more room than a slip.
+Chromium gives the book about 5.2 million characters. A slip takes about 250, an invoice of three lines 205, a payment 80, a set of terms 230 and a party 170. So an invoice and its payment take a little more room than a slip. Our details take about 120 for each closed month, however many invoices it has.
 
 With 150 parties who are all invoiced and pay every month, a year of billing takes the room of about 2,000 slips.
 
@@ -107,10 +107,13 @@ The proofs are in site/src/rules, and the names in brackets are its files. They 
 | For each kind, a statement's lines count every item that the party received exactly once, and its "Still owed" lines add up to what it owes. | A kind's lines add up to what the slips gave the party. Those still owed add up to what it holds undisputed, and those in dispute to what it sent that's still disputed (statement, ledger). | Which line each item is on, with its dates and slips, whether it was handed on or lost, and which items share a line. The table and the file. |
 | The rent on a statement's lines adds up to the party's rent to date. | Under any terms, both are each day's own daily rent times the items charged that day, for a grower or a buyer (statement, account, standing). | Each line's own days and rent. That the months add up to it too. That a printout has every line. |
 | Terms hold from their date until the next, and a closed month's are locked. | A day's terms are the latest that start by then. Saving terms replaces just those of the same date, and is accepted just when they start from 2000 on, and after every closed month. Any that start after every closed month can be removed, but for the first. No change alters the terms of a day from 2000 to the end of the last closed month (schedule, book). | The forms and the list. That an old book's terms become the first, with loss prices of zero. |
-| An issued invoice never changes. | No change to a book alters or removes an invoice, or reopens a month (book). A restore or a fresh start replaces the whole book. | What's drawn and printed of it, and the list and its file. |
+| An issued invoice never changes. | No change to a book alters or removes an invoice, or the copy of our details that it was issued with, or reopens a month (book). New invoices get our details as they are at the closing (closing). A restore or a fresh start replaces the whole book. | What's drawn and printed of it, with its request to pay, and the list and its file. That the screens use that copy, and that an invoice from before there were details has none. |
 | Just after a closing, each party's invoices add up to its rent and losses through that month's end. | They do, for each grower and buyer, with each loss at the price on its slip's date (closing, billing). The month's own lines come to its rent and losses, and each earlier month's invoices and adjustments come to that month's. No line is for €0.00 (billing). | Which days make up a month. How the month's amount is split into lines, and their counts, prices and slips. That working out the lines always ends, and without a panic. |
 | Months are closed in order, each once it's over, and bill what the clerk agreed to. | The next month follows the last closed one, or else is that of the earliest slip that isn't void. It can be closed just when it's over and its bills are still the ones that the clerk was asked about. Those become its invoices, dated today and numbered without gaps, each with a line or more and its party's name and town (closing). No month is closed without a yes (site/src/app.stet). | That a party gets at most one invoice, in the order that the parties were added. The question's words and totals. |
 | A balance is invoices less payments, and credit covers the oldest invoices first. | A balance is just that, without void payments. What's unpaid on a party's invoices adds up to its balance, or to zero if it's in credit. It's never below zero or above an invoice's total, and nothing goes to an invoice while an older one has anything unpaid (payments). | The screens. |
+| An invoice is overdue just when some of it is unpaid and today is after its due date. | It is. A due date is the invoice's date plus the days to pay, and an invoice dated before the year 9999 has one just when there are days to pay and its total is above zero. None is overdue while its party owes nothing, or before its days to pay are over (due_dates). | That the lists pass the rule each invoice's own details and amount unpaid, and follow the date. The Due column and the file. |
+| Our details never affect an amount, a balance or an invoice's number. | A closing has the same bills in the same order, whatever the details are or were, and the numbers follow that order (closing). A balance comes from just the invoices and payments (payments). | That saving the details changes nothing else in the book. |
+| Our details are saved all together, or not at all. | What's typed is accepted just when all four are within their limits, and gives just those values, trimmed (site/src/forms/details_draft.stet). | Which characters break a line, which the claim shares with the code. The form, and that a backup keeps the details. |
 | A payment is never deleted. | One is accepted just when it's for a grower or a buyer who is still as the clerk saw it, and its amount and date are in range. After that it can only be voided (book, paying), and only after a yes (site/src/app.stet). | The form, and the question's words. |
 | A kept book is *sound*: nobody hands on more than they held undisputed, every slip makes sense and names only parties in the book, and no two parties share an id or a name. Invoices and payments are numbered without gaps and belong to growers and buyers, and no invoice is for a month that's still open. | An empty book, the sample and any book that's read are sound, and no change makes a sound book unsound. Restoring or starting over only ever puts a sound one in its place. A sound book balances under any terms (book, soundness). | That the browser's slot holds only those books, and that a saved book reads back as it was. |
 | A slip is refused only for a reason, and a refusal changes nothing. | A slip, a correction, a settlement or a void is accepted just when it makes sense, isn't dated after today unless it's being voided, and leaves nobody short. A changed slip must also still be as the clerk saw it. Nothing else in the book changes. A backup is accepted just when it can be decoded and is sound (book, soundness). | The words of each refusal. |
@@ -125,7 +128,7 @@ It's also proved that following the items in order never ends their free days ea
 
 The warning of slips that are ahead, the reading of coordinates and the printouts are only tested, the last in Chromium alone.
 
-The tests compare the ledger and the statements with a slow model that follows every item a day at a time, each closing with one that prices a day at a time, and the handovers with one that moves an item at a time. All that the page draws and saves is only tested, mostly against a small book whose figures were worked out by hand (site/src/worked_book.tests), and billing against a backup in the old format (site/src/old_book.tests). Another, of 150 parties and 10,000 slips, is restored, added to, billed for 20 months, read back and printed in Chromium (site/src/large_book.tests). That checks its figures and that it fits in storage, but its speed only against a limit of some minutes.
+The tests compare the ledger and the statements with a slow model that follows every item a day at a time, each closing with one that prices a day at a time, and the handovers with one that moves an item at a time. All that the page draws and saves is only tested, mostly against a small book whose figures were worked out by hand (site/src/worked_book.tests), and billing against backups in the two old formats (site/src/old_book.tests). Another, of 150 parties and 10,000 slips, is restored, added to, billed for 20 months, read back and printed in Chromium (site/src/large_book.tests). That checks its figures and that it fits in storage, but its speed only against a limit of some minutes.
 
 ## The code
 
