@@ -93,42 +93,79 @@ A book of 150 parties, 10,000 slips, 100 sets of terms, 8,500 invoices and 7,900
 
 ## The rules, and how each is checked
 
-The proofs are in site/src/rules, and the names in brackets are its files. They say nothing about a call that panics, as an overflow would. Nor do they cover what the page draws, or which values a screen passes to a rule.
+A rule that's *proved* holds for every book. One that's *only tested* has been tried on examples. The names in brackets are the files that have the proofs. They're in site/src/rules, but for app, desk and forms/details_draft, which are in site/src.
+
+These gaps apply to all of the rules, so the tables don't repeat them:
+
+- **What you see is only tested.** That's the screens, forms, questions, printouts and CSV files, and that each gives a rule the right values and the right date.
+- **Keeping the book is only tested.** That's saving it in the browser, reading it back as it was, and bringing an older page's book up to date. A change that the browser fails to save is lost at a reload, even if it issued an invoice or recorded a payment.
+- **"Never" means within one book.** Restoring a backup or starting over replaces everything, including invoices, payments and settlements.
+- **A "yes" is a yes to some question.** That it was the right question is only tested.
+- **Months and distances are only tested.** The proofs take on trust which days make up a month, and how far apart two places are.
+- **An internal error isn't ruled out.** The proofs say nothing about a calculation that stops with one, as an overflow would.
+
+### Equipment and rent
 
 | Rule | Proved | Only tested |
 |-|-|-|
-| For each kind, everyone's holdings add up to the fleet, less recorded losses. | They do, counting what's in dispute, and so do the overview's four shares. The fleet and the losses are the sums of their slips (pool, ledger, whereabouts). | That each share is drawn under its own heading. |
-| Returned buckets never cancel owed trolleys. | A party's holding of a kind is exactly what that kind's lines on the slips add up to (ledger, meaning). | That a form puts each number on the right line. |
-| Disputed quantities earn no rent. | On each day, a party is charged for just the items that it had in hand as the day began, undisputed and past their free days. Those are found by following each item through the slips (items, postings, ledger). Apart from that, it's never charged for more than the slips add up to undisputed. Its rent is each day's own daily rent times the items charged that day, for each kind, and a depot's is zero (schedule, standing). All of that holds under any terms. | Which days make up a month, and the overview's total over the parties. |
-| A return is matched to the oldest issues. | What each party still owes, and what it has in dispute, are the very items that the order given above leaves it, with their issue slips, dates and free days (items, ledger). The age bands count them by those dates (standing). | A slip's "Matched to" list. The disputed figure beside a party, which is added up from the slips apart from this. |
-| Disputed quantities are never offered for a handover. | All the suggestions together take no more from a buyer than it holds undisputed beyond its working stock, and give no grower more than it lacks (handovers). None is from or to a party that's on a slip that's ahead. Whatever the dates on the slips, a buyer holds all that it's asked for, undisputed, as today ends and as every later day does. | The drafted slip, and that the book accepts it. |
-| The handovers miss no trip, and serve the largest saving first. | Each is from a buyer to a grower who's near enough, isn't skipped or left out, saves something against their nearest depots, and carries all that those above it have left spare and needed. They're in the order of their savings. For any such pair and any kind, the handovers that save at least as much use up the buyer's empties or the grower's need (handovers, routes). | The distance between two places, which the claims share with the code. The order of equal savings, and which of two equally near depots is named. |
-| The total saving never counts a party's trip to its depot twice. | The total is each party's trip, as its first card has it, less all the direct trips, or zero if that's more (handovers). | The distance between two places. |
-| For each kind, a statement's lines count every item that the party received exactly once, and its "Still owed" lines add up to what it owes. | A kind's lines add up to what the slips gave the party. Those still owed add up to what it holds undisputed, and those in dispute to what it sent that's still disputed (statement, ledger). | Which line each item is on, with its dates and slips, whether it was handed on or lost, and which items share a line. The table and the file. |
-| The rent on a statement's lines adds up to the party's rent to date. | Under any terms, both are each day's own daily rent times the items charged that day, for a grower or a buyer (statement, account, standing). | Each line's own days and rent. That the months add up to it too. That a printout has every line. |
-| Terms hold from their date until the next, and a closed month's are locked. | A day's terms are the latest that start by then. Saving terms replaces just those of the same date, and is accepted just when they start from 2000 on, and after every closed month. Any that start after every closed month can be removed, but for the first. No change alters the terms of a day from 2000 to the end of the last closed month (schedule, book). | The forms and the list. That an old book's terms become the first, with loss prices of zero. |
-| An issued invoice never changes. | No change to a book alters or removes an invoice, or the copy of our details that it was issued with, or reopens a month (book). New invoices get our details as they are at the closing (closing). A restore or a fresh start replaces the whole book. | What's drawn and printed of it, with its request to pay, and the list and its file. That the screens use that copy, and that an invoice from before there were details has none. |
-| Just after a closing, each party's invoices add up to its rent and losses through that month's end. | They do, for each grower and buyer, with each loss at the price on its slip's date (closing, billing). The month's own lines come to its rent and losses, and each earlier month's invoices and adjustments come to that month's. No line is for €0.00 (billing). | Which days make up a month. How the month's amount is split into lines, and their counts, prices and slips. That working out the lines always ends, and without a panic. |
-| Months are closed in order, each once it's over, and bill what the clerk agreed to. | The next month follows the last closed one, or else is that of the earliest slip that isn't void. It can be closed just when it's over and its bills are still the ones that the clerk was asked about. Those become its invoices, dated today and numbered without gaps, each with a line or more and its party's name and town (closing). No month is closed without a yes (site/src/app.stet). | That a party gets at most one invoice, in the order that the parties were added. The question's words and totals. |
-| A balance is invoices less payments, and credit covers the oldest invoices first. | A balance is just that, without void payments. What's unpaid on a party's invoices adds up to its balance, or to zero if it's in credit. It's never below zero or above an invoice's total, and nothing goes to an invoice while an older one has anything unpaid (payments). | The screens. |
-| An invoice is overdue just when some of it is unpaid and today is after its due date. | It is. A due date is the invoice's date plus the days to pay, and an invoice dated before the year 9999 has one just when there are days to pay and its total is above zero. None is overdue while its party owes nothing, or before its days to pay are over (due_dates). | That the lists pass the rule each invoice's own details and amount unpaid, and follow the date. The Due column and the file. |
+| For each kind, everyone's holdings add up to the fleet, less recorded losses. | They do, counting what's in dispute, and so do the overview's four shares. The fleet and the losses are the sums of their slips (pool, ledger, whereabouts). | |
+| Returned buckets never cancel owed trolleys. | A party's holding of a kind is exactly what that kind's lines on the slips add up to (ledger, meaning). | |
+| Disputed quantities earn no rent. | Each day, a party is charged for just the items that it held as the day began, undisputed and past their free days. It pays that day's rent for each, and a depot pays nothing (items, postings, ledger, standing). | The overview's total over the parties. |
+| An item gets its free days, and then pays rent. | Whatever the disputes or later terms, it isn't charged in the free days after its issue, and never has more free days left than the terms gave. If the terms changed between its slip and a settlement, this allows either number of days, or any between (postings). | |
+| A return is matched to the oldest issues. | What a party still owes, and what it has in dispute, are just the items that are left when returns take them in the order given above (items, ledger). The age bands go by those items' dates (standing). | A slip's "Matched to" list, and the disputed figure beside a party. |
+| For each kind, a statement's lines count every item that the party received once, and its "Still owed" lines add up to what it owes. | The totals are right: of all the lines, of those still owed, and of those in dispute (statement, ledger). | Which line each item is on, with its dates and slips, and whether it was handed on or lost. |
+| The rent on a statement's lines adds up to the party's rent to date. | It does, under any terms (statement, account, standing). | Each line's own days and rent, and that the months add up to the same. |
+
+That a settlement covers exactly what was disputed is checked on every call.
+
+### Handovers
+
+| Rule | Proved | Only tested |
+|-|-|-|
+| Disputed quantities are never offered for a handover. | All the suggestions together take no more from a buyer than it holds undisputed beyond its working stock, and give no grower more than it lacks. The buyer has those items today, and no later slip needs them. No party that's on a slip that's ahead is in one (handovers). | The drafted slip, and that the book accepts it. |
+| The handovers miss no trip, and serve the largest saving first. | Each is from a buyer to a grower who's near enough, saves some distance, and isn't skipped or left out. They're in the order of their savings, and each carries all that's still spare and needed. Any other such trip is missing only if those that save at least as much leave it nothing to carry (handovers, routes). | The order of equal savings, and which of two equally near depots is named. |
+| The total saving never counts a party's trip to its depot twice. | It's each party's trip, counted once, less all the direct trips, and never below zero (handovers). | |
+
+### Billing
+
+| Rule | Proved | Only tested |
+|-|-|-|
+| Terms hold from their date until the next, and a closed month's are locked. | A day's terms are the latest that start by then. New terms are accepted just when they start from 2000 on and after every closed month, and replace only those of the same date. All but the first can be removed until they're locked. No change alters the terms of a closed month, or of an earlier day (schedule, book). | |
+| Months are closed in order, each once it's over, and bill what the clerk agreed to. | The first month is that of the earliest slip that isn't void, and each later one follows the last. It's closed only after a yes (app), and just when it's over and its bills haven't changed since the question. Those become its invoices, dated today and numbered without gaps, each with at least one line and its party's name and town (closing). | That a party gets at most one invoice, in the order that the parties were added. |
+| Just after a closing, each party's invoices add up to its rent and losses through that month's end. | They do, with each loss at the price on its slip's date (closing). The lines that are worked out bill the month itself, put each earlier month right, and include none for €0.00 (billing). | That the invoice gets those lines unaltered. How the month's amount is split into lines, and their counts, prices and slips. That working them out always ends. |
+| An issued invoice never changes. | No change alters or removes an invoice, or reopens a month (book). A new invoice has our details as they are at the closing (closing), and no change alters a copy that's kept of them (book). | That the invoice goes on using that copy, and not our latest details, for its sender, account and due date. That one from before there were details has none. |
+| A balance is invoices less payments, and credit covers the oldest invoices first. | A balance is just that, not counting void payments. What's unpaid on a party's invoices adds up to its balance, or to zero if it's in credit. No invoice has less than nothing unpaid, or more than its total, and nothing goes to one while an older one has anything unpaid (payments). | |
+| An invoice is overdue just when some of it is unpaid and today is after its due date. | That holds as it's worded. An invoice has a due date just when its total is above zero and there are days to pay. It's due that many days after its date. None is overdue while its party owes nothing (due_dates). | |
 | Our details never affect an amount, a balance or an invoice's number. | A closing has the same bills in the same order, whatever the details are or were, and the numbers follow that order (closing). A balance comes from just the invoices and payments (payments). | That saving the details changes nothing else in the book. |
-| Our details are saved all together, or not at all. | What's typed is accepted just when all four are within their limits, and gives just those values, trimmed (site/src/forms/details_draft.stet). | Which characters break a line, which the claim shares with the code. The form, and that a backup keeps the details. |
-| A payment is never deleted. | One is accepted just when it's for a grower or a buyer who is still as the clerk saw it, and its amount and date are in range. After that it can only be voided (book, paying), and only after a yes (site/src/app.stet). | The form, and the question's words. |
-| A kept book is *sound*: nobody hands on more than they held undisputed, every slip makes sense and names only parties in the book, and no two parties share an id or a name. Invoices and payments are numbered without gaps and belong to growers and buyers, and no invoice is for a month that's still open. | An empty book, the sample and any book that's read are sound, and no change makes a sound book unsound. Restoring or starting over only ever puts a sound one in its place. A sound book balances under any terms (book, soundness). | That the browser's slot holds only those books, and that a saved book reads back as it was. |
-| A slip is refused only for a reason, and a refusal changes nothing. | A slip, a correction, a settlement or a void is accepted just when it makes sense, isn't dated after today unless it's being voided, and leaves nobody short. A changed slip must also still be as the clerk saw it. Nothing else in the book changes. A backup is accepted just when it can be decoded and is sound (book, soundness). | The words of each refusal. |
-| A settlement is never erased without the clerk's yes. | Every change to a slip keeps its settlement's date, what was disputed and what arrived, unless it follows a yes (site/src/app.stet). A restore or a fresh start follows one too. | The question's words, and that the yes was to that question. |
-| A change to a party never undoes one that the clerk hasn't seen, or lets it off its rent. | A party is added or changed just when its name isn't blank or another's, while there are ids left. One that's changed or removed must still be as the clerk saw it, and one with a slip, an invoice or a payment can't be removed or change its role. Nothing else in the book changes (book, soundness). | That the form keeps the party as it was when opened. |
+| Our details are saved all together, or not at all. | What's typed is accepted just when all four are within their limits, and is then only trimmed (forms/details_draft). | The saving itself: all four if they're accepted, and otherwise none. Which characters count as a line break. |
+| A payment is never deleted. | One is accepted just when it's from a grower or a buyer that hasn't been changed meanwhile, and its amount and date are in range. After that it can only be voided (book, paying), and only after a yes (app). | |
 
-A slip *makes sense* if it has a quantity, isn't dated before 2000 or settled before its date, and is a handover between two different parties, or else an undisputed loss or purchase. New equipment goes to a depot.
+### Changing the book
 
-The page is proved to save in only two ways. It restores or starts over, after a yes from the clerk, or it makes a change, after a yes or a check that the saved book could be read (app.stet). The code makes that check for every change. The question's words and that check itself are only tested, and no claim stops new code from passing off a whole new book as a change.
+A slip *makes sense* if it has a quantity, names only parties in the book, and isn't dated before 2000 or settled before its date. A handover is between two different parties, new equipment goes to a depot, and only a handover can be disputed.
 
-It's also proved that following the items in order never ends their free days early, or leaves them more than the terms gave. For a slip whose terms changed before its settlement, that says only that they lie between the two. That a settlement covers exactly what was disputed is checked on every call.
+A book is *sound* if all of these hold:
 
-The warning of slips that are ahead, the reading of coordinates and the printouts are only tested, the last in Chromium alone.
+- Every slip makes sense, and nobody hands on more than they held undisputed.
+- No two parties share an id or a name.
+- Invoices and payments are numbered without gaps, and belong to growers and buyers.
+- No invoice is for a month that's still open.
 
-The tests compare the ledger and the statements with a slow model that follows every item a day at a time, each closing with one that prices a day at a time, and the handovers with one that moves an item at a time. All that the page draws and saves is only tested, mostly against a small book whose figures were worked out by hand (site/src/worked_book.tests), and billing against backups in the two old formats (site/src/old_book.tests). Another, of 150 parties and 10,000 slips, is restored, added to, billed for 20 months, read back and printed in Chromium (site/src/large_book.tests). That checks its figures and that it fits in storage, but its speed only against a limit of some minutes.
+| Rule | Proved | Only tested |
+|-|-|-|
+| The book is always sound. | An empty book and the sample are sound, and no change makes a sound book unsound. A backup or a saved book is accepted just when it can be read and is sound (book, soundness). Only a sound book ever takes another's place (desk). | |
+| A slip is refused only for a reason, and a refusal changes nothing. | The book takes a slip, a correction, a settlement or a void just when it makes sense, isn't dated after today unless it's being voided, and leaves nobody short. Nor may the slip have been changed meanwhile. Nothing else in the book changes (book, soundness). | The forms' own refusals, which come first, as of an unknown name or a change to what a settled slip disputes. |
+| A settlement is never erased without the clerk's yes. | Without a yes, no change to a slip alters its settlement's date, what was disputed or what arrived (app). | |
+| A change to a party never undoes one that the clerk hasn't seen, or lets it off its rent. | A party can't be changed or removed if it's been changed meanwhile. One with a slip, an invoice or a payment can't be removed or change its role. Otherwise any name that isn't blank or another's is accepted, and nothing else in the book changes (book, soundness). | |
+| The book isn't replaced unasked, even if it can't be read. | Restoring and starting over follow a yes. Any other save follows a yes, or a check that the saved book could be read (app). | That check itself, and that no ordinary change puts a whole new book in place. |
+
+### The tests
+
+The warning of slips that are ahead and the reading of coordinates are only tested. Printouts are tested in Chromium alone.
+
+- Slow models check the rules. One follows every item a day at a time, for the ledger and the statements. One prices each closing a day at a time, and one plans the handovers an item at a time.
+- The screens are mostly tested on a small book whose figures were worked out by hand (site/src/worked_book.tests), and billing on backups in the two old formats (site/src/old_book.tests).
+- A book of 150 parties and 10,000 slips is restored, added to, billed for 20 months, read back and printed in Chromium (site/src/large_book.tests). That checks its figures, and that it fits in a browser that has never held a book. Its speed is checked only against a limit of some minutes.
 
 ## The code
 
