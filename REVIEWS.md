@@ -43,3 +43,46 @@ These follow README.md, so they aren't bugs, but each could hurt. I saw each one
 - **Size:** with 2,000 parties and 5,000 slips, opening the page or saving a slip took about six seconds.
 
 I didn't try other browsers or paper, and I only read the code that chooses the handovers and draws the map.
+
+## 8 January 2027, a second review, of commit 04c77c2
+
+I drove the built page in Chromium, where the review above hadn't looked: the handovers, the map, the statements' lines, the searches and the forms. I found one bug, which changes no saved figure. The code is the same as above, so that review's bug is still open.
+
+*The book* below is the one in the cases of "Say who an invoice is from, and when to pay it". Today is 1 March 2027, unless I say otherwise.
+
+### Bug: a search misses rows that show the very words, and can list another month's invoices
+
+**Input.** Save 14 days to pay in the book, and close January and February. Close March, April and May, each on the first of the next month. Then, on 1 June, type these into the tables' search boxes.
+
+| Table | Search | The right answer | What it did |
+|-|-|-|-|
+| Invoices | `May 2027` | Includes 12, 13 and 14, whose Month says "May 2027" | Listed only 9, 10 and 11, which are April's |
+| Invoices | `January` | 1 and 2, whose Month says "January 2027" | "No results" |
+| Invoices | `Overdue` | 1 to 11, which are marked "Overdue" | "No results" |
+| Invoices, and Slips | `No. 3` | Includes the row "No. 3" | "No results" |
+| Bos's *Rent by issue* | `Still owed` | The line of 5 trolleys that says so | "No results" |
+| Bos's *Rent by issue* | `Lost` | The line of 1 trolley that says so | "No results" |
+
+**Why.** Each of those rows shows just what was typed, and other words on screen are found, such as `Feb 10`, `Disputed` and `Lost` in Slips. So the clerk has no reason to doubt the answer, and may conclude that nobody is overdue, or that May wasn't billed. January's invoices are found by `2027-01`, which no screen shows.
+
+### For the owner to decide
+
+I saw each of these. None goes against README.md, but each could hurt. They're numbered on from the six above.
+
+7. **Backdating a loss price also changes the old rent.** Take the book with no loss prices. Type €90.00 for a lost trolley, set the start to 1 January 2000, and save. The form also holds today's rent and free days, so those replaced January's without a question. Bos's January invoice went from €80.00 to €90.00, and Kok's from €12.00 to €6.00. The loss of 20 February still wasn't billed, since the terms of 15 February kept their price of zero. Should the form show the terms of the date that's chosen, or ask before it replaces any?
+8. **Two tabs in a nearly full book can each hold changes that the other lacks.** I filled the storage to within 180 characters. Tab A couldn't save two slips, and said so. Tab B then saved a payment of €50.00, which is smaller. A's *Download them* gave a backup with the slips and without the payment, so restoring it would erase the payment. A saved nothing more, even once there was room. Should it say that another tab has changed the book?
+9. **A later slip can block a true correction.** Bos hands Groen 10 trolleys, and Groen returns 10 to the depot. Marking 2 of Bos's as disputed is then refused, because Groen would be short. Likewise, a forgotten issue can't come before a return of the same day: correcting that return from 4 to 10 was refused, though the missing 6 had been entered for that day. The return has to be voided and written again. Should such a dispute be allowed, and should a day's issues count before its returns?
+10. **A grower is offered what it may already have.** Groen's working stock is 10, and it disputes all 10 of a delivery. Handovers suggests 10 more from Bos, and doesn't mention the dispute. If the first 10 did arrive, Groen pays rent on 20. Should the card say so?
+11. **Two parties can have names that look the same.** "De Wit" was accepted three times: with one space, with two, and with a no-break space, as pasted text may have. The slip form then offers three identical choices, so one trader's slips could be split among them. Should those count as one name?
+12. **The map is of little use for a large or scattered book.** With 150 parties in seven towns, the arrows hid each other and some pins were in the sea. With one grower in Kenya, all the Dutch parties were in one clump. The cards aren't affected. Should the map show only the parties in a handover?
+
+### What I tried, and found right
+
+- **Handovers against a model of my own:** 30 random books with ties, several depots, disputes, void slips and slips that are ahead, and 246 cards in all. The order, loads, distances, total saving and number of arrows matched, also after skipping trips and saving 38 drafted slips. With 500 parties, the screen opened in under two seconds.
+- **Statements against a model that follows each trolley:** 15 random books with disputes, settlements, losses and three sets of terms. All 525 lines of the *Rent by issue* files matched, as did the age bands on Overview and 60 "Matched to" lists.
+- **Forms:** counts like `1.000`, `1,5`, `1e3` and `12a`, picking among Bos, Bös and Bosman, going Back with a form open, and correcting a slip while another tab renames its party.
+- **Dates and languages:** either side of a month's end in Amsterdam, at UTC+14 and at UTC−11, and browsers set to Persian, Arabic and Thai.
+- **Keeping the book:** a tab that's frozen, or brought back by Back, after another has saved; storage that's blocked; and choosing the same backup twice, or one with a byte order mark.
+- **Screens:** addresses that lead nowhere, and nine screens at a phone's width, none of which scrolled sideways.
+
+I didn't try other browsers, a touch screen or a screen reader.
