@@ -98,6 +98,13 @@ pub fn save_trolley_rent(tab: BrowserTab, start: Str, rent: Str) {
   tab.click("Save terms")
 }
 
+pub fn save_trolley_price(tab: BrowserTab, start: Str, price: Str) {
+  tab.click("Settings")
+  tab.type("Starting on", start)
+  tab.type("Loss price for a trolley", price)
+  tab.click("Save terms")
+}
+
 pub fn save_details(
   tab: BrowserTab,
   name: Str = "",
@@ -119,9 +126,12 @@ pub fn close_in(tab: BrowserTab, month: Str) {
   tab.click("Close the month")
 }
 
+// Its only terms are those of 2000, so Bos's loss on slip 7 has no price.
+pub fn plain_book() -> Book { read_book(old_backup()) }
+
 // From 15 February, a trolley has 5 free days, costs €1.50 a day, and €90.00 if it's lost.
 pub fn raised_book() -> Book {
-  var book = read_book(old_backup())
+  var book = plain_book()
   book.save_terms(trolley_terms(in_2027(2, 15), 5, 1.50, 90))
   book
 }

@@ -1,8 +1,12 @@
 import clock { FakeClock }
 import test_tabs { BrowserTab, css, open_tab, role }
-import ../old_book { billed_book, close_in, groen, in_2027, kok, raised_book, save_trolley_rent }
+import ../old_book {
+  billed_book, close_in, close_next, groen, in_2027, kok, plain_book, raised_book,
+  save_trolley_price, save_trolley_rent,
+}
 import ../rules/book { Book }
-import ../rules/fixtures { depot, small_book }
+import ../rules/fixtures { counts, depot, slip_of, small_book, trolley_terms }
+import ../rules/schedule { first_start }
 import ../rules/slips { Slip }
 import ../worked_book { open_book, rows }
 
@@ -133,4 +137,99 @@ test "the file has every invoice, under the name that it was issued to"
     "7,2027-04-01,2027-03,Kok BV,-152.00,0.00,",
     "8,2027-04-01,2027-03,Groen,663.50,663.50,",
   ]
+}
+
+const unpriced =
+  "Unpriced losses will never be billed unless you first set a price for their dates in Settings."
+
+// The question about the next month, which is then declined.
+fn ask_about(tab: BrowserTab, month: Str) -> Text {
+  tab.click("Invoices")
+  tab.click("Close {month} 2027")
+  asked = question(tab).replace("Close {month} 2027? ", "")
+  tab.click("Cancel")
+  asked
+}
+
+fn after_january(take book: Book) -> Book {
+  close_next(edit book, in_2027(3, 1))
+  book
+}
+
+test "a loss from before its price is named in its month's question, until the price reaches it" {
+  set_time_limit(120s)
+  tab = open_book("/", plain_book())
+  save_trolley_price(tab, "2027-03-01", "90.00")
+  expect ask_about(tab, "January")
+    == "This makes 2 invoices, for €92.00 in all, and can't be undone. Bos: €80.00 Kok: €12.00"
+  close_in(tab, "January")
+  expect ask_about(tab, "February")
+    == "{unpriced} Bos: 1 trolley on slip 7 This makes 3 invoices, for €387.00 in all, and can't be undone. Bos: €200.00 Kok: €112.00 Groen: €75.00"
+  save_trolley_price(tab, "2027-02-01", "90.00")
+  expect ask_about(tab, "February")
+    == "This makes 3 invoices, for €477.00 in all, and can't be undone. Bos: €290.00 Kok: €112.00 Groen: €75.00"
+}
+
+test "a void loss isn't named, and nor is a depot's" {
+  var book = after_january(plain_book())
+  today = in_2027(3, 1)
+  book.replace_slip(copy book.slips[6], Slip { ..book.slips[6], is_void: true }, today)
+  _ = book.add_slip(slip_of(in_2027(2, 21), :loss(depot), counts(2, 0, 0)), today)
+  expect ask_about(open_book("/", book), "February")
+    == "This makes 3 invoices, for €395.00 in all, and can't be undone. Bos: €208.00 Kok: €112.00 Groen: €75.00"
+}
+
+test "an unpriced loss is named even if there's nothing to bill" {
+  var book = plain_book()
+  book.save_terms(trolley_terms(first_start, 3, 0))
+  expect ask_about(open_book("/", after_january(book)), "February")
+    == "{unpriced} Bos: 1 trolley on slip 7 There's nothing to bill. Closing can't be undone."
+}
+
+test "of the kinds on a loss slip, just those with no price are named" {
+  var book = after_january(plain_book())
+  book.save_terms(trolley_terms(in_2027(2, 1), 3, 1, 90))
+  for slip in [
+    slip_of(in_2027(2, 1), :purchase(depot), counts(0, 10, 0)),
+    slip_of(in_2027(2, 26), :handover(depot, kok), counts(0, 3, 0)),
+    slip_of(in_2027(2, 27), :loss(kok), counts(1, 2, 0)),
+  ] {
+    _ = book.add_slip(slip, in_2027(3, 1))
+  }
+
+  expect ask_about(open_book("/", book), "February")
+    == "{unpriced} Kok: 2 shelves on slip 10 This makes 3 invoices, for €566.00 in all, and can't be undone. Bos: €290.00 Kok: €201.00 Groen: €75.00"
+}
+
+test "a yes is refused once another tab has added an unpriced loss, though no total has changed" {
+  set_time_limit(120s)
+  tab = open_book("/invoices", after_january(plain_book()))
+  tab.click("Close February 2027")
+  other = open_tab("/slips")
+  other.click("New slip")
+  other.type("What happened", "Loss")
+  other.type("From", "Groen")
+  other.type("Date", "2027-02-28")
+  other.type(role(:field, "Trolleys"), "1")
+  other.click("Save slip")
+  expect other.is_visible("Slip 8 is saved.")
+  tab.click("Close the month")
+  expect state(tab) == "The book is closed through January 2027."
+
+  tab.click("Close February 2027")
+  expect question(tab).contains(
+    "{unpriced} Bos: 1 trolley on slip 7 Groen: 1 trolley on slip 8 This makes 3 invoices"
+  )
+  tab.click("Close the month")
+  expect tab.texts(css(".invoices td:nth-child(5)"))[..3] == ["€75.00", "€112.00", "€200.00"]
+}
+
+// The clock says 1 April.
+test "an unpriced loss isn't named again in a later month"
+    with Clock = FakeClock { ms: 1_806_580_800_000 } {
+  var book = after_january(plain_book())
+  _ = book.add_slip(slip_of(in_2027(2, 28), :loss(groen), counts(1, 0, 0)), in_2027(3, 1))
+  close_next(edit book, in_2027(3, 1))
+  expect ask_about(open_book("/", book), "March")
+    == "This makes 3 invoices, for €465.00 in all, and can't be undone. Bos: €155.00 Kok: €124.00 Groen: €186.00"
 }
