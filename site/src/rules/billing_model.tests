@@ -4,13 +4,14 @@
 import json
 import time { Date }
 import ./book { Book, read_book, usual_terms }
-import ./equipment { DailyRent, Euros, Kind, PerKind, Terms, per_kind }
+import ./equipment { Count, DailyRent, Euros, Kind, PerKind, Terms, per_kind }
 import ./fixtures { counts, depot, slip_of, small_book }
 import ./invoices { InvoiceLine, Month }
 import ./our_details { OurDetails }
 import ./parties { Party }
 import ./schedule { DatedTerms }
 import ./slips { Line, Movement, Slip }
+import ./unpriced { UnpricedLoss }
 
 type Who = Int where 1 <= it <= 3
 type Few = Int where 0 <= it <= 3
@@ -141,6 +142,26 @@ fn Model.bill(edit self, party: Int, month: Month, book: Book) -> List<InvoiceLi
   lines
 }
 
+// What growers and buyers lost in a month, and is on none of the invoices. This doesn't look at any
+// price, so it would find a loss that was left off for another reason too.
+fn unbilled_losses(month: Month, book: Book) -> List<UnpricedLoss> {
+  lines = book.invoices.flat_map(it => it.bill.lines)
+  var unbilled = List<UnpricedLoss>()
+  for slip in book.slips {
+    :loss(party) = slip.movement else continue
+    if party == depot or slip.is_void or slip.date.year_month() != month { continue }
+    for kind in Kind.all {
+      count = slip.lines.of(kind).count
+      is_billed = lines.any(it => it is :loss(lost, on, _, _) and (lost, on) == (kind, slip.number))
+      if count > 0 and not is_billed {
+        unbilled.push(UnpricedLoss { name: book.name_of(party), count, kind, slip: slip.number })
+      }
+    }
+  }
+
+  unbilled
+}
+
 // The depot's stock comes on 1 December, and the buyer gets some of it on the 20th. After each
 // closing the grower gets some on a late slip from November, which may never have been closed.
 test "whatever is changed in between, each closing bills what the model does" (rounds: Rounds) {
@@ -154,7 +175,9 @@ test "whatever is changed in between, each closing bills what the model does" (r
     }
 
     month = book.open_month() else continue
-    book.close_month(book.next_closing(today), today)
+    closing = book.next_closing(today)
+    book.close_month(closing, today)
+    expect closing.unpriced == unbilled_losses(month, book)
 
     var expected = issued
     for party in book.parties[1..] {
@@ -170,5 +193,33 @@ test "whatever is changed in between, each closing bills what the model does" (r
     expect read_book(json.encode(book)) == book
     _ = book.add_slip(slip_of(date(0), :purchase(depot), counts(5, 5, 5)), today)
     _ = book.add_slip(slip_of(date(9), :handover(depot, 3), counts(5, 5, 5)), today)
+  }
+}
+
+// Drawn slips are seldom losses that the book takes, so here everyone has plenty to lose.
+data Lost { day: SomeDay, by: Who, counts: PerKind<Few>, is_void: Bool }
+type Losses = List<Lost> where it.size <= 8
+type Prices = List<(SomeDay, PerKind<(Few, Few, Few)>)> where it.size <= 3
+
+test "each loss is either billed in its month, or named before that's closed" (
+  losses: Losses,
+  prices: Prices,
+) {
+  set_time_limit(120s)
+  var book = small_book(date(0)), model = Model {}
+  for party in [2, 3] {
+    _ = book.add_slip(slip_of(date(0), :handover(depot, party), counts(30, 30, 30)), today)
+  }
+
+  for (day, drawn) in prices { act(edit book, edit model, :save_terms(day, drawn)) }
+  for lost in losses {
+    slip = slip_of(date(lost.day), :loss(lost.by), per_kind(kind => Count(lost.counts.of(kind))))
+    _ = book.add_slip(Slip { ..slip, is_void: lost.is_void }, today) catch _ { continue }
+  }
+
+  for _ in 0..4 {
+    closing = book.next_closing(today)
+    book.close_month(closing, today)
+    expect closing.unpriced == unbilled_losses(closing.month, book)
   }
 }

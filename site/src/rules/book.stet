@@ -19,6 +19,7 @@ import ./soundness {
   makes_sense, payments_make_sense,
 }
 import ./standing { all_days_to }
+import ./unpriced { UnpricedLoss, are_the_unpriced }
 
 part closing
 part paying

@@ -1,8 +1,9 @@
 // How the book closes a month, and what that locks.
 part of book
 
-// What closing a month would bill, in the order that the parties were added.
-pub data Closing { month: Month, bills: List<Bill> }
+// What closing a month would bill, in the order that the parties were added, and the losses that it
+// would leave unbilled.
+pub data Closing { month: Month, bills: List<Bill>, unpriced: List<UnpricedLoss> }
 
 // The month that's next to be closed, whether or not it's over.
 pub fn Book.open_month(self) -> Month? {
@@ -31,6 +32,7 @@ pub fn Book.open_month(self) -> Month? {
 pub fn Book.next_closing(self, today: Date) -> Closing {
   claim succeeds == (@open_month() is some(open) and today > open.last_day())
   claim if succeeds { @open_month() == result.month }
+  claim if succeeds { are_the_unpriced(result.unpriced, result.month, @slips, @parties, @terms) }
   claim if succeeds {
     every bill in result.bills { is_addressed(bill, result.month, @parties) }
   }
@@ -67,7 +69,7 @@ pub fn Book.next_closing(self, today: Date) -> Closing {
     bills.push(Bill { party: party.id, name: party.name, town: party.place.town, lines })
   }
 
-  Closing { month, bills }
+  Closing { month, bills, unpriced: [] }
 }
 
 // Our details, now or at any earlier closing, make no difference to who is billed, in what order or
@@ -112,6 +114,11 @@ pub fn Book.close_month(edit self, seen: Closing, today: Date) {
       party.role == :depot
         or invoiced(@invoices, party.id) == owed_through(seen.month, party.id, old self)
     }
+  }
+
+  // No loss goes unbilled without the clerk's having been told.
+  claim if succeeds {
+    are_the_unpriced(seen.unpriced, seen.month, old @slips, old @parties, old @terms)
   }
 
   claim if (old self).next_closing(today) returns closing { succeeds == (closing == seen) }
