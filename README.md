@@ -34,7 +34,8 @@ A first visit opens a sample with made-up traders. **Start my own book** empties
 - **Terms** give each kind its free days, daily rent and loss price. They're saved with a starting date, past or future, hold until the next, and replace any with the same date. All but the first can be removed. Terms that start in or before a closed month can't be added, replaced or removed.
   - Each day is charged at that day's rent, and a loss at the price on its slip's date. No rent figure includes a loss price.
   - An item gets the free days in force on its slip's date, or on the settlement's if that found it to have arrived. Later terms don't change them.
-- **Months are closed** in order, each once it's over, starting with that of the earliest slip that isn't void. The page shows each party's total and asks, since closing can't be undone. A yes is refused if another tab has closed that month, or changed what it would bill.
+- **Months are closed** in order, each once it's over, starting with that of the earliest slip that isn't void. The page shows each party's total and asks, since closing can't be undone. A yes is refused if another tab has closed that month, or changed what it would bill or its list of unpriced losses.
+- **A loss is unpriced** if it's a grower's or a buyer's, isn't void, and its kind's loss price on the slip's date is zero. The question names each one that's dated in the month, with its party, count, kind and slip, even if there's nothing to bill. It says that they'll never be billed unless a price is set first, and the clerk may still say yes. A loss that's written later for a month that's already closed is in no question.
 - **An invoice** goes to each grower or buyer that has any line. It's dated on the day of closing, with the party's name and town as they were then, and it never changes. Numbers run on from 1, in the order that the parties were added. One with a negative total is headed "Credit note". There's no VAT. It has these lines, less any of €0.00:
   - the item-days for each kind and daily rent;
   - each kind on each loss slip;
@@ -47,7 +48,7 @@ A first visit opens a sample with made-up traders. **Start my own book** empties
 - **A payment** is a grower's or a buyer's, is above zero, and is dated from 2000 to today. It can be voided, after a question, but never deleted.
 - **A balance** is a party's invoices less its payments that aren't void, and may be in credit. Payments and credit notes cover its oldest invoices first.
 - **A party with an invoice or a payment,** even a void one, can't be removed or change its role.
-- **A book from before billing** opens with the same figures and nothing closed. Its terms start on 1 January 2000, with loss prices of zero, as do the sample's and an empty book's. So set the loss prices before closing a month that has losses, or those are never billed.
+- **A book from before billing** opens with the same figures and nothing closed. Its terms start on 1 January 2000, with loss prices of zero, as do the sample's and an empty book's.
 
 ## Where the brief is silent
 
@@ -131,7 +132,8 @@ That a settlement covers exactly what was disputed is checked on every call.
 | Rule | Proved | Only tested |
 |-|-|-|
 | Terms hold from their date until the next, and a closed month's are locked. | A day's terms are the latest that start by then. New terms are accepted just when they start from 2000 on and after every closed month, and replace only those of the same date. All but the first can be removed until they're locked. No change alters the terms of a closed month, or of an earlier day (schedule, book). | |
-| Months are closed in order, each once it's over, and bill what the clerk agreed to. | The first month is that of the earliest slip that isn't void, and each later one follows the last. It's closed only after a yes (app), and just when it's over and its bills haven't changed since the question. Those become its invoices, dated today and numbered without gaps, each with at least one line and its party's name and town (closing). | That a party gets at most one invoice, in the order that the parties were added. |
+| Months are closed in order, each once it's over, and bill what the clerk agreed to. | The first month is that of the earliest slip that isn't void, and each later one follows the last. It's closed only after a yes (app), and just when it's over and neither its bills nor its unpriced losses have changed since the question. Those become its invoices, dated today and numbered without gaps, each with at least one line and its party's name and town (closing). | That a party gets at most one invoice, in the order that the parties were added. |
+| No month is closed without the clerk's being told of each unpriced loss that's dated in it. | The closing that's agreed to lists all of those and no others, each with its party's name, count, kind and slip (unpriced, closing). | That the question shows that list, and has each loss once. |
 | Just after a closing, each party's invoices add up to its rent and losses through that month's end. | They do, with each loss at the price on its slip's date (closing). The lines that are worked out bill the month itself, put each earlier month right, and include none for €0.00 (billing). | That the invoice gets those lines unaltered. How the month's amount is split into lines, and their counts, prices and slips. That working them out always ends. |
 | An issued invoice never changes. | No change alters or removes an invoice, or reopens a month (book). A new invoice has our details as they are at the closing (closing), and no change alters a copy that's kept of them (book). | That the invoice goes on using that copy, and not our latest details, for its sender, account and due date. That one from before there were details has none. |
 | A balance is invoices less payments, and credit covers the oldest invoices first. | A balance is just that, not counting void payments. What's unpaid on a party's invoices adds up to its balance, or to zero if it's in credit. No invoice has less than nothing unpaid, or more than its total, and nothing goes to one while an older one has anything unpaid (payments). | |

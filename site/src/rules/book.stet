@@ -19,7 +19,7 @@ import ./soundness {
   makes_sense, payments_make_sense,
 }
 import ./standing { all_days_to }
-import ./unpriced { UnpricedLoss, are_the_unpriced }
+import ./unpriced { UnpricedLoss, are_the_unpriced, unpriced_in }
 
 part closing
 part paying

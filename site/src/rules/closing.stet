@@ -32,7 +32,10 @@ pub fn Book.open_month(self) -> Month? {
 pub fn Book.next_closing(self, today: Date) -> Closing {
   claim succeeds == (@open_month() is some(open) and today > open.last_day())
   claim if succeeds { @open_month() == result.month }
-  claim if succeeds { are_the_unpriced(result.unpriced, result.month, @slips, @parties, @terms) }
+  claim if succeeds {
+    are_the_unpriced(result.unpriced, result.month, @slips, @parties, @terms)
+  }
+
   claim if succeeds {
     every bill in result.bills { is_addressed(bill, result.month, @parties) }
   }
@@ -69,7 +72,7 @@ pub fn Book.next_closing(self, today: Date) -> Closing {
     bills.push(Bill { party: party.id, name: party.name, town: party.place.town, lines })
   }
 
-  Closing { month, bills, unpriced: [] }
+  Closing { month, bills, unpriced: unpriced_in(month, @slips, @parties, @terms) }
 }
 
 // Our details, now or at any earlier closing, make no difference to who is billed, in what order or

@@ -5,6 +5,7 @@ import ../parts/balances { AllBalances }
 import ../parts/invoice_table { AllInvoices }
 import ../rules/book { Closing }
 import ../rules/invoices { total_of }
+import ../rules/unpriced { UnpricedLoss }
 import ../words
 import ./layout { Layout }
 
@@ -44,7 +45,7 @@ action close_next() {
   month = words.month(seen.month)
   if not await dialog.confirm(
     "Close {month}?",
-    detail: summary_of(seen),
+    detail: warning_of(seen.unpriced) + summary_of(seen),
     accept: "Close the month",
     is_destructive: true,
   ) {
@@ -53,6 +54,13 @@ action close_next() {
 
   desk.close_month(seen) catch e { return show_refusal(e.reason) }
   desk.announce_saved("{month} is closed.")
+}
+
+// This comes first in the question, since a long list of totals has to be scrolled through.
+fn warning_of(unpriced: [UnpricedLoss]) -> Text {
+  if unpriced.is_empty() { return "" }
+  named = unpriced.map(it => "{it.name}: {words.items(it.count, it.kind)} on slip {it.slip}")
+  "Unpriced losses will never be billed unless you first set a price for their dates in Settings.\n\n{named.join("\n")}\n\n"
 }
 
 fn summary_of(closing: Closing) -> Text {

@@ -139,7 +139,7 @@ test "the file has every invoice, under the name that it was issued to"
   ]
 }
 
-const unpriced =
+const warning =
   "Unpriced losses will never be billed unless you first set a price for their dates in Settings."
 
 // The question about the next month, which is then declined.
@@ -164,7 +164,7 @@ test "a loss from before its price is named in its month's question, until the p
     == "This makes 2 invoices, for €92.00 in all, and can't be undone. Bos: €80.00 Kok: €12.00"
   close_in(tab, "January")
   expect ask_about(tab, "February")
-    == "{unpriced} Bos: 1 trolley on slip 7 This makes 3 invoices, for €387.00 in all, and can't be undone. Bos: €200.00 Kok: €112.00 Groen: €75.00"
+    == "{warning} Bos: 1 trolley on slip 7 This makes 3 invoices, for €387.00 in all, and can't be undone. Bos: €200.00 Kok: €112.00 Groen: €75.00"
   save_trolley_price(tab, "2027-02-01", "90.00")
   expect ask_about(tab, "February")
     == "This makes 3 invoices, for €477.00 in all, and can't be undone. Bos: €290.00 Kok: €112.00 Groen: €75.00"
@@ -183,7 +183,7 @@ test "an unpriced loss is named even if there's nothing to bill" {
   var book = plain_book()
   book.save_terms(trolley_terms(first_start, 3, 0))
   expect ask_about(open_book("/", after_january(book)), "February")
-    == "{unpriced} Bos: 1 trolley on slip 7 There's nothing to bill. Closing can't be undone."
+    == "{warning} Bos: 1 trolley on slip 7 There's nothing to bill. Closing can't be undone."
 }
 
 test "of the kinds on a loss slip, just those with no price are named" {
@@ -198,7 +198,7 @@ test "of the kinds on a loss slip, just those with no price are named" {
   }
 
   expect ask_about(open_book("/", book), "February")
-    == "{unpriced} Kok: 2 shelves on slip 10 This makes 3 invoices, for €566.00 in all, and can't be undone. Bos: €290.00 Kok: €201.00 Groen: €75.00"
+    == "{warning} Kok: 2 shelves on slip 10 This makes 3 invoices, for €566.00 in all, and can't be undone. Bos: €290.00 Kok: €201.00 Groen: €75.00"
 }
 
 test "a yes is refused once another tab has added an unpriced loss, though no total has changed" {
@@ -217,9 +217,8 @@ test "a yes is refused once another tab has added an unpriced loss, though no to
   expect state(tab) == "The book is closed through January 2027."
 
   tab.click("Close February 2027")
-  expect question(tab).contains(
-    "{unpriced} Bos: 1 trolley on slip 7 Groen: 1 trolley on slip 8 This makes 3 invoices"
-  )
+  expect question(tab)
+    .contains("{warning} Bos: 1 trolley on slip 7 Groen: 1 trolley on slip 8 This makes 3 invoices")
   tab.click("Close the month")
   expect tab.texts(css(".invoices td:nth-child(5)"))[..3] == ["€75.00", "€112.00", "€200.00"]
 }
