@@ -1,7 +1,7 @@
 // The book that billing is tested on, as the page saved it before terms had dates. A trolley has 3
 // free days, and then costs €1.00 a day. The tests' clock starts on 1 March 2027.
 import json
-import test_tabs { BrowserTab }
+import test_tabs { BrowserTab, css }
 import time { Date }
 import ./rules/book { Book, read_book }
 import ./rules/fixtures { trolley_terms }
@@ -118,6 +118,19 @@ pub fn save_details(
   tab.type("Bank account", account)
   tab.type("Days to pay", days)
   tab.click("Save details")
+}
+
+pub fn question(tab: BrowserTab) -> Text {
+  tab.texts(css("dialog :is(h2, p)")).join(" ").words().list().join(" ")
+}
+
+// The question about the next month, which is then declined.
+pub fn ask_about(tab: BrowserTab, month: Str) -> Text {
+  tab.click("Invoices")
+  tab.click("Close {month} 2027")
+  asked = question(tab).replace("Close {month} 2027? ", "")
+  tab.click("Cancel")
+  asked
 }
 
 pub fn close_in(tab: BrowserTab, month: Str) {

@@ -1,8 +1,8 @@
 import clock { FakeClock }
 import test_tabs { BrowserTab, css, open_tab, role }
 import ../old_book {
-  billed_book, close_in, close_next, groen, in_2027, kok, plain_book, raised_book,
-  save_trolley_price, save_trolley_rent,
+  ask_about, billed_book, close_in, close_next, groen, in_2027, kok, plain_book, question,
+  raised_book, save_trolley_price, save_trolley_rent,
 }
 import ../rules/book { Book }
 import ../rules/fixtures { counts, depot, slip_of, small_book, trolley_terms }
@@ -11,10 +11,6 @@ import ../rules/slips { Slip }
 import ../worked_book { open_book, rows }
 
 with test_tabs
-
-fn question(tab: BrowserTab) -> Text {
-  tab.texts(css("dialog :is(h2, p)")).join(" ").words().list().join(" ")
-}
 
 fn state(tab: BrowserTab) -> Text { tab.texts(css("hgroup p"))[0] }
 
@@ -141,15 +137,6 @@ test "the file has every invoice, under the name that it was issued to"
 
 const warning =
   "Unpriced losses will never be billed unless you first set a price for their dates in Settings."
-
-// The question about the next month, which is then declined.
-fn ask_about(tab: BrowserTab, month: Str) -> Text {
-  tab.click("Invoices")
-  tab.click("Close {month} 2027")
-  asked = question(tab).replace("Close {month} 2027? ", "")
-  tab.click("Cancel")
-  asked
-}
 
 fn after_january(take book: Book) -> Book {
   close_next(edit book, in_2027(3, 1))
