@@ -1,5 +1,11 @@
+import json
 import test_tabs { BrowserTab, css }
-import ../old_book { ask_about, close_in, plain_book }
+import time { Date }
+import ../old_book { ask_about, close_in, in_2027, plain_book, raised_book }
+import ../rules/book { Book, read_book }
+import ../rules/equipment { Euros, Kind, Terms, per_kind }
+import ../rules/fixtures { trolley_terms }
+import ../rules/schedule { DatedTerms, first_start }
 import ../worked_book { open_book }
 
 with test_tabs
@@ -36,4 +42,107 @@ test "backdating a loss price leaves the old rent and the later terms as they we
   tab.click("Save terms")
   close_in(tab, "February")
   expect totals(tab)[2..] == ["€328.00", "€140.00", "€106.50"]
+}
+
+fn stored_terms(tab: BrowserTab) -> List<DatedTerms> {
+  read_book(tab.stored(:unsent, "book") else panic("the book's been stored")).terms.sets
+}
+
+test "a figure that isn't typed comes from the newest terms, even if this tab missed their saving" {
+  tab = open_book("/settings", plain_book())
+  tab.type("Loss price for a trolley", "70")
+  tab.store(:unsent, "book", json.encode(raised_book()), is_heard: false)
+  tab.click("Save terms")
+  expect stored_terms(tab)[1..]
+    == [trolley_terms(in_2027(2, 15), 5, 1.50, 90), trolley_terms(in_2027(3, 1), 5, 1.50, 70)]
+}
+
+// The nine figures are numbered as they're laid out, three for each kind. Here all are whole.
+type Figure = Int where 0 <= it < 9
+type Small = Int where 0 <= it <= 3
+type Start = Int where 0 <= it < 7
+type Step = enter(Figure, Small) | choose(Start) | save
+type Steps = List<Step> where it.size <= 8
+
+const starts = [
+  "2000-01-01", "2027-02-14", "2027-02-15", "2027-03-01", "2027-04-01", "1999-12-31", "",
+]
+
+fn field_of(figure: Int) -> Text { "{labels[figure % 3]} for a {Kind.all[figure / 3].one}" }
+
+fn terms_of(start: Str, figures: [Int]) -> DatedTerms {
+  kinds = per_kind(kind => {
+    own = figures[3 * Int(kind)..]
+    Terms {
+      free_days: own[0],
+      daily_rent: Euros.units(100 * own[1]),
+      loss_price: Euros.units(100 * own[2]),
+    }
+  })
+
+  DatedTerms { start: Date.parse(start) else panic("that's a date"), kinds }
+}
+
+// The form as the owner describes it. Its dates are texts, which sort as the dates do.
+data Model {
+  saved: Map<Text, List<Int>>,
+  start: Text = "2027-03-01",
+  shown: List<Int> = [],
+  typed: Set<Int> = Set(),
+}
+
+fn Model.choose(edit self, start: Str) {
+  @start = start
+  latest = @saved.keys().filter(it => it <= start).max() else return
+  in_force = @saved.get(latest) else panic("that's one of its keys")
+  @shown = List.filled_by(9, at => if @typed.has(at) { @shown[at] } else { in_force[at] })
+}
+
+// The form goes back to today once the terms have changed.
+fn Model.save(edit self) {
+  if @start < "2000-01-01" { return }
+  is_new = @saved.get(@start) != @shown
+  @saved[copy @start] = copy @shown
+  @typed = Set()
+  if is_new { @choose("2027-03-01") }
+}
+
+fn Model.terms(self) -> List<DatedTerms> {
+  @saved.map((start, figures) => terms_of(start, figures)).sorted_by(it => it.start)
+}
+
+// Every figure differs between the three sets of terms, and a typed one may equal what's shown.
+test "whatever is typed, chosen and saved, just the typed figures differ from the date's own" (
+  steps: Steps,
+) {
+  set_time_limit(240s)
+  var model = Model { saved: Map() }, book = Book()
+  for at, start in ["2000-01-01", "2027-02-15", "2027-04-01"] {
+    model.saved[start] = List.filled_by(9, figure => (at + figure) % 4)
+  }
+
+  for terms in model.terms() { book.save_terms(terms) }
+  model.choose("2027-03-01")
+  tab = open_book("/settings", book)
+  for step in steps + [Step.save] {
+    match step {
+      :enter(figure, value) => {
+        tab.type(field_of(figure), "{value}")
+        model.shown[figure] = value
+        model.typed.add(figure)
+      }
+      :choose(at) => {
+        tab.type("Starting on", starts[at])
+        model.choose(starts[at])
+      }
+      :save => {
+        tab.click("Save terms")
+        model.save()
+        expect stored_terms(tab) == model.terms()
+      }
+    }
+
+    expect List.filled_by(9, figure => tab.value(field_of(figure)).replace(".00", ""))
+      == model.shown.map(it => "{it}")
+  }
 }
