@@ -32,6 +32,7 @@ A first visit opens a sample with made-up traders. **Start my own book** empties
 ## Billing
 
 - **Terms** give each kind its free days, daily rent and loss price. They're saved with a starting date, past or future, hold until the next, and replace any with the same date. All but the first can be removed. Terms that start in or before a closed month can't be added, replaced or removed.
+  - The form starts with today's date. When another is chosen, each figure that hasn't been typed in, since the form opened or was last saved, becomes the one in force on that date. What's typed stays, even if it's what was shown already. A blank date, or one before 2000, changes no figure. Saving leaves later terms alone, so a backdated price lasts only until those start.
   - Each day is charged at that day's rent, and a loss at the price on its slip's date. No rent figure includes a loss price.
   - An item gets the free days in force on its slip's date, or on the settlement's if that found it to have arrived. Later terms don't change them.
 - **Months are closed** in order, each once it's over, starting with that of the earliest slip that isn't void. The page shows each party's total and asks, since closing can't be undone. A yes is refused if another tab has closed that month, or changed what it would bill or its list of unpriced losses.
@@ -68,7 +69,7 @@ The details below are otherwise choices, which the owner may want to change.
 - **Slips count in the order of their dates,** and within a day by number. A slip, a correction or a void is refused if anyone would then hand on more than they held undisputed, on that slip or a later one. So is a date before 2000 or after today. No slip is deleted.
 - **A slip that's ahead** may come from a backup or a wrong clock. It's accepted, and counts at once in holdings and ages. Every screen then warns of it, says how many there are and leads to them. On paper, only the statement of a party that's on one has the warning, which counts and names that party's own. The warning ends, and the party is back in the handovers, within a minute of the day's coming, or when the slip is put right or voided.
   - To put one right, correct its date, or reopen its dispute and settle it again. If both of its dates are after today, either change is refused for the other date.
-- **Terms can't start before 2000,** so the first are always those of 1 January 2000. The form starts with today's date and today's terms. The longest handover has its own button, so saving it adds no terms.
+- **Terms can't start before 2000,** so the first are always those of 1 January 2000. The longest handover has its own button, so saving it adds no terms.
 - **A loss price is at most €1,000,000, and a payment at most €1,000,000,000,** so that their sums can't overflow.
 - **A yes to a closing** is refused if any line, name or town on its invoices would now differ, even with the same totals. That's the party's name, and not ours. Other changes, such as a slip in a later month, don't matter, and the invoices get our details as they are at the yes. A month with nothing to bill is closed like any other.
 - **A late slip from before the first closed month** is billed as an adjustment for each month that it touches. An invoice whose lines add up to €0.00 is still issued.
@@ -132,6 +133,7 @@ That a settlement covers exactly what was disputed is checked on every call.
 | Rule | Proved | Only tested |
 |-|-|-|
 | Terms hold from their date until the next, and a closed month's are locked. | A day's terms are the latest that start by then. New terms are accepted just when they start from 2000 on and after every closed month, and replace only those of the same date. All but the first can be removed until they're locked. No change alters the terms of a closed month, or of an earlier day (schedule, book). | |
+| On their starting date, new terms change only the figures that were typed. | On that date, each figure that's given is in force, and each of the others is as it was. The terms of other starting dates stay (book). | Which figures the form counts as typed, and what it shows of the others. |
 | Months are closed in order, each once it's over, and bill what the clerk agreed to. | The first month is that of the earliest slip that isn't void, and each later one follows the last. It's closed only after a yes (app), and just when it's over and neither its bills nor its unpriced losses have changed since the question. Those become its invoices, dated today and numbered without gaps, each with at least one line and its party's name and town (closing). | That a party gets at most one invoice, in the order that the parties were added. |
 | No month is closed without the clerk's being told of each unpriced loss that's dated in it. | The closing that's agreed to lists all of those and no others, each with its party's name, count, kind and slip (unpriced, closing). | That the question shows that list, and has each loss once. |
 | Just after a closing, each party's invoices add up to its rent and losses through that month's end. | They do, with each loss at the price on its slip's date (closing). The lines that are worked out bill the month itself, put each earlier month right, and include none for €0.00 (billing). | That the invoice gets those lines unaltered. How the month's amount is split into lines, and their counts, prices and slips. That working them out always ends. |

@@ -30,6 +30,9 @@ claim before Book.replace_slip(_, seen, changed, _) {
   keeps_settlement(seen, changed) or dialog.confirm returned true
 }
 
+// Terms are only ever saved as changes to those in force, so no form can save a figure unasked.
+claim never uses Book.save_terms except [Book.amend_terms]
+
 // No month is closed without a yes, and no payment is voided.
 claim before Book.close_month { dialog.confirm returned true }
 claim before Book.void_payment { dialog.confirm returned true }

@@ -6,7 +6,7 @@ import storage
 import time { Date }
 import widgets/toasts
 import ./rules/book { Book, Closing, Kilometers, Refusal, is_sound, read_book }
-import ./rules/equipment { Euros }
+import ./rules/equipment { Amendment, Euros, PerKind }
 import ./rules/lots { Day }
 import ./rules/our_details { OurDetails }
 import ./rules/parties { Party }
@@ -51,7 +51,9 @@ pub fn change_party(seen: Party, changed: Party) {
 
 pub fn remove_party(seen: Party) { change_book(book => book.remove_party(seen)) }
 
-pub fn save_terms(terms: DatedTerms) { change_book(book => book.save_terms(terms)) }
+pub fn amend_terms(start: Date, typed: PerKind<Amendment>) {
+  change_book(book => book.amend_terms(start, typed))
+}
 
 pub fn remove_terms(seen: DatedTerms) { change_book(book => book.remove_terms(seen)) }
 

@@ -4,46 +4,34 @@ import widgets/toasts
 import ../desk
 import ../parts/glyphs { Glyph }
 import ../rules/book { Kilometers }
-import ../rules/equipment { DailyRent, FreeDays, Kind, LossPrice, PerKind, Terms, per_kind }
-import ../rules/schedule { DatedTerms }
+import ../rules/equipment { Kind, PerKind, Terms, per_kind }
+import ../rules/schedule { first_start }
+import ./terms_draft { KindDraft, draft_of }
 import ./unsaved { Unsaved }
 
-data DraftTerms { free_days: FreeDays?, daily_rent: DailyRent?, loss_price: LossPrice? }
-
-fn draft_of(terms: Terms) -> DraftTerms {
-  DraftTerms {
-    free_days: terms.free_days,
-    daily_rent: terms.daily_rent,
-    loss_price: terms.loss_price,
-  }
+fn terms_on(date: Date) -> PerKind<Terms> {
+  per_kind(kind => desk.current.terms.on(date.day_number(), kind))
 }
 
-fn DraftTerms.complete(self) -> Terms? {
-  Terms { free_days: try @free_days, daily_rent: try @daily_rent, loss_price: try @loss_price }
-}
-
-fn all_complete(draft: PerKind<DraftTerms>) -> PerKind<Terms>? {
-  PerKind {
-    trolleys: try draft.trolleys.complete(),
-    shelves: try draft.shelves.complete(),
-    buckets: try draft.buckets.complete(),
-  }
-}
-
-// It starts with today's date, and the terms that are in force on that.
+// It starts with today's date. A figure that hasn't been typed is the one in force on the date.
 pub view TermsForm() {
   var opened_on = desk.local_today()
-  var in_force = per_kind(kind => desk.current.terms.on(@opened_on.day_number(), kind))
   var start: Date? = @opened_on
-  var draft = per_kind(kind => draft_of(@in_force.of(kind)))
+  var draft = draft_of(terms_on(@opened_on))
+
+  fn follow_start() {
+    if @start is some(date) and date >= first_start { @draft.follow(terms_on(date)) }
+  }
 
   // Every field is required, so the browser doesn't send the form while one is blank.
   fn save() {
-    terms = DatedTerms { start: @start else return, kinds: all_complete(@draft) else return }
-    desk.save_terms(terms) catch e { return toasts.show(e.reason, kind: :error, duration: 12s) }
+    date = @start else return
+    desk.amend_terms(date, @draft.typed()) catch e {
+      return toasts.show(e.reason, kind: :error, duration: 12s)
+    }
 
     // The form doesn't start over if just these terms were there already.
-    (@opened_on, @in_force) = (terms.start, terms.kinds)
+    (@opened_on, @draft) = (date, draft_of(terms_on(date)))
     desk.announce_saved("The terms are saved.")
   }
 
@@ -52,42 +40,51 @@ pub view TermsForm() {
       <div class="muted" aria-hidden="true">
         <span></span><span>"Free days"</span><span>"€ a day"</span><span>"€ if lost"</span>
       </div>
-      <TermsFields kind={:trolley} terms={edit @draft.trolleys}/>
-      <TermsFields kind={:shelf} terms={edit @draft.shelves}/>
-      <TermsFields kind={:bucket} terms={edit @draft.buckets}/>
+      <TermsFields kind={:trolley} terms={edit @draft.kinds.trolleys}/>
+      <TermsFields kind={:shelf} terms={edit @draft.kinds.shelves}/>
+      <TermsFields kind={:bucket} terms={edit @draft.kinds.buckets}/>
     </div>
     <label>
       "Starting on"
-      <input type="date" aria-label="Starting on" required value={edit @start}/>
+      <input
+        type="date"
+        aria-label="Starting on"
+        required
+        value={edit @start}
+        on.input={follow_start()}
+      />
       <small>
-        "They hold until the next terms start, and replace any with the same date. A date in the past changes the rent since then."
+        "Figures that you haven't typed are those in force on this date. New terms hold until the next start, and replace any with the same date. A date in the past changes the rent since then."
       </small>
     </label>
     <footer><button class="primary">"Save terms"</button></footer>
   </form>
-  <Unsaved has_changes={all_complete(@draft) != @in_force or @start != @opened_on}/>
+  <Unsaved has_changes={@draft.differs_from(terms_on(@opened_on)) or @start != @opened_on}/>
 }
 
-view TermsFields(kind: Kind, edit terms: DraftTerms) {
+view TermsFields(kind: Kind, edit terms: KindDraft) {
   <div>
     <div class="headline"><Glyph kind={kind}/><strong>{kind.title}</strong></div>
     <input
       aria-label="Free days for a {kind.one}"
       required
       inputmode="numeric"
-      value={edit @terms.free_days}
+      value={edit @terms.free_days.value}
+      on.input={@terms.free_days.is_typed = true}
     />
     <input
       aria-label="Daily rent for a {kind.one}"
       required
       inputmode="decimal"
-      value={edit @terms.daily_rent}
+      value={edit @terms.daily_rent.value}
+      on.input={@terms.daily_rent.is_typed = true}
     />
     <input
       aria-label="Loss price for a {kind.one}"
       required
       inputmode="decimal"
-      value={edit @terms.loss_price}
+      value={edit @terms.loss_price.value}
+      on.input={@terms.loss_price.is_typed = true}
     />
   </div>
 }

@@ -1,4 +1,5 @@
 import json
+import random
 import test_tabs { BrowserTab, css }
 import time { Date }
 import ../old_book { ask_about, close_in, in_2027, plain_book, raised_book }
@@ -58,15 +59,21 @@ test "a figure that isn't typed comes from the newest terms, even if this tab mi
 }
 
 // The nine figures are numbered as they're laid out, three for each kind. Here all are whole.
-type Figure = Int where 0 <= it < 9
-type Small = Int where 0 <= it <= 3
-type Start = Int where 0 <= it < 7
-type Step = enter(Figure, Small) | choose(Start) | save
-type Steps = List<Step> where it.size <= 8
+type Step = enter(figure: Int, value: Int) | choose(Text) | save
 
 const starts = [
   "2000-01-01", "2027-02-14", "2027-02-15", "2027-03-01", "2027-04-01", "1999-12-31", "",
 ]
+
+// A page's steps are slow, so a few long sessions take the place of many short ones.
+fn drawn_steps(seed: Int) -> List<Step> {
+  var rng = random.new(seed)
+  List.filled_by(40, _ => match rng.below(5) {
+    0 | 1 => Step.enter(rng.below(9), rng.below(4))
+    2 | 3 => Step.choose(starts[rng.below(starts.size)])
+    else => Step.save
+  })
+}
 
 fn field_of(figure: Int) -> Text { "{labels[figure % 3]} for a {Kind.all[figure / 3].one}" }
 
@@ -112,9 +119,7 @@ fn Model.terms(self) -> List<DatedTerms> {
 }
 
 // Every figure differs between the three sets of terms, and a typed one may equal what's shown.
-test "whatever is typed, chosen and saved, just the typed figures differ from the date's own" (
-  steps: Steps,
-) {
+test "whatever is typed, chosen and saved, just the typed figures differ from the date's own" {
   set_time_limit(240s)
   var model = Model { saved: Map() }, book = Book()
   for at, start in ["2000-01-01", "2027-02-15", "2027-04-01"] {
@@ -124,16 +129,18 @@ test "whatever is typed, chosen and saved, just the typed figures differ from th
   for terms in model.terms() { book.save_terms(terms) }
   model.choose("2027-03-01")
   tab = open_book("/settings", book)
-  for step in steps + [Step.save] {
+  for step in drawn_steps(each(0..6)) {
     match step {
       :enter(figure, value) => {
         tab.type(field_of(figure), "{value}")
         model.shown[figure] = value
         model.typed.add(figure)
       }
-      :choose(at) => {
-        tab.type("Starting on", starts[at])
-        model.choose(starts[at])
+      :choose(start) => {
+        // Typed over another date, 1999-12-31 would pass through 2027-12-31, and choose that first.
+        tab.type("Starting on", "")
+        tab.type("Starting on", start)
+        model.choose(start)
       }
       :save => {
         tab.click("Save terms")

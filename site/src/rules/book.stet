@@ -4,7 +4,7 @@ import json { Json }
 import time { Date }
 import unicode
 import ./billing { lines_for, owed_in }
-import ./equipment { Euros, Kind, PerKind, Terms }
+import ./equipment { Amendment, Euros, Kind, PerKind, Terms, per_kind }
 import ./invoices { Bill, Invoice, Month, cents_in, days_of, invoiced, month_before }
 import ./ledger { Ledger }
 import ./meaning { balances }
@@ -363,6 +363,26 @@ pub fn Book.save_terms(edit self, terms: DatedTerms) {
 
   @check_open(terms)
   @terms.put(terms)
+}
+
+// The other figures come from the book and not from the form, which may have missed another tab's
+// change.
+pub fn Book.amend_terms(edit self, start: Date, typed: PerKind<Amendment>) {
+  // On their starting date, new terms change only the figures that the clerk typed.
+  claim if succeeds {
+    every kind: Kind {
+      was = (old @terms).on(start.day_number(), kind)
+      now = @terms.on(start.day_number(), kind)
+      now.free_days == (typed.of(kind).free_days else was.free_days)
+        and now.daily_rent == (typed.of(kind).daily_rent else was.daily_rent)
+        and now.loss_price == (typed.of(kind).loss_price else was.loss_price)
+    }
+  }
+
+  claim every it in (old @terms).sets { it.start == start or @terms.sets.has(it) }
+
+  kinds = per_kind(kind => @terms.on(start.day_number(), kind).amended(typed.of(kind)))
+  @save_terms(DatedTerms { start, kinds })
 }
 
 // `seen` is the terms as the clerk last saw them.

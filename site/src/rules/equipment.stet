@@ -17,6 +17,17 @@ pub type LossPrice = Euros where 0 <= it <= 1_000_000, "Give an amount from 0 to
 
 pub data Terms is Json { free_days: FreeDays, daily_rent: DailyRent, loss_price: LossPrice = 0 }
 
+// The figures that new terms are to have. One that's none stays as it is on their starting date.
+pub data Amendment { free_days: FreeDays?, daily_rent: DailyRent?, loss_price: LossPrice? }
+
+pub fn Terms.amended(self, change: Amendment) -> Terms {
+  Terms {
+    free_days: change.free_days else @free_days,
+    daily_rent: change.daily_rent else @daily_rent,
+    loss_price: change.loss_price else @loss_price,
+  }
+}
+
 // One value for each kind. It has no total, since trolleys and buckets don't add up to anything.
 pub data PerKind<T> { trolleys: T, shelves: T, buckets: T }
 
