@@ -5,8 +5,8 @@
 // Each of the 149 also got a load ten days ago, which has cost 7 × €12 + 7 × €3 + 3 × €2 = €111.
 import json
 import test_tabs { BrowserTab, css, open_tab }
-import ./old_book { close_next }
-import ./rules/book { read_book }
+import ./old_book { close_next, save_details }
+import ./rules/book { Book, read_book }
 import ./rules/fixtures { counts, depot, party_at, slip_of }
 import ./rules/our_details { OurDetails }
 import ./rules/parties { Party }
@@ -49,7 +49,7 @@ fn trips_of(id: Int) -> List<Slip> {
 }
 
 // This is written as text, since a book checks all of its slips each time that it's given one.
-fn large_backup() -> Text {
+fn large_backup(more: [Slip] = []) -> Text {
   var parties: List<Party> = [Party { ..party_at("Auction", :depot, 52.20), id: depot }]
   var all: List<Slip> = [slip_of(days_ago(600), :purchase(depot), counts(5000, 10_000, 50_000))]
   for id in 2..=150 {
@@ -57,6 +57,7 @@ fn large_backup() -> Text {
     all.append(trips_of(id))
   }
 
+  all.extend(more)
   all.sort_by(it => it.date)
   for at in 0..all.size { all[at].number = at + 1 }
   "\{\"parties\":{json.encode(parties)},\"slips\":{json.encode(all)},\"last_party_id\":150}"
@@ -153,4 +154,43 @@ test "a large book closes its twentieth month, and its invoices add up to its re
     == 161_756
   expect lines.count(cells => cells[5].trim() != "0.00") == 149
   expect lines.all(cells => cells[6].trim() == "2028-02-29")
+}
+
+// 10,400 slips, as the page from before our details saved them. The browser can just hold it twice.
+fn half_full_old_book() -> Text {
+  voided = Slip { ..slip_of(days_ago(5), :purchase(depot), counts(1, 0, 0)), is_void: true }
+  start = "\{\"stet_version\":2,\"terms\":{json.encode(Book().terms)},"
+  start + large_backup(List.filled(400, voided))[1..]
+}
+
+test "a large book from before our details closes all 20 months, even if it had lost its room" {
+  set_time_limit(600s)
+  old_text = half_full_old_book()
+  expect 2_600_000 < old_text.size < 2_621_300
+  tab = open_tab("/settings")
+  expect not tab.overflows_horizontally(css("html"))
+  if each(true, false) {
+    tab.store(:unsent, "book", old_text)
+    tab.reload()
+    save_details(tab, name: "Trolley Pool")
+  } else {
+    // This is what the page left behind when it first saved such a book.
+    var named = read_book(old_text)
+    named.our_details.name = "Trolley Pool"
+    tab.store(:unsent, "book", json.encode(named))
+    tab.store(:unsent, "book.replaced", old_text)
+    tab.reload()
+  }
+
+  tab.click("Invoices")
+  for _ in 0..20 {
+    tab.click(css("header button.primary"))
+    tab.click("Close the month")
+    expect not tab.is_visible(css(".alert.danger"))
+  }
+
+  tab.reload()
+  expect tab.texts(css("hgroup p"))[0].starts_with("The book is closed through February 2027.")
+  tab.click("Settings")
+  expect tab.value("Our name") == "Trolley Pool"
 }
