@@ -85,6 +85,8 @@ The details below are otherwise choices, which the owner may want to change.
 
 Chromium gives the book about 5.2 million characters. A slip takes about 250, an invoice of three lines 205, a payment 80, a set of terms 230 and a party 170. So an invoice and its payment take a little more room than a slip. Our details take about 120 for each closed month, however many invoices it has.
 
+A book has the same room whichever earlier page saved it. If an earlier page left a hidden copy of the book, this one removes that when it opens, and leaves the book as it is. A hidden copy of a book that couldn't be read is moved to the browser's files (IndexedDB, as `book.unread`), where it takes none of that room. No screen offers it. Both copies are left alone while the book itself can't be read.
+
 With 150 parties who are all invoiced and pay every month, a year of billing takes the room of about 2,000 slips.
 
 | Years of billing | 0 | 1 | 2 | 5 |
@@ -100,7 +102,7 @@ A rule that's *proved* holds for every book. One that's *only tested* has been t
 These gaps apply to all of the rules, so the tables don't repeat them:
 
 - **What you see is only tested.** That's the screens, forms, questions, printouts and CSV files, and that each gives a rule the right values and the right date.
-- **Keeping the book is only tested.** That's saving it in the browser, reading it back as it was, and bringing an older page's book up to date. A change that the browser fails to save is lost at a reload, even if it issued an invoice or recorded a payment.
+- **Keeping the book is only tested.** That's saving it in the browser, reading it back as it was, bringing an older page's book up to date, and that it has the same room whichever page saved it. A change that the browser fails to save is lost at a reload, even if it issued an invoice or recorded a payment.
 - **"Never" means within one book.** Restoring a backup or starting over replaces everything, including invoices, payments and settlements.
 - **A "yes" is a yes to some question.** That it was the right question is only tested.
 - **Months and distances are only tested.** The proofs take on trust which days make up a month, and how far apart two places are.
@@ -169,7 +171,8 @@ The warning of slips that are ahead and the reading of coordinates are only test
 
 - Slow models check the rules. One follows every item a day at a time, for the ledger and the statements. One prices each closing a day at a time, and one plans the handovers an item at a time.
 - The screens are mostly tested on a small book whose figures were worked out by hand (site/src/worked_book.tests), and billing on backups in the two old formats (site/src/old_book.tests).
-- A book of 150 parties and 10,000 slips is restored, added to, billed for 20 months, read back and printed in Chromium (site/src/large_book.tests). That checks its figures, and that it fits in a browser that has never held a book. Its speed is checked only against a limit of some minutes.
+- A book of 150 parties and 10,000 slips is restored, added to, billed for 20 months, read back and printed in Chromium (site/src/large_book.tests). That checks its figures, and that it fits in a browser that has never held a book. Its speed is checked only against a limit of some minutes. One of 10,400 slips, as the page from before *Our details* saved it, closes its 20 months there too.
+- Each way in which an earlier page has left a book is opened in Chromium, and then has to take a backup that fills the browser's storage (site/src/desk.tests).
 
 ## The code
 

@@ -18,12 +18,18 @@ import ./screens/slip_list
 // The book is never replaced without asking.
 claim before desk.replace_book(_) { dialog.confirm returned true }
 
-// Nor is one that can't be read saved over, and nothing else writes to the browser's storage.
+// Nor is one that can't be read saved over, and nothing else writes to the browser's storage, but
+// for the two functions that clear out old copies. Each of those claims which key it may touch.
 claim before Storage.set {
   dialog.confirm returned true or desk.check_readable returned _
 }
 
-claim never uses Storage.set except [desk.change_book, desk.replace_book]
+claim never uses Storage.set except [
+  desk.change_book,
+  desk.replace_book,
+  desk.drop_old_copy,
+  desk.move_unread_copy,
+]
 
 // A settlement is never erased or altered without the clerk's yes.
 claim before Book.replace_slip(_, seen, changed, _) {

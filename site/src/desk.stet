@@ -1,5 +1,7 @@
 // The clerk's desk has the saved book and today's date. All that the screens show follows from
 // those.
+import browser
+import json
 import locale
 import router
 import storage
@@ -75,6 +77,7 @@ pub fn void_payment(seen: Payment) { change_book(book => book.void_payment(seen)
 
 fn change_book<R: Owned + Copy>(make_change: pure fn(edit Book) -> R fails Refusal) -> R {
   check_readable()
+  make_room()
   @store.change(make_change)
 }
 
@@ -92,7 +95,47 @@ pub fn replace_book(replacement: Book) {
 
   // The slot would keep a copy of what it can't read, which may leave no room for the new book.
   if @store.is_unreadable { _ = Storage.set(:unsent, "book", none) }
+  make_room()
   @store.set(replacement)
+}
+
+// How a book begins if this page has saved it, which is with its version.
+const own_version = Text(json.encode(Book()).cut(',').0) + ","
+
+// Before the slot saves over a book of an earlier version, it makes a copy that's never used, and
+// that may leave no room for the save itself. It makes none if the book's been brought up to date.
+fn make_room() {
+  drop_old_copy()
+  saved = saved_text()
+  if not saved.starts_with(own_version) and read_saved(saved) is some(book) {
+    _ = Storage.set(:unsent, "book", json.encode(book))
+  }
+}
+
+fn drop_old_copy() {
+  claim before Storage.set(_, key, value) { key == "book.replaced" and value is none }
+
+  if Storage.keys(:unsent).has("book.replaced") { _ = Storage.set(:unsent, "book.replaced", none) }
+}
+
+// What an earlier page couldn't read may be the only copy of a book. So it's moved to the browser's
+// files, which take none of the book's room.
+fn move_unread_copy() {
+  claim before Storage.set(_, key, _) { key == "book.unread" }
+
+  text = Storage.get(:unsent, "book.unread") else return
+  if await Storage.set_file("book.unread", File([text], "return-book-unreadable.json")) {
+    _ = Storage.set(:unsent, "book.unread", none)
+  }
+}
+
+// This gives back the room that an earlier page's copies took.
+task take_back_room {
+  run while not @store.is_unreadable
+
+  check_readable() catch _ { return }
+  drop_old_copy()
+  await move_unread_copy()
 }
 
 pub fn saved_text() -> Text { Storage.get(:unsent, "book") else "" }
