@@ -1,10 +1,14 @@
 // The search boxes of all the tables that have one.
 import clock { FakeClock }
-import test_tabs { BrowserTab, css, wait }
+import json
+import test_tabs { BrowserTab, css, open_blank_tab, wait }
+import unicode
 import ./old_book { billed_book, bos, close_next, in_2027 }
 import ./rules/book { Book }
+import ./rules/fixtures { buyer, counts, depot, grower, party_at, slip_of, small_book }
 import ./rules/our_details { OurDetails }
-import ./worked_book { open_book }
+import ./rules/slips { Slip }
+import ./worked_book { open_book, rows }
 
 // The clock says 1 June.
 with test_tabs, Clock = FakeClock { ms: 1_811_851_200_000 }
@@ -17,7 +21,8 @@ fn billed_through_may() -> Book {
 }
 
 fn search(tab: BrowserTab, typed: Str) {
-  tab.type(css("input[type=search]"), typed)
+  tab.type(css("input[type=search]"), "")
+  tab.paste(css("input[type=search]"), typed)
   wait(1s)
 }
 
@@ -58,5 +63,73 @@ test "a statement's lines are found by what became of their items" {
   for (typed, count) in [("Still owed", "5"), ("Lost", "1")] {
     search(tab, typed)
     expect tab.texts(css(".details td:nth-child(2)")) == [count]
+  }
+}
+
+// It has every kind of cell: thousands, a dispute, a settlement, a loss, a void, an overdue invoice
+// and a credit note.
+fn varied_book() -> Book {
+  today = in_2027(6, 1)
+  var book = small_book(in_2027(1, 2))
+  book.our_details = OurDetails { days_to_pay: 14 }
+  _ = book.add_party(party_at("Ĳssel & Straße's Café", :grower, 52))
+  settled = slip_of(in_2027(1, 8), :handover(depot, 4), counts(2, 0, 0), counts(1, 0, 0))
+  for slip in [
+    slip_of(in_2027(1, 3), :handover(depot, buyer), counts(60, 0, 1000)),
+    slip_of(in_2027(1, 5), :handover(depot, grower), counts(1, 0, 0)),
+    Slip { ..settled, settled_on: in_2027(1, 9) },
+    slip_of(in_2027(2, 10), :handover(buyer, depot), counts(4, 0, 0), counts(1, 0, 0)),
+    slip_of(in_2027(2, 20), :loss(buyer), counts(2, 0, 0)),
+  ] {
+    _ = book.add_slip(slip, today)
+  }
+
+  close_next(edit book, in_2027(2, 1))
+  book.replace_slip(copy book.slips[2], Slip { ..book.slips[2], is_void: true }, today)
+  close_next(edit book, today)
+  book
+}
+
+// A table's address, the tab that shows it, what it's inside, and its columns that aren't searched.
+const tables: List<(Text, Text?, Text, List<Int>)> = [
+  ("/invoices", none, ".invoices", []),
+  ("/slips", none, ".slips", [4, 5, 6]),
+  ("/parties", none, "main", [3, 4, 5, 6]),
+  ("/parties/{buyer}", "Rent by issue", ".details", []),
+  ("/parties/{buyer}", "Its slips", ".details", [4, 5, 6]),
+]
+
+// The words are read from the screen, so this covers whatever a cell is later made to show.
+test "in every table and language, each row is found by all of its words, backward and in capitals" {
+  set_time_limit(120s)
+  tab = open_blank_tab()
+  tab.set_language(each("en-US", "nl-NL", "fr", "ar-EG"))
+  tab.visit("/")
+  tab.store(:unsent, "book", json.encode(varied_book()))
+  for (address, opener, within, unsearched) in tables {
+    tab.visit(address)
+    if opener is some(label) { tab.click(label) }
+    listed = rows(tab, within)
+    expect listed.size >= 3
+    for row in listed {
+      var shown = List<Text>()
+      for at, cell in row.split_text(" | ").list() {
+        if not unsearched.has(at) {
+          shown.extend(unicode.words(cell).map(it => unicode.upper(it)))
+        }
+      }
+
+      search(tab, shown.reversed().join(" "))
+      expect rows(tab, within).has(row)
+    }
+  }
+}
+
+test "the counts and rent in the lists of slips and parties aren't searched" {
+  for (address, figure) in [("/slips", "1,000"), ("/slips", "60"), ("/parties", "€")] {
+    tab = open_book(address, varied_book())
+    expect tab.has_text(css("tbody"), figure)
+    search(tab, figure)
+    expect tab.count(css(".row-link")) == 0
   }
 }
