@@ -29,6 +29,8 @@ A first visit opens a sample with made-up traders. **Start my own book** empties
 - **Invoices** closes the months, lists every invoice and offers that list as CSV, and shows each grower's and buyer's balance. Open an invoice to print it.
 - **Settings** has the dated terms, the longest handover, our details, and backups.
 
+A table's search finds each row that shows all of the words typed, in any order, whatever their capitals. Only the counts and rent in the lists of slips and parties aren't searched. It may find other rows too, as by a part of a word or a slip's note.
+
 ## Billing
 
 - **Terms** give each kind its free days, daily rent and loss price. They're saved with a starting date, past or future, hold until the next, and replace any with the same date. All but the first can be removed. Terms that start in or before a closed month can't be added, replaced or removed.
@@ -167,10 +169,11 @@ A book is *sound* if all of these hold:
 
 ### The tests
 
-The warning of slips that are ahead and the reading of coordinates are only tested. Printouts are tested in Chromium alone.
+The warning of slips that are ahead, the searches and the reading of coordinates are only tested. Printouts are tested in Chromium alone.
 
 - Slow models check the rules. One follows every item a day at a time, for the ledger and the statements. One prices each closing a day at a time, and one plans the handovers an item at a time.
 - The screens are mostly tested on a small book whose figures were worked out by hand (site/src/worked_book.tests), and billing on backups in the two old formats (site/src/old_book.tests).
+- In each table that has a search, every row is looked for by the words on the screen, in four languages (site/src/search.tests).
 - A book of 150 parties and 10,000 slips is restored, added to, billed for 20 months, read back and printed in Chromium (site/src/large_book.tests). That checks its figures, and that it fits in a browser that has never held a book. Its speed is checked only against a limit of some minutes. One of 10,400 slips, as the page from before *Our details* saved it, closes its 20 months there too.
 - Each way in which an earlier page has left a book is opened in Chromium, and then has to take a backup that fills the browser's storage (site/src/desk.tests).
 

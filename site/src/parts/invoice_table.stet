@@ -23,32 +23,53 @@ data InvoiceRow {
   total: Euros,
   unpaid: Euros,
   due: Date?,
+  shown: InvoiceWords = InvoiceWords {},
+}
+
+// The search reads a row's fields and not its cells, so these are the words that the cells show.
+data InvoiceWords {
+  number: Text = "",
+  month: Text = "",
+  total: Text = "",
+  unpaid: Text = "",
+  mark: Text = "",
 }
 
 InvoiceRow is fields.Fields
-InvoiceRow is csv.Csv
+InvoiceRow is csv.Csv { skip shown }
 
 fn rows_of(party: PartyId) -> List<InvoiceRow> {
-  outstanding(party, desk.current.invoices, desk.current.payments).map(it => InvoiceRow {
-    number: it.invoice.number,
-    date: it.invoice.date,
-    month: it.invoice.month,
-    party: it.invoice.bill.name,
-    total: it.invoice.total(),
-    unpaid: it.unpaid,
-    due: due_date(it.invoice, desk.current.details_on(it.invoice)),
+  outstanding(party, desk.current.invoices, desk.current.payments).map(it => {
+    total = it.invoice.total()
+    due = due_date(it.invoice, desk.current.details_on(it.invoice))
+    InvoiceRow {
+      number: it.invoice.number,
+      date: it.invoice.date,
+      month: it.invoice.month,
+      party: it.invoice.bill.name,
+      total,
+      unpaid: it.unpaid,
+      due,
+      shown: InvoiceWords {
+        number: "No. {it.invoice.number}",
+        month: words.month(it.invoice.month),
+        total: words.euros(total),
+        unpaid: words.euros(it.unpaid),
+        mark: if is_overdue(due, it.unpaid, desk.today) { "Overdue" } else { "" },
+      },
+    }
   })
 }
 
 fn columns() -> List<data_table.Column> {
   [
-    data_table.column("number", "Invoice"),
+    data_table.column("number", "Invoice", also_shows: ["shown.number"]),
     data_table.column("date", "Date"),
-    data_table.column("month", "Month"),
+    data_table.column("month", "Month", also_shows: ["shown.month"]),
     data_table.column("party", "Party", cell_class: "wrap"),
-    data_table.column("total", "Total"),
-    data_table.column("unpaid", "Unpaid"),
-    data_table.column("due", "Due", cell_class: "wrap"),
+    data_table.column("total", "Total", also_shows: ["shown.total"]),
+    data_table.column("unpaid", "Unpaid", also_shows: ["shown.unpaid"]),
+    data_table.column("due", "Due", cell_class: "wrap", also_shows: ["shown.mark"]),
   ]
 }
 
@@ -95,15 +116,15 @@ pub view InvoicesOf(party: PartyId) {
 
 view InvoiceCell(row: InvoiceRow, field: Text) {
   match field {
-    "number" => <a class="row-link" href="/invoices/{row.number}">"No. {row.number}"</a>
+    "number" => <a class="row-link" href="/invoices/{row.number}">{row.shown.number}</a>
     "date" => "{locale.date(row.date)}"
-    "month" => "{words.month(row.month)}"
+    "month" => "{row.shown.month}"
     "party" => "{row.party}"
-    "total" => "{words.euros(row.total)}"
-    "unpaid" => "{words.euros(row.unpaid)}"
+    "total" => "{row.shown.total}"
+    "unpaid" => "{row.shown.unpaid}"
     else => if row.due is some(due) {
       <span class="due">{locale.date(due)}</span>
-      if is_overdue(due, row.unpaid, desk.today) { " " <span class="badge danger">"Overdue"</span> }
+      if not row.shown.mark.is_empty() { " " <span class="badge danger">{row.shown.mark}</span> }
     }
   }
 }

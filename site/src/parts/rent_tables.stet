@@ -1,6 +1,7 @@
 // The two tables of a party's rent.
 import browser
 import fields
+import format { Flat }
 import icons { Icon }
 import locale
 import time { Date }
@@ -10,7 +11,7 @@ import ../rules/equipment { Euros, Kind }
 import ../rules/parties { Party }
 import ../rules/spreadsheet { as_csv }
 import ../rules/standing { Period, months_back_to, rent_for, rent_of }
-import ../rules/statement { Charge, charges_of }
+import ../rules/statement { Charge, Outcome, charges_of }
 import ../words
 import ./printout { PrintedWhole }
 
@@ -53,17 +54,49 @@ view MonthCell(month: Month, field: Text) {
   }
 }
 
+data ChargeRow { charge: Flat<Charge>, shown: ChargeWords }
+ChargeRow is fields.Fields
+
+// The search reads a row's fields and not its cells, so these are the words that the cells show.
+data ChargeWords { count: Text, issued: Text, returned: Text, days_charged: Text, rent: Text }
+
+table outcome_words(status: Outcome) -> Str {
+  :handed_on  => ""
+  :lost       => "Lost"
+  :in_dispute => "In dispute"
+  :still_owed => "Still owed"
+}
+
+fn row_for(charge: Charge) -> ChargeRow {
+  var returned = Text(outcome_words(charge.status))
+  if charge.returned is some(date) and charge.return_slip is some(number) {
+    if charge.status != :handed_on { returned.add(", ") }
+    returned.add("{locale.date(date)}, No. {number}")
+  }
+
+  shown = ChargeWords {
+    count: words.number(charge.count),
+    issued: "{locale.date(charge.issued)}, No. {charge.issue_slip}",
+    returned,
+    days_charged: words.number(charge.days_charged),
+    rent: words.euros(charge.rent),
+  }
+
+  ChargeRow { charge: Flat(charge), shown }
+}
+
 pub view RentByIssue(party: Party) {
   live charges = charges_of(party.id, desk.ledger, desk.current.terms, desk.day)
+  live rows = @charges.map(row_for)
   live columns = [
     data_table.column("equipment", "Equipment", filter: true),
-    data_table.column("count", "Count"),
-    data_table.column("issued", "Issued", also_shows: ["issue_slip"]),
-    data_table.column("returned", "Handed on or lost", also_shows: ["return_slip"]),
-    data_table.column("days_charged", "Days charged"),
-    data_table.column("rent", "Rent"),
+    data_table.column("count", "Count", also_shows: ["shown.count"]),
+    data_table.column("issued", "Issued", also_shows: ["shown.issued"]),
+    data_table.column("returned", "Handed on or lost", also_shows: ["shown.returned"]),
+    data_table.column("days_charged", "Days charged", also_shows: ["shown.days_charged"]),
+    data_table.column("rent", "Rent", also_shows: ["shown.rent"]),
   ]
-  live table = data_table.table(@charges, charge => "{charge.line}", @columns)
+  live table = data_table.table(@rows, row => "{row.charge.value.line}", @columns)
   live empty = "Nothing has been issued to {party.name}."
 
   fn download() {
@@ -81,22 +114,23 @@ pub view RentByIssue(party: Party) {
   </PrintedWhole>
 }
 
-view ChargeCell(charge: Charge, field: Text) {
+view ChargeCell(row: ChargeRow, field: Text) {
+  charge = row.charge.value
+
   match field {
     "equipment" => "{charge.equipment}"
-    "count" => "{words.number(charge.count)}"
+    "count" => "{row.shown.count}"
     "issued" => <DatedSlip date={charge.issued} number={charge.issue_slip}/>
     "returned" => if charge.returned is some(date) and charge.return_slip is some(number) {
       <span>
-        if charge.status == :in_dispute { <strong>"In dispute"</strong> ", " }
-        if charge.status == :lost { <strong>"Lost"</strong> ", " }
+        if charge.status != :handed_on { <strong>{outcome_words(charge.status)}</strong> ", " }
         <DatedSlip date={date} number={number}/>
       </span>
     } else {
-      <strong>"Still owed"</strong>
+      <strong>{outcome_words(charge.status)}</strong>
     }
-    "days_charged" => "{words.number(charge.days_charged)}"
-    else => "{words.euros(charge.rent)}"
+    "days_charged" => "{row.shown.days_charged}"
+    else => "{row.shown.rent}"
   }
 }
 

@@ -19,6 +19,8 @@ data SlipRow {
   buckets: Int,
   status: Status,
   note: Text,
+  // The search reads a row's fields and not its cells, so this has the number as it's shown.
+  title: Text,
 }
 
 SlipRow is fields.Fields
@@ -34,13 +36,14 @@ fn row_for(slip: Slip, book: Book) -> SlipRow {
     buckets: slip.lines.buckets.count,
     status: slip.status(),
     note: slip.note,
+    title: "No. {slip.number}",
   }
 }
 
 fn columns() -> List<data_table.Column> {
   statuses = Status.all.map(it => FilterOption { value: it.name, label: it.title })
   [
-    data_table.column("number", "Slip", also_shows: ["note"]),
+    data_table.column("number", "Slip", also_shows: ["title", "note"]),
     data_table.column("date", "Date"),
     data_table.column("from", "From", cell_class: "wrap"),
     data_table.column("to", "To", cell_class: "wrap"),
@@ -70,7 +73,7 @@ view PagedSlips(table: data_table.table<SlipRow>, empty: Str) {
 
 view SlipCell(row: SlipRow, field: Text) {
   match field {
-    "number" => <a class="row-link" href="/slips/{row.number}">"No. {row.number}"</a>
+    "number" => <a class="row-link" href="/slips/{row.number}">{row.title}</a>
     "date" => "{locale.date(row.date)}"
     "from" => "{row.from}"
     "to" => "{row.to}"
