@@ -1,7 +1,8 @@
+import random
 import test_tabs { BrowserTab, open_blank_tab }
 import ../old_book { bos, old_backup }
 import ../rules/book { Book, read_book }
-import ../rules/equipment { Euros }
+import ../rules/equipment { Euros, Kind }
 import ../worked_book { problem }
 
 fn open_in(language: Str, address: Str) -> BrowserTab {
@@ -59,4 +60,50 @@ test "so are a loss price and a daily rent" with test_tabs {
   expect saved.loss_price == 1250 and saved.daily_rent == 0.35
   expect not save_figure(tab, "Daily rent for a trolley", "0.125")
   expect problem(tab) == "Daily rent for a trolley: {how_to_write}"
+}
+
+// The zeros of Latin, Arabic, Devanagari and full-width digits.
+const zeros = [0x30, 0x660, 0x966, 0xff10]
+
+// An amount below `limit` euros, and one of the ways in which the owner's rule lets it be written.
+fn drawn(seed: Int, limit: Int) -> (Euros, Text) {
+  var rng = random.new(seed)
+  whole = rng.below(limit) / [1, 1, 100, 10_000][rng.below(4)]
+  (point, comma) = if rng.below(2) == 0 { (".", ",") } else { (",", ".") }
+  places = rng.below(3)
+  fraction = rng.below(10.pow(places))
+
+  // A lone mark before three digits is refused, so it needs decimals after it.
+  is_grouped = rng.below(3) > 0 and (places > 0 or whole >= 1_000_000)
+  var latin = if is_grouped { whole.with_commas().replace(",", comma) } else { "{whole}" }
+  if places > 0 { latin.add("{point}{fraction.zero_pad(places)}") }
+
+  zero = zeros[rng.below(zeros.size)]
+  var typed = ""
+  for char in latin.chars {
+    typed.push_char(if char.to_digit(10) is some(digit) { Char(zero + digit) } else { char })
+  }
+
+  (Euros.units(100 * whole + fraction * 10.pow(2 - places)), typed)
+}
+
+test "every field for an amount reads every way of writing one, in any language" with test_tabs {
+  set_time_limit(120s)
+  languages = ["nl-NL", "en-US", "fr", "de-CH", "ar-EG"]
+  at = each(0..languages.size)
+  tab = open_in(languages[at], "/parties/{bos}")
+  for seed in 100 * at..100 * at + 6 {
+    (amount, typed) = drawn(seed, 1_000_000_000)
+    expect pay(tab, typed) == amount
+  }
+
+  tab.click("Settings")
+  for kind in Kind.all {
+    seed = 100 * at + 10 + 2 * Int(kind)
+    (rent, price) = (drawn(seed, 1000), drawn(seed + 1, 1_000_000))
+    tab.type("Daily rent for a {kind.one}", rent.1)
+    expect save_figure(tab, "Loss price for a {kind.one}", price.1)
+    saved = stored(tab).terms.sets[1].kinds.of(kind)
+    expect saved.daily_rent == rent.0 and saved.loss_price == price.0
+  }
 }
