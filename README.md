@@ -49,6 +49,9 @@ A table's search finds each row that shows all of the words typed, in any order,
   - An invoice is due on its date plus the days to pay, in calendar days. Under its total it says "Please pay by March 15, 2027 to NL00 TEST 0123 4567 89, quoting invoice 3." With no days to pay there's no due date and no "by" part, with no account there's no "to" part, and with neither there's no sentence. A credit note or an invoice for €0.00 has no due date and no sentence.
 - **An invoice is overdue** just when some of it is unpaid and today is after its due date. Both lists of invoices have a Due column, which marks those, and the CSV file's last column is `due`. The invoice's own printout has no such mark.
 - **A payment** is a grower's or a buyer's, is above zero, and is dated from 2000 to today. It can be voided, after a question, but never deleted.
+- **An amount** for a payment, a daily rent or a loss price is read alike in every language. A point or a comma before the last one or two digits is the decimal mark. Either may also set apart thousands, if those marks are all alike and differ from the decimal mark. So "1.250,00", "1,250.00", "1250,0" and "1250" are all €1,250.00, and "1.250.000" is €1,250,000.00.
+  - A lone mark before three digits, as in "1.250" or "1,250", could mean either. So it's refused, with a message on how to write the amount.
+  - Thousands come in threes, and not after a leading zero, so "1,25,000" and "0.250,00" are refused too. Other scripts' digits are accepted, and so are a sign, an exponent, and a decimal mark with nothing after it.
 - **A balance** is a party's invoices less its payments that aren't void, and may be in credit. Payments and credit notes cover its oldest invoices first.
 - **A party with an invoice or a payment,** even a void one, can't be removed or change its role.
 - **A book from before billing** opens with the same figures and nothing closed. Its terms start on 1 January 2000, with loss prices of zero, as do the sample's and an empty book's.
@@ -169,9 +172,9 @@ A book is *sound* if all of these hold:
 
 ### The tests
 
-The warning of slips that are ahead, the searches and the reading of coordinates are only tested. Printouts are tested in Chromium alone.
+The warning of slips that are ahead, the searches and the reading of coordinates and amounts are only tested. Printouts are tested in Chromium alone.
 
-- Slow models check the rules. One follows every item a day at a time, for the ledger and the statements. One prices each closing a day at a time, and one plans the handovers an item at a time.
+- Slow models check the rules. One follows every item a day at a time, for the ledger and the statements. One prices each closing a day at a time, and one plans the handovers an item at a time. The form for terms and the reading of amounts have models too.
 - The screens are mostly tested on a small book whose figures were worked out by hand (site/src/worked_book.tests), and billing on backups in the two old formats (site/src/old_book.tests).
 - In each table that has a search, every row is looked for by the words on the screen, in four languages (site/src/search.tests).
 - A book of 150 parties and 10,000 slips is restored, added to, billed for 20 months, read back and printed in Chromium (site/src/large_book.tests). That checks its figures, and that it fits in a browser that has never held a book. Its speed is checked only against a limit of some minutes. One of 10,400 slips, as the page from before *Our details* saved it, closes its 20 months there too.

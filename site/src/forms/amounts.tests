@@ -2,7 +2,7 @@ import random
 import test_tabs { BrowserTab, open_blank_tab }
 import ../old_book { bos, old_backup }
 import ../rules/book { Book, read_book }
-import ../rules/equipment { Euros, Kind }
+import ../rules/equipment { Kind }
 import ../worked_book { problem }
 
 fn open_in(language: Str, address: Str) -> BrowserTab {
@@ -34,9 +34,6 @@ fn save_figure(tab: BrowserTab, label: Str, typed: Str) -> Bool {
   tab.click("Save terms")
   stored(tab) != before
 }
-
-const how_to_write =
-  "Write the amount as 1250 or 1250.50, or with its thousands as 1,250.00 or 1.250,00."
 
 test "a payment is read as a bank writes it, in Dutch and in English" with test_tabs {
   set_time_limit(120s)
@@ -105,5 +102,88 @@ test "every field for an amount reads every way of writing one, in any language"
     expect save_figure(tab, "Loss price for a {kind.one}", price.1)
     saved = stored(tab).terms.sets[1].kinds.of(kind)
     expect saved.daily_rent == rent.0 and saved.loss_price == price.0
+  }
+}
+
+test "the limits are as they were, however an amount is written" with test_tabs {
+  set_time_limit(120s)
+  tab = open_in("nl-NL", "/parties/{bos}")
+  expect pay(tab, "1.000.000.000,01") is none
+  expect problem(tab) == "A payment can't be over €1,000,000,000."
+  expect pay(tab, "1.000.000.000") == 1_000_000_000
+  tab.click("Settings")
+  for (label, most, limit) in [
+    ("Daily rent for a shelf", "1.000", "1,000"),
+    ("Loss price for a bucket", "1.000.000", "1,000,000"),
+  ] {
+    for wrong in ["{most},01", "-0,01"] {
+      expect not save_figure(tab, label, wrong)
+      expect problem(tab) == "{label}: Give an amount from 0 to {limit}."
+    }
+
+    expect save_figure(tab, label, "{most},00") and problem(tab) == ""
+  }
+}
+
+test "an amount may still have a sign, another script's marks, or space round it" {
+  for typed in [" +12.5\u{a0}", "١٢٫٥", "１２，５", "\u{200e}12,50", "012.5", "125e-1"] {
+    expect read_amount(typed) == 12.5
+  }
+
+  expect read_amount("−1.250,00") == -1250
+  for typed in [
+    "",
+    "-",
+    "--1",
+    "1 250",
+    "€5",
+    "5-",
+    "١٫٢٥٠",
+    "1.250e3",
+    "1,25,000",
+    "9".repeat(40),
+  ] {
+    expect read_amount(typed) is none
+  }
+}
+
+// The owner's rule as a list of shapes, where # is any digit, each with its number of decimals.
+fn shapes() -> Map<Text, Int> {
+  var found = Map<Text, Int>()
+  for (point, comma) in [(".", ","), (",", ".")] {
+    for digits in 0..=9 {
+      plain = "#".repeat(digits)
+      grouped = "1".repeat(digits).to_int().map(it => it.with_commas().replace("1", "#")) else ""
+      for whole in [plain, grouped.replace(",", comma)] {
+        for places in 0..=2 {
+          if digits + places > 0 { found["{whole}{point}{"#".repeat(places)}"] = places }
+        }
+
+        if digits > 0 and (whole == plain or digits > 6) { found[whole] = 0 }
+      }
+    }
+  }
+
+  found
+}
+
+test "any text of up to nine digits and marks is read just if it has one of the rule's shapes" {
+  set_time_limit(120s)
+  allowed = shapes()
+  var texts: List<Text> = [""]
+  for _ in 0..9 {
+    texts = texts.flat_map(text => ["0", "7", ".", ","].map(next => "{text}{next}"))
+    for text in texts {
+      digits = text.replace(".", "").replace(",", "")
+      places = allowed.get(text.replace("0", "#").replace("7", "#"))
+
+      // Nobody sets apart thousands after a zero, so "0.777,00" is a slip of the finger.
+      if places is some(count) and not (text[0] == '0' and text.size - digits.size > 1) {
+        written = digits.to_int() else panic("a shape has a digit")
+        expect read_amount(text) == Euros.units(written * 10.pow(2 - count))
+      } else {
+        expect read_amount(text) is none
+      }
+    }
   }
 }

@@ -2,12 +2,12 @@
 import time { Date }
 import ../desk
 import ../rules/book { Refusal }
-import ../rules/equipment { Euros }
 import ../rules/parties { Party }
+import ./amounts { how_to_write, read_amount }
 import ./form_dialog { FormDialog }
 
 pub view PaymentForm(party: Party, on.close) {
-  var amount: Euros? = none
+  var amount = ""
   var opened_on = desk.local_today()
   var date: Date? = @opened_on
   var problem = ""
@@ -26,7 +26,7 @@ pub view PaymentForm(party: Party, on.close) {
     title="Payment from {party.name}"
     button="Save payment"
     problem={@problem}
-    has_changes={@amount is not none or @date != @opened_on}
+    has_changes={not @amount.is_blank() or @date != @opened_on}
     on.save={save()}
     on.close={on.close()}
   >
@@ -37,8 +37,9 @@ pub view PaymentForm(party: Party, on.close) {
   </FormDialog>
 }
 
-fn record(party: Party, amount: Euros?, date: Date?) {
-  paid = amount else fail Refusal { reason: "Give the payment an amount." }
+fn record(party: Party, amount: Str, date: Date?) {
+  if amount.is_blank() { fail Refusal { reason: "Give the payment an amount." } }
+  paid = read_amount(amount) else fail Refusal { reason: how_to_write }
   paid_on = date else fail Refusal { reason: "Give the payment a date." }
   desk.add_payment(party, paid, paid_on)
 }

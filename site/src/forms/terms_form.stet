@@ -18,6 +18,7 @@ pub view TermsForm() {
   var opened_on = desk.local_today()
   var start: Date? = @opened_on
   var draft = draft_of(terms_on(@opened_on))
+  var problem = ""
 
   fn follow_start() {
     if @start is some(date) and date >= first_start { @draft.follow(terms_on(date)) }
@@ -26,7 +27,13 @@ pub view TermsForm() {
   // Every field is required, so the browser doesn't send the form while one is blank.
   fn save() {
     date = @start else return
-    desk.amend_terms(date, @draft.typed()) catch e {
+    typed = @draft.typed() catch e {
+      @problem = e.reason
+      return
+    }
+
+    @problem = ""
+    desk.amend_terms(date, typed) catch e {
       return toasts.show(e.reason, kind: :error, duration: 12s)
     }
 
@@ -57,6 +64,9 @@ pub view TermsForm() {
         "Figures that you haven't typed are those in force on this date. New terms hold until the next start, and replace any with the same date. A date in the past changes the rent since then."
       </small>
     </label>
+    if not @problem.is_empty() {
+      <p class="alert danger problem" role="alert">{@problem}</p>
+    }
     <footer><button class="primary">"Save terms"</button></footer>
   </form>
   <Unsaved has_changes={@draft.differs_from(terms_on(@opened_on)) or @start != @opened_on}/>
