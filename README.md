@@ -58,7 +58,7 @@ A table's search finds each row that shows all of the words typed, in any order,
 
 ## Where the brief is silent
 
-The owner has confirmed how disputes stop and resume rent, that a return takes first the items in hand the longest, and the straight-line distances and serving the largest saving first. The owner has also decided these.
+The owner has confirmed how disputes stop and resume rent, that a return takes first the items in hand the longest, and the straight-line distances and serving the largest saving first. The choices for our details stand too, and the questions in REVIEWS.md need no further change. The owner has also decided these.
 
 - **A correction keeps no history.** It writes over the slip's old figures, and only a void leaves a trace.
 - **The browser's limit stands.** That's about 20,000 slips, less what invoices and payments take (see *How much fits*). There's no way to close a year, and closing a month frees no room.
@@ -76,7 +76,7 @@ The details below are otherwise choices, which the owner may want to change.
   - To put one right, correct its date, or reopen its dispute and settle it again. If both of its dates are after today, either change is refused for the other date.
 - **Terms can't start before 2000,** so the first are always those of 1 January 2000. The longest handover has its own button, so saving it adds no terms.
 - **A loss price is at most €1,000,000, and a payment at most €1,000,000,000,** so that their sums can't overflow.
-- **A yes to a closing** is refused if any line, name or town on its invoices would now differ, even with the same totals. That's the party's name, and not ours. Other changes, such as a slip in a later month, don't matter, and the invoices get our details as they are at the yes. A month with nothing to bill is closed like any other.
+- **A yes to a closing** is refused if any line, name or town on its invoices would now differ, even with the same totals, or if its unpriced losses would. The name is the party's, and not ours. Other changes, such as a slip in a later month, don't matter, and the invoices get our details as they are at the yes. A month with nothing to bill is closed like any other.
 - **A late slip from before the first closed month** is billed as an adjustment for each month that it touches. An invoice whose lines add up to €0.00 is still issued.
 - **A credit note has nothing unpaid.** Credit that's left over covers the party's next invoices. The amount unpaid is on screen only, so an invoice is the same whenever it's printed. A void payment can't be reinstated, so record it again.
 - **A character** in our details is a Unicode code point, so an accent that's typed as a separate mark counts as one more.
@@ -140,7 +140,7 @@ That a settlement covers exactly what was disputed is checked on every call.
 | Rule | Proved | Only tested |
 |-|-|-|
 | Terms hold from their date until the next, and a closed month's are locked. | A day's terms are the latest that start by then. New terms are accepted just when they start from 2000 on and after every closed month, and replace only those of the same date. All but the first can be removed until they're locked. No change alters the terms of a closed month, or of an earlier day (schedule, book). | |
-| On their starting date, new terms change only the figures that were typed. | On that date, each figure that's given is in force, and each of the others is as it was. The terms of other starting dates stay (book). | Which figures the form counts as typed, and what it shows of the others. |
+| On their starting date, new terms change only the figures that were typed. | On that date, each figure that's given is in force, and each of the others is as it was. The terms of other starting dates stay, and so does the rest of the book (book). No other code saves terms (app). | Which figures the form counts as typed, and what it shows of the others. |
 | Months are closed in order, each once it's over, and bill what the clerk agreed to. | The first month is that of the earliest slip that isn't void, and each later one follows the last. It's closed only after a yes (app), and just when it's over and neither its bills nor its unpriced losses have changed since the question. Those become its invoices, dated today and numbered without gaps, each with at least one line and its party's name and town (closing). | That a party gets at most one invoice, in the order that the parties were added. |
 | No month is closed without the clerk's being told of each unpriced loss that's dated in it. | The closing that's agreed to lists all of those and no others, each with its party's name, count, kind and slip (unpriced, closing). | That the question shows that list, and has each loss once. |
 | Just after a closing, each party's invoices add up to its rent and losses through that month's end. | They do, with each loss at the price on its slip's date (closing). The lines that are worked out bill the month itself, put each earlier month right, and include none for €0.00 (billing). | That the invoice gets those lines unaltered. How the month's amount is split into lines, and their counts, prices and slips. That working them out always ends. |

@@ -347,7 +347,7 @@ pub fn Book.replace_slip(edit self, seen: Slip, changed: Slip, today: Date) {
 pub fn Book.save_terms(edit self, terms: DatedTerms) {
   claim succeeds
     == (terms.first_day() >= schedule.first_start.day_number()
-      and starts_after(terms, old @closed_through))
+      and starts_after(terms.start, old @closed_through))
   claim identical(self, Book { ..old self, terms: @terms })
   claim if fails { identical(self, old self) }
   claim if succeeds {
@@ -380,6 +380,10 @@ pub fn Book.amend_terms(edit self, start: Date, typed: PerKind<Amendment>) {
   }
 
   claim every it in (old @terms).sets { it.start == start or @terms.sets.has(it) }
+  claim succeeds
+    == (start.day_number() >= schedule.first_start.day_number()
+      and starts_after(start, old @closed_through))
+  claim identical(self, Book { ..old self, terms: @terms })
 
   kinds = per_kind(kind => @terms.on(start.day_number(), kind).amended(typed.of(kind)))
   @save_terms(DatedTerms { start, kinds })
@@ -390,7 +394,7 @@ pub fn Book.remove_terms(edit self, seen: DatedTerms) {
   claim succeeds
     == ((old @terms).sets.has(seen)
       and seen.start != schedule.first_start
-      and starts_after(seen, old @closed_through))
+      and starts_after(seen.start, old @closed_through))
   claim identical(self, Book { ..old self, terms: @terms })
   claim if fails { identical(self, old self) }
   claim if succeeds {

@@ -186,9 +186,9 @@ fn issue(edit issued: List<Invoice>, closing: Closing, today: Date) {
   }
 }
 
-spec fn starts_after(terms: DatedTerms, closed_through: Month?) -> Bool {
+spec fn starts_after(start: Date, closed_through: Month?) -> Bool {
   last = closed_through else return true
-  terms.first_day() > days_of(last).through
+  start.day_number() > days_of(last).through
 }
 
 fn Book.check_open(self, terms: DatedTerms) {
