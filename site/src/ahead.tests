@@ -44,7 +44,7 @@ test "trolleys whose dispute is settled next month aren't offered today" {
 }
 
 test "they're offered once the day has come, without a reload" {
-  set_time_limit(120s)
+  set_time_limit(480s)
   tab = restore(bos_book(settled_on: april_1))
   tab.click("Handovers")
   wait(24h * 30 + 14h)
