@@ -58,7 +58,7 @@ A table's search finds each row that shows all of the words typed, in any order,
 
 ## Where the brief is silent
 
-The owner has confirmed how disputes stop and resume rent, that a return takes first the items in hand the longest, and the straight-line distances and serving the largest saving first. The choices for our details stand too, and the questions in REVIEWS.md need no further change. The owner has also decided these.
+The owner has confirmed how disputes stop and resume rent, that a return takes first the items in hand the longest, and the straight-line distances and serving the largest saving first. The choices for our details stand too. The owner has also decided these.
 
 - **A correction keeps no history.** It writes over the slip's old figures, and only a void leaves a trace.
 - **The browser's limit stands.** That's about 20,000 slips, less what invoices and payments take (see *How much fits*). There's no way to close a year, and closing a month frees no room.
@@ -66,7 +66,7 @@ The owner has confirmed how disputes stop and resume rent, that a return takes f
 - **"In hand the longest"** means without a break, and not in total.
 - **A slip that's ahead** counts at once, with a warning, and keeps its growers and buyers out of the handovers. If both of its dates are after today, it has to be voided and written again.
 
-The details below are otherwise choices, which the owner may want to change.
+The owner has confirmed the choices below as well.
 
 - **A disputed quantity** counts in its sender's holding, set apart, until it's settled. *Who owes what* and the statements show it beside both of the slip's parties, so that column can add up to more than the fleet has in dispute. Its rent stops on the slip's date, and rent from before then stands. Nobody is ever charged for the days in dispute. Items found to have arrived are aged from the slip, and their free days start at the settlement. The others keep their old age, and the free days that they had left.
 - **A return or a loss takes the oldest issues first,** by their dates and then their slips' numbers. Of one issue slip's items, it takes first those that have been in hand the longest without a break. So those that were never disputed go before any that came back from a dispute, and those go in the order of their settlements. Items that a settlement found to have arrived count as in hand from then. A slip's agreed items are taken before its disputed ones, and of those, the first taken are the ones that a settlement finds to have arrived.
@@ -85,6 +85,17 @@ The details below are otherwise choices, which the owner may want to change.
 - **Distances** are as the crow flies. A handover saves the trips to and from each side's nearest depot, less the direct one. The largest saving is served first, which isn't always the best plan overall. Equal savings go by the buyer that was added first, and then the grower. The map's backdrop is a rough sketch of the Netherlands.
 - **A saved book that can't be read** is offered for download, and the sample is shown in its place. No change is taken until the clerk restores a backup or starts over, which erases it.
 - **The book is kept in one browser.** The page says so if a save fails, and the browser then asks before it's closed or reloaded, as it does while a form has something typed in it. Cancel and Escape close a form without asking. Tabs share the book, and a change to a slip, a party or a payment is refused if another tab has changed that meanwhile. But if two save within a few milliseconds, one change may be lost. A page from before *Our details* can't read a book that this one has saved, so reload any tab that still has it.
+
+## Known limits
+
+- A wrong clock can close months early, and empty months are closed one at a time.
+- After an older backup is restored, invoice numbers are used again.
+- A party that's in credit is still asked to pay, and a payment can't name an invoice.
+- A tab whose save has failed saves no more once another tab has saved.
+- A later slip can block the correction of an earlier one.
+- A disputed delivery doesn't count toward a grower's working stock.
+- Names that differ only in their inner spaces are different parties.
+- The map is crowded in a large book.
 
 ## How much fits
 
