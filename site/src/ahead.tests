@@ -1,9 +1,11 @@
 // Slips that are dated or settled after today, which is 1 March 2027.
 import test_tabs { BrowserTab, css, open_tab, wait }
-import ./bos_book { bos, bos_book, groen, kok, restore }
-import ./rules/fixtures { counts, depot, slip_of }
 import ./rules/slips { Slip }
-import ./worked_book { days_ago, open_book, open_past_midnight, write_slip }
+import ./testing/bos_book { bos_book }
+import ./testing/dates { days_ago }
+import ./testing/fixtures { bos, counts, depot, groen, kok, slip_of }
+import ./testing/opening { open_book, open_past_midnight, restore }
+import ./testing/steps { write_slip }
 
 with test_tabs
 

@@ -1,8 +1,12 @@
 import test_tabs { BrowserTab, css, open_tab, role }
-import ./old_book { billed_book, close_next, raised_book }
 import ./rules/book { Book }
 import ./rules/our_details { OurDetails }
-import ./worked_book { days_ago, open_book, open_past_midnight, worked_book, write_slip }
+import ./testing/billing_books { billed_book, raised_book }
+import ./testing/dates { days_ago }
+import ./testing/fixtures { close_next }
+import ./testing/opening { open_book, open_past_midnight }
+import ./testing/steps { write_slip }
+import ./testing/worked_book { worked_book }
 
 with test_tabs
 

@@ -1,6 +1,8 @@
 import clock { FakeClock }
 import test_tabs { css, open_tab }
-import ./worked_book { open_book, problem, trolley_shares, write_slip }
+import ./testing/opening { open_book }
+import ./testing/reading { problem, trolley_shares }
+import ./testing/steps { write_slip }
 
 with test_tabs
 

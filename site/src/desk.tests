@@ -1,7 +1,9 @@
 // A book has the same room, whatever an earlier page has left in the browser.
 import json
 import test_tabs { BrowserTab, becomes_true, css, open_tab }
-import ./old_book { billed_book, old_backup, old_billed_backup, restore_text, save_details }
+import ./testing/billing_books { billed_book }
+import ./testing/old_backups { old_backup, old_billed_backup }
+import ./testing/steps { restore_text, save_details }
 
 with test_tabs
 

@@ -5,15 +5,16 @@
 // Each of the 149 also got a load ten days ago, which has cost 7 × €12 + 7 × €3 + 3 × €2 = €111.
 import json
 import test_tabs { BrowserTab, css, open_tab }
-import ./old_book { close_next, save_details }
 import ./rules/book { Book, read_book }
-import ./rules/fixtures { counts, depot, party_at, slip_of }
+import ./rules/equipment
 import ./rules/our_details { OurDetails }
 import ./rules/parties { Party }
 import ./rules/places { Degrees }
 import ./rules/slips { Slip }
-import ./worked_book { days_ago, rows, trolley_shares, write_slip }
-import ./rules/equipment
+import ./testing/dates { days_ago }
+import ./testing/fixtures { close_next, counts, depot, party_at, slip_of }
+import ./testing/reading { rows, trolley_shares }
+import ./testing/steps { save_details, write_slip }
 
 with test_tabs
 

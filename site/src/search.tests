@@ -3,12 +3,16 @@ import clock { FakeClock }
 import json
 import test_tabs { BrowserTab, css, open_blank_tab, wait }
 import unicode
-import ./old_book { billed_book, bos, close_next, in_2027 }
 import ./rules/book { Book }
-import ./rules/fixtures { buyer, counts, depot, grower, party_at, slip_of, small_book }
 import ./rules/our_details { OurDetails }
 import ./rules/slips { Slip }
-import ./worked_book { open_book, rows }
+import ./testing/billing_books { billed_book }
+import ./testing/dates { in_2027 }
+import ./testing/fixtures {
+  bos, buyer, close_next, counts, depot, grower, party_at, slip_of, small_book,
+}
+import ./testing/opening { open_book }
+import ./testing/reading { rows }
 
 // The clock says 1 June.
 with test_tabs, Clock = FakeClock { ms: 1_811_851_200_000 }

@@ -1,9 +1,10 @@
 import random
 import test_tabs { BrowserTab, open_blank_tab }
-import ../old_book { bos, old_backup }
 import ../rules/book { Book, read_book }
 import ../rules/equipment { Kind }
-import ../worked_book { problem }
+import ../testing/fixtures { bos }
+import ../testing/old_backups { old_backup }
+import ../testing/reading { problem }
 
 fn open_in(language: Str, address: Str) -> BrowserTab {
   tab = open_blank_tab()

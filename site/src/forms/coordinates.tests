@@ -1,6 +1,6 @@
 import test_tabs { BrowserTab, open_blank_tab }
 import ../rules/book { read_book }
-import ../worked_book { problem }
+import ../testing/reading { problem }
 import ./party_draft { PartyDraft }
 
 fn open_in(language: Str) -> BrowserTab {

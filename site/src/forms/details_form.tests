@@ -1,6 +1,8 @@
 import test_tabs { BrowserTab, open_tab }
-import ../old_book { raised_book, save_details }
-import ../worked_book { open_book, problem, rows }
+import ../testing/billing_books { raised_book }
+import ../testing/opening { open_book }
+import ../testing/reading { problem, rows }
+import ../testing/steps { save_details }
 
 with test_tabs
 

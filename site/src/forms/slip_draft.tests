@@ -1,7 +1,8 @@
-import ../rules/fixtures { party_at }
 import ../rules/handovers { suggest }
 import ../rules/plan_model { Market, today }
-import ../worked_book { days_ago, worked_book }
+import ../testing/dates { days_ago }
+import ../testing/fixtures { party_at }
+import ../testing/worked_book { worked_book }
 
 test "every suggestion can be drafted and saved, in either order, and then none is left" (
   market: Market,

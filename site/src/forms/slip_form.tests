@@ -1,8 +1,9 @@
 import test_tabs { css, open_tab, role }
-import ../rules/fixtures { party_at }
-import ../worked_book {
-  open_book, open_past_midnight, problem, rows, trolley_shares, worked_book, write_slip,
-}
+import ../testing/fixtures { party_at }
+import ../testing/opening { open_book, open_past_midnight }
+import ../testing/reading { problem, rows, trolley_shares }
+import ../testing/steps { write_slip }
+import ../testing/worked_book { worked_book }
 
 with test_tabs
 

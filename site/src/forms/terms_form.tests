@@ -2,12 +2,15 @@ import json
 import random
 import test_tabs { BrowserTab, css }
 import time { Date }
-import ../old_book { ask_about, close_in, in_2027, plain_book, raised_book }
 import ../rules/book { Book, read_book }
 import ../rules/equipment { Euros, Kind, Terms, per_kind }
-import ../rules/fixtures { trolley_terms }
 import ../rules/schedule { DatedTerms, first_start }
-import ../worked_book { open_book }
+import ../testing/billing_books { plain_book, raised_book }
+import ../testing/dates { in_2027 }
+import ../testing/fixtures { trolley_terms }
+import ../testing/opening { open_book }
+import ../testing/reading { ask_about }
+import ../testing/steps { close_in }
 
 with test_tabs
 

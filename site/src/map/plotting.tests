@@ -1,4 +1,4 @@
-import ../rules/fixtures { party_at }
+import ../testing/fixtures { party_at }
 import ../towns
 
 test "every town fits, with north up and east to the right" {

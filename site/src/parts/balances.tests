@@ -1,8 +1,11 @@
 import json
 import test_tabs { BrowserTab, css, open_tab }
-import ../old_book { billed_book, bos, close_next, in_2027, restore_text }
-import ../rules/fixtures { depot }
-import ../worked_book { open_book, problem, rows }
+import ../testing/billing_books { billed_book }
+import ../testing/dates { in_2027 }
+import ../testing/fixtures { bos, close_next, depot }
+import ../testing/opening { open_book }
+import ../testing/reading { problem, rows }
+import ../testing/steps { restore_text }
 
 with test_tabs
 

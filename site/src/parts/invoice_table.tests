@@ -1,14 +1,15 @@
 // The due dates in both lists of invoices, and which are marked as overdue.
 import clock { FakeClock }
 import test_tabs { BrowserTab, css, open_tab, wait }
-import ../old_book {
-  billed_book, bos, close_in, groen, in_2027, kok, old_billed_backup, pool_details, raised_book,
-  restore_text, save_details,
-}
-import ../rules/fixtures { depot }
 import ../rules/our_details { OurDetails }
 import ../rules/slips { Slip }
-import ../worked_book { open_book, rows }
+import ../testing/billing_books { billed_book, pool_details, raised_book }
+import ../testing/dates { in_2027 }
+import ../testing/fixtures { bos, depot, groen }
+import ../testing/old_backups { old_billed_backup }
+import ../testing/opening { open_book }
+import ../testing/reading { rows }
+import ../testing/steps { close_in, restore_text, save_details }
 
 with test_tabs
 

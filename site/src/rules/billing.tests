@@ -1,7 +1,8 @@
 import time { Date, YearMonth }
-import ../old_book { bos, groen, in_2027, kok, raised_book }
+import ../testing/billing_books { raised_book }
+import ../testing/dates { in_2027 }
+import ../testing/fixtures { bos, counts, depot, groen, kok, slip_of, trolley_terms }
 import ./book { Book }
-import ./fixtures { counts, depot, slip_of, trolley_terms }
 import ./invoices { Bill }
 
 const january: Month = YearMonth { year: 2027, month: 1 }

@@ -3,9 +3,10 @@
 // its own model in ledger.tests.
 import json
 import time { Date }
+import ../testing/fixtures { counts, depot, slip_of, small_book }
+import ../testing/steps { save_details }
 import ./book { Book, read_book, usual_terms }
 import ./equipment { Count, DailyRent, Euros, Kind, PerKind, Terms, per_kind }
-import ./fixtures { counts, depot, slip_of, small_book }
 import ./invoices { InvoiceLine, Month }
 import ./our_details { OurDetails }
 import ./parties { Party }

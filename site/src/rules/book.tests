@@ -1,6 +1,6 @@
+import ../testing/fixtures { buyer, counts, depot, grower, party_at, slip_of, small_book }
 import ./parties { Role }
 import ./slips { Line, Movement }
-import ./fixtures { buyer, counts, depot, grower, party_at, slip_of, small_book }
 
 fn march(day: Int) -> Date { Date.of(2026, 3, day) else panic("that's in March") }
 

@@ -1,4 +1,5 @@
-import ../old_book { bos, in_2027 }
+import ../testing/dates { in_2027 }
+import ../testing/fixtures { bos }
 import ./invoices { Bill }
 import ./our_details { DaysToPay }
 

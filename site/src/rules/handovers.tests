@@ -1,6 +1,6 @@
 import time { Date }
+import ../testing/fixtures { buyer, counts, depot, grower, party_at, slip_of, small_book }
 import ./equipment { Count }
-import ./fixtures { buyer, counts, depot, grower, party_at, slip_of, small_book }
 import ./parties { Role }
 import ./places { Degrees, meters_between }
 

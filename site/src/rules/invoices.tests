@@ -1,11 +1,14 @@
 // The months of a book are closed, and its slips, terms and parties are changed in between.
 import json
-import ../old_book { billed_book, bos, close_next, groen, in_2027, kok, raised_book }
+import ../testing/billing_books { billed_book, raised_book }
+import ../testing/dates { in_2027 }
+import ../testing/fixtures {
+  bos, close_next, counts, depot, groen, kok, party_at, slip_of, small_book, trolley_terms,
+}
 import ./book { Book, Refusal, read_book }
-import ./fixtures { counts, depot, party_at, slip_of, small_book, trolley_terms }
 import ./parties { Party }
-import ./slips { Slip }
 import ./schedule
+import ./slips { Slip }
 
 const january: Month = in_2027(1, 1).year_month()
 const february: Month = in_2027(2, 1).year_month()

@@ -1,6 +1,9 @@
 import json
-import ../old_book { billed_book, close_next, in_2027, old_backup, pool_details, raised_book }
 import ../sample { sample_book }
+import ../testing/billing_books { billed_book, pool_details, raised_book }
+import ../testing/dates { in_2027 }
+import ../testing/fixtures { close_next }
+import ../testing/old_backups { old_backup }
 import ./book { Book, Refusal, read_book }
 
 const today = in_2027(3, 1)

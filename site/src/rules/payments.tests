@@ -1,7 +1,8 @@
 import json
-import ../old_book { billed_book, bos, in_2027, kok }
+import ../testing/billing_books { billed_book }
+import ../testing/dates { in_2027 }
+import ../testing/fixtures { bos, depot, kok, party_at }
 import ./book { Book, Refusal, read_book }
-import ./fixtures { depot, party_at }
 import ./invoices { Bill }
 import ./parties { Party }
 import ./schedule

@@ -1,9 +1,9 @@
 // The suggested handovers are compared with a slow model, which finds a home for one item at a
 // time. It works from what was drawn, and never looks at the book, the ledger or the routes.
 import time { Date }
+import ../testing/fixtures { counts, party_at, slip_of }
 import ./book { Book }
 import ./equipment { Count, Kind, PerKind, per_kind }
-import ./fixtures { counts, party_at, slip_of }
 import ./handovers { Pair, suggest }
 import ./parties { Role }
 import ./places { Degrees, Place, meters_between }

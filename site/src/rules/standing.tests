@@ -1,5 +1,6 @@
+import ../testing/billing_books { raised_book, rents_to_date }
+import ../testing/fixtures { trolley_terms }
 import ./book { usual_terms }
-import ./fixtures { trolley_terms }
 
 test "each band ends on the day that its title says" {
   var account = Account()
@@ -49,4 +50,8 @@ test "the months' rent adds up to the rent to date, whatever the dates of issues
     months_back_to(Date.from_day_number(days.first() else today), Date.from_day_number(today))
   expect months.sum(month => rent_for(account, :buyer, terms, :trolley, month))
     == rent_for(account, :buyer, terms, :trolley, all_days_to(today))
+}
+
+test "new terms change the rent from their date, and the free days of later issues" {
+  expect rents_to_date(raised_book()) == [0, 325.50, 158, 117]
 }

@@ -1,6 +1,10 @@
 import test_tabs { BrowserTab, css, open_tab, wait }
-import ../old_book { bos, old_backup, raised_book, restore_text, save_trolley_rent }
-import ../worked_book { open_book, rows }
+import ../testing/billing_books { raised_book }
+import ../testing/fixtures { bos }
+import ../testing/old_backups { old_backup }
+import ../testing/opening { open_book }
+import ../testing/reading { rows }
+import ../testing/steps { restore_text, save_trolley_rent }
 
 with test_tabs
 

@@ -2,9 +2,12 @@ import json
 import test_tabs { BrowserTab, css, open_tab, role, wait }
 import ../rules/book { Book }
 import ../rules/equipment { Count }
-import ../rules/fixtures { counts, depot, party_at, slip_of }
 import ../rules/parties { Party }
-import ../worked_book { days_ago, open_book, problem, trolley_shares, worked_book }
+import ../testing/dates { days_ago }
+import ../testing/fixtures { counts, depot, party_at, slip_of }
+import ../testing/opening { open_book }
+import ../testing/reading { problem, trolley_shares }
+import ../testing/worked_book { worked_book }
 
 with test_tabs
 

@@ -1,13 +1,13 @@
 import test_tabs { BrowserTab, css, open_tab }
-import ../old_book {
-  billed_book, bos, close_in, close_next, groen, in_2027, kok, pool_details, raised_book,
-  save_details, save_trolley_rent,
-}
-import ../rules/fixtures { counts, depot, slip_of, trolley_terms }
 import ../rules/our_details { OurDetails }
 import ../rules/parties { Party }
 import ../rules/slips { Slip }
-import ../worked_book { open_book, rows }
+import ../testing/billing_books { billed_book, pool_details, raised_book }
+import ../testing/dates { in_2027 }
+import ../testing/fixtures { bos, close_next, counts, depot, groen, kok, slip_of, trolley_terms }
+import ../testing/opening { open_book }
+import ../testing/reading { rows }
+import ../testing/steps { close_in, save_details, save_trolley_rent }
 
 with test_tabs
 

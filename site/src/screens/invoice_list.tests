@@ -1,14 +1,16 @@
 import clock { FakeClock }
 import test_tabs { BrowserTab, css, open_tab, role }
-import ../old_book {
-  ask_about, billed_book, close_in, close_next, groen, in_2027, kok, plain_book, question,
-  raised_book, save_trolley_price, save_trolley_rent,
-}
 import ../rules/book { Book }
-import ../rules/fixtures { counts, depot, slip_of, small_book, trolley_terms }
 import ../rules/schedule { first_start }
 import ../rules/slips { Slip }
-import ../worked_book { open_book, rows }
+import ../testing/billing_books { billed_book, plain_book, raised_book }
+import ../testing/dates { in_2027 }
+import ../testing/fixtures {
+  close_next, counts, depot, groen, kok, slip_of, small_book, trolley_terms,
+}
+import ../testing/opening { open_book }
+import ../testing/reading { ask_about, question, rows }
+import ../testing/steps { close_in, save_trolley_price, save_trolley_rent }
 
 with test_tabs
 

@@ -1,5 +1,6 @@
 import test_tabs { css, open_blank_tab, role, wait }
-import ../worked_book { open_book, rows }
+import ../testing/opening { open_book }
+import ../testing/reading { rows }
 
 with test_tabs
 

@@ -1,9 +1,11 @@
 import json
 import test_tabs { BrowserTab, css, open_tab, role, wait }
 import ../rules/equipment { Count }
-import ../rules/fixtures { buyer, counts, depot, slip_of, small_book }
 import ../rules/slips { Slip }
-import ../worked_book { days_ago, open_book, problem, rows }
+import ../testing/dates { days_ago }
+import ../testing/fixtures { buyer, counts, depot, slip_of, small_book }
+import ../testing/opening { open_book }
+import ../testing/reading { problem, rows }
 
 with test_tabs
 

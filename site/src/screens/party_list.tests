@@ -1,5 +1,6 @@
 import test_tabs { css, role }
-import ../worked_book { open_book, problem, rows }
+import ../testing/opening { open_book }
+import ../testing/reading { problem, rows }
 
 with test_tabs
 

@@ -2,8 +2,10 @@
 import test_tabs { BrowserTab, css, open_tab, role, wait }
 import ../rules/book { Book }
 import ../rules/equipment { Euros }
-import ../rules/fixtures { buyer, counts, depot, slip_of, small_book }
-import ../worked_book { days_ago, open_book, write_slip }
+import ../testing/dates { days_ago }
+import ../testing/fixtures { buyer, counts, depot, slip_of, small_book }
+import ../testing/opening { open_book }
+import ../testing/steps { write_slip }
 
 with test_tabs
 

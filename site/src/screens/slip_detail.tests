@@ -1,7 +1,11 @@
 import test_tabs { BrowserTab, css, open_tab, role, wait }
-import ../bos_book { bos, bos_book }
 import ../rules/slips { Line }
-import ../worked_book { days_ago, open_book, problem, rows, trolley_shares, worked_book }
+import ../testing/bos_book { bos_book }
+import ../testing/dates { days_ago }
+import ../testing/fixtures { bos }
+import ../testing/opening { open_book }
+import ../testing/reading { problem, rows, trolley_shares }
+import ../testing/worked_book { worked_book }
 
 with test_tabs
 

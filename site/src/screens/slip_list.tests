@@ -1,6 +1,8 @@
 import test_tabs { css }
-import ../rules/fixtures { party_at, small_book }
-import ../worked_book { days_ago, open_book, rows }
+import ../testing/dates { days_ago }
+import ../testing/fixtures { party_at, small_book }
+import ../testing/opening { open_book }
+import ../testing/reading { rows }
 
 with test_tabs
 

@@ -1,16 +1,22 @@
-// A small book for tests. Its parties lie on one meridian, where a hundredth of a degree is 1.112
-// km.
+// The pieces that the tests' books are made of, and a small book. Its parties lie on one meridian,
+// where a hundredth of a degree is 1.112 km.
 import time { Date }
-import ./book { Book, usual_terms }
-import ./equipment { Count, DailyRent, FreeDays, LossPrice, PerKind, Terms }
-import ./parties { Party, Role }
-import ./places { Latitude, Place }
-import ./schedule { DatedTerms }
-import ./slips { Line, Movement, Slip }
+import ../rules/book { Book, usual_terms }
+import ../rules/equipment { Count, DailyRent, FreeDays, LossPrice, PerKind, Terms }
+import ../rules/parties { Party, Role }
+import ../rules/places { Latitude, Place }
+import ../rules/schedule { DatedTerms }
+import ../rules/slips { Line, Movement, Slip }
 
+// The ids in `small_book`. Every book's depot is its first party.
 pub const depot = 1
 pub const buyer = 2
 pub const grower = 3
+
+// The ids in the books that have Bos, Kok and Groen.
+pub const bos = 2
+pub const kok = 3
+pub const groen = 4
 
 pub fn counts(trolleys: Count, shelves: Count, buckets: Count) -> PerKind<Count> {
   PerKind { trolleys, shelves, buckets }
@@ -62,4 +68,8 @@ pub fn small_book(opened: Date) -> Book {
   _ = book.add_party(party_at("Green Roses", :grower, 52.35, stock: counts(12, 0, 30)))
   _ = book.add_slip(slip_of(opened, :purchase(depot), counts(100, 200, 1000)), opened)
   book
+}
+
+pub fn close_next(edit book: Book, today: Date) {
+  book.close_month(book.next_closing(today), today)
 }

@@ -1,17 +1,11 @@
 // A book in which Bos denies getting 8 of the 10 trolleys on slip 2. Kok has 6, and Groen lacks 20.
-import json
-import test_tabs { BrowserTab, open_tab }
 import time { Date }
-import ./rules/book { Book }
-import ./rules/fixtures { counts, depot, party_at, slip_of, trolley_terms }
-import ./rules/schedule { first_start }
-import ./rules/slips { Slip }
-import ./worked_book { days_ago }
-import ./rules/places
-
-pub const bos = 2
-pub const kok = 3
-pub const groen = 4
+import ../rules/book { Book }
+import ../rules/places
+import ../rules/schedule { first_start }
+import ../rules/slips { Slip }
+import ./dates { days_ago }
+import ./fixtures { bos, counts, depot, kok, party_at, slip_of, trolley_terms }
 
 // A settlement finds that all 8 arrived.
 pub fn bos_book(settled_on: Date? = none, later: [Slip] = []) -> Book {
@@ -42,12 +36,4 @@ pub fn bos_book(settled_on: Date? = none, later: [Slip] = []) -> Book {
   // They're written on a computer whose clock is a year fast.
   for slip in first + later { _ = book.add_slip(slip, days_ago(-365)) }
   book
-}
-
-pub fn restore(book: Book) -> BrowserTab {
-  tab = open_tab("/settings")
-  tab.add_file("book.json", "application/json", json.encode(book))
-  tab.type("Restore a backup", "book.json")
-  tab.click("Replace the book")
-  tab
 }

@@ -1,0 +1,29 @@
+// Reading back what the page shows.
+import test_tabs { BrowserTab, css }
+
+// Each row of the tables inside an element, with " | " between its cells.
+pub fn rows(tab: BrowserTab, within: Str) -> List<Text> {
+  cells = tab.texts(css("{within} tbody :is(td, th)"))
+  cells.chunks(tab.count(css("{within} thead th"))).map(row => row.join(" | "))
+}
+
+pub fn problem(tab: BrowserTab) -> Text { tab.texts(css(".problem")).join(" ") }
+
+// The trolleys in depots, with growers, with buyers and in dispute, as the overview has them.
+pub fn trolley_shares(tab: BrowserTab) -> Text {
+  tab.click("Overview")
+  tab.texts(css("[aria-label='Fleet of trolleys'] dd")).join(" ")
+}
+
+pub fn question(tab: BrowserTab) -> Text {
+  tab.texts(css("dialog :is(h2, p)")).join(" ").words().list().join(" ")
+}
+
+// The question about the next month, which is then declined.
+pub fn ask_about(tab: BrowserTab, month: Str) -> Text {
+  tab.click("Invoices")
+  tab.click("Close {month} 2027")
+  asked = question(tab).replace("Close {month} 2027? ", "")
+  tab.click("Cancel")
+  asked
+}
