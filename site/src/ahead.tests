@@ -4,7 +4,7 @@ import ./rules/slips { Slip }
 import ./testing/bos_book { bos_book }
 import ./testing/dates { days_ago }
 import ./testing/fixtures { bos, counts, depot, groen, kok, slip_of }
-import ./testing/opening { open_book, open_past_midnight, restore }
+import ./testing/opening { open_book, open_past_midnight, open_restored }
 import ./testing/steps { write_slip }
 
 with test_tabs
@@ -36,7 +36,7 @@ fn tomorrows(from: Int, to: Int) -> Slip {
 }
 
 test "trolleys whose dispute is settled next month aren't offered today" {
-  tab = restore(bos_book(settled_on: april_1))
+  tab = open_restored(bos_book(settled_on: april_1))
   expect offers(tab) == ["Kok → Groen, 6 trolleys"]
   expect tab.has_text(css("hgroup"), "These would save 22.7 km")
   expect left_out(tab) == ["Bos is left out, because it's {why}"]
@@ -47,7 +47,7 @@ test "trolleys whose dispute is settled next month aren't offered today" {
 
 test "they're offered once the day has come, without a reload" {
   set_time_limit(480s)
-  tab = restore(bos_book(settled_on: april_1))
+  tab = open_restored(bos_book(settled_on: april_1))
   tab.click("Handovers")
   wait(24h * 30 + 14h)
   expect offers(tab) == ["Kok → Groen, 6 trolleys"]
@@ -60,7 +60,7 @@ test "they're offered once the day has come, without a reload" {
 }
 
 test "a grower on tomorrow's slip is offered nothing until that's voided" {
-  tab = restore(bos_book(later: [tomorrows(depot, groen)]))
+  tab = open_restored(bos_book(later: [tomorrows(depot, groen)]))
   expect offers(tab).is_empty()
   expect left_out(tab) == ["Groen is left out, because it's {why}"]
   expect warnings(tab) == [on_screen]
@@ -73,14 +73,14 @@ test "a grower on tomorrow's slip is offered nothing until that's voided" {
 }
 
 test "both sides of a slip that's ahead are left out" {
-  tab = restore(bos_book(later: [tomorrows(kok, bos)]))
+  tab = open_restored(bos_book(later: [tomorrows(kok, bos)]))
   expect offers(tab).is_empty()
   expect left_out(tab) == ["Bos and Kok are left out, because each is {why}"]
 }
 
 test "every screen warns of a slip that's ahead, and leads to it" {
   set_time_limit(120s)
-  tab = restore(bos_book(settled_on: april_1))
+  tab = open_restored(bos_book(settled_on: april_1))
   for address in [
     "/", "/handovers", "/slips/1", "/parties", "/parties/3", "/settings", "/nowhere",
   ] {

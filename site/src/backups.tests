@@ -1,8 +1,8 @@
 import clock { FakeClock }
 import test_tabs { css, open_tab }
-import ./testing/opening { open_book }
+import ./testing/opening { open_book, open_in_chromium, open_saved, reload_with }
 import ./testing/reading { problem, trolley_shares }
-import ./testing/steps { write_slip }
+import ./testing/steps { choose_backup, restore_backup, write_slip }
 
 with test_tabs
 
@@ -10,13 +10,12 @@ test "a backup restores in another browser, once the clerk agrees" {
   first = open_book("/settings")
   first.click("Download a backup")
   second = open_tab("/settings", browser: "other")
-  second.add_file("book.json", "application/json", first.downloads()[0].body)
-  second.type("Restore a backup", "book.json")
+  backup = first.downloads()[0].text()
+  choose_backup(second, backup)
   expect second.is_visible("Restore a backup of 7 slips?")
   second.click("Cancel")
   expect second.is_visible("Start my own book")
-  second.type("Restore a backup", "book.json")
-  second.click("Replace the book")
+  restore_backup(second, backup)
   expect trolley_shares(second) == "79 1 15 2"
   expect not second.is_visible("Start my own book")
 }
@@ -37,16 +36,13 @@ test "a clerk is warned before the sample takes the place of their own book" {
 
 test "a file that isn't a backup leaves the book alone" {
   tab = open_book("/settings")
-  tab.add_file("other.json", "application/json", "[1, 2]")
-  tab.type("Restore a backup", "other.json")
+  choose_backup(tab, "[1, 2]")
   expect tab.is_visible("That file can't be restored. It isn't a backup of a return book.")
   expect trolley_shares(tab) == "79 1 15 2"
 }
 
 test "a saved book that can't be read is offered for download" {
-  tab = open_tab("/")
-  tab.store(:unsent, "book", "half a book")
-  tab.reload()
+  tab = open_saved("/", "half a book")
   tab.click("Download what was saved")
   expect tab.downloads()[0].text() == "half a book"
 }
@@ -55,9 +51,7 @@ const unreadable =
   "Your saved book can't be read. Download it, and then restore a backup or start over in Settings."
 
 test "trying a slip in the sample doesn't write over a book that can't be read" {
-  tab = open_tab("/")
-  tab.store(:unsent, "book", "half a book")
-  tab.reload()
+  tab = open_saved("/", "half a book")
   write_slip(tab, "Aalsmeer depot", "Spaarne Bloemen", "1")
   tab.click("Save slip")
   expect problem(tab) == unreadable
@@ -70,12 +64,8 @@ test "trying a slip in the sample doesn't write over a book that can't be read" 
 }
 
 test "a book that can't be read gives way when the clerk says so, however large it is" {
-  tab = open_tab("/settings")
-
-  // A question about layout moves the test to Chromium, whose storage has a real limit.
-  expect not tab.overflows_horizontally(css("html"))
-  tab.store(:unsent, "book", "x".repeat(3_500_000))
-  tab.reload()
+  tab = open_in_chromium("/settings")
+  reload_with(tab, "x".repeat(3_500_000))
   tab.click("Start an empty book")
   expect tab.is_visible(
     "This erases your saved book, which can't be read. Download it first if you may want it mended."
@@ -88,8 +78,7 @@ test "a book that can't be read gives way when the clerk says so, however large 
 test "a saved book that doesn't balance isn't opened" {
   tab = open_book("/")
   saved = tab.stored(:unsent, "book") else panic("it's just been stored")
-  tab.store(:unsent, "book", saved.replace(`"count":4,`, `"count":17,`))
-  tab.reload()
+  reload_with(tab, saved.replace(`"count":4,`, `"count":17,`))
   expect tab.is_visible("Download what was saved")
   expect tab.texts(css(".fleet h2"))[0] == "318 trolleys"
 }

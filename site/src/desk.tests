@@ -1,9 +1,10 @@
 // A book has the same room, whatever an earlier page has left in the browser.
 import json
-import test_tabs { BrowserTab, becomes_true, css, open_tab }
+import test_tabs { BrowserTab, becomes_true }
 import ./testing/billing_books { billed_book }
 import ./testing/old_backups { old_backup, old_billed_backup }
-import ./testing/steps { restore_text, save_details }
+import ./testing/opening { open_in_chromium }
+import ./testing/steps { restore_backup, save_details }
 
 with test_tabs
 
@@ -28,10 +29,7 @@ fn left_behind(size: Int) -> List<List<(Text, Text)>> {
 }
 
 fn open_with(stored: [(Text, Text)]) -> BrowserTab {
-  tab = open_tab("/settings")
-
-  // A question about layout moves the test to Chromium, whose storage has a real limit.
-  expect not tab.overflows_horizontally(css("html"))
+  tab = open_in_chromium("/settings")
   for (key, text) in stored { tab.store(:unsent, key, text) }
   tab.reload()
   tab
@@ -60,7 +58,7 @@ test "the very first save can use all of the browser's room" {
   set_time_limit(120s)
   tab = open_with(left_behind(1_000_000)[each(0..5)])
   full = padded(json.encode(billed_book()), 5_230_000)
-  restore_text(tab, full)
+  restore_backup(tab, full)
   tab.reload()
   expect tab.stored(:unsent, "book")?.size == full.size
 }
@@ -73,7 +71,7 @@ test "no book that can't be read is erased to make room" {
   expect tab.stored(:unsent, "book.replaced") == old_billed_backup()
 
   tab.store(:unsent, "book.unread", "the other half")
-  restore_text(tab, old_backup())
+  restore_backup(tab, old_backup())
   expect holds_just_the_book(tab)
   expect tab.stored_file("book.unread")?.text() == "the other half"
 }

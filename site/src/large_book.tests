@@ -4,7 +4,7 @@
 // 2 × €12 + 2 × €3 = €30. Trader 2 has returned 2,557 of those, and the other 148 traders 16 each.
 // Each of the 149 also got a load ten days ago, which has cost 7 × €12 + 7 × €3 + 3 × €2 = €111.
 import json
-import test_tabs { BrowserTab, css, open_tab }
+import test_tabs { BrowserTab, css }
 import ./rules/book { Book, read_book }
 import ./rules/equipment
 import ./rules/our_details { OurDetails }
@@ -13,8 +13,9 @@ import ./rules/places { Degrees }
 import ./rules/slips { Slip }
 import ./testing/dates { days_ago }
 import ./testing/fixtures { close_next, counts, depot, party_at, slip_of }
-import ./testing/reading { rows, trolley_shares }
-import ./testing/steps { save_details, write_slip }
+import ./testing/opening { open_in_chromium, reload_with }
+import ./testing/reading { download_all, rows, trolley_shares }
+import ./testing/steps { choose_backup, save_details, write_slip }
 
 with test_tabs
 
@@ -84,12 +85,8 @@ fn billed_backup() -> Text {
 }
 
 fn open_large_book(backup: Str = large_backup()) -> BrowserTab {
-  tab = open_tab("/settings")
-
-  // A question about layout moves the test to Chromium.
-  expect not tab.overflows_horizontally(css("html"))
-  tab.add_file("book.json", "application/json", backup)
-  tab.type("Restore a backup", "book.json")
+  tab = open_in_chromium("/settings")
+  choose_backup(tab, backup)
   expect tab.is_visible("Restore a backup of 10,000 slips?")
   tab.click("Replace the book")
   tab
@@ -121,8 +118,7 @@ test "a large book has its handovers, and a statement of 5,115 slips" {
   tab.visit("/parties/2")
   expect tab.is_visible("€76,821.00 rent to date")
   tab.click("Rent by issue")
-  tab.click("Download all")
-  lines = tab.downloads()[0].text().replace("\"", "").lines()[1..].map(it => it.split(',').list())
+  lines = download_all(tab)[1..].map(it => it.split(',').list())
   expect lines.size == 3 * 2558
   expect lines.sum(cells => equipment.Euros.read(cells[8]) else panic("that's the rent")) == 76_821
 }
@@ -149,12 +145,11 @@ test "a large book closes its twentieth month, and its invoices add up to its re
   tab.click("Close the month")
   expect tab.is_visible("February 2027 is closed.")
   tab.reload()
-  tab.click("Download all")
-  lines = tab.downloads()[0].text().replace("\"", "").lines()[1..].map(it => it.split(',').list())
+  lines = download_all(tab)[1..].map(it => it.split(',').list())
   expect lines.sum(cells => equipment.Euros.read(cells[4]) else panic("that's the total"))
     == 161_756
-  expect lines.count(cells => cells[5].trim() != "0.00") == 149
-  expect lines.all(cells => cells[6].trim() == "2028-02-29")
+  expect lines.count(cells => cells[5] != "0.00") == 149
+  expect lines.all(cells => cells[6] == "2028-02-29")
 }
 
 // 10,400 slips, as the page from before our details saved them. The browser can just hold it twice.
@@ -168,11 +163,9 @@ test "a large book from before our details closes all 20 months, even if it had 
   set_time_limit(600s)
   old_text = half_full_old_book()
   expect 2_600_000 < old_text.size < 2_621_300
-  tab = open_tab("/settings")
-  expect not tab.overflows_horizontally(css("html"))
+  tab = open_in_chromium("/settings")
   if each(true, false) {
-    tab.store(:unsent, "book", old_text)
-    tab.reload()
+    reload_with(tab, old_text)
     save_details(tab, name: "Trolley Pool")
   } else {
     // This is what the page left behind when it first saved such a book.

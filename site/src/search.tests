@@ -1,7 +1,7 @@
 // The search boxes of all the tables that have one.
 import clock { FakeClock }
 import json
-import test_tabs { BrowserTab, css, open_blank_tab, wait }
+import test_tabs { BrowserTab, css, wait }
 import unicode
 import ./rules/book { Book }
 import ./rules/our_details { OurDetails }
@@ -11,8 +11,9 @@ import ./testing/dates { in_2027 }
 import ./testing/fixtures {
   bos, buyer, close_next, counts, depot, grower, party_at, slip_of, small_book,
 }
-import ./testing/opening { open_book }
+import ./testing/opening { open_book, open_in }
 import ./testing/reading { rows }
+import ./testing/steps { pay }
 
 // The clock says 1 June.
 with test_tabs, Clock = FakeClock { ms: 1_811_851_200_000 }
@@ -54,9 +55,7 @@ test "invoices are found by their months, amounts, numbers and marks" {
   expect found(tab, "No. 3").has(3)
 
   tab.visit("/parties/{bos}")
-  tab.click("Record a payment")
-  tab.type("Amount in €", "80")
-  tab.click("Save payment")
+  pay(tab, "80")
   tab.click("Invoices")
   expect found(tab, "Overdue") == numbers(2, 11)
 }
@@ -106,10 +105,7 @@ const tables: List<(Text, Text?, Text, List<Int>)> = [
 // The words are read from the screen, so this covers whatever a cell is later made to show.
 test "in every table and language, each row is found by all of its words, backward and in capitals" {
   set_time_limit(120s)
-  tab = open_blank_tab()
-  tab.set_language(each("en-US", "nl-NL", "fr", "ar-EG"))
-  tab.visit("/")
-  tab.store(:unsent, "book", json.encode(varied_book()))
+  tab = open_in(each("en-US", "nl-NL", "fr", "ar-EG"), "/", json.encode(varied_book()))
   for (address, opener, within, unsearched) in tables {
     tab.visit(address)
     if opener is some(label) { tab.click(label) }

@@ -1,60 +1,47 @@
 import random
-import test_tabs { BrowserTab, open_blank_tab }
-import ../rules/book { Book, read_book }
+import test_tabs { BrowserTab }
 import ../rules/equipment { Kind }
 import ../testing/fixtures { bos }
 import ../testing/old_backups { old_backup }
-import ../testing/reading { problem }
+import ../testing/opening { open_in }
+import ../testing/reading { problem, stored_book }
+import ../testing/steps { send_payment }
 
-fn open_in(language: Str, address: Str) -> BrowserTab {
-  tab = open_blank_tab()
-  tab.set_language(language)
-  tab.visit(address)
-  tab.store(:unsent, "book", old_backup())
-  tab.reload()
-  tab
-}
-
-fn stored(tab: BrowserTab) -> Book {
-  read_book(tab.stored(:unsent, "book") else panic("the book's been stored"))
-}
-
-// Gives the amount that was saved. If there's none, the form is left open.
-fn pay(tab: BrowserTab, typed: Str) -> Euros? {
-  count = stored(tab).payments.size
+// Tries a payment. If none is saved, the form is left open for the next try.
+fn amount_saved(tab: BrowserTab, typed: Str) -> Euros? {
+  count = stored_book(tab).payments.size
   if not tab.is_visible("Save payment") { tab.click("Record a payment") }
-  tab.type("Amount in €", typed)
-  tab.click("Save payment")
-  stored(tab).payments.get(count)?.amount
+  send_payment(tab, typed)
+  stored_book(tab).payments.get(count)?.amount
 }
 
 // Gives whether that changed the book.
 fn save_figure(tab: BrowserTab, label: Str, typed: Str) -> Bool {
-  before = stored(tab)
+  before = stored_book(tab)
   tab.type(label, typed)
   tab.click("Save terms")
-  stored(tab) != before
+  stored_book(tab) != before
 }
 
 test "a payment is read as a bank writes it, in Dutch and in English" with test_tabs {
   set_time_limit(120s)
-  tab = open_in(each("nl-NL", "en-US"), "/parties/{bos}")
+  tab = open_in(each("nl-NL", "en-US"), "/parties/{bos}", old_backup())
   for typed in ["1.250,00", "1,250.00", "1250,00", "1250.0", "1250"] {
-    expect pay(tab, typed) == 1250
+    expect amount_saved(tab, typed) == 1250
   }
 
-  expect pay(tab, "12,5") == 12.50 and pay(tab, "1.250.000") == 1_250_000
+  expect amount_saved(tab, "12,5") == 12.50 and amount_saved(tab, "1.250.000") == 1_250_000
   for typed in ["1.250", "1,250", "1.25,00", "1.250.00", "1.250,005"] {
-    expect pay(tab, typed) is none and problem(tab) == how_to_write
+    expect amount_saved(tab, typed) is none and problem(tab) == how_to_write
   }
 }
 
 test "so are a loss price and a daily rent" with test_tabs {
   set_time_limit(120s)
-  tab = open_in(each("nl-NL", "en-US"), "/settings")
+  tab = open_in(each("nl-NL", "en-US"), "/settings", old_backup())
   expect save_figure(tab, "Loss price for a trolley", "1.250,00")
   expect save_figure(tab, "Daily rent for a trolley", "0,35")
-  saved = stored(tab).terms.sets[1].kinds.trolleys
+  saved = stored_book(tab).terms.sets[1].kinds.trolleys
   expect saved.loss_price == 1250 and saved.daily_rent == 0.35
   expect not save_figure(tab, "Daily rent for a trolley", "0.125")
   expect problem(tab) == "Daily rent for a trolley: {how_to_write}"
@@ -89,10 +76,10 @@ test "every field for an amount reads every way of writing one, in any language"
   set_time_limit(120s)
   languages = ["nl-NL", "en-US", "fr", "de-CH", "ar-EG"]
   at = each(0..languages.size)
-  tab = open_in(languages[at], "/parties/{bos}")
+  tab = open_in(languages[at], "/parties/{bos}", old_backup())
   for seed in 100 * at..100 * at + 6 {
     (amount, typed) = drawn(seed, 1_000_000_000)
-    expect pay(tab, typed) == amount
+    expect amount_saved(tab, typed) == amount
   }
 
   tab.click("Settings")
@@ -101,17 +88,17 @@ test "every field for an amount reads every way of writing one, in any language"
     (rent, price) = (drawn(seed, 1000), drawn(seed + 1, 1_000_000))
     tab.type("Daily rent for a {kind.one}", rent.1)
     expect save_figure(tab, "Loss price for a {kind.one}", price.1)
-    saved = stored(tab).terms.sets[1].kinds.of(kind)
+    saved = stored_book(tab).terms.sets[1].kinds.of(kind)
     expect saved.daily_rent == rent.0 and saved.loss_price == price.0
   }
 }
 
 test "the limits are as they were, however an amount is written" with test_tabs {
   set_time_limit(120s)
-  tab = open_in("nl-NL", "/parties/{bos}")
-  expect pay(tab, "1.000.000.000,01") is none
+  tab = open_in("nl-NL", "/parties/{bos}", old_backup())
+  expect amount_saved(tab, "1.000.000.000,01") is none
   expect problem(tab) == "A payment can't be over €1,000,000,000."
-  expect pay(tab, "1.000.000.000") == 1_000_000_000
+  expect amount_saved(tab, "1.000.000.000") == 1_000_000_000
   tab.click("Settings")
   for (label, most, limit) in [
     ("Daily rent for a shelf", "1.000", "1,000"),

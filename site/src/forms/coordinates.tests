@@ -1,14 +1,8 @@
-import test_tabs { BrowserTab, open_blank_tab }
+import test_tabs { BrowserTab }
 import ../rules/book { read_book }
+import ../testing/opening { open_in }
 import ../testing/reading { problem }
 import ./party_draft { PartyDraft }
-
-fn open_in(language: Str) -> BrowserTab {
-  tab = open_blank_tab()
-  tab.set_language(language)
-  tab.visit("/parties")
-  tab
-}
 
 // Tries to add a party in Lisserbroek, and gives the coordinates that were saved, if any.
 fn add_at(tab: BrowserTab, name: Str, latitude: Str, longitude: Str) -> Text? {
@@ -25,7 +19,7 @@ fn add_at(tab: BrowserTab, name: Str, latitude: Str, longitude: Str) -> Text? {
 test "coordinates take a point or a comma, and any number of decimals, in any language"
     with test_tabs {
   set_time_limit(120s)
-  tab = open_in(each("nl-NL", "en-US", "de", "fr", "ar-EG"))
+  tab = open_in(each("nl-NL", "en-US", "de", "fr", "ar-EG"), "/parties")
   expect add_at(tab, "Asters", "52.257", "4.572") == "52.257000 4.572000"
   expect add_at(tab, "Begonias", "52,257", "4,572") == "52.257000 4.572000"
   expect add_at(tab, "Crocuses", "52.25712345678901", "4.5721235") == "52.257123 4.572124"
@@ -35,7 +29,7 @@ test "coordinates take a point or a comma, and any number of decimals, in any la
 
 test "a coordinate that's out of range or isn't a number is refused, with a reason" with test_tabs {
   set_time_limit(120s)
-  tab = open_in(each("nl-NL", "en-US"))
+  tab = open_in(each("nl-NL", "en-US"), "/parties")
   for wrong in ["52257", "90.5", "52.2.5", "north"] {
     expect add_at(tab, "Asters", wrong, "4.572") is none
     expect problem(tab) == "Give the latitude as a number from -90 to 90."

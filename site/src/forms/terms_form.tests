@@ -2,14 +2,14 @@ import json
 import random
 import test_tabs { BrowserTab, css }
 import time { Date }
-import ../rules/book { Book, read_book }
+import ../rules/book { Book }
 import ../rules/equipment { Euros, Kind, Terms, per_kind }
-import ../rules/schedule { DatedTerms, first_start }
+import ../rules/schedule { DatedTerms }
 import ../testing/billing_books { plain_book, raised_book }
 import ../testing/dates { in_2027 }
 import ../testing/fixtures { trolley_terms }
 import ../testing/opening { open_book }
-import ../testing/reading { ask_about }
+import ../testing/reading { ask_about, stored_book }
 import ../testing/steps { close_in }
 
 with test_tabs
@@ -48,16 +48,12 @@ test "backdating a loss price leaves the old rent and the later terms as they we
   expect totals(tab)[2..] == ["€328.00", "€140.00", "€106.50"]
 }
 
-fn stored_terms(tab: BrowserTab) -> List<DatedTerms> {
-  read_book(tab.stored(:unsent, "book") else panic("the book's been stored")).terms.sets
-}
-
 test "a figure that isn't typed comes from the newest terms, even if this tab missed their saving" {
   tab = open_book("/settings", plain_book())
   tab.type("Loss price for a trolley", "70")
   tab.store(:unsent, "book", json.encode(raised_book()), is_heard: false)
   tab.click("Save terms")
-  expect stored_terms(tab)[1..]
+  expect stored_book(tab).terms.sets[1..]
     == [trolley_terms(in_2027(2, 15), 5, 1.50, 90), trolley_terms(in_2027(3, 1), 5, 1.50, 70)]
 }
 
@@ -148,7 +144,7 @@ test "whatever is typed, chosen and saved, just the typed figures differ from th
       :save => {
         tab.click("Save terms")
         model.save()
-        expect stored_terms(tab) == model.terms()
+        expect stored_book(tab).terms.sets == model.terms()
       }
     }
 

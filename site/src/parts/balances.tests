@@ -4,17 +4,10 @@ import ../testing/billing_books { billed_book }
 import ../testing/dates { in_2027 }
 import ../testing/fixtures { bos, close_next, depot }
 import ../testing/opening { open_book }
-import ../testing/reading { problem, rows }
-import ../testing/steps { restore_text }
+import ../testing/reading { controls, problem, rows }
+import ../testing/steps { pay, restore_backup }
 
 with test_tabs
-
-fn pay(tab: BrowserTab, amount: Str, date: Str? = none) {
-  tab.click("Record a payment")
-  tab.type("Amount in €", amount)
-  if date is some(typed) { tab.type("Paid on", typed) }
-  tab.click("Save payment")
-}
 
 // The balance, and then what's unpaid on each invoice, newest first.
 fn standing(tab: BrowserTab) -> List<Text> {
@@ -62,7 +55,7 @@ test "payments cover the oldest invoices until they're voided, and a backup keep
   tab.click("Replace the book")
   tab.click("Invoices")
   expect tab.is_visible("There are no growers or buyers yet.")
-  restore_text(tab, tab.downloads()[0].text())
+  restore_backup(tab, tab.downloads()[0].text())
   expect everything(tab) == before
 }
 
@@ -103,7 +96,7 @@ test "a payment doesn't go to whoever has that id in another book" {
   tab = open_book("/parties/{bos}", billed_book())
   tab.click("Record a payment")
   tab.type("Amount in €", "8")
-  restore_text(open_tab("/"), json.encode(billed_book()).replace("Bos", "Smit"))
+  restore_backup(open_tab("/"), json.encode(billed_book()).replace("Bos", "Smit"))
   tab.click("Save payment")
   expect problem(tab) == "Bos has been changed meanwhile. Please open it again."
 }
@@ -123,7 +116,7 @@ test "a statement is printed with all of its invoices and payments" {
   expect rows(tab, ".invoices .print-only").size == 30
   expect rows(tab, ".payments .print-only")
     == List.filled(28, Text("Mar 1, 2027 | €1.00 | Received"))
-  expect not tab.is_visible(css("button, input, select"))
+  expect controls(tab).is_empty()
 }
 
 test "a statement with neither has no balance on paper" {

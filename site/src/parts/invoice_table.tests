@@ -8,8 +8,8 @@ import ../testing/dates { in_2027 }
 import ../testing/fixtures { bos, depot, groen }
 import ../testing/old_backups { old_billed_backup }
 import ../testing/opening { open_book }
-import ../testing/reading { rows }
-import ../testing/steps { close_in, restore_text, save_details }
+import ../testing/reading { download_all, rows }
+import ../testing/steps { close_in, pay, restore_backup, save_details }
 
 with test_tabs
 
@@ -19,18 +19,6 @@ fn due(tab: BrowserTab) -> List<Text> { tab.texts(css(".invoices td:last-child")
 fn overdue(tab: BrowserTab) -> Text {
   marked = rows(tab, ".invoices").filter(row => row.ends_with("Overdue")).reversed()
   marked.map(row => Text(row.cut_text(" | ").0)).join(", ")
-}
-
-fn file_lines(tab: BrowserTab) -> List<Text> {
-  tab.click("Download all")
-  file = tab.downloads().last() else panic("it's just been downloaded")
-  file.text().replace("\"", "").lines().map(line => "{line.trim()}")
-}
-
-fn pay(tab: BrowserTab, amount: Str) {
-  tab.click("Record a payment")
-  tab.type("Amount in €", amount)
-  tab.click("Save payment")
 }
 
 test "the lists and the file have the due dates" {
@@ -43,7 +31,7 @@ test "the lists and the file have the due dates" {
     "No. 2 | Mar 1, 2027 | January 2027 | Kok | €12.00 | €12.00 | Mar 15, 2027",
     "No. 1 | Mar 1, 2027 | January 2027 | Bos | €80.00 | €80.00 | Mar 15, 2027",
   ]
-  expect file_lines(tab)[3] == "3,2027-03-01,2027-02,Bos,328.00,328.00,2027-03-15"
+  expect download_all(tab)[3] == "3,2027-03-01,2027-02,Bos,328.00,328.00,2027-03-15"
   tab.visit("/parties/{bos}")
   expect due(tab) == ["Mar 15, 2027", "Mar 15, 2027"]
 }
@@ -84,7 +72,7 @@ test "a credit note has no due date, and what it covers isn't overdue"
   close_in(tab, "March")
   expect due(tab)[5..] == ["Apr 15, 2027", "", "Apr 15, 2027"]
   expect overdue(tab) == "No. 1, No. 3, No. 5"
-  expect file_lines(tab)[6..] == [
+  expect download_all(tab)[6..] == [
     "6,2027-04-01,2027-03,Bos,232.50,232.50,2027-04-15",
     "7,2027-04-01,2027-03,Kok,-152.00,0.00,",
     "8,2027-04-01,2027-03,Groen,663.50,663.50,2027-04-15",
@@ -142,9 +130,9 @@ test "a backup keeps the details and the due dates, and an older one has neither
   tab.click("Start an empty book")
   tab.click("Replace the book")
   expect everything(tab) == ("|||", [], "")
-  restore_text(tab, tab.downloads()[0].text())
+  restore_backup(tab, tab.downloads()[0].text())
   expect everything(tab) == before
 
-  restore_text(tab, old_billed_backup())
+  restore_backup(tab, old_billed_backup())
   expect everything(tab) == ("|||", before.1.map(row => row.replace("Mar 15, 2027", "")), "")
 }

@@ -4,7 +4,6 @@
 import json
 import time { Date }
 import ../testing/fixtures { counts, depot, slip_of, small_book }
-import ../testing/steps { save_details }
 import ./book { Book, read_book, usual_terms }
 import ./equipment { Count, DailyRent, Euros, Kind, PerKind, Terms, per_kind }
 import ./invoices { InvoiceLine, Month }

@@ -2,9 +2,9 @@ import test_tabs { BrowserTab, css, open_tab, wait }
 import ../testing/billing_books { raised_book }
 import ../testing/fixtures { bos }
 import ../testing/old_backups { old_backup }
-import ../testing/opening { open_book }
+import ../testing/opening { open_book, open_saved }
 import ../testing/reading { rows }
-import ../testing/steps { restore_text, save_trolley_rent }
+import ../testing/steps { restore_backup, save_trolley_rent }
 
 with test_tabs
 
@@ -44,7 +44,7 @@ const usual = "3 days free, €0.15 a day, €0.00 if lost | 7 days free, €0.0
 
 test "terms from 15 February leave the rent before that as it was, until they're removed" {
   tab = open_tab("/")
-  restore_text(tab, old_backup())
+  restore_backup(tab, old_backup())
   expect rents(tab) == ["€285.00", "€82.00", "€128.00"]
   tab.click("Settings")
   tab.type("Free days for a trolley", "5")
@@ -61,9 +61,7 @@ test "terms from 15 February leave the rent before that as it was, until they're
 }
 
 test "a book that the page saved before terms had dates opens by itself" {
-  tab = open_tab("/")
-  tab.store(:unsent, "book", old_backup())
-  tab.reload()
+  tab = open_saved("/", old_backup())
   expect rents(tab) == ["€285.00", "€82.00", "€128.00"]
 }
 

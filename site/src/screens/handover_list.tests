@@ -7,6 +7,7 @@ import ../testing/dates { days_ago }
 import ../testing/fixtures { counts, depot, party_at, slip_of }
 import ../testing/opening { open_book }
 import ../testing/reading { problem, trolley_shares }
+import ../testing/steps { restore_backup }
 import ../testing/worked_book { worked_book }
 
 with test_tabs
@@ -116,17 +117,10 @@ test "a draft that's dropped changes nothing, and a skipped trip can be brought 
   expect tab.is_visible("11 trolleys")
 }
 
-fn restore(tab: BrowserTab, backup: Str) {
-  tab.click("Settings")
-  tab.add_file("book.json", "application/json", backup)
-  tab.type("Restore a backup", "book.json")
-  tab.click("Replace the book")
-}
-
 test "a trip that was skipped in one book doesn't hide another book's" {
   tab = open_book("/handovers")
   tab.click("Skip {trip}")
-  restore(tab, json.encode(worked_book()).replace("Green Roses", "Tulip Fields"))
+  restore_backup(tab, json.encode(worked_book()).replace("Green Roses", "Tulip Fields"))
   expect totals(tab)[0] == "22.2 km"
   expect tab.texts(css(".suggestion h2")) == ["Bloom Export → Tulip Fields"]
   expect not tab.is_visible("Bring back 1 skipped")
@@ -137,7 +131,7 @@ test "a skip applies just while the book has both of its parties, whichever tab 
   (was, now) = each(("Bloom Export", "Posies"), ("Green Roses", "Tulips"), ("Auction", "Yard"))
   (tab, other) = (open_book("/handovers"), open_tab("/"))
   tab.click("Skip {trip}")
-  restore(other, json.encode(worked_book()).replace(was, now))
+  restore_backup(other, json.encode(worked_book()).replace(was, now))
   expect tab.is_visible("Bring back 1 skipped") == (was == "Auction")
   expect tab.count(css(".suggestion")) == if was == "Auction" { 0 } else { 1 }
 }

@@ -6,7 +6,7 @@ import ../testing/billing_books { billed_book, pool_details, raised_book }
 import ../testing/dates { in_2027 }
 import ../testing/fixtures { bos, close_next, counts, depot, groen, kok, slip_of, trolley_terms }
 import ../testing/opening { open_book }
-import ../testing/reading { rows }
+import ../testing/reading { controls, rows }
 import ../testing/steps { close_in, save_details, save_trolley_rent }
 
 with test_tabs
@@ -19,8 +19,6 @@ fn shown(tab: BrowserTab) -> List<Text> {
 fn around_table(tab: BrowserTab) -> List<Text> {
   tab.texts(css(".sender > *, .addressee > *, .total, .request"))
 }
-
-fn has_controls(tab: BrowserTab) -> Bool { tab.is_visible(css("button, input, select, nav")) }
 
 test "an invoice has its number, date, party and lines" {
   tab = open_book("/invoices", billed_book())
@@ -75,7 +73,7 @@ test "the sample's first invoice is printed with its lines, and no controls" {
   save_trolley_rent(tab, "2027-03-01", "1.50")
   close_in(tab, "January")
   tab.click("No. 1")
-  expect has_controls(tab)
+  expect controls(tab).has("button")
   tab.click("Print")
   tab.set_printing(true)
   expect shown(tab) == [
@@ -88,7 +86,7 @@ test "the sample's first invoice is printed with its lines, and no controls" {
     "Rent | 432 bucket-days | €0.02 | €8.64",
     "Total €216.54",
   ]
-  expect not has_controls(tab) and not tab.is_visible(css(".unpaid, .notice"))
+  expect controls(tab).is_empty() and not tab.is_visible(css(".unpaid, .notice"))
 }
 
 test "a long invoice is printed whole" {
@@ -128,7 +126,7 @@ test "an invoice says who it's from and how to pay, and still does once the deta
   tab.visit("/invoices/3")
   expect around_table(tab) == issued
   tab.set_printing(true)
-  expect around_table(tab) == issued and not has_controls(tab)
+  expect around_table(tab) == issued and controls(tab).is_empty()
 }
 
 test "an invoice leaves out each detail that's blank" {

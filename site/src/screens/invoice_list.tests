@@ -9,7 +9,7 @@ import ../testing/fixtures {
   close_next, counts, depot, groen, kok, slip_of, small_book, trolley_terms,
 }
 import ../testing/opening { open_book }
-import ../testing/reading { ask_about, question, rows }
+import ../testing/reading { ask_about, download_all, question, rows }
 import ../testing/steps { close_in, save_trolley_price, save_trolley_rent }
 
 with test_tabs
@@ -122,9 +122,9 @@ test "the file has every invoice, under the name that it was issued to"
   tab.type("Name", "Kok BV")
   tab.click("Save party")
   close_in(tab, "March")
-  tab.click("Download all")
+  lines = download_all(tab)
   expect tab.downloads()[0].name == "Invoices to 2027-04-01.csv"
-  expect tab.downloads()[0].text().replace("\"", "").lines().map(line => "{line.trim()}") == [
+  expect lines == [
     "number,date,month,party,total,unpaid,due",
     "1,2027-03-01,2027-01,Bos,80.00,80.00,",
     "2,2027-03-01,2027-01,Kok,12.00,0.00,",

@@ -5,14 +5,10 @@ import ../rules/slips { Slip }
 import ../testing/dates { days_ago }
 import ../testing/fixtures { buyer, counts, depot, slip_of, small_book }
 import ../testing/opening { open_book }
-import ../testing/reading { problem, rows }
+import ../testing/reading { download_all, problem, rows }
+import ../testing/steps { restore_backup }
 
 with test_tabs
-
-fn download(tab: BrowserTab) -> List<Text> {
-  tab.click("Download all")
-  tab.downloads()[0].text().replace("\"", "").lines().map(line => "{line.trim()}")
-}
 
 test "a statement lists what's still owed, oldest first" {
   tab = open_book("/parties/2")
@@ -46,7 +42,7 @@ test "the rent comes to the same by month and by issue" {
     "Buckets | 100 | Jan 25, 2027, No. 2 | Feb 14, 2027, No. 4 | 13 | €26.00",
   ]
 
-  lines = download(tab)
+  lines = download_all(tab)
   expect lines.size == 7 and lines[3] == "3,Trolleys,4,2027-01-25,2,2027-02-14,4,17,81.60,handed on"
 }
 
@@ -85,7 +81,7 @@ const four_in_dispute: List<Text> = [
 test "trolleys in an open dispute aren't shown as handed on" {
   tab = open_issues([return_of(10, ago: 25, disputed: 4)])
   expect rows(tab, ".details") == four_in_dispute
-  expect download(tab) == [
+  expect download_all(tab) == [
     "line,equipment,count,issued,issue_slip,returned,return_slip,days_charged,rent,status",
     "1,Trolleys,6,2027-01-30,2,2027-02-04,3,2,14.40,handed on",
     "2,Trolleys,4,2027-01-30,2,2027-02-04,3,2,9.60,in dispute",
@@ -156,7 +152,7 @@ test "of one issue's trolleys, those in hand the longest without a break go firs
 test "lines go by their slips' dates, however late the settlement, and the file marks a loss" {
   loss = slip_of(days_ago(20), :loss(buyer), counts(1, 0, 0))
   tab = open_issues([settled(return_of(4, ago: 25, disputed: 4), ago: 9, arrived: 4), loss])
-  expect download(tab)[1..] == [
+  expect download_all(tab)[1..] == [
     "1,Trolleys,4,2027-01-30,2,2027-02-04,3,2,9.60,handed on",
     "2,Trolleys,1,2027-01-30,2,2027-02-09,4,7,8.40,lost",
     "3,Trolleys,5,2027-01-30,2,,,27,162.00,still owed",
@@ -205,11 +201,11 @@ test "an edit or a removal doesn't fall on whoever has that id in another book" 
   (editing, removing) = (open_book("/parties/3", small_book(days_ago(1))), open_tab("/parties/3"))
   editing.click("Edit")
   removing.click("Remove")
-  other = json.encode(small_book(days_ago(1))).replace("Green Roses", "Tulip Fields")
   settings = open_tab("/settings")
-  settings.add_file("other.json", "application/json", other)
-  settings.type("Restore a backup", "other.json")
-  settings.click("Replace the book")
+  restore_backup(
+    settings,
+    json.encode(small_book(days_ago(1))).replace("Green Roses", "Tulip Fields"),
+  )
 
   editing.click("Save party")
   removing.click("Remove party")

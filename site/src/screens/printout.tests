@@ -4,7 +4,8 @@ import ../rules/book { Book }
 import ../rules/equipment { Euros }
 import ../testing/dates { days_ago }
 import ../testing/fixtures { buyer, counts, depot, slip_of, small_book }
-import ../testing/opening { open_book }
+import ../testing/opening { open_book, reload_with }
+import ../testing/reading { controls }
 import ../testing/steps { write_slip }
 
 with test_tabs
@@ -19,8 +20,6 @@ fn sum_of_lines(tab: BrowserTab) -> Euros {
   tab.texts(css(".details tbody tr > :last-child")).sum(it => amount(it))
 }
 
-fn has_controls(tab: BrowserTab) -> Bool { tab.is_visible(css("button, input, select")) }
-
 test "a printed statement has all of its lines, whichever page or filter is on screen" {
   set_time_limit(120s)
   tab = open_tab("/parties/4")
@@ -30,14 +29,14 @@ test "a printed statement has all of its lines, whichever page or filter is on s
   printed = lines(tab)
   expect printed.size == 34 and sum_of_lines(tab) == 1028.70
   expect tab.texts(css(".details :is(h2, h3)")) == ["€1,028.70 rent to date", "Rent by issue"]
-  expect not has_controls(tab)
+  expect controls(tab).is_empty()
   tab.set_printing(false)
-  expect lines(tab) == printed[25..] and has_controls(tab)
+  expect lines(tab) == printed[25..] and controls(tab).has("button")
 
   tab.click("Filter by Equipment")
   tab.click(role(:checkbox, "Trolleys"))
   tab.set_printing(true)
-  expect lines(tab) == printed and not has_controls(tab)
+  expect lines(tab) == printed and controls(tab).is_empty()
   tab.set_printing(false)
   expect lines(tab) == printed.filter(it => it.starts_with("Trolleys"))
 }
@@ -64,7 +63,7 @@ fn long_book() -> Book {
 fn expect_whole_printout(tab: BrowserTab, title: Str, whole: [Text]) {
   before = tab.screen()
   tab.set_printing(true)
-  expect lines(tab) == whole and not has_controls(tab)
+  expect lines(tab) == whole and controls(tab).is_empty()
   headings = tab.texts(css(".details :is(h2, h3)"))
   expect headings.last() == title
   if title != "Its slips" { expect sum_of_lines(tab) == amount(headings[0].cut(' ').0) }
@@ -123,13 +122,12 @@ test "no notice puts a button on a printout" {
     write_slip(tab, "Aalsmeer depot", "Spaarne Bloemen", "1")
     tab.click("Save slip")
   } else if notice == "Download what was saved" {
-    tab.store(:unsent, "book", "half a book")
-    tab.reload()
+    reload_with(tab, "half a book")
   }
 
   expect tab.is_visible(notice)
   tab.set_printing(true)
-  expect not has_controls(tab)
+  expect controls(tab).is_empty()
 }
 
 test "the Print button prints every line, and leaves the screen as it was" {

@@ -1,13 +1,46 @@
 // Ways to open the page with a book in it.
 import json
-import test_tabs { BrowserTab, open_tab, wait }
+import test_tabs { BrowserTab, css, open_blank_tab, open_tab, wait }
 import ../rules/book { Book }
+import ./steps { restore_backup }
 import ./worked_book { worked_book }
 
 pub fn open_book(address: Str, book: Book = worked_book()) -> BrowserTab {
+  open_saved(address, json.encode(book))
+}
+
+// `saved` is the book's text in the browser, which needn't be one that the page can read.
+pub fn open_saved(address: Str, saved: Str) -> BrowserTab {
   tab = open_tab(address)
-  tab.store(:unsent, "book", json.encode(book))
+  reload_with(tab, saved)
+  tab
+}
+
+pub fn reload_with(tab: BrowserTab, saved: Str) {
+  tab.store(:unsent, "book", saved)
   tab.reload()
+}
+
+// The book comes in as a backup, and not from the browser's storage.
+pub fn open_restored(book: Book) -> BrowserTab {
+  tab = open_tab("/settings")
+  restore_backup(tab, json.encode(book))
+  tab
+}
+
+// With no book, this shows the sample.
+pub fn open_in(language: Str, address: Str, saved: Str? = none) -> BrowserTab {
+  tab = open_blank_tab()
+  tab.set_language(language)
+  tab.visit(address)
+  if saved is some(text) { reload_with(tab, text) }
+  tab
+}
+
+// A question about layout moves the test to Chromium, whose storage has a real limit.
+pub fn open_in_chromium(address: Str) -> BrowserTab {
+  tab = open_tab(address)
+  expect not tab.overflows_horizontally(css("html"))
   tab
 }
 
@@ -18,13 +51,5 @@ pub fn open_past_midnight(address: Str, book: Book = worked_book()) -> BrowserTa
   wait(30s)
   tab.reload()
   wait(15h - 20s)
-  tab
-}
-
-pub fn restore(book: Book) -> BrowserTab {
-  tab = open_tab("/settings")
-  tab.add_file("book.json", "application/json", json.encode(book))
-  tab.type("Restore a backup", "book.json")
-  tab.click("Replace the book")
   tab
 }

@@ -1,5 +1,6 @@
 // Reading back what the page shows.
 import test_tabs { BrowserTab, css }
+import ../rules/book { Book, read_book }
 
 // Each row of the tables inside an element, with " | " between its cells.
 pub fn rows(tab: BrowserTab, within: Str) -> List<Text> {
@@ -26,4 +27,21 @@ pub fn ask_about(tab: BrowserTab, month: Str) -> Text {
   asked = question(tab).replace("Close {month} 2027? ", "")
   tab.click("Cancel")
   asked
+}
+
+pub fn stored_book(tab: BrowserTab) -> Book {
+  read_book(tab.stored(:unsent, "book") else panic("the book's been stored"))
+}
+
+// Downloads a table's CSV file, and gives its lines without their quotation marks.
+pub fn download_all(tab: BrowserTab) -> List<Text> {
+  tab.click("Download all")
+  file = tab.downloads().last() else panic("it's just been downloaded")
+  file.text().replace("\"", "").lines().map(line => "{line.trim()}")
+}
+
+// The kinds of control that show. A printout should have none.
+pub fn controls(tab: BrowserTab) -> List<Text> {
+  kinds: List<Text> = ["button", "input", "select", "nav"]
+  kinds.filter(kind => tab.is_visible(css(kind)))
 }

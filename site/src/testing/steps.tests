@@ -9,13 +9,6 @@ pub fn write_slip(tab: BrowserTab, from: Str, to: Str, trolleys: Str) {
   tab.type(role(:field, "Trolleys"), trolleys)
 }
 
-pub fn restore_text(tab: BrowserTab, backup: Str) {
-  tab.click("Settings")
-  tab.add_file("book.json", "application/json", backup)
-  tab.type("Restore a backup", "book.json")
-  tab.click("Replace the book")
-}
-
 pub fn save_trolley_rent(tab: BrowserTab, start: Str, rent: Str) {
   tab.click("Settings")
   tab.type("Starting on", start)
@@ -49,4 +42,28 @@ pub fn close_in(tab: BrowserTab, month: Str) {
   tab.click("Invoices")
   tab.click("Close {month} 2027")
   tab.click("Close the month")
+}
+
+// Chooses a file to restore, and leaves the question unanswered.
+pub fn choose_backup(tab: BrowserTab, backup: Str) {
+  if tab.address() != "/settings" { tab.click("Settings") }
+  tab.add_file("book.json", "application/json", backup)
+  tab.type("Restore a backup", "book.json")
+}
+
+pub fn restore_backup(tab: BrowserTab, backup: Str) {
+  choose_backup(tab, backup)
+  tab.click("Replace the book")
+}
+
+pub fn pay(tab: BrowserTab, amount: Str, date: Str? = none) {
+  tab.click("Record a payment")
+  send_payment(tab, amount, date)
+}
+
+// Fills in the form for a payment, which is open already, and saves it.
+pub fn send_payment(tab: BrowserTab, amount: Str, date: Str? = none) {
+  tab.type("Amount in €", amount)
+  if date is some(typed) { tab.type("Paid on", typed) }
+  tab.click("Save payment")
 }
