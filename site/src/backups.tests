@@ -1,5 +1,5 @@
-import clock { FakeClock }
 import test_tabs { css, open_tab }
+import ./testing/dates { clock_at }
 import ./testing/opening { open_book, open_in_chromium, open_saved, reload_with }
 import ./testing/reading { problem, trolley_shares }
 import ./testing/steps { choose_backup, restore_backup, write_slip }
@@ -110,7 +110,7 @@ test "a clerk is told when a save fails, and is asked before that change is lost
 }
 
 test "the book opens on a computer whose clock has been reset to 2000"
-    with Clock = FakeClock { ms: 946_728_000_000 } {
+    with Clock = clock_at("2000-01-01", "12:00") {
   tab = open_book("/settings")
   tab.click("Download a backup")
   expect tab.downloads()[0].name == "return-book-2000-01-01.json"

@@ -1,5 +1,4 @@
 // The search boxes of all the tables that have one.
-import clock { FakeClock }
 import json
 import test_tabs { BrowserTab, css, wait }
 import unicode
@@ -7,16 +6,15 @@ import ./rules/book { Book }
 import ./rules/our_details { OurDetails }
 import ./rules/slips { Slip }
 import ./testing/billing_books { billed_book }
-import ./testing/dates { in_2027 }
+import ./testing/dates { clock_at, in_2027 }
 import ./testing/fixtures {
-  bos, buyer, close_next, counts, depot, grower, party_at, slip_of, small_book,
+  bos, buyer, change_slip, close_next, counts, depot, grower, party_at, slip_of, small_book,
 }
 import ./testing/opening { open_book, open_in }
 import ./testing/reading { rows }
 import ./testing/steps { pay }
 
-// The clock says 1 June.
-with test_tabs, Clock = FakeClock { ms: 1_811_851_200_000 }
+with test_tabs, Clock = clock_at("2027-06-01", "12:00")
 
 // March, April and May are each closed on the first of the next month.
 fn billed_through_may() -> Book {
@@ -88,7 +86,7 @@ fn varied_book() -> Book {
   }
 
   close_next(edit book, in_2027(2, 1))
-  book.replace_slip(copy book.slips[2], Slip { ..book.slips[2], is_void: true }, today)
+  change_slip(edit book, 3, (edit it) => it.is_void = true)
   close_next(edit book, today)
   book
 }

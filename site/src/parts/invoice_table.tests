@@ -1,11 +1,9 @@
 // The due dates in both lists of invoices, and which are marked as overdue.
-import clock { FakeClock }
 import test_tabs { BrowserTab, css, open_tab, wait }
 import ../rules/our_details { OurDetails }
-import ../rules/slips { Slip }
-import ../testing/billing_books { billed_book, pool_details, raised_book }
-import ../testing/dates { in_2027 }
-import ../testing/fixtures { bos, depot, groen }
+import ../testing/billing_books { billed_book, move_slip_3_to_groen, pool_details, raised_book }
+import ../testing/dates { clock_at }
+import ../testing/fixtures { bos }
 import ../testing/old_backups { old_billed_backup }
 import ../testing/opening { open_book }
 import ../testing/reading { download_all, rows }
@@ -36,9 +34,8 @@ test "the lists and the file have the due dates" {
   expect due(tab) == ["Mar 15, 2027", "Mar 15, 2027"]
 }
 
-// The clock starts two minutes before the end of 15 March.
 test "an invoice is overdue from the day after it's due, while any of it is unpaid"
-    with Clock = FakeClock { ms: 1_805_155_080_000 } {
+    with Clock = clock_at("2027-03-15", "23:58") {
   set_time_limit(120s)
   (list, tab) = (open_book("/invoices", billed_book(pool_details)), open_tab("/parties/{bos}"))
   pay(tab, "100")
@@ -59,15 +56,10 @@ test "an invoice is overdue from the day after it's due, while any of it is unpa
   expect list.is_visible("Total €328.00") and not list.screen().contains("Overdue")
 }
 
-// The clock says 1 April.
 test "a credit note has no due date, and what it covers isn't overdue"
-    with Clock = FakeClock { ms: 1_806_580_800_000 } {
+    with Clock = clock_at("2027-04-01", "12:00") {
   var book = billed_book(pool_details)
-  book.replace_slip(
-    copy book.slips[2],
-    Slip { ..book.slips[2], movement: :handover(depot, groen) },
-    in_2027(3, 1),
-  )
+  move_slip_3_to_groen(edit book)
   tab = open_book("/", book)
   close_in(tab, "March")
   expect due(tab)[5..] == ["Apr 15, 2027", "", "Apr 15, 2027"]
@@ -79,9 +71,8 @@ test "a credit note has no due date, and what it covers isn't overdue"
   ]
 }
 
-// The clock says 1 May.
 test "with no days to pay nothing is overdue, even once some are saved"
-    with Clock = FakeClock { ms: 1_809_172_800_000 } {
+    with Clock = clock_at("2027-05-01", "12:00") {
   tab = open_book("/", billed_book(OurDetails { account: "NL00 TEST 0123 4567 89" }))
   save_details(tab, days: "0")
   tab.click("Invoices")

@@ -1,14 +1,13 @@
 // The months of a book are closed, and its slips, terms and parties are changed in between.
 import json
-import ../testing/billing_books { billed_book, raised_book }
+import ../testing/billing_books { billed_book, move_slip_3_to_groen, raised_book }
 import ../testing/dates { in_2027 }
 import ../testing/fixtures {
-  bos, close_next, counts, depot, groen, kok, party_at, slip_of, small_book, trolley_terms,
+  bos, change_slip, close_next, counts, depot, kok, party_at, slip_of, small_book, trolley_terms,
 }
 import ./book { Book, Refusal, read_book }
 import ./parties { Party }
 import ./schedule
-import ./slips { Slip }
 
 const january: Month = in_2027(1, 1).year_month()
 const february: Month = in_2027(2, 1).year_month()
@@ -16,13 +15,6 @@ const today = in_2027(3, 1)
 
 fn listed(invoices: [Invoice]) -> List<Text> {
   invoices.map(it => "{it.number} {it.date} {it.month} {it.bill.name} {it.total()}")
-}
-
-fn change_slip(edit book: Book, number: Int, change: fn(edit Slip)) {
-  seen = copy book.slips[number - 1]
-  var changed = copy seen
-  change(edit changed)
-  book.replace_slip(seen, changed, today)
 }
 
 test "a month's days run from its first to its last, in any year" (month: Month) {
@@ -94,7 +86,7 @@ test "changes to closed months are billed once, as adjustments" {
 
 test "a party that's on no slip any more keeps its place and its role, and is credited" {
   var book = billed_book()
-  change_slip(edit book, 3, (edit it) => it.movement = :handover(depot, groen))
+  move_slip_3_to_groen(edit book)
   seen = copy book.parties[kok - 1]
   expect book.remove_party(seen) fails Refusal {
     reason: "A party with an invoice or a payment can't be removed.",

@@ -1,10 +1,10 @@
 import test_tabs { BrowserTab, css, open_tab }
 import ../rules/our_details { OurDetails }
 import ../rules/parties { Party }
-import ../rules/slips { Slip }
-import ../testing/billing_books { billed_book, pool_details, raised_book }
+import ../rules/slips
+import ../testing/billing_books { billed_book, move_slip_3_to_groen, pool_details, raised_book }
 import ../testing/dates { in_2027 }
-import ../testing/fixtures { bos, close_next, counts, depot, groen, kok, slip_of, trolley_terms }
+import ../testing/fixtures { bos, close_next, counts, depot, kok, slip_of, trolley_terms }
 import ../testing/opening { open_book }
 import ../testing/reading { controls, rows }
 import ../testing/steps { close_in, save_details, save_trolley_rent }
@@ -42,11 +42,7 @@ test "an invoice has its number, date, party and lines" {
 
 test "a negative total makes a credit note, and earlier invoices keep the old name and town" {
   var book = billed_book()
-  book.replace_slip(
-    copy book.slips[2],
-    Slip { ..book.slips[2], movement: :handover(depot, groen) },
-    in_2027(3, 1),
-  )
+  move_slip_3_to_groen(edit book)
   var moved = Party { ..book.parties[kok - 1], name: "Kok BV" }
   moved.place.town = "Delft"
   book.change_party(copy book.parties[kok - 1], moved)
@@ -157,11 +153,7 @@ test "an invoice leaves out each detail that's blank" {
 test "a credit note or an invoice for nothing has our name and address, and asks for nothing" {
   var book = billed_book(pool_details)
   today = in_2027(4, 1)
-  book.replace_slip(
-    copy book.slips[2],
-    Slip { ..book.slips[2], movement: :handover(depot, groen) },
-    today,
-  )
+  move_slip_3_to_groen(edit book)
 
   has_loss = each(false, true)
   if has_loss {

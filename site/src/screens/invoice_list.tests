@@ -1,12 +1,10 @@
-import clock { FakeClock }
 import test_tabs { BrowserTab, css, open_tab, role }
 import ../rules/book { Book }
 import ../rules/schedule { first_start }
-import ../rules/slips { Slip }
-import ../testing/billing_books { billed_book, plain_book, raised_book }
-import ../testing/dates { in_2027 }
+import ../testing/billing_books { billed_book, move_slip_3_to_groen, plain_book, raised_book }
+import ../testing/dates { clock_at, in_2027 }
 import ../testing/fixtures {
-  close_next, counts, depot, groen, kok, slip_of, small_book, trolley_terms,
+  change_slip, close_next, counts, depot, groen, kok, slip_of, small_book, trolley_terms,
 }
 import ../testing/opening { open_book }
 import ../testing/reading { ask_about, download_all, question, rows }
@@ -107,15 +105,10 @@ test "a month with nothing to bill is closed all the same" {
   expect tab.is_visible("Close February 2027") and tab.is_visible("There are no invoices yet.")
 }
 
-// The clock says 1 April.
 test "the file has every invoice, under the name that it was issued to"
-    with Clock = FakeClock { ms: 1_806_580_800_000 } {
+    with Clock = clock_at("2027-04-01", "12:00") {
   var book = billed_book()
-  book.replace_slip(
-    copy book.slips[2],
-    Slip { ..book.slips[2], movement: :handover(depot, groen) },
-    in_2027(3, 1),
-  )
+  move_slip_3_to_groen(edit book)
   tab = open_book("/parties/{kok}", book)
   expect not tab.is_visible("Remove")
   tab.click("Edit")
@@ -162,7 +155,7 @@ test "a loss from before its price is named in its month's question, until the p
 test "a void loss isn't named, and nor is a depot's" {
   var book = after_january(plain_book())
   today = in_2027(3, 1)
-  book.replace_slip(copy book.slips[6], Slip { ..book.slips[6], is_void: true }, today)
+  change_slip(edit book, 7, (edit it) => it.is_void = true)
   _ = book.add_slip(slip_of(in_2027(2, 21), :loss(depot), counts(2, 0, 0)), today)
   expect ask_about(open_book("/", book), "February")
     == "This makes 3 invoices, for €395.00 in all, and can't be undone. Bos: €208.00 Kok: €112.00 Groen: €75.00"
@@ -212,9 +205,8 @@ test "a yes is refused once another tab has added an unpriced loss, though no to
   expect tab.texts(css(".invoices td:nth-child(5)"))[..3] == ["€75.00", "€112.00", "€200.00"]
 }
 
-// The clock says 1 April.
 test "an unpriced loss isn't named again in a later month"
-    with Clock = FakeClock { ms: 1_806_580_800_000 } {
+    with Clock = clock_at("2027-04-01", "12:00") {
   var book = after_january(plain_book())
   _ = book.add_slip(slip_of(in_2027(2, 28), :loss(groen), counts(1, 0, 0)), in_2027(3, 1))
   close_next(edit book, in_2027(3, 1))

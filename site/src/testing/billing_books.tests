@@ -5,7 +5,7 @@ import ../rules/equipment { Euros }
 import ../rules/our_details { OurDetails }
 import ../rules/standing { all_days_to, rent_of }
 import ./dates { in_2027 }
-import ./fixtures { close_next, trolley_terms }
+import ./fixtures { change_slip, close_next, depot, groen, trolley_terms }
 import ./old_backups { old_backup }
 
 pub const pool_details = OurDetails {
@@ -37,4 +37,9 @@ pub fn billed_book(details: OurDetails = OurDetails {}) -> Book {
 pub fn rents_to_date(book: Book) -> List<Euros> {
   period = all_days_to(in_2027(3, 1).day_number())
   book.parties.map(party => rent_of(party, book.ledger(), book.terms, period))
+}
+
+// Kok is then on no slip, and is due a credit for all that it's been invoiced.
+pub fn move_slip_3_to_groen(edit book: Book) {
+  change_slip(edit book, 3, (edit it) => it.movement = :handover(depot, groen))
 }

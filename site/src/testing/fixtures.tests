@@ -7,6 +7,7 @@ import ../rules/parties { Party, Role }
 import ../rules/places { Latitude, Place }
 import ../rules/schedule { DatedTerms }
 import ../rules/slips { Line, Movement, Slip }
+import ./dates { in_2027 }
 
 // The ids in `small_book`. Every book's depot is its first party.
 pub const depot = 1
@@ -72,4 +73,12 @@ pub fn small_book(opened: Date) -> Book {
 
 pub fn close_next(edit book: Book, today: Date) {
   book.close_month(book.next_closing(today), today)
+}
+
+// The change is made on 1 March.
+pub fn change_slip(edit book: Book, number: Int, change: fn(edit Slip)) {
+  seen = copy book.slips[number - 1]
+  var changed = copy seen
+  change(edit changed)
+  book.replace_slip(seen, changed, in_2027(3, 1))
 }
