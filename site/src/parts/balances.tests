@@ -1,11 +1,11 @@
 import json
 import test_tabs { BrowserTab, css, open_tab }
-import ../testing/billing_books { billed_book }
+import ../testing/billing_books { billed_book, raised_book }
 import ../testing/dates { in_2027 }
 import ../testing/fixtures { bos, close_next, depot }
-import ../testing/opening { open_book }
+import ../testing/opening { open_book, reopen_after }
 import ../testing/reading { controls, problem, rows }
-import ../testing/steps { pay, restore_backup }
+import ../testing/steps { close_in, pay, restore_backup, save_details }
 
 with test_tabs
 
@@ -124,4 +124,45 @@ test "a statement with neither has no balance on paper" {
   expect standing(tab) == ["Balance: €0.00"]
   tab.set_printing(true)
   expect standing(tab).is_empty()
+}
+
+test "a party that has paid in advance is still asked to pay, and its credit covers later invoices" {
+  set_time_limit(120s)
+  march = open_book("/", raised_book())
+  save_details(march, days: "14")
+  march.visit("/parties/{bos}")
+  pay(march, "500.00")
+  close_in(march, "January")
+  close_in(march, "February")
+  march.click("No. 3")
+  expect march.texts(css(".request, .unpaid"))
+    == ["Please pay by March 15, 2027, quoting invoice 3.", "This is paid."]
+
+  tab = reopen_after(march, days: 31)
+  close_in(tab, "March")
+  tab.visit("/parties/{bos}")
+  expect standing(tab)[0] == "Balance: €140.50"
+  expect rows(tab, ".invoices") == [
+    "No. 6 | Apr 1, 2027 | March 2027 | €232.50 | €140.50 | Apr 15, 2027",
+    "No. 3 | Mar 1, 2027 | February 2027 | €328.00 | €0.00 | Mar 15, 2027",
+    "No. 1 | Mar 1, 2027 | January 2027 | €80.00 | €0.00 | Mar 15, 2027",
+  ]
+}
+
+test "money goes to the oldest invoice, and not to the first that's due" {
+  set_time_limit(120s)
+  first_day = open_book("/", raised_book())
+  for (days, month) in [("14", "January"), ("0", "February")] {
+    save_details(first_day, days: days)
+    close_in(first_day, month)
+  }
+
+  first_day.visit("/parties/{bos}")
+  pay(first_day, "328.00")
+  tab = reopen_after(first_day, days: 1)
+  tab.visit("/parties/{bos}")
+  expect rows(tab, ".invoices") == [
+    "No. 3 | Mar 1, 2027 | February 2027 | €328.00 | €80.00 | Mar 1, 2027 Overdue",
+    "No. 1 | Mar 1, 2027 | January 2027 | €80.00 | €0.00 | Mar 15, 2027",
+  ]
 }

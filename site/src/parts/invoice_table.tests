@@ -1,5 +1,5 @@
-// The due dates in both lists of invoices, and which are marked as overdue.
-import test_tabs { BrowserTab, css, open_tab, wait }
+// The two lists of invoices: their order, their due dates, and which are marked as overdue.
+import test_tabs { BrowserTab, css, open_tab, role, wait }
 import ../rules/our_details { OurDetails }
 import ../testing/billing_books { billed_book, move_slip_3_to_groen, pool_details, raised_book }
 import ../testing/dates { clock_at }
@@ -126,4 +126,12 @@ test "a backup keeps the details and the due dates, and an older one has neither
 
   restore_backup(tab, old_billed_backup())
   expect everything(tab) == ("|||", before.1.map(row => row.replace("Mar 15, 2027", "")), "")
+}
+
+test "invoices are sorted by their totals and months, and not by the words for those" {
+  tab = open_book("/invoices", billed_book())
+  for (header, order) in [("Total", "2 1 5 4 3"), ("Total", "3 4 5 1 2"), ("Month", "1 2 3 4 5")] {
+    tab.click(role(:button, header))
+    expect tab.texts(css(".invoices .row-link")).join(" ").replace("No. ", "") == order
+  }
 }

@@ -6,9 +6,9 @@ import ../testing/dates { clock_at, in_2027 }
 import ../testing/fixtures {
   change_slip, close_next, counts, depot, groen, kok, slip_of, small_book, trolley_terms,
 }
-import ../testing/opening { open_book }
+import ../testing/opening { open_book, reopen_after }
 import ../testing/reading { ask_about, download_all, question, rows }
-import ../testing/steps { close_in, save_trolley_price, save_trolley_rent }
+import ../testing/steps { close_in, save_loss, save_trolley_price, save_trolley_rent }
 
 with test_tabs
 
@@ -188,12 +188,7 @@ test "a yes is refused once another tab has added an unpriced loss, though no to
   tab = open_book("/invoices", after_january(plain_book()))
   tab.click("Close February 2027")
   other = open_tab("/slips")
-  other.click("New slip")
-  other.type("What happened", "Loss")
-  other.type("From", "Groen")
-  other.type("Date", "2027-02-28")
-  other.type(role(:field, "Trolleys"), "1")
-  other.click("Save slip")
+  save_loss(other, "Groen", "2027-02-28", "1")
   expect other.is_visible("Slip 8 is saved.")
   tab.click("Close the month")
   expect state(tab) == "The book is closed through January 2027."
@@ -212,4 +207,25 @@ test "an unpriced loss isn't named again in a later month"
   close_next(edit book, in_2027(3, 1))
   expect ask_about(open_book("/", book), "March")
     == "This makes 3 invoices, for €465.00 in all, and can't be undone. Bos: €155.00 Kok: €124.00 Groen: €186.00"
+}
+
+test "losses that are written late are billed as adjustments, and bring no warning" {
+  set_time_limit(120s)
+  march = open_book("/", billed_book())
+  save_loss(march, "Kok", "2027-02-10", "1")
+  save_loss(march, "Groen", "2027-02-28", "1")
+  tab = reopen_after(march, days: 31)
+  expect ask_about(tab, "March")
+    == "This makes 3 invoices, for €716.00 in all, and can't be undone. Bos: €232.50 Kok: €114.50 Groen: €369.00"
+  close_in(tab, "March")
+
+  tab.visit("/invoices/7")
+  expect tab.texts(css(".addressee a, .total")) == ["Kok", "Total €114.50"]
+  expect rows(tab, ".invoice")
+    == ["Rent | 93 trolley-days | €1.50 | €139.50", "Adjustment for February 2027 |  |  | -€25.00"]
+
+  tab.visit("/invoices/8")
+  expect tab.texts(css(".addressee a, .total")) == ["Groen", "Total €369.00"]
+  expect rows(tab, ".invoice")
+    == ["Rent | 186 trolley-days | €1.50 | €279.00", "Adjustment for February 2027 |  |  | €90.00"]
 }

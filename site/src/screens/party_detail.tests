@@ -2,8 +2,9 @@ import json
 import test_tabs { BrowserTab, css, open_tab, role, wait }
 import ../rules/equipment { Count }
 import ../rules/slips { Slip }
+import ../testing/billing_books { billed_book }
 import ../testing/dates { days_ago }
-import ../testing/fixtures { buyer, counts, depot, slip_of, small_book }
+import ../testing/fixtures { bos, buyer, counts, depot, slip_of, small_book }
 import ../testing/opening { open_book }
 import ../testing/reading { download_all, problem, rows }
 import ../testing/steps { restore_backup }
@@ -157,6 +158,13 @@ test "lines go by their slips' dates, however late the settlement, and the file 
     "2,Trolleys,1,2027-01-30,2,2027-02-09,4,7,8.40,lost",
     "3,Trolleys,5,2027-01-30,2,,,27,162.00,still owed",
   ]
+}
+
+test "lines are sorted by their rent, and not by the words for it" {
+  tab = open_book("/parties/{bos}", billed_book())
+  tab.click("Rent by issue")
+  tab.click(role(:button, "Rent"))
+  expect tab.texts(css(".details td:last-child")) == ["€31.00", "€72.00", "€222.50"]
 }
 
 test "a party with slips can be renamed, but can't be removed or change its role" {

@@ -53,3 +53,10 @@ pub fn open_past_midnight(address: Str, book: Book = worked_book()) -> BrowserTa
   wait(15h - 20s)
   tab
 }
+
+// Closes the tab, and opens another some days later. An open one would wake for every minute.
+pub fn reopen_after(tab: BrowserTab, days: Int) -> BrowserTab {
+  tab.close()
+  wait(24h * days)
+  open_tab("/")
+}

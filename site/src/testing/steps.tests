@@ -67,3 +67,13 @@ pub fn send_payment(tab: BrowserTab, amount: Str, date: Str? = none) {
   if date is some(typed) { tab.type("Paid on", typed) }
   tab.click("Save payment")
 }
+
+pub fn save_loss(tab: BrowserTab, from: Str, date: Str, trolleys: Str) {
+  tab.click("Slips")
+  tab.click("New slip")
+  tab.type("What happened", "Loss")
+  tab.type("From", from)
+  tab.type("Date", date)
+  tab.type(role(:field, "Trolleys"), trolleys)
+  tab.click("Save slip")
+}
