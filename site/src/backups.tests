@@ -1,8 +1,8 @@
 import test_tabs { css, open_tab }
 import ./testing/dates { clock_at }
 import ./testing/opening { open_book, open_in_chromium, open_saved, reload_with }
-import ./testing/reading { problem, trolley_shares }
-import ./testing/steps { choose_backup, restore_backup, write_slip }
+import ./testing/reading { error_toasts, problem, trolley_shares }
+import ./testing/steps { choose_backup, close_in, pay, restore_backup, save_details, write_slip }
 
 with test_tabs
 
@@ -61,6 +61,25 @@ test "trying a slip in the sample doesn't write over a book that can't be read" 
   expect tab.is_visible(unreadable)
   tab.click("Download what was saved")
   expect tab.downloads()[0].text() == "half a book"
+}
+
+test "nor do billing and settings" {
+  set_time_limit(120s)
+  tab = open_saved("/settings", "half a book")
+  tab.type("Longest direct handover, in km", "5")
+  tab.click("Save distance")
+  expect error_toasts(tab) == [unreadable] and problem(tab) == ""
+  tab.click("Dismiss")
+  save_details(tab, name: "Trolley Pool")
+  expect problem(tab) == unreadable and error_toasts(tab).is_empty()
+
+  tab.visit("/parties/4")
+  pay(tab, "10")
+  expect problem(tab) == unreadable and error_toasts(tab).is_empty()
+  tab.click("Cancel")
+  close_in(tab, "January")
+  expect error_toasts(tab) == [unreadable] and problem(tab) == ""
+  expect tab.stored(:unsent, "book") == "half a book"
 }
 
 test "a book that can't be read gives way when the clerk says so, however large it is" {

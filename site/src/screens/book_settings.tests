@@ -3,7 +3,7 @@ import ../testing/billing_books { raised_book }
 import ../testing/fixtures { bos }
 import ../testing/old_backups { old_backup }
 import ../testing/opening { open_book, open_saved }
-import ../testing/reading { rows }
+import ../testing/reading { rows, stored_book }
 import ../testing/steps { restore_backup, save_trolley_rent }
 
 with test_tabs
@@ -108,4 +108,23 @@ test "terms can't start before 2000" {
   tab = open_book("/")
   save_trolley_rent(tab, "1999-12-31", "2")
   expect tab.is_visible("Terms can't start before 2000.") and rows(tab, ".dated-terms").size == 1
+}
+
+test "the longest handover is from 1 to 500 km" {
+  tab = open_book("/settings", raised_book())
+  for (typed, saved) in [("0", 22), ("501", 22), ("500", 500), ("1", 1)] {
+    tab.type("Longest direct handover, in km", typed)
+    tab.click("Save distance")
+    expect stored_book(tab).nearby_km == saved
+  }
+}
+
+test "there are at most 365 free days" {
+  tab = open_book("/settings", raised_book())
+  tab.type("Free days for a trolley", "366")
+  tab.click("Save terms")
+  expect stored_book(tab) == raised_book()
+  tab.type("Free days for a trolley", "365")
+  tab.click("Save terms")
+  expect stored_book(tab).terms.sets[2].kinds.trolleys.free_days == 365
 }

@@ -1,4 +1,5 @@
 import test_tabs { css, role }
+import ../testing/billing_books { raised_book }
 import ../testing/opening { open_book }
 import ../testing/reading { problem, rows }
 
@@ -44,4 +45,12 @@ test "coordinates typed by hand outlast a town whose name begins like a listed o
   tab.type("Longitude", "4.5721")
   for so_far in ["Liss", "Lisse", "Lisserbroek"] { tab.type("Town", so_far) }
   expect (tab.value("Latitude"), tab.value("Longitude")) == ("52.2571", "4.5721")
+}
+
+test "a party needs a town" {
+  tab = open_book("/parties", raised_book())
+  tab.click("New party")
+  tab.type("Name", "Smit")
+  tab.click("Save party")
+  expect problem(tab) == "Say which town the party is in."
 }

@@ -1,5 +1,6 @@
 import test_tabs { BrowserTab, css, open_tab, role, wait }
 import ../rules/slips { Line }
+import ../testing/billing_books { raised_book }
 import ../testing/bos_book { bos_book }
 import ../testing/dates { days_ago }
 import ../testing/fixtures { bos }
@@ -43,6 +44,15 @@ test "a settlement moves what arrived, and charges nothing for the days in dispu
 
   // The two are ten days old, but their three free days only began four days ago.
   expect rows(tab, ".ageing")[0] == "Bloom Export | 17 |  | – | 5 | 6 | 6 | – | €462.00"
+}
+
+test "a settlement needs a date" {
+  tab = open_book("/slips/3", raised_book())
+  tab.click("Settle the dispute")
+  tab.type(arrived, "1")
+  tab.type("Settled on", "")
+  tab.click("Save settlement")
+  expect problem(tab) == "Give the settlement a date."
 }
 
 test "a correction keeps a settlement, which has to be reopened to change what's disputed" {

@@ -8,7 +8,13 @@ pub fn rows(tab: BrowserTab, within: Str) -> List<Text> {
   cells.chunks(tab.count(css("{within} thead th"))).map(row => row.join(" | "))
 }
 
+// The refusal that shows in a form, if any.
 pub fn problem(tab: BrowserTab) -> Text { tab.texts(css(".problem")).join(" ") }
+
+// The refusals that show in toasts, without their buttons.
+pub fn error_toasts(tab: BrowserTab) -> List<Text> {
+  tab.texts(css(".toast[data-kind=error]")).map(it => it.replace(" ×", ""))
+}
 
 // The trolleys in depots, with growers, with buyers and in dispute, as the overview has them.
 pub fn trolley_shares(tab: BrowserTab) -> Text {
