@@ -3,8 +3,8 @@ import browser
 import json
 import router
 import widgets/dialog
-import widgets/toasts
 import ./desk
+import ./parts/feedback { show_refusal }
 import ./rules/book { Book, is_sound, read_book }
 import ./sample { sample_book }
 
@@ -50,9 +50,7 @@ pub action open_sample() {
   await ask_to_open(sample_book(desk.today), "Open the sample?")
 }
 
-fn refuse_file(reason: Str) {
-  toasts.show("That file can't be restored. {reason}", kind: :error, duration: 12s)
-}
+fn refuse_file(reason: Str) { show_refusal("That file can't be restored. {reason}") }
 
 fn ask_to_open(replacement: Book, question: Str) {
   proved require is_sound(replacement)

@@ -6,7 +6,6 @@ import locale
 import router
 import storage
 import time { Date }
-import widgets/toasts
 import ./rules/book { Book, Closing, Kilometers, Refusal, is_sound, read_book }
 import ./rules/equipment { Amendment, Euros, PerKind }
 import ./rules/lots { Day }
@@ -139,15 +138,6 @@ task take_back_room {
 }
 
 pub fn saved_text() -> Text { Storage.get(:unsent, "book") else "" }
-
-// Says that a change is saved, unless the browser had no room for it.
-pub fn announce_saved(message: Str) {
-  if @store.has_failed {
-    toasts.show("This browser couldn't save that.", kind: :error)
-  } else {
-    toasts.show(message, kind: :success)
-  }
-}
 
 // `today` may be a minute behind, or days behind in a laptop that's just woken. So a date that will
 // be saved comes from here.

@@ -1,5 +1,6 @@
 // The form for our details, which saves all four or none.
 import ../desk
+import ../parts/feedback { Problem, announce_saved }
 import ../rules/our_details { OurDetails }
 import ./details_draft { draft_of }
 import ./unsaved { Unsaved }
@@ -16,7 +17,7 @@ pub view DetailsForm(saved: OurDetails) {
 
     // The form doesn't start over if just these details were there already.
     (@draft, @problem) = (draft_of(desk.current.our_details), "")
-    desk.announce_saved("Our details are saved.")
+    announce_saved("Our details are saved.")
   }
 
   <form on.submit={save()}>
@@ -26,9 +27,7 @@ pub view DetailsForm(saved: OurDetails) {
       <label>"Bank account" <input value={edit @draft.account}/></label>
       <label>"Days to pay" <input inputmode="numeric" value={edit @draft.days_to_pay}/></label>
     </div>
-    if not @problem.is_empty() {
-      <p class="alert danger problem" role="alert">{@problem}</p>
-    }
+    <Problem reason={@problem}/>
     <footer><button>"Save details"</button></footer>
   </form>
   <Unsaved has_changes={@draft != draft_of(saved)}/>

@@ -1,5 +1,6 @@
 // The frame of every form. A click outside doesn't close it, so a stray one loses nothing.
 import widgets/dialog
+import ../parts/feedback { Problem }
 import ./unsaved { Unsaved }
 
 pub view FormDialog(
@@ -15,7 +16,7 @@ pub view FormDialog(
     <h2>{title}</h2>
     <form on.submit={on.save()}>
       children()
-      if not problem.is_empty() { <p class="alert danger problem" role="alert">{problem}</p> }
+      <Problem reason={problem}/>
       <footer>
         <button type="button" on.click={on.close()}>"Cancel"</button>
         <button class="primary">{button}</button>

@@ -2,6 +2,7 @@
 import text_search
 import widgets/combobox { Combobox }
 import ../desk
+import ../parts/feedback { announce_saved }
 import ../rules/parties { Role }
 import ../towns
 import ./form_dialog { FormDialog }
@@ -20,7 +21,7 @@ pub view PartyForm(first: PartyDraft, on.close) {
       return
     }
 
-    desk.announce_saved("{@draft.name.trim()} is saved.")
+    announce_saved("{@draft.name.trim()} is saved.")
     on.close()
   }
 

@@ -1,6 +1,7 @@
 // The form in which a payment is recorded.
 import time { Date }
 import ../desk
+import ../parts/feedback { announce_saved }
 import ../rules/book { Refusal }
 import ../rules/parties { Party }
 import ./amounts { how_to_write, read_amount }
@@ -18,7 +19,7 @@ pub view PaymentForm(party: Party, on.close) {
       return
     }
 
-    desk.announce_saved("The payment is saved.")
+    announce_saved("The payment is saved.")
     on.close()
   }
 

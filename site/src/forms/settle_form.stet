@@ -1,6 +1,7 @@
 // The form in which a dispute is settled.
 import time { Date }
 import ../desk
+import ../parts/feedback { announce_saved }
 import ../rules/book { Refusal }
 import ../rules/equipment { Count, Kind, PerKind, per_kind }
 import ../rules/slips { Line, Slip, Unsettled }
@@ -34,7 +35,7 @@ pub view SettleForm(slip: Unsettled, on.close) {
       return
     }
 
-    desk.announce_saved("Slip {slip.number} is settled.")
+    announce_saved("Slip {slip.number} is settled.")
     on.close()
   }
 

@@ -2,6 +2,7 @@
 import icons { Icon }
 import widgets/combobox { Combobox }
 import ../desk
+import ../parts/feedback { announce_saved }
 import ../parts/glyphs { Glyph }
 import ../rules/equipment { Kind }
 import ../rules/slips { Purpose }
@@ -38,7 +39,7 @@ view SlipForm(first: SlipDraft, on.close) {
       return
     }
 
-    desk.announce_saved("Slip {number} is saved.")
+    announce_saved("Slip {number} is saved.")
     on.close()
   }
 

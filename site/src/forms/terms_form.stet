@@ -1,7 +1,7 @@
 // The forms for the terms, and for how near a handover has to be.
 import time { Date }
-import widgets/toasts
 import ../desk
+import ../parts/feedback { Problem, announce_saved, show_refusal }
 import ../parts/glyphs { Glyph }
 import ../rules/book { Kilometers }
 import ../rules/equipment { Kind, PerKind, Terms, per_kind }
@@ -24,22 +24,23 @@ pub view TermsForm() {
     if @start is some(date) and date >= first_start { @draft.follow(terms_on(date)) }
   }
 
-  // Every field is required, so the browser doesn't send the form while one is blank.
   fn save() {
+    // Every field is required, so the browser doesn't send the form while one is blank.
     date = @start else return
+
+    // A figure that's wrong has to be typed again, so its refusal stays under the fields.
     typed = @draft.typed() catch e {
       @problem = e.reason
       return
     }
 
+    // The book's refusals aren't about any figure. They go in a toast, as when terms are removed.
     @problem = ""
-    desk.amend_terms(date, typed) catch e {
-      return toasts.show(e.reason, kind: :error, duration: 12s)
-    }
+    desk.amend_terms(date, typed) catch e { return show_refusal(e.reason) }
 
     // The form doesn't start over if just these terms were there already.
     (@opened_on, @draft) = (date, draft_of(terms_on(date)))
-    desk.announce_saved("The terms are saved.")
+    announce_saved("The terms are saved.")
   }
 
   <form on.submit={save()}>
@@ -64,9 +65,7 @@ pub view TermsForm() {
         "Figures that you haven't typed are those in force on this date. New terms hold until the next start, and replace any with the same date. A date in the past changes the rent since then."
       </small>
     </label>
-    if not @problem.is_empty() {
-      <p class="alert danger problem" role="alert">{@problem}</p>
-    }
+    <Problem reason={@problem}/>
     <footer><button class="primary">"Save terms"</button></footer>
   </form>
   <Unsaved has_changes={@draft.differs_from(terms_on(@opened_on)) or @start != @opened_on}/>
@@ -104,11 +103,9 @@ pub view DistanceForm(nearby_km: Kilometers) {
   var distance: Kilometers? = nearby_km
 
   fn save() {
-    desk.set_nearby_km(@distance else return) catch e {
-      return toasts.show(e.reason, kind: :error, duration: 12s)
-    }
+    desk.set_nearby_km(@distance else return) catch e { return show_refusal(e.reason) }
 
-    desk.announce_saved("The distance is saved.")
+    announce_saved("The distance is saved.")
   }
 
   <form on.submit={save()}>

@@ -4,7 +4,6 @@ import icons { Icon }
 import locale
 import extra/data_table
 import widgets/dialog
-import widgets/toasts
 import ../desk
 import ../forms/payment_form { PaymentForm }
 import ../rules/equipment { Euros }
@@ -12,6 +11,7 @@ import ../rules/parties { Party, Role }
 import ../rules/payments { Payment, balance_of }
 import ../rules/postings { PartyId }
 import ../words
+import ./feedback { announce_saved, show_refusal }
 import ./invoice_table { InvoicesOf }
 import ./printout { PrintedWhole }
 
@@ -89,8 +89,8 @@ action ask_to_void(seen: Payment) {
     return
   }
 
-  desk.void_payment(seen) catch e { return toasts.show(e.reason, kind: :error, duration: 12s) }
-  desk.announce_saved("The payment is void.")
+  desk.void_payment(seen) catch e { return show_refusal(e.reason) }
+  announce_saved("The payment is void.")
 }
 
 data BalanceRow { id: Int, name: Text, role: Role, balance: Euros }

@@ -1,11 +1,11 @@
 // The table of all the terms that have been saved.
 import locale
 import extra/data_table
-import widgets/toasts
 import ../desk
 import ../rules/equipment { Kind }
 import ../rules/schedule { DatedTerms, first_start }
 import ../words
+import ./feedback { announce_saved, show_refusal }
 
 fn columns() -> List<data_table.Column> {
   [data_table.column("start", "From")]
@@ -43,6 +43,6 @@ view TermsCell(set: DatedTerms, field: Text) {
 }
 
 fn remove(seen: DatedTerms) {
-  desk.remove_terms(seen) catch e { return toasts.show(e.reason, kind: :error, duration: 12s) }
-  desk.announce_saved("The terms are removed.")
+  desk.remove_terms(seen) catch e { return show_refusal(e.reason) }
+  announce_saved("The terms are removed.")
 }

@@ -1,7 +1,7 @@
 import widgets/dialog
-import widgets/toasts
 import ../desk
 import ../parts/balances { AllBalances }
+import ../parts/feedback { announce_saved, show_refusal }
 import ../parts/invoice_table { AllInvoices }
 import ../rules/book { Closing }
 import ../rules/invoices { total_of }
@@ -53,7 +53,7 @@ action close_next() {
   }
 
   desk.close_month(seen) catch e { return show_refusal(e.reason) }
-  desk.announce_saved("{month} is closed.")
+  announce_saved("{month} is closed.")
 }
 
 // This comes first in the question, since a long list of totals has to be scrolled through.
@@ -70,5 +70,3 @@ fn summary_of(closing: Closing) -> Text {
   in_all = words.euros(closing.bills.sum(it => total_of(it.lines)))
   "This makes {count}, for {in_all} in all, and can't be undone.\n\n{totals.join("\n")}"
 }
-
-fn show_refusal(reason: Str) { toasts.show(reason, kind: :error, duration: 12s) }

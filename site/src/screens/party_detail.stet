@@ -3,7 +3,6 @@ import locale
 import router
 import widgets/dialog
 import widgets/tabs
-import widgets/toasts
 import ../desk
 import ../forms/party_draft { draft_of }
 import ../forms/party_form { PartyForm }
@@ -11,6 +10,7 @@ import ../forms/slip_form { NewSlipButton }
 import ../parts/ageing { AgeBar }
 import ../parts/ahead { AheadOnStatement }
 import ../parts/balances { Billing }
+import ../parts/feedback { show_refusal }
 import ../parts/glyphs { Glyph }
 import ../parts/printout
 import ../parts/rent_tables { RentByIssue, RentByMonth }
@@ -79,7 +79,7 @@ action remove(party: Party) {
     return
   }
 
-  desk.remove_party(party) catch e { return toasts.show(e.reason, kind: :error) }
+  desk.remove_party(party) catch e { return show_refusal(e.reason, duration: 5s) }
   router.replace("/parties")
 }
 

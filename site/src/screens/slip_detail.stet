@@ -1,11 +1,11 @@
 import icons { Icon }
 import locale
 import widgets/dialog
-import widgets/toasts
 import ../desk
 import ../forms/settle_form { SettleForm }
 import ../forms/slip_draft { correction_of }
 import ../forms/slip_form
+import ../parts/feedback { show_refusal }
 import ../parts/paper_slip { PaperSlip }
 import ../rules/equipment { Kind }
 import ../rules/parties { Party }
@@ -50,7 +50,7 @@ pub view SlipDetail(number: Int) at "/slips/{number}" in Layout {
 }
 
 fn change(seen: Slip, changed: Slip) {
-  desk.replace_slip(seen, changed) catch e { toasts.show(e.reason, kind: :error, duration: 12s) }
+  desk.replace_slip(seen, changed) catch e { show_refusal(e.reason) }
 }
 
 // `seen` is the slip that the question is about, so a yes is refused if it has changed since.
