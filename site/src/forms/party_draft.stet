@@ -3,7 +3,7 @@ import unicode
 import ../rules/book { Refusal }
 import ../rules/equipment { Count, PerKind, per_kind }
 import ../rules/parties { Party, Role }
-import ../rules/places { Place }
+import ../rules/places { Place, latitude_limits, longitude_limits }
 import ../towns
 import ./coordinates { read_latitude, read_longitude }
 
@@ -52,10 +52,8 @@ pub fn PartyDraft.to_party(self) -> Party {
     fail Refusal { reason: "Pick a town from the list, or give a latitude and a longitude." }
   }
 
-  latitude = read_latitude(@latitude)
-    else fail Refusal { reason: "Give the latitude as a number from -90 to 90." }
-  longitude = read_longitude(@longitude)
-    else fail Refusal { reason: "Give the longitude as a number from -180 to 180." }
+  latitude = read_latitude(@latitude) else fail Refusal { reason: latitude_limits }
+  longitude = read_longitude(@longitude) else fail Refusal { reason: longitude_limits }
   Party {
     id: 0,
     name: unicode.trim(@name),

@@ -1,7 +1,8 @@
 // New terms as they're typed in the form.
 import ../rules/book { Refusal }
 import ../rules/equipment {
-  Amendment, DailyRent, Euros, FreeDays, Kind, LossPrice, PerKind, Terms, per_kind,
+  Amendment, DailyRent, Euros, FreeDays, Kind, LossPrice, PerKind, Terms, per_kind, price_limits,
+  rent_limits,
 }
 import ./amounts { how_to_write, read_amount }
 
@@ -50,12 +51,12 @@ pub fn TermsDraft.typed(self) -> PerKind<Amendment> {
 
 fn typed_rent(entry: Entry<Text>, label: Str) -> DailyRent? {
   rent = try typed_amount(entry, label)
-  DailyRent.of(rent) else fail Refusal { reason: "{label}: Give an amount from 0 to 1,000." }
+  DailyRent.of(rent) else fail Refusal { reason: "{label}: {rent_limits}" }
 }
 
 fn typed_price(entry: Entry<Text>, label: Str) -> LossPrice? {
   price = try typed_amount(entry, label)
-  LossPrice.of(price) else fail Refusal { reason: "{label}: Give an amount from 0 to 1,000,000." }
+  LossPrice.of(price) else fail Refusal { reason: "{label}: {price_limits}" }
 }
 
 fn typed_amount(entry: Entry<Text>, label: Str) -> Euros? {

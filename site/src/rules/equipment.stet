@@ -12,8 +12,13 @@ pub Kind is Json
 pub type Count = Int where 0 <= it <= 999_999, "Give a whole number from 0 to 999,999."
 pub type Euros = Decimal(2)
 pub type FreeDays = Int where 0 <= it <= 365, "Give a whole number from 0 to 365."
-pub type DailyRent = Euros where 0 <= it <= 1000, "Give an amount from 0 to 1,000."
-pub type LossPrice = Euros where 0 <= it <= 1_000_000, "Give an amount from 0 to 1,000,000."
+
+// These two are typed as text, so it's the form that has to say their limits.
+pub type DailyRent = Euros where 0 <= it <= 1000
+pub const rent_limits = "Give an amount from 0 to 1,000."
+
+pub type LossPrice = Euros where 0 <= it <= 1_000_000
+pub const price_limits = "Give an amount from 0 to 1,000,000."
 
 pub data Terms is Json { free_days: FreeDays, daily_rent: DailyRent, loss_price: LossPrice = 0 }
 

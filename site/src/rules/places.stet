@@ -2,8 +2,13 @@
 import json { Json }
 
 pub type Degrees = Decimal(6)
-pub type Latitude = Degrees where -90 <= it <= 90, "Give a latitude from -90 to 90."
-pub type Longitude = Degrees where -180 <= it <= 180, "Give a longitude from -180 to 180."
+
+// These two are typed as text, so it's the form that has to say their limits.
+pub type Latitude = Degrees where -90 <= it <= 90
+pub const latitude_limits = "Give the latitude as a number from -90 to 90."
+
+pub type Longitude = Degrees where -180 <= it <= 180
+pub const longitude_limits = "Give the longitude as a number from -180 to 180."
 
 pub data Place is Json { town: Text, latitude: Latitude, longitude: Longitude }
 
