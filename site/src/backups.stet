@@ -3,13 +3,14 @@ import browser
 import json
 import router
 import widgets/dialog
+import ./calendar
 import ./desk
 import ./parts/feedback { show_refusal }
 import ./rules/book { Book, is_sound, read_book }
 import ./sample { sample_book }
 
 pub fn download() {
-  Files.download(File([json.encode(desk.current)], "return-book-{desk.today}.json"))
+  Files.download(File([json.encode(desk.current)], "return-book-{calendar.today}.json"))
 }
 
 pub fn download_unreadable() {
@@ -47,7 +48,7 @@ pub action start_empty() {
 pub action open_sample() {
   skip if running
 
-  await ask_to_open(sample_book(desk.today), "Open the sample?")
+  await ask_to_open(sample_book(calendar.today), "Open the sample?")
 }
 
 fn refuse_file(reason: Str) { show_refusal("That file can't be restored. {reason}") }

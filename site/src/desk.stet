@@ -1,14 +1,12 @@
-// The clerk's desk has the saved book and today's date. All that the screens show follows from
-// those.
+// The clerk's desk has the saved book, and the commands that change it. All that the screens show
+// follows from that book and the calendar.
 import browser
 import json
-import locale
-import router
 import storage
 import time { Date }
+import ./calendar { local_today }
 import ./rules/book { Book, Closing, Kilometers, Refusal, is_sound, read_book }
 import ./rules/equipment { Amendment, Euros, PerKind }
-import ./rules/lots { Day }
 import ./rules/our_details { OurDetails }
 import ./rules/parties { Party }
 import ./rules/payments { Payment }
@@ -17,7 +15,6 @@ import ./rules/slips { Slip }
 import ./sample
 
 var opened_on = local_today()
-pub var today = local_today()
 
 live store = storage.slot(
   "book",
@@ -29,8 +26,7 @@ live store = storage.slot(
 
 pub live current = @store.value
 pub live ledger = @current.ledger()
-pub live day: Day = @today.day_number()
-pub live ahead = @current.slips.filter(slip => slip.is_ahead(@today))
+pub live ahead = @current.slips.filter(slip => slip.is_ahead(calendar.today))
 pub live has_save_failed = @store.has_failed
 pub live is_unreadable = @store.is_unreadable
 
@@ -139,34 +135,9 @@ task take_back_room {
 
 pub fn saved_text() -> Text { Storage.get(:unsent, "book") else "" }
 
-// `today` may be a minute behind, or days behind in a laptop that's just woken. So a date that will
-// be saved comes from here.
-pub fn local_today() -> Date { locale.local_date(Clock.now()) else time.date(Clock.now()) }
-
 // The slot reports a none as unreadable, and keeps a copy of its text.
 fn read_saved(text: Str) -> Book? {
   claim if result is some(book) { is_sound(book) }
 
   read_book(text) catch _ { return none }
-}
-
-// A page that's left open overnight has to charge the new day's rent. It also looks at the clock
-// whenever the book changes, or a slip that's written just after midnight would seem to be ahead.
-task follow_the_calendar {
-  restart on @current
-
-  loop {
-    @today = local_today()
-    await sleep(1m)
-  }
-}
-
-// After a failed save, the browser asks before the page is closed or reloaded. A move to another
-// screen loses nothing, so it's let through.
-live leaving = router.hold_before_leaving(@store.has_failed, "Leave without saving?")
-
-task let_moves_through {
-  run while @leaving.is_held
-
-  @leaving.go_on()
 }

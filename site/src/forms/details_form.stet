@@ -1,9 +1,9 @@
 // The form for our details, which saves all four or none.
 import ../desk
 import ../parts/feedback { Problem, announce_saved }
+import ../parts/leaving { Unsaved }
 import ../rules/our_details { OurDetails }
 import ./details_draft { draft_of }
-import ./unsaved { Unsaved }
 
 pub view DetailsForm(saved: OurDetails) {
   var draft = draft_of(saved)

@@ -1,7 +1,7 @@
 // The frame of every form. A click outside doesn't close it, so a stray one loses nothing.
 import widgets/dialog
 import ../parts/feedback { Problem }
-import ./unsaved { Unsaved }
+import ../parts/leaving { Unsaved }
 
 pub view FormDialog(
   title: Str,

@@ -1,5 +1,6 @@
 // The form in which a payment is recorded.
 import time { Date }
+import ../calendar
 import ../desk
 import ../parts/feedback { announce_saved }
 import ../rules/book { Refusal }
@@ -9,7 +10,7 @@ import ./form_dialog { FormDialog }
 
 pub view PaymentForm(party: Party, on.close) {
   var amount = ""
-  var opened_on = desk.local_today()
+  var opened_on = calendar.local_today()
   var date: Date? = @opened_on
   var problem = ""
 

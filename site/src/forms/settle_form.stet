@@ -1,5 +1,6 @@
 // The form in which a dispute is settled.
 import time { Date }
+import ../calendar
 import ../desk
 import ../parts/feedback { announce_saved }
 import ../rules/book { Refusal }
@@ -25,7 +26,7 @@ fn settled(slip: Slip, arrived: PerKind<Count?>, date: Date?) -> Slip {
 
 pub view SettleForm(slip: Unsettled, on.close) {
   var arrived = PerKind<Count?> { trolleys: none, shelves: none, buckets: none }
-  var opened_on = desk.local_today()
+  var opened_on = calendar.local_today()
   var date: Date? = @opened_on
   var problem = ""
 

@@ -1,6 +1,7 @@
 // The form in which a slip is written or corrected. Any screen can open it.
 import icons { Icon }
 import widgets/combobox { Combobox }
+import ../calendar
 import ../desk
 import ../parts/feedback { announce_saved }
 import ../parts/glyphs { Glyph }
@@ -15,7 +16,7 @@ var opened: SlipDraft? = none
 pub fn open(draft: SlipDraft) { @opened = draft }
 
 pub view NewSlipButton(from: Str = "") {
-  <button class="primary" on.click={open(SlipDraft { date: desk.local_today(), from })}>
+  <button class="primary" on.click={open(SlipDraft { date: calendar.local_today(), from })}>
     <Icon name={icons.plus}/>"New slip"
   </button>
 }

@@ -1,13 +1,14 @@
 // The forms for the terms, and for how near a handover has to be.
 import time { Date }
+import ../calendar
 import ../desk
 import ../parts/feedback { Problem, announce_saved, show_refusal }
 import ../parts/glyphs { Glyph }
+import ../parts/leaving { Unsaved }
 import ../rules/book { Kilometers }
 import ../rules/equipment { Kind, PerKind, Terms, per_kind }
 import ../rules/schedule { first_start }
 import ./terms_draft { KindDraft, draft_of }
-import ./unsaved { Unsaved }
 
 fn terms_on(date: Date) -> PerKind<Terms> {
   per_kind(kind => desk.current.terms.on(date.day_number(), kind))
@@ -15,7 +16,7 @@ fn terms_on(date: Date) -> PerKind<Terms> {
 
 // It starts with today's date. A figure that hasn't been typed is the one in force on the date.
 pub view TermsForm() {
-  var opened_on = desk.local_today()
+  var opened_on = calendar.local_today()
   var start: Date? = @opened_on
   var draft = draft_of(terms_on(@opened_on))
   var problem = ""

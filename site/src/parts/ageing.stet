@@ -2,6 +2,7 @@
 import fields
 import extra/data_table
 import widgets/tabs
+import ../calendar
 import ../desk
 import ../rules/book { Book }
 import ../rules/equipment { Euros, Kind }
@@ -39,10 +40,10 @@ fn columns() -> List<data_table.Column> {
 
 pub view Ageing() {
   var kind = Kind.trolley
-  live terms = desk.current.terms.on(desk.day, @kind)
+  live terms = desk.current.terms.on(calendar.day, @kind)
   live debts = desk.current.parties
     .filter(party => party.role.pays_rent)
-    .map(party => debt_of(party, @kind, desk.current, desk.ledger, desk.day))
+    .map(party => debt_of(party, @kind, desk.current, desk.ledger, calendar.day))
     .filter(debt => debt.owed > 0 or debt.disputed > 0 or debt.rent > 0)
   live largest = @debts.map(debt => debt.owed).max() else 0
   live table = data_table.table(@debts, debt => "{debt.id}", columns(), default_sort: "-owed")

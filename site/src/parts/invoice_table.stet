@@ -6,6 +6,7 @@ import icons { Icon }
 import locale
 import time { Date, YearMonth }
 import extra/data_table { DataTable }
+import ../calendar
 import ../desk
 import ../rules/due_dates { due_date, is_overdue }
 import ../rules/equipment { Euros }
@@ -55,7 +56,7 @@ fn rows_of(party: PartyId) -> List<InvoiceRow> {
         month: words.month(it.invoice.month),
         total: words.euros(total),
         unpaid: words.euros(it.unpaid),
-        mark: if is_overdue(due, it.unpaid, desk.today) { "Overdue" } else { "" },
+        mark: if is_overdue(due, it.unpaid, calendar.today) { "Overdue" } else { "" },
       },
     }
   })
@@ -80,7 +81,7 @@ pub view AllInvoices() {
   fn download() {
     // The month would otherwise count as words, and get an apostrophe in front of it.
     sheet = as_csv(@rows, formats: [:general, :general, :general])
-    Files.download(File([sheet], "Invoices to {desk.today}.csv"))
+    Files.download(File([sheet], "Invoices to {calendar.today}.csv"))
   }
 
   <DataTable

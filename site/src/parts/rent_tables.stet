@@ -6,6 +6,7 @@ import icons { Icon }
 import locale
 import time { Date }
 import extra/data_table { DataTable }
+import ../calendar
 import ../desk
 import ../rules/equipment { Euros, Kind }
 import ../rules/parties { Party }
@@ -25,7 +26,7 @@ pub view RentByMonth(party: Party) {
 
   live first =
     desk.current.slips.filter(it => it.names(party.id) and not it.is_void).map(it => it.date).min()
-  live months = months_back_to(@first else desk.today, desk.today).map(period => Month {
+  live months = months_back_to(@first else calendar.today, calendar.today).map(period => Month {
     last_day: Date.from_day_number(period.through),
     trolleys: rent(:trolley, period),
     shelves: rent(:shelf, period),
@@ -86,7 +87,7 @@ fn row_for(charge: Charge) -> ChargeRow {
 }
 
 pub view RentByIssue(party: Party) {
-  live charges = charges_of(party.id, desk.ledger, desk.current.terms, desk.day)
+  live charges = charges_of(party.id, desk.ledger, desk.current.terms, calendar.day)
   live rows = @charges.map(row_for)
   live columns = [
     data_table.column("equipment", "Equipment", filter: true),
@@ -100,7 +101,7 @@ pub view RentByIssue(party: Party) {
   live empty = "Nothing has been issued to {party.name}."
 
   fn download() {
-    Files.download(File([as_csv(@charges)], "Rent of {party.name} to {desk.today}.csv"))
+    Files.download(File([as_csv(@charges)], "Rent of {party.name} to {calendar.today}.csv"))
   }
 
   <PrintedWhole table={@table} empty={@empty} cell={ChargeCell}>

@@ -1,5 +1,6 @@
 import icons { Icon }
 import locale
+import ../calendar
 import ../desk
 import ../forms/slip_draft { draft_for }
 import ../forms/slip_form
@@ -16,7 +17,7 @@ live skipped: List<Pair> = @skipped_names.filter_map(((buyer, grower)) => {
   (try desk.current.party_named(buyer)?.id, try desk.current.party_named(grower)?.id)
 })
 
-pub live plan = suggest(desk.current, desk.ledger, desk.today, @skipped)
+pub live plan = suggest(desk.current, desk.ledger, calendar.today, @skipped)
 pub live saved_meters = total_saved_meters(@plan)
 
 pub view HandoverList() at "/handovers" in Layout {
@@ -63,7 +64,7 @@ pub view HandoverList() at "/handovers" in Layout {
 }
 
 view LeftOut() {
-  live names = left_out(desk.current, desk.today).map(it => it.name)
+  live names = left_out(desk.current, calendar.today).map(it => it.name)
 
   if not @names.is_empty() {
     <div class="alert left-out">
@@ -99,7 +100,7 @@ view Suggestion(handover: Handover, rank: Int, ...article) {
       <button
         class="small"
         aria-label="Draft slip for {@title}"
-        on.click={slip_form.open(draft_for(handover, desk.local_today()))}
+        on.click={slip_form.open(draft_for(handover, calendar.local_today()))}
       >
         <Icon name={icons.pencil}/>"Draft slip"
       </button>

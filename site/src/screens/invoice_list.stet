@@ -1,4 +1,5 @@
 import widgets/dialog
+import ../calendar
 import ../desk
 import ../parts/balances { AllBalances }
 import ../parts/feedback { announce_saved, show_refusal }
@@ -22,12 +23,12 @@ pub view InvoiceList() at "/invoices" in Layout {
         } else {
           "No month has been closed yet."
         }
-        if @open is some(month) and desk.today <= month.last_day() {
+        if @open is some(month) and calendar.today <= month.last_day() {
           " {words.month(month)} can be closed once it's over."
         }
       </p>
     </hgroup>
-    if @open is some(month) and desk.today > month.last_day() {
+    if @open is some(month) and calendar.today > month.last_day() {
       <button class="primary screen-only" on.click={close_next()}>
         "Close {words.month(month)}"
       </button>
@@ -41,7 +42,7 @@ pub view InvoiceList() at "/invoices" in Layout {
 action close_next() {
   skip if running
 
-  seen = desk.current.next_closing(desk.local_today()) catch e { return show_refusal(e.reason) }
+  seen = desk.current.next_closing(calendar.local_today()) catch e { return show_refusal(e.reason) }
   month = words.month(seen.month)
   if not await dialog.confirm(
     "Close {month}?",

@@ -1,4 +1,5 @@
 import locale
+import ../calendar
 import ../desk
 import ../forms/slip_draft { SlipDraft }
 import ../forms/slip_form { NewSlipButton }
@@ -19,7 +20,7 @@ pub view Overview() at "/" in Layout {
 
   <title>"Overview · Return Book"</title>
   <header>
-    <hgroup><h1>"Where everything is"</h1><p>{locale.date(desk.today, :full)}</p></hgroup>
+    <hgroup><h1>"Where everything is"</h1><p>{locale.date(calendar.today, :full)}</p></hgroup>
     <NewSlipButton/>
   </header>
   if desk.current.slips.is_empty() { <FirstSteps/> }
@@ -27,8 +28,10 @@ pub view Overview() at "/" in Layout {
     for kind in Kind.all { <FleetCard kind={kind}/> }
   </div>
   <dl class="stats">
-    <div><dt>"Rent to date"</dt><dd>{words.euros(rent_from_all(all_days_to(desk.day)))}</dd></div>
-    <div><dt>"Today's rent"</dt><dd>{words.euros(rent_from_all(one_day(desk.day)))}</dd></div>
+    <div>
+      <dt>"Rent to date"</dt><dd>{words.euros(rent_from_all(all_days_to(calendar.day)))}</dd>
+    </div>
+    <div><dt>"Today's rent"</dt><dd>{words.euros(rent_from_all(one_day(calendar.day)))}</dd></div>
     <div>
       <dt>"In dispute"</dt>
       <dd><a href="/slips?only_disputed=true">{@open_disputes.with_noun("slip", "slips")}</a></dd>
@@ -45,7 +48,11 @@ view FirstSteps() {
   live depot = desk.current.parties.first_where(it => it.role == :depot)?.name
 
   fn record_fleet() {
-    slip_form.open(SlipDraft { date: desk.local_today(), purpose: :purchase, to: @depot else "" })
+    slip_form.open(SlipDraft {
+      date: calendar.local_today(),
+      purpose: :purchase,
+      to: @depot else "",
+    })
   }
 
   <div class="card stack">

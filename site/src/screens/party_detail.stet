@@ -3,6 +3,7 @@ import locale
 import router
 import widgets/dialog
 import widgets/tabs
+import ../calendar
 import ../desk
 import ../forms/party_draft { draft_of }
 import ../forms/party_form { PartyForm }
@@ -51,7 +52,7 @@ view Heading(party: Party) {
   <header>
     <hgroup>
       <h1>{party.name}</h1>
-      <p>"{party.role.title} in {party.place.town} · as of {locale.date(desk.today, :long)}"</p>
+      <p>"{party.role.title} in {party.place.town} · as of {locale.date(calendar.today, :long)}"</p>
     </hgroup>
     <div class="row screen-only">
       if not desk.current.has_slips_of(party.id)
@@ -97,7 +98,7 @@ view Holding(party: Party, kind: Kind) {
       </small>
     </div>
     if party.role.pays_rent {
-      <AgeBar ages={standing.ages_in(@account, desk.day)}/>
+      <AgeBar ages={standing.ages_in(@account, calendar.day)}/>
       <dl class="figures">
         for index, lot in @account.lots key index { <OwedLot lot={lot}/> }
       </dl>
@@ -106,13 +107,13 @@ view Holding(party: Party, kind: Kind) {
 }
 
 view OwedLot(lot: Lot) {
-  age = standing.age_of(lot, desk.day)
+  age = standing.age_of(lot, calendar.day)
 
   <div>
     <dt class="dotted tone-{standing.band_for(age).name}">
       <a href="/slips/{lot.slip}">"No. {lot.slip}"</a>
       if age == 0 { ", today" } else { ", {words.days(age)} old" }
-      if lot.free_until >= desk.day { ", free" }
+      if lot.free_until >= calendar.day { ", free" }
     </dt>
     <dd>{words.number(lot.count)}</dd>
   </div>
@@ -121,7 +122,7 @@ view OwedLot(lot: Lot) {
 view Details(party: Party) {
   var detail = Detail.by_month
   live rent =
-    standing.rent_of(party, desk.ledger, desk.current.terms, standing.all_days_to(desk.day))
+    standing.rent_of(party, desk.ledger, desk.current.terms, standing.all_days_to(calendar.day))
 
   <section class="details">
     if party.role.pays_rent {

@@ -1,6 +1,7 @@
 import fields
 import icons { Icon }
 import extra/data_table { DataTable, FilterOption }
+import ../calendar
 import ../desk
 import ../forms/party_draft { PartyDraft }
 import ../forms/party_form { PartyForm }
@@ -46,7 +47,7 @@ pub view PartyList() at "/parties" in Layout {
     trolleys: desk.ledger.trolleys.agreed(party.id),
     shelves: desk.ledger.shelves.agreed(party.id),
     buckets: desk.ledger.buckets.agreed(party.id),
-    rent: rent_of(party, desk.ledger, desk.current.terms, all_days_to(desk.day)),
+    rent: rent_of(party, desk.ledger, desk.current.terms, all_days_to(calendar.day)),
   })
 
   live table = data_table.table(@rows, row => "{row.id}", columns(), default_sort: "name")
