@@ -5,7 +5,7 @@ import json
 import storage
 import time { Date }
 import ./calendar { local_today }
-import ./rules/book { Book, Closing, Kilometers, Refusal, is_sound, read_book }
+import ./rules/book { Book, Closing, Kilometers, Refusal, is_sound, is_up_to_date, read_book }
 import ./rules/equipment { Amendment, Euros, PerKind }
 import ./rules/our_details { OurDetails }
 import ./rules/parties { Party }
@@ -14,10 +14,14 @@ import ./rules/schedule { DatedTerms }
 import ./rules/slips { Slip }
 import ./sample
 
+part old_copies
+
+const book_key = "book"
+
 var opened_on = local_today()
 
 live store = storage.slot(
-  "book",
+  book_key,
   sample.sample_book(@opened_on),
   from_text: read_saved,
   area: :unsent,
@@ -89,51 +93,12 @@ pub fn replace_book(replacement: Book) {
   proved require is_sound(replacement)
 
   // The slot would keep a copy of what it can't read, which may leave no room for the new book.
-  if @store.is_unreadable { _ = Storage.set(:unsent, "book", none) }
+  if @store.is_unreadable { _ = Storage.set(:unsent, book_key, none) }
   make_room()
   @store.set(replacement)
 }
 
-// How a book begins if this page has saved it, which is with its version.
-const own_version = Text(json.encode(Book()).cut(',').0) + ","
-
-// Before the slot saves over a book of an earlier version, it makes a copy that's never used, and
-// that may leave no room for the save itself. It makes none if the book's been brought up to date.
-fn make_room() {
-  drop_old_copy()
-  saved = saved_text()
-  if not saved.starts_with(own_version) and read_saved(saved) is some(book) {
-    _ = Storage.set(:unsent, "book", json.encode(book))
-  }
-}
-
-fn drop_old_copy() {
-  claim before Storage.set(_, key, value) { key == "book.replaced" and value is none }
-
-  if Storage.keys(:unsent).has("book.replaced") { _ = Storage.set(:unsent, "book.replaced", none) }
-}
-
-// What an earlier page couldn't read may be the only copy of a book. So it's moved to the browser's
-// files, which take none of the book's room.
-fn move_unread_copy() {
-  claim before Storage.set(_, key, _) { key == "book.unread" }
-
-  text = Storage.get(:unsent, "book.unread") else return
-  if await Storage.set_file("book.unread", File([text], "return-book-unreadable.json")) {
-    _ = Storage.set(:unsent, "book.unread", none)
-  }
-}
-
-// This gives back the room that an earlier page's copies took.
-task take_back_room {
-  run while not @store.is_unreadable
-
-  check_readable() catch _ { return }
-  drop_old_copy()
-  await move_unread_copy()
-}
-
-pub fn saved_text() -> Text { Storage.get(:unsent, "book") else "" }
+pub fn saved_text() -> Text { Storage.get(:unsent, book_key) else "" }
 
 // The slot reports a none as unreadable, and keeps a copy of its text.
 fn read_saved(text: Str) -> Book? {

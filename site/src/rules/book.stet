@@ -116,6 +116,10 @@ pub Book is Json {
   }
 }
 
+// Whether a saved book is in this page's format. Its version comes first, so a large one needn't be
+// read to tell.
+pub fn is_up_to_date(saved: Str) -> Bool { saved.starts_with("\{\"stet_version\":{Book.version},") }
+
 // A book as it was saved before it had our details.
 data BookV2 {
   parties: List<Party>,

@@ -5,7 +5,7 @@ import ../testing/billing_books { billed_book, pool_details, rents_to_date }
 import ../testing/dates { in_2027 }
 import ../testing/fixtures { bos, close_next, party_at, trolley_terms }
 import ../testing/old_backups { old_backup, old_billed_backup }
-import ./book { read_book }
+import ./book { Book, is_up_to_date, read_book }
 import ./our_details { OurDetails }
 
 test "an old book opens as it was, with terms from 2000 and loss prices of zero" {
@@ -33,4 +33,9 @@ test "a book from before our details opens as it was, and its invoices never get
   close_next(edit book, in_2027(4, 1))
   expect book.invoices.map(it => book.details_on(it))
     == List.filled(5, OurDetails {}) + List.filled(3, pool_details)
+}
+
+test "just a book that this page has saved is up to date" {
+  expect is_up_to_date(json.encode(Book())) and is_up_to_date(json.encode(billed_book()))
+  expect not is_up_to_date(old_backup()) and not is_up_to_date(old_billed_backup())
 }
