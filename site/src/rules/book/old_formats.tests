@@ -1,12 +1,8 @@
 // Books that earlier pages saved still open.
-import json
-import time { Date }
-import ../testing/billing_books { billed_book, pool_details, rents_to_date }
-import ../testing/dates { in_2027 }
-import ../testing/fixtures { bos, close_next, party_at, trolley_terms }
-import ../testing/old_backups { old_backup, old_billed_backup }
-import ./book { Book, is_up_to_date, read_book }
-import ./our_details { OurDetails }
+import ../../testing/billing_books { billed_book, pool_details, rents_to_date }
+import ../../testing/dates { in_2027 }
+import ../../testing/fixtures { bos, close_next, party_at, trolley_terms }
+import ../../testing/old_backups { old_backup, old_billed_backup }
 
 test "an old book opens as it was, with terms from 2000 and loss prices of zero" {
   var book = read_book(old_backup())

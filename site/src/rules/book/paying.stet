@@ -39,16 +39,3 @@ pub fn Book.void_payment(edit self, seen: Payment) {
   at = @payments.find(seen) else refuse("That payment has been changed meanwhile.")
   @payments[at].is_void = true
 }
-
-fn Book.check_payments(self) {
-  claim succeeds == payments_make_sense(@payments, @parties)
-
-  for at, payment in @payments {
-    if payment.number != at + 1 { refuse("Its payments are wrongly numbered.") }
-    if not @can_bill(payment.party) {
-      refuse("One of its payments isn't from a grower or a buyer.")
-    }
-
-    if payment.date.year < 2000 { refuse("A payment can't be dated before 2000.") }
-  }
-}

@@ -1,4 +1,4 @@
-// How the book closes a month, and what that locks.
+// How the book closes a month.
 part of book
 
 // What closing a month would bill, in the order that the parties were added, and the losses that it
@@ -184,37 +184,4 @@ fn issue(edit issued: List<Invoice>, closing: Closing, today: Date) {
   for bill in closing.bills {
     issued.push(Invoice { number: issued.size + 1, date: today, month: closing.month, bill })
   }
-}
-
-spec fn starts_after(start: Date, closed_through: Month?) -> Bool {
-  last = closed_through else return true
-  start.day_number() > days_of(last).through
-}
-
-fn Book.check_open(self, terms: DatedTerms) {
-  if @closed_through is some(last) and terms.first_day() <= days_of(last).through {
-    refuse("Terms that start in or before a closed month can't be added, replaced or removed.")
-  }
-}
-
-fn Book.check_invoices(self) {
-  claim succeeds == are_in_order(@invoices, @closed_through, @parties)
-
-  for at, invoice in @invoices {
-    if invoice.number != at + 1 { refuse("Its invoices are wrongly numbered.") }
-    if not @can_bill(invoice.bill.party) {
-      refuse("One of its invoices isn't for a grower or a buyer.")
-    }
-
-    is_closed = @closed_through is some(last) and invoice.month <= last
-    if not is_closed or invoice.bill.lines.any(it => it.month(invoice.month) > invoice.month) {
-      refuse("One of its invoices is for a month that wasn't closed.")
-    }
-  }
-}
-
-fn Book.can_bill(self, id: PartyId) -> Bool {
-  claim result == is_billable(@parties, id)
-
-  @parties.any(it => it.id == id and it.role.pays_rent)
 }
