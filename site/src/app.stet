@@ -37,7 +37,7 @@ claim before Book.replace_slip(_, seen, changed, _) {
 }
 
 // Terms are only ever saved as changes to those in force, so no form can save a figure unasked.
-claim never uses Book.save_terms except [Book.amend_terms]
+claim never uses Book.put_terms except [Book.amend_terms]
 
 // No month is closed without a yes, and no payment is voided.
 claim before Book.close_month { dialog.confirm returned true }

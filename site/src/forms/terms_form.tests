@@ -7,7 +7,7 @@ import ../rules/equipment { Euros, Kind, Terms, per_kind }
 import ../rules/schedule { DatedTerms }
 import ../testing/billing_books { plain_book, raised_book }
 import ../testing/dates { in_2027 }
-import ../testing/fixtures { trolley_terms }
+import ../testing/fixtures { set_terms, trolley_terms }
 import ../testing/opening { open_book }
 import ../testing/reading { ask_about, stored_book }
 import ../testing/steps { close_in }
@@ -125,7 +125,7 @@ test "whatever is typed, chosen and saved, just the typed figures differ from th
     model.saved[start] = List.filled_by(9, figure => (at + figure) % 4)
   }
 
-  for terms in model.terms() { book.save_terms(terms) }
+  for terms in model.terms() { set_terms(edit book, terms) }
   model.choose("2027-03-01")
   tab = open_book("/settings", book)
   for step in drawn_steps(each(0..6)) {

@@ -1,7 +1,7 @@
 import time { Date, YearMonth }
 import ../testing/billing_books { raised_book }
 import ../testing/dates { in_2027 }
-import ../testing/fixtures { bos, counts, depot, groen, kok, slip_of, trolley_terms }
+import ../testing/fixtures { bos, counts, depot, groen, kok, set_terms, slip_of, trolley_terms }
 import ./book { Book }
 import ./invoices { Bill }
 
@@ -23,8 +23,8 @@ test "a month has a line for each daily rent and each loss, and none of €0.00"
 
 test "a rent that comes back shares its line, and a loss has the price of its own day" {
   var book = raised_book()
-  book.save_terms(trolley_terms(in_2027(2, 21), 5, 1, 500))
-  book.save_terms(trolley_terms(in_2027(2, 27), 5, 0, 500))
+  set_terms(edit book, trolley_terms(in_2027(2, 21), 5, 1, 500))
+  set_terms(edit book, trolley_terms(in_2027(2, 27), 5, 0, 500))
   expect february_lines(book, bos, billed: 80)
     == [:rent(:trolley, 124 + 30, 1), :rent(:trolley, 36, 1.50), :loss(:trolley, 7, 1, 90)]
 }

@@ -3,7 +3,7 @@
 // its own model in ledger.tests.
 import json
 import time { Date }
-import ../testing/fixtures { counts, depot, slip_of, small_book }
+import ../testing/fixtures { counts, depot, set_terms, slip_of, small_book }
 import ./book { Book, read_book, usual_terms }
 import ./equipment { Count, DailyRent, Euros, Kind, PerKind, Terms, per_kind }
 import ./invoices { InvoiceLine, Month }
@@ -79,7 +79,7 @@ fn act(edit book: Book, edit model: Model, action: Action) {
         Terms { free_days, daily_rent: Euros.units(rent * 7), loss_price: Euros.units(price * 900) }
       })
 
-      book.save_terms(DatedTerms { start: date(day), kinds })
+      set_terms(edit book, DatedTerms { start: date(day), kinds })
       model.terms[date(day)] = kinds
     }
     :remove_terms(at) => {

@@ -1,4 +1,6 @@
-import ../testing/fixtures { buyer, counts, depot, grower, party_at, slip_of, small_book }
+import ../testing/fixtures {
+  buyer, counts, depot, grower, party_at, set_terms, slip_of, small_book,
+}
 import ./parties { Role }
 import ./slips { Line, Movement }
 
@@ -171,7 +173,7 @@ fn act(edit book: Book, action: Action) {
     :add_party(party) => _ = book.add_party(party)
     :change_party(id, party) => book.change_party(listed(book, id), party)
     :remove_party(id) => book.remove_party(listed(book, id))
-    :save_terms(day, kinds) => book.save_terms(DatedTerms { start: march(day), kinds })
+    :save_terms(day, kinds) => set_terms(edit book, DatedTerms { start: march(day), kinds })
     :remove_terms(at) => book.remove_terms(copy book.terms.sets[at % book.terms.sets.size])
     :set_nearby_km(nearby_km) => book.nearby_km = nearby_km
   }

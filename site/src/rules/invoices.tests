@@ -3,7 +3,8 @@ import json
 import ../testing/billing_books { billed_book, move_slip_3_to_groen, raised_book }
 import ../testing/dates { in_2027 }
 import ../testing/fixtures {
-  bos, change_slip, close_next, counts, depot, kok, party_at, slip_of, small_book, trolley_terms,
+  bos, change_slip, close_next, counts, depot, kok, party_at, set_terms, slip_of, small_book,
+  trolley_terms,
 }
 import ./book { Book, Refusal, read_book }
 import ./parties { Party }
@@ -49,14 +50,14 @@ test "the first month is that of the earliest slip that isn't void, even if it b
 test "terms that start in or before a closed month are locked" {
   var book = billed_book()
   for start in [in_2027(2, 28), in_2027(2, 15), schedule.first_start] {
-    expect book.save_terms(trolley_terms(start, 1, 1)) fails Refusal { .. }
+    expect set_terms(edit book, trolley_terms(start, 1, 1)) fails Refusal { .. }
   }
 
   expect book.remove_terms(trolley_terms(in_2027(2, 15), 5, 1.50, 90)) fails Refusal {
     reason: "Terms that start in or before a closed month can't be added, replaced or removed.",
   }
 
-  book.save_terms(trolley_terms(today, 1, 1))
+  set_terms(edit book, trolley_terms(today, 1, 1))
   book.remove_terms(trolley_terms(today, 1, 1))
   expect book == billed_book()
 }
@@ -112,8 +113,8 @@ test "a party that's on no slip any more keeps its place and its role, and is cr
 test "a yes is refused if the bills have changed, even to the same totals, but not for a later slip" {
   var book = raised_book()
   seen = book.next_closing(today)
-  book.save_terms(trolley_terms(in_2027(1, 30), 3, 0.50))
-  book.save_terms(trolley_terms(in_2027(1, 31), 3, 1.50))
+  set_terms(edit book, trolley_terms(in_2027(1, 30), 3, 0.50))
+  set_terms(edit book, trolley_terms(in_2027(1, 31), 3, 1.50))
   expect book.next_closing(today).bills.map(it => total_of(it.lines)) == [80, 12]
   expect book.close_month(seen, today) fails Refusal { .. }
 

@@ -4,7 +4,9 @@ import ../rules/parties { Party }
 import ../rules/slips
 import ../testing/billing_books { billed_book, move_slip_3_to_groen, pool_details, raised_book }
 import ../testing/dates { in_2027 }
-import ../testing/fixtures { bos, close_next, counts, depot, kok, slip_of, trolley_terms }
+import ../testing/fixtures {
+  bos, close_next, counts, depot, kok, set_terms, slip_of, trolley_terms,
+}
 import ../testing/opening { open_book }
 import ../testing/reading { controls, rows }
 import ../testing/steps { close_in, save_details, save_trolley_rent }
@@ -157,7 +159,7 @@ test "a credit note or an invoice for nothing has our name and address, and asks
 
   has_loss = each(false, true)
   if has_loss {
-    book.save_terms(trolley_terms(in_2027(3, 31), 5, 1.50, 152))
+    set_terms(edit book, trolley_terms(in_2027(3, 31), 5, 1.50, 152))
     for movement in [slips.Movement.handover(depot, kok), :loss(kok)] {
       _ = book.add_slip(slip_of(in_2027(3, 31), movement, counts(1, 0, 0)), today)
     }

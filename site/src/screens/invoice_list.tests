@@ -4,7 +4,7 @@ import ../rules/schedule { first_start }
 import ../testing/billing_books { billed_book, move_slip_3_to_groen, plain_book, raised_book }
 import ../testing/dates { clock_at, in_2027 }
 import ../testing/fixtures {
-  change_slip, close_next, counts, depot, groen, kok, slip_of, small_book, trolley_terms,
+  change_slip, close_next, counts, depot, groen, kok, set_terms, slip_of, small_book, trolley_terms,
 }
 import ../testing/opening { open_book, reopen_after }
 import ../testing/reading { ask_about, download_all, question, rows }
@@ -163,14 +163,14 @@ test "a void loss isn't named, and nor is a depot's" {
 
 test "an unpriced loss is named even if there's nothing to bill" {
   var book = plain_book()
-  book.save_terms(trolley_terms(first_start, 3, 0))
+  set_terms(edit book, trolley_terms(first_start, 3, 0))
   expect ask_about(open_book("/", after_january(book)), "February")
     == "{warning} Bos: 1 trolley on slip 7 There's nothing to bill. Closing can't be undone."
 }
 
 test "of the kinds on a loss slip, just those with no price are named" {
   var book = after_january(plain_book())
-  book.save_terms(trolley_terms(in_2027(2, 1), 3, 1, 90))
+  set_terms(edit book, trolley_terms(in_2027(2, 1), 3, 1, 90))
   for slip in [
     slip_of(in_2027(2, 1), :purchase(depot), counts(0, 10, 0)),
     slip_of(in_2027(2, 26), :handover(depot, kok), counts(0, 3, 0)),

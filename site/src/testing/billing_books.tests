@@ -5,7 +5,7 @@ import ../rules/equipment { Euros }
 import ../rules/our_details { OurDetails }
 import ../rules/standing { all_days_to, rent_of }
 import ./dates { in_2027 }
-import ./fixtures { change_slip, close_next, depot, groen, trolley_terms }
+import ./fixtures { change_slip, close_next, depot, groen, set_terms, trolley_terms }
 import ./old_backups { old_backup }
 
 pub const pool_details = OurDetails {
@@ -21,7 +21,7 @@ pub fn plain_book() -> Book { read_book(old_backup()) }
 // From 15 February, a trolley has 5 free days, costs €1.50 a day, and €90.00 if it's lost.
 pub fn raised_book() -> Book {
   var book = plain_book()
-  book.save_terms(trolley_terms(in_2027(2, 15), 5, 1.50, 90))
+  set_terms(edit book, trolley_terms(in_2027(2, 15), 5, 1.50, 90))
   book
 }
 

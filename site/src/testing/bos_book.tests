@@ -5,12 +5,12 @@ import ../rules/places
 import ../rules/schedule { first_start }
 import ../rules/slips { Slip }
 import ./dates { days_ago }
-import ./fixtures { bos, counts, depot, kok, party_at, slip_of, trolley_terms }
+import ./fixtures { bos, counts, depot, kok, party_at, set_terms, slip_of, trolley_terms }
 
 // A settlement finds that all 8 arrived.
 pub fn bos_book(settled_on: Date? = none, later: [Slip] = []) -> Book {
   var book = Book()
-  book.save_terms(trolley_terms(first_start, 3, 1))
+  set_terms(edit book, trolley_terms(first_start, 3, 1))
   var parties = [
     party_at("Depot", :depot, 52.26),
     party_at("Bos", :buyer, 52.26),

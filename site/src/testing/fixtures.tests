@@ -2,7 +2,7 @@
 // where a hundredth of a degree is 1.112 km.
 import time { Date }
 import ../rules/book { Book, usual_terms }
-import ../rules/equipment { Count, DailyRent, FreeDays, LossPrice, PerKind, Terms }
+import ../rules/equipment { Amendment, Count, DailyRent, FreeDays, LossPrice, PerKind, Terms }
 import ../rules/parties { Party, Role }
 import ../rules/places { Latitude, Place }
 import ../rules/schedule { DatedTerms }
@@ -69,6 +69,16 @@ pub fn small_book(opened: Date) -> Book {
   _ = book.add_party(party_at("Green Roses", :grower, 52.35, stock: counts(12, 0, 30)))
   _ = book.add_slip(slip_of(opened, :purchase(depot), counts(100, 200, 1000)), opened)
   book
+}
+
+// Saves terms as if all nine of their figures had been typed.
+pub fn set_terms(edit book: Book, terms: DatedTerms) {
+  typed = equipment.per_kind(kind => {
+    own = terms.kinds.of(kind)
+    Amendment { free_days: own.free_days, daily_rent: own.daily_rent, loss_price: own.loss_price }
+  })
+
+  book.amend_terms(terms.start, typed)
 }
 
 pub fn close_next(edit book: Book, today: Date) {

@@ -1,8 +1,8 @@
 // How the book changes its terms, and how a closed month locks them.
 part of book
 
-// The other figures come from the book and not from the form, which may have missed another tab's
-// change.
+// This is the only way to save terms. The figures that weren't typed come from the book and not
+// from the form, which may have missed another tab's change.
 pub fn Book.amend_terms(edit self, start: Date, typed: PerKind<Amendment>) {
   // On their starting date, new terms change only the figures that the clerk typed.
   claim if succeeds {
@@ -22,11 +22,11 @@ pub fn Book.amend_terms(edit self, start: Date, typed: PerKind<Amendment>) {
   claim identical(self, Book { ..old self, terms: @terms })
 
   kinds = per_kind(kind => @terms.on(start.day_number(), kind).amended(typed.of(kind)))
-  @save_terms(DatedTerms { start, kinds })
+  @put_terms(DatedTerms { start, kinds })
 }
 
 // The terms take the place of any that start on the same date.
-pub fn Book.save_terms(edit self, terms: DatedTerms) {
+fn Book.put_terms(edit self, terms: DatedTerms) {
   claim succeeds
     == (terms.first_day() >= schedule.first_start.day_number()
       and starts_after(terms.start, old @closed_through))
