@@ -11,6 +11,7 @@ import ../rules/lots { Day }
 import ../rules/parties { Party, Role }
 import ../rules/standing { Ages, Band }
 import ../words
+import ./tables { PlainTable }
 
 data Debt { id: Int, name: Text, role: Role, owed: Int, ages: Ages, disputed: Int, rent: Euros }
 Debt is fields.Fields
@@ -67,7 +68,7 @@ pub view Ageing() {
       </tabs.Tabs>
     </header>
     <tabs.Panel id="kinds" class="stack">
-      <data_table.Table
+      <PlainTable
         table={@table}
         label="Owed {@kind.many}"
         class="in-pane"
@@ -76,8 +77,7 @@ pub view Ageing() {
         view cell(debt, field) {
           <DebtCell debt={debt} field={field} largest={@largest}/>
         }
-      </data_table.Table>
-      if @table.page_count > 1 { <data_table.Footer table={@table}/> }
+      </PlainTable>
     </tabs.Panel>
   </section>
 }

@@ -14,6 +14,7 @@ import ../words
 import ./feedback { announce_saved, show_refusal }
 import ./invoice_table { InvoicesOf }
 import ./printout { PrintedWhole }
+import ./tables { PlainTable }
 
 pub view Billing(party: Party) {
   // The form keeps the party as it was when opened, so that a change from another tab is noticed.
@@ -51,8 +52,7 @@ view PaymentsOf(party: PartyId) {
     <div class="payments">
       <h3>"Payments"</h3>
       <PrintedWhole table={@table} cell={PaymentCell}>
-        <data_table.Table table={@table} label="Payments" cell={PaymentCell}/>
-        if @table.page_count > 1 { <data_table.Footer table={@table}/> }
+        <PlainTable table={@table} label="Payments" cell={PaymentCell}/>
       </PrintedWhole>
     </div>
   }
@@ -114,7 +114,7 @@ pub view AllBalances() {
     <hgroup>
       <h2>"Balances"</h2><p>"Invoices less payments. Open a party to record a payment."</p>
     </hgroup>
-    <data_table.Table
+    <PlainTable
       table={@table}
       label="Balances"
       cards={false}
@@ -128,7 +128,6 @@ pub view AllBalances() {
           else => "{words.balance(row.balance)}"
         }
       }
-    </data_table.Table>
-    if @table.page_count > 1 { <data_table.Footer table={@table}/> }
+    </PlainTable>
   </section>
 }

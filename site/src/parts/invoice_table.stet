@@ -15,6 +15,7 @@ import ../rules/postings { PartyId }
 import ../rules/spreadsheet { as_csv }
 import ../words
 import ./printout { PrintedWhole }
+import ./tables { PlainTable }
 
 data InvoiceRow {
   number: Int,
@@ -108,8 +109,7 @@ pub view InvoicesOf(party: PartyId) {
     <div class="invoices">
       <h3>"Invoices"</h3>
       <PrintedWhole table={@table} cell={InvoiceCell}>
-        <data_table.Table table={@table} label="Invoices" cell={InvoiceCell}/>
-        if @table.page_count > 1 { <data_table.Footer table={@table}/> }
+        <PlainTable table={@table} label="Invoices" cell={InvoiceCell}/>
       </PrintedWhole>
     </div>
   }

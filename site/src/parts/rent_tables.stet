@@ -15,6 +15,7 @@ import ../rules/standing { Period, months_back_to, rent_for, rent_of }
 import ../rules/statement { Charge, Outcome, charges_of }
 import ../words
 import ./printout { PrintedWhole }
+import ./tables { PlainTable }
 
 data Month { last_day: Date, trolleys: Euros, shelves: Euros, buckets: Euros, total: Euros }
 Month is fields.Fields
@@ -40,8 +41,7 @@ pub view RentByMonth(party: Party) {
   live table = data_table.table(@months, month => "{month.last_day}", @columns)
 
   <PrintedWhole table={@table} cell={MonthCell}>
-    <data_table.Table table={@table} label="Rent by month" cell={MonthCell}/>
-    if @table.page_count > 1 { <data_table.Footer table={@table}/> }
+    <PlainTable table={@table} label="Rent by month" cell={MonthCell}/>
   </PrintedWhole>
 }
 

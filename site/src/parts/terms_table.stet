@@ -6,6 +6,7 @@ import ../rules/equipment { Kind }
 import ../rules/schedule { DatedTerms, first_start }
 import ../words
 import ./feedback { announce_saved, show_refusal }
+import ./tables { PlainTable }
 
 fn columns() -> List<data_table.Column> {
   [data_table.column("start", "From")]
@@ -19,8 +20,7 @@ pub view TermsTable() {
   live table =
     data_table.table(desk.current.terms.sets, it => "{it.start}", columns(), default_sort: "-start")
 
-  <data_table.Table table={@table} label="Terms" class="dated-terms in-pane" cell={TermsCell}/>
-  if @table.page_count > 1 { <data_table.Footer table={@table}/> }
+  <PlainTable table={@table} label="Terms" class="dated-terms in-pane" cell={TermsCell}/>
 }
 
 view TermsCell(set: DatedTerms, field: Text) {
