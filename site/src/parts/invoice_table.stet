@@ -15,9 +15,10 @@ import ../rules/postings { PartyId }
 import ../rules/spreadsheet { as_csv }
 import ../words
 import ./printout { PrintedWhole }
-import ./tables { PlainTable }
+import ./tables { PlainTable, Worded, worded_column, worded_euros, worded_number }
 
-data InvoiceRow {
+// An invoice as it's listed, which is a line of the CSV file.
+data Listing {
   number: Int,
   date: Date,
   month: YearMonth,
@@ -25,63 +26,70 @@ data InvoiceRow {
   total: Euros,
   unpaid: Euros,
   due: Date?,
-  shown: InvoiceWords = InvoiceWords {},
 }
 
-// The search reads a row's fields and not its cells, so these are the words that the cells show.
-data InvoiceWords {
-  number: Text = "",
-  month: Text = "",
-  total: Text = "",
-  unpaid: Text = "",
-  mark: Text = "",
+Listing is csv.Csv
+
+fn listings_of(party: PartyId) -> List<Listing> {
+  outstanding(party, desk.current.invoices, desk.current.payments).map(it => Listing {
+    number: it.invoice.number,
+    date: it.invoice.date,
+    month: it.invoice.month,
+    party: it.invoice.bill.name,
+    total: it.invoice.total(),
+    unpaid: it.unpaid,
+    due: due_date(it.invoice, desk.current.details_on(it.invoice)),
+  })
+}
+
+data InvoiceRow {
+  number: Worded<Int>,
+  date: Date,
+  month: Worded<YearMonth>,
+  party: Text,
+  total: Worded<Euros>,
+  unpaid: Worded<Euros>,
+  // The table finds a date by itself, so these words are just the mark that follows it.
+  due: Worded<Date?>,
 }
 
 InvoiceRow is fields.Fields
-InvoiceRow is csv.Csv { skip shown }
 
-fn rows_of(party: PartyId) -> List<InvoiceRow> {
-  outstanding(party, desk.current.invoices, desk.current.payments).map(it => {
-    total = it.invoice.total()
-    due = due_date(it.invoice, desk.current.details_on(it.invoice))
-    InvoiceRow {
-      number: it.invoice.number,
-      date: it.invoice.date,
-      month: it.invoice.month,
-      party: it.invoice.bill.name,
-      total,
-      unpaid: it.unpaid,
-      due,
-      shown: InvoiceWords {
-        number: "No. {it.invoice.number}",
-        month: words.month(it.invoice.month),
-        total: words.euros(total),
-        unpaid: words.euros(it.unpaid),
-        mark: if is_overdue(due, it.unpaid, calendar.today) { "Overdue" } else { "" },
-      },
-    }
-  })
+fn row_for(listed: Listing, today: Date) -> InvoiceRow {
+  mark = if is_overdue(listed.due, listed.unpaid, today) { "Overdue" } else { "" }
+  InvoiceRow {
+    number: worded_number(listed.number),
+    date: listed.date,
+    month: Worded { value: listed.month, words: words.month(listed.month) },
+    party: listed.party,
+    total: worded_euros(listed.total),
+    unpaid: worded_euros(listed.unpaid),
+    due: Worded { value: listed.due, words: mark },
+  }
 }
 
 fn columns() -> List<data_table.Column> {
   [
-    data_table.column("number", "Invoice", also_shows: ["shown.number"]),
+    worded_column("number", "Invoice"),
     data_table.column("date", "Date"),
-    data_table.column("month", "Month", also_shows: ["shown.month"]),
+    worded_column("month", "Month"),
     data_table.column("party", "Party", cell_class: "wrap"),
-    data_table.column("total", "Total", also_shows: ["shown.total"]),
-    data_table.column("unpaid", "Unpaid", also_shows: ["shown.unpaid"]),
-    data_table.column("due", "Due", cell_class: "wrap", also_shows: ["shown.mark"]),
+    worded_column("total", "Total"),
+    worded_column("unpaid", "Unpaid"),
+    data_table.Column { ..worded_column("due", "Due"), cell_class: "wrap" },
   ]
 }
 
 pub view AllInvoices() {
-  live rows = desk.current.parties.flat_map(party => rows_of(party.id)).sorted_by(it => it.number)
-  live table = data_table.table(@rows, row => "{row.number}", columns(), default_sort: "-number")
+  live listings =
+    desk.current.parties.flat_map(party => listings_of(party.id)).sorted_by(it => it.number)
+  live rows = @listings.map(it => row_for(it, calendar.today))
+  live table =
+    data_table.table(@rows, row => "{row.number.value}", columns(), default_sort: "-number.value")
 
   fn download() {
     // The month would otherwise count as words, and get an apostrophe in front of it.
-    sheet = as_csv(@rows, formats: [:general, :general, :general])
+    sheet = as_csv(@listings, formats: [:general, :general, :general])
     Files.download(File([sheet], "Invoices to {calendar.today}.csv"))
   }
 
@@ -101,9 +109,10 @@ pub view AllInvoices() {
 }
 
 pub view InvoicesOf(party: PartyId) {
-  live rows = rows_of(party)
+  live rows = listings_of(party).map(it => row_for(it, calendar.today))
   live shown = columns().filter(it => it.field != "party")
-  live table = data_table.table(@rows, row => "{row.number}", @shown, default_sort: "-number")
+  live table =
+    data_table.table(@rows, row => "{row.number.value}", @shown, default_sort: "-number.value")
 
   if not @rows.is_empty() {
     <div class="invoices">
@@ -117,15 +126,15 @@ pub view InvoicesOf(party: PartyId) {
 
 view InvoiceCell(row: InvoiceRow, field: Text) {
   match field {
-    "number" => <a class="row-link" href="/invoices/{row.number}">{row.shown.number}</a>
+    "number.value" => <a class="row-link" href="/invoices/{row.number.value}">{row.number.words}</a>
     "date" => "{locale.date(row.date)}"
-    "month" => "{row.shown.month}"
+    "month.value" => "{row.month.words}"
     "party" => "{row.party}"
-    "total" => "{row.shown.total}"
-    "unpaid" => "{row.shown.unpaid}"
-    else => if row.due is some(due) {
+    "total.value" => "{row.total.words}"
+    "unpaid.value" => "{row.unpaid.words}"
+    else => if row.due.value is some(due) {
       <span class="due">{locale.date(due)}</span>
-      if not row.shown.mark.is_empty() { " " <span class="badge danger">{row.shown.mark}</span> }
+      if not row.due.words.is_empty() { " " <span class="badge danger">{row.due.words}</span> }
     }
   }
 }

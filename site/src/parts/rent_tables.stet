@@ -1,7 +1,6 @@
 // The two tables of a party's rent.
 import browser
 import fields
-import format { Flat }
 import icons { Icon }
 import locale
 import time { Date }
@@ -15,7 +14,7 @@ import ../rules/standing { Period, months_back_to, rent_for, rent_of }
 import ../rules/statement { Charge, Outcome, charges_of }
 import ../words
 import ./printout { PrintedWhole }
-import ./tables { PlainTable }
+import ./tables { PlainTable, Worded, worded_column, worded_count, worded_euros, worded_number }
 
 data Month { last_day: Date, trolleys: Euros, shelves: Euros, buckets: Euros, total: Euros }
 Month is fields.Fields
@@ -55,11 +54,39 @@ view MonthCell(month: Month, field: Text) {
   }
 }
 
-data ChargeRow { charge: Flat<Charge>, shown: ChargeWords }
-ChargeRow is fields.Fields
+data ChargeRow {
+  line: Int,
+  equipment: Text,
+  count: Worded<Int>,
+  issued: Worded<Date>,
+  returned: Worded<Date?>,
+  days_charged: Worded<Int>,
+  rent: Worded<Euros>,
+  // The words of `issued` and `returned`, in the pieces that their cells draw.
+  issue: Phrase = Phrase {},
+  outcome: Phrase = Phrase {},
+}
 
-// The search reads a row's fields and not its cells, so these are the words that the cells show.
-data ChargeWords { count: Text, issued: Text, returned: Text, days_charged: Text, rent: Text }
+// A search of thousands of lines is quicker if the table doesn't have to step over the pieces.
+ChargeRow is fields.Fields { skip issue, outcome }
+
+// As in "Lost, Feb 20, 2027, No. 7", which starts in bold and ends in a link to that slip.
+data Phrase { bold: Text = "", plain: Text = "", slip: Worded<Int>? = none }
+
+fn Phrase.words(self) -> Text { "{@bold}{@plain}{@slip?.words else ""}" }
+
+view PhraseCell(phrase: Phrase) {
+  <span>
+    if not phrase.bold.is_empty() { <strong>{phrase.bold}</strong> }
+    {phrase.plain}
+    if phrase.slip is some(slip) { <a href="/slips/{slip.value}">{slip.words}</a> }
+  </span>
+}
+
+fn dated_slip(date: Date, number: Int, bold: Str = "") -> Phrase {
+  comma = if bold.is_empty() { "" } else { ", " }
+  Phrase { bold, plain: "{comma}{locale.date(date)}, ", slip: worded_number(number) }
+}
 
 table outcome_words(status: Outcome) -> Str {
   :handed_on  => ""
@@ -68,22 +95,25 @@ table outcome_words(status: Outcome) -> Str {
   :still_owed => "Still owed"
 }
 
+fn outcome_of(charge: Charge) -> Phrase {
+  bold = outcome_words(charge.status)
+  (some(date), some(number)) = (charge.returned, charge.return_slip) else return Phrase { bold }
+  dated_slip(date, number, bold)
+}
+
 fn row_for(charge: Charge) -> ChargeRow {
-  var returned = Text(outcome_words(charge.status))
-  if charge.returned is some(date) and charge.return_slip is some(number) {
-    if charge.status != :handed_on { returned.add(", ") }
-    returned.add("{locale.date(date)}, No. {number}")
+  (issue, outcome) = (dated_slip(charge.issued, charge.issue_slip), outcome_of(charge))
+  ChargeRow {
+    line: charge.line,
+    equipment: charge.equipment,
+    count: worded_count(charge.count),
+    issued: Worded { value: charge.issued, words: issue.words() },
+    returned: Worded { value: charge.returned, words: outcome.words() },
+    days_charged: worded_count(charge.days_charged),
+    rent: worded_euros(charge.rent),
+    issue,
+    outcome,
   }
-
-  shown = ChargeWords {
-    count: words.number(charge.count),
-    issued: "{locale.date(charge.issued)}, No. {charge.issue_slip}",
-    returned,
-    days_charged: words.number(charge.days_charged),
-    rent: words.euros(charge.rent),
-  }
-
-  ChargeRow { charge: Flat(charge), shown }
 }
 
 pub view RentByIssue(party: Party) {
@@ -91,13 +121,13 @@ pub view RentByIssue(party: Party) {
   live rows = @charges.map(row_for)
   live columns = [
     data_table.column("equipment", "Equipment", filter: true),
-    data_table.column("count", "Count", also_shows: ["shown.count"]),
-    data_table.column("issued", "Issued", also_shows: ["shown.issued"]),
-    data_table.column("returned", "Handed on or lost", also_shows: ["shown.returned"]),
-    data_table.column("days_charged", "Days charged", also_shows: ["shown.days_charged"]),
-    data_table.column("rent", "Rent", also_shows: ["shown.rent"]),
+    worded_column("count", "Count"),
+    worded_column("issued", "Issued"),
+    worded_column("returned", "Handed on or lost"),
+    worded_column("days_charged", "Days charged"),
+    worded_column("rent", "Rent"),
   ]
-  live table = data_table.table(@rows, row => "{row.charge.value.line}", @columns)
+  live table = data_table.table(@rows, row => "{row.line}", @columns)
   live empty = "Nothing has been issued to {party.name}."
 
   fn download() {
@@ -116,25 +146,12 @@ pub view RentByIssue(party: Party) {
 }
 
 view ChargeCell(row: ChargeRow, field: Text) {
-  charge = row.charge.value
-
   match field {
-    "equipment" => "{charge.equipment}"
-    "count" => "{row.shown.count}"
-    "issued" => <DatedSlip date={charge.issued} number={charge.issue_slip}/>
-    "returned" => if charge.returned is some(date) and charge.return_slip is some(number) {
-      <span>
-        if charge.status != :handed_on { <strong>{outcome_words(charge.status)}</strong> ", " }
-        <DatedSlip date={date} number={number}/>
-      </span>
-    } else {
-      <strong>{outcome_words(charge.status)}</strong>
-    }
-    "days_charged" => "{row.shown.days_charged}"
-    else => "{row.shown.rent}"
+    "equipment" => "{row.equipment}"
+    "count.value" => "{row.count.words}"
+    "issued.value" => <PhraseCell phrase={row.issue}/>
+    "returned.value" => <PhraseCell phrase={row.outcome}/>
+    "days_charged.value" => "{row.days_charged.words}"
+    else => "{row.rent.words}"
   }
-}
-
-view DatedSlip(date: Date, number: Int) {
-  <span>"{locale.date(date)}, " <a href="/slips/{number}">"No. {number}"</a></span>
 }

@@ -8,9 +8,10 @@ import ../rules/book { Book }
 import ../rules/slips { Slip, Status }
 import ../words
 import ./printout { PrintedWhole }
+import ./tables { Worded, worded_column, worded_number }
 
 data SlipRow {
-  number: Int,
+  number: Worded<Int>,
   date: Date,
   from: Text,
   to: Text,
@@ -19,15 +20,13 @@ data SlipRow {
   buckets: Int,
   status: Status,
   note: Text,
-  // The search reads a row's fields and not its cells, so this has the number as it's shown.
-  title: Text,
 }
 
 SlipRow is fields.Fields
 
 fn row_for(slip: Slip, book: Book) -> SlipRow {
   SlipRow {
-    number: slip.number,
+    number: worded_number(slip.number),
     date: slip.date,
     from: words.sender(slip, book),
     to: words.receiver(slip, book),
@@ -36,14 +35,13 @@ fn row_for(slip: Slip, book: Book) -> SlipRow {
     buckets: slip.lines.buckets.count,
     status: slip.status(),
     note: slip.note,
-    title: "No. {slip.number}",
   }
 }
 
 fn columns() -> List<data_table.Column> {
   statuses = Status.all.map(it => FilterOption { value: it.name, label: it.title })
   [
-    data_table.column("number", "Slip", also_shows: ["title", "note"]),
+    worded_column("number", "Slip", also_shows: ["note"]),
     data_table.column("date", "Date"),
     data_table.column("from", "From", cell_class: "wrap"),
     data_table.column("to", "To", cell_class: "wrap"),
@@ -56,7 +54,8 @@ fn columns() -> List<data_table.Column> {
 
 pub view SlipTable(listed: List<Slip>, empty: Str, prints_whole: Bool = false) {
   live rows = listed.map(slip => row_for(slip, desk.current))
-  live table = data_table.table(@rows, row => "{row.number}", columns(), default_sort: "-number")
+  live table =
+    data_table.table(@rows, row => "{row.number.value}", columns(), default_sort: "-number.value")
 
   if prints_whole {
     <PrintedWhole table={@table} empty={empty} cell={SlipCell}>
@@ -73,7 +72,7 @@ view PagedSlips(table: data_table.table<SlipRow>, empty: Str) {
 
 view SlipCell(row: SlipRow, field: Text) {
   match field {
-    "number" => <a class="row-link" href="/slips/{row.number}">{row.title}</a>
+    "number.value" => <a class="row-link" href="/slips/{row.number.value}">{row.number.words}</a>
     "date" => "{locale.date(row.date)}"
     "from" => "{row.from}"
     "to" => "{row.to}"

@@ -1,6 +1,5 @@
 // A party's rent, line by line, so that it can check every cent.
 import csv
-import fields
 import time { Date }
 import ./account {
   Account, Return, Way, agreed_in, charged_day_by_day, disputed_in, item_days, received_in,
@@ -43,7 +42,6 @@ pub data Charge {
   status: Outcome,
 }
 
-pub Charge is fields.Fields
 pub Charge is csv.Csv
 
 pub fn charges_of(party: PartyId, ledger: Ledger, terms: Schedule, today: Day) -> List<Charge> {
