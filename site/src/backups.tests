@@ -94,7 +94,7 @@ test "a book that can't be read gives way when the clerk says so, however large 
   expect tab.is_visible("Three steps to open the book")
 }
 
-test "a saved book that doesn't balance isn't opened" {
+test "a saved book that leaves someone short isn't opened" {
   tab = open_book("/")
   saved = tab.stored(:unsent, "book") else panic("it's just been stored")
   reload_with(tab, saved.replace(`"count":4,`, `"count":17,`))

@@ -1,4 +1,5 @@
-// The frame of every form. A click outside doesn't close it, so a stray one loses nothing.
+// The frame of each form that opens over a screen, which is all but the three in Settings. A click
+// outside doesn't close it, so a stray one loses nothing.
 import widgets/dialog
 import ../parts/feedback { Problem }
 import ../parts/leaving { Unsaved }

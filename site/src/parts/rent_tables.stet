@@ -16,8 +16,8 @@ import ../words
 import ./printout { PrintedWhole }
 import ./tables { PlainTable, Worded, worded_column, worded_count, worded_euros, worded_number }
 
-data Month { last_day: Date, trolleys: Euros, shelves: Euros, buckets: Euros, total: Euros }
-Month is fields.Fields
+data MonthRow { last_day: Date, trolleys: Euros, shelves: Euros, buckets: Euros, total: Euros }
+MonthRow is fields.Fields
 
 pub view RentByMonth(party: Party) {
   fn rent(kind: Kind, period: Period) -> Euros {
@@ -26,7 +26,7 @@ pub view RentByMonth(party: Party) {
 
   live first =
     desk.current.slips.filter(it => it.names(party.id) and not it.is_void).map(it => it.date).min()
-  live months = months_back_to(@first else calendar.today, calendar.today).map(period => Month {
+  live months = months_back_to(@first else calendar.today, calendar.today).map(period => MonthRow {
     last_day: Date.from_day_number(period.through),
     trolleys: rent(:trolley, period),
     shelves: rent(:shelf, period),
@@ -44,7 +44,7 @@ pub view RentByMonth(party: Party) {
   </PrintedWhole>
 }
 
-view MonthCell(month: Month, field: Text) {
+view MonthCell(month: MonthRow, field: Text) {
   match field {
     "last_day" => "{locale.date(month.last_day, :month_and_year)}"
     "trolleys" => "{words.euros(month.trolleys)}"

@@ -4,7 +4,7 @@ import ./lots {
   items_in, item_of, Day, Lot, Spell, count_items, days_in, earlier_rent, insert_all, insert_by_age,
   is_oldest_first, take_oldest, total,
 }
-import ./postings { Amount, only_if }
+import ./postings { Quantity, only_if }
 
 part lemmas/account
 
@@ -72,7 +72,7 @@ pub spec fn whole_rent(taken: [Return], after: Day, through: Day) -> Int {
 
 // How many items the party pays rent for on one day. The day of a return is still paid for.
 pub spec fn charged_on(account: Account, day: Day) -> Int {
-  lots.overdue_on(account.lots, day)
+  lots.past_free_days_on(account.lots, day)
     + account.returns.sum(it => if it.lot.free_until < day <= it.day { it.lot.count } else { 0 })
 }
 
@@ -87,7 +87,7 @@ pub spec fn keeps_the_past(before: Account, after: Account, today: Day) -> Bool 
   }) and (has_no_return_after(after, today) or not has_no_return_after(before, today))
 }
 
-pub fn Account.receive(edit self, count: Amount, slip: Int, issued: Day, free_until: Day) {
+pub fn Account.receive(edit self, count: Quantity, slip: Int, issued: Day, free_until: Day) {
   claim agreed_in(self) == agreed_in(old self) + count
   claim identical(self, Account { ..old self, lots: @lots })
   claim holding_of(self)
@@ -133,8 +133,8 @@ pub fn Account.settle(
   slip: Int,
   sent_on: Day,
   day: Day,
-  arrived: Amount,
-  stayed: Amount,
+  arrived: Quantity,
+  stayed: Quantity,
 ) {
   require sent_on <= day
   claim received_in(self) == received_in(old self)
@@ -176,7 +176,9 @@ fn release(edit disputes: List<Return>, slip: Int, day: Day) -> List<Lot> {
     }
   }
 
-  claim every earlier: Day { earlier > day or lots.overdue_on(result, earlier) == 0 }
+  claim every earlier: Day {
+    earlier > day or lots.past_free_days_on(result, earlier) == 0
+  }
 
   resumed = disputes.filter(it => it.slip == slip).map(it => Lot {
     ..it.lot,

@@ -7,7 +7,7 @@ import ./billing { lines_for, owed_in }
 import ./equipment { Amendment, Euros, Kind, PerKind, Terms, per_kind }
 import ./invoices { Bill, Invoice, Month, cents_in, days_of, invoiced, month_before }
 import ./ledger { Ledger }
-import ./meaning { balances }
+import ./meaning { leaves_nobody_short }
 import ./our_details { OurDetails }
 import ./parties { Party }
 import ./payments { Paid, Payment }
@@ -15,8 +15,8 @@ import ./postings { PartyId, only_if }
 import ./schedule { DatedTerms, Schedule }
 import ./slips { Slip }
 import ./soundness {
-  are_in_order, is_billable, is_dated_by, is_for_closed_months, is_free_name, keep_the_rules,
-  makes_sense, payments_make_sense,
+  invoices_make_sense, is_billable, is_dated_by, is_for_closed_months, is_free_name, makes_sense,
+  payments_make_sense, slips_and_parties_make_sense,
 }
 import ./standing { all_days_to }
 import ./unpriced { UnpricedLoss, are_the_unpriced, unpriced_in }
@@ -62,15 +62,15 @@ pub type Book {
   // saved format, to be vouched for after each edit. So whatever makes a book claims that it's
   // sound.
   claim every method {
-    if keep_the_rules(old @slips, old @parties, old @last_party_id) {
-      keep_the_rules(@slips, @parties, @last_party_id)
+    if slips_and_parties_make_sense(old @slips, old @parties, old @last_party_id) {
+      slips_and_parties_make_sense(@slips, @parties, @last_party_id)
     }
   }
   claim every method {
-    if keep_the_rules(old @slips, old @parties, old @last_party_id)
-        and are_in_order(old @invoices, old @closed_through, old @parties)
+    if slips_and_parties_make_sense(old @slips, old @parties, old @last_party_id)
+        and invoices_make_sense(old @invoices, old @closed_through, old @parties)
         and payments_make_sense(old @payments, old @parties) {
-      are_in_order(@invoices, @closed_through, @parties)
+      invoices_make_sense(@invoices, @closed_through, @parties)
         and payments_make_sense(@payments, @parties)
     }
   }
@@ -101,8 +101,8 @@ pub type Book {
   }
 
 pub spec fn is_sound(book: Book) -> Bool {
-  keep_the_rules(book.slips, book.parties, book.last_party_id)
-    and are_in_order(book.invoices, book.closed_through, book.parties)
+  slips_and_parties_make_sense(book.slips, book.parties, book.last_party_id)
+    and invoices_make_sense(book.invoices, book.closed_through, book.parties)
     and payments_make_sense(book.payments, book.parties)
 }
 
@@ -137,14 +137,14 @@ pub fn Book.details_on(self, invoice: Invoice) -> OurDetails {
 pub fn Book.ledger(self) -> Ledger {
   claim ledger.follows(result, @slips, @terms)
 
-  ledger.work_out(@slips, @terms) catch _ { unbalanced(self) }
+  ledger.work_out(@slips, @terms) catch _ { impossible_shortfall(self) }
 }
 
 // No sound book gets here, whatever its terms have been changed to.
-fn unbalanced(book: Book) -> never {
+fn impossible_shortfall(book: Book) -> never {
   proved require not is_sound(book)
 
-  panic("a book only takes slips that balance")
+  panic("a book only takes slips that leave nobody short")
 }
 
 fn refuse(reason: Str) -> never { fail Refusal { reason } }

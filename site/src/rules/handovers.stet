@@ -7,12 +7,12 @@ import ./ledger { Ledger, follows }
 import ./lots { Day }
 import ./meaning { gain, gain_before }
 import ./parties { Party }
-import ./postings { Amount, PartyId, only_if }
+import ./postings { PartyId, Quantity, only_if }
 import ./routes { Route, is_worthwhile, saving, worthwhile_routes }
 
 part lemmas/handovers
 
-pub data Handover { route: Route, load: PerKind<Amount> }
+pub data Handover { route: Route, load: PerKind<Quantity> }
 
 // A buyer and a grower.
 pub type Pair = (PartyId, PartyId)
@@ -26,7 +26,7 @@ pub fn surplus(book: Book, ledger: Ledger, party: PartyId, kind: Kind) -> Int {
   ledger.of(kind).agreed(party) - working_stock(book, party, kind)
 }
 
-fn working_stock(book: Book, party: PartyId, kind: Kind) -> Amount {
+fn working_stock(book: Book, party: PartyId, kind: Kind) -> Quantity {
   claim if is_sound(book) {
     every it in book.parties { it.id != party or result == it.working_stock.of(kind) }
   }
@@ -185,7 +185,7 @@ fn largest_load(
   planned: [Handover],
   route: Route,
   kind: Kind,
-) -> Amount {
+) -> Quantity {
   claim result == room_on(route, kind, planned, book, ledger)
 
   (buyer, grower) = (route.buyer.id, route.grower.id)

@@ -4,7 +4,7 @@ import ./account { agreed_in, charged_on, disputed_in, holding_of, received_in }
 import ./equipment { Kind, PerKind }
 import ./lots { Day }
 import ./meaning {
-  balances, bought, events, events_on, gain, gain_before, lost, received, still_disputed,
+  bought, events, events_on, gain, gain_before, leaves_nobody_short, lost, received, still_disputed,
 }
 import ./pool { Pool }
 import ./postings {
@@ -18,7 +18,7 @@ pub type Ledger = PerKind<Pool>
 
 // Fails with a Shortfall if anyone would give up more than they held undisputed at the time.
 pub fn work_out(slips: [Slip], terms: Schedule) -> Ledger {
-  claim succeeds == balances(slips)
+  claim succeeds == leaves_nobody_short(slips)
   claim if succeeds { follows(result, slips, terms) }
 
   PerKind {

@@ -263,7 +263,8 @@ test "a statement has each item once, with what became of it and all that it cos
   }
 
   ledger = work_out(accepted, terms)
-  models = per_kind(kind => run_model(accepted, kind, offers) else panic("these balance"))
+  models =
+    per_kind(kind => run_model(accepted, kind, offers) else panic("these leave nobody short"))
   for party in 1..=3 {
     charges = charges_of(party, ledger, terms, day_0 + today)
     var expected = List<Text>()

@@ -69,7 +69,7 @@ pub spec fn items_in(lots: [Lot]) -> [Item] {
 }
 
 // How many of these items are past their free days on a day.
-pub spec fn overdue_on(lots: [Lot], day: Day) -> Int {
+pub spec fn past_free_days_on(lots: [Lot], day: Day) -> Int {
   lots.sum(lot => if lot.free_until < day { lot.count } else { 0 })
 }
 
@@ -93,7 +93,7 @@ pub fn insert_all(edit lots: List<Lot>, more: [Lot]) {
   proved require is_oldest_first(lots)
   claim is_oldest_first(lots) and total(lots) == total(old lots) + total(more)
   claim every day: Day {
-    overdue_on(lots, day) == overdue_on(old lots, day) + overdue_on(more, day)
+    past_free_days_on(lots, day) == past_free_days_on(old lots, day) + past_free_days_on(more, day)
   }
 
   claim every after: Day {
@@ -134,7 +134,8 @@ pub fn take_oldest(edit lots: List<Lot>, count: Int) -> List<Lot> {
   }
 
   claim every day: Day {
-    overdue_on(result, day) + overdue_on(lots, day) == overdue_on(old lots, day)
+    past_free_days_on(result, day) + past_free_days_on(lots, day)
+      == past_free_days_on(old lots, day)
   }
 
   claim every after: Day {

@@ -100,8 +100,8 @@ pub spec fn events_on(slip: Slip, kind: Kind) -> [Posting] {
   }
 }
 
-// This doesn't depend on the terms, so changing those can't unbalance a book.
-pub spec fn balances(slips: [Slip]) -> Bool {
+// This doesn't depend on the terms, so changing those can't leave anyone short.
+pub spec fn leaves_nobody_short(slips: [Slip]) -> Bool {
   opaque
 
   every kind: Kind { postings.never_runs_short(events(slips, kind)) }

@@ -3,7 +3,7 @@ import ./account { Account, agreed_in, charged_on, disputed_in, holding_of, rece
 import ./equipment { Kind }
 import ./lots { Day, Lot }
 import ./postings {
-  Amount, PartyId, Posting, agreed_before, agreed_gain, disputed_gain, holding_after, paying_on,
+  PartyId, Posting, Quantity, agreed_before, agreed_gain, disputed_gain, holding_after, paying_on,
   received_by,
 }
 import ./schedule { Schedule }
@@ -152,7 +152,7 @@ pub fn Pool.new(kind: Kind, history: [Posting], terms: Schedule) -> Pool {
   pool
 }
 
-fn Pool.post(edit self, posting: Posting, free_days: Amount) {
+fn Pool.post(edit self, posting: Posting, free_days: Quantity) {
   claim succeeds == match posting.change {
     :loss(from, count) => count <= agreed_in((old self).account(from))
     :handover(from, _, agreed, disputed) => agreed + disputed <= agreed_in((old self).account(from))

@@ -7,13 +7,15 @@ import ./schedule { Schedule }
 part lemmas/postings
 
 pub type PartyId = Int
-pub type Amount = Int where it >= 0
+
+// A number of items or days. Unlike a slip's Count, it has no upper limit.
+pub type Quantity = Int where it >= 0
 
 pub type Change =
-  | purchase(to: PartyId, count: Amount)
-  | loss(from: PartyId, count: Amount)
-  | handover(from: PartyId, to: PartyId, agreed: Amount, disputed: Amount)
-  | settlement(from: PartyId, to: PartyId, arrived: Amount, stayed: Amount, sent_on: Day)
+  | purchase(to: PartyId, count: Quantity)
+  | loss(from: PartyId, count: Quantity)
+  | handover(from: PartyId, to: PartyId, agreed: Quantity, disputed: Quantity)
+  | settlement(from: PartyId, to: PartyId, arrived: Quantity, stayed: Quantity, sent_on: Day)
 
 pub data Posting { slip: Int, day: Day, change: Change }
 

@@ -10,8 +10,12 @@ import ./payments { Payment }
 import ./postings { PartyId }
 import ./slips { Slip }
 
-pub spec fn keep_the_rules(slips: [Slip], parties: [Party], last_party_id: Int) -> Bool {
-  meaning.balances(slips)
+pub spec fn slips_and_parties_make_sense(
+  slips: [Slip],
+  parties: [Party],
+  last_party_id: Int,
+) -> Bool {
+  meaning.leaves_nobody_short(slips)
     and (every at, slip in slips { slip.number == at + 1 and makes_sense(slip, parties) })
     and parties.all_distinct(it => it.id)
     and parties.all_distinct(it => unicode.name_key(it.name))
@@ -21,7 +25,11 @@ pub spec fn keep_the_rules(slips: [Slip], parties: [Party], last_party_id: Int) 
 }
 
 // Invoices are numbered without gaps, and are for growers and buyers, and for closed months.
-pub spec fn are_in_order(invoices: [Invoice], closed_through: Month?, parties: [Party]) -> Bool {
+pub spec fn invoices_make_sense(
+  invoices: [Invoice],
+  closed_through: Month?,
+  parties: [Party],
+) -> Bool {
   every at, it in invoices {
     it.number == at + 1
       and is_billable(parties, it.bill.party)

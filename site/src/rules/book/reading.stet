@@ -27,12 +27,12 @@ pub fn read_book(text: Str) -> Book {
 
   book.check_invoices()
   book.check_payments()
-  book.check_balance(book.slips, none)
+  book.check_nobody_short(book.slips, none)
   book
 }
 
 fn Book.check_invoices(self) {
-  claim succeeds == are_in_order(@invoices, @closed_through, @parties)
+  claim succeeds == invoices_make_sense(@invoices, @closed_through, @parties)
 
   for at, invoice in @invoices {
     if invoice.number != at + 1 { refuse("Its invoices are wrongly numbered.") }

@@ -5,7 +5,10 @@ part of book
 pub fn Book.add_slip(edit self, slip: Slip, today: Date) -> Int {
   spec wanted = old @slips + [Slip { ..slip, number: (old @slips).size + 1 }]
   claim if is_sound(old self) {
-    succeeds == (makes_sense(slip, old @parties) and is_dated_by(slip, today) and balances(wanted))
+    succeeds
+      == (makes_sense(slip, old @parties)
+        and is_dated_by(slip, today)
+        and leaves_nobody_short(wanted))
   }
 
   claim identical(self, Book { ..old self, slips: @slips })
@@ -17,7 +20,7 @@ pub fn Book.add_slip(edit self, slip: Slip, today: Date) -> Int {
   numbered = Slip { ..slip, number: @slips.size + 1 }
   check_not_after(numbered, today)
   @check_slip(numbered)
-  @check_balance(@slips + [numbered], numbered.number)
+  @check_nobody_short(@slips + [numbered], numbered.number)
   @slips.push(numbered)
   @slips.size
 }
@@ -36,7 +39,7 @@ pub fn Book.replace_slip(edit self, seen: Slip, changed: Slip, today: Date) {
       == ((old @slips).has(seen)
         and makes_sense(changed, old @parties)
         and (changed.is_void or is_dated_by(changed, today))
-        and balances(wanted))
+        and leaves_nobody_short(wanted))
   }
 
   claim identical(self, Book { ..old self, slips: @slips })
@@ -52,7 +55,7 @@ pub fn Book.replace_slip(edit self, seen: Slip, changed: Slip, today: Date) {
   @check_slip(numbered)
   var tried = copy @slips
   tried[seen.number - 1] = numbered
-  @check_balance(tried, seen.number)
+  @check_nobody_short(tried, seen.number)
   @slips = tried
 }
 
@@ -92,8 +95,8 @@ fn Book.check_slip(self, slip: Slip) {
 }
 
 // A change to one slip may leave a party short on another, which the refusal then names.
-fn Book.check_balance(self, tried: [Slip], changed: Int?) {
-  claim succeeds == balances(tried)
+fn Book.check_nobody_short(self, tried: [Slip], changed: Int?) {
+  claim succeeds == leaves_nobody_short(tried)
 
   _ = ledger.work_out(tried, @terms) catch short {
     name = @name_of(short.party)

@@ -13,7 +13,7 @@ proof fn joins_at(lots: [Lot], at: Int, lot: Lot) {
 pub proof fn counts_its_items(lots: [Lot]) {
   claim items_in(lots).size == total(lots)
   claim every day: Day {
-    items_in(lots).count(it => it.free_until < day) == overdue_on(lots, day)
+    items_in(lots).count(it => it.free_until < day) == past_free_days_on(lots, day)
   }
 
   if lots.size > 0 { counts_its_items(lots[1..]) }

@@ -5,7 +5,7 @@ proof fn stays_fair(
   holding: Holding,
   posting: Posting,
   party: PartyId,
-  free_days: Amount,
+  free_days: Quantity,
   given: Allowance,
 ) {
   require is_fair(holding, given, posting.day) and given.most >= 0
