@@ -73,10 +73,6 @@ pub spec fn past_free_days_on(lots: [Lot], day: Day) -> Int {
   lots.sum(lot => if lot.free_until < day { lot.count } else { 0 })
 }
 
-pub spec fn issued_on(lots: [Lot], day: Day) -> Int {
-  lots.sum(lot => if lot.issued == day { lot.count } else { 0 })
-}
-
 // Puts a lot in its place by age. Those of one day go in the order of their slips.
 pub fn insert_by_age(edit lots: List<Lot>, lot: Lot) {
   proved require is_oldest_first(lots)
@@ -117,32 +113,26 @@ pub fn insert_all(edit lots: List<Lot>, more: [Lot]) {
 pub fn take_oldest(edit lots: List<Lot>, count: Int) -> List<Lot> {
   proved require is_oldest_first(lots) and 0 <= count <= total(lots)
   claim total(result) == count and total(lots) == total(old lots) - count
+
+  // Every item keeps its dates and its place in the queue, and the rent from before its disputes.
   claim items_in(result) + items_in(lots) == items_in(old lots)
-  claim every taken in result {
-    every left in lots { taken.issued <= left.issued }
-  }
-
-  claim is_oldest_first(lots) and is_oldest_first(result)
-
-  claim every taken in result {
-    any lot in old lots { lot.free_until == taken.free_until }
-  }
-
-  // No item gets older or younger on the way.
-  claim every day: Day {
-    issued_on(result, day) + issued_on(lots, day) == issued_on(old lots, day)
-  }
-
-  claim every day: Day {
-    past_free_days_on(result, day) + past_free_days_on(lots, day)
-      == past_free_days_on(old lots, day)
-  }
-
   claim every after: Day {
     every through: Day {
       earlier_rent(result, after, through) + earlier_rent(lots, after, through)
         == earlier_rent(old lots, after, through)
     }
+  }
+
+  // These two follow from the queue's being kept, but the proofs about an account need them said of
+  // lots. `settle` needs the first to show that what arrived ran up no more rent, and both it and
+  // `hand_on` need the second to show that the past is kept.
+  claim every taken in result {
+    any lot in old lots { lot.free_until == taken.free_until }
+  }
+
+  claim every day: Day {
+    past_free_days_on(result, day) + past_free_days_on(lots, day)
+      == past_free_days_on(old lots, day)
   }
 
   var taken = List<Lot>(), wanted = count

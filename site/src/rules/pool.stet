@@ -1,6 +1,7 @@
 // Where every item of one kind of equipment is. A pool knows nothing of the other kinds.
 import ./account { Account, agreed_in, charged_on, disputed_in, holding_of, received_in }
 import ./equipment { Kind }
+import ./items
 import ./lots { Day, Lot }
 import ./postings {
   PartyId, Posting, Quantity, agreed_before, agreed_gain, disputed_gain, holding_after, paying_on,

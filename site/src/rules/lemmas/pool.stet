@@ -25,5 +25,8 @@ proof fn charges_the_next_day(
     // That day begins with the lots as they are now.
     filter_all(earlier + [posting], it => it.day < day)
     lots.counts_its_items(after.lots)
+    prove charged_on(after, day) == lots.past_free_days_on(after.lots, day)
+    prove paying_on(earlier + [posting], party, terms, kind, day)
+      == items.paying(holding_of(after), day)
   }
 }
